@@ -1,0 +1,122 @@
+// The train's stops, and how early it could reach each of them when it's running late.
+import json { Json }
+import ./clock { Minute, TimetableMinute }
+
+// The attendant's two sleeping cars. If the train divides, each goes with its own half.
+pub type Car is Json = front | rear
+
+pub fn Car.other(self) -> Car {
+  if self == :front { :rear } else { :front }
+}
+
+pub const max_recovery = 240
+pub const max_delay = 720
+
+pub type Name = Text where 1 <= it.size <= 200, "That name is too long."
+pub type Recovery = Int where 0 <= it <= max_recovery, "Give 0 to 240 minutes."
+pub type Lateness = Int where 0 <= it <= max_delay, "Give 0 to 720 minutes."
+
+pub data Stop is Json {
+  key id: Int,
+  name: Name,
+  arrival: TimetableMinute,
+  // The minutes that a late train can make up since the stop before, by running faster or by
+  // cutting a wait short.
+  recovery: Recovery = 0,
+  // After the train has divided, a stop is reached by just one of the cars.
+  only_car: Car? = none,
+}
+
+// How late the train was when the attendant last heard.
+pub data Delay is Json { minutes: Lateness = 0, reported_at: Minute = 0 }
+
+// The latest report puts the train where the timetable has it at this time.
+fn Delay.position(self) -> Minute { @reported_at - @minutes }
+
+pub type Problem = whole_train_after_divide | nowhere_to_divide
+
+// The train stays whole until it divides, and it has a stop to divide at.
+fn find_problem(stops: [Stop]) -> Problem? {
+  for stop in stops {
+    if stop.only_car is none { continue }
+    if stops.any(other => other.only_car is none and other.arrival >= stop.arrival) {
+      return :whole_train_after_divide
+    }
+
+    if stops.all(other => other.only_car is not none) { return :nowhere_to_divide }
+  }
+
+  none
+}
+
+pub type Timetable { pub readonly stops: List<Stop> = [] } where find_problem(stops) is none
+
+pub Timetable is Json
+
+// The stops may come in any order, and are kept in order of arrival.
+pub fn Timetable.new(take stops: List<Stop>) -> Timetable fails Problem {
+  claim if succeeds { is_permutation(result.stops, old stops) }
+
+  stops.sort_by(stop => stop.arrival)
+  if find_problem(stops) is some(problem) { fail problem }
+  Timetable { stops }
+}
+
+pub fn Timetable.empty() -> Timetable { Timetable {} }
+
+pub fn Timetable.stop(self, id: Int) -> Stop? { @stops.first_where(stop => stop.id == id) }
+
+pub fn Timetable.unused_id(self) -> Int { (@stops.map(stop => stop.id).max() else 0) + 1 }
+
+// The train divides at the last stop that both cars reach.
+pub fn Timetable.divide(self) -> Stop? {
+  if @stops.all(stop => stop.only_car is none) { return none }
+  @stops.filter(stop => stop.only_car is none).max_by(stop => stop.arrival)
+}
+
+// The minutes that can still be made up on the leg that ends at `leg`, by a train that's bound for
+// `stop`. A leg that's nearly over can't give back more minutes than it has left.
+fn allowance(leg: Stop, stop: Stop, delay: Delay) -> Int {
+  is_on_the_way =
+    leg.arrival <= stop.arrival and (leg.only_car is none or leg.only_car == stop.only_car)
+
+  if is_on_the_way { min(leg.recovery, max(0, leg.arrival - delay.position())) } else { 0 }
+}
+
+// When the train reaches `stop` if it makes up every minute that it can. It's never early.
+pub fn Timetable.earliest(self, stop: Stop, delay: Delay) -> Minute {
+  claim stop.arrival <= result <= stop.arrival + delay.minutes
+
+  // With no time to make up, the whole delay is there to be slept through.
+  claim if @stops.all(leg => leg.recovery == 0) { result == stop.arrival + delay.minutes }
+
+  recoverable = @stops.sum(leg => allowance(leg, stop, delay))
+  stop.arrival + max(0, delay.minutes - recoverable)
+}
+
+// When the train reaches this stop if it stays as late as it is.
+pub fn Stop.expected(self, delay: Delay) -> Minute { @arrival + delay.minutes }
+
+// Whether a train could make up `gain` minutes on the leg that ends at `leg`, after the delay was
+// reported and before it reaches `stop`. A negative gain is more time lost.
+spec fn is_possible_gain(gain: Int, leg: Stop, stop: Stop, delay: Delay) -> Bool {
+  is_elsewhere = leg.arrival > stop.arrival or (leg.only_car is some(car) and stop.only_car != car)
+  minutes_left = leg.arrival + delay.minutes - delay.reported_at
+  gain <= 0 or (not is_elsewhere and gain <= leg.recovery and gain <= minutes_left)
+}
+
+// However the rest of the night goes, the train doesn't pull in before the time that wake-ups are
+// counted back from. `gains` has what it really makes up on each leg, by the id of the leg's stop.
+pub proof fn is_never_caught_out(
+  timetable: Timetable,
+  stop: Stop,
+  delay: Delay,
+  gains: Map<Int, Int>,
+) {
+  require every leg in timetable.stops {
+    is_possible_gain(gains.get(leg.id) else 0, leg, stop, delay)
+  }
+
+  spec gained = timetable.stops.sum(leg => gains.get(leg.id) else 0)
+  claim stop.arrival + max(0, delay.minutes - gained) >= timetable.earliest(stop, delay)
+}
