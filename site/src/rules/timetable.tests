@@ -1,4 +1,4 @@
-fn at(text: Str) -> TimetableMinute { clock.parse(text) else panic("not a time") }
+import ./helpers { at }
 
 fn stop(id: Int, arrival: Str, recovery: Recovery, only_car: Car? = none) -> Stop {
   Stop { id, name: "Stop {id}", arrival: at(arrival), recovery, only_car }

@@ -1,0 +1,151 @@
+// All that the attendant has entered for one night, and the ways in which she can change it.
+import json { Json }
+import time
+import ./clock { Minute, TimetableMinute }
+import ./passenger { Berth, Booking, Chore, Passenger }
+import ./timetable { Car, Delay, Lateness, Name, Stop, Timetable }
+
+pub type Margin = Int where 0 <= it <= 30, "Give 0 to 30 minutes."
+
+// The train, and how the attendant means to work it.
+pub data Duty is Json {
+  train: Name,
+  evening: time.Date,
+  front_number: Name = "1",
+  rear_number: Name = "2",
+  // The car that she stays with if the train divides.
+  her_car: Car = :front,
+  // Nothing is planned before her rest is over.
+  rests_until: TimetableMinute? = none,
+  // Each visit is planned to end this long before it has to, since people are slow to answer.
+  margin: Margin = 5,
+}
+
+pub fn Duty.number_of(self, car: Car) -> Str {
+  if car == :front { @front_number } else { @rear_number }
+}
+
+pub type Refusal = berth_taken | berth_empty | no_such_stop | stop_in_use
+
+// Passengers are kept by their berths, so no two can have the same one.
+pub type Night {
+  pub duty: Duty,
+  pub readonly timetable: Timetable = Timetable.empty(),
+  pub readonly passengers: Map<Berth, Passenger> = Map(),
+  pub readonly delay: Delay = Delay {},
+}
+  // Everyone is going to a stop that's in the timetable.
+  claim every _, passenger in @passengers { @timetable.stop(passenger.booking.stop_id) is not none }
+
+pub Night is Json
+
+pub fn Night.new(duty: Duty) -> Night { Night { duty } }
+
+// The same train on another evening, with nobody aboard yet.
+pub fn Night.again(self, evening: time.Date) -> Night {
+  Night { duty: Duty { ..@duty, evening }, timetable: @timetable }
+}
+
+pub fn Night.stop_of(self, passenger: Passenger) -> Stop {
+  @timetable.stop(passenger.booking.stop_id) else panic("a passenger's stop isn't in the timetable")
+}
+
+pub fn Night.earliest(self, stop: Stop) -> Minute { @timetable.earliest(stop, @delay) }
+
+// Whether the car that a passenger is in now will turn off before their stop.
+pub fn Night.is_in_wrong_car(self, berth: Berth, passenger: Passenger) -> Bool {
+  sitting_in = if passenger.service.moved_at is none {
+    berth.door.car
+  } else {
+    berth.door.car.other()
+  }
+
+  @stop_of(passenger).only_car == sitting_in.other()
+}
+
+pub fn Night.report_delay(edit self, minutes: Lateness, now: Minute) {
+  claim @delay == Delay { minutes, reported_at: now }
+
+  // A new delay forgets nothing that has been done.
+  claim identical(@passengers, old @passengers)
+
+  @delay = Delay { minutes, reported_at: now }
+}
+
+pub fn Night.set_timetable(edit self, take timetable: Timetable) {
+  claim identical(@passengers, old @passengers)
+
+  if @passengers.any((_, passenger) => timetable.stop(passenger.booking.stop_id) is none) {
+    fail Refusal.stop_in_use
+  }
+
+  @timetable = timetable
+}
+
+// Adds a stop, or replaces the one that has its id.
+pub fn Night.put_stop(edit self, stop: Stop) {
+  @set_timetable(Timetable(@timetable.stops.filter(other => other.id != stop.id) + [stop]))
+}
+
+pub fn Night.remove_stop(edit self, id: Int) {
+  @set_timetable(Timetable(@timetable.stops.filter(stop => stop.id != id)))
+}
+
+pub fn Night.board(edit self, berth: Berth, booking: Booking) {
+  claim if succeeds { @passengers.get(berth) == Passenger { booking } }
+  claim every other, passenger in old @passengers { @passengers.get(other) == passenger }
+
+  if @passengers.has(berth) { fail Refusal.berth_taken }
+  if @timetable.stop(booking.stop_id) is none { fail Refusal.no_such_stop }
+  @passengers[berth] = Passenger { booking }
+}
+
+// Changes a passenger's booking, and their berth too if `to` isn't `from`.
+pub fn Night.amend(edit self, from: Berth, to: Berth, booking: Booking) {
+  claim if fails { identical(self, old self) }
+  claim every other, passenger in old @passengers {
+    other == from or @passengers.get(other) == passenger
+  }
+
+  // Someone who has been woken or fed still has been, wherever they go.
+  claim if succeeds {
+    @passengers[to].service.woken_at == (old @passengers)[from].service.woken_at
+      and @passengers[to].service.fed_at == (old @passengers)[from].service.fed_at
+  }
+
+  var service = @passengers.get(from)?.service else fail Refusal.berth_empty
+  if to != from and @passengers.has(to) { fail Refusal.berth_taken }
+  if @timetable.stop(booking.stop_id) is none { fail Refusal.no_such_stop }
+  if to.door.car != from.door.car { service.moved_at = none }
+  if to != from { _ = @passengers.swap_remove(from) }
+  @passengers[to] = Passenger { booking, service }
+}
+
+pub fn Night.remove_passenger(edit self, berth: Berth) { _ = @passengers.swap_remove(berth) }
+
+// Notes that a chore has been done. Noting it again changes nothing.
+pub fn Night.tick(edit self, berth: Berth, chore: Chore, now: Minute) {
+  claim every other, passenger in old @passengers {
+    other == berth or @passengers.get(other) == passenger
+  }
+
+  claim if chore != :move and (old @passengers).get(berth) is some(before) {
+    @passengers[berth].service.done_at(chore) == (before.service.done_at(chore) else now)
+  }
+
+  var passenger = @passengers.get(berth) else return
+  done_at = passenger.service.done_at(chore)
+  if chore != :move {
+    passenger.service.set(chore, done_at else now)
+  } else if @is_in_wrong_car(berth, passenger) {
+    // Someone who's moved a second time, since their stop has changed, is back in their own car.
+    passenger.service.set(:move, if done_at is none { now } else { none })
+  }
+
+  @passengers[berth] = passenger
+}
+
+// Takes back a tick, as when nobody answered the knock after all.
+pub fn Night.untick(edit self, berth: Berth, chore: Chore) {
+  if edit @passengers.get(berth) is some(passenger) { passenger.service.set(chore, none) }
+}
