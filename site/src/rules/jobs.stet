@@ -1,0 +1,114 @@
+// What each passenger is still owed, and by when, counting back from their stop.
+import ./clock { Minute }
+import ./night { Night }
+import ./passenger { Berth, Chore, Notice, Passenger }
+import ./timetable { Delay }
+
+const minutes_to_eat = 25
+const minutes_to_alight = 5
+
+// In a car that's about to leave her, people get this long between the knock and losing their bed.
+const minutes_to_get_up = 15
+
+// A chore for the passenger in a berth, which has to be finished by `due`.
+pub data Job { berth: Berth, chore: Chore, due: Minute }
+
+pub fn is_owed(night: Night, berth: Berth, passenger: Passenger, chore: Chore) -> Bool {
+  match chore {
+    :knock => passenger.service.woken_at is none
+    :tray => passenger.booking.breakfast is not none and passenger.service.fed_at is none
+    :bedding => passenger.service.stripped_at is none
+    :move => night.is_in_wrong_car(berth, passenger)
+  }
+}
+
+// How long before a passenger leaves their berth a chore has to be finished. Someone who asks for
+// very short notice has less time to eat, and isn't woken sooner for it.
+table lead(chore: Chore, notice: Notice) -> Int {
+  :knock   | _ => notice
+  :tray    | _ => min(notice, minutes_to_eat)
+  :bedding | _ => minutes_to_alight
+  :move    | _ => 0
+}
+
+// Whether the divide takes this passenger, or their berth, out of the attendant's reach.
+pub fn is_parted_from_her(night: Night, berth: Berth, passenger: Passenger) -> Bool {
+  car = night.stop_of(passenger).only_car else return false
+  car != night.duty.her_car or berth.door.car != night.duty.her_car
+}
+
+// When a chore has to be finished, if the train is running with this delay.
+pub fn due(night: Night, berth: Berth, passenger: Passenger, chore: Chore, delay: Delay) -> Minute {
+  arrival = night.timetable.earliest(night.stop_of(passenger), delay)
+  ahead = lead(chore, passenger.booking.notice)
+  divide = night.timetable.divide() else return arrival - ahead
+  divides_at = night.timetable.earliest(divide, delay)
+  if night.is_in_wrong_car(berth, passenger) {
+    // They have to dress and pack for the move, just as they would for their stop.
+    min(arrival, divides_at) - ahead
+  } else if is_parted_from_her(night, berth, passenger) {
+    min(arrival - ahead, divides_at - if chore == :bedding { 0 } else { minutes_to_get_up })
+  } else {
+    arrival - ahead
+  }
+}
+
+// The minutes by which the delay has put off a passenger's wake-up.
+pub fn extra_sleep(night: Night, berth: Berth, passenger: Passenger) -> Int {
+  due(night, berth, passenger, :knock, night.delay) - due(night, berth, passenger, :knock, Delay {})
+}
+
+// How many of these jobs are this chore for this berth.
+pub spec fn times_listed(jobs: [Job], berth: Berth, chore: Chore) -> Int {
+  jobs.count(job => job.berth == berth and job.chore == chore)
+}
+
+// Whether there's a passenger in this berth who is still owed this chore.
+pub spec fn is_waiting(night: Night, berth: Berth, chore: Chore) -> Bool {
+  night.passengers.get(berth) is some(passenger) and is_owed(night, berth, passenger, chore)
+}
+
+pub fn outstanding(night: Night) -> List<Job> {
+  // All that's owed is listed once, and nothing else is listed.
+  claim every berth: Berth {
+    every chore: Chore {
+      times_listed(result, berth, chore) == if is_waiting(night, berth, chore) { 1 } else { 0 }
+    }
+  }
+
+  claim every job in result {
+    night.passengers.get(job.berth) is some(it)
+      and job.due == due(night, job.berth, it, job.chore, night.delay)
+  }
+
+  var jobs = List<Job>()
+  for berth, passenger in night.passengers {
+    invariant every other: Berth {
+      every chore: Chore {
+        times_listed(jobs, other, chore)
+          == if not _rest.has(other) and is_waiting(night, other, chore) { 1 } else { 0 }
+      }
+    }
+
+    jobs.append(owed_to(night, berth, passenger))
+  }
+
+  jobs
+}
+
+fn owed_to(night: Night, berth: Berth, passenger: Passenger) -> List<Job> {
+  claim every other: Berth {
+    every chore: Chore {
+      times_listed(result, other, chore)
+        == if other == berth and is_owed(night, berth, passenger, chore) { 1 } else { 0 }
+    }
+  }
+
+  claim every job in result {
+    job.berth == berth and job.due == due(night, berth, passenger, job.chore, night.delay)
+  }
+
+  Chore.all
+    .filter(chore => is_owed(night, berth, passenger, chore))
+    .map(chore => Job { berth, chore, due: due(night, berth, passenger, chore, night.delay) })
+}

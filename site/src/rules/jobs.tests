@@ -1,0 +1,50 @@
+import ./helpers { aach, at, berth, booking, davos, empty_night, enge }
+
+fn deadlines(night: Night) -> List<Text> {
+  outstanding(night).map(job => "{job.chore.name} {clock.show(job.due)}")
+}
+
+test "each job is counted back from the stop" {
+  var night = empty_night()
+  night.board(berth(:front, 1), booking("Ann", aach, 40, eats: true))
+  expect deadlines(night) == ["knock 05:20", "tray 05:35", "bedding 05:55"]
+}
+
+test "a delay gives only the sleep that the train can't take back" {
+  var night = empty_night()
+  here = berth(:front, 1)
+  night.board(here, booking("Ann", davos, 30))
+  night.report_delay(60, at("03:00"))
+  expect deadlines(night) == ["knock 09:08", "bedding 09:33"]
+  expect extra_sleep(night, here, night.passengers[here]) == 38
+}
+
+test "breakfast doesn't cut short the sleep of someone who wants little notice" {
+  var night = empty_night()
+  night.board(berth(:front, 1), booking("Ann", aach, 15, eats: true))
+  expect deadlines(night) == ["knock 05:45", "tray 05:45", "bedding 05:55"]
+}
+
+test "someone in the wrong car is served as if the divide were their stop" {
+  var night = empty_night()
+  night.board(berth(:front, 1), booking("Ann", enge, 30, eats: true))
+  expect deadlines(night) == ["knock 07:00", "tray 07:05", "bedding 07:25", "move 07:30"]
+}
+
+test "the car that she doesn't stay with is finished before the divide" {
+  var night = empty_night()
+  night.board(berth(:rear, 1), booking("Ann", enge, 30, eats: true))
+  expect deadlines(night) == ["knock 07:15", "tray 07:15", "bedding 07:30"]
+  night.duty.her_car = :rear
+  expect deadlines(night) == ["knock 09:00", "tray 09:05", "bedding 09:25"]
+}
+
+test "what has been served isn't owed again after a new delay" {
+  var night = empty_night()
+  here = berth(:front, 1)
+  night.board(here, booking("Ann", aach, 40, eats: true))
+  night.tick(here, :knock, at("05:15"))
+  night.tick(here, :tray, at("05:30"))
+  night.report_delay(120, at("05:31"))
+  expect deadlines(night) == ["bedding 07:45"]
+}
