@@ -1,0 +1,100 @@
+// Gives times to jobs that are already in order, for one attendant who does one thing at a time.
+import ./clock { Minute }
+import ./jobs { Job }
+import ./passenger { Door }
+
+// `aim` is when the visit that this job is part of should be over.
+pub data Step { job: Job, aim: Minute, start: Minute = 0 }
+
+pub fn Step.end(self) -> Minute { @start + @job.chore.minutes }
+
+pub fn Step.is_late(self) -> Bool { @end() > @job.due }
+
+fn minutes_to_walk(from: Door, to: Door) -> Int {
+  if from == to { 0 } else if from.car == to.car { 1 } else { 2 }
+}
+
+// The soonest that `next` can start after this step.
+pub fn Step.then(self, next: Step) -> Minute {
+  claim result >= @end()
+
+  @end() + minutes_to_walk(@job.berth.door, next.job.berth.door)
+}
+
+// Whether this step starts at `from`, or else straight after the one before it.
+pub spec fn is_prompt(steps: [Step], at: Int, from: Minute) -> Bool {
+  steps[at].start == if at == 0 { from } else { steps[at - 1].then(steps[at]) }
+}
+
+// Whether this step is left until its aim, or else until the next one has to start.
+pub spec fn is_put_off(steps: [Step], at: Int) -> Bool {
+  steps[at].end() >= steps[at].aim
+    or (at + 1 < steps.size and steps[at].then(steps[at + 1]) == steps[at + 1].start)
+}
+
+// Starts each step as late as its aim and those after it allow, but none before `from`.
+pub fn timed(ordered: [Step], from: Minute) -> List<Step> {
+  claim result.map(step => step.job) == ordered.map(step => step.job)
+
+  // She's never needed before she's free, or in two places at once.
+  claim every step in result { step.start >= from }
+  claim every at in 1..result.size { result[at].start >= result[at - 1].then(result[at]) }
+
+  // Nobody is disturbed sooner than this order needs.
+  claim every at in 0..result.size { is_put_off(result, at) }
+
+  // A step overruns only if she hasn't had an idle minute since `from`.
+  claim every at in 0..result.size {
+    if result[at].end() > result[at].aim {
+      every earlier in 0..=at { is_prompt(result, earlier, from) }
+    }
+  }
+
+  latest = as_late_as_possible(ordered)
+  var steps = latest
+  for at in 0..steps.size {
+    invariant steps.size == latest.size
+    invariant every left in at..steps.size { steps[left] == latest[left] }
+    invariant every done in 0..at {
+      steps[done].job == latest[done].job
+        and steps[done].aim == latest[done].aim
+        and steps[done].start == max(latest[done].start, soonest(steps, done, from))
+    }
+
+    // A step is only pushed later if the one before it was.
+    invariant every done in 0..at {
+      if steps[done].start > latest[done].start {
+        every earlier in 0..=done { steps[earlier].start > latest[earlier].start }
+      }
+    }
+
+    steps[at].start = max(latest[at].start, soonest(steps, at, from))
+  }
+
+  steps
+}
+
+fn soonest(steps: [Step], at: Size, from: Minute) -> Minute {
+  if at == 0 { from } else { steps[at - 1].then(steps[at]) }
+}
+
+fn as_late_as_possible(ordered: [Step]) -> List<Step> {
+  claim result.size == ordered.size
+  claim every at in 0..result.size {
+    result[at].job == ordered[at].job
+      and result[at].end() <= result[at].aim
+      and is_put_off(result, at)
+  }
+
+  claim every at in 1..result.size { result[at].start >= result[at - 1].then(result[at]) }
+
+  var steps: List<Step> = ordered
+  for at in reverse 0..steps.size {
+    steps[at].start = steps[at].aim - steps[at].job.chore.minutes
+    if at + 1 < steps.size {
+      steps[at].start -= max(0, steps[at].then(steps[at + 1]) - steps[at + 1].start)
+    }
+  }
+
+  steps
+}
