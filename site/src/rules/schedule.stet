@@ -16,8 +16,6 @@ fn minutes_to_walk(from: Door, to: Door) -> Int {
 
 // The soonest that `next` can start after this step.
 pub fn Step.then(self, next: Step) -> Minute {
-  claim result >= @end()
-
   @end() + minutes_to_walk(@job.berth.door, next.job.berth.door)
 }
 
@@ -38,7 +36,9 @@ pub fn timed(ordered: [Step], from: Minute) -> List<Step> {
 
   // She's never needed before she's free, or in two places at once.
   claim every step in result { step.start >= from }
-  claim every at in 1..result.size { result[at].start >= result[at - 1].then(result[at]) }
+  claim every at in 1..result.size {
+    result[at].start >= result[at - 1].then(result[at]) >= result[at - 1].end()
+  }
 
   // Nobody is disturbed sooner than this order needs.
   claim every at in 0..result.size { is_put_off(result, at) }
