@@ -2,7 +2,7 @@ import ./helpers { aach, at, berth, bern, booking, chur, empty_night, enge }
 
 // Each visit as its start and its jobs, such as "05:24 knock Ann, knock Bo".
 fn round(night: Night, now: Str) -> List<Text> {
-  visits.gather(plan(night, at(now))).map(visit => {
+  visits.gather(plan(night, at(now)).steps).map(visit => {
     work = visit.steps.map(
       step => "{step.job.chore.name} {night.passengers[step.job.berth].booking.name}"
     )
@@ -10,7 +10,7 @@ fn round(night: Night, now: Str) -> List<Text> {
   })
 }
 
-expect plan(empty_night(), 0).is_empty()
+expect plan(empty_night(), 0) == Round { steps: [], conflicts: [] }
 
 test "people who share a compartment share its visits" {
   var night = empty_night()

@@ -1,0 +1,99 @@
+// Finds the promises that the round can't keep, as soon as that can be known.
+import ./clock { Minute }
+import ./jobs { Job }
+import ./night { Night }
+import ./passenger { Berth, Chore, Passenger }
+import ./schedule { Step }
+
+pub type Conflict =
+  // The knock is still to come, and may leave the passenger only this many minutes.
+  | short_notice(berth: Berth, minutes: Int)
+  // The knock is over, and the train may now arrive only this many minutes after it.
+  | woken_late(berth: Berth, minutes: Int)
+  // The train may divide before this knock or move.
+  | after_divide(berth: Berth, chore: Chore)
+
+pub fn find(night: Night, steps: [Step], now: Minute) -> List<Conflict> {
+  claim every step in steps { knock_is_accounted_for(night, step, result) }
+  claim every step in steps { move_is_accounted_for(night, step, result) }
+  claim every berth, passenger in night.passengers {
+    waking_is_accounted_for(night, berth, passenger, now, result)
+  }
+
+  var conflicts = List<Conflict>()
+  for step in steps {
+    if short_notice(night, step) is some(conflict) { conflicts.push(conflict) }
+    if after_divide(night, step) is some(conflict) { conflicts.push(conflict) }
+  }
+
+  for berth, passenger in night.passengers {
+    if woken_late(night, berth, passenger, now) is some(conflict) { conflicts.push(conflict) }
+  }
+
+  conflicts
+}
+
+// A knock gives the notice that was asked for, even if the train makes up all that it can, or else
+// there's a conflict that says how much it does give.
+pub spec fn knock_is_accounted_for(night: Night, step: Step, conflicts: [Conflict]) -> Bool {
+  passenger = night.passengers.get(step.job.berth) else return true
+  minutes = night.timetable.earliest(night.stop_of(passenger), night.delay) - step.end()
+  step.job.chore != :knock
+    or minutes >= passenger.booking.notice
+    or conflicts.has(:short_notice(step.job.berth, minutes))
+}
+
+// A move is over before the train could divide, or else it's a conflict.
+pub spec fn move_is_accounted_for(night: Night, step: Step, conflicts: [Conflict]) -> Bool {
+  divide = night.timetable.divide() else return true
+  step.job.chore != :move
+    or step.end() <= night.timetable.earliest(divide, night.delay)
+    or conflicts.has(:after_divide(step.job.berth, :move))
+}
+
+// Someone who has been woken had their notice too, or else it's a conflict until their stop.
+pub spec fn waking_is_accounted_for(
+  night: Night,
+  berth: Berth,
+  passenger: Passenger,
+  now: Minute,
+  conflicts: [Conflict],
+) -> Bool {
+  woken_at = passenger.service.woken_at else return true
+  stop = night.stop_of(passenger)
+  minutes = night.timetable.earliest(stop, night.delay) - woken_at
+  minutes >= passenger.booking.notice
+    or now > stop.arrival + night.delay.minutes
+    or conflicts.has(:woken_late(berth, minutes))
+}
+
+// The least time that a passenger who's woken at this minute could have before their stop.
+pub fn notice_given(night: Night, passenger: Passenger, woken_at: Minute) -> Int {
+  night.earliest(night.stop_of(passenger)) - woken_at
+}
+
+fn short_notice(night: Night, step: Step) -> Conflict? {
+  if step.job.chore != :knock { return none }
+  passenger = try night.passengers.get(step.job.berth)
+  minutes = notice_given(night, passenger, step.end())
+  if minutes < passenger.booking.notice { :short_notice(step.job.berth, minutes) } else { none }
+}
+
+fn after_divide(night: Night, step: Step) -> Conflict? {
+  Job { berth, chore, .. } = step.job
+  is_at_stake = chore == :move or (chore == :knock and is_cut_off(night, berth))
+  is_too_late = step.end() > night.earliest(try night.timetable.divide())
+  if is_at_stake and is_too_late { :after_divide(berth, chore) } else { none }
+}
+
+fn is_cut_off(night: Night, berth: Berth) -> Bool {
+  night.passengers.get(berth) is some(passenger)
+    and jobs.is_parted_from_her(night, berth, passenger)
+}
+
+// Once their stop has come and gone, there's nothing more that she can do about it.
+fn woken_late(night: Night, berth: Berth, passenger: Passenger, now: Minute) -> Conflict? {
+  minutes = notice_given(night, passenger, try passenger.service.woken_at)
+  is_aboard = now <= night.stop_of(passenger).expected(night.delay)
+  if is_aboard and minutes < passenger.booking.notice { :woken_late(berth, minutes) } else { none }
+}

@@ -1,0 +1,38 @@
+import ./helpers { aach, at, berth, booking, davos, empty_night, enge }
+import ./round
+
+fn conflicts_at(night: Night, now: Str) -> List<Conflict> { round.plan(night, at(now)).conflicts }
+
+test "a rest that's too long is a conflict on the evening before" {
+  var night = empty_night()
+  night.board(berth(:front, 1), booking("Ann", aach, 30))
+  night.duty.rests_until = at("05:29")
+  expect conflicts_at(night, "21:00") == []
+  night.duty.rests_until = at("05:30")
+  expect conflicts_at(night, "21:00") == [:short_notice(berth(:front, 1), 29)]
+}
+
+test "a delay that shrinks can leave someone who's awake short of time, until their stop" {
+  var night = empty_night()
+  here = berth(:front, 1)
+  night.board(here, booking("Ann", aach, 30))
+  night.report_delay(60, at("03:00"))
+  night.tick(here, :knock, at("06:15"))
+  expect conflicts_at(night, "06:16") == []
+  night.report_delay(40, at("06:16"))
+  expect conflicts_at(night, "06:40") == [:woken_late(here, 15)]
+  expect conflicts_at(night, "06:41") == []
+}
+
+test "a move or a knock that the divide may cut off is a conflict" {
+  var night = empty_night()
+  night.board(berth(:front, 1), booking("Ann", enge, 30))
+  night.tick(berth(:front, 1), :knock, at("07:00"))
+  night.board(berth(:front, 2), booking("Bo", davos, 30))
+  expect conflicts_at(night, "07:26") == []
+  expect conflicts_at(night, "07:27") == [:after_divide(berth(:front, 1), :move)]
+
+  night.remove_passenger(berth(:front, 1))
+  night.board(berth(:rear, 1), booking("Cy", enge, 30))
+  expect conflicts_at(night, "07:30") == [:after_divide(berth(:rear, 1), :knock)]
+}
