@@ -1,0 +1,118 @@
+// Plays whole nights, with an attendant who does just what the round says.
+import ./clock { Minute }
+import ./helpers { aach, at, berth, booking, chur, empty_night }
+import ./night { Night }
+import ./passenger { Berth, Bunk, Chore, Notice, berths_in }
+import ./round
+import ./timetable { Car }
+import ./visits
+
+// There are few compartments, so that people often share one.
+type FewCompartments = Int where 1 <= it <= 3
+type StopId = Int where 1 <= it <= 5
+type Late = Int where 0 <= it <= 200
+
+data Guest {
+  car: Car,
+  compartment: FewCompartments,
+  bunk: Bunk,
+  stop: StopId,
+  notice: Notice,
+  eats: Bool,
+}
+
+data Done { berth: Berth, chore: Chore, at: Minute }
+
+fn night_of(guests: [Guest], her_car: Car) -> Night {
+  var night = empty_night()
+  night.duty.her_car = her_car
+  for guest in guests {
+    place = berth(guest.car, guest.compartment, bunk: guest.bunk)
+    if night.passengers.has(place) { continue }
+    night.board(place, booking("Guest", guest.stop, guest.notice, eats: guest.eats))
+  }
+
+  night
+}
+
+// She hears the next of the delays after each visit. With none, no conflict may come up.
+fn work_through(edit night: Night, delays: [Late]) -> List<Done> {
+  var done = List<Done>(), now = at("22:00"), heard = 0
+  loop {
+    planned = round.plan(night, now)
+    expect planned.conflicts.is_empty() or not delays.is_empty()
+    visit = visits.gather(planned.steps).first() else return done
+    now = visit.end
+    for step in visit.steps {
+      night.tick(step.job.berth, step.job.chore, now)
+      done.push(Done { berth: step.job.berth, chore: step.job.chore, at: now })
+    }
+
+    if delays.get(heard) is some(minutes) { night.report_delay(minutes, now) }
+    heard += 1
+  }
+}
+
+fn times(done: [Done], place: Berth, chore: Chore) -> List<Minute> {
+  done.filter(it => it.berth == place and it.chore == chore).map(it => it.at)
+}
+
+// A plain model of the train, which makes up what it can on each leg in turn.
+fn fastest_arrival(night: Night, stop_id: Int, late: Int) -> Minute {
+  goal = night.timetable.stop(stop_id) else panic("no such stop")
+  var behind = late
+  for stop in night.timetable.stops {
+    if stop.only_car is none or stop.id == stop_id { behind = max(0, behind - stop.recovery) }
+    if stop.id == stop_id { break }
+  }
+
+  goal.arrival + behind
+}
+
+test "following the round serves everyone in order and in time" (
+  guests: List<Guest>,
+  her_car: Car,
+  late: Late,
+) {
+  set_time_limit(120s)
+  var night = night_of(guests, her_car)
+  night.report_delay(late, at("22:00"))
+  done = work_through(edit night, [])
+  divides_at = fastest_arrival(night, chur, late)
+  for place, guest in night.passengers {
+    arrival = fastest_arrival(night, guest.booking.stop_id, late)
+    [knock] = times(done, place, :knock) else panic("not exactly one knock")
+    [bedding] = times(done, place, :bedding) else panic("not exactly one collection")
+    expect knock + guest.booking.notice <= arrival
+    expect knock < bedding < arrival
+    expect times(done, place, :tray).all(tray => knock <= tray < bedding)
+
+    goes_with = night.stop_of(guest).only_car else continue
+    expect times(done, place, :move).size == if goes_with == place.door.car { 0 } else { 1 }
+    expect times(done, place, :move).all(move => bedding <= move <= divides_at)
+    expect bedding <= divides_at or (goes_with == her_car and place.door.car == her_car)
+  }
+}
+
+test "however the delay jumps about, each is woken once and fed once" (
+  guests: List<Guest>,
+  delays: List<Late>,
+) {
+  set_time_limit(120s)
+  var night = night_of(guests, :front)
+  done = work_through(edit night, delays)
+  for place, guest in night.passengers {
+    expect times(done, place, :knock).size == 1
+    expect times(done, place, :tray).size == if guest.booking.breakfast is none { 0 } else { 1 }
+  }
+}
+
+test "a full train that empties at one stop can still be woken in time" {
+  set_time_limit(120s)
+  var night = empty_night()
+  for place in berths_in(:front) + berths_in(:rear) {
+    night.board(place, booking("Guest", aach, 30, eats: true))
+  }
+
+  expect work_through(edit night, []).size == 72 * 3
+}
