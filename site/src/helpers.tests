@@ -1,0 +1,23 @@
+// Opens the page on a night that a test has made.
+import json
+import test_tabs { BrowserTab, open_blank_tab }
+import ./desk { Saved }
+import ./rules/helpers { aach, at, berth, booking, chur, davos, empty_night }
+import ./rules/night { Night }
+
+// Ann and Bo share compartment 1/1, Cy is in 2/5, and Di sleeps on past the divide in 1/3.
+pub fn small_night() -> Night {
+  var night = empty_night()
+  night.board(berth(:front, 1), booking("Ann", aach, 30, eats: true))
+  night.board(berth(:front, 1, bunk: :upper), booking("Bo", chur, 20))
+  night.board(berth(:rear, 5), booking("Cy", aach, 45))
+  night.board(berth(:front, 3), booking("Di", davos, 30))
+  night
+}
+
+pub fn open_night(night: Night, now: Str) -> BrowserTab {
+  tab = open_blank_tab()
+  tab.visit("/")
+  tab.store(:unsent, "night-train", json.encode(Saved { practice: night, practice_clock: at(now) }))
+  tab
+}

@@ -1,0 +1,40 @@
+// The round as the attendant reads it, with the stops in among the visits.
+import ./clock { Minute }
+import ./night { Night }
+import ./timetable { Stop }
+import ./visits { Visit }
+
+pub type Entry = visit(Visit) | stop(Stop)
+
+// The stops that the train hasn't yet reached, unless it has made up time since the last report.
+pub fn stops_ahead(night: Night, now: Minute) -> List<Stop> {
+  night.timetable.stops.filter(stop => stop.expected(night.delay) >= now)
+}
+
+pub fn leaving_at(night: Night, stop: Stop) -> Int {
+  night.passengers.count((_, passenger) => passenger.booking.stop_id == stop.id)
+}
+
+pub fn is_divide(night: Night, stop: Stop) -> Bool { night.timetable.divide()?.id == stop.id }
+
+// A stop is left out if nothing happens there.
+pub fn entries(night: Night, visits: [Visit], now: Minute) -> List<Entry> {
+  stops =
+    stops_ahead(night, now).filter(stop => leaving_at(night, stop) > 0 or is_divide(night, stop))
+  all = stops.map(stop => Entry.stop(stop)) + visits.map(visit => Entry.visit(visit))
+  all.sorted_by(entry => match entry {
+    :visit(visit) => visit.start
+    :stop(stop) => night.earliest(stop)
+  })
+}
+
+// A name that an entry keeps when its time changes.
+pub fn Entry.id(self) -> Text {
+  match self {
+    :stop(stop) => "stop {stop.id}"
+    :visit(visit) => {
+      job = visit.steps[0].job
+      "{job.chore.name} {visit.door.car.name} {visit.door.compartment} {job.berth.bunk.name}"
+    }
+  }
+}

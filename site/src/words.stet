@@ -1,0 +1,26 @@
+// How the page names things, where more than one view needs to.
+import ./rules/night { Duty }
+import ./rules/passenger { Berth, Breakfast, Chore, Door }
+import ./rules/timetable { Car }
+
+pub fn car(duty: Duty, which: Car) -> Text { "car {duty.number_of(which)}" }
+
+// A door as it's written on a tray, such as "21/4".
+pub fn door(duty: Duty, which: Door) -> Text { "{duty.number_of(which.car)}/{which.compartment}" }
+
+pub fn berth(duty: Duty, which: Berth) -> Text { "{door(duty, which.door)} {which.bunk.name}" }
+
+pub fn breakfast(order: Breakfast) -> Text {
+  if order.meal == :drink_only {
+    "Just {order.drink.name}"
+  } else {
+    "{order.meal.label} with {order.drink.name}"
+  }
+}
+
+pub table chore(which: Chore) -> Str {
+  :knock   => "Wake"
+  :tray    => "Tray for"
+  :bedding => "Bedding from"
+  :move    => "Move"
+}
