@@ -40,3 +40,11 @@
   font-variant-numeric: tabular-nums;
   text-align: center;
 }
+
+.panel {
+  padding: 1rem 1.1rem;
+  border: 1px solid var(--border);
+  border-radius: calc(var(--radius) * 1.5);
+  background: var(--card);
+}
+.panel h2 { margin: 0; font-size: 1.25rem; }

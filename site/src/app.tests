@@ -1,5 +1,5 @@
-import test_tabs { css, open_tab }
-import ./helpers { open_night, small_night }
+import test_tabs { css, open_tab, wait }
+import ./helpers { finish_next_visit, next_visit, open_night, small_night }
 
 with test_tabs
 
@@ -11,8 +11,11 @@ test "a first visit shows the practice night" {
 
 test "the round lists each visit and each stop that matters, in order" {
   tab = open_night(small_night(), "04:00")
+  expect tab.texts(css(".next")) == [
+    "In 69 min Car 2, compartment 5 05:09 Wake Cy lower · 50 min before Aach, asked for 45 Done",
+  ]
+
   expect tab.texts(css(".agenda > li")) == [
-    "05:09 2/5 Wake Cy lower · 50 min before Aach, asked for 45",
     "05:22 1/1 Wake Ann lower · 37 min before Aach, asked for 30 Tray for Ann lower · Cooked with tea",
     "05:44 1/1 Bedding from Ann lower · for Aach",
     "05:48 2/5 Bedding from Cy lower · for Aach",
@@ -24,4 +27,64 @@ test "the round lists each visit and each stop that matters, in order" {
     "08:48 1/3 Bedding from Di lower · for Davos",
     "09:00 Davos 1 leaving car 1",
   ]
+}
+
+test "a finished visit leaves the round, and stays done after a reload" {
+  tab = open_night(small_night(), "05:09")
+  expect tab.is_visible("Go now")
+  finish_next_visit(tab)
+  tab.reload()
+  expect next_visit(tab) == "Car 1, compartment 1 | 05:22 | Wake Ann | Tray for Ann"
+  expect tab.is_visible("Go quietly, and let Bo sleep on.")
+}
+
+test "a double tap ticks off one visit, and not the next as well" {
+  tab = open_night(small_night(), "05:14")
+  tab.double_click(css(".next button"))
+  wait(1s)
+  expect next_visit(tab) == "Car 1, compartment 1 | 05:22 | Wake Ann | Tray for Ann"
+}
+
+test "a visit that's far off is only ticked after a question" {
+  tab = open_night(small_night(), "05:09")
+  tab.click("Done: 1/3 at 08:24")
+  expect tab.is_visible("Have you already been to 1/3?")
+  tab.click("Cancel")
+  expect tab.count(css(".agenda .what"), showing: "Wake Di") == 1
+  tab.click("Done: 1/3 at 08:24")
+  tab.click("Yes, it's done")
+  expect tab.count(css(".agenda .what"), showing: "Wake Di") == 0
+}
+
+test "Undo takes back each visit in turn" {
+  tab = open_night(small_night(), "05:14")
+  expect tab.is_disabled("Undo")
+  finish_next_visit(tab)
+  finish_next_visit(tab)
+  tab.click("Undo")
+  expect tab.is_visible("Undid the visit to 1/1.")
+  tab.click("Undo")
+  expect next_visit(tab) == "Car 2, compartment 5 | 05:14 | Wake Cy"
+  expect tab.is_disabled("Undo")
+}
+
+test "one job can be put back, as when a tray wasn't taken" {
+  tab = open_night(small_night(), "05:14")
+  finish_next_visit(tab)
+  finish_next_visit(tab)
+  tab.click("Done so far (3)")
+  expect tab.texts(css(".done-list li div"))
+    == ["Ann Woken at 05:14", "Ann Served breakfast at 05:14", "Cy Woken at 05:14"]
+
+  tab.click("Put back: Tray for Ann")
+  expect next_visit(tab) == "Car 1, compartment 1 | 05:28 | Tray for Ann"
+}
+
+test "two tabs keep each other's ticks, and neither can undo the other's" {
+  first = open_night(small_night(), "05:14")
+  second = open_tab("/")
+  finish_next_visit(first)
+  finish_next_visit(second)
+  expect next_visit(first) == "Car 1, compartment 1 | 05:44 | Bedding from Ann"
+  expect first.is_disabled("Undo")
 }

@@ -1,16 +1,27 @@
 // The page's state. The night is saved in the browser, and all the rest is worked out from it.
 import json { Json }
 import storage
+import extra/undo
 import ./rules/clock { Minute }
 import ./rules/night { Night }
 import ./rules/round
-import ./rules/visits
+import ./rules/visits { Visit }
 import ./sample
+import ./words
 
 pub data Saved is Json { practice: Night, practice_clock: Minute }
 
+// A state to go back to, and the name of the change that led to it.
+data Version { saved: Saved, change: Text }
+
 // What's kept in :unsent outlasts a phone that kills the browser in her pocket.
-live store = storage.slot("night-train", first_visit(), area: :unsent)
+live store =
+  storage.slot("night-train", first_visit(), area: :unsent, on.outside_change: forget_history())
+
+var history = undo.History<Version>.new(max_steps: 50)
+
+// The change that Undo would take back, or "" if there's none.
+pub var last_change = ""
 
 pub live night = @store.value.practice
 pub live now = @store.value.practice_clock
@@ -19,4 +30,32 @@ pub live coming_visits = visits.gather(@plan.steps)
 
 fn first_visit() -> Saved {
   Saved { practice: sample.sample_night(), practice_clock: sample.starts_at }
+}
+
+// Every change to the night goes through here, so that it's saved and can be undone.
+pub fn change<E>(name: Str, make_change: pure fn(edit Night) fails E) fails E {
+  before = Version { saved: @store.value, change: @last_change }
+  @store.change(saved => make_change(edit saved.practice))
+  @history.record(before)
+  @last_change = name
+}
+
+pub fn undo_last_change() {
+  var version = Version { saved: @store.value, change: @last_change }
+  if not @history.undo(edit version) { return }
+  @store.set(version.saved)
+  @last_change = version.change
+}
+
+// Undo mustn't wipe out what was done in another tab.
+fn forget_history() {
+  @history.clear()
+  @last_change = ""
+}
+
+pub fn finish(visit: Visit) {
+  done_at = @now
+  change("the visit to {words.door(@night.duty, visit.door)}", it => {
+    for step in visit.steps { it.tick(step.job.berth, step.job.chore, done_at) }
+  })
 }

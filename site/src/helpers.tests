@@ -1,6 +1,6 @@
 // Opens the page on a night that a test has made.
 import json
-import test_tabs { BrowserTab, open_blank_tab }
+import test_tabs { BrowserTab, css, open_blank_tab, wait }
 import ./desk { Saved }
 import ./rules/helpers { aach, at, berth, booking, chur, davos, empty_night }
 import ./rules/night { Night }
@@ -20,4 +20,14 @@ pub fn open_night(night: Night, now: Str) -> BrowserTab {
   tab.visit("/")
   tab.store(:unsent, "night-train", json.encode(Saved { practice: night, practice_clock: at(now) }))
   tab
+}
+
+// The next visit, as it's shown above the rest.
+pub fn next_visit(tab: BrowserTab) -> Text {
+  tab.texts(css(".next h2, .next time, .next .what")).join(" | ")
+}
+
+pub fn finish_next_visit(tab: BrowserTab) {
+  tab.click(css(".next button"))
+  wait(1s)
 }

@@ -24,3 +24,10 @@ pub table chore(which: Chore) -> Str {
   :bedding => "Bedding from"
   :move    => "Move"
 }
+
+pub table chore_done(which: Chore) -> Str {
+  :knock   => "Woken"
+  :tray    => "Served breakfast"
+  :bedding => "Bedding collected"
+  :move    => "Moved"
+}

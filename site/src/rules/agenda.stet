@@ -1,6 +1,7 @@
 // The round as the attendant reads it, with the stops in among the visits.
 import ./clock { Minute }
 import ./night { Night }
+import ./passenger { Berth, Chore }
 import ./timetable { Stop }
 import ./visits { Visit }
 
@@ -37,4 +38,32 @@ pub fn Entry.id(self) -> Text {
       "{job.chore.name} {visit.door.car.name} {visit.door.compartment} {job.berth.bunk.name}"
     }
   }
+}
+
+// The passengers behind this visit's door who are asleep, and aren't to be woken by it.
+pub fn left_asleep(night: Night, visit: Visit) -> List<Text> {
+  var names = List<Text>()
+  for berth, passenger in night.passengers {
+    is_knocked_for = visit.steps.any(step => step.job.berth == berth and step.job.chore == :knock)
+    if berth.door == visit.door and passenger.service.woken_at is none and not is_knocked_for {
+      names.push(passenger.booking.name)
+    }
+  }
+
+  names
+}
+
+pub data Done { berth: Berth, name: Text, chore: Chore, at: Minute }
+
+// All that has been ticked off, with the latest first.
+pub fn done(night: Night) -> List<Done> {
+  var found = List<Done>()
+  for berth, passenger in night.passengers {
+    for chore in Chore.all {
+      at = passenger.service.done_at(chore) else continue
+      found.push(Done { berth, name: passenger.booking.name, chore, at })
+    }
+  }
+
+  found.sorted_by(it => -it.at)
 }

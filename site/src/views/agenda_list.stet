@@ -7,6 +7,7 @@ import ../rules/night { Night }
 import ../rules/timetable { Stop }
 import ../rules/visits { Visit }
 import ../words
+import ./done_button { DoneButton }
 import ./job_line { JobLine }
 
 pub view AgendaList(visits: [Visit]) {
@@ -28,6 +29,7 @@ view VisitRow(visit: Visit) {
       <ul>
         for step in visit.steps key (step.job.berth.bunk, step.job.chore) { <JobLine step={step}/> }
       </ul>
+      <DoneButton visit={visit} class="ghost icon"><Icon name={icons.check}/></DoneButton>
     </div>
   </li>
 }

@@ -1,0 +1,30 @@
+// The screen that she works from through the night.
+import icons { Icon }
+import ../desk
+import ./agenda_list { AgendaList }
+import ./done_list { DoneList }
+import ./next_visit { NextVisit }
+
+pub view RoundScreen() {
+  <div class="round">
+    <div class="first">
+      if desk.coming_visits.first() is some(visit) {
+        <NextVisit visit={visit}/>
+      } else {
+        <NothingLeft/>
+      }
+    </div>
+    <aside><DoneList/></aside>
+    <div class="rest">
+      <AgendaList visits={desk.coming_visits[min(1, desk.coming_visits.size)..]}/>
+    </div>
+  </div>
+}
+
+view NothingLeft() {
+  <section class="panel empty">
+    <Icon name={icons.sunrise}/>
+    <h2>"The round is done"</h2>
+    <p>"There's nothing left for you to knock for, carry or collect."</p>
+  </section>
+}
