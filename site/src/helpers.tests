@@ -31,3 +31,8 @@ pub fn finish_next_visit(tab: BrowserTab) {
   tab.click(css(".next button"))
   wait(1s)
 }
+
+pub fn report_delay(tab: BrowserTab, minutes: Str) {
+  tab.type("How late is the train now?", minutes)
+  tab.press("enter")
+}

@@ -1,5 +1,6 @@
 // The round as the attendant reads it, with the stops in among the visits.
 import ./clock { Minute }
+import ./jobs
 import ./night { Night }
 import ./passenger { Berth, Chore }
 import ./timetable { Stop }
@@ -66,4 +67,12 @@ pub fn done(night: Night) -> List<Done> {
   }
 
   found.sorted_by(it => -it.at)
+}
+
+// What the delay gives each passenger who's still asleep, leaving out those who gain nothing.
+pub fn lie_ins(night: Night) -> List<Int> {
+  night.passengers
+    .filter((_, passenger) => passenger.service.woken_at is none)
+    .map((berth, passenger) => jobs.extra_sleep(night, berth, passenger))
+    .filter(minutes => minutes > 0)
 }

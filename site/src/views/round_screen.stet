@@ -2,21 +2,28 @@
 import icons { Icon }
 import ../desk
 import ./agenda_list { AgendaList }
+import ./delay_panel { DelayControl, StopsAhead }
 import ./done_list { DoneList }
 import ./next_visit { NextVisit }
 
 pub view RoundScreen() {
   <div class="round">
-    <div class="first">
+    <div class="column">
       if desk.coming_visits.first() is some(visit) {
         <NextVisit visit={visit}/>
       } else {
         <NothingLeft/>
       }
+      <div class="later">
+        <AgendaList visits={desk.coming_visits[min(1, desk.coming_visits.size)..]}/>
+      </div>
     </div>
-    <aside><DoneList/></aside>
-    <div class="rest">
-      <AgendaList visits={desk.coming_visits[min(1, desk.coming_visits.size)..]}/>
+    <div class="column">
+      <DelayControl/>
+      <div class="later column-end">
+        <StopsAhead/>
+        <DoneList/>
+      </div>
     </div>
   </div>
 }

@@ -1,0 +1,50 @@
+import test_tabs { css }
+import ../helpers { finish_next_visit, next_visit, open_night, report_delay, small_night }
+
+with test_tabs
+
+test "a delay puts visits off by what the train can't make up" {
+  tab = open_night(small_night(), "04:00")
+  report_delay(tab, "40")
+  expect next_visit(tab) == "Car 2, compartment 5 | 05:39 | Wake Cy"
+  expect tab.texts(css(".lie-in")) == ["4 sleepers get up to 30 min more in bed."]
+  expect tab.texts(css(".outlook li")) == [
+    "Aach 06:00 06:30 to 06:40 +30",
+    "Bern 06:10 06:40 to 06:50 +30",
+    "Chur 07:30 07:55 to 08:10 +25",
+    "Davos 09:00 09:18 to 09:40 +18",
+    "Enge 09:30 09:52 to 10:10 +22",
+  ]
+
+  expect tab.attribute(css(".outlook li:first-child .bar span"), "style") == "width: 75%;"
+  expect tab.texts(css(".stop time")) == ["06:30", "07:55", "09:18"]
+  tab.click("On time")
+  expect next_visit(tab) == "Car 2, compartment 5 | 05:09 | Wake Cy"
+}
+
+test "a delay that may all be made up changes nothing" {
+  tab = open_night(small_night(), "04:00")
+  expect tab.is_disabled("5 minutes less")
+  for _ in 0..3 { tab.click("5 minutes more") }
+  tab.click("5 minutes less")
+  expect tab.value("How late is the train now?") == "10"
+  expect tab.texts(css(".lie-in")) == ["Nobody can safely sleep longer for it."]
+  expect next_visit(tab) == "Car 2, compartment 5 | 05:09 | Wake Cy"
+}
+
+test "a new delay brings no second knock or breakfast" {
+  tab = open_night(small_night(), "05:14")
+  finish_next_visit(tab)
+  finish_next_visit(tab)
+  report_delay(tab, "180")
+  expect tab.texts(css(".job:not([data-chore=bedding]) .what")) == ["Wake Bo", "Wake Di"]
+  expect tab.texts(css(".lie-in")) == ["2 sleepers get up to 2 h 45 more in bed."]
+}
+
+test "what isn't a delay is left out" {
+  tab = open_night(small_night(), "04:00")
+  for typed in ["-5", "721", "soon", ""] {
+    report_delay(tab, typed)
+    expect tab.is_disabled("Undo")
+  }
+}
