@@ -4,6 +4,7 @@ import widgets/dialog
 import widgets/toasts
 import ./desk
 import ./rules/clock
+import ./views/alerts { Alerts }
 import ./views/round_screen { RoundScreen }
 
 view Page() {
@@ -13,7 +14,10 @@ view Page() {
       <p>"{desk.night.duty.train}, {clock.show(desk.now)}"</p>
       <UndoButton/>
     </header>
-    <main><RoundScreen/></main>
+    <main>
+      <Alerts/>
+      <RoundScreen/>
+    </main>
     <dialog.ConfirmDialog/>
     <toasts.ToastList/>
   </div>

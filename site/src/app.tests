@@ -1,5 +1,5 @@
 import test_tabs { css, open_tab, wait }
-import ./helpers { finish_next_visit, next_visit, open_night, small_night }
+import ./page_steps { finish_next_visit, next_visit, open_night, small_night }
 
 with test_tabs
 

@@ -1,5 +1,5 @@
 import test_tabs { css }
-import ../helpers { finish_next_visit, next_visit, open_night, report_delay, small_night }
+import ../page_steps { finish_next_visit, next_visit, open_night, report_delay, small_night }
 
 with test_tabs
 

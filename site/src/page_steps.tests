@@ -1,4 +1,4 @@
-// Opens the page on a night that a test has made.
+// Steps that the page tests share.
 import json
 import test_tabs { BrowserTab, css, open_blank_tab, wait }
 import ./desk { Saved }

@@ -1,0 +1,35 @@
+// What the attendant could do about a conflict, or about someone in the wrong car.
+import ./clock { Minute }
+import ./night { Night }
+import ./passenger { Berth, berths_in }
+import ./round
+import ./timetable { Car }
+
+pub fn in_wrong_car(night: Night) -> List<Berth> {
+  claim every berth, passenger in night.passengers {
+    result.has(berth) == night.is_in_wrong_car(berth, passenger)
+  }
+
+  var berths = List<Berth>()
+  for berth, passenger in night.passengers {
+    if night.is_in_wrong_car(berth, passenger) { berths.push(berth) }
+  }
+
+  berths
+}
+
+// The free berth that disturbs the fewest people, which is in an empty compartment if there's one.
+pub fn free_berth(night: Night, car: Car) -> Berth? {
+  berths_in(car)
+    .filter(berth => not night.passengers.has(berth))
+    .min_by(berth => night.passengers.count((other, _) => other.door == berth.door))
+}
+
+// When she'd have to be up, if it's her rest that's in the way of the round.
+pub fn shorter_rest(night: Night, now: Minute) -> Minute? {
+  rests_until = try night.duty.rests_until
+  var without_rest = night
+  without_rest.duty.rests_until = none
+  needed_at = try round.plan(without_rest, now).steps.first()?.start
+  if needed_at < rests_until { needed_at } else { none }
+}

@@ -1,0 +1,70 @@
+import test_tabs { css }
+import ../page_steps { finish_next_visit, next_visit, open_night, report_delay, small_night }
+import ../rules/helpers { aach, at, berth, booking, empty_night, enge }
+import ../rules/passenger { berths_in }
+
+with test_tabs
+
+test "a rest that's too long shows in the evening, with the time to get up" {
+  var night = small_night()
+  night.duty.rests_until = at("05:20")
+  tab = open_night(night, "21:00")
+  expect tab.texts(css(".conflicts li"))
+    == ["Cy in 2/5 asked for 45 min before Aach, and may get only 39."]
+  expect tab.texts(css(".next .badge")) == ["6 min late"]
+  tab.click("End my rest at 05:09")
+  expect tab.count(css(".conflicts")) == 0
+  expect next_visit(tab) == "Car 2, compartment 5 | 05:09 | Wake Cy"
+}
+
+test "a delay that shrinks shows at once who's short of time" {
+  var night = small_night()
+  night.report_delay(60, at("04:00"))
+  tab = open_night(night, "05:59")
+  finish_next_visit(tab)
+  expect tab.count(css(".conflicts")) == 0
+  report_delay(tab, "20")
+  expect tab.texts(css(".conflicts h2, .conflicts li")) == [
+    "2 conflicts",
+    "Ann in 1/1 asked for 30 min before Aach, and may get only 10.",
+    "Cy in 2/5 is awake, but of the 45 min before Aach may have had only 11.",
+  ]
+
+  expect tab.count(css(".conflicts button")) == 0
+}
+
+test "someone in the wrong car can be given a berth in an empty compartment" {
+  var night = empty_night()
+  night.duty.her_car = :rear
+  night.board(berth(:rear, 1), booking("Ann", aach, 30))
+  night.board(berth(:front, 7), booking("Eve", enge, 30))
+  night.report_delay(20, at("22:00"))
+  tab = open_night(night, "22:00")
+  expect tab.texts(css(".wrong-car p")) == [
+    "Eve in 1/7 is in the wrong car for Enge. Move them to car 2 before the train divides at Chur, as early as 07:35.",
+  ]
+
+  expect tab.texts(css("[data-chore=move]")) == ["Move Eve lower · to car 2, for Enge"]
+  tab.click("Move them to 2/2 lower")
+  expect tab.count(css(".wrong-car, [data-chore=move]")) == 0
+  expect tab.texts(css(".visit")).has("08:56 2/2 Wake Eve lower · 35 min before Enge, asked for 30")
+}
+
+test "with no berth free, the prompt stays until they've been walked through" {
+  var night = empty_night()
+  for place in berths_in(:rear) {
+    night.board(place, booking("Guest", aach, 30))
+    night.tick(place, :knock, at("05:00"))
+    night.tick(place, :bedding, at("05:30"))
+  }
+
+  night.board(berth(:front, 7), booking("Eve", enge, 30))
+  tab = open_night(night, "07:28")
+  expect tab.count(css(".wrong-car")) == 1 and tab.count(css(".wrong-car button")) == 0
+  expect tab.texts(css(".conflicts li"))
+    == ["Eve in 1/7 may not be moved before the train divides at Chur."]
+  finish_next_visit(tab)
+  finish_next_visit(tab)
+  expect tab.count(css(".notice")) == 0
+  expect tab.is_visible("The round is done")
+}
