@@ -9,6 +9,9 @@
   --card: #161e3d;
   --popover: #1a2346;
   --muted: #202a52;
+  --secondary: #27325f;
+  --accent: #2e3a6c;
+  --input: #5f6ca3;
   --border: #2b3665;
   --foreground: #eef0fa;
   --muted-foreground: #a9b3d6;
@@ -48,3 +51,7 @@
   background: var(--card);
 }
 .panel h2 { margin: 0; font-size: 1.25rem; }
+
+h2, h3 { font-family: var(--font-heading); }
+
+.toolbar { display: flex; align-items: center; gap: 0.25rem; margin-bottom: 1rem; }

@@ -3,18 +3,15 @@ import icons { Icon }
 import widgets/dialog
 import widgets/toasts
 import ./desk
-import ./rules/clock
 import ./views/alerts { Alerts }
 import ./views/round_screen { RoundScreen }
+import ./views/scene { Scene }
 
 view Page() {
   <div class="page dark">
-    <header>
-      <h1>"Wake-up round"</h1>
-      <p>"{desk.night.duty.train}, {clock.show(desk.now)}"</p>
-      <UndoButton/>
-    </header>
+    <Scene/>
     <main>
+      <div class="toolbar"><UndoButton/></div>
       <Alerts/>
       <RoundScreen/>
     </main>

@@ -76,3 +76,20 @@ pub fn lie_ins(night: Night) -> List<Int> {
     .map((berth, passenger) => jobs.extra_sleep(night, berth, passenger))
     .filter(minutes => minutes > 0)
 }
+
+pub type Presence = vacant | asleep | awake | gone
+
+// Someone who was never woken is still asleep, even after their stop.
+pub fn presence(night: Night, berth: Berth, now: Minute) -> Presence {
+  passenger = night.passengers.get(berth) else return :vacant
+  if passenger.service.woken_at is none { return :asleep }
+  if now > night.stop_of(passenger).expected(night.delay) { :gone } else { :awake }
+}
+
+pub fn headcount(night: Night, wanted: Presence, now: Minute) -> Int {
+  night.passengers.count((berth, _) => presence(night, berth, now) == wanted)
+}
+
+pub fn has_divided(night: Night, now: Minute) -> Bool {
+  night.timetable.divide() is some(divide) and now > divide.expected(night.delay)
+}

@@ -34,6 +34,7 @@ time { padding-top: 0.85rem; font-weight: 600; font-variant-numeric: tabular-num
 }
 .call ul { display: grid; flex: 1; gap: 0.5rem; min-width: 0; }
 .call .door-plate { margin-top: 0.25rem; }
+.tick { width: 2.5rem; height: 2.5rem; border: 1px dashed var(--input); border-radius: 50%; color: var(--muted-foreground); }
 
 .station { display: flex; flex-wrap: wrap; align-items: baseline; gap: 0 0.7rem; padding: 0.6rem 0 0.8rem; }
 .station h3 { margin: 0; color: var(--lamp); font-size: 1.3rem; overflow-wrap: anywhere; }

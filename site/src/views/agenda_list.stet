@@ -29,7 +29,7 @@ view VisitRow(visit: Visit) {
       <ul>
         for step in visit.steps key (step.job.berth.bunk, step.job.chore) { <JobLine step={step}/> }
       </ul>
-      <DoneButton visit={visit} class="ghost icon"><Icon name={icons.check}/></DoneButton>
+      <DoneButton visit={visit} class="ghost icon tick"><Icon name={icons.check}/></DoneButton>
     </div>
   </li>
 }
