@@ -4,12 +4,14 @@ import widgets/dialog
 import widgets/toasts
 import ./desk
 import ./views/alerts { Alerts }
+import ./views/practice_bar { PracticeBar }
 import ./views/round_screen { RoundScreen }
 import ./views/scene { Scene }
 
 view Page() {
   <div class="page dark">
     <Scene/>
+    <PracticeBar/>
     <main>
       <div class="toolbar"><UndoButton/></div>
       <Alerts/>

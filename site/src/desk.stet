@@ -34,8 +34,12 @@ fn first_visit() -> Saved {
 
 // Every change to the night goes through here, so that it's saved and can be undone.
 pub fn change<E>(name: Str, make_change: pure fn(edit Night) fails E) fails E {
+  change_saved(name, saved => make_change(edit saved.practice))
+}
+
+fn change_saved<E>(name: Str, make_change: pure fn(edit Saved) fails E) fails E {
   before = Version { saved: @store.value, change: @last_change }
-  @store.change(saved => make_change(edit saved.practice))
+  @store.change(make_change)
   @history.record(before)
   @last_change = name
 }
@@ -55,7 +59,29 @@ fn forget_history() {
 
 pub fn finish(visit: Visit) {
   done_at = @now
-  change("the visit to {words.door(@night.duty, visit.door)}", it => {
-    for step in visit.steps { it.tick(step.job.berth, step.job.chore, done_at) }
+  change(
+    "the visit to {words.door(@night.duty, visit.door)}",
+    it => visit.tick_off(edit it, done_at),
+  )
+}
+
+pub fn set_practice_clock(minute: Minute) {
+  change_saved("moving the clock on", saved => saved.practice_clock = minute)
+}
+
+// Plays a moment of the practice night, in which the visit that's due is made, if there's one. It
+// isn't a step of its own for Undo.
+pub fn play_a_moment() {
+  due = @coming_visits.first_where(visit => visit.start <= @now)
+  @store.change(saved => {
+    saved.practice_clock = due?.end else (saved.practice_clock + 1)
+    if due is some(visit) { visit.tick_off(edit saved.practice, visit.end) }
+  })
+}
+
+pub fn restart_practice() {
+  change_saved("starting over", saved => {
+    saved.practice = sample.sample_night()
+    saved.practice_clock = sample.starts_at
   })
 }

@@ -1,6 +1,7 @@
 // Combines the jobs at one door into visits, and puts the visits in order.
 import ./clock { Minute }
 import ./jobs { Job }
+import ./night { Night }
 import ./passenger { Door }
 import ./schedule { Step }
 
@@ -62,6 +63,10 @@ fn rank(step: Step, rush_until: Minute?) -> (Bool, Minute, Int, Int, Int, Int) {
 
 // One call at a door, for at least one job.
 pub data Visit { door: Door, start: Minute, end: Minute, steps: List<Step> }
+
+pub fn Visit.tick_off(self, edit night: Night, now: Minute) {
+  for step in @steps { night.tick(step.job.berth, step.job.chore, now) }
+}
 
 // Gathers the steps that follow one another at the same door, with the same aim.
 pub fn gather(steps: [Step]) -> List<Visit> {
