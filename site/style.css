@@ -55,3 +55,10 @@
 h2, h3 { font-family: var(--font-heading); }
 
 .toolbar { display: flex; align-items: center; gap: 0.25rem; margin-bottom: 1rem; }
+.toolbar [role="tablist"] { flex: 1; }
+.screen { --gap: 1rem; }
+
+.fields { display: grid; grid-template-columns: repeat(2, minmax(0, 1fr)); gap: 0.8rem; align-items: start; }
+.fields .whole-row { grid-column: 1 / -1; }
+.fields :is(input, select) { width: 100%; min-width: 0; }
+form footer .remove { margin-inline-end: auto; }

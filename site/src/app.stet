@@ -1,21 +1,46 @@
 // A sleeping car attendant's guide to the morning's knocks, trays and bedding.
 import icons { Icon }
 import widgets/dialog
+import widgets/tabs
 import widgets/toasts
 import ./desk
 import ./views/alerts { Alerts }
+import ./views/berths_screen { BerthsScreen }
 import ./views/practice_bar { PracticeBar }
 import ./views/round_screen { RoundScreen }
 import ./views/scene { Scene }
 
+table Screen | label: Str {
+  round      | "Round"
+  berths     | "Berths"
+}
+
 view Page() {
+  var screen = Screen.round
+
   <div class="page dark">
     <Scene/>
     <PracticeBar/>
     <main>
-      <div class="toolbar"><UndoButton/></div>
+      <div class="toolbar">
+        <tabs.Tabs
+          id="screens"
+          aria-label="Screens"
+          items={Screen.all}
+          selected={@screen}
+          on.select={@screen = value}
+        >
+          view label(choice) { {choice.label} }
+        </tabs.Tabs>
+        <UndoButton/>
+      </div>
       <Alerts/>
-      <RoundScreen/>
+      <tabs.Panel id="screens">
+        match @screen {
+          :round => <RoundScreen/>
+          :berths => <BerthsScreen/>
+        }
+      </tabs.Panel>
     </main>
     <dialog.ConfirmDialog/>
     <toasts.ToastList/>

@@ -1,5 +1,5 @@
 // How the page names things, where more than one view needs to.
-import ./rules/night { Duty }
+import ./rules/night { Duty, Refusal }
 import ./rules/passenger { Berth, Breakfast, Chore, Door }
 import ./rules/timetable { Car }
 
@@ -30,4 +30,11 @@ pub table chore_done(which: Chore) -> Str {
   :tray    => "Served breakfast"
   :bedding => "Bedding collected"
   :move    => "Moved"
+}
+
+pub table refusal(why: Refusal) -> Str {
+  :berth_taken  => "Someone else has that berth."
+  :berth_empty  => "This passenger is no longer in that berth."
+  :no_such_stop => "That stop is no longer in the timetable."
+  :stop_in_use  => "Passengers are going to this stop. Change their stops first."
 }
