@@ -62,3 +62,8 @@ h2, h3 { font-family: var(--font-heading); }
 .fields .whole-row { grid-column: 1 / -1; }
 .fields :is(input, select) { width: 100%; min-width: 0; }
 form footer .remove { margin-inline-end: auto; }
+
+/* A panel's heading, with a line about it and then its buttons. */
+.panel > header { display: flex; flex-wrap: wrap; align-items: center; gap: 0.5rem 1rem; margin-bottom: 0.8rem; }
+.panel > header > div { flex: 1 1 14rem; }
+.panel > header p { margin: 0; color: var(--muted-foreground); }

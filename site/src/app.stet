@@ -9,10 +9,12 @@ import ./views/berths_screen { BerthsScreen }
 import ./views/practice_bar { PracticeBar }
 import ./views/round_screen { RoundScreen }
 import ./views/scene { Scene }
+import ./views/timetable_screen { TimetableScreen }
 
 table Screen | label: Str {
   round      | "Round"
   berths     | "Berths"
+  timetable  | "Timetable"
 }
 
 view Page() {
@@ -39,6 +41,7 @@ view Page() {
         match @screen {
           :round => <RoundScreen/>
           :berths => <BerthsScreen/>
+          :timetable => <TimetableScreen/>
         }
       </tabs.Panel>
     </main>

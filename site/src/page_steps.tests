@@ -36,3 +36,18 @@ pub fn report_delay(tab: BrowserTab, minutes: Str) {
   tab.type("How late is the train now?", minutes)
   tab.press("enter")
 }
+
+pub fn add_stop(
+  tab: BrowserTab,
+  name: Str,
+  arrival: Str,
+  recovery: Str,
+  reached_by: Str = "Whole train",
+) {
+  tab.click("Add a stop")
+  tab.type("Station", name)
+  tab.type("Arrives", arrival)
+  tab.type("Reached by", reached_by)
+  tab.type(css("dialog .whole-row:last-child input"), recovery)
+  tab.click("Save")
+}

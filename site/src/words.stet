@@ -1,7 +1,7 @@
 // How the page names things, where more than one view needs to.
 import ./rules/night { Duty, Refusal }
 import ./rules/passenger { Berth, Breakfast, Chore, Door }
-import ./rules/timetable { Car }
+import ./rules/timetable { Car, Problem }
 
 pub fn car(duty: Duty, which: Car) -> Text { "car {duty.number_of(which)}" }
 
@@ -38,3 +38,11 @@ pub table refusal(why: Refusal) -> Str {
   :no_such_stop => "That stop is no longer in the timetable."
   :stop_in_use  => "Passengers are going to this stop. Change their stops first."
 }
+
+pub table timetable_problem(which: Problem) -> Str {
+  :whole_train_after_divide => "Every stop of the whole train has to come before those that only one car reaches."
+  :nowhere_to_divide        => "The train needs a stop to divide at, which the whole train reaches first."
+}
+
+// What a form says when it can't be saved as it is.
+pub data Unfinished { advice: Text }

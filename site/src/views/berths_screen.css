@@ -1,6 +1,3 @@
-header { display: flex; flex-wrap: wrap; align-items: baseline; gap: 0 0.8rem; margin-bottom: 0.7rem; }
-header p { margin: 0; color: var(--muted-foreground); }
-
 ol { display: grid; grid-template-columns: repeat(2, minmax(0, 1fr)); gap: 0.5rem; margin: 0; padding: 0; }
 @media (min-width: 34rem) { ol { grid-template-columns: repeat(4, minmax(0, 1fr)); } }
 @media (min-width: 58rem) { ol { grid-template-columns: repeat(6, minmax(0, 1fr)); } }

@@ -8,7 +8,7 @@ import ../rules/passenger {
   Berth, Booking, Breakfast, Chore, Drink, Meal, Notice, Passenger, berths_in,
 }
 import ../rules/timetable { Name, Stop }
-import ../words
+import ../words { Unfinished }
 
 const usual_notice = 30
 const all_berths: List<Berth> = berths_in(:front) + berths_in(:rear)
@@ -39,8 +39,6 @@ fn Draft.new(berth: Berth, occupant: Passenger?) -> Draft {
     is_fed: service.fed_at is not none,
   }
 }
-
-data Unfinished { advice: Text }
 
 fn Draft.booking(self) -> Booking {
   Booking {

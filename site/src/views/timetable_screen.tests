@@ -1,0 +1,74 @@
+import test_tabs { BrowserTab, css }
+import ../page_steps { add_stop, next_visit, open_night, small_night }
+import ../rules/helpers { at }
+
+with test_tabs
+
+fn open_timetable() -> BrowserTab {
+  var night = small_night()
+  night.report_delay(30, at("04:00"))
+  tab = open_night(night, "04:00")
+  tab.click("Timetable")
+  tab
+}
+
+test "the timetable shows how early each stop could come" {
+  expect open_timetable().texts(css(".stops tbody tr:has(td button)")) == [
+    "Aach 06:00 06:20 Whole train 10 min 2",
+    "Bern 06:10 06:30 Whole train 0 min 0",
+    "Chur 07:30 07:45 Whole train, which divides here 5 min 1",
+    "Davos 09:00 09:08 Only car 1 7 min 1",
+    "Enge 09:30 09:42 Only car 2 3 min 0",
+  ]
+}
+
+test "a new stop takes its place in order, and its slack brings the knocks forward" {
+  tab = open_timetable()
+  add_stop(tab, "Ulm", "430", "15")
+  add_stop(tab, "Hof", "23.30", "60")
+  expect tab.texts(css(".stops td button"))[..3] == ["Hof", "Ulm", "Aach"]
+  tab.click("Round")
+  expect next_visit(tab) == "Car 2, compartment 5 | 05:14 | Wake Cy"
+}
+
+test "a changed stop keeps its passengers" {
+  tab = open_timetable()
+  tab.click("Change Aach")
+  expect tab.value("Arrives") == "06:00"
+  tab.type("Arrives", "0530")
+  tab.click("Save")
+  tab.click("Round")
+  expect next_visit(tab) == "Car 2, compartment 5 | 04:59 | Wake Cy"
+}
+
+test "a stop that makes no sense is refused, with the reason" {
+  tab = open_timetable()
+  for (name, arrival, recovery, advice) in [
+    (" ", "0500", "0", "Give the station's name."),
+    ("Ulm", "2500", "0", "Give the arrival as a time, such as 05:40."),
+    ("Ulm", "0500", "", "Give the minutes that it can make up, or 0."),
+    (
+      "Ulm",
+      "0915",
+      "0",
+      "Every stop of the whole train has to come before those that only one car reaches.",
+    ),
+  ] {
+    add_stop(tab, name, arrival, recovery)
+    expect tab.texts(css("dialog .alert")) == [advice]
+    tab.click("Cancel")
+  }
+
+  expect tab.is_disabled("Undo")
+}
+
+test "only a stop where nobody leaves can be removed" {
+  tab = open_timetable()
+  tab.click("Change Aach")
+  tab.click("Remove")
+  expect tab.is_visible("Passengers are going to this stop. Change their stops first.")
+  tab.click("Cancel")
+  tab.click("Change Bern")
+  tab.click("Remove")
+  expect tab.texts(css(".stops td button")) == ["Aach", "Chur", "Davos", "Enge"]
+}
