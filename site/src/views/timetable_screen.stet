@@ -8,6 +8,7 @@ import ../rules/clock
 import ../rules/night { Night }
 import ../rules/timetable { Stop }
 import ../words
+import ./duty_panel { DutyPanel }
 import ./stop_form { StopForm }
 
 data Row {
@@ -88,6 +89,7 @@ pub view TimetableScreen() {
         }
       </data_table.Table>
     </section>
+    <DutyPanel/>
     match @form {
       :closed => {}
       :adding => <StopForm key="new" existing={none} on.close={@form = :closed}/>

@@ -1,0 +1,54 @@
+// The train and how she works it, in a few sentences.
+import locale
+import ../desk
+import ../rules/clock
+import ../rules/night { Duty, Night }
+import ../words
+import ./duty_form { DutyForm }
+
+fn set_duty(duty: Duty) {
+  desk.change("the train's details", night => night.duty = duty)
+}
+
+pub view DutyPanel() {
+  var is_editing = false
+
+  <section class="panel duty">
+    <header>
+      <div>
+        <h2>{desk.night.duty.train}</h2>
+        <p>"Leaves on the evening of {locale.date(desk.night.duty.evening)}"</p>
+      </div>
+      <button on.click={@is_editing = true}>"Change details"</button>
+    </header>
+    <ul>
+      for line in describe(desk.night) { <li>{line}</li> }
+    </ul>
+    if @is_editing {
+      <DutyForm
+        key="details"
+        title="The train"
+        duty={desk.night.duty}
+        on.save={set_duty(value)}
+        on.close={@is_editing = false}
+      />
+    }
+  </section>
+}
+
+fn describe(night: Night) -> List<Text> {
+  duty = night.duty
+  var lines: List<Text> = ["Each visit is planned with {duty.margin} min to spare."]
+  if duty.rests_until is some(minute) {
+    lines.push("Nothing is planned before {clock.show(minute)}, while you rest.")
+  }
+
+  if night.timetable.divide() is some(divide) {
+    (hers, other) = (words.car(duty, duty.her_car), words.car(duty, duty.her_car.other()))
+    lines.push(
+      "You stay with {hers} at {divide.name}, so everyone in {other} is served before then."
+    )
+  }
+
+  lines
+}
