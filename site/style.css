@@ -54,6 +54,17 @@
 
 h2, h3 { font-family: var(--font-heading); }
 
+.mode-bar {
+  display: flex;
+  flex-wrap: wrap;
+  align-items: center;
+  justify-content: space-between;
+  gap: 0.3rem 1rem;
+  padding: 0.45rem calc(max(0px, 50% - 36rem) + clamp(0.75rem, 3vw, 2rem));
+  background: #131a38;
+  font-size: 0.9rem;
+}
+
 .toolbar { display: flex; align-items: center; gap: 0.25rem; margin-bottom: 1rem; }
 .toolbar [role="tablist"] { flex: 1; }
 .screen { --gap: 1rem; }

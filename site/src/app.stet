@@ -4,41 +4,28 @@ import widgets/dialog
 import widgets/tabs
 import widgets/toasts
 import ./desk
+import ./screens { Screen }
 import ./views/alerts { Alerts }
 import ./views/berths_screen { BerthsScreen }
+import ./views/night_switch { NightSwitch }
 import ./views/practice_bar { PracticeBar }
 import ./views/round_screen { RoundScreen }
 import ./views/scene { Scene }
 import ./views/timetable_screen { TimetableScreen }
 
-table Screen | label: Str {
-  round      | "Round"
-  berths     | "Berths"
-  timetable  | "Timetable"
-}
-
 view Page() {
-  var screen = Screen.round
-
   <div class="page dark">
     <Scene/>
-    <PracticeBar/>
+    <div class="mode-bar">
+      if desk.is_practice { <PracticeBar/> }
+      <NightSwitch/>
+    </div>
     <main>
-      <div class="toolbar">
-        <tabs.Tabs
-          id="screens"
-          aria-label="Screens"
-          items={Screen.all}
-          selected={@screen}
-          on.select={@screen = value}
-        >
-          view label(choice) { {choice.label} }
-        </tabs.Tabs>
-        <UndoButton/>
-      </div>
+      <Toolbar/>
       <Alerts/>
-      <tabs.Panel id="screens">
-        match @screen {
+      // A form that's open on one night mustn't be saved into the other.
+      <tabs.Panel id="screens" key={desk.is_practice}>
+        match screens.current {
           :round => <RoundScreen/>
           :berths => <BerthsScreen/>
           :timetable => <TimetableScreen/>
@@ -47,6 +34,21 @@ view Page() {
     </main>
     <dialog.ConfirmDialog/>
     <toasts.ToastList/>
+  </div>
+}
+
+view Toolbar() {
+  <div class="toolbar">
+    <tabs.Tabs
+      id="screens"
+      aria-label="Screens"
+      items={Screen.all}
+      selected={screens.current}
+      on.select={screens.show(value)}
+    >
+      view label(choice) { {choice.label} }
+    </tabs.Tabs>
+    <UndoButton/>
   </div>
 }
 

@@ -7,9 +7,16 @@ import ./rules/night { Night }
 import ./rules/round
 import ./rules/visits { Visit }
 import ./sample
+import ./wall_clock
 import ./words
 
-pub data Saved is Json { practice: Night, practice_clock: Minute }
+// Her own night and the practice night are kept apart, so that neither can spoil the other.
+pub data Saved is Json {
+  practice: Night,
+  practice_clock: Minute,
+  own: Night? = none,
+  shows_own: Bool = false,
+}
 
 // A state to go back to, and the name of the change that led to it.
 data Version { saved: Saved, change: Text }
@@ -23,8 +30,22 @@ var history = undo.History<Version>.new(max_steps: 50)
 // The change that Undo would take back, or "" if there's none.
 pub var last_change = ""
 
-pub live night = @store.value.practice
-pub live now = @store.value.practice_clock
+pub live own_night = @store.value.own
+pub live is_practice = not @store.value.shows_own or @own_night is none
+pub live is_unreadable = @store.is_unreadable
+
+pub live night = if @is_practice {
+  @store.value.practice
+} else {
+  @own_night else @store.value.practice
+}
+
+pub live now = if @is_practice {
+  @store.value.practice_clock
+} else {
+  clock.minute_in_night(@night.duty.evening, wall_clock.local)
+}
+
 pub live plan = round.plan(@night, @now)
 pub live coming_visits = visits.gather(@plan.steps)
 
@@ -34,7 +55,14 @@ fn first_visit() -> Saved {
 
 // Every change to the night goes through here, so that it's saved and can be undone.
 pub fn change<E>(name: Str, make_change: pure fn(edit Night) fails E) fails E {
-  change_saved(name, saved => make_change(edit saved.practice))
+  changes_own = not @is_practice
+  change_saved(name, saved => {
+    if changes_own and edit saved.own is some(own) {
+      make_change(edit own)
+    } else {
+      make_change(edit saved.practice)
+    }
+  })
 }
 
 fn change_saved<E>(name: Str, make_change: pure fn(edit Saved) fails E) fails E {
@@ -63,6 +91,17 @@ pub fn finish(visit: Visit) {
     "the visit to {words.door(@night.duty, visit.door)}",
     it => visit.tick_off(edit it, done_at),
   )
+}
+
+pub fn begin_own_night(own: Night) {
+  show_own_night(true)
+  change_saved("starting a new night", saved => saved.own = own)
+}
+
+// Undo is only for the night that she's looking at.
+pub fn show_own_night(shows_own: Bool) {
+  @store.change(saved => saved.shows_own = shows_own)
+  forget_history()
 }
 
 pub fn set_practice_clock(minute: Minute) {

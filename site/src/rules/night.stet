@@ -41,10 +41,8 @@ pub Night is Json
 
 pub fn Night.new(duty: Duty) -> Night { Night { duty } }
 
-// The same train on another evening, with nobody aboard yet.
-pub fn Night.again(self, evening: time.Date) -> Night {
-  Night { duty: Duty { ..@duty, evening }, timetable: @timetable }
-}
+// Another night on the same route, with nobody aboard yet.
+pub fn Night.again(self, duty: Duty) -> Night { Night { duty, timetable: @timetable } }
 
 pub fn Night.stop_of(self, passenger: Passenger) -> Stop {
   @timetable.stop(passenger.booking.stop_id) else panic("a passenger's stop isn't in the timetable")

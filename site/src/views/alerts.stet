@@ -10,6 +10,11 @@ import ../words
 
 pub view Alerts() {
   <div class="alerts">
+    if desk.is_unreadable {
+      <p class="alert danger">
+        "What was saved in this browser can't be read, so this is the practice night."
+      </p>
+    }
     if not desk.plan.conflicts.is_empty() { <Conflicts/> }
     for berth in advice.in_wrong_car(desk.night) key berth { <WrongCar berth={berth}/> }
   </div>

@@ -12,6 +12,9 @@ pub view BerthsScreen() {
   var open_berth: Berth? = none
 
   <div class="stack screen">
+    if desk.night.timetable.stops.is_empty() {
+      <p class="alert">"Enter the timetable first, so that passengers have stops to leave at."</p>
+    }
     for car in Car.all { <CarPlan car={car} on.choose={@open_berth = value}/> }
     if @open_berth is some(berth) {
       <PassengerForm key={berth} berth={berth} on.close={@open_berth = none}/>

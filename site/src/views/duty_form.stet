@@ -23,13 +23,16 @@ fn Draft.new(duty: Duty) -> Draft {
   Draft { train, evening, front_number, rear_number, her_car, rests_until: rest, margin }
 }
 
-fn name_from(typed: Str, advice: Str) -> Name { Name.of(unicode.trim(typed)) else fail Unfinished { advice } }
+fn name_from(typed: Str, advice: Str) -> Name {
+  Name.of(unicode.trim(typed)) else fail Unfinished { advice }
+}
 
 fn Draft.duty(self) -> Duty {
   rests_until = clock.parse(@rests_until)
   duty = Duty {
     train: name_from(@train, "Give the train a name."),
-    evening: @evening else fail Unfinished { advice: "Give the date of the evening that it leaves." },
+    evening: @evening
+      else fail Unfinished { advice: "Give the date of the evening that it leaves." },
     front_number: name_from(@front_number, "Give each car a number."),
     rear_number: name_from(@rear_number, "Give each car a number."),
     her_car: @her_car,
@@ -37,9 +40,14 @@ fn Draft.duty(self) -> Duty {
     margin: @margin else fail Unfinished { advice: "Give 0 to 30 minutes to spare." },
   }
 
-  if duty.front_number == duty.rear_number { fail Unfinished { advice: "Give the cars different numbers." } }
+  if duty.front_number == duty.rear_number {
+    fail Unfinished { advice: "Give the cars different numbers." }
+  }
+
   if rests_until is none and not @rests_until.is_blank() {
-    fail Unfinished { advice: "Give the end of your rest as a time, such as 05:00, or leave it blank." }
+    fail Unfinished {
+      advice: "Give the end of your rest as a time, such as 05:00, or leave it blank.",
+    }
   }
 
   duty
@@ -75,11 +83,18 @@ pub view DutyForm(title: Str, duty: Duty, on.save: Duty, on.close, children: vie
 
 view DutyFields(edit draft: Draft) {
   <div class="fields">
-    <label class="whole-row">"Train" <input autofocus maxlength="50" value={edit @draft.train}/></label>
-    <label class="whole-row">"Leaves on the evening of" <input type="date" value={edit @draft.evening}/></label>
+    <label class="whole-row">
+      "Train" <input autofocus maxlength="50" value={edit @draft.train}/>
+    </label>
+    <label class="whole-row">
+      "Leaves on the evening of" <input type="date" value={edit @draft.evening}/>
+    </label>
     <label>"Front car" <input maxlength="3" value={edit @draft.front_number}/></label>
     <label>"Rear car" <input maxlength="3" value={edit @draft.rear_number}/></label>
-    <label>"I rest until" <input inputmode="numeric" placeholder="No rest" value={edit @draft.rests_until}/></label>
+    <label>
+      "I rest until"
+      <input inputmode="numeric" placeholder="No rest" value={edit @draft.rests_until}/>
+    </label>
     <label>"Minutes to spare" <input inputmode="numeric" value={edit @draft.margin}/></label>
     <label class="whole-row">
       "If the train divides, I stay with"

@@ -1,6 +1,7 @@
 // The screen that she works from through the night.
 import icons { Icon }
 import ../desk
+import ../screens
 import ./agenda_list { AgendaList }
 import ./delay_panel { DelayControl, StopsAhead }
 import ./done_list { DoneList }
@@ -30,8 +31,20 @@ pub view RoundScreen() {
 
 view NothingLeft() {
   <section class="panel empty">
-    <Icon name={icons.sunrise}/>
-    <h2>"The round is done"</h2>
-    <p>"There's nothing left for you to knock for, carry or collect."</p>
+    if desk.night.timetable.stops.is_empty() {
+      <Icon name={icons.route}/>
+      <h2>"Start with the timetable"</h2>
+      <p>"Every knock is counted back from a stop."</p>
+      <button class="primary" on.click={screens.show(:timetable)}>"Enter the stops"</button>
+    } else if desk.night.passengers.size == 0 {
+      <Icon name={icons.bed_single}/>
+      <h2>"Nobody is aboard yet"</h2>
+      <p>"Note each passenger's stop, notice and breakfast as they board."</p>
+      <button class="primary" on.click={screens.show(:berths)}>"Fill the berths"</button>
+    } else {
+      <Icon name={icons.sunrise}/>
+      <h2>"The round is done"</h2>
+      <p>"There's nothing left for you to knock for, carry or collect."</p>
+    }
   </section>
 }
