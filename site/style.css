@@ -11,11 +11,14 @@
   --muted: #202a52;
   --secondary: #27325f;
   --accent: #2e3a6c;
-  --input: #5f6ca3;
+  --input: #7380b8;
+  --sidebar: #0c1229;
   --border: #2b3665;
   --foreground: #eef0fa;
   --muted-foreground: #a9b3d6;
   --primary: #f2b84b;
+  --primary-text: #f6c667;
+  --ring: #f6c667;
   --primary-foreground: #241903;
 
   --lamp: #f6c667;
@@ -71,7 +74,7 @@ h2, h3 { font-family: var(--font-heading); }
 
 .fields { display: grid; grid-template-columns: repeat(2, minmax(0, 1fr)); gap: 0.8rem; align-items: start; }
 .fields .whole-row { grid-column: 1 / -1; }
-.fields :is(input, select) { width: 100%; min-width: 0; }
+.fields :is(input:not([type="checkbox"]), select) { width: 100%; min-width: 0; }
 form footer .remove { margin-inline-end: auto; }
 
 /* A panel's heading, with a line about it and then its buttons. */

@@ -111,7 +111,7 @@ pub fn set_practice_clock(minute: Minute) {
 // Plays a moment of the practice night, in which the visit that's due is made, if there's one. It
 // isn't a step of its own for Undo.
 pub fn play_a_moment() {
-  due = @coming_visits.first_where(visit => visit.start <= @now)
+  due = copy @coming_visits.first_where(visit => visit.start <= @now)
   @store.change(saved => {
     saved.practice_clock = due?.end else (saved.practice_clock + 1)
     if due is some(visit) { visit.tick_off(edit saved.practice, visit.end) }

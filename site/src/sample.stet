@@ -55,6 +55,7 @@ fn build() -> Night {
     evening: time.Date { year: 2027, month: 3, day: 12 },
     front_number: "21",
     rear_number: "22",
+    has_relief: true,
     rests_until: at("05:00"),
   })
 

@@ -70,18 +70,19 @@ pub fn done(night: Night) -> List<Done> {
 }
 
 // What the delay gives each passenger who's still asleep, leaving out those who gain nothing.
-pub fn lie_ins(night: Night) -> List<Int> {
+pub fn lie_ins(night: Night, now: Minute) -> List<Int> {
   night.passengers
-    .filter((_, passenger) => passenger.service.woken_at is none)
+    .filter((berth, _) => presence(night, berth, now) == :asleep)
     .map((berth, passenger) => jobs.extra_sleep(night, berth, passenger))
     .filter(minutes => minutes > 0)
 }
 
 pub type Presence = vacant | asleep | awake | gone
 
-// Someone who was never woken is still asleep, even after their stop.
+// Someone who was never woken is still asleep, even after their stop, unless a colleague has them.
 pub fn presence(night: Night, berth: Berth, now: Minute) -> Presence {
   passenger = night.passengers.get(berth) else return :vacant
+  if has_divided(night, now) and jobs.is_relieved(night, berth, passenger) { return :gone }
   if passenger.service.woken_at is none { return :asleep }
   if now > night.stop_of(passenger).expected(night.delay) { :gone } else { :awake }
 }

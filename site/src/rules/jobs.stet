@@ -37,6 +37,21 @@ pub fn is_parted_from_her(night: Night, berth: Berth, passenger: Passenger) -> B
   car != night.duty.her_car or berth.door.car != night.duty.her_car
 }
 
+// Whether a colleague will be in this passenger's car after the divide, and until their stop.
+pub fn is_relieved(night: Night, berth: Berth, passenger: Passenger) -> Bool {
+  car = berth.door.car
+  night.duty.has_relief and car != night.duty.her_car and night.stop_of(passenger).only_car == car
+}
+
+// Whether a job is left to that colleague, since it isn't due until the train has divided.
+pub fn is_handed_over(night: Night, job: Job) -> Bool {
+  passenger = night.passengers.get(job.berth) else return false
+  divide = night.timetable.divide() else return false
+  job.chore != :move
+    and is_relieved(night, job.berth, passenger)
+    and job.due > night.earliest(divide)
+}
+
 // When a chore has to be finished, if the train is running with this delay.
 pub fn due(night: Night, berth: Berth, passenger: Passenger, chore: Chore, delay: Delay) -> Minute {
   arrival = night.timetable.earliest(night.stop_of(passenger), delay)
@@ -46,7 +61,8 @@ pub fn due(night: Night, berth: Berth, passenger: Passenger, chore: Chore, delay
   if night.is_in_wrong_car(berth, passenger) {
     // They have to dress and pack for the move, just as they would for their stop.
     min(arrival, divides_at) - ahead
-  } else if is_parted_from_her(night, berth, passenger) {
+  } else if is_parted_from_her(night, berth, passenger)
+      and not is_relieved(night, berth, passenger) {
     min(arrival - ahead, divides_at - if chore == :bedding { 0 } else { minutes_to_get_up })
   } else {
     arrival - ahead
@@ -68,6 +84,13 @@ pub spec fn is_waiting(night: Night, berth: Berth, chore: Chore) -> Bool {
   night.passengers.get(berth) is some(passenger) and is_owed(night, berth, passenger, chore)
 }
 
+// A knock that meets its deadline gives the notice that was asked for.
+pub spec fn gives_notice(night: Night, job: Job) -> Bool {
+  passenger = night.passengers.get(job.berth) else return false
+  arrival = night.timetable.earliest(night.stop_of(passenger), night.delay)
+  job.chore != :knock or job.due + passenger.booking.notice <= arrival
+}
+
 pub fn outstanding(night: Night) -> List<Job> {
   // All that's owed is listed once, and nothing else is listed.
   claim every berth: Berth {
@@ -80,6 +103,8 @@ pub fn outstanding(night: Night) -> List<Job> {
     night.passengers.get(job.berth) is some(it)
       and job.due == due(night, job.berth, it, job.chore, night.delay)
   }
+
+  claim every job in result { gives_notice(night, job) }
 
   var jobs = List<Job>()
   for berth, passenger in night.passengers {

@@ -15,6 +15,8 @@ pub data Duty is Json {
   rear_number: Name = "2",
   // The car that she stays with if the train divides.
   her_car: Car = :front,
+  // Whether a colleague takes over the other car at the divide.
+  has_relief: Bool = false,
   // Nothing is planned before her rest is over.
   rests_until: TimetableMinute? = none,
   // Each visit is planned to end this long before it has to, since people are slow to answer.

@@ -8,34 +8,48 @@ import ./passenger { Berth, Chore }
 import ./schedule { Step }
 import ./visits
 
-// The steps that are left, in order and with their times, and the promises that they can't keep.
-pub data Round { steps: List<Step>, conflicts: List<Conflict> }
+pub data Round {
+  // What's left for her to do, in order and with its times.
+  steps: List<Step>,
+  // What's left to the colleague who takes over the other car.
+  handover: List<Job>,
+  conflicts: List<Conflict>,
+}
+
+spec fn times_planned(round: Round, berth: Berth, chore: Chore) -> Int {
+  times_listed(round.steps.map(step => step.job), berth, chore)
+    + times_listed(round.handover, berth, chore)
+}
 
 pub fn plan(night: Night, now: Minute) -> Round {
   // All that's owed is planned once, and nothing else is planned.
   claim every berth: Berth {
     every chore: Chore {
-      times_listed(result.steps.map(step => step.job), berth, chore)
-        == if is_waiting(night, berth, chore) { 1 } else { 0 }
+      times_planned(result, berth, chore) == if is_waiting(night, berth, chore) { 1 } else { 0 }
     }
   }
 
-  // Nobody is left asleep, or in a car that turns off before their stop.
+  // Each sleeper gets one knock, and each order one tray. Whatever the delay, there's no second.
   claim every berth, passenger in night.passengers {
-    spec planned = result.steps.map(step => step.job)
-    spec is_astray = night.stop_of(passenger).only_car is some(car) and car != berth.door.car
-    (passenger.service.woken_at is not none or times_listed(planned, berth, :knock) == 1)
-      and (not is_astray
-        or passenger.service.moved_at is not none
-        or times_listed(planned, berth, :move) == 1)
+    spec is_asleep = passenger.service.woken_at is none
+    spec is_hungry = passenger.booking.breakfast is not none and passenger.service.fed_at is none
+    times_planned(result, berth, :knock) == (if is_asleep { 1 } else { 0 })
+      and times_planned(result, berth, :tray) == (if is_hungry { 1 } else { 0 })
   }
 
-  // Whatever the delay, nobody is woken or given breakfast a second time.
-  claim every step in result.steps {
-    night.passengers.get(step.job.berth) is some(passenger)
-      and (step.job.chore != :knock or passenger.service.woken_at is none)
-      and (step.job.chore != :tray or passenger.service.fed_at is none)
+  // Nobody is left in a car that turns off before their stop.
+  claim every berth, passenger in night.passengers {
+    if passenger.service.moved_at is none and night.stop_of(passenger).only_car is some(car) {
+      car == berth.door.car or times_planned(result, berth, :move) == 1
+    }
   }
+
+  // She hands over only if there's a colleague, never a move, and with time for the full notice.
+  claim every job in result.handover {
+    night.duty.has_relief and job.berth.door.car != night.duty.her_car and job.chore != :move
+  }
+
+  claim every job in result.handover { jobs.gives_notice(night, job) }
 
   // Everyone gets their notice, and is moved before the divide, or else the conflict is listed.
   claim every step in result.steps {
@@ -55,8 +69,22 @@ pub fn plan(night: Night, now: Minute) -> Round {
   claim every at in 1..result.steps.size { result.steps[at].start >= result.steps[at - 1].end() }
 
   from = max(now, night.duty.rests_until else now)
-  steps = arrange(jobs.outstanding(night), night.duty.margin, from)
-  Round { conflicts: conflicts.find(night, steps, now), steps }
+  (hers, handover) = share_out(night, jobs.outstanding(night))
+  steps = arrange(hers, night.duty.margin, from)
+  Round { conflicts: conflicts.find(night, steps, now), steps, handover }
+}
+
+// Separates her own jobs from her colleague's.
+fn share_out(night: Night, owed: [Job]) -> (List<Job>, List<Job>) {
+  claim is_permutation(result.0 + result.1, owed)
+  claim every job in result.1 { owed.has(job) and jobs.is_handed_over(night, job) }
+
+  var hers = List<Job>(), handover = List<Job>()
+  for job in owed {
+    if jobs.is_handed_over(night, job) { handover.push(job) } else { hers.push(job) }
+  }
+
+  (hers, handover)
 }
 
 fn arrange(owed: [Job], margin: Int, from: Minute) -> List<Step> {

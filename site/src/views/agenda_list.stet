@@ -42,6 +42,11 @@ view StopRow(stop: Stop) {
       <small>{about_stop(desk.night, stop)}</small>
       if agenda.is_divide(desk.night, stop) {
         <span class="badge warning"><Icon name={icons.split}/>"Train divides"</span>
+        if not desk.plan.handover.is_empty() {
+          <span class="badge warning">
+            <Icon name={icons.clipboard_list}/>"Give your colleague the note"
+          </span>
+        }
       }
     </div>
   </li>

@@ -34,7 +34,9 @@ pub view DelayControl() {
         "+5"
       </button>
     </div>
-    <p class="lie-in" role="status">{lie_in_news(@delay.minutes, agenda.lie_ins(desk.night))}</p>
+    <p class="lie-in" role="status">
+      {lie_in_news(@delay.minutes, agenda.lie_ins(desk.night, desk.now))}
+    </p>
     if @delay.minutes > 0 {
       <footer>
         <small>"As of {clock.show(@delay.reported_at)}"</small>

@@ -13,14 +13,25 @@ data Draft {
   front_number: Text,
   rear_number: Text,
   her_car: Car,
+  has_relief: Bool,
   rests_until: Text,
   margin: Margin?,
 }
 
 fn Draft.new(duty: Duty) -> Draft {
-  Duty { train, evening, front_number, rear_number, her_car, rests_until, margin } = duty
+  Duty { train, evening, front_number, rear_number, her_car, has_relief, rests_until, margin } =
+    duty
   rest = rests_until.map(minute => clock.show(minute)) else ""
-  Draft { train, evening, front_number, rear_number, her_car, rests_until: rest, margin }
+  Draft {
+    train,
+    evening,
+    front_number,
+    rear_number,
+    her_car,
+    has_relief,
+    rests_until: rest,
+    margin,
+  }
 }
 
 fn name_from(typed: Str, advice: Str) -> Name {
@@ -36,6 +47,7 @@ fn Draft.duty(self) -> Duty {
     front_number: name_from(@front_number, "Give each car a number."),
     rear_number: name_from(@rear_number, "Give each car a number."),
     her_car: @her_car,
+    has_relief: @has_relief,
     rests_until,
     margin: @margin else fail Unfinished { advice: "Give 0 to 30 minutes to spare." },
   }
@@ -102,6 +114,10 @@ view DutyFields(edit draft: Draft) {
         <option value="front">"The front car"</option>
         <option value="rear">"The rear car"</option>
       </select>
+    </label>
+    <label class="whole-row">
+      <input type="checkbox" checked={edit @draft.has_relief}/>
+      "A colleague takes over the other car"
     </label>
   </div>
 }

@@ -45,9 +45,13 @@ fn describe(night: Night) -> List<Text> {
 
   if night.timetable.divide() is some(divide) {
     (hers, other) = (words.car(duty, duty.her_car), words.car(duty, duty.her_car.other()))
-    lines.push(
-      "You stay with {hers} at {divide.name}, so everyone in {other} is served before then."
-    )
+    rest_of_train = if duty.has_relief {
+      "and a colleague takes over {other}"
+    } else {
+      "so everyone in {other} is served before then"
+    }
+
+    lines.push("You stay with {hers} at {divide.name}, {rest_of_train}.")
   }
 
   lines

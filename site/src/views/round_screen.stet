@@ -5,6 +5,7 @@ import ../screens
 import ./agenda_list { AgendaList }
 import ./delay_panel { DelayControl, StopsAhead }
 import ./done_list { DoneList }
+import ./handover_note { HandoverNote }
 import ./next_visit { NextVisit }
 
 pub view RoundScreen() {
@@ -23,6 +24,7 @@ pub view RoundScreen() {
       <DelayControl/>
       <div class="later column-end">
         <StopsAhead/>
+        <HandoverNote/>
         <DoneList/>
       </div>
     </div>
