@@ -2,7 +2,8 @@
 import ./clock { Minute }
 import ./jobs
 import ./night { Night }
-import ./passenger { Berth, Chore }
+import ./passenger { Berth, Breakfast, Chore }
+import ./round { Round }
 import ./timetable { Stop }
 import ./visits { Visit }
 
@@ -93,4 +94,21 @@ pub fn headcount(night: Night, wanted: Presence, now: Minute) -> Int {
 
 pub fn has_divided(night: Night, now: Minute) -> Bool {
   night.timetable.divide() is some(divide) and now > divide.expected(night.delay)
+}
+
+// The breakfasts that she still has to carry, in no particular order.
+pub fn trays_left(night: Night, round: Round) -> List<Breakfast> {
+  round.steps
+    .filter(step => step.job.chore == :tray)
+    .filter_map(step => night.passengers[step.job.berth].booking.breakfast)
+}
+
+// When a passenger was woken, or else when she or her colleague will have knocked.
+pub fn wake_time(night: Night, round: Round, berth: Berth) -> Minute? {
+  if night.passengers.get(berth)?.service.woken_at is some(minute) { return minute }
+  for step in round.steps {
+    if step.job.berth == berth and step.job.chore == :knock { return step.end() }
+  }
+
+  round.handover.first_where(job => job.berth == berth and job.chore == :knock)?.due
 }

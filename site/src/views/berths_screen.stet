@@ -7,6 +7,7 @@ import ../rules/passenger { Berth, Bunk, Door, compartments_a_car }
 import ../rules/timetable { Car }
 import ../words
 import ./passenger_form { PassengerForm }
+import ./passenger_list { PassengerList }
 
 pub view BerthsScreen() {
   var open_berth: Berth? = none
@@ -16,6 +17,7 @@ pub view BerthsScreen() {
       <p class="alert">"Enter the timetable first, so that passengers have stops to leave at."</p>
     }
     for car in Car.all { <CarPlan car={car} on.choose={@open_berth = value}/> }
+    if desk.night.passengers.size > 0 { <PassengerList/> }
     if @open_berth is some(berth) {
       <PassengerForm key={berth} berth={berth} on.close={@open_berth = none}/>
     }

@@ -7,6 +7,7 @@ import ./delay_panel { DelayControl, StopsAhead }
 import ./done_list { DoneList }
 import ./handover_note { HandoverNote }
 import ./next_visit { NextVisit }
+import ./pantry { Pantry }
 
 pub view RoundScreen() {
   <div class="round">
@@ -24,6 +25,7 @@ pub view RoundScreen() {
       <DelayControl/>
       <div class="later column-end">
         <StopsAhead/>
+        <Pantry/>
         <HandoverNote/>
         <DoneList/>
       </div>

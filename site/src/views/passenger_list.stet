@@ -1,0 +1,70 @@
+// Every passenger in one table, for when someone asks, "When will you wake me?"
+import fields
+import extra/data_table
+import ../desk
+import ../rules/agenda
+import ../rules/clock { Minute }
+import ../rules/conflicts
+import ../rules/night { Night }
+import ../rules/passenger { Berth, Passenger }
+import ../rules/round { Round }
+import ../words
+
+data Row {
+  berth: Text,
+  name: Text,
+  stop: Text,
+  breakfast: Text,
+  wake_up: Minute,
+  asked: Int,
+  gets: Int,
+}
+
+pub Row is fields.Fields
+
+const columns: List<data_table.Column> = [
+  data_table.column("name", "Passenger"),
+  data_table.column("berth", "Berth"),
+  data_table.column("stop", "Stop"),
+  data_table.column("breakfast", "Breakfast"),
+  data_table.column("wake_up", "Awake by", numeric: true, searchable: false),
+  data_table.column("asked", "Asked for", numeric: true, searchable: false),
+  data_table.column("gets", "Gets at least", numeric: true, searchable: false),
+]
+
+fn Row.new(night: Night, plan: Round, berth: Berth, passenger: Passenger) -> Row {
+  wake_up = agenda.wake_time(night, plan, berth) else panic("a sleeper has no knock")
+  Row {
+    berth: words.berth(night.duty, berth),
+    name: passenger.booking.name,
+    stop: night.stop_of(passenger).name,
+    breakfast: passenger.booking.breakfast.map(order => words.breakfast(order)) else "None",
+    wake_up,
+    asked: passenger.booking.notice,
+    gets: max(0, conflicts.notice_given(night, passenger, wake_up)),
+  }
+}
+
+pub view PassengerList() {
+  live rows =
+    desk.night.passengers.map((berth, passenger) => Row(desk.night, desk.plan, berth, passenger))
+  live table =
+    data_table.table(@rows, row => row.berth, columns, default_sort: "wake_up", is_paged: false)
+
+  <section class="panel passengers">
+    <header>
+      <div><h2>"Who's woken when"</h2></div>
+      <data_table.Search table={@table} label="Find a passenger"/>
+    </header>
+    <data_table.Table table={@table} label="Passengers">
+      view cell(row, field) {
+        match field {
+          "wake_up" => "{clock.show(row.wake_up)}"
+          "asked" => "{clock.show_span(row.asked)}"
+          "gets" => <span class.danger={row.gets < row.asked}>{clock.show_span(row.gets)}</span>
+          else => "{@table.cell_text(row, field)}"
+        }
+      }
+    </data_table.Table>
+  </section>
+}

@@ -1,0 +1,24 @@
+import test_tabs { css }
+import ../page_steps { open_night, small_night }
+import ../rules/helpers { at, berth, booking, enge }
+
+with test_tabs
+
+test "the list says when each is woken, and what notice that gives" {
+  var night = small_night()
+  night.duty.has_relief = true
+  night.board(berth(:rear, 9), booking("Eve", enge, 40))
+  night.tick(berth(:rear, 5), :knock, at("05:17"))
+  tab = open_night(night, "05:18")
+  tab.click("Berths")
+  rows = css(".passengers tbody tr:has(td span)")
+  expect tab.texts(rows) == [
+    "Cy 2/5 lower Aach None 05:17 45 min 43 min",
+    "Ann 1/1 lower Aach Cooked with tea 05:23 30 min 37 min",
+    "Bo 1/1 upper Chur None 07:05 20 min 25 min",
+    "Di 1/3 lower Davos None 08:25 30 min 35 min",
+    "Eve 2/9 lower Enge None 08:50 40 min 40 min",
+  ]
+
+  expect tab.texts(css(".passengers .danger")) == ["43 min"]
+}
