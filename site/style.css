@@ -3,22 +3,18 @@
 @palette { color: #f2b84b; gray: cool }
 
 /* The page is always dark, since it's read in the corridor of a sleeping car. */
-:root, .dark {
-  color-scheme: dark;
+.dark {
   --background: #0c1229;
   --card: #161e3d;
   --popover: #1a2346;
   --muted: #202a52;
   --secondary: #27325f;
-  --accent: #2e3a6c;
-  --input: #7380b8;
-  --sidebar: #0c1229;
+  --accent: #293464;
+  --input: #7d8ac2;
   --border: #2b3665;
   --foreground: #eef0fa;
   --muted-foreground: #a9b3d6;
   --primary: #f2b84b;
-  --primary-text: #f6c667;
-  --ring: #f6c667;
   --primary-foreground: #241903;
 
   --lamp: #f6c667;

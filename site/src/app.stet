@@ -7,6 +7,7 @@ import ./desk
 import ./screens { Screen }
 import ./views/alerts { Alerts }
 import ./views/berths_screen { BerthsScreen }
+import ./views/chime { ChimeButton }
 import ./views/night_switch { NightSwitch }
 import ./views/practice_bar { PracticeBar }
 import ./views/round_screen { RoundScreen }
@@ -14,7 +15,7 @@ import ./views/scene { Scene }
 import ./views/timetable_screen { TimetableScreen }
 
 view Page() {
-  <div class="page dark">
+  <div class="page">
     <Scene/>
     <div class="mode-bar">
       if desk.is_practice { <PracticeBar/> }
@@ -48,6 +49,7 @@ view Toolbar() {
     >
       view label(choice) { {choice.label} }
     </tabs.Tabs>
+    <ChimeButton/>
     <UndoButton/>
   </div>
 }
