@@ -28,6 +28,7 @@
 }
 
 .page { min-height: 100dvh; }
+.page :is(h2, p, li) { overflow-wrap: anywhere; }
 .page > main { max-width: 72rem; margin-inline: auto; padding: 1rem clamp(0.75rem, 3vw, 2rem) 4rem; }
 
 /* A compartment's number, as on the plate by its door. */
@@ -49,6 +50,7 @@
   border-radius: calc(var(--radius) * 1.5);
   background: var(--card);
 }
+.panel:has(table) { --background: var(--card); --row-background: var(--card); }
 .panel h2 { margin: 0; font-size: 1.25rem; }
 
 h2, h3 { font-family: var(--font-heading); }

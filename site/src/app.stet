@@ -1,5 +1,6 @@
 // A sleeping car attendant's guide to the morning's knocks, trays and bedding.
 import icons { Icon }
+import site
 import widgets/dialog
 import widgets/tabs
 import widgets/toasts
@@ -13,6 +14,9 @@ import ./views/practice_bar { PracticeBar }
 import ./views/round_screen { RoundScreen }
 import ./views/scene { Scene }
 import ./views/timetable_screen { TimetableScreen }
+
+// A night train spends hours without a signal, so the page has to open without one.
+const config = site.Config { base: "./", offline: site.Offline { files: ["moon.svg"] } }
 
 view Page() {
   <div class="page">

@@ -1,5 +1,8 @@
 import test_tabs { css, open_tab, wait }
 import ./page_steps { finish_next_visit, next_visit, open_night, small_night }
+import ./rules/helpers { aach, at, berth, booking, empty_night }
+import ./rules/passenger { berths_in }
+import ./rules/timetable { Stop }
 
 with test_tabs
 
@@ -12,7 +15,7 @@ test "a first visit shows the practice night" {
 test "the round lists each visit and each stop that matters, in order" {
   tab = open_night(small_night(), "04:00")
   expect tab.texts(css(".next")) == [
-    "In 69 min Car 2, compartment 5 05:09 Wake Cy lower · 50 min before Aach, asked for 45 Done",
+    "In 69 min Car 2, compartment 5 05:09 Wake Cy lower · 50 min before Aach, asked for 45 Done at 2/5",
   ]
 
   expect tab.texts(css(".agenda > li")) == [
@@ -87,4 +90,39 @@ test "two tabs keep each other's ticks, and neither can undo the other's" {
   finish_next_visit(second)
   expect next_visit(first) == "Car 1, compartment 1 | 05:44 | Bedding from Ann"
   expect first.is_disabled("Undo")
+}
+
+test "every screen fits a phone, even with the longest names" {
+  set_time_limit(120s)
+  var night = small_night()
+  night.put_stop(Stop { id: 9, name: "W".repeat(50), arrival: at("09:40"), only_car: :rear })
+  night.board(berth(:front, 2), booking("W".repeat(50), 9, 180, eats: true))
+  night.duty.train = "W".repeat(50)
+  night.report_delay(30, at("04:00"))
+  tab = open_night(night, "05:50")
+  tab.resize(360, 740)
+  for screen in ["Berths", "Timetable", "Round"] {
+    tab.click(screen)
+    expect not tab.overflows_horizontally(css("html"))
+  }
+}
+
+test "a full train that's hopelessly behind is still listed in full" {
+  set_time_limit(120s)
+  var night = empty_night()
+  for place in berths_in(:front) + berths_in(:rear) {
+    night.board(place, booking("Guest", aach, 30, eats: true))
+  }
+
+  tab = open_night(night, "05:20")
+  expect tab.count(css(".job")) == 72 * 3
+
+  // In ten minutes she can knock eight times, and walk twice between doors.
+  expect tab.texts(css(".conflicts h2")) == ["64 conflicts"]
+}
+
+test "nothing that can be clicked or typed breaks the page" {
+  set_time_limit(240s)
+  tab = open_tab("/")
+  tab.run_random_steps(150)
 }

@@ -9,9 +9,12 @@ import ./visits { Visit }
 
 pub type Entry = visit(Visit) | stop(Stop)
 
-// The stops that the train hasn't yet reached, unless it has made up time since the last report.
+// The stops that she hasn't yet reached, unless the train has made up time since the last report.
 pub fn stops_ahead(night: Night, now: Minute) -> List<Stop> {
-  night.timetable.stops.filter(stop => stop.expected(night.delay) >= now)
+  is_whole = not has_divided(night, now)
+  night.timetable.stops.filter(
+    stop => stop.expected(night.delay) >= now and (is_whole or stop.only_car == night.duty.her_car)
+  )
 }
 
 pub fn leaving_at(night: Night, stop: Stop) -> Int {

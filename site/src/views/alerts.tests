@@ -45,6 +45,7 @@ test "someone in the wrong car can be given a berth in an empty compartment" {
   ]
 
   expect tab.texts(css("[data-chore=move]")) == ["Move Eve lower · to car 2, for Enge"]
+  expect tab.texts(css("[data-chore=knock]"))[1] == "Wake Eve lower · to change cars for Enge"
   tab.click("Move them to 2/2 lower")
   expect tab.count(css(".wrong-car, [data-chore=move]")) == 0
   expect tab.texts(css(".visit")).has("08:56 2/2 Wake Eve lower · 35 min before Enge, asked for 30")
@@ -67,4 +68,13 @@ test "with no berth free, the prompt stays until they've been walked through" {
   finish_next_visit(tab)
   expect tab.count(css(".notice")) == 0
   expect tab.is_visible("The round is done")
+}
+
+test "a double tap moves one passenger, and not the next as well" {
+  var night = empty_night()
+  night.board(berth(:front, 7), booking("Eve", enge, 30))
+  night.board(berth(:front, 8), booking("Fay", enge, 30))
+  tab = open_night(night, "22:00")
+  tab.double_click(css(".wrong-car:first-child button"))
+  expect tab.texts(css(".wrong-car b")) == ["Fay in 1/8 is in the wrong car for Enge."]
 }

@@ -2,7 +2,8 @@
 .delay h2 label { font: inherit; }
 .stepper { display: grid; grid-template-columns: 3.6rem minmax(0, 1fr) 3.6rem; gap: 0.5rem; }
 .stepper > * { min-height: 3rem; font-size: 1.1rem; }
-.stepper input { width: 100%; min-width: 0; font-size: 1.5rem; font-weight: 600; text-align: center; }
+.stepper .input { padding-inline-end: 0.8rem; color: var(--muted-foreground); }
+.stepper input { width: 100%; min-width: 0; color: var(--foreground); font-size: 1.5rem; font-weight: 600; text-align: center; }
 .lie-in { margin: 0; color: var(--night-light); }
 footer { display: flex; flex-wrap: wrap; align-items: center; gap: 0.2rem; margin: -0.3rem -0.5rem -0.4rem 0; }
 footer small { flex: 1; color: var(--muted-foreground); }

@@ -42,6 +42,7 @@ test "with no colleague, she serves them all before the divide" {
 test "after the divide, the other car's sleepers are no longer hers" {
   tab = open_night(night_with_relief(), "07:31")
   expect tab.texts(css(".headcount span")) == ["0 asleep", "0 awake", "2 gone"]
+  expect tab.count(css(".stop")) == 0
   expect tab.has_text(css(".handover"), "The train has divided.")
   expect tab.texts(css(".conflicts li"))
     .has("Fay in 2/2 may not be woken before the train divides at Chur.")

@@ -40,6 +40,7 @@ view ChoreIcon(chore: Chore) {
 fn detail(night: Night, step: Step, passenger: Passenger) -> Text {
   stop = night.stop_of(passenger)
   match step.job.chore {
+    :knock if night.is_in_wrong_car(step.job.berth, passenger) => "to change cars for {stop.name}"
     :knock => {
       minutes = conflicts.notice_given(night, passenger, step.end())
       if minutes <= 0 { return "{stop.name} may already be here" }

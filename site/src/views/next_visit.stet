@@ -5,6 +5,7 @@ import ../desk
 import ../rules/agenda
 import ../rules/clock
 import ../rules/visits { Visit }
+import ../words
 import ./done_button { DoneButton }
 import ./job_line { JobLine }
 
@@ -33,7 +34,9 @@ pub view NextVisit(visit: Visit) {
           <Icon name={icons.moon}/>"Go quietly, and let {locale.list(@sleepers)} sleep on."
         </p>
       }
-      <DoneButton visit={visit} class="primary done"><Icon name={icons.check}/>"Done"</DoneButton>
+      <DoneButton visit={visit} class="primary done">
+        <Icon name={icons.check}/>"Done at {words.door(desk.night.duty, visit.door)}"
+      </DoneButton>
     </footer>
   </section>
 }

@@ -23,10 +23,10 @@ data Row {
 pub Row is fields.Fields
 
 const columns: List<data_table.Column> = [
-  data_table.column("name", "Passenger"),
+  data_table.column("name", "Passenger", width: 190),
   data_table.column("berth", "Berth"),
   data_table.column("stop", "Stop"),
-  data_table.column("breakfast", "Breakfast"),
+  data_table.column("breakfast", "Breakfast", width: 220),
   data_table.column("wake_up", "Awake by", numeric: true, searchable: false),
   data_table.column("asked", "Asked for", numeric: true, searchable: false),
   data_table.column("gets", "Gets at least", numeric: true, searchable: false),

@@ -7,7 +7,7 @@
 .near { fill: #0e1536; }
 
 .inner { position: relative; max-width: 72rem; margin-inline: auto; padding: clamp(0.7rem, 2vw, 1.2rem) clamp(0.75rem, 3vw, 2rem) 0; }
-.heading { display: flex; justify-content: space-between; gap: 1rem; }
+.heading { display: flex; text-shadow: 0 1px 6px #0c1229; justify-content: space-between; gap: 1rem; }
 .heading > div:first-child { min-width: 0; }
 h1 { margin: 0; font-size: clamp(1.4rem, 4vw, 2.1rem); line-height: 1.15; }
 p { margin: 0; }
@@ -21,3 +21,8 @@ time { font-size: clamp(2rem, 6vw, 3rem); font-weight: 300; font-variant-numeric
 .headcount span::before { content: ""; display: inline-block; width: 0.8em; height: 0.35em; margin-inline-end: 0.4em; border-radius: 1em; background: #6b76a5; vertical-align: middle; }
 .headcount [data-presence="asleep"]::before { background: var(--night-light); }
 .headcount [data-presence="awake"]::before { background: var(--lamp); }
+
+@media (max-width: 34rem) {
+  .stars circle:not(:nth-child(4n)) { display: none; }
+  .headcount { margin-bottom: 0.7rem; }
+}

@@ -7,7 +7,13 @@ import ../rules/night { Refusal }
 import ../rules/timetable { Car, Name, Problem, Recovery, Stop }
 import ../words { Unfinished }
 
-data Draft { name: Text = "", arrival: Text = "", recovery: Recovery? = 0, only_car: Car? = none }
+// The recovery starts blank, since a 0 that was left by mistake would let people sleep too long.
+data Draft {
+  name: Text = "",
+  arrival: Text = "",
+  recovery: Recovery? = none,
+  only_car: Car? = none,
+}
 
 fn Draft.new(existing: Stop?) -> Draft {
   Stop { name, arrival, recovery, only_car, .. } = existing else return Draft {}

@@ -4,7 +4,7 @@ import icons { Icon }
 import extra/data_table
 import ../desk
 import ../rules/agenda
-import ../rules/clock
+import ../rules/clock { Minute }
 import ../rules/night { Night }
 import ../rules/timetable { Stop }
 import ../words
@@ -33,13 +33,17 @@ const columns: List<data_table.Column> = [
   data_table.column("leaving", "Leaving", sortable: false, numeric: true),
 ]
 
-fn Row.new(night: Night, stop: Stop) -> Row {
+fn Row.new(night: Night, stop: Stop, now: Minute) -> Row {
   Row {
     id: stop.id,
     station: stop.name,
     arrives: clock.show(stop.arrival),
     recovery: stop.recovery,
-    earliest: clock.show(night.earliest(stop)),
+    earliest: if stop.expected(night.delay) < now {
+      "Passed"
+    } else {
+      clock.show(night.earliest(stop))
+    },
     reached_by: reached_by(night, stop),
     leaving: agenda.leaving_at(night, stop),
   }
@@ -47,7 +51,7 @@ fn Row.new(night: Night, stop: Stop) -> Row {
 
 fn reached_by(night: Night, stop: Stop) -> Text {
   if stop.only_car is some(car) { return "Only {words.car(night.duty, car)}" }
-  if agenda.is_divide(night, stop) { "Whole train, which divides here" } else { "Whole train" }
+  if agenda.is_divide(night, stop) { "Train divides here" } else { "Whole train" }
 }
 
 type Form = closed | adding | changing(Stop)
@@ -55,7 +59,7 @@ type Form = closed | adding | changing(Stop)
 pub view TimetableScreen() {
   var form = Form.closed
 
-  live rows = desk.night.timetable.stops.map(stop => Row(desk.night, stop))
+  live rows = desk.night.timetable.stops.map(stop => Row(desk.night, stop, desk.now))
   live table = data_table.table(@rows, row => "{row.id}", columns, is_paged: false)
 
   fn open(id: Int) { @form = :changing(desk.night.timetable.stop(id) else return) }

@@ -16,7 +16,7 @@ test "the timetable shows how early each stop could come" {
   expect open_timetable().texts(css(".stops tbody tr:has(td button)")) == [
     "Aach 06:00 06:20 Whole train 10 min 2",
     "Bern 06:10 06:30 Whole train 0 min 0",
-    "Chur 07:30 07:45 Whole train, which divides here 5 min 1",
+    "Chur 07:30 07:45 Train divides here 5 min 1",
     "Davos 09:00 09:08 Only car 1 7 min 1",
     "Enge 09:30 09:42 Only car 2 3 min 0",
   ]
@@ -27,6 +27,8 @@ test "a new stop takes its place in order, and its slack brings the knocks forwa
   add_stop(tab, "Ulm", "430", "15")
   add_stop(tab, "Hof", "23.30", "60")
   expect tab.texts(css(".stops td button"))[..3] == ["Hof", "Ulm", "Aach"]
+  expect tab.texts(css(".stops tbody tr:has(td button)"))[0]
+    == "Hof 23:30 Passed Whole train 60 min 0"
   tab.click("Round")
   expect next_visit(tab) == "Car 2, compartment 5 | 05:14 | Wake Cy"
 }

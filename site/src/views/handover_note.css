@@ -1,0 +1,1 @@
+.list :is(div, small) { overflow: visible; white-space: normal; }
