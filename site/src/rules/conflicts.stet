@@ -20,6 +20,13 @@ pub fn find(night: Night, steps: [Step], now: Minute) -> List<Conflict> {
     waking_is_accounted_for(night, berth, passenger, now, result)
   }
 
+  // There are no false alarms about notice.
+  claim every conflict in result {
+    if conflict is :short_notice(berth, minutes) | :woken_late(berth, minutes) {
+      night.passengers.get(berth) is some(passenger) and minutes < passenger.booking.notice
+    }
+  }
+
   var conflicts = List<Conflict>()
   for step in steps {
     if short_notice(night, step) is some(conflict) { conflicts.push(conflict) }

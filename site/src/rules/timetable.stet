@@ -70,6 +70,11 @@ pub fn Timetable.unused_id(self) -> Int { (@stops.map(stop => stop.id).max() els
 
 // The train divides at the last stop that both cars reach.
 pub fn Timetable.divide(self) -> Stop? {
+  claim (result is none) == @stops.all(stop => stop.only_car is none)
+  claim if result is some(divide) {
+    every stop in @stops { (stop.only_car is none) == (stop.arrival <= divide.arrival) }
+  }
+
   if @stops.all(stop => stop.only_car is none) { return none }
   @stops.filter(stop => stop.only_car is none).max_by(stop => stop.arrival)
 }
