@@ -74,10 +74,11 @@ test "Undo takes back each visit in turn" {
 test "one job can be put back, as when a tray wasn't taken" {
   tab = open_night(small_night(), "05:14")
   finish_next_visit(tab)
+  tab.click("Next visit")
   finish_next_visit(tab)
   tab.click("Done so far (3)")
   expect tab.texts(css(".done-list li div"))
-    == ["Ann Woken at 05:14", "Ann Served breakfast at 05:14", "Cy Woken at 05:14"]
+    == ["Ann Woken at 05:22", "Ann Served breakfast at 05:22", "Cy Woken at 05:14"]
 
   tab.click("Put back: Tray for Ann")
   expect next_visit(tab) == "Car 1, compartment 1 | 05:28 | Tray for Ann"

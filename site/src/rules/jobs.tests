@@ -48,3 +48,12 @@ test "what has been served isn't owed again after a new delay" {
   night.report_delay(120, at("05:31"))
   expect deadlines(night) == ["bedding 07:45"]
 }
+
+test "bedding that's left in the other car after a move is still due before the divide" {
+  var night = empty_night()
+  here = berth(:rear, 1)
+  night.board(here, booking("Ann", davos, 30))
+  night.tick(here, :knock, at("06:00"))
+  night.tick(here, :move, at("06:30"))
+  expect deadlines(night) == ["bedding 07:30"]
+}

@@ -61,3 +61,12 @@ test "a saved night reads back, unless a passenger's stop is missing" {
   expect json.try_decode<Night>(saved) == night
   expect json.try_decode<Night>(saved.replace(`"stop_id":5`, `"stop_id":6`)) is none
 }
+
+test "someone who was walked through, and is then given a berth there, is in the right car" {
+  var night = empty_night()
+  (old_berth, new_berth) = (berth(:front, 1), berth(:rear, 1))
+  night.board(old_berth, booking("Ann", enge, 30))
+  night.tick(old_berth, :move, at("07:00"))
+  night.amend(old_berth, new_berth, booking("Ann", enge, 30))
+  expect not night.is_in_wrong_car(new_berth, night.passengers[new_berth])
+}

@@ -78,3 +78,10 @@ test "a double tap moves one passenger, and not the next as well" {
   tab.double_click(css(".wrong-car:first-child button"))
   expect tab.texts(css(".wrong-car b")) == ["Fay in 1/8 is in the wrong car for Enge."]
 }
+
+test "a shorter rest isn't offered once the rest is over" {
+  var night = small_night()
+  night.duty.rests_until = at("05:00")
+  tab = open_night(night, "05:20")
+  expect tab.count(css(".conflicts li")) == 1 and tab.count(css(".conflicts button")) == 0
+}

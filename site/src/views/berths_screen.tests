@@ -106,3 +106,14 @@ test "a passenger who's removed can be brought back" {
   tab.click("Undo")
   expect tab.is_visible("2/5 lower: Cy")
 }
+
+test "clearing Already awake brings the knock back" {
+  tab = open_night(small_night(), "05:09")
+  finish_next_visit(tab)
+  tab.click("Berths")
+  tab.click("2/5 lower: Cy")
+  tab.click("Already awake")
+  tab.click("Save")
+  tab.click("Round")
+  expect next_visit(tab) == "Car 2, compartment 5 | 05:09 | Wake Cy"
+}

@@ -23,6 +23,9 @@ test "her rest, her margin and her car all shape the round" {
     "You stay with car 264 at Chur, so everyone in car 1 is served before then.",
   ]
 
+  tab.click("Change details")
+  expect tab.value("I rest until") == "04:30"
+  tab.click("Cancel")
   tab.click("Round")
   expect next_visit(tab) == "Car 264, compartment 5 | 05:02 | Wake Cy"
   expect tab.texts(css(".visit:has([data-chore=knock]) time")) == ["05:15", "06:57", "07:02"]
