@@ -37,7 +37,7 @@ These are decisions for the owner to confirm.
 These hold for every night, delay and time, whenever the planner returns. They're claims in site/src/rules, mostly on `plan` in round.stet.
 
 - **Wake-ups allow for full recovery.** However much of the timetable's remaining slack the train uses, it doesn't arrive before the time that notice is measured to. That this time is no earlier than it needs to be is only tested, unless the timetable has no slack.
-- **Everyone gets their notice, or the conflict is listed.** Each sleeper has exactly one knock. It ends at least their notice before that time, or else the plan has a conflict with the minutes that they do get, however far off the knock is. The same goes for someone who's already awake, until their stop is expected. No conflict about notice quotes enough minutes. A knock in the colleague's note has a deadline that gives the full notice.
+- **Everyone gets their notice, or the conflict is listed.** Each sleeper has exactly one knock. It ends at least their notice before that time, or else the plan has a conflict with the minutes that they do get, however far off the knock is. The same goes for someone who's already awake, until their stop is expected. Such a conflict is listed only if its minutes fall short. A knock in the colleague's note has a deadline that gives the full notice.
 - **Nobody is woken or fed twice.** Someone who has been woken has no knock in the plan, and someone who has been fed has no tray. A new delay, a new timetable and a change of berth or booking all keep that record.
 - **Anyone whose berth is in the wrong car has a move,** until they've been moved. It ends before the train could divide, or else it's a conflict.
 - **One person can do it.** No two jobs overlap, and none starts in the past or during her rest.
@@ -54,4 +54,4 @@ Opening without a signal was tried once by hand. The chime's sound and keeping t
 
 site/src/rules has the rules, with no vars or views. desk.stet has the state, and site/src/views has the views, with their styles and tests beside them.
 
-The page uses Stet's look, dialogs, tabs, toasts, icons, data tables and undo. It leaves extra/data_table out of the round and the car plans, which are a timeline and a floor plan. It leaves extra/sortable, since the order is worked out and not chosen, and widgets/combobox, since a phone's own picker is quicker for a dozen stops.
+The page uses Stet's look, dialogs, tabs, toasts, icons, data tables and undo. It leaves extra/data_table out of the round and the car plans, which are a timeline and a floor plan. It leaves extra/sortable, since the order is worked out and not chosen, widgets/combobox, since a phone's own picker is quicker for a dozen stops, and widgets/relative_time, which can't follow the practice clock.
