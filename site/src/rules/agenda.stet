@@ -11,7 +11,7 @@ pub type Entry = visit(Visit) | stop(Stop)
 
 // The stops that she hasn't yet reached, unless the train has made up time since the last report.
 pub fn stops_ahead(night: Night, now: Minute) -> List<Stop> {
-  is_whole = not has_divided(night, now)
+  is_whole = not night.has_divided(now)
   night.timetable.stops.filter(
     stop => stop.expected(night.delay) >= now and (is_whole or stop.only_car == night.duty.her_car)
   )
@@ -86,17 +86,13 @@ pub type Presence = vacant | asleep | awake | gone
 // Someone who was never woken is still asleep, even after their stop, unless a colleague has them.
 pub fn presence(night: Night, berth: Berth, now: Minute) -> Presence {
   passenger = night.passengers.get(berth) else return :vacant
-  if has_divided(night, now) and jobs.is_relieved(night, berth, passenger) { return :gone }
+  if night.has_divided(now) and jobs.is_relieved(night, berth, passenger) { return :gone }
   if passenger.service.woken_at is none { return :asleep }
   if now > night.stop_of(passenger).expected(night.delay) { :gone } else { :awake }
 }
 
 pub fn headcount(night: Night, wanted: Presence, now: Minute) -> Int {
   night.passengers.count((berth, _) => presence(night, berth, now) == wanted)
-}
-
-pub fn has_divided(night: Night, now: Minute) -> Bool {
-  night.timetable.divide() is some(divide) and now > divide.expected(night.delay)
 }
 
 // The breakfasts that she still has to carry, in no particular order.

@@ -52,6 +52,10 @@ pub fn Night.stop_of(self, passenger: Passenger) -> Stop {
 
 pub fn Night.earliest(self, stop: Stop) -> Minute { @timetable.earliest(stop, @delay) }
 
+pub fn Night.has_divided(self, now: Minute) -> Bool {
+  @timetable.divide() is some(divide) and now > divide.expected(@delay)
+}
+
 // Whether the car that a passenger is in now will turn off before their stop.
 pub fn Night.is_in_wrong_car(self, berth: Berth, passenger: Passenger) -> Bool {
   sitting_in = if passenger.service.moved_at is none {

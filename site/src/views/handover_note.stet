@@ -2,7 +2,6 @@
 import icons { Icon }
 import widgets/toasts
 import ../desk
-import ../rules/agenda
 import ../rules/clock
 import ../rules/jobs { Job }
 import ../rules/night { Night }
@@ -54,7 +53,7 @@ pub view HandoverNote() {
         <Icon name={icons.clipboard_copy}/>"Copy"
       </button>
       <p>
-        if agenda.has_divided(desk.night, desk.now) {
+        if desk.night.has_divided(desk.now) {
           "The train has divided. These times follow your half's delay, and theirs may differ."
         } else {
           "Give this to your colleague just before the train divides, since the times follow the delay."

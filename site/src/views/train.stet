@@ -28,7 +28,7 @@ view Locomotive() {
 }
 
 view SleepingCar(car: Car) {
-  has_left = car != desk.night.duty.her_car and agenda.has_divided(desk.night, desk.now)
+  has_left = car != desk.night.duty.her_car and desk.night.has_divided(desk.now)
 
   <g class="car" class.left={has_left} data-car={car}>
     <rect class="underside" x="-7" y="46" width="8" height="46"/>
