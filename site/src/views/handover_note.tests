@@ -1,7 +1,8 @@
-import test_tabs { css }
-import ../page_steps { open_night, report_delay }
-import ../rules/helpers { berth, booking, empty_night, enge }
+import test_tabs { BrowserTab, css }
+import ../page_steps { finish_next_visit, next_visit, open_night, report_delay }
+import ../rules/helpers { at, berth, booking, empty_night, enge }
 import ../rules/night { Night }
+import ../rules/timetable { Recovery, Stop }
 
 with test_tabs
 
@@ -46,4 +47,105 @@ test "after the divide, the other car's sleepers are no longer hers" {
   expect tab.has_text(css(".handover"), "The train has divided.")
   expect tab.texts(css(".conflicts li"))
     .has("Fay in 2/2 may not be woken before the train divides at Chur.")
+}
+
+// The train divides at Basel at 07:40. On time, Walter's knock is due at 07:45, so it's in the
+// note.
+fn basel_night(olten_recovery: Recovery = 8) -> Night {
+  var night = Night(empty_night().duty)
+  night.duty.has_relief = true
+  night.put_stop(Stop { id: 1, name: "Basel", arrival: at("07:40") })
+  night.put_stop(Stop {
+    id: 2,
+    name: "Olten",
+    arrival: at("08:15"),
+    recovery: olten_recovery,
+    only_car: :rear,
+  })
+
+  night.put_stop(Stop {
+    id: 3,
+    name: "Zürich",
+    arrival: at("08:45"),
+    recovery: 6,
+    only_car: :front,
+  })
+
+  night.board(berth(:rear, 3), booking("Walter", 2, 30, eats: true))
+  night.board(berth(:front, 1), booking("Greta", 3, 30))
+  night
+}
+
+fn move_clock_to(tab: BrowserTab, time: Str) {
+  for _ in 0..6 {
+    if tab.texts(css(".now time")) == [time] { return }
+    tab.click("+10 min")
+  }
+
+  panic("the clock never showed {time}")
+}
+
+fn report_delay_at(tab: BrowserTab, time: Str, minutes: Str) {
+  move_clock_to(tab, time)
+  report_delay(tab, minutes)
+}
+
+fn note(tab: BrowserTab) -> List<Text> { tab.texts(css(".handover li small")) }
+
+fn expect_only_greta(tab: BrowserTab, knock_at: Str) {
+  expect next_visit(tab) == "Car 1, compartment 1 | {knock_at} | Wake Greta"
+  expect tab.texts(css(".what")) == ["Wake Greta", "Bedding from Greta"]
+  expect tab.count(css(".conflicts")) == 0
+}
+
+test "a delay after the divide doesn't send her to the car that has gone, even after a reload" {
+  tab = open_night(basel_night(), "07:35")
+  report_delay_at(tab, "07:55", "10")
+  expect_only_greta(tab, "08:13")
+  expect note(tab) == ["Wake by 07:47. Cooked with tea by 07:52. Bedding by 08:12."]
+
+  tab.reload()
+  report_delay_at(tab, "08:05", "15")
+  expect_only_greta(tab, "08:18")
+  expect note(tab) == ["Wake by 07:52. Cooked with tea by 07:57. Bedding by 08:17."]
+}
+
+test "a tray stays in the note too, though it's now due before the divide" {
+  tab = open_night(basel_night(olten_recovery: 12), "07:35")
+  report_delay_at(tab, "08:05", "15")
+  expect_only_greta(tab, "08:18")
+  expect note(tab) == ["Wake by 07:48. Cooked with tea by 07:53. Bedding by 08:13."]
+}
+
+test "a delay before the divide makes a knock hers, and once it's made it doesn't come back" {
+  tab = open_night(basel_night(), "07:35")
+  report_delay(tab, "10")
+  expect next_visit(tab) == "Car 2, compartment 3 | 07:41 | Wake Walter"
+  expect note(tab) == ["Cooked with tea by 07:52. Bedding by 08:12."]
+
+  move_clock_to(tab, "07:45")
+  finish_next_visit(tab)
+  report_delay_at(tab, "08:05", "15")
+  expect_only_greta(tab, "08:18")
+  expect note(tab) == ["Cooked with tea by 07:57. Bedding by 08:17."]
+}
+
+test "a knock that she hasn't made stays hers after the divide, with its conflicts" {
+  tab = open_night(basel_night(), "07:35")
+  report_delay(tab, "10")
+  report_delay_at(tab, "07:55", "4")
+  expect next_visit(tab) == "Car 2, compartment 3 | 07:55 | Wake Walter"
+  expect tab.texts(css(".conflicts li")) == [
+    "Walter in 2/3 asked for 30 min before Olten, and may get only 19.",
+    "Walter in 2/3 may not be woken before the train divides at Basel.",
+  ]
+
+  expect note(tab) == ["Cooked with tea by 07:50. Bedding by 08:10."]
+}
+
+test "a delay that puts the train back before the divide shares the jobs afresh" {
+  tab = open_night(basel_night(), "07:35")
+  report_delay_at(tab, "08:05", "30")
+  expect next_visit(tab) == "Car 2, compartment 3 | 08:05 | Wake Walter"
+  expect note(tab) == ["Cooked with tea by 08:12. Bedding by 08:32."]
 }
