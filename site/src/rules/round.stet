@@ -6,6 +6,7 @@ import ./jobs { Job, is_waiting, times_listed }
 import ./night { Night }
 import ./passenger { Berth, Chore }
 import ./schedule { Step }
+import ./timetable { Lateness }
 import ./visits
 
 pub data Round {
@@ -72,6 +73,40 @@ pub fn plan(night: Night, now: Minute) -> Round {
   (hers, handover) = share_out(night, jobs.outstanding(night))
   steps = arrange(hers, night.duty.margin, from)
   Round { conflicts: conflicts.find(night, steps, now), steps, handover }
+}
+
+// Whether the same jobs are hers in both rounds, and the same jobs are in the note.
+spec fn is_shared_alike(first: Round, second: Round) -> Bool {
+  every berth: Berth {
+    every chore: Chore {
+      times_listed(first.steps.map(step => step.job), berth, chore)
+          == times_listed(second.steps.map(step => step.job), berth, chore)
+        and times_listed(first.handover, berth, chore)
+          == times_listed(second.handover, berth, chore)
+    }
+  }
+}
+
+fn with_delay(take night: Night, minutes: Lateness, now: Minute) -> Night {
+  night.report_delay(minutes, now)
+  night
+}
+
+// Her colleague has the note and is on another line, so no job may cross between them.
+pub proof fn no_job_crosses_the_divide(
+  night: Night,
+  minutes: Lateness,
+  now: Minute,
+  later: Minute,
+) {
+  require later >= now
+
+  spec delayed = with_delay(night, minutes, now)
+  claim if delayed.has_divided(now) { is_shared_alike(plan(delayed, later), plan(night, now)) }
+
+  // Nor does the clock move one, so the note that she gave before the divide is the one that
+  // stands.
+  claim is_shared_alike(plan(delayed, later), plan(delayed, now))
 }
 
 // Separates her own jobs from her colleague's.

@@ -1,10 +1,12 @@
 // Plays whole nights, with an attendant who does just what the round says.
+import json
 import ./clock { Minute }
-import ./helpers { aach, at, berth, booking, chur, empty_night }
+import ./helpers { aach, at, berth, booking, chur, davos, empty_night, enge }
+import ./jobs { Job }
 import ./night { Night }
 import ./passenger { Berth, Bunk, Chore, Notice, berths_in }
 import ./round
-import ./timetable { Car }
+import ./timetable { Car, Stop }
 import ./visits
 
 // There are few compartments, so that people often share one.
@@ -115,4 +117,55 @@ test "a full train that empties at one stop can still be woken in time" {
   }
 
   expect work_through(edit night, []).size == 72 * 3
+}
+
+type FewMinutes = Int where 0 <= it <= 40
+type Event = wait(FewMinutes) | hear(FewMinutes) | visit | reload
+
+fn chores(listed: [Job]) -> List<(Berth, Chore)> { listed.map(job => (job.berth, job.chore)) }
+
+// The model is a sheet of paper, which she rewrites until the train divides and then gives away.
+test "her colleague has just the jobs that were in the note when the train divided" (
+  guests: List<Guest>,
+  her_car: Car,
+  events: List<Event>,
+) {
+  set_time_limit(120s)
+  var night = night_of(guests, her_car)
+  night.duty.has_relief = true
+
+  // With these stops soon after the divide, a few minutes decide who has a job.
+  for (id, arrival) in [(davos, "08:00"), (enge, "08:05")] {
+    stop = night.timetable.stop(id) else panic("no such stop")
+    night.put_stop(Stop { ..stop, arrival: at(arrival), recovery: 20 })
+  }
+
+  var now = at("07:25"), late = 0, paper = List<(Berth, Chore)>()
+  for event in [Event.reload] + events {
+    match event {
+      :wait(minutes) => now += minutes
+      :hear(minutes) => {
+        night.report_delay(minutes, now)
+        late = minutes
+      }
+      :visit => if visits.gather(round.plan(night, now).steps).first() is some(visit) {
+        visit.tick_off(edit night, now)
+      }
+      :reload => night = json.decode<Night>(json.encode(night))
+    }
+
+    owed = jobs.outstanding(night)
+    if now <= at("07:30") + late {
+      divides_at = night.earliest(night.timetable.stop(chur) else panic("no such stop"))
+      paper = chores(owed.filter(job => {
+        goes_with = night.stop_of(night.passengers[job.berth]).only_car
+        job.berth.door.car != her_car and goes_with == job.berth.door.car and job.due > divides_at
+      }))
+    }
+
+    planned = round.plan(night, now)
+    expect chores(planned.handover) == paper
+    expect planned.steps.size + paper.size == owed.size
+    expect chores(planned.steps.map(step => step.job)).all(chore => not paper.has(chore))
+  }
 }
