@@ -43,13 +43,14 @@ pub fn is_relieved(night: Night, berth: Berth, passenger: Passenger) -> Bool {
   night.duty.has_relief and car != night.duty.her_car and night.stop_of(passenger).only_car == car
 }
 
-// Whether a job is left to that colleague, since it isn't due until the train has divided.
-pub fn is_handed_over(night: Night, job: Job) -> Bool {
-  passenger = night.passengers.get(job.berth) else return false
+// Whether a job is left to that colleague, since with this delay it isn't due until the train has
+// divided.
+pub fn is_handed_over(night: Night, berth: Berth, chore: Chore, delay: Delay) -> Bool {
+  passenger = night.passengers.get(berth) else return false
   divide = night.timetable.divide() else return false
-  job.chore != :move
-    and is_relieved(night, job.berth, passenger)
-    and job.due > night.earliest(divide)
+  chore != :move
+    and is_relieved(night, berth, passenger)
+    and due(night, berth, passenger, chore, delay) > night.timetable.earliest(divide, delay)
 }
 
 // When a chore has to be finished, if the train is running with this delay.

@@ -35,6 +35,8 @@ pub type Night {
   pub readonly timetable: Timetable = Timetable.empty(),
   pub readonly passengers: Map<Berth, Passenger> = Map(),
   pub readonly delay: Delay = Delay {},
+  // The delay that stood when the train divided, if she has entered another since.
+  pub readonly delay_at_divide: Delay? = none,
 }
   // Everyone is going to a stop that's in the timetable.
   claim every _, passenger in @passengers { @timetable.stop(passenger.booking.stop_id) is not none }
@@ -44,7 +46,9 @@ pub Night is Json
 pub fn Night.new(duty: Duty) -> Night { Night { duty } }
 
 // Another night on the same route, with nobody aboard yet.
-pub fn Night.again(self, duty: Duty) -> Night { Night { duty, timetable: @timetable } }
+pub fn Night.again(self, duty: Duty) -> Night {
+  Night { duty, timetable: @timetable, delay_at_divide: none }
+}
 
 pub fn Night.stop_of(self, passenger: Passenger) -> Stop {
   @timetable.stop(passenger.booking.stop_id) else panic("a passenger's stop isn't in the timetable")
@@ -54,6 +58,11 @@ pub fn Night.earliest(self, stop: Stop) -> Minute { @timetable.earliest(stop, @d
 
 pub fn Night.has_divided(self, now: Minute) -> Bool {
   @timetable.divide() is some(divide) and now > divide.expected(@delay)
+}
+
+// The delay that decides which jobs are hers, and which go in her colleague's note.
+pub fn Night.sharing_delay(self, now: Minute) -> Delay {
+  if @has_divided(now) { @delay_at_divide else @delay } else { @delay }
 }
 
 // Whether the car that a passenger is in now will turn off before their stop.
@@ -73,7 +82,14 @@ pub fn Night.report_delay(edit self, minutes: Lateness, now: Minute) {
   // A new delay forgets nothing that has been done.
   claim identical(@passengers, old @passengers)
 
+  @delay_at_divide = @sharing_delay(now)
   @delay = Delay { minutes, reported_at: now }
+  @share_afresh_if_whole(now)
+}
+
+// If the train turns out not to have divided after all, who has each job is no longer settled.
+pub fn Night.share_afresh_if_whole(edit self, now: Minute) {
+  if not @has_divided(now) { @delay_at_divide = none }
 }
 
 pub fn Night.set_timetable(edit self, take timetable: Timetable) {

@@ -70,3 +70,34 @@ test "someone who was walked through, and is then given a berth there, is in the
   night.amend(old_berth, new_berth, booking("Ann", enge, 30))
   expect not night.is_in_wrong_car(new_berth, night.passengers[new_berth])
 }
+
+// The page wrote this before it kept the delay that stood at the divide.
+const older_night = `{"duty":{"train":"Test","evening":"2027-01-08","front_number":"1","rear_number":"2","her_car":"front","has_relief":true,"margin":5},"timetable":{"stops":[{"id":1,"name":"Basel","arrival":820,"recovery":0},{"id":2,"name":"Olten","arrival":855,"recovery":8,"only_car":"rear"}]},"passengers":[[{"door":{"car":"rear","compartment":3},"bunk":"lower"},{"booking":{"name":"Walter","stop_id":2,"notice":30},"service":{}}]],"delay":{"minutes":10,"reported_at":815}}`
+
+test "an older saved night opens, and its jobs are settled under the delay that it has" {
+  var night = json.decode<Night>(older_night)
+  expect json.encode(night) == older_night
+  night.report_delay(4, at("07:55"))
+  expect night.sharing_delay(at("07:55")) == Delay { minutes: 10, reported_at: at("07:35") }
+}
+
+test "the jobs are shared afresh until the very minute that the train is due at the divide" {
+  for (minutes, shared_under) in [(19, 0), (20, 20)] {
+    var night = empty_night()
+    night.report_delay(minutes, at("07:50"))
+    expect night.sharing_delay(at("08:00")).minutes == shared_under
+  }
+}
+
+test "a delay that shrinks, so that the divide is suddenly behind her, moves no job" {
+  var night = empty_night()
+  night.report_delay(30, at("07:00"))
+  night.report_delay(5, at("07:45"))
+  expect night.sharing_delay(at("07:45")).minutes == 30
+}
+
+test "a new night forgets the last one's divide" {
+  var night = empty_night()
+  night.report_delay(5, at("08:00"))
+  expect night.again(night.duty) == empty_night()
+}

@@ -6,7 +6,7 @@ import ./jobs { Job, is_waiting, times_listed }
 import ./night { Night }
 import ./passenger { Berth, Chore }
 import ./schedule { Step }
-import ./timetable { Lateness }
+import ./timetable { Delay, Lateness }
 import ./visits
 
 pub data Round {
@@ -52,6 +52,16 @@ pub fn plan(night: Night, now: Minute) -> Round {
 
   claim every job in result.handover { jobs.gives_notice(night, job) }
 
+  // The note goes by the sharing delay, which is the latest one until the train has divided.
+  claim every berth: Berth {
+    every chore: Chore {
+      spec delay = if night.has_divided(now) { night.sharing_delay(now) } else { night.delay }
+      spec is_in_note =
+        is_waiting(night, berth, chore) and jobs.is_handed_over(night, berth, chore, delay)
+      times_listed(result.handover, berth, chore) == if is_in_note { 1 } else { 0 }
+    }
+  }
+
   // Everyone gets their notice, and is moved before the divide, or else the conflict is listed.
   claim every step in result.steps {
     conflicts.knock_is_accounted_for(night, step, result.conflicts)
@@ -70,7 +80,7 @@ pub fn plan(night: Night, now: Minute) -> Round {
   claim every at in 1..result.steps.size { result.steps[at].start >= result.steps[at - 1].end() }
 
   from = max(now, night.duty.rests_until else now)
-  (hers, handover) = share_out(night, jobs.outstanding(night))
+  (hers, handover) = share_out(night, jobs.outstanding(night), night.sharing_delay(now))
   steps = arrange(hers, night.duty.margin, from)
   Round { conflicts: conflicts.find(night, steps, now), steps, handover }
 }
@@ -110,13 +120,30 @@ pub proof fn no_job_crosses_the_divide(
 }
 
 // Separates her own jobs from her colleague's.
-fn share_out(night: Night, owed: [Job]) -> (List<Job>, List<Job>) {
+fn share_out(night: Night, owed: [Job], delay: Delay) -> (List<Job>, List<Job>) {
   claim is_permutation(result.0 + result.1, owed)
-  claim every job in result.1 { owed.has(job) and jobs.is_handed_over(night, job) }
+  claim every job in result.1 {
+    owed.has(job) and jobs.is_handed_over(night, job.berth, job.chore, delay)
+  }
+
+  claim every berth: Berth {
+    every chore: Chore {
+      times_listed(result.1, berth, chore)
+        == if jobs.is_handed_over(night, berth, chore, delay) {
+          times_listed(owed, berth, chore)
+        } else {
+          0
+        }
+    }
+  }
 
   var hers = List<Job>(), handover = List<Job>()
   for job in owed {
-    if jobs.is_handed_over(night, job) { handover.push(job) } else { hers.push(job) }
+    if jobs.is_handed_over(night, job.berth, job.chore, delay) {
+      handover.push(job)
+    } else {
+      hers.push(job)
+    }
   }
 
   (hers, handover)
