@@ -53,14 +53,18 @@ fn first_visit() -> Saved {
   Saved { practice: sample.sample_night(), practice_clock: sample.starts_at }
 }
 
-// Every change to the night goes through here, so that it's saved and can be undone.
+// Every change to the night goes through here, so that it's saved and can be undone. A new
+// timetable or date can put the train back before its divide, just as a new delay can.
 pub fn change<E>(name: Str, make_change: pure fn(edit Night) fails E) fails E {
   changes_own = not @is_practice
+  local = wall_clock.local
   change_saved(name, saved => {
     if changes_own and edit saved.own is some(own) {
       make_change(edit own)
+      own.share_afresh_if_whole(clock.minute_in_night(own.duty.evening, local))
     } else {
       make_change(edit saved.practice)
+      saved.practice.share_afresh_if_whole(saved.practice_clock)
     }
   })
 }

@@ -1,4 +1,7 @@
-import test_tabs { BrowserTab, css }
+import json
+import test_tabs { BrowserTab, css, open_blank_tab, wait }
+import time
+import ../desk { Saved }
 import ../page_steps { finish_next_visit, next_visit, open_night, report_delay }
 import ../rules/helpers { at, berth, booking, empty_night, enge }
 import ../rules/night { Night }
@@ -76,17 +79,17 @@ fn basel_night(olten_recovery: Recovery = 8) -> Night {
   night
 }
 
-fn move_clock_to(tab: BrowserTab, time: Str) {
+fn move_clock_to(tab: BrowserTab, wanted: Str) {
   for _ in 0..6 {
-    if tab.texts(css(".now time")) == [time] { return }
+    if tab.texts(css(".now time")) == [wanted] { return }
     tab.click("+10 min")
   }
 
-  panic("the clock never showed {time}")
+  panic("the clock never showed {wanted}")
 }
 
-fn report_delay_at(tab: BrowserTab, time: Str, minutes: Str) {
-  move_clock_to(tab, time)
+fn report_delay_at(tab: BrowserTab, wanted: Str, minutes: Str) {
+  move_clock_to(tab, wanted)
   report_delay(tab, minutes)
 }
 
@@ -148,4 +151,47 @@ test "a delay that puts the train back before the divide shares the jobs afresh"
   report_delay_at(tab, "08:05", "30")
   expect next_visit(tab) == "Car 2, compartment 3 | 08:05 | Wake Walter"
   expect note(tab) == ["Cooked with tea by 08:12. Bedding by 08:32."]
+}
+
+fn correct_basel(tab: BrowserTab, arrival: Str) {
+  tab.click("Timetable")
+  tab.click("Change Basel")
+  tab.type("Arrives", arrival)
+  tab.click("Save")
+  tab.click("Round")
+}
+
+test "a corrected timetable shares the jobs afresh only if the divide is then still ahead" {
+  tab = open_night(basel_night(), "07:35")
+  report_delay_at(tab, "07:55", "10")
+  correct_basel(tab, "0742")
+  expect_only_greta(tab, "08:13")
+
+  correct_basel(tab, "0748")
+  expect note(tab) == ["Bedding by 08:12."]
+  move_clock_to(tab, "08:05")
+  expect next_visit(tab) == "Car 2, compartment 3 | 08:05 | Wake Walter | Tray for Walter"
+  expect note(tab) == ["Bedding by 08:12."]
+}
+
+// A test begins at 09:00 UTC on 1 March, which is 07:00 in South Georgia.
+test "her own night forgets yesterday's divide when she gives it today's date" {
+  set_time_limit(120s)
+  var own = basel_night()
+  own.duty.evening = time.Date { year: 2027, month: 2, day: 27 }
+  own.report_delay(10, at("07:35"))
+  own.report_delay(0, at("07:55"))
+  tab = open_blank_tab()
+  tab.set_time_zone("Atlantic/South_Georgia")
+  tab.visit("/")
+  saved = Saved { practice: empty_night(), practice_clock: 0, own, shows_own: true }
+  tab.store(:unsent, "night-train", json.encode(saved))
+  tab.click("Timetable")
+  tab.click("Change details")
+  tab.type("Leaves on the evening of", "2027-02-28")
+  tab.click("Save")
+  tab.click("Round")
+  wait(42m)
+  expect tab.has_text(css(".handover"), "The train has divided.")
+  expect note(tab) == ["Wake by 07:45. Cooked with tea by 07:50. Bedding by 08:10."]
 }
