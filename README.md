@@ -21,9 +21,10 @@ The night is saved in the browser, and once the released page has loaded, it ope
 
 ## Where the brief was silent
 
-These are decisions for the owner to confirm.
+These are rules, which the owner has confirmed.
 
 - **She can't be in both halves of a divided train.** She chooses a car, and everyone in the other is served before the divide. If she says that a colleague takes it over, what's due later goes in a note for them instead.
+- **Who has each job is settled when the train divides,** as it stood under the last delay that she entered before then. The train has divided once the clock is past the divide's time plus the delay. No delay entered after that gives her a job from the note, or puts a job of hers in it, even after a reload. The note's times still follow her delay. If a new delay means that the train hasn't yet left the divide, the jobs are shared afresh.
 - **The delay is how late the train is now,** and not a forecast. That places the train in the timetable, and only the slack that's still ahead of it counts. A train is never taken to be early.
 - **Someone in the wrong car** is pointed out at once, with a free berth if there's one. If they stay, the round wakes and serves them as if the divide were their stop, and then moves them.
 - **Conflicts come from her rest, from falling behind, or from a delay that shrinks** by more than the timetable allowed. When time is short, knocks and moves go ahead of trays and bedding, which are then marked as late.
@@ -31,6 +32,13 @@ These are decisions for the owner to confirm.
 - **A knock takes 1 minute,** a tray or bedding 2, and a move 4. A walk takes 1 minute, or 2 between cars.
 - **Nothing leaves the round until she ticks it,** however overdue. Only she can bring a job back, by Undo, Put back or a passenger's form.
 - **Each car has 12 compartments of 3 berths, and a night runs from 18:00 to 17:59.** Times are the wall clock's, so a notice that spans a change of the clocks is out by that hour.
+
+## For the owner to confirm
+
+- A delay that shrinks so far that the divide is suddenly behind her counts as entered after the divide, and moves no job.
+- A mistyped delay that puts the train back before the divide shares the jobs afresh, like any other. Undo takes that back, but typing the right delay doesn't.
+- A new timetable or date that puts the divide ahead again shares the jobs afresh too. Other changes to a stop, a passenger or her duty can still move a job after the divide, judged by the delay that stood then.
+- A night that was saved before the page kept the delay at the divide is settled under the delay that it was saved with.
 
 ## What's proved
 
@@ -40,12 +48,14 @@ These hold for every night, delay and time, whenever the planner returns. They'r
 - **Everyone gets their notice, or the conflict is listed.** Each sleeper has exactly one knock. It ends at least their notice before that time, or else the plan has a conflict with the minutes that they do get, however far off the knock is. The same goes for someone who's already awake, until their stop is expected. Such a conflict is listed only if its minutes fall short. A knock in the colleague's note has a deadline that gives the full notice.
 - **Nobody is woken or fed twice.** Someone who has been woken has no knock in the plan, and someone who has been fed has no tray. A new delay, a new timetable and a change of berth or booking all keep that record.
 - **Anyone whose berth is in the wrong car has a move,** until they've been moved. It ends before the train could divide, or else it's a conflict.
+- **After the divide, no delay moves a job between her round and the note.** If the train has divided by the delay that she has just entered, the same jobs are hers as a moment before, and the same are in the note. After any delay, the passing of time moves none either. Until the train has divided, the jobs are shared under the latest delay.
 - **One person can do it.** No two jobs overlap, and none starts in the past or during her rest.
 
 ## What's only tested
 
 - That the order is a good one. Generated nights are played to the end against a plain model of the train, and when she follows the round from the evening with no rest, there's no conflict and each passenger's jobs come in order. The order is a rule of thumb, so another might avoid a conflict that this one reports.
 - The deadlines for trays and bedding, combining visits, finishing the other car before the divide, and moving someone back.
+- The minute at which the train counts as divided, which jobs a given delay puts in the note, that they stay there after a reload, and sharing afresh after a new timetable or date. Generated waits, delays, visits and reloads around the divide are compared with a note that's kept on paper.
 - All that the page shows and saves, including that it draws the conflicts that the plan lists. Page tests read back its times, lists and totals, and try mistakes, double taps, two tabs and a phone's screen.
 
 Opening without a signal was tried once by hand. The chime's sound and keeping the screen on haven't been tried on a real device.
