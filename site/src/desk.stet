@@ -54,13 +54,16 @@ fn first_visit() -> Saved {
 }
 
 // Every change to the night goes through here, so that it's saved and can be undone. A new
-// timetable or date can put the train back before its divide, just as a new delay can.
+// timetable or date can put the train back before its divide, just as a new delay can. The
+// practice clock takes no notice of the date.
 pub fn change<E>(name: Str, make_change: pure fn(edit Night) fails E) fails E {
   changes_own = not @is_practice
   local = wall_clock.local
   change_saved(name, saved => {
     if changes_own and edit saved.own is some(own) {
+      evening = own.duty.evening
       make_change(edit own)
+      own.follow_date(evening)
       own.share_afresh_if_whole(clock.minute_in_night(own.duty.evening, local))
     } else {
       make_change(edit saved.practice)

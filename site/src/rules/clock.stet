@@ -50,5 +50,14 @@ pub fn minute_in_night(evening: time.Date, local: Moment) -> Minute {
   (local - evening.start_of_day()).ms().floor_div(60_000) - first_hour * 60
 }
 
+// What a minute that was counted from the evening of `was` gains, when it's counted from `evening`.
+pub fn recount(was: time.Date, evening: time.Date) -> Int {
+  claim every local: Moment {
+    minute_in_night(was, local) + result == minute_in_night(evening, local)
+  }
+
+  (was.day_number() - evening.day_number()) * minutes_a_day
+}
+
 // The night that someone most likely means. Until 06:00, that's the one that began yesterday.
 pub fn nearest_evening(local: Moment) -> time.Date { time.date(local - 6h) }

@@ -92,6 +92,23 @@ pub fn Night.share_afresh_if_whole(edit self, now: Minute) {
   if not @has_divided(now) { @delay_at_divide = none }
 }
 
+// Minutes are counted from the night's evening. If that's no longer `was`, this counts the delay
+// and the ticks from the new one, so that each stays at the moment when she entered it.
+pub fn Night.follow_date(edit self, was: time.Date) {
+  spec shift = clock.recount(was, old @duty.evening)
+  claim @delay == Delay { minutes: old @delay.minutes, reported_at: old @delay.reported_at + shift }
+  claim @delay_at_divide == (old @delay_at_divide).map(delay => delay.shifted(shift))
+  claim every berth: Berth {
+    @passengers.get(berth) == (old @passengers).get(berth)
+      .map(it => Passenger { ..it, service: it.service.shifted(shift) })
+  }
+
+  minutes = clock.recount(was, @duty.evening)
+  @delay = @delay.shifted(minutes)
+  @delay_at_divide = @delay_at_divide.map(delay => delay.shifted(minutes))
+  for _, edit passenger in @passengers { passenger.service = passenger.service.shifted(minutes) }
+}
+
 pub fn Night.set_timetable(edit self, take timetable: Timetable) {
   claim identical(@passengers, old @passengers)
 

@@ -84,4 +84,17 @@ pub fn Service.set(edit self, chore: Chore, done_at: Minute?) {
   }
 }
 
+pub fn Service.shifted(self, minutes: Int) -> Service {
+  claim every chore: Chore {
+    result.done_at(chore) == @done_at(chore).map(at => at + minutes)
+  }
+
+  Service {
+    woken_at: @woken_at.map(at => at + minutes),
+    fed_at: @fed_at.map(at => at + minutes),
+    stripped_at: @stripped_at.map(at => at + minutes),
+    moved_at: @moved_at.map(at => at + minutes),
+  }
+}
+
 pub data Passenger is Json { booking: Booking, service: Service = Service {} }

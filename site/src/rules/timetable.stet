@@ -33,6 +33,10 @@ pub data Delay is Json { minutes: Lateness = 0, reported_at: Minute = 0 }
 // The latest report puts the train where the timetable has it at this time.
 fn Delay.position(self) -> Minute { @reported_at - @minutes }
 
+pub fn Delay.shifted(self, minutes: Int) -> Delay {
+  Delay { ..self, reported_at: @reported_at + minutes }
+}
+
 pub type Problem = whole_train_after_divide | nowhere_to_divide
 
 // The train stays whole until it divides, and it has a stop to divide at.

@@ -1,5 +1,6 @@
 import test_tabs { BrowserTab, css }
 import ../page_steps { next_visit, open_night, small_night }
+import ../rules/helpers { at }
 
 with test_tabs
 
@@ -45,4 +46,16 @@ test "details that make no sense are refused, with the reason" {
     expect tab.texts(css("dialog .alert")) == [advice]
     tab.close()
   }
+}
+
+test "a new date changes nothing in the practice night, which has its own clock" {
+  var night = small_night()
+  night.report_delay(30, at("04:00"))
+  tab = open_night(night, "04:00")
+  tab.click("Timetable")
+  tab.click("Change details")
+  tab.type("Leaves on the evening of", "2027-01-07")
+  tab.click("Save")
+  tab.click("Round")
+  expect next_visit(tab) == "Car 2, compartment 5 | 05:29 | Wake Cy"
 }

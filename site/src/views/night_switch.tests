@@ -33,6 +33,36 @@ test "her own night runs by the device's clock" {
   expect tab.texts(css(".now time, .when")) == ["04:03", "In 36 min"]
 }
 
+fn set_date(tab: BrowserTab, evening: Str) {
+  tab.click("Timetable")
+  tab.click("Change details")
+  tab.type("Leaves on the evening of", evening)
+  tab.click("Save")
+  tab.click("Round")
+}
+
+test "a delay that was entered under the wrong date still allows for recovery" {
+  set_time_limit(120s)
+  tab = own_night_in_new_york()
+  set_date(tab, "2027-02-27")
+  report_delay(tab, "25")
+  set_date(tab, "2027-02-28")
+  expect next_visit(tab) == "Car 2, compartment 3 | 04:39 | Wake Ann"
+  expect tab.is_visible("As of 04:00")
+}
+
+test "a knock that was ticked under the wrong date is still measured against the stop" {
+  set_time_limit(120s)
+  tab = own_night_in_new_york()
+  set_date(tab, "2027-03-01")
+  wait(40m)
+  tab.click(css(".next button"))
+  tab.click("Yes, it's done")
+  set_date(tab, "2027-02-28")
+  expect tab.texts(css(".conflicts li"))
+    == ["Ann in 2/3 is awake, but of the 30 min before Albany may have had only 20."]
+}
+
 test "practicing leaves her own night alone" {
   set_time_limit(120s)
   tab = own_night_in_new_york()
