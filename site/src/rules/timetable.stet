@@ -68,15 +68,26 @@ pub fn Timetable.new(take stops: List<Stop>) -> Timetable fails Problem {
 
 pub fn Timetable.empty() -> Timetable { Timetable {} }
 
-pub fn Timetable.stop(self, id: Int) -> Stop? { @stops.first_where(stop => stop.id == id) }
+pub fn Timetable.stop(self, id: Int) -> Stop? {
+  claim (result is none) == @stops.all(stop => stop.id != id)
+  claim if result is some(stop) { stop.id == id and @stops.has(stop) }
 
-pub fn Timetable.unused_id(self) -> Int { (@stops.map(stop => stop.id).max() else 0) + 1 }
+  @stops.first_where(stop => stop.id == id)
+}
+
+// A new stop that took an old one's id would replace it, and take over its passengers.
+pub fn Timetable.unused_id(self) -> Int {
+  claim every stop in @stops { stop.id != result }
+
+  (@stops.map(stop => stop.id).max() else 0) + 1
+}
 
 // The train divides at the last stop that both cars reach.
 pub fn Timetable.divide(self) -> Stop? {
   claim (result is none) == @stops.all(stop => stop.only_car is none)
   claim if result is some(divide) {
-    every stop in @stops { (stop.only_car is none) == (stop.arrival <= divide.arrival) }
+    @stops.has(divide)
+      and every stop in @stops { (stop.only_car is none) == (stop.arrival <= divide.arrival) }
   }
 
   if @stops.all(stop => stop.only_car is none) { return none }
@@ -99,6 +110,10 @@ pub fn Timetable.earliest(self, stop: Stop, delay: Delay) -> Minute {
   // With no time to make up, the whole delay is there to be slept through.
   claim if @stops.all(leg => leg.recovery == 0) { result == stop.arrival + delay.minutes }
 
+  // Otherwise, all is slept through that the legs on the way can't take back.
+  claim result
+    == stop.arrival + max(0, delay.minutes - @stops.sum(leg => best_gain(leg, stop, delay)))
+
   recoverable = @stops.sum(leg => allowance(leg, stop, delay))
   stop.arrival + max(0, delay.minutes - recoverable)
 }
@@ -112,6 +127,15 @@ spec fn is_possible_gain(gain: Int, leg: Stop, stop: Stop, delay: Delay) -> Bool
   is_elsewhere = leg.arrival > stop.arrival or (leg.only_car is some(car) and stop.only_car != car)
   minutes_left = leg.arrival + delay.minutes - delay.reported_at
   gain <= 0 or (not is_elsewhere and gain <= leg.recovery and gain <= minutes_left)
+}
+
+// The most that a train could make up on this leg.
+spec fn best_gain(leg: Stop, stop: Stop, delay: Delay) -> Int {
+  claim is_possible_gain(result, leg, stop, delay)
+  claim not is_possible_gain(result + 1, leg, stop, delay)
+
+  if not is_possible_gain(1, leg, stop, delay) { return 0 }
+  min(leg.recovery, leg.arrival + delay.minutes - delay.reported_at)
 }
 
 // However the rest of the night goes, the train doesn't pull in before the time that wake-ups are

@@ -55,3 +55,35 @@ test "a train that has divided doesn't join up again" {
     stop(3, "08:00", 0),
   ]) fails :whole_train_after_divide
 }
+
+type FewMinutes = Int where 0 <= it <= 20
+
+// A leg takes `running` minutes at full speed, and the timetable gives it `slack` more.
+data Leg { running: FewMinutes, slack: FewMinutes }
+
+// The model is a train on a track, which is moved on a minute at a time. While it's late and the
+// leg has slack left, it skips a minute of the timetable for nothing.
+test "the earliest time is when a train that hurries really arrives" (
+  legs: List<Leg>,
+  late: Lateness,
+  since_start: FewMinutes,
+) {
+  var stops = List<Stop>(), arrival = 0
+  for id, leg in legs[..min(legs.size, 8)] {
+    arrival += 1 + leg.running + leg.slack
+    stops.push(Stop { id, name: "Stop", arrival, recovery: leg.slack })
+  }
+
+  timetable = Timetable(stops)
+  delay = Delay { minutes: late, reported_at: since_start + late }
+  var position: Int = since_start, now = delay.reported_at
+  for next in stops.filter(it => it.arrival >= since_start) {
+    var slack: Int = next.recovery
+    while position < next.arrival {
+      if now > position and slack > 0 { slack -= 1 } else { now += 1 }
+      position += 1
+    }
+
+    expect timetable.earliest(next, delay) == now
+  }
+}
