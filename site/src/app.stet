@@ -5,11 +5,14 @@ import widgets/dialog
 import widgets/tabs
 import widgets/toasts
 import ./desk
+import ./rules/night
 import ./screens { Screen }
 import ./views/alerts { Alerts }
 import ./views/berths_screen { BerthsScreen }
 import ./views/chime { ChimeButton }
+import ./views/done_list
 import ./views/night_switch { NightSwitch }
+import ./views/passenger_form
 import ./views/practice_bar { PracticeBar }
 import ./views/round_screen { RoundScreen }
 import ./views/scene { Scene }
@@ -17,6 +20,10 @@ import ./views/timetable_screen { TimetableScreen }
 
 // A night train spends hours without a signal, so the page has to open without one.
 const config = site.Config { base: "./", offline: site.Offline { files: ["moon.svg"] } }
+
+// Only Put back and a passenger's form take a tick back, and only the form removes a passenger.
+claim never uses night.Night.untick except [done_list.put_back, passenger_form.apply_box]
+claim never uses night.Night.remove_passenger except [passenger_form.remove]
 
 view Page() {
   <div class="page">

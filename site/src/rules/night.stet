@@ -2,7 +2,7 @@
 import json { Json }
 import time
 import ./clock { Minute, TimetableMinute }
-import ./passenger { Berth, Booking, Chore, Passenger }
+import ./passenger { Berth, Booking, Chore, Passenger, Service }
 import ./timetable { Car, Delay, Lateness, Name, Stop, Timetable }
 
 pub type Margin = Int where 0 <= it <= 30, "Give 0 to 30 minutes."
@@ -47,16 +47,22 @@ pub fn Night.new(duty: Duty) -> Night { Night { duty } }
 
 // Another night on the same route, with nobody aboard yet.
 pub fn Night.again(self, duty: Duty) -> Night {
+  claim result.passengers.size == 0 and result.delay.minutes == 0 and result.timetable == @timetable
+
   Night { duty, timetable: @timetable, delay_at_divide: none }
 }
 
 pub fn Night.stop_of(self, passenger: Passenger) -> Stop {
+  claim result.id == passenger.booking.stop_id and @timetable.stops.has(result)
+
   @timetable.stop(passenger.booking.stop_id) else panic("a passenger's stop isn't in the timetable")
 }
 
 pub fn Night.earliest(self, stop: Stop) -> Minute { @timetable.earliest(stop, @delay) }
 
 pub fn Night.has_divided(self, now: Minute) -> Bool {
+  claim result == (@timetable.divide() is some(divide) and now > divide.arrival + @delay.minutes)
+
   @timetable.divide() is some(divide) and now > divide.expected(@delay)
 }
 
@@ -67,6 +73,11 @@ pub fn Night.sharing_delay(self, now: Minute) -> Delay {
 
 // Whether the car that a passenger is in now will turn off before their stop.
 pub fn Night.is_in_wrong_car(self, berth: Berth, passenger: Passenger) -> Bool {
+  // Someone who has been moved should be away from their berth's car, and anyone else in it.
+  claim result
+    == (@stop_of(passenger).only_car is some(car)
+      and (car == berth.door.car) == (passenger.service.moved_at is not none))
+
   sitting_in = if passenger.service.moved_at is none {
     berth.door.car
   } else {
@@ -80,7 +91,7 @@ pub fn Night.report_delay(edit self, minutes: Lateness, now: Minute) {
   claim @delay == Delay { minutes, reported_at: now }
 
   // A new delay forgets nothing that has been done.
-  claim identical(@passengers, old @passengers)
+  claim identical(self, Night { ..old self, delay: @delay, delay_at_divide: @delay_at_divide })
 
   @delay_at_divide = @sharing_delay(now)
   @delay = Delay { minutes, reported_at: now }
@@ -89,6 +100,9 @@ pub fn Night.report_delay(edit self, minutes: Lateness, now: Minute) {
 
 // If the train turns out not to have divided after all, who has each job is no longer settled.
 pub fn Night.share_afresh_if_whole(edit self, now: Minute) {
+  claim identical(self, Night { ..old self, delay_at_divide: @delay_at_divide })
+  claim @delay_at_divide == if @has_divided(now) { old @delay_at_divide } else { none }
+
   if not @has_divided(now) { @delay_at_divide = none }
 }
 
@@ -96,6 +110,7 @@ pub fn Night.share_afresh_if_whole(edit self, now: Minute) {
 // and the ticks from the new one, so that each stays at the moment when she entered it.
 pub fn Night.follow_date(edit self, was: time.Date) {
   spec shift = clock.recount(was, old @duty.evening)
+  claim @duty == old @duty and @timetable == old @timetable
   claim @delay == Delay { minutes: old @delay.minutes, reported_at: old @delay.reported_at + shift }
   claim @delay_at_divide == (old @delay_at_divide).map(delay => delay.shifted(shift))
   claim every berth: Berth {
@@ -110,7 +125,10 @@ pub fn Night.follow_date(edit self, was: time.Date) {
 }
 
 pub fn Night.set_timetable(edit self, take timetable: Timetable) {
-  claim identical(@passengers, old @passengers)
+  claim identical(self, Night {
+    ..old self,
+    timetable: if succeeds { old timetable } else { old @timetable },
+  })
 
   if @passengers.any((_, passenger) => timetable.stop(passenger.booking.stop_id) is none) {
     fail Refusal.stop_in_use
@@ -121,14 +139,35 @@ pub fn Night.set_timetable(edit self, take timetable: Timetable) {
 
 // Adds a stop, or replaces the one that has its id.
 pub fn Night.put_stop(edit self, stop: Stop) {
+  claim identical(self, Night { ..old self, timetable: @timetable })
+  claim if succeeds {
+    is_permutation(@timetable.stops, (old @timetable).stops.filter(it => it.id != stop.id) + [stop])
+  }
+
   @set_timetable(Timetable(@timetable.stops.filter(other => other.id != stop.id) + [stop]))
 }
 
 pub fn Night.remove_stop(edit self, id: Int) {
+  claim identical(self, Night { ..old self, timetable: @timetable })
+  claim if succeeds {
+    is_permutation(@timetable.stops, (old @timetable).stops.filter(it => it.id != id))
+  }
+
   @set_timetable(Timetable(@timetable.stops.filter(stop => stop.id != id)))
 }
 
+// Whether nothing has changed since `before`, apart from who is in these berths and what has been
+// done for them.
+pub spec fn Night.differs_only_at(self, before: Night, berths: [Berth]) -> Bool {
+  identical(self, Night { ..before, passengers: @passengers }) and every berth: Berth {
+    berths.has(berth) or @passengers.get(berth) == before.passengers.get(berth)
+  }
+}
+
 pub fn Night.board(edit self, berth: Berth, booking: Booking) {
+  claim succeeds
+    == (not (old @passengers).has(berth) and @timetable.stop(booking.stop_id) is not none)
+  claim if fails { identical(self, old self) } else { @differs_only_at(old self, [berth]) }
   claim if succeeds { @passengers.get(berth) == Passenger { booking } }
   claim every other, passenger in old @passengers { @passengers.get(other) == passenger }
 
@@ -139,15 +178,20 @@ pub fn Night.board(edit self, berth: Berth, booking: Booking) {
 
 // Changes a passenger's booking, and their berth too if `to` isn't `from`.
 pub fn Night.amend(edit self, from: Berth, to: Berth, booking: Booking) {
-  claim if fails { identical(self, old self) }
-  claim every other, passenger in old @passengers {
-    other == from or @passengers.get(other) == passenger
-  }
+  spec is_free = to == from or not (old @passengers).has(to)
+  claim succeeds
+    == ((old @passengers).has(from) and is_free and @timetable.stop(booking.stop_id) is not none)
+  claim if fails { identical(self, old self) } else { @differs_only_at(old self, [from, to]) }
 
-  // Someone who has been woken or fed still has been, wherever they go.
+  // Nobody is left behind in the old berth, to be knocked for a second time.
+  claim if succeeds and to != from { not @passengers.has(from) }
+
+  // Whatever has been done for them still has been, wherever they go. But someone who's given a
+  // berth in another car is in that car.
   claim if succeeds {
-    @passengers[to].service.woken_at == (old @passengers)[from].service.woken_at
-      and @passengers[to].service.fed_at == (old @passengers)[from].service.fed_at
+    spec service = (old @passengers)[from].service
+    spec moved_at = if to.door.car == from.door.car { service.moved_at } else { none }
+    @passengers.get(to) == Passenger { booking, service: Service { ..service, moved_at } }
   }
 
   var service = @passengers.get(from)?.service else fail Refusal.berth_empty
@@ -158,16 +202,39 @@ pub fn Night.amend(edit self, from: Berth, to: Berth, booking: Booking) {
   @passengers[to] = Passenger { booking, service }
 }
 
-pub fn Night.remove_passenger(edit self, berth: Berth) { _ = @passengers.swap_remove(berth) }
+pub fn Night.remove_passenger(edit self, berth: Berth) {
+  claim not @passengers.has(berth) and @differs_only_at(old self, [berth])
+
+  _ = @passengers.swap_remove(berth)
+}
+
+// Whether nothing has changed since `before`, apart from this passenger's record of this chore.
+spec fn Night.differs_only_in(self, before: Night, berth: Berth, chore: Chore) -> Bool {
+  @differs_only_at(before, [berth])
+    and @passengers.get(berth)?.booking == before.passengers.get(berth)?.booking
+    and every other: Chore {
+      other == chore or @done_at(berth, other) == before.done_at(berth, other)
+    }
+}
+
+pub spec fn Night.done_at(self, berth: Berth, chore: Chore) -> Minute? {
+  (try @passengers.get(berth)).service.done_at(chore)
+}
 
 // Notes that a chore has been done. Noting it again changes nothing.
 pub fn Night.tick(edit self, berth: Berth, chore: Chore, now: Minute) {
-  claim every other, passenger in old @passengers {
-    other == berth or @passengers.get(other) == passenger
-  }
-
+  claim @differs_only_in(old self, berth, chore)
   claim if chore != :move and (old @passengers).get(berth) is some(before) {
     @passengers[berth].service.done_at(chore) == (before.service.done_at(chore) else now)
+  }
+
+  // A move leaves them in the right car, however often it's ticked.
+  claim if chore == :move and @passengers.get(berth) is some(after) {
+    not @is_in_wrong_car(berth, after)
+  }
+
+  claim if chore == :move and (old @passengers).get(berth) is some(before) {
+    @is_in_wrong_car(berth, before) or @passengers[berth] == before
   }
 
   var passenger = @passengers.get(berth) else return
@@ -184,5 +251,7 @@ pub fn Night.tick(edit self, berth: Berth, chore: Chore, now: Minute) {
 
 // Takes back a tick, as when nobody answered the knock after all.
 pub fn Night.untick(edit self, berth: Berth, chore: Chore) {
+  claim @differs_only_in(old self, berth, chore) and @done_at(berth, chore) is none
+
   if edit @passengers.get(berth) is some(passenger) { passenger.service.set(chore, none) }
 }

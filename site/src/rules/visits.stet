@@ -2,7 +2,7 @@
 import ./clock { Minute }
 import ./jobs { Job }
 import ./night { Night }
-import ./passenger { Door }
+import ./passenger { Berth, Chore, Door }
 import ./schedule { Step }
 
 // A job is brought forward by at most this many minutes to share a visit.
@@ -64,13 +64,42 @@ fn rank(step: Step, rush_until: Minute?) -> (Bool, Minute, Int, Int, Int, Int) {
 // One call at a door, for at least one job.
 pub data Visit { door: Door, start: Minute, end: Minute, steps: List<Step> }
 
+// Whether these steps' knocks, trays and bedding have been noted since `before`, and no other
+// record has been made or lost.
+spec fn are_ticked(steps: [Step], before: Night, after: Night, now: Minute) -> Bool {
+  every berth: Berth {
+    after.passengers.get(berth)?.booking == before.passengers.get(berth)?.booking
+      and every chore: Chore {
+        spec was = before.done_at(berth, chore)
+        if not steps.any(step => step.job.berth == berth and step.job.chore == chore) {
+          after.done_at(berth, chore) == was
+        } else if chore != :move and before.passengers.has(berth) {
+          after.done_at(berth, chore) == (was else now)
+        }
+      }
+  }
+}
+
 pub fn Visit.tick_off(self, edit night: Night, now: Minute) {
-  for step in @steps { night.tick(step.job.berth, step.job.chore, now) }
+  claim are_ticked(@steps, old night, night, now)
+
+  for at, step in @steps {
+    invariant are_ticked(@steps[..at], old night, night, now)
+
+    night.tick(step.job.berth, step.job.chore, now)
+  }
 }
 
 // Gathers the steps that follow one another at the same door, with the same aim.
 pub fn gather(steps: [Step]) -> List<Visit> {
   claim result.flat_map(visit => visit.steps) == steps
+
+  // A visit sends her to the door that all its jobs are behind, when the first of them starts.
+  claim every visit in result {
+    visit.steps.first()?.start == visit.start
+      and visit.steps.last()?.end() == visit.end
+      and every step in visit.steps { step.job.berth.door == visit.door }
+  }
 
   var visits = List<Visit>()
   for step in steps {
