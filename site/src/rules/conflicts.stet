@@ -16,16 +16,16 @@ pub type Conflict =
 pub fn find(night: Night, steps: [Step], now: Minute) -> List<Conflict> {
   claim every step in steps { knock_is_accounted_for(night, step, result) }
   claim every step in steps { move_is_accounted_for(night, step, result) }
+  claim every step in steps { parting_is_accounted_for(night, step, result) }
   claim every berth, passenger in night.passengers {
     waking_is_accounted_for(night, berth, passenger, now, result)
   }
 
-  // There are no false alarms about notice.
-  claim every conflict in result {
-    if conflict is :short_notice(berth, minutes) | :woken_late(berth, minutes) {
-      night.passengers.get(berth) is some(passenger) and minutes < passenger.booking.notice
-    }
+  claim if night.has_divided(now) {
+    every step in steps { step.start < now or warns_of_other_car(night, step, result) }
   }
+
+  claim every conflict in result { is_real(night, steps, now, conflict) }
 
   var conflicts = List<Conflict>()
   for step in steps {
@@ -58,6 +58,33 @@ pub spec fn move_is_accounted_for(night: Night, step: Step, conflicts: [Conflict
     or conflicts.has(:after_divide(step.job.berth, :move))
 }
 
+// A knock for someone who goes on past the divide, in the other car or bound for it, is over before
+// the train could divide, or else it's a conflict.
+pub spec fn parting_is_accounted_for(night: Night, step: Step, conflicts: [Conflict]) -> Bool {
+  divide = night.timetable.divide() else return true
+  step.job.chore != :knock
+    or not leaves_with_other_half(night, step.job.berth)
+    or step.end() <= night.timetable.earliest(divide, night.delay)
+    or conflicts.has(:after_divide(step.job.berth, :knock))
+}
+
+spec fn leaves_with_other_half(night: Night, berth: Berth) -> Bool {
+  passenger = night.passengers.get(berth) else return false
+  stop = night.stop_of(passenger)
+  other = night.duty.her_car.other()
+  stop.only_car == other or (stop.only_car is not none and berth.door.car == other)
+}
+
+// A knock in the other car comes with a conflict of one kind or the other.
+pub spec fn warns_of_other_car(night: Night, step: Step, conflicts: [Conflict]) -> Bool {
+  berth = step.job.berth
+  passenger = night.passengers.get(berth) else return true
+  step.job.chore != :knock
+    or berth.door.car == night.duty.her_car
+    or conflicts.has(:after_divide(berth, :knock))
+    or conflicts.has(:short_notice(berth, notice_given(night, passenger, step.end())))
+}
+
 // Someone who has been woken had their notice too, or else it's a conflict until their stop.
 pub spec fn waking_is_accounted_for(
   night: Night,
@@ -72,6 +99,35 @@ pub spec fn waking_is_accounted_for(
   minutes >= passenger.booking.notice
     or now > stop.arrival + night.delay.minutes
     or conflicts.has(:woken_late(berth, minutes))
+}
+
+// A conflict is no false alarm: it's about a real knock or move, and its minutes are the true ones.
+pub spec fn is_real(night: Night, steps: [Step], now: Minute, conflict: Conflict) -> Bool {
+  match conflict {
+    :short_notice(berth, minutes) => {
+      passenger = night.passengers.get(berth) else return false
+      arrival = night.timetable.earliest(night.stop_of(passenger), night.delay)
+      minutes < passenger.booking.notice and any step in steps {
+        step.job.berth == berth and step.job.chore == :knock and step.end() + minutes == arrival
+      }
+    }
+    :woken_late(berth, minutes) => {
+      passenger = night.passengers.get(berth) else return false
+      stop = night.stop_of(passenger)
+      minutes < passenger.booking.notice
+        and passenger.service.woken_at == night.timetable.earliest(stop, night.delay) - minutes
+        and now <= stop.arrival + night.delay.minutes
+    }
+    :after_divide(berth, chore) => {
+      divide = night.timetable.divide() else return false
+      (chore == :move or (chore == :knock and leaves_with_other_half(night, berth)))
+        and any step in steps {
+          step.job.berth == berth
+            and step.job.chore == chore
+            and step.end() > night.timetable.earliest(divide, night.delay)
+        }
+    }
+  }
 }
 
 // The least time that a passenger who's woken at this minute could have before their stop.

@@ -1,4 +1,4 @@
-import ./helpers { aach, at, berth, booking, davos, empty_night, enge }
+import ./helpers { aach, at, berth, booking, chur, davos, empty_night, enge }
 import ./round
 
 fn conflicts_at(night: Night, now: Str) -> List<Conflict> { round.plan(night, at(now)).conflicts }
@@ -35,4 +35,15 @@ test "a move or a knock that the divide may cut off is a conflict" {
   night.remove_passenger(berth(:front, 1))
   night.board(berth(:rear, 1), booking("Cy", enge, 30))
   expect conflicts_at(night, "07:30") == [:after_divide(berth(:rear, 1), :knock)]
+}
+
+test "a knock in the other car is cut off only once it would end after the divide" {
+  var night = empty_night()
+  night.board(berth(:rear, 1), booking("Ann", enge, 30))
+  expect conflicts_at(night, "07:29") == []
+  expect conflicts_at(night, "07:30") == [:after_divide(berth(:rear, 1), :knock)]
+
+  // Someone who leaves at the divide is short of notice instead.
+  night.amend(berth(:rear, 1), berth(:rear, 1), booking("Ann", chur, 30))
+  expect conflicts_at(night, "07:30") == [:short_notice(berth(:rear, 1), -1)]
 }

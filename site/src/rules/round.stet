@@ -5,7 +5,7 @@ import ./conflicts { Conflict }
 import ./jobs { Job, is_waiting, times_listed }
 import ./night { Night }
 import ./passenger { Berth, Chore }
-import ./schedule { Step }
+import ./schedule { Step, ready_for }
 import ./timetable { Delay, Lateness }
 import ./visits
 
@@ -30,24 +30,39 @@ pub fn plan(night: Night, now: Minute) -> Round {
     }
   }
 
-  // Each sleeper gets one knock, and each order one tray. Whatever the delay, there's no second.
+  // Each sleeper gets one knock, and each order one tray and each bed one collection. Whatever the
+  // delay, there's no second.
   claim every berth, passenger in night.passengers {
     spec is_asleep = passenger.service.woken_at is none
     spec is_hungry = passenger.booking.breakfast is not none and passenger.service.fed_at is none
     times_planned(result, berth, :knock) == (if is_asleep { 1 } else { 0 })
       and times_planned(result, berth, :tray) == (if is_hungry { 1 } else { 0 })
+      and times_planned(result, berth, :bedding)
+        == (if passenger.service.stripped_at is none { 1 } else { 0 })
   }
 
   // Nobody is left in a car that turns off before their stop.
   claim every berth, passenger in night.passengers {
-    if passenger.service.moved_at is none and night.stop_of(passenger).only_car is some(car) {
-      car == berth.door.car or times_planned(result, berth, :move) == 1
+    spec sitting_in = if passenger.service.moved_at is none {
+      berth.door.car
+    } else {
+      berth.door.car.other()
     }
+
+    spec is_astray = night.stop_of(passenger).only_car is some(car) and car != sitting_in
+    times_planned(result, berth, :move) == if is_astray { 1 } else { 0 }
   }
 
   // She hands over only if there's a colleague, never a move, and with time for the full notice.
   claim every job in result.handover {
     night.duty.has_relief and job.berth.door.car != night.duty.her_car and job.chore != :move
+  }
+
+  // The note is only about people who are in the colleague's car, and still are after the divide.
+  claim every job in result.handover {
+    night.passengers.get(job.berth) is some(passenger)
+      and night.stop_of(passenger).only_car == job.berth.door.car
+      and passenger.service.moved_at is none
   }
 
   claim every job in result.handover { jobs.gives_notice(night, job) }
@@ -62,22 +77,34 @@ pub fn plan(night: Night, now: Minute) -> Round {
     }
   }
 
-  // Everyone gets their notice, and is moved before the divide, or else the conflict is listed.
+  // Everyone gets their notice, and is woken and moved before the divide can take them from her, or
+  // else the conflict is listed.
   claim every step in result.steps {
     conflicts.knock_is_accounted_for(night, step, result.conflicts)
       and conflicts.move_is_accounted_for(night, step, result.conflicts)
+      and conflicts.parting_is_accounted_for(night, step, result.conflicts)
   }
 
   claim every berth, passenger in night.passengers {
     conflicts.waking_is_accounted_for(night, berth, passenger, now, result.conflicts)
   }
 
-  // It can be done by one person, who starts no sooner than now and has her rest.
+  // Whatever their stop, she's never sent to wake someone in a car that has gone, with no warning.
+  claim if night.has_divided(now) {
+    every step in result.steps { conflicts.warns_of_other_car(night, step, result.conflicts) }
+  }
+
+  // There are no false alarms.
+  claim every conflict in result.conflicts { conflicts.is_real(night, result.steps, now, conflict) }
+
+  // It can be done by one person, who starts no sooner than now, has her rest and has time to walk.
   claim every step in result.steps {
     step.start >= now and step.start >= (night.duty.rests_until else now)
   }
 
-  claim every at in 1..result.steps.size { result.steps[at].start >= result.steps[at - 1].end() }
+  claim every at in 1..result.steps.size {
+    result.steps[at].start >= ready_for(result.steps[at - 1], result.steps[at])
+  }
 
   from = max(now, night.duty.rests_until else now)
   (hers, handover) = share_out(night, jobs.outstanding(night), night.sharing_delay(now))
@@ -152,7 +179,7 @@ fn share_out(night: Night, owed: [Job], delay: Delay) -> (List<Job>, List<Job>) 
 fn arrange(owed: [Job], margin: Int, from: Minute) -> List<Step> {
   claim is_permutation(result.map(step => step.job), owed)
   claim every step in result { step.start >= from }
-  claim every at in 1..result.size { result[at].start >= result[at - 1].end() }
+  claim every at in 1..result.size { result[at].start >= ready_for(result[at - 1], result[at]) }
 
   steps = visits.aimed(owed, margin)
   ordered = visits.in_order(steps, rush_needed(steps, from))

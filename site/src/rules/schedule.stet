@@ -6,9 +6,17 @@ import ./passenger { Door }
 // `aim` is when the visit that this job is part of should be over.
 pub data Step { job: Job, aim: Minute, start: Minute = 0 }
 
-pub fn Step.end(self) -> Minute { @start + @job.chore.minutes }
+pub fn Step.end(self) -> Minute {
+  claim result == over_at(self)
 
-pub fn Step.is_late(self) -> Bool { @end() > @job.due }
+  @start + @job.chore.minutes
+}
+
+pub fn Step.is_late(self) -> Bool {
+  claim result == (over_at(self) > @job.due)
+
+  @end() > @job.due
+}
 
 fn minutes_to_walk(from: Door, to: Door) -> Int {
   if from == to { 0 } else if from.car == to.car { 1 } else { 2 }
@@ -16,18 +24,35 @@ fn minutes_to_walk(from: Door, to: Door) -> Int {
 
 // The soonest that `next` can start after this step.
 pub fn Step.then(self, next: Step) -> Minute {
+  claim result == ready_for(self, next)
+
   @end() + minutes_to_walk(@job.berth.door, next.job.berth.door)
+}
+
+// A knock takes 1 minute, a tray or bedding 2, and a move 4.
+pub spec fn over_at(step: Step) -> Int {
+  step.start + if step.job.chore == :knock { 1 } else if step.job.chore == :move { 4 } else { 2 }
+}
+
+// When she has finished `step` and walked to `next`, which takes a minute, or 2 between cars.
+pub spec fn ready_for(step: Step, next: Step) -> Int {
+  (here, there) = (step.job.berth.door, next.job.berth.door)
+  over_at(step) + if here.car != there.car { 2 } else if here != there { 1 } else { 0 }
 }
 
 // Whether this step starts at `from`, or else straight after the one before it.
 pub spec fn is_prompt(steps: [Step], at: Int, from: Minute) -> Bool {
-  steps[at].start == if at == 0 { from } else { steps[at - 1].then(steps[at]) }
+  steps[at].start == free_at(steps, at, from)
+}
+
+spec fn free_at(steps: [Step], at: Int, from: Minute) -> Int {
+  if at == 0 { from } else { ready_for(steps[at - 1], steps[at]) }
 }
 
 // Whether this step is left until its aim, or else until the next one has to start.
 pub spec fn is_put_off(steps: [Step], at: Int) -> Bool {
-  steps[at].end() >= steps[at].aim
-    or (at + 1 < steps.size and steps[at].then(steps[at + 1]) == steps[at + 1].start)
+  over_at(steps[at]) >= steps[at].aim
+    or (at + 1 < steps.size and ready_for(steps[at], steps[at + 1]) == steps[at + 1].start)
 }
 
 // Starts each step as late as its aim and those after it allow, but none before `from`.
@@ -36,16 +61,14 @@ pub fn timed(ordered: [Step], from: Minute) -> List<Step> {
 
   // She's never needed before she's free, or in two places at once.
   claim every step in result { step.start >= from }
-  claim every at in 1..result.size {
-    result[at].start >= result[at - 1].then(result[at]) >= result[at - 1].end()
-  }
+  claim every at in 1..result.size { result[at].start >= ready_for(result[at - 1], result[at]) }
 
   // Nobody is disturbed sooner than this order needs.
   claim every at in 0..result.size { is_put_off(result, at) }
 
   // A step overruns only if she hasn't had an idle minute since `from`.
   claim every at in 0..result.size {
-    if result[at].end() > result[at].aim {
+    if over_at(result[at]) > result[at].aim {
       every earlier in 0..=at { is_prompt(result, earlier, from) }
     }
   }
@@ -58,7 +81,7 @@ pub fn timed(ordered: [Step], from: Minute) -> List<Step> {
     invariant every done in 0..at {
       steps[done].job == latest[done].job
         and steps[done].aim == latest[done].aim
-        and steps[done].start == max(latest[done].start, soonest(steps, done, from))
+        and steps[done].start == max(latest[done].start, free_at(steps, done, from))
     }
 
     // A step is only pushed later if the one before it was.
@@ -82,11 +105,11 @@ fn as_late_as_possible(ordered: [Step]) -> List<Step> {
   claim result.size == ordered.size
   claim every at in 0..result.size {
     result[at].job == ordered[at].job
-      and result[at].end() <= result[at].aim
+      and over_at(result[at]) <= result[at].aim
       and is_put_off(result, at)
   }
 
-  claim every at in 1..result.size { result[at].start >= result[at - 1].then(result[at]) }
+  claim every at in 1..result.size { result[at].start >= ready_for(result[at - 1], result[at]) }
 
   var steps: List<Step> = ordered
   for at in reverse 0..steps.size {

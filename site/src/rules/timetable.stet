@@ -6,6 +6,8 @@ import ./clock { Minute, TimetableMinute }
 pub type Car is Json = front | rear
 
 pub fn Car.other(self) -> Car {
+  claim result != self
+
   if self == :front { :rear } else { :front }
 }
 
