@@ -53,8 +53,41 @@ pub fn is_handed_over(night: Night, berth: Berth, chore: Chore, delay: Delay) ->
     and due(night, berth, passenger, chore, delay) > night.timetable.earliest(divide, delay)
 }
 
+// The deadline that the rules give a chore, which is no later and no earlier than it needs to be.
+pub spec fn deadline(
+  night: Night,
+  berth: Berth,
+  passenger: Passenger,
+  chore: Chore,
+  delay: Delay,
+) -> Int {
+  (stop, notice) = (night.stop_of(passenger), passenger.booking.notice)
+  ahead = match chore {
+    :knock => notice
+    :tray => min(notice, 25)
+    :bedding => 5
+    :move => 0
+  }
+
+  by_stop = night.timetable.earliest(stop, delay) - ahead
+  car = stop.only_car else return by_stop
+  divide = night.timetable.divide() else return by_stop
+  divides_at = night.timetable.earliest(divide, delay)
+  if night.is_in_wrong_car(berth, passenger) { return min(by_stop, divides_at - ahead) }
+
+  // If nobody will be with them and their berth after the divide, it's all done before then.
+  is_looked_after = car == berth.door.car and (car == night.duty.her_car or night.duty.has_relief)
+  if is_looked_after {
+    by_stop
+  } else {
+    min(by_stop, divides_at - if chore == :bedding { 0 } else { 15 })
+  }
+}
+
 // When a chore has to be finished, if the train is running with this delay.
 pub fn due(night: Night, berth: Berth, passenger: Passenger, chore: Chore, delay: Delay) -> Minute {
+  claim result == deadline(night, berth, passenger, chore, delay)
+
   arrival = night.timetable.earliest(night.stop_of(passenger), delay)
   ahead = lead(chore, passenger.booking.notice)
   divide = night.timetable.divide() else return arrival - ahead
@@ -72,6 +105,8 @@ pub fn due(night: Night, berth: Berth, passenger: Passenger, chore: Chore, delay
 
 // The minutes by which the delay has put off a passenger's wake-up.
 pub fn extra_sleep(night: Night, berth: Berth, passenger: Passenger) -> Int {
+  claim 0 <= result <= night.delay.minutes
+
   due(night, berth, passenger, :knock, night.delay) - due(night, berth, passenger, :knock, Delay {})
 }
 
@@ -92,6 +127,12 @@ pub spec fn gives_notice(night: Night, job: Job) -> Bool {
   job.chore != :knock or job.due + passenger.booking.notice <= arrival
 }
 
+// Whether this job has the deadline that the latest delay gives it.
+pub spec fn is_timely(night: Night, job: Job) -> Bool {
+  passenger = night.passengers.get(job.berth) else return false
+  job.due == deadline(night, job.berth, passenger, job.chore, night.delay)
+}
+
 pub fn outstanding(night: Night) -> List<Job> {
   // All that's owed is listed once, and nothing else is listed.
   claim every berth: Berth {
@@ -100,11 +141,7 @@ pub fn outstanding(night: Night) -> List<Job> {
     }
   }
 
-  claim every job in result {
-    night.passengers.get(job.berth) is some(it)
-      and job.due == due(night, job.berth, it, job.chore, night.delay)
-  }
-
+  claim every job in result { is_timely(night, job) }
   claim every job in result { gives_notice(night, job) }
 
   var jobs = List<Job>()
@@ -131,7 +168,7 @@ fn owed_to(night: Night, berth: Berth, passenger: Passenger) -> List<Job> {
   }
 
   claim every job in result {
-    job.berth == berth and job.due == due(night, berth, passenger, job.chore, night.delay)
+    job.berth == berth and job.due == deadline(night, berth, passenger, job.chore, night.delay)
   }
 
   Chore.all

@@ -67,6 +67,10 @@ pub fn plan(night: Night, now: Minute) -> Round {
 
   claim every job in result.handover { jobs.gives_notice(night, job) }
 
+  // Every job has its deadline, hers and the colleague's alike.
+  claim every step in result.steps { jobs.is_timely(night, step.job) }
+  claim every job in result.handover { jobs.is_timely(night, job) }
+
   // The note goes by the sharing delay, which is the latest one until the train has divided.
   claim every berth: Berth {
     every chore: Chore {
@@ -149,6 +153,7 @@ pub proof fn no_job_crosses_the_divide(
 // Separates her own jobs from her colleague's.
 fn share_out(night: Night, owed: [Job], delay: Delay) -> (List<Job>, List<Job>) {
   claim is_permutation(result.0 + result.1, owed)
+  claim every job in result.0 { owed.has(job) }
   claim every job in result.1 {
     owed.has(job) and jobs.is_handed_over(night, job.berth, job.chore, delay)
   }
@@ -178,7 +183,7 @@ fn share_out(night: Night, owed: [Job], delay: Delay) -> (List<Job>, List<Job>) 
 
 fn arrange(owed: [Job], margin: Int, from: Minute) -> List<Step> {
   claim is_permutation(result.map(step => step.job), owed)
-  claim every step in result { step.start >= from }
+  claim every step in result { owed.has(step.job) and step.start >= from }
   claim every at in 1..result.size { result[at].start >= ready_for(result[at - 1], result[at]) }
 
   steps = visits.aimed(owed, margin)
