@@ -39,3 +39,28 @@ pub fn booking(name: Str, stop_id: Int, notice: Notice, eats: Bool = false) -> B
   breakfast = if eats { Breakfast { meal: :cooked, drink: :tea } } else { none }
   Booking { name, stop_id, notice, breakfast }
 }
+
+// There are few compartments, so that people often share one.
+pub type FewCompartments = Int where 1 <= it <= 3
+pub type StopId = Int where 1 <= it <= 5
+
+pub data Guest {
+  car: Car,
+  compartment: FewCompartments,
+  bunk: Bunk,
+  stop: StopId,
+  notice: Notice,
+  eats: Bool,
+}
+
+pub fn night_of(guests: [Guest], her_car: Car) -> Night {
+  var night = empty_night()
+  night.duty.her_car = her_car
+  for guest in guests {
+    place = berth(guest.car, guest.compartment, bunk: guest.bunk)
+    if night.passengers.has(place) { continue }
+    night.board(place, booking("Guest", guest.stop, guest.notice, eats: guest.eats))
+  }
+
+  night
+}

@@ -8,20 +8,41 @@ import ./schedule { Step }
 // A job is brought forward by at most this many minutes to share a visit.
 pub const sharing_window = 15
 
-// The deadline of the visit that this job is part of, which is that of the visit's first job.
-fn visit_due(job: Job, jobs: [Job]) -> Minute {
-  at_door = jobs
-    .filter(other => other.berth.door == job.berth.door and other.due <= job.due)
-    .sorted_by(other => other.due)
-
-  var opened = at_door.first()?.due else job.due
-  for next in at_door {
-    if next.due > opened + sharing_window or is_still_in_bed(next, opened, at_door) {
-      opened = next.due
-    }
+// The deadlines of the visits to this door, each of which is that of the visit's first job.
+fn visits_due(door: Door, jobs: [Job]) -> List<Minute> {
+  claim every opened in result {
+    any job in jobs { job.berth.door == door and job.due == opened }
   }
 
-  opened
+  claim every job in jobs {
+    job.berth.door != door or any opened in result { opened <= job.due <= opened + 15 }
+  }
+
+  at_door = jobs.filter(job => job.berth.door == door).sorted_by(job => job.due)
+  var deadlines = List<Minute>()
+  for at, job in at_door {
+    invariant every opened in deadlines {
+      any done in 0..at { at_door[done].due == opened }
+    }
+
+    invariant every done in 0..at {
+      any opened in deadlines { opened <= at_door[done].due <= opened + 15 }
+    }
+
+    is_shared = deadlines.last() is some(opened)
+      and job.due <= opened + sharing_window
+      and not is_still_in_bed(job, opened, at_door)
+
+    if not is_shared { deadlines.push(job.due) }
+  }
+
+  deadlines
+}
+
+// A job is part of the last visit to its door that isn't too late for it.
+fn visit_due(job: Job, jobs: [Job]) -> Minute {
+  visits_due(job.berth.door, jobs).filter(opened => opened <= job.due).max()
+    else panic("a job has no visit")
 }
 
 // Nobody is asked for their bedding, or to move, in the visit that wakes or feeds them.
@@ -32,9 +53,34 @@ fn is_still_in_bed(job: Job, opened: Minute, at_door: [Job]) -> Bool {
     )
 }
 
+pub spec fn is_aimed_well(step: Step, margin: Int) -> Bool {
+  step.job.due - 15 <= step.aim + margin <= step.job.due
+}
+
+// Whether sharing visits leaves the jobs at each door in the order of their deadlines.
+pub spec fn keep_their_order(steps: [Step]) -> Bool {
+  every first in steps {
+    every second in steps {
+      first.job.berth.door != second.job.berth.door
+        or first.job.due > second.job.due
+        or first.aim <= second.aim
+    }
+  }
+}
+
 // Makes a step of each job, which is aimed `margin` minutes ahead of its visit's deadline.
 pub fn aimed(jobs: [Job], margin: Int) -> List<Step> {
   claim result.map(step => step.job) == jobs
+
+  // A job is brought forward only to share a visit, and by a quarter of an hour at most.
+  claim every step in result { is_aimed_well(step, margin) }
+  claim every step in result {
+    any job in jobs {
+      job.berth.door == step.job.berth.door and job.due == step.aim + margin
+    }
+  }
+
+  claim keep_their_order(result)
 
   jobs.map(job => Step { job, aim: visit_due(job, jobs) - margin })
 }

@@ -1,41 +1,17 @@
 // Plays whole nights, with an attendant who does just what the round says.
 import json
 import ./clock { Minute }
-import ./helpers { aach, at, berth, booking, chur, davos, empty_night, enge }
+import ./helpers { Guest, aach, at, booking, chur, davos, empty_night, enge, night_of }
 import ./jobs { Job }
 import ./night { Night }
-import ./passenger { Berth, Bunk, Chore, Notice, berths_in }
+import ./passenger { Berth, Chore, berths_in }
 import ./round
 import ./timetable { Car, Stop }
 import ./visits
 
-// There are few compartments, so that people often share one.
-type FewCompartments = Int where 1 <= it <= 3
-type StopId = Int where 1 <= it <= 5
 type Late = Int where 0 <= it <= 200
 
-data Guest {
-  car: Car,
-  compartment: FewCompartments,
-  bunk: Bunk,
-  stop: StopId,
-  notice: Notice,
-  eats: Bool,
-}
-
 data Done { berth: Berth, chore: Chore, at: Minute }
-
-fn night_of(guests: [Guest], her_car: Car) -> Night {
-  var night = empty_night()
-  night.duty.her_car = her_car
-  for guest in guests {
-    place = berth(guest.car, guest.compartment, bunk: guest.bunk)
-    if night.passengers.has(place) { continue }
-    night.board(place, booking("Guest", guest.stop, guest.notice, eats: guest.eats))
-  }
-
-  night
-}
 
 // She hears the next of the delays after each visit. With none, no conflict may come up.
 fn work_through(edit night: Night, delays: [Late]) -> List<Done> {
