@@ -3,9 +3,9 @@
 import ./clock { Minute }
 import ./conflicts { Conflict }
 import ./jobs { Job, is_waiting, times_listed }
-import ./night { Night }
+import ./night { Margin, Night }
 import ./passenger { Berth, Chore }
-import ./schedule { Step, ready_for }
+import ./schedule { Step, is_busy_until, is_put_off, longest_run, over_at, ready_for }
 import ./timetable { Delay, Lateness }
 import ./visits
 
@@ -110,10 +110,29 @@ pub fn plan(night: Night, now: Minute) -> Round {
     result.steps[at].start >= ready_for(result.steps[at - 1], result.steps[at])
   }
 
+  claim lets_them_sleep(result.steps, night.duty.margin)
+
+  // A job is late only if she won't have had an idle minute since she was free to begin.
+  claim every at in 0..result.steps.size {
+    over_at(result.steps[at]) <= result.steps[at].job.due
+      or is_busy_until(result.steps, at, max(now, night.duty.rests_until else now))
+  }
+
   from = max(now, night.duty.rests_until else now)
   (hers, handover) = share_out(night, jobs.outstanding(night), night.sharing_delay(now))
   steps = arrange(hers, night.duty.margin, from)
   Round { conflicts: conflicts.find(night, steps, now), steps, handover }
+}
+
+// Nobody is disturbed sooner than they need to be. Each job is aimed at its deadline, less her
+// margin and up to 15 minutes to share a visit. It ends sooner only if the next has to follow at
+// once, and then by no more than the other jobs could take.
+spec fn lets_them_sleep(steps: [Step], margin: Int) -> Bool {
+  every at in 0..steps.size {
+    visits.is_aimed_well(steps[at], margin)
+      and is_put_off(steps, at)
+      and over_at(steps[at]) >= steps[at].aim - longest_run(steps.size)
+  }
 }
 
 // Whether the same jobs are hers in both rounds, and the same jobs are in the note.
@@ -181,23 +200,55 @@ fn share_out(night: Night, owed: [Job], delay: Delay) -> (List<Job>, List<Job>) 
   (hers, handover)
 }
 
-fn arrange(owed: [Job], margin: Int, from: Minute) -> List<Step> {
+fn arrange(owed: [Job], margin: Margin, from: Minute) -> List<Step> {
   claim is_permutation(result.map(step => step.job), owed)
   claim every step in result { owed.has(step.job) and step.start >= from }
   claim every at in 1..result.size { result[at].start >= ready_for(result[at - 1], result[at]) }
+  claim lets_them_sleep(result, margin)
+  claim every at in 0..result.size {
+    over_at(result[at]) <= result[at].job.due or is_busy_until(result, at, from)
+  }
 
   steps = visits.aimed(owed, margin)
-  ordered = visits.in_order(steps, rush_needed(steps, from))
+  rush_until = rush_needed(steps, from)
+  ordered = visits.in_order(steps, rush_until)
   proof permutation_map(ordered, steps, step => step.job)
-  schedule.timed(ordered, from)
+  prove every step in ordered { visits.is_aimed_well(step, margin) }
+  arranged = schedule.timed(ordered, from)
+  prove every at in 0..arranged.size {
+    if not visits.is_rushed(arranged[at].job, rush_until) {
+      over_at(arranged[at]) >= arranged[at].aim - longest_run(arranged.size)
+    }
+  } by {
+    if not visits.is_rushed(arranged[at].job, rush_until) {
+      schedule.is_near_its_aim(arranged, at, arranged[at].aim)
+    }
+  }
+
+  arranged
 }
 
 // When she's short of time, knocks and moves go ahead of trays and bedding. This finds the latest
 // deadline that needs such a rush, so that later sleepers aren't woken early for nothing.
 fn rush_needed(steps: [Step], from: Minute) -> Minute? {
+  proved require every step in steps { step.aim <= step.job.due }
+  claim if result is some(until) { until < from + longest_run(steps.size) }
+
   var rush_until: Minute? = none
   loop {
-    trial = schedule.timed(visits.in_order(steps, rush_until), from)
+    invariant if rush_until is some(until) { until < from + longest_run(steps.size) }
+
+    ordered = visits.in_order(steps, rush_until)
+    prove every step in ordered { step.aim <= step.job.due }
+    trial = schedule.timed(ordered, from)
+    prove every at in 0..trial.size {
+      if over_at(trial[at]) > trial[at].job.due {
+        trial[at].job.due < from + longest_run(steps.size)
+      }
+    } by {
+      if over_at(trial[at]) > trial[at].job.due { schedule.busy_run_is_over(trial, at, from) }
+    }
+
     missed = trial.filter(step => step.job.chore.is_vital() and step.is_late())
     last_missed = missed.map(step => step.job.due).max() else return rush_until
     if rush_until is some(until) and last_missed <= until { return until }

@@ -40,9 +40,9 @@ pub spec fn ready_for(step: Step, next: Step) -> Int {
   over_at(step) + if here.car != there.car { 2 } else if here != there { 1 } else { 0 }
 }
 
-// Whether this step starts at `from`, or else straight after the one before it.
-pub spec fn is_prompt(steps: [Step], at: Int, from: Minute) -> Bool {
-  steps[at].start == free_at(steps, at, from)
+// Whether she works without an idle minute from `from` until this step.
+pub spec fn is_busy_until(steps: [Step], at: Int, from: Minute) -> Bool {
+  every earlier in 0..=at { steps[earlier].start == free_at(steps, earlier, from) }
 }
 
 spec fn free_at(steps: [Step], at: Int, from: Minute) -> Int {
@@ -55,9 +55,33 @@ pub spec fn is_put_off(steps: [Step], at: Int) -> Bool {
     or (at + 1 < steps.size and ready_for(steps[at], steps[at + 1]) == steps[at + 1].start)
 }
 
+// The longest that this many jobs could take, if each were a move with a walk between the cars.
+pub spec fn longest_run(count: Int) -> Int { 6 * count }
+
+pub proof fn busy_run_is_over(steps: [Step], at: Int, from: Minute) {
+  require 0 <= at < steps.size, is_busy_until(steps, at, from)
+  claim over_at(steps[at]) <= from + longest_run(at + 1)
+
+  if at > 0 { busy_run_is_over(steps, at - 1, from) }
+}
+
+// A step is brought forward only by the time that the steps after it take.
+pub proof fn is_near_its_aim(steps: [Step], at: Int, aim: Minute) {
+  require 0 <= at < steps.size
+  require every later in at..steps.size { is_put_off(steps, later) and steps[later].aim >= aim }
+  claim over_at(steps[at]) >= aim - longest_run(steps.size - at - 1)
+  decreases steps.size - at
+
+  if at + 1 < steps.size { is_near_its_aim(steps, at + 1, aim) }
+}
+
 // Starts each step as late as its aim and those after it allow, but none before `from`.
 pub fn timed(ordered: [Step], from: Minute) -> List<Step> {
   claim result.map(step => step.job) == ordered.map(step => step.job)
+  claim result.size == ordered.size
+  claim every at in 0..result.size {
+    result[at].job == ordered[at].job and result[at].aim == ordered[at].aim
+  }
 
   // She's never needed before she's free, or in two places at once.
   claim every step in result { step.start >= from }
@@ -68,9 +92,7 @@ pub fn timed(ordered: [Step], from: Minute) -> List<Step> {
 
   // A step overruns only if she hasn't had an idle minute since `from`.
   claim every at in 0..result.size {
-    if over_at(result[at]) > result[at].aim {
-      every earlier in 0..=at { is_prompt(result, earlier, from) }
-    }
+    if over_at(result[at]) > result[at].aim { is_busy_until(result, at, from) }
   }
 
   latest = as_late_as_possible(ordered)

@@ -89,16 +89,25 @@ pub fn aimed(jobs: [Job], margin: Int) -> List<Step> {
 // `rush_until` go ahead of everything else.
 pub fn in_order(steps: [Step], rush_until: Minute?) -> List<Step> {
   claim is_permutation(result, steps)
+  claim every later in 0..result.size {
+    every at in 0..later {
+      result[at].aim <= result[later].aim or is_rushed(result[at].job, rush_until)
+    }
+  }
 
   steps.sorted_by(step => rank(step, rush_until))
 }
 
+pub spec fn is_rushed(job: Job, rush_until: Minute?) -> Bool {
+  job.chore is :knock | :move and rush_until is some(until) and job.due <= until
+}
+
 fn rank(step: Step, rush_until: Minute?) -> (Bool, Minute, Int, Int, Int, Int) {
   Job { berth, chore, due } = step.job
-  is_rushed = chore.is_vital() and rush_until is some(until) and due <= until
-  deadline = if is_rushed { due } else { step.aim }
+  goes_first = chore.is_vital() and rush_until is some(until) and due <= until
+  deadline = if goes_first { due } else { step.aim }
   (
-    not is_rushed,
+    not goes_first,
     deadline,
     Int(berth.door.car),
     berth.door.compartment,
