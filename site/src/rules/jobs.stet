@@ -127,10 +127,22 @@ pub spec fn gives_notice(night: Night, job: Job) -> Bool {
   job.chore != :knock or job.due + passenger.booking.notice <= arrival
 }
 
-// Whether this job has the deadline that the latest delay gives it.
+// Whether this job is owed, and has the deadline that the latest delay gives it.
 pub spec fn is_timely(night: Night, job: Job) -> Bool {
   passenger = night.passengers.get(job.berth) else return false
-  job.due == deadline(night, job.berth, passenger, job.chore, night.delay)
+  is_owed(night, job.berth, passenger, job.chore)
+    and job.due == deadline(night, job.berth, passenger, job.chore, night.delay)
+}
+
+// Whether these are for one passenger, who should have `first` done before `second`.
+pub spec fn comes_before(first: Job, second: Job) -> Bool {
+  first.berth == second.berth and Int(first.chore) < Int(second.chore)
+}
+
+pub proof fn deadlines_are_in_order(night: Night, first: Job, second: Job) {
+  claim if is_timely(night, first) and is_timely(night, second) and comes_before(first, second) {
+    first.due <= second.due
+  }
 }
 
 pub fn outstanding(night: Night) -> List<Job> {
@@ -168,7 +180,9 @@ fn owed_to(night: Night, berth: Berth, passenger: Passenger) -> List<Job> {
   }
 
   claim every job in result {
-    job.berth == berth and job.due == deadline(night, berth, passenger, job.chore, night.delay)
+    job.berth == berth
+      and is_owed(night, berth, passenger, job.chore)
+      and job.due == deadline(night, berth, passenger, job.chore, night.delay)
   }
 
   Chore.all

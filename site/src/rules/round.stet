@@ -112,6 +112,13 @@ pub fn plan(night: Night, now: Minute) -> Round {
 
   claim lets_them_sleep(result.steps, night.duty.margin)
 
+  // However far behind she is, each passenger's jobs come in order, and hers before the
+  // colleague's.
+  claim serves_in_order(result.steps, max(now, night.duty.rests_until else now))
+  claim every step in result.steps {
+    every job in result.handover { not jobs.comes_before(job, step.job) }
+  }
+
   // A job is late only if she won't have had an idle minute since she was free to begin.
   claim every at in 0..result.steps.size {
     over_at(result.steps[at]) <= result.steps[at].job.due
@@ -120,6 +127,14 @@ pub fn plan(night: Night, now: Minute) -> Round {
 
   from = max(now, night.duty.rests_until else now)
   (hers, handover) = share_out(night, jobs.outstanding(night), night.sharing_delay(now))
+  prove every first in hers {
+    every second in hers {
+      not jobs.comes_before(first, second) or first.due <= second.due
+    }
+  } by {
+    jobs.deadlines_are_in_order(night, first, second)
+  }
+
   steps = arrange(hers, night.duty.margin, from)
   Round { conflicts: conflicts.find(night, steps, now), steps, handover }
 }
@@ -128,10 +143,31 @@ pub fn plan(night: Night, now: Minute) -> Round {
 // margin and up to 15 minutes to share a visit. It ends sooner only if the next has to follow at
 // once, and then by no more than the other jobs could take.
 spec fn lets_them_sleep(steps: [Step], margin: Int) -> Bool {
+  opaque
   every at in 0..steps.size {
     visits.is_aimed_well(steps[at], margin)
       and is_put_off(steps, at)
       and over_at(steps[at]) >= steps[at].aim - longest_run(steps.size)
+  }
+}
+
+// A passenger is woken, fed, asked for their bedding and moved, in that order. The one exception is
+// a move that's due before she could be through with her work, which may go ahead of the tray and
+// the bedding.
+spec fn serves_in_order(steps: [Step], from: Minute) -> Bool {
+  opaque
+  every later in 0..steps.size {
+    every at in 0..later {
+      (first, second) = (steps[at].job, steps[later].job)
+      first.berth != second.berth or match (first.chore, second.chore) {
+        (:knock, _)
+          | (:tray, :tray | :bedding | :move)
+          | (:bedding, :bedding | :move)
+          | (:move, :move) => true
+        (:move, :tray | :bedding) => first.due < from + longest_run(steps.size)
+        else => false
+      }
+    }
   }
 }
 
@@ -162,17 +198,27 @@ pub proof fn no_job_crosses_the_divide(
   require later >= now
 
   spec delayed = with_delay(night, minutes, now)
-  claim if delayed.has_divided(now) { is_shared_alike(plan(delayed, later), plan(night, now)) }
+  claim if plan(night, now) returns before and plan(delayed, later) returns afterward {
+    not delayed.has_divided(now) or is_shared_alike(afterward, before)
+  }
 
   // Nor does the clock move one, so the note that she gave before the divide is the one that
   // stands.
-  claim is_shared_alike(plan(delayed, later), plan(delayed, now))
+  claim if plan(delayed, now) returns before and plan(delayed, later) returns afterward {
+    is_shared_alike(afterward, before)
+  }
+
+  prove delayed.sharing_delay(later) == delayed.sharing_delay(now)
+  prove if delayed.has_divided(now) { delayed.sharing_delay(now) == night.sharing_delay(now) }
 }
 
 // Separates her own jobs from her colleague's.
 fn share_out(night: Night, owed: [Job], delay: Delay) -> (List<Job>, List<Job>) {
   claim is_permutation(result.0 + result.1, owed)
-  claim every job in result.0 { owed.has(job) }
+  claim every job in result.0 {
+    owed.has(job) and not jobs.is_handed_over(night, job.berth, job.chore, delay)
+  }
+
   claim every job in result.1 {
     owed.has(job) and jobs.is_handed_over(night, job.berth, job.chore, delay)
   }
@@ -201,10 +247,17 @@ fn share_out(night: Night, owed: [Job], delay: Delay) -> (List<Job>, List<Job>) 
 }
 
 fn arrange(owed: [Job], margin: Margin, from: Minute) -> List<Step> {
+  proved require every first in owed {
+    every second in owed {
+      not jobs.comes_before(first, second) or first.due <= second.due
+    }
+  }
+
   claim is_permutation(result.map(step => step.job), owed)
   claim every step in result { owed.has(step.job) and step.start >= from }
   claim every at in 1..result.size { result[at].start >= ready_for(result[at - 1], result[at]) }
   claim lets_them_sleep(result, margin)
+  claim serves_in_order(result, from)
   claim every at in 0..result.size {
     over_at(result[at]) <= result[at].job.due or is_busy_until(result, at, from)
   }
@@ -214,6 +267,25 @@ fn arrange(owed: [Job], margin: Margin, from: Minute) -> List<Step> {
   ordered = visits.in_order(steps, rush_until)
   proof permutation_map(ordered, steps, step => step.job)
   prove every step in ordered { visits.is_aimed_well(step, margin) }
+  prove every step in ordered { steps.has(step) and owed.has(step.job) }
+  prove every later in 0..ordered.size {
+    every at in 0..later {
+      if jobs.comes_before(ordered[later].job, ordered[at].job) {
+        ordered[later].job.due <= ordered[at].job.due and ordered[later].aim <= ordered[at].aim
+      }
+    }
+  }
+
+  prove every later in 0..ordered.size {
+    every at in 0..later {
+      if jobs.comes_before(ordered[later].job, ordered[at].job) {
+        ordered[at].job.chore == :move
+          and ordered[later].job.chore != :knock
+          and ordered[at].job.due < from + longest_run(ordered.size)
+      }
+    }
+  }
+
   arranged = schedule.timed(ordered, from)
   prove every at in 0..arranged.size {
     if not visits.is_rushed(arranged[at].job, rush_until) {

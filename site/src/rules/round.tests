@@ -51,6 +51,14 @@ test "when time is short, knocks go ahead of trays, but a later sleeper is left 
   expect round(night, "05:27").has("06:54 knock Cy")
 }
 
+test "a move goes ahead of its passenger's tray and bedding only when it would be late" {
+  var night = empty_night()
+  night.board(berth(:front, 1), booking("Ann", enge, 30, eats: true))
+  expect round(night, "07:21") == ["07:21 knock Ann, tray Ann", "07:24 bedding Ann, move Ann"]
+  expect round(night, "07:22")
+    == ["07:22 knock Ann", "07:23 move Ann", "07:27 tray Ann", "07:29 bedding Ann"]
+}
+
 test "a job that's overdue stays in the round" {
   var night = empty_night()
   night.board(berth(:front, 1), booking("Ann", aach, 30))

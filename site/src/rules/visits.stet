@@ -95,11 +95,26 @@ pub fn in_order(steps: [Step], rush_until: Minute?) -> List<Step> {
     }
   }
 
+  claim every later in 0..result.size {
+    every at in 0..later { may_go_before(result[at], result[later], rush_until) }
+  }
+
   steps.sorted_by(step => rank(step, rush_until))
 }
 
 pub spec fn is_rushed(job: Job, rush_until: Minute?) -> Bool {
   job.chore is :knock | :move and rush_until is some(until) and job.due <= until
+}
+
+// A chore goes ahead of one that should come before it at the same door, and is due no later, only
+// if it alone is rushed.
+pub spec fn may_go_before(first: Step, second: Step, rush_until: Minute?) -> Bool {
+  is_out_of_turn = first.job.berth.door == second.job.berth.door
+    and Int(second.job.chore) < Int(first.job.chore)
+    and second.job.due <= first.job.due
+    and second.aim <= first.aim
+
+  not is_out_of_turn or (is_rushed(first.job, rush_until) and not is_rushed(second.job, rush_until))
 }
 
 fn rank(step: Step, rush_until: Minute?) -> (Bool, Minute, Int, Int, Int, Int) {

@@ -3,7 +3,7 @@ import json
 import ./clock { Minute }
 import ./helpers { Guest, aach, at, booking, chur, davos, empty_night, enge, night_of }
 import ./jobs { Job }
-import ./night { Night }
+import ./night { Margin, Night }
 import ./passenger { Berth, Chore, berths_in }
 import ./round
 import ./timetable { Car, Stop }
@@ -143,5 +143,55 @@ test "her colleague has just the jobs that were in the note when the train divid
     expect chores(planned.handover) == paper
     expect planned.steps.size + paper.size == owed.size
     expect chores(planned.steps.map(step => step.job)).all(chore => not paper.has(chore))
+  }
+}
+
+type Hold = Int where 0 <= it <= 90
+
+// Before a visit she's held up, and then may hear a new delay.
+data Setback { held_up: Hold, delay: Late? }
+
+test "however far behind she falls, she serves each in order, and no short notice is hidden" (
+  guests: List<Guest>,
+  her_car: Car,
+  margin: Margin,
+  rest: Late,
+  setbacks: List<Setback>,
+) {
+  set_time_limit(120s)
+  var night = night_of(guests, her_car)
+  night.duty.margin = margin
+  night.duty.rests_until = at("05:00") + rest
+  var done = List<Done>(), now = at("05:00"), visited = 0
+  loop {
+    if setbacks.get(visited) is some(setback) {
+      now += setback.held_up
+      if setback.delay is some(minutes) { night.report_delay(minutes, now) }
+    }
+
+    planned = round.plan(night, now)
+    visit = visits.gather(planned.steps).first() else break
+    for step in visit.steps {
+      Job { berth, chore, .. } = step.job
+      expect (chore == :knock) == times(done, berth, :knock).is_empty()
+      expect chore != :tray or times(done, berth, :bedding).is_empty()
+      done.push(Done { berth, chore, at: step.end() })
+
+      booked = night.passengers[berth].booking
+      minutes = night.earliest(night.stop_of(night.passengers[berth])) - step.end()
+      if chore == :knock {
+        expect planned.conflicts.has(:short_notice(berth, minutes)) == (minutes < booked.notice)
+      }
+    }
+
+    now = visit.end
+    visit.tick_off(edit night, now)
+    visited += 1
+  }
+
+  for place, guest in night.passengers {
+    expect times(done, place, :bedding).size == 1
+    expect times(done, place, :tray).size == if guest.booking.breakfast is none { 0 } else { 1 }
+    expect not night.is_in_wrong_car(place, guest)
   }
 }
