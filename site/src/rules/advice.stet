@@ -20,6 +20,8 @@ pub fn in_wrong_car(night: Night) -> List<Berth> {
 
 // The free berth that disturbs the fewest people, which is in an empty compartment if there's one.
 pub fn free_berth(night: Night, car: Car) -> Berth? {
+  claim if result is some(berth) { berth.door.car == car and not night.passengers.has(berth) }
+
   berths_in(car)
     .filter(berth => not night.passengers.has(berth))
     .min_by(berth => night.passengers.count((other, _) => other.door == berth.door))

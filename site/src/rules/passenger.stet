@@ -14,6 +14,8 @@ pub data Berth is Json { door: Door, bunk: Bunk }
 
 // Every berth in a car, from its first compartment to its last.
 pub fn berths_in(car: Car) -> List<Berth> {
+  claim every berth in result { berth.door.car == car }
+
   var berths = List<Berth>()
   for compartment in 1..=compartments_a_car {
     for bunk in Bunk.all { berths.push(Berth { door: Door { car, compartment }, bunk }) }

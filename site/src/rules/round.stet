@@ -23,6 +23,8 @@ spec fn times_planned(round: Round, berth: Berth, chore: Chore) -> Int {
 }
 
 pub fn plan(night: Night, now: Minute) -> Round {
+  claim terminates
+
   // All that's owed is planned once, and nothing else is planned.
   claim every berth: Berth {
     every chore: Chore {
@@ -309,6 +311,10 @@ fn rush_needed(steps: [Step], from: Minute) -> Minute? {
   var rush_until: Minute? = none
   loop {
     invariant if rush_until is some(until) { until < from + longest_run(steps.size) }
+    decreases (
+      if rush_until is none { 1 } else { 0 },
+      from + longest_run(steps.size) - (rush_until else from),
+    )
 
     ordered = visits.in_order(steps, rush_until)
     prove every step in ordered { step.aim <= step.job.due }
