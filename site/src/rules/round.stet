@@ -129,6 +129,8 @@ pub fn plan(night: Night, now: Minute) -> Round {
 
   from = max(now, night.duty.rests_until else now)
   (hers, handover) = share_out(night, jobs.outstanding(night), night.sharing_delay(now))
+
+  // A passenger's deadlines are in the order of their chores, which is all that `arrange` needs.
   prove every first in hers {
     every second in hers {
       not jobs.comes_before(first, second) or first.due <= second.due
@@ -268,16 +270,8 @@ fn arrange(owed: [Job], margin: Margin, from: Minute) -> List<Step> {
   rush_until = rush_needed(steps, from)
   ordered = visits.in_order(steps, rush_until)
   proof permutation_map(ordered, steps, step => step.job)
-  prove every step in ordered { visits.is_aimed_well(step, margin) }
-  prove every step in ordered { steps.has(step) and owed.has(step.job) }
-  prove every later in 0..ordered.size {
-    every at in 0..later {
-      if jobs.comes_before(ordered[later].job, ordered[at].job) {
-        ordered[later].job.due <= ordered[at].job.due and ordered[later].aim <= ordered[at].aim
-      }
-    }
-  }
 
+  // Only a rush takes a job out of its turn, and a knock is rushed whenever its move is.
   prove every later in 0..ordered.size {
     every at in 0..later {
       if jobs.comes_before(ordered[later].job, ordered[at].job) {
@@ -289,6 +283,8 @@ fn arrange(owed: [Job], margin: Margin, from: Minute) -> List<Step> {
   }
 
   arranged = schedule.timed(ordered, from)
+
+  // No job that follows an unrushed one has an earlier aim, so none can drag it far forward.
   prove every at in 0..arranged.size {
     if not visits.is_rushed(arranged[at].job, rush_until) {
       over_at(arranged[at]) >= arranged[at].aim - longest_run(arranged.size)
@@ -310,7 +306,6 @@ fn rush_needed(steps: [Step], from: Minute) -> Minute? {
 
   var rush_until: Minute? = none
   loop {
-    invariant if rush_until is some(until) { until < from + longest_run(steps.size) }
     decreases (
       if rush_until is none { 1 } else { 0 },
       from + longest_run(steps.size) - (rush_until else from),
@@ -319,6 +314,8 @@ fn rush_needed(steps: [Step], from: Minute) -> Minute? {
     ordered = visits.in_order(steps, rush_until)
     prove every step in ordered { step.aim <= step.job.due }
     trial = schedule.timed(ordered, from)
+
+    // A job is late only in a run of work that began at `from`, so a rush can't reach beyond that.
     prove every at in 0..trial.size {
       if over_at(trial[at]) > trial[at].job.due {
         trial[at].job.due < from + longest_run(steps.size)

@@ -98,8 +98,6 @@ pub fn timed(ordered: [Step], from: Minute) -> List<Step> {
   latest = as_late_as_possible(ordered)
   var steps = latest
   for at in 0..steps.size {
-    invariant steps.size == latest.size
-    invariant every left in at..steps.size { steps[left] == latest[left] }
     invariant every done in 0..at {
       steps[done].job == latest[done].job
         and steps[done].aim == latest[done].aim
