@@ -46,6 +46,15 @@ pub fn is_relieved(night: Night, berth: Berth, passenger: Passenger) -> Bool {
 // Whether a job is left to that colleague, since with this delay it isn't due until the train has
 // divided.
 pub fn is_handed_over(night: Night, berth: Berth, chore: Chore, delay: Delay) -> Bool {
+  claim result
+    == (night.duty.has_relief
+      and berth.door.car != night.duty.her_car
+      and chore != :move
+      and night.passengers.get(berth) is some(passenger)
+      and night.stop_of(passenger).only_car == berth.door.car
+      and night.timetable.divide() is some(divide)
+      and deadline(night, berth, passenger, chore, delay) > night.timetable.earliest(divide, delay))
+
   passenger = night.passengers.get(berth) else return false
   divide = night.timetable.divide() else return false
   chore != :move

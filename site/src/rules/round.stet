@@ -32,7 +32,7 @@ pub fn plan(night: Night, now: Minute) -> Round {
     }
   }
 
-  // Each sleeper gets one knock, and each order one tray and each bed one collection. Whatever the
+  // Each sleeper gets one knock, each order one tray and each bed one collection. Whatever the
   // delay, there's no second.
   claim every berth, passenger in night.passengers {
     spec is_asleep = passenger.service.woken_at is none
@@ -145,7 +145,7 @@ pub fn plan(night: Night, now: Minute) -> Round {
 
 // Nobody is disturbed sooner than they need to be. Each job is aimed at its deadline, less her
 // margin and up to 15 minutes to share a visit. It ends sooner only if the next has to follow at
-// once, and then by no more than the other jobs could take.
+// once, and then by no more than the round's work could take.
 spec fn lets_them_sleep(steps: [Step], margin: Int) -> Bool {
   opaque
   every at in 0..steps.size {
