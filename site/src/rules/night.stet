@@ -40,6 +40,21 @@ pub type Night {
 }
   // Everyone is going to a stop that's in the timetable.
   claim every _, passenger in @passengers { @timetable.stop(passenger.booking.stop_id) is not none }
+  // No other change, even one that's added later, drops a passenger or brings back a job that's
+  // done.
+  claim every method except [amend, remove_passenger, untick] {
+    forgets_nothing(old @passengers, @passengers)
+  }
+
+spec fn forgets_nothing(before: Map<Berth, Passenger>, after: Map<Berth, Passenger>) -> Bool {
+  every berth, passenger in before {
+    after.get(berth) is some(same) and same.booking == passenger.booking and every chore: Chore {
+      chore == :move
+        or passenger.service.done_at(chore) is none
+        or same.service.done_at(chore) is not none
+    }
+  }
+}
 
 pub Night is Json
 
