@@ -39,24 +39,35 @@ These are rules, which the owner has confirmed.
 - A mistyped delay that puts the train back before the divide shares the jobs afresh, like any other. Undo takes that back, but typing the right delay doesn't.
 - A new timetable or date that puts the divide ahead again shares the jobs afresh too. Other changes to a stop, a passenger or her duty can still move a job after the divide, judged by the delay that stood then.
 - A night that was saved before the page kept the delay at the divide is settled under the delay that it was saved with.
+- Correcting the date of her own night leaves the delay and each tick at the moment when she entered it. So a delay from the day before counts as a day old, and all the slack is allowed for.
 
 ## What's proved
 
-These hold for every night, delay and time, whenever the planner returns. They're claims in site/src/rules, mostly on `plan` in round.stet.
+These hold for every night, delay and time. They're claims in site/src/rules, mostly on `plan` in round.stet. The planner is proved to end, but not to be free of panics, such as a number that overflows, and the claims are about the plans that it returns.
 
-- **Wake-ups allow for full recovery.** However much of the timetable's remaining slack the train uses, it doesn't arrive before the time that notice is measured to. That this time is no earlier than it needs to be is only tested, unless the timetable has no slack.
-- **Everyone gets their notice, or the conflict is listed.** Each sleeper has exactly one knock. It ends at least their notice before that time, or else the plan has a conflict with the minutes that they do get, however far off the knock is. The same goes for someone who's already awake, until their stop is expected. Such a conflict is listed only if its minutes fall short. A knock in the colleague's note has a deadline that gives the full notice.
-- **Nobody is woken or fed twice.** Someone who has been woken has no knock in the plan, and someone who has been fed has no tray. A new delay, a new timetable and a change of berth or booking all keep that record.
-- **Anyone whose berth is in the wrong car has a move,** until they've been moved. It ends before the train could divide, or else it's a conflict.
-- **After the divide, no delay moves a job between her round and the note.** If the train has divided by the delay that she has just entered, the same jobs are hers as a moment before, and the same are in the note. After any delay, the passing of time moves none either. Until the train has divided, the jobs are shared under the latest delay.
-- **One person can do it.** No two jobs overlap, and none starts in the past or during her rest.
+- **Wake-ups allow for full recovery, and no more.** However much of the timetable's remaining slack the train uses, it doesn't arrive before the time that notice is measured to, and a train that uses all that it can arrives just then. The slack is taken as she entered it, even if it's more than the leg is long.
+- **Every job has exactly the deadline that the rules above give it,** in her round and in the note. For someone who rides on in a car that she leaves with no colleague, the knock and the tray are due at least 15 minutes before the divide, and the bedding by the divide.
+- **Nobody is disturbed sooner than the round needs.** A job is aimed at its deadline, less her margin and up to 15 minutes to share a visit. It ends sooner only if the next job has to follow at once, and then by at most 6 minutes for each job in the round. On a full train that limit is loose, and another order might give more sleep.
+- **Everyone gets their notice, or the conflict is listed.** Each sleeper has exactly one knock. It ends at least their notice before the earliest arrival, or else the plan has a conflict with the minutes that they do get, however far off the knock is. The same goes for someone who's already awake, until their stop is expected. A knock in the colleague's note has a deadline that gives the full notice.
+- **A knock that the divide may cut off is a conflict.** That's a knock of hers that ends after the train could divide, for someone who goes on past the divide and whose berth or stop is in the other half. Once the train has divided, each knock of hers in the other car has a conflict, whatever the stop.
+- **Anyone in the wrong car has a move,** and nobody else does. It ends before the train could divide, or else it's a conflict. Ticking it leaves them in the right car.
+- **There are no false alarms.** Each conflict is about a real knock or move that's short of time, and its minutes are the true ones. A job is planned late only if she has no idle minute before it, from now or from the end of her rest.
+- **Nobody is woken or fed twice.** Someone who has been woken has no knock in the plan, and someone who has been fed has no tray. The same goes for bedding. A new delay, timetable or date and a change of berth or booking all keep those records, and a change of berth leaves the old one empty. A tick changes that one record, and ticking off a visit just those of its jobs. The page takes a tick back only from Put back and a passenger's form. Undo and a new night replace the whole night, and are only tested.
+- **Each passenger's jobs come in order, however far behind she is:** knock, tray, bedding, move. The one exception is a move that's due within 6 minutes for each job in the round, which may go ahead of the tray and the bedding. Where a passenger's jobs are split with the colleague, hers are the earlier ones.
+- **The note has just the knocks, trays and bedding that are due after the divide,** for people who are in the colleague's car and stay in it. Until the train has divided, that's judged by the latest delay.
+- **After the divide, no delay moves a job between her round and the note.** If the train has divided by the delay that she has just entered, the same jobs are hers as a moment before, and the same are in the note. After any delay, the passing of time moves none either.
+- **One person can do it.** She has time for each job and for the walk to the next, and none starts in the past or during her rest. Each visit's jobs are all behind its door.
 
 ## What's only tested
 
-- That the order is a good one. Generated nights are played to the end against a plain model of the train, and when she follows the round from the evening with no rest, there's no conflict and each passenger's jobs come in order. The order is a rule of thumb, so another might avoid a conflict that this one reports.
-- The deadlines for trays and bedding, combining visits, finishing the other car before the divide, and moving someone back.
-- The minute at which the train counts as divided, which jobs a given delay puts in the note, that they stay there after a reload, and sharing afresh after a new timetable or date. Generated waits, delays, visits and reloads around the divide are compared with a note that's kept on paper.
+- That the order is a good one, and that knocks and moves do go first when time is short. Generated nights are played to the end against a plain model of the train, and when she follows the round from the evening with no rest, there's no conflict and each move comes last. Others hold her up, and vary her rest and the delay. The order is a rule of thumb, so another might avoid a conflict that this one reports.
+- Which jobs share a visit, which is compared with a paper list on generated nights.
+- That the shorter rest which she's offered clears the conflicts, and that a berth is offered whenever one is free.
+- That the note's jobs stay there after a reload, and sharing afresh after a new timetable or date. Generated waits, delays, visits and reloads around the divide are compared with a note that's kept on paper.
+- That the page gives the rules the right time and what she typed, and tells them when the date has changed.
 - All that the page shows and saves, including that it draws the conflicts that the plan lists. Page tests read back its times, lists and totals, and try mistakes, double taps, two tabs and a phone's screen.
+
+A saved night is checked each time that it's read, and is refused if a passenger's stop is missing or a number is out of range.
 
 Opening without a signal was tried once by hand. The chime's sound and keeping the screen on haven't been tried on a real device.
 
