@@ -1,8 +1,12 @@
 import test_tabs { css, wait }
 import ../page_steps { next_visit, open_night }
-import ../rules/helpers { aach, at, berth, bern, booking, empty_night }
-import ../rules/night { Night }
+import ../rules/clock { Minute }
+import ../rules/helpers { Guest, aach, at, berth, bern, booking, empty_night, night_of }
+import ../rules/night { Margin, Night }
 import ../rules/passenger { Bunk }
+import ../rules/round
+import ../rules/timetable { Car }
+import ../rules/visits { Visit }
 
 with test_tabs
 
@@ -27,4 +31,42 @@ test "a knock that goes ahead while she's at another door isn't ticked in that v
   tab.click(css(".next button"))
   wait(1s)
   expect next_visit(tab) == "Car 1, compartment 2 | 05:48 | Wake Bo"
+}
+
+fn first_visit(night: Night, now: Minute) -> Visit? {
+  visits.gather(round.plan(night, now).steps).first()
+}
+
+type Hold = Int where 0 <= it <= 30
+
+// She may set out late for a visit, and may be kept at its door.
+data Pace { sets_out_late: Hold, kept: Hold }
+
+test "a tap on Done never ticks a job that wasn't in the visit that she set out for" (
+  guests: List<Guest>,
+  her_car: Car,
+  margin: Margin,
+  paces: List<Pace>,
+) {
+  set_time_limit(240s)
+  var night = night_of(guests, her_car), now = at("22:00")
+  night.duty.margin = margin
+  for pace in paces {
+    now = (first_visit(night, now) else break).start + pace.sets_out_late
+    made = first_visit(night, now) else panic("the visit was lost")
+    now = made.end + pace.kept
+
+    // The page is opened at a time of day, which has to be in this night.
+    if now > at("17:59") { return }
+    shown = first_visit(night, now) else panic("the visit was lost")
+    if shown.steps.any(step => made.steps.all(other => other.job != step.job)) {
+      tab = open_night(night, clock.show(now))
+      owed = tab.count(css(".job"))
+      tab.click(css(".next button"))
+      expect tab.count(css(".job")) == owed
+      return
+    }
+
+    made.tick_off(edit night, now)
+  }
 }
