@@ -73,6 +73,15 @@ pub fn done(night: Night) -> List<Done> {
   found.sorted_by(it => -it.at)
 }
 
+// The visit that has been next since her last tick, if time has run short and put other jobs in its
+// place. The plan never knows that she has begun a visit, so she may be at its door.
+pub fn overtaken(night: Night, next: Visit, now: Minute) -> Visit? {
+  last_tick = done(night).first()?.at else 0
+  earlier = try visits.gather(round.steps_as_of(night, now, min(last_tick, now))).first()
+  is_part_of_it = next.steps.all(step => earlier.steps.any(other => other.job == step.job))
+  if is_part_of_it { none } else { earlier }
+}
+
 // What the delay gives each passenger who's still asleep, leaving out those who gain nothing.
 pub fn lie_ins(night: Night, now: Minute) -> List<Int> {
   night.passengers

@@ -148,9 +148,11 @@ pub spec fn comes_before(first: Job, second: Job) -> Bool {
   first.berth == second.berth and Int(first.chore) < Int(second.chore)
 }
 
-pub proof fn deadlines_are_in_order(night: Night, first: Job, second: Job) {
-  claim if is_timely(night, first) and is_timely(night, second) and comes_before(first, second) {
-    first.due <= second.due
+// A passenger's deadlines are in the order of their chores.
+pub proof fn deadlines_are_in_order(night: Night, jobs: [Job]) {
+  require every job in jobs { is_timely(night, job) }
+  claim every first in jobs {
+    every second in jobs { not comes_before(first, second) or first.due <= second.due }
   }
 }
 

@@ -129,18 +129,16 @@ pub fn plan(night: Night, now: Minute) -> Round {
 
   from = max(now, night.duty.rests_until else now)
   (hers, handover) = share_out(night, jobs.outstanding(night), night.sharing_delay(now))
-
-  // A passenger's deadlines are in the order of their chores, which is all that `arrange` needs.
-  prove every first in hers {
-    every second in hers {
-      not jobs.comes_before(first, second) or first.due <= second.due
-    }
-  } by {
-    jobs.deadlines_are_in_order(night, first, second)
-  }
-
+  proof jobs.deadlines_are_in_order(night, hers)
   steps = arrange(hers, night.duty.margin, from)
   Round { conflicts: conflicts.find(night, steps, now), steps, handover }
+}
+
+// The jobs that are hers now, in the order that they had when the clock showed `earlier`.
+pub fn steps_as_of(night: Night, now: Minute, earlier: Minute) -> List<Step> {
+  (hers, _) = share_out(night, jobs.outstanding(night), night.sharing_delay(now))
+  proof jobs.deadlines_are_in_order(night, hers)
+  arrange(hers, night.duty.margin, max(earlier, night.duty.rests_until else earlier))
 }
 
 // Nobody is disturbed sooner than they need to be. Each job is aimed at its deadline, less her

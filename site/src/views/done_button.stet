@@ -1,6 +1,7 @@
 // The button that ticks a visit off. A wrong tick leaves someone asleep, so it's careful.
 import widgets/dialog
 import ../desk
+import ../rules/agenda
 import ../rules/clock
 import ../rules/visits { Visit }
 import ../words
@@ -8,14 +9,37 @@ import ../words
 // A visit that's further off than this was more likely ticked by mistake than made.
 const suspiciously_early = 10
 
+data Doubt { question: Text, detail: Text }
+
+// Why this tick may not be what she meant, if there's a reason.
+fn doubt_about(visit: Visit) -> Doubt? {
+  night = desk.night
+  door = words.door(night.duty, visit.door)
+  if visit.start - desk.now > suspiciously_early {
+    return Doubt {
+      question: "Have you already been to {door}?",
+      detail: "That visit isn't due until {clock.show(visit.start)}. Once it's ticked off, it won't come up again.",
+    }
+  }
+
+  if desk.coming_visits.first() != visit { return none }
+  earlier = try agenda.overtaken(night, visit, desk.now)
+  work = visit.steps.map(
+    step => "{words.chore(step.job.chore)} {night.passengers[step.job.berth].booking.name}."
+  )
+
+  Doubt {
+    question: "Is this what you did at {door}?",
+    detail: "{work.join(" ")} Time ran short, so this has taken the place of the visit that was next, at {words.door(night.duty, earlier.door)}.",
+  }
+}
+
 action finish(visit: Visit) {
   skip if running
 
-  door = words.door(desk.night.duty, visit.door)
-  if visit.start - desk.now > suspiciously_early {
-    question = "Have you already been to {door}?"
-    detail = "That visit isn't due until {clock.show(visit.start)}. Once it's ticked off, it won't come up again."
-    if not await dialog.confirm(question, detail: detail, accept: "Yes, it's done") { return }
+  if doubt_about(visit) is some(doubt) {
+    is_sure = await dialog.confirm(doubt.question, detail: doubt.detail, accept: "Yes, it's done")
+    if not is_sure { return }
   }
 
   desk.finish(visit)

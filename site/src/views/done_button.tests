@@ -1,5 +1,5 @@
 import test_tabs { css, wait }
-import ../page_steps { next_visit, open_night }
+import ../page_steps { finish_next_visit, next_visit, open_night }
 import ../rules/clock { Minute }
 import ../rules/helpers { Guest, aach, at, berth, bern, booking, empty_night, night_of }
 import ../rules/night { Margin, Night }
@@ -31,6 +31,24 @@ test "a knock that goes ahead while she's at another door isn't ticked in that v
   tab.click(css(".next button"))
   wait(1s)
   expect next_visit(tab) == "Car 1, compartment 2 | 05:48 | Wake Bo"
+  expect tab.texts(css("dialog h2, dialog p")) == [
+    "Is this what you did at 1/2?",
+    "Wake Bo. Time ran short, so this has taken the place of the visit that was next, at 1/1.",
+  ]
+
+  // The visit that she did make is in the list, and neither it nor the knock after it is doubted.
+  tab.click("Cancel")
+  tab.click("Done: 1/1 at 05:50")
+  wait(1s)
+  finish_next_visit(tab)
+  expect next_visit(tab) == "Car 1, compartment 2 | 05:58 | Bedding from Bo"
+}
+
+test "a knock that went ahead is ticked once she says that she made it" {
+  tab = open_night(bedding_and_then_bo(), "05:48")
+  tab.click(css(".next button"))
+  tab.click("Yes, it's done")
+  expect tab.texts(css(".headcount span"))[0] == "0 asleep"
 }
 
 fn first_visit(night: Night, now: Minute) -> Visit? {
