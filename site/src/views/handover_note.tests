@@ -195,3 +195,20 @@ test "her own night forgets yesterday's divide when she gives it today's date" {
   expect tab.has_text(css(".handover"), "The train has divided.")
   expect note(tab) == ["Wake by 07:45. Cooked with tea by 07:50. Bedding by 08:10."]
 }
+
+// The train may make up its 10 minutes before Basel, so Walter's knock is in the note. But it may
+// also reach Basel at 07:50, and Olten at 08:17.
+fn late_with_slack_before_basel() -> Night {
+  var night = basel_night()
+  night.put_stop(Stop { id: 1, name: "Basel", arrival: at("07:40"), recovery: 10 })
+  night.report_delay(10, at("07:00"))
+  night
+}
+
+test "a knock in the note is a conflict if her colleague may not be aboard in time for it" {
+  tab = open_night(late_with_slack_before_basel(), "07:00")
+  expect note(tab) == ["Wake by 07:45. Cooked with tea by 07:50. Bedding by 08:10."]
+  expect tab.texts(css(".conflicts li")) == [
+    "Walter in 2/3 asked for 30 min before Olten, and may get only 26 if your colleague can't knock until the train reaches Basel at 07:50.",
+  ]
+}
