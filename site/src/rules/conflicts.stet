@@ -4,6 +4,7 @@ import ./jobs { Job }
 import ./night { Night }
 import ./passenger { Berth, Chore, Passenger }
 import ./schedule { Step }
+import ./timetable { Delay }
 
 pub type Conflict =
   // The knock is still to come, and may leave the passenger only this many minutes.
@@ -12,6 +13,11 @@ pub type Conflict =
   | woken_late(berth: Berth, minutes: Int)
   // The train may divide before this knock or move.
   | after_divide(berth: Berth, chore: Chore)
+
+pub fn Conflict.berth(self) -> Berth {
+  (:short_notice(berth, _) | :woken_late(berth, _) | :after_divide(berth, _)) = self
+  berth
+}
 
 pub fn find(night: Night, steps: [Step], now: Minute) -> List<Conflict> {
   claim every step in steps { knock_is_accounted_for(night, step, result) }
@@ -48,6 +54,21 @@ pub spec fn knock_is_accounted_for(night: Night, step: Step, conflicts: [Conflic
   step.job.chore != :knock
     or minutes >= passenger.booking.notice
     or conflicts.has(:short_notice(step.job.berth, minutes))
+}
+
+// Her colleague can't knock until the train divides. However much of the delay is left by then, and
+// however much is made up afterward, that's soon enough, or else there's a conflict.
+pub spec fn handover_is_accounted_for(night: Night, job: Job, conflicts: [Conflict]) -> Bool {
+  passenger = night.passengers.get(job.berth) else return true
+  divide = night.timetable.divide() else return true
+  job.chore != :knock
+    or conflicts.any(conflict => conflict.berth() == job.berth)
+    or every at_divide: Delay {
+      spec arrival = night.timetable.earliest(night.stop_of(passenger), at_divide)
+      at_divide.minutes > night.delay.minutes
+        or at_divide.reported_at != divide.arrival + at_divide.minutes
+        or arrival - (at_divide.reported_at + 1) >= passenger.booking.notice
+    }
 }
 
 // A move is over before the train could divide, or else it's a conflict.

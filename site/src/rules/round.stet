@@ -91,6 +91,10 @@ pub fn plan(night: Night, now: Minute) -> Round {
       and conflicts.parting_is_accounted_for(night, step, result.conflicts)
   }
 
+  claim if not night.has_divided(now) {
+    every job in result.handover { conflicts.handover_is_accounted_for(night, job, result.conflicts) }
+  }
+
   claim every berth, passenger in night.passengers {
     conflicts.waking_is_accounted_for(night, berth, passenger, now, result.conflicts)
   }

@@ -146,6 +146,32 @@ test "her colleague has just the jobs that were in the note when the train divid
   }
 }
 
+// The train is as late as ever at the divide, and then hurries. Her colleague knocks at once.
+test "someone in the note gets their notice, or else she's warned before the divide" (
+  guests: List<Guest>,
+  her_car: Car,
+  late: FewMinutes,
+  slack: FewMinutes,
+) {
+  set_time_limit(120s)
+  var night = night_of(guests, her_car)
+  night.duty.has_relief = true
+  for (id, arrival) in [(davos, "08:00"), (enge, "08:20")] {
+    stop = night.timetable.stop(id) else panic("no such stop")
+    night.put_stop(Stop { ..stop, arrival: at(arrival), recovery: slack })
+  }
+
+  night.report_delay(late, at("22:00"))
+  planned = round.plan(night, at("22:00"))
+  for job in planned.handover.filter(it => it.chore == :knock) {
+    guest = night.passengers[job.berth]
+    arrival = night.stop_of(guest).arrival
+    gain = min(slack, arrival - at("07:30"))
+    minutes = arrival + max(0, late - gain) - (at("07:30") + late + 1)
+    expect planned.conflicts.any(it => it.berth() == job.berth) == (minutes < guest.booking.notice)
+  }
+}
+
 type Hold = Int where 0 <= it <= 90
 
 // Before a visit she's held up, and then may hear a new delay.

@@ -40,7 +40,7 @@ view Conflicts() {
 }
 
 fn explain(night: Night, conflict: Conflict) -> Text {
-  (:short_notice(berth, _) | :woken_late(berth, _) | :after_divide(berth, _)) = conflict
+  berth = conflict.berth()
   passenger = night.passengers[berth]
   who = "{passenger.booking.name} in {words.door(night.duty, berth.door)}"
   asked = "{passenger.booking.notice} min before {night.stop_of(passenger).name}"
