@@ -4,7 +4,7 @@ import ./jobs { Job }
 import ./night { Night }
 import ./passenger { Berth, Chore, Passenger }
 import ./schedule { Step }
-import ./timetable { Delay }
+import ./timetable { Delay, Stop }
 
 pub type Conflict =
   // The knock is still to come, and may leave the passenger only this many minutes.
@@ -13,13 +13,19 @@ pub type Conflict =
   | woken_late(berth: Berth, minutes: Int)
   // The train may divide before this knock or move.
   | after_divide(berth: Berth, chore: Chore)
+  // The knock is in the note, and the train may divide so late that it leaves only this many
+  // minutes.
+  | late_handover(berth: Berth, minutes: Int)
 
 pub fn Conflict.berth(self) -> Berth {
-  (:short_notice(berth, _) | :woken_late(berth, _) | :after_divide(berth, _)) = self
+  (:short_notice(berth, _)
+    | :woken_late(berth, _)
+    | :after_divide(berth, _)
+    | :late_handover(berth, _)) = self
   berth
 }
 
-pub fn find(night: Night, steps: [Step], now: Minute) -> List<Conflict> {
+pub fn find(night: Night, steps: [Step], handover: [Job], now: Minute) -> List<Conflict> {
   claim every step in steps { knock_is_accounted_for(night, step, result) }
   claim every step in steps { move_is_accounted_for(night, step, result) }
   claim every step in steps { parting_is_accounted_for(night, step, result) }
@@ -31,7 +37,11 @@ pub fn find(night: Night, steps: [Step], now: Minute) -> List<Conflict> {
     every step in steps { step.start < now or warns_of_other_car(night, step, result) }
   }
 
-  claim every conflict in result { is_real(night, steps, now, conflict) }
+  claim if not night.has_divided(now) {
+    every job in handover { handover_is_accounted_for(night, job, result) }
+  }
+
+  claim every conflict in result { is_real(night, steps, handover, now, conflict) }
 
   var conflicts = List<Conflict>()
   for step in steps {
@@ -41,6 +51,10 @@ pub fn find(night: Night, steps: [Step], now: Minute) -> List<Conflict> {
 
   for berth, passenger in night.passengers {
     if woken_late(night, berth, passenger, now) is some(conflict) { conflicts.push(conflict) }
+  }
+
+  for job in handover {
+    if late_handover(night, job, now) is some(conflict) { conflicts.push(conflict) }
   }
 
   conflicts
@@ -64,10 +78,11 @@ pub spec fn handover_is_accounted_for(night: Night, job: Job, conflicts: [Confli
   job.chore != :knock
     or conflicts.any(conflict => conflict.berth() == job.berth)
     or every at_divide: Delay {
-      spec arrival = night.timetable.earliest(night.stop_of(passenger), at_divide)
-      at_divide.minutes > night.delay.minutes
-        or at_divide.reported_at != divide.arrival + at_divide.minutes
-        or arrival - (at_divide.reported_at + 1) >= passenger.booking.notice
+      if night.timetable.earliest(night.stop_of(passenger), at_divide) returns arrival {
+        at_divide.minutes > night.delay.minutes
+          or at_divide.reported_at != divide.arrival + at_divide.minutes
+          or arrival - (at_divide.reported_at + 1) >= passenger.booking.notice
+      }
     }
 }
 
@@ -123,7 +138,13 @@ pub spec fn waking_is_accounted_for(
 }
 
 // A conflict is no false alarm: it's about a real knock or move, and its minutes are the true ones.
-pub spec fn is_real(night: Night, steps: [Step], now: Minute, conflict: Conflict) -> Bool {
+pub spec fn is_real(
+  night: Night,
+  steps: [Step],
+  handover: [Job],
+  now: Minute,
+  conflict: Conflict,
+) -> Bool {
   match conflict {
     :short_notice(berth, minutes) => {
       passenger = night.passengers.get(berth) else return false
@@ -138,6 +159,14 @@ pub spec fn is_real(night: Night, steps: [Step], now: Minute, conflict: Conflict
       minutes < passenger.booking.notice
         and passenger.service.woken_at == night.timetable.earliest(stop, night.delay) - minutes
         and now <= stop.arrival + night.delay.minutes
+    }
+    :late_handover(berth, minutes) => {
+      passenger = night.passengers.get(berth) else return false
+      divide = night.timetable.divide() else return false
+      minutes < passenger.booking.notice
+        and not night.has_divided(now)
+        and handover.any(job => job.berth == berth and job.chore == :knock)
+        and minutes == notice_from_colleague(night, night.stop_of(passenger), divide)
     }
     :after_divide(berth, chore) => {
       divide = night.timetable.divide() else return false
@@ -180,4 +209,31 @@ fn woken_late(night: Night, berth: Berth, passenger: Passenger, now: Minute) -> 
   minutes = notice_given(night, passenger, try passenger.service.woken_at)
   is_aboard = now <= night.stop_of(passenger).expected(night.delay)
   if is_aboard and minutes < passenger.booking.notice { :woken_late(berth, minutes) } else { none }
+}
+
+// The least notice that her colleague could give, by knocking as soon as the train has divided.
+// It's least if the train is as late as ever at the divide, and makes up all that it can from
+// there.
+fn notice_from_colleague(night: Night, stop: Stop, divide: Stop) -> Int {
+  claim every at_divide: Delay {
+    if night.timetable.earliest(stop, at_divide) returns arrival {
+      spec minutes = arrival - (at_divide.reported_at + 1)
+      if at_divide.reported_at == divide.arrival + at_divide.minutes {
+        (at_divide.minutes > night.delay.minutes or minutes >= result)
+          and (at_divide.minutes != night.delay.minutes or minutes == result)
+      }
+    }
+  }
+
+  divides_at = divide.expected(night.delay)
+  soonest = night.timetable.earliest(stop, Delay { ..night.delay, reported_at: divides_at })
+  soonest - (divides_at + Chore.knock.minutes)
+}
+
+// Until the train has divided, she can still make the knock herself.
+fn late_handover(night: Night, job: Job, now: Minute) -> Conflict? {
+  if job.chore != :knock or night.has_divided(now) { return none }
+  passenger = try night.passengers.get(job.berth)
+  minutes = notice_from_colleague(night, night.stop_of(passenger), try night.timetable.divide())
+  if minutes < passenger.booking.notice { :late_handover(job.berth, minutes) } else { none }
 }

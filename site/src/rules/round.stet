@@ -92,7 +92,9 @@ pub fn plan(night: Night, now: Minute) -> Round {
   }
 
   claim if not night.has_divided(now) {
-    every job in result.handover { conflicts.handover_is_accounted_for(night, job, result.conflicts) }
+    every job in result.handover {
+      conflicts.handover_is_accounted_for(night, job, result.conflicts)
+    }
   }
 
   claim every berth, passenger in night.passengers {
@@ -105,7 +107,9 @@ pub fn plan(night: Night, now: Minute) -> Round {
   }
 
   // There are no false alarms.
-  claim every conflict in result.conflicts { conflicts.is_real(night, result.steps, now, conflict) }
+  claim every conflict in result.conflicts {
+    conflicts.is_real(night, result.steps, result.handover, now, conflict)
+  }
 
   // It can be done by one person, who starts no sooner than now, has her rest and has time to walk.
   claim every step in result.steps {
@@ -135,7 +139,7 @@ pub fn plan(night: Night, now: Minute) -> Round {
   (hers, handover) = share_out(night, jobs.outstanding(night), night.sharing_delay(now))
   proof jobs.deadlines_are_in_order(night, hers)
   steps = arrange(hers, night.duty.margin, from)
-  Round { conflicts: conflicts.find(night, steps, now), steps, handover }
+  Round { conflicts: conflicts.find(night, steps, handover, now), steps, handover }
 }
 
 // The jobs that are hers now, in the order that they had when the clock showed `earlier`.

@@ -45,9 +45,11 @@ fn explain(night: Night, conflict: Conflict) -> Text {
   who = "{passenger.booking.name} in {words.door(night.duty, berth.door)}"
   asked = "{passenger.booking.notice} min before {night.stop_of(passenger).name}"
   divide = night.timetable.divide()?.name else ""
+  divides_at = night.timetable.divide().map(stop => clock.show(stop.expected(night.delay))) else ""
   match conflict {
     :short_notice(_, minutes) => "{who} asked for {asked}, and may get {amount(minutes)}."
     :woken_late(_, minutes) => "{who} is awake, but of the {asked} may have had {amount(minutes)}."
+    :late_handover(_, minutes) => "{who} asked for {asked}, and may get {amount(minutes)} if your colleague can't knock until the train reaches {divide} at {divides_at}."
     :after_divide(_, :move) => "{who} may not be moved before the train divides at {divide}."
     :after_divide(_, _) => "{who} may not be woken before the train divides at {divide}."
   }

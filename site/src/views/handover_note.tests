@@ -212,3 +212,13 @@ test "a knock in the note is a conflict if her colleague may not be aboard in ti
     "Walter in 2/3 asked for 30 min before Olten, and may get only 26 if your colleague can't knock until the train reaches Basel at 07:50.",
   ]
 }
+
+test "the list gives that shorter notice, and the conflict goes if she wakes him herself" {
+  tab = open_night(late_with_slack_before_basel(), "07:40")
+  tab.click("Berths")
+  expect tab.texts(css(".passengers .danger")) == ["26 min"]
+  tab.click("2/3 lower: Walter")
+  tab.click("Already awake")
+  tab.click("Save")
+  expect tab.count(css(".conflicts, .passengers .danger")) == 0
+}

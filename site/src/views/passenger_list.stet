@@ -34,6 +34,11 @@ const columns: List<data_table.Column> = [
 
 fn Row.new(night: Night, plan: Round, berth: Berth, passenger: Passenger) -> Row {
   wake_up = agenda.wake_time(night, plan, berth) else panic("a sleeper has no knock")
+  var gets = conflicts.notice_given(night, passenger, wake_up)
+  for conflict in plan.conflicts {
+    if conflict is :late_handover(theirs, minutes) and theirs == berth { gets = minutes }
+  }
+
   Row {
     berth: words.berth(night.duty, berth),
     name: passenger.booking.name,
@@ -41,7 +46,7 @@ fn Row.new(night: Night, plan: Round, berth: Berth, passenger: Passenger) -> Row
     breakfast: passenger.booking.breakfast.map(order => words.breakfast(order)) else "None",
     wake_up,
     asked: passenger.booking.notice,
-    gets: max(0, conflicts.notice_given(night, passenger, wake_up)),
+    gets: max(0, gets),
   }
 }
 
