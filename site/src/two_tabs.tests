@@ -1,9 +1,11 @@
 // A dialog is left open in one tab, while another changes what it's about.
 import json
-import test_tabs { css, open_tab }
+import test_tabs { BrowserTab, css, open_tab }
 import ./desk { Saved }
 import ./page_steps { open_night, small_night }
-import ./rules/helpers { at }
+import ./rules/helpers { at, berth, bern, booking, chur }
+import ./rules/night { Night }
+import ./rules/timetable { Stop }
 
 with test_tabs
 
@@ -35,4 +37,45 @@ test "a question about the practice night doesn't tick off a knock in her own" {
   other.click("Back to my night")
   tab.click("Yes, it's done")
   expect other.texts(css(".headcount span"))[0] == "4 asleep"
+}
+
+// Every button in a dialog that changes something that's already there.
+table Press        | screen: Str | opener: Str          | button: Str {
+  save_passenger   | "Berths"    | "2/5 lower: Cy"      | "Save"
+  remove_passenger | "Berths"    | "2/5 lower: Cy"      | "Remove"
+  save_stop        | "Timetable" | "Change Bern"        | "Save"
+  remove_stop      | "Timetable" | "Change Bern"        | "Remove"
+  save_details     | "Timetable" | "Change details"     | "Save"
+  tick_early       | "Round"     | "Done: 2/5 at 05:09" | "Yes, it's done"
+}
+
+type Meanwhile = edited | removed
+
+fn changed(how: Meanwhile) -> Night {
+  var night = small_night()
+  night.duty.margin = 12
+  night.remove_passenger(berth(:rear, 5))
+  night.remove_stop(bern)
+  if how == :edited {
+    night.board(berth(:rear, 5), booking("Eve", chur, 20))
+    night.put_stop(Stop { id: bern, name: "Baden", arrival: at("06:20") })
+  }
+
+  night
+}
+
+fn saved_night(tab: BrowserTab) -> Night {
+  json.decode<Saved>(tab.stored(:unsent, "night-train") else panic("nothing is saved")).practice
+}
+
+test "no dialog changes what another tab has saved since it opened" {
+  set_time_limit(240s)
+  (press, how) = (each(Press.all), each(Meanwhile.all))
+  tab = open_night(small_night(), "22:00")
+  tab.click(press.screen)
+  tab.click(press.opener)
+  saved = Saved { practice: changed(how), practice_clock: at("22:00") }
+  tab.store(:unsent, "night-train", json.encode(saved))
+  tab.click(press.button)
+  expect saved_night(tab) == changed(how)
 }
