@@ -41,6 +41,7 @@ These are rules, which the owner has confirmed.
 - A night that was saved before the page kept the delay at the divide is settled under the delay that it was saved with.
 - Correcting the date of her own night leaves the delay and each tick at the moment when she entered it. So a delay from the day before counts as a day old, and all the slack is allowed for.
 - A knock in the note is a conflict if the train could reach the divide so late that her colleague can't give the full notice. It stays in the note, and the conflict goes if she wakes them herself and ticks Already awake, or when the train has divided.
+- A dialog saves nothing, and says so, if another tab has changed what it's about since it opened.
 - The plan never knows that she has begun a visit, so time can run short while she's at a door, and another job take its place as the next. Done then asks whether that's really what she did.
 
 ## What's proved

@@ -3,7 +3,7 @@ import json { Json }
 import storage
 import extra/undo
 import ./rules/clock { Minute }
-import ./rules/night { Night }
+import ./rules/night { Night, Refusal }
 import ./rules/round
 import ./rules/visits { Visit }
 import ./sample
@@ -70,6 +70,11 @@ pub fn change<E>(name: Str, make_change: pure fn(edit Night) fails E) fails E {
       saved.practice.share_afresh_if_whole(saved.practice_clock)
     }
   })
+}
+
+// A dialog can stay open while another tab changes what it's about, so its change begins with this.
+pub fn check_unchanged<T: Equal>(when_opened: T, latest: T) {
+  if latest != when_opened { fail Refusal.changed_meanwhile }
 }
 
 fn change_saved<E>(name: Str, make_change: pure fn(edit Saved) fails E) fails E {

@@ -78,4 +78,5 @@ test "no dialog changes what another tab has saved since it opened" {
   tab.store(:unsent, "night-train", json.encode(saved))
   tab.click(press.button)
   expect saved_night(tab) == changed(how)
+  expect tab.count(css("dialog .alert, .toast")) == 1
 }

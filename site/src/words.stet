@@ -33,10 +33,11 @@ pub table chore_done(which: Chore) -> Str {
 }
 
 pub table refusal(why: Refusal) -> Str {
-  :berth_taken  => "Someone else has that berth."
-  :berth_empty  => "This passenger is no longer in that berth."
-  :no_such_stop => "That stop is no longer in the timetable."
-  :stop_in_use  => "Passengers are going to this stop. Change their stops first."
+  :berth_taken       => "Someone else has that berth."
+  :berth_empty       => "This passenger is no longer in that berth."
+  :no_such_stop      => "That stop is no longer in the timetable."
+  :stop_in_use       => "Passengers are going to this stop. Change their stops first."
+  :changed_meanwhile => "This has changed since you opened it, so nothing was saved. Open it again."
 }
 
 pub table timetable_problem(which: Problem) -> Str {

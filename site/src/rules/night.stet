@@ -27,7 +27,7 @@ pub fn Duty.number_of(self, car: Car) -> Str {
   if car == :front { @front_number } else { @rear_number }
 }
 
-pub type Refusal = berth_taken | berth_empty | no_such_stop | stop_in_use
+pub type Refusal = berth_taken | berth_empty | no_such_stop | stop_in_use | changed_meanwhile
 
 // Passengers are kept by their berths, so no two can have the same one.
 pub type Night {

@@ -1,5 +1,6 @@
 // The button that ticks a visit off. A wrong tick leaves someone asleep, so it's careful.
 import widgets/dialog
+import widgets/toasts
 import ../desk
 import ../rules/agenda
 import ../rules/clock
@@ -38,8 +39,16 @@ action finish(visit: Visit) {
   skip if running
 
   if doubt_about(visit) is some(doubt) {
+    asked_about = (desk.is_practice, desk.night)
     is_sure = await dialog.confirm(doubt.question, detail: doubt.detail, accept: "Yes, it's done")
     if not is_sure { return }
+    desk.check_unchanged(asked_about, (desk.is_practice, desk.night)) catch _ {
+      toasts.show(
+        "The round changed while you were asked, so nothing was ticked off.",
+        kind: :error,
+      )
+      return
+    }
   }
 
   desk.finish(visit)

@@ -1,17 +1,23 @@
 // The train and how she works it, in a few sentences.
 import locale
+import widgets/toasts
 import ../desk
 import ../rules/clock
 import ../rules/night { Duty, Night }
 import ../words
 import ./duty_form { DutyForm }
 
-fn set_duty(duty: Duty) {
-  desk.change("the train's details", night => night.duty = duty)
+fn set_duty(when_opened: Duty, duty: Duty) {
+  desk.change("the train's details", night => {
+    desk.check_unchanged(when_opened, night.duty)
+    night.duty = duty
+  }) catch refusal {
+    toasts.show(words.refusal(refusal), kind: :error)
+  }
 }
 
 pub view DutyPanel() {
-  var is_editing = false
+  var editing: Duty? = none
 
   <section class="panel duty">
     <header>
@@ -19,18 +25,18 @@ pub view DutyPanel() {
         <h2>{desk.night.duty.train}</h2>
         <p>"Leaves on the evening of {locale.date(desk.night.duty.evening)}"</p>
       </div>
-      <button on.click={@is_editing = true}>"Change details"</button>
+      <button on.click={@editing = desk.night.duty}>"Change details"</button>
     </header>
     <ul>
       for line in describe(desk.night) { <li>{line}</li> }
     </ul>
-    if @is_editing {
+    if @editing is some(duty) {
       <DutyForm
         key="details"
         title="The train"
-        duty={desk.night.duty}
-        on.save={set_duty(value)}
-        on.close={@is_editing = false}
+        duty={duty}
+        on.save={set_duty(duty, value)}
+        on.close={@editing = none}
       />
     }
   </section>

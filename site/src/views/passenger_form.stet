@@ -56,27 +56,36 @@ fn apply_box(edit night: Night, berth: Berth, chore: Chore, was: Bool, is_now: B
   if was and not is_now { night.untick(berth, chore) }
 }
 
-fn save(berth: Berth, is_new: Bool, first: Draft, last: Draft) {
+fn save(berth: Berth, booked: Booking?, first: Draft, last: Draft) {
   (booking, to, now) = (last.booking(), all_berths[last.place], desk.now)
   desk.change("the entry for {booking.name}", night => {
-    if is_new { night.board(to, booking) } else { night.amend(berth, to, booking) }
+    if booked is none {
+      night.board(to, booking)
+    } else {
+      desk.check_unchanged(booked, night.passengers.get(berth)?.booking)
+      night.amend(berth, to, booking)
+    }
+
     apply_box(edit night, to, :knock, first.is_awake, last.is_awake, now)
     apply_box(edit night, to, :tray, first.is_fed, last.is_fed, now)
   })
 }
 
-fn remove(berth: Berth, name: Str) {
-  desk.change("removing {name}", night => night.remove_passenger(berth))
+fn remove(berth: Berth, booked: Booking) {
+  desk.change("removing {booked.name}", night => {
+    desk.check_unchanged(some(booked), night.passengers.get(berth)?.booking)
+    night.remove_passenger(berth)
+  })
 }
 
 pub view PassengerForm(berth: Berth, on.close) {
-  var is_new = not desk.night.passengers.has(berth)
+  var booked = desk.night.passengers.get(berth)?.booking
   var first_draft = Draft(berth, desk.night.passengers.get(berth))
   var draft = Draft(berth, desk.night.passengers.get(berth))
   var problem = ""
 
   fn submit() {
-    save(berth, @is_new, @first_draft, @draft) catch error {
+    save(berth, @booked, @first_draft, @draft) catch error {
       @problem = match error {
         Unfinished(unfinished) => unfinished.advice
         Refusal(refusal) => words.refusal(refusal)
@@ -88,13 +97,20 @@ pub view PassengerForm(berth: Berth, on.close) {
     on.close()
   }
 
+  fn remove_and_close(booking: Booking) {
+    remove(berth, booking) catch refusal {
+      @problem = words.refusal(refusal)
+      return
+    }
+
+    on.close()
+  }
+
   <dialog.Dialog aria-label="Passenger" on.close={on.close()}>
     <form on.submit={submit()}>
-      <h2>
-        if @is_new { "New passenger" } else { {@first_draft.name} }
-      </h2>
+      <h2>{@booked?.name else "New passenger"}</h2>
       <BookingFields berth={berth} draft={edit @draft}/>
-      if not @is_new {
+      if @booked is not none {
         <div class="row">
           <label><input type="checkbox" checked={edit @draft.is_awake}/>"Already awake"</label>
           if @draft.meal is not none {
@@ -104,15 +120,8 @@ pub view PassengerForm(berth: Berth, on.close) {
       }
       if not @problem.is_empty() { <p class="alert danger" role="alert">{@problem}</p> }
       <footer>
-        if not @is_new {
-          <button
-            type="button"
-            class="ghost danger remove"
-            on.click={
-              remove(berth, @first_draft.name)
-              on.close()
-            }
-          >
+        if @booked is some(booked) {
+          <button type="button" class="ghost danger remove" on.click={remove_and_close(booked)}>
             "Remove"
           </button>
         }

@@ -33,9 +33,13 @@ fn Draft.stop(self, id: Int) -> Stop {
 }
 
 // Returns what's wrong, if the stop can't be saved.
-fn save(id: Int?, draft: Draft) -> Text? {
+fn save(existing: Stop?, draft: Draft) -> Text? {
   desk.change("the entry for {draft.name.trim()}", night => {
-    night.put_stop(draft.stop(id else night.timetable.unused_id()))
+    if existing is some(stop) {
+      desk.check_unchanged(existing, night.timetable.stop(stop.id))
+    }
+
+    night.put_stop(draft.stop(existing?.id else night.timetable.unused_id()))
   }) catch error {
     return match error {
       Unfinished(unfinished) => unfinished.advice
@@ -49,7 +53,10 @@ fn save(id: Int?, draft: Draft) -> Text? {
 
 // Returns what's wrong, if the stop can't be removed.
 fn remove(stop: Stop) -> Text? {
-  desk.change("removing {stop.name}", night => night.remove_stop(stop.id)) catch error {
+  desk.change("removing {stop.name}", night => {
+    desk.check_unchanged(some(stop), night.timetable.stop(stop.id))
+    night.remove_stop(stop.id)
+  }) catch error {
     return match error {
       Refusal(refusal) => words.refusal(refusal)
       Problem(problem) => words.timetable_problem(problem)
@@ -69,7 +76,7 @@ pub view StopForm(existing: Stop?, on.close) {
   }
 
   <dialog.Dialog aria-label="Stop" on.close={on.close()}>
-    <form on.submit={close_unless(save(existing?.id, @draft))}>
+    <form on.submit={close_unless(save(existing, @draft))}>
       <h2>{existing?.name else "New stop"}</h2>
       <StopFields draft={edit @draft}/>
       if @problem is some(advice) { <p class="alert danger" role="alert">{advice}</p> }
