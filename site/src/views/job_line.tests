@@ -1,6 +1,7 @@
 import test_tabs { css }
 import ../page_steps { finish_next_visit, open_night }
-import ../rules/helpers { at, berth, booking, davos, empty_night }
+import ../rules/helpers { aach, at, berth, booking, davos, empty_night, enge }
+import ../rules/timetable { Car }
 
 with test_tabs
 
@@ -12,4 +13,18 @@ test "a tray that's left until after the move says which car its passenger is in
   expect tab.texts(css(".next .what")) == ["Move Ann"]
   finish_next_visit(tab)
   expect tab.texts(css(".job small")) == ["now in car 1 · Cooked with tea", "lower · for Davos"]
+}
+
+test "whatever is owed after a move is listed where the passenger is, but bedding at the berth" {
+  (car, stop) = (each(Car.all), each(aach, davos, enge))
+  here = berth(car, 1)
+  var night = empty_night()
+  night.board(here, booking("Ann", if car == :front { enge } else { davos }, 30, eats: true))
+  night.tick(here, :move, at("04:00"))
+  night.amend(here, here, booking("Ann", stop, 30, eats: true))
+  tab = open_night(night, "04:00")
+  elsewhere = if car == :front { "now in car 2 ·" } else { "now in car 1 ·" }
+  expect tab.count(css(".job")) >= 3
+  expect tab.texts(css(".job:not([data-chore=bedding]) small")).all(it => it.starts_with(elsewhere))
+  expect tab.texts(css("[data-chore=bedding] small")).all(it => it.starts_with("lower ·"))
 }
