@@ -3,6 +3,7 @@ import icons { Icon }
 import ../desk
 import ../rules/clock
 import ../rules/conflicts
+import ../rules/jobs { Job }
 import ../rules/night { Night }
 import ../rules/passenger { Chore, Passenger }
 import ../rules/schedule { Step }
@@ -18,7 +19,9 @@ pub view JobLine(step: Step) {
         "{words.chore(step.job.chore)} "
         <b>{passenger.booking.name}</b>
       </span>
-      <small>"{step.job.berth.bunk.name} · {detail(desk.night, step, passenger)}"</small>
+      <small>
+        "{place(desk.night, step.job, passenger)} · {detail(desk.night, step, passenger)}"
+      </small>
     </div>
     if step.is_late() {
       <span class="badge danger">"{clock.show_span(step.end() - step.job.due)} late"</span>
@@ -35,6 +38,12 @@ view ChoreIcon(chore: Chore) {
       :move => <Icon name={icons.arrow_left_right}/>
     }
   </span>
+}
+
+// Someone who has been moved leaves only their bedding behind the door.
+fn place(night: Night, job: Job, passenger: Passenger) -> Text {
+  if job.chore == :bedding or passenger.service.moved_at is none { return job.berth.bunk.name }
+  "now in {words.car(night.duty, job.berth.door.car.other())}"
 }
 
 fn detail(night: Night, step: Step, passenger: Passenger) -> Text {
