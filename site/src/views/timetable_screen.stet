@@ -70,7 +70,7 @@ pub view TimetableScreen() {
         <div>
           <h2>"Stops"</h2>
           <p>
-            "List each stop where someone leaves or time can be made up, from 18:00 until the next afternoon."
+            "List each stop where someone leaves, time can be made up or the train divides, from 18:00 until the next afternoon."
           </p>
         </div>
         <button class="primary" on.click={@form = :adding}>
