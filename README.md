@@ -33,16 +33,28 @@ These are rules, which the owner has confirmed.
 - **Nothing leaves the round until she ticks it,** however overdue. Only she can bring a job back, by Undo, Put back or a passenger's form.
 - **Each car has 12 compartments of 3 berths, and a night runs from 18:00 to 17:59.** Times are the wall clock's, so a notice that spans a change of the clocks is out by that hour.
 
+## For the owner to decide
+
+Each of these has been tried, and could hurt a passenger. The page is as the rules above have it, or they're silent.
+
+1. **A busy stop wakes people hours early, with no warning.** All the trays and bedding have to be done by their deadlines too. If 24 people want breakfast and 30 minutes of notice at one stop, the first is woken 2 h 24 before it. With 40 it's 3 h 59, and with 72 it's 6 h 59. Should bedding wait until after the stop, or a very early knock be a conflict?
+2. **The note can ask more than one colleague can do.** It will list 13 knocks that are all due 5 minutes after the divide, with no conflict, since only her own round is timed. Should the note be timed too, and what doesn't fit be a conflict, or be hers?
+3. **Someone in the wrong car can be moved with no time to dress.** Notice is measured to their stop, and not to the move. If she rests until 8 minutes before the divide, the move follows the knock at once. The knock is marked as late, but there's no conflict, and no shorter rest is offered. Should that be a conflict?
+4. **A tray or bedding can be planned in the other car after it has gone.** It's marked as late, but isn't a conflict. A tray for someone who has been moved also keeps the old door and deadline, though it says which car they're in, and never goes in the note. Should it follow them, and should a job that the divide cuts off be a conflict?
+5. **A mistyped delay can send her to the car that has gone.** After the divide, 100 typed for 10 puts the train back before it and shares the jobs afresh. Undo takes that back, but typing 10 doesn't. Should the page ask before it takes the divide back?
+6. **Removing a stop drops its slack,** so every later knock can be that much too late unless she adds it to the next stop. Should the page carry it over?
+7. **A change of berth forgets the old bed,** even if it has been slept in. Should its bedding stay in the round?
+8. **Her own night can be silent when she expects a chime.** A reload turns Chime off, and it follows the practice night while that's showing. A night that's set up after 06:00 is also dated that evening unless she changes it. Should the page warn her of these?
+
 ## For the owner to confirm
 
 - A delay that shrinks so far that the divide is suddenly behind her counts as entered after the divide, and moves no job.
-- A mistyped delay that puts the train back before the divide shares the jobs afresh, like any other. Undo takes that back, but typing the right delay doesn't.
 - A new timetable or date that puts the divide ahead again shares the jobs afresh too. Other changes to a stop, a passenger or her duty can still move a job after the divide, judged by the delay that stood then.
 - A night that was saved before the page kept the delay at the divide is settled under the delay that it was saved with.
 - Correcting the date of her own night leaves the delay and each tick at the moment when she entered it. So a delay from the day before counts as a day old, and all the slack is allowed for.
 - A knock in the note is a conflict if the train could reach the divide so late that her colleague can't give the full notice. It stays in the note, and the conflict goes if she wakes them herself and ticks Already awake, or when the train has divided.
 - A dialog saves nothing, and says so, if another tab has changed what it's about since it opened.
-- The plan never knows that she has begun a visit, so time can run short while she's at a door, and another job take its place as the next. Done then asks whether that's really what she did.
+- The plan never knows that she has begun a visit, so while she's at a door it can show a conflict that her tick will clear, or make another job the next. Done then asks whether that's really what she did.
 
 ## What's proved
 
@@ -51,26 +63,28 @@ These hold for every night, delay and time. They're claims in site/src/rules, mo
 - **Wake-ups allow for full recovery, and no more.** However much of the timetable's remaining slack the train uses, it doesn't arrive before the time that notice is measured to, and a train that uses all that it can arrives just then. The slack is taken as she entered it, even if it's more than the leg is long.
 - **Every job has exactly the deadline that the rules above give it,** in her round and in the note. For someone who rides on in a car that she leaves with no colleague, the knock and the tray are due at least 15 minutes before the divide, and the bedding by the divide.
 - **Nobody is disturbed sooner than the round needs.** A job is aimed at its deadline, less her margin and up to 15 minutes to share a visit. It ends sooner only if the next job has to follow at once, and then by at most 6 minutes for each job in the round. On a full train that limit is loose, and another order might give more sleep.
-- **Everyone gets their notice, or the conflict is listed.** Each sleeper has exactly one knock. It ends at least their notice before the earliest arrival, or else the plan has a conflict with the minutes that they do get, however far off the knock is. The same goes for someone who's already awake, until their stop is expected. A knock in the colleague's note has a deadline that gives the full notice.
+- **Everyone gets their notice, or the conflict is listed.** Each sleeper has exactly one knock. It ends at least their notice before the earliest arrival, or else the plan has a conflict with the minutes that they do get, however far off the knock is. The same goes for someone who's already awake, until their stop is expected. Notice is measured to their stop, even for someone who has to change cars first.
+- **A knock in the note can be made in time, or else it's a conflict until the train has divided.** Its deadline gives the full notice, and so does a knock made as soon as the train divides, unless the delay grows. That's true of each knock alone, and not of several that are due together.
 - **A knock that the divide may cut off is a conflict.** That's a knock of hers that ends after the train could divide, for someone who goes on past the divide and whose berth or stop is in the other half. Once the train has divided, each knock of hers in the other car has a conflict, whatever the stop.
 - **Anyone in the wrong car has a move,** and nobody else does. It ends before the train could divide, or else it's a conflict. Ticking it leaves them in the right car.
-- **There are no false alarms.** Each conflict is about a real knock or move that's short of time, and its minutes are the true ones. A job is planned late only if she has no idle minute before it, from now or from the end of her rest.
+- **There are no false alarms.** Each conflict is about a real knock or move that's short of time, if all that isn't ticked is still to do, and its minutes are the true ones. A job is planned late only if she has no idle minute before it, from now or from the end of her rest.
 - **Nobody is woken or fed twice.** Someone who has been woken has no knock in the plan, and someone who has been fed has no tray. The same goes for bedding. A new delay, timetable or date and a change of berth or booking all keep those records, and a change of berth leaves the old one empty. A tick changes that one record, and ticking off a visit just those of its jobs. The page takes a tick back only from Put back and a passenger's form. Undo and a new night replace the whole night, and are only tested.
 - **Each passenger's jobs come in order, however far behind she is:** knock, tray, bedding, move. The one exception is a move that's due within 6 minutes for each job in the round, which may go ahead of the tray and the bedding. Where a passenger's jobs are split with the colleague, hers are the earlier ones.
 - **The note has just the knocks, trays and bedding that are due after the divide,** for people who are in the colleague's car and stay in it. Until the train has divided, that's judged by the latest delay.
 - **After the divide, no delay moves a job between her round and the note.** If the train has divided by the delay that she has just entered, the same jobs are hers as a moment before, and the same are in the note. After any delay, the passing of time moves none either.
-- **One person can do it.** She has time for each job and for the walk to the next, and none starts in the past or during her rest. Each visit's jobs are all behind its door.
+- **One person can do it.** She has time for each job and for the walk to the next, and none starts in the past or during her rest. Each visit's jobs are all for berths behind its door.
 
 ## What's only tested
 
 - That the order is a good one, and that knocks and moves do go first when time is short. Generated nights are played to the end against a plain model of the train, and when she follows the round from the evening with no rest, there's no conflict and each move comes last. Others hold her up, and vary her rest and the delay. The order is a rule of thumb, so another might avoid a conflict that this one reports.
 - Which jobs share a visit, which is compared with a paper list on generated nights.
-- That the shorter rest which she's offered clears the conflicts, and that a berth is offered whenever one is free.
+- That Done asks before it ticks a job that has taken the next visit's place, and only then.
+- That the shorter rest which she's offered in the evening clears the conflicts that her rest caused, and that a berth is offered whenever one is free.
 - That the note's jobs stay there after a reload, and sharing afresh after a new timetable or date. Generated waits, delays, visits and reloads around the divide are compared with a note that's kept on paper.
 - That the page gives the rules the right time and what she typed, and tells them when the date has changed.
 - All that the page shows and saves, including that it draws the conflicts that the plan lists. Page tests read back its times, lists and totals, and try mistakes, double taps, two tabs and a phone's screen.
 
-A saved night is checked each time that it's read, and is refused if a passenger's stop is missing or a number is out of range.
+A saved night is checked each time that it's read, and is refused if a passenger's stop is missing or a number that she enters is out of range. The times that the page records aren't checked, so one that's edited by hand can make it panic.
 
 Opening without a signal was tried once by hand. The chime's sound and keeping the screen on haven't been tried on a real device.
 
