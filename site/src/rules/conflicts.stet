@@ -53,7 +53,10 @@ pub fn find(night: Night, steps: [Step], handover: [Job], now: Minute) -> List<C
     if woken_late(night, berth, passenger, now) is some(conflict) { conflicts.push(conflict) }
   }
 
-  for job in handover {
+  for at, job in handover {
+    invariant night.has_divided(now)
+      or every done in handover[..at] { handover_is_accounted_for(night, done, conflicts) }
+
     if late_handover(night, job, now) is some(conflict) { conflicts.push(conflict) }
   }
 
