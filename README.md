@@ -35,7 +35,7 @@ These are rules, which the owner has confirmed.
 
 ## For the owner to decide
 
-Each of these has been tried, and could hurt a passenger. The page is as the rules above have it, or they're silent.
+Each of these could hurt a passenger, and the rules above either allow it or are silent.
 
 1. **A busy stop wakes people hours early, with no warning.** All the trays and bedding have to be done by their deadlines too. If 24 people want breakfast and 30 minutes of notice at one stop, the first is woken 2 h 24 before it. With 40 it's 3 h 59, and with 72 it's 6 h 59. Should bedding wait until after the stop, or a very early knock be a conflict?
 2. **The note can ask more than one colleague can do.** It will list 13 knocks that are all due 5 minutes after the divide, with no conflict, since only her own round is timed. Should the note be timed too, and what doesn't fit be a conflict, or be hers?
