@@ -1,6 +1,8 @@
 import test_tabs { BrowserTab, css }
-import ../page_steps { add_stop, next_visit, open_night, small_night }
-import ../rules/helpers { at }
+import ../page_steps { add_stop, next_visit, open_night, report_delay, small_night }
+import ../rules/helpers { at, berth, booking }
+import ../rules/route { aach, basel_route, bern }
+import ../rules/timetable { Stop }
 
 with test_tabs
 
@@ -73,4 +75,64 @@ test "only a stop where nobody leaves can be removed" {
   tab.click("Change Bern")
   tab.click("Remove")
   expect tab.texts(css(".stops td button")) == ["Aach", "Chur", "Davos", "Enge"]
+}
+
+fn remove_stop(tab: BrowserTab, name: Str) {
+  tab.click("Timetable")
+  tab.click("Change {name}")
+  tab.click("Remove")
+}
+
+// Each stop with the minutes that it can make up, such as "Mainz 12".
+fn slack(tab: BrowserTab) -> Text {
+  tab.texts(css(".stops tbody tr:has(td button)"))
+    .map(row => {
+      cells = row.words().list()
+      "{cells[0]} {cells[cells.size - 3]}"
+    })
+    .join(", ")
+}
+
+test "a removed stop's slack goes to the next, so no knock slips, and one Undo takes it back" {
+  var night = basel_route()
+  night.board(berth(:front, 1), booking("Ann", aach, 30))
+  tab = open_night(night, "22:00")
+  report_delay(tab, "30")
+  expect next_visit(tab) == "Car 1, compartment 1 | 05:18 | Wake Ann"
+  remove_stop(tab, "Mainz")
+  tab.click("Round")
+  expect next_visit(tab) == "Car 1, compartment 1 | 05:18 | Wake Ann"
+  expect tab.is_visible("The 12 minutes of slack at Mainz have gone to Aach, which now has 16.")
+  tab.click("Timetable")
+  expect slack(tab) == "Aach 16, Basel 8, Bern 4, Zürich 6"
+  tab.click("Undo")
+  expect slack(tab) == "Mainz 12, Aach 4, Basel 8, Bern 4, Zürich 6"
+}
+
+test "the slack of the stop where the train divided goes to each half" {
+  tab = open_night(basel_route(), "22:00")
+  remove_stop(tab, "Basel")
+  expect slack(tab) == "Mainz 12, Aach 4, Bern 12, Zürich 14"
+  expect tab.is_visible(
+    "The 8 minutes of slack at Basel have gone to Bern, which now has 12, and to Zürich, which now has 14."
+  )
+}
+
+test "a removal that would take a stop past 240 minutes is refused, and changes nothing" {
+  var night = basel_route()
+  night.put_stop(Stop { ..(night.timetable.stop(bern) else panic("no Bern")), recovery: 235 })
+  tab = open_night(night, "22:00")
+  remove_stop(tab, "Basel")
+  expect tab.texts(css("dialog .alert"))
+    == ["This stop can't be removed, since its slack would take Bern past 240 minutes."]
+  tab.click("Cancel")
+  expect slack(tab) == "Mainz 12, Aach 4, Basel 8, Bern 235, Zürich 6"
+  expect tab.is_disabled("Undo") and tab.count(css(".toast")) == 0
+}
+
+test "a line's last stop passes nothing on" {
+  tab = open_night(basel_route(), "22:00")
+  remove_stop(tab, "Bern")
+  expect slack(tab) == "Mainz 12, Aach 4, Basel 8, Zürich 6"
+  expect tab.count(css(".toast")) == 0
 }
