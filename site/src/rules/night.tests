@@ -1,4 +1,5 @@
 import ./helpers { aach, at, berth, booking, chur, davos, empty_night, enge }
+import ./timetable { Recovery }
 
 test "a berth takes one passenger, who needs a stop that's in the timetable" {
   var night = empty_night()
@@ -16,6 +17,61 @@ test "a stop stays in the timetable while someone is going there" {
   night.remove_passenger(berth(:front, 1))
   night.remove_stop(aach)
   expect night.timetable.stops.size == 4
+}
+
+type Hour = Int where 0 <= it <= 2
+
+// There are few hours, so that stops often tie.
+data Call { hour: Hour, recovery: Recovery, only_car: Car? }
+
+fn night_calling_at(calls: [Call]) -> Night {
+  var night = Night(empty_night().duty)
+  night.put_stop(Stop { id: -1, name: "First", arrival: at("22:00") })
+  for id, call in calls[..min(calls.size, 8)] {
+    arrival = at(if call.only_car is none { "03:00" } else { "09:00" }) + 60 * call.hour
+    night.put_stop(Stop {
+      id,
+      name: "Stop",
+      arrival,
+      recovery: call.recovery,
+      only_car: call.only_car,
+    })
+  }
+
+  night
+}
+
+// The model is each car's own list of stops, down which its slack is added up.
+fn slack_of_car(night: Night, car: Car, until: Minute) -> Int {
+  night.timetable.stops
+    .filter(stop => stop.only_car != car.other() and stop.arrival <= until)
+    .sum(stop => stop.recovery)
+}
+
+test "removing a stop leaves each car all its slack, unless the next stop can't hold it" (
+  calls: List<Call>,
+) {
+  before = night_calling_at(calls)
+  for gone in before.timetable.stops[1..] {
+    var night = copy before
+    night.remove_stop(gone.id) catch _ {
+      expect night == before
+      expect Car.all.any(car => {
+        next = before.timetable.stops.first_where(
+          it => it != gone and it.only_car != car.other() and it.arrival >= gone.arrival
+        )
+        gone.only_car != car.other() and next is some(it) and it.recovery + gone.recovery > 240
+      })
+
+      continue
+    }
+
+    expect night.timetable.stops.size == before.timetable.stops.size - 1
+    for stop in night.timetable.stops {
+      car = stop.only_car else :front
+      expect slack_of_car(night, car, stop.arrival) == slack_of_car(before, car, stop.arrival)
+    }
+  }
 }
 
 test "a second tick keeps the time of the first" {

@@ -96,6 +96,14 @@ pub fn Timetable.divide(self) -> Stop? {
   @stops.filter(stop => stop.only_car is none).max_by(stop => stop.arrival)
 }
 
+// All the slack that a train passes through on its way to `goal`.
+pub spec fn slack_to(stops: [Stop], goal: Stop) -> Int { stops.sum(leg => slack_on(leg, goal)) }
+
+spec fn slack_on(leg: Stop, goal: Stop) -> Int {
+  is_elsewhere = leg.arrival > goal.arrival or (leg.only_car is some(car) and goal.only_car != car)
+  if is_elsewhere { 0 } else { leg.recovery }
+}
+
 // The minutes that can still be made up on the leg that ends at `leg`, by a train that's bound for
 // `stop`. A leg that's nearly over can't give back more minutes than it has left.
 fn allowance(leg: Stop, stop: Stop, delay: Delay) -> Int {
