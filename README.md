@@ -26,6 +26,7 @@ These are rules, which the owner has confirmed.
 - **She can't be in both halves of a divided train.** She chooses a car, and everyone in the other is served before the divide. If she says that a colleague takes it over, what's due later goes in a note for them instead.
 - **Who has each job is settled when the train divides,** as it stood under the last delay that she entered before then. The train has divided once the clock is past the divide's time plus the delay. No delay entered after that gives her a job from the note, or puts a job of hers in it, even after a reload. The note's times still follow her delay. If a new delay means that the train hasn't yet left the divide, the jobs are shared afresh.
 - **The delay is how late the train is now,** and not a forecast. That places the train in the timetable, and only the slack that's still ahead of it counts. A train is never taken to be early.
+- **A removed stop's slack goes to the next stop on its line,** and she's told. If the train divided there, it goes to each half's first stop. A line's last stop passes nothing on, and a stop with the same time counts as the next. If a stop would pass 240 minutes, the removal is refused and nothing changes.
 - **Someone in the wrong car** is pointed out at once, with a free berth if there's one. If they stay, the round wakes and serves them as if the divide were their stop, and then moves them.
 - **Conflicts come from her rest, from falling behind, or from a delay that shrinks** by more than the timetable allowed. When time is short, knocks and moves go ahead of trays and bedding, which are then marked as late.
 - **A tray is due 25 minutes before the stop,** or with the knock if the notice is shorter, and bedding 5 minutes before. Jobs at one door share a visit if they're due within 15 minutes of its first. Each visit aims to end with 5 minutes to spare, which she can change.
@@ -42,9 +43,8 @@ Each of these could hurt a passenger, and the rules above either allow it or are
 3. **Someone in the wrong car can be moved with no time to dress.** Notice is measured to their stop, and not to the move. If she rests until 8 minutes before the divide, the move follows the knock at once. The knock is marked as late, but there's no conflict, and no shorter rest is offered. Should that be a conflict?
 4. **A tray or bedding can be planned in the other car after it has gone.** It's marked as late, but isn't a conflict. A tray for someone who has been moved also keeps the old door and deadline, though it says which car they're in, and never goes in the note. Should it follow them, and should a job that the divide cuts off be a conflict?
 5. **A mistyped delay can send her to the car that has gone.** After the divide, 100 typed for 10 puts the train back before it and shares the jobs afresh. Undo takes that back, but typing 10 doesn't. Should the page ask before it takes the divide back?
-6. **Removing a stop drops its slack,** so every later knock can be that much too late unless she adds it to the next stop. Should the page carry it over?
-7. **A change of berth forgets the old bed,** even if it has been slept in. Should its bedding stay in the round?
-8. **Her own night can be silent when she expects a chime.** A reload turns Chime off, and it follows the practice night while that's showing. A night that's set up after 06:00 is also dated that evening unless she changes it. Should the page warn her of these?
+6. **A change of berth forgets the old bed,** even if it has been slept in. Should its bedding stay in the round?
+7. **Her own night can be silent when she expects a chime.** A reload turns Chime off, and it follows the practice night while that's showing. A night that's set up after 06:00 is also dated that evening unless she changes it. Should the page warn her of these?
 
 ## For the owner to confirm
 
@@ -61,6 +61,7 @@ Each of these could hurt a passenger, and the rules above either allow it or are
 These hold for every night, delay and time. They're claims in site/src/rules, mostly on `plan` in round.stet. The planner is proved to end, but not to be free of panics, such as a number that overflows, and the claims are about the plans that it returns.
 
 - **Wake-ups allow for full recovery, and no more.** However much of the timetable's remaining slack the train uses, it doesn't arrive before the time that notice is measured to, and a train that uses all that it can arrives just then. The slack is taken as she entered it, even if it's more than the leg is long.
+- **Removing a stop loses none of the slack on the way to another,** and adds none. The other stops are otherwise unchanged, and a refusal changes nothing. That it's refused only when it has to be is tested.
 - **Every job has exactly the deadline that the rules above give it,** in her round and in the note. For someone who rides on in a car that she leaves with no colleague, the knock and the tray are due at least 15 minutes before the divide, and the bedding by the divide.
 - **Nobody is disturbed sooner than the round needs.** A job is aimed at its deadline, less her margin and up to 15 minutes to share a visit. It ends sooner only if the next job has to follow at once, and then by at most 6 minutes for each job in the round. On a full train that limit is loose, and another order might give more sleep.
 - **Everyone gets their notice, or the conflict is listed.** Each sleeper has exactly one knock. It ends at least their notice before the earliest arrival, or else the plan has a conflict with the minutes that they do get, however far off the knock is. The same goes for someone who's already awake, until their stop is expected. Notice is measured to their stop, even for someone who has to change cars first.

@@ -3,7 +3,7 @@ import json { Json }
 import time
 import ./clock { Minute, TimetableMinute }
 import ./passenger { Berth, Booking, Chore, Passenger, Service }
-import ./timetable { Car, Delay, Lateness, Name, Stop, Timetable, slack_to }
+import ./timetable { Car, Delay, Lateness, Name, Stop, Timetable, are_left_without, slack_to }
 
 pub type Margin = Int where 0 <= it <= 30, "Give 0 to 30 minutes."
 
@@ -164,16 +164,15 @@ pub fn Night.put_stop(edit self, stop: Stop) {
 
 pub fn Night.remove_stop(edit self, id: Int) {
   claim identical(self, Night { ..old self, timetable: @timetable })
-  claim if succeeds {
-    is_permutation(@timetable.stops, (old @timetable).stops.filter(it => it.id != id))
-  }
+  claim if succeeds { are_left_without(@timetable.stops, old @timetable, id) }
+  claim if fails { identical(self, old self) }
 
   // The train can make up just as much as before, on the way to each stop that's left.
   claim every stop in @timetable.stops {
     slack_to(@timetable.stops, stop) == slack_to((old @timetable).stops, stop)
   }
 
-  @set_timetable(Timetable(@timetable.stops.filter(stop => stop.id != id)))
+  @set_timetable(@timetable.without(id))
 }
 
 // Whether nothing has changed since `before`, apart from who is in these berths and what has been

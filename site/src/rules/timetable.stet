@@ -96,6 +96,97 @@ pub fn Timetable.divide(self) -> Stop? {
   @stops.filter(stop => stop.only_car is none).max_by(stop => stop.arrival)
 }
 
+// The stop that can't take on any more slack.
+pub data TooMuchSlack { name: Text }
+
+// The train still runs the leg to a stop that's removed, so that leg's slack goes to the next stop
+// on the line, or to each half's first if the train divided there.
+pub fn Timetable.without(self, id: Int) -> Timetable fails Problem | TooMuchSlack {
+  claim if succeeds { are_left_without(result.stops, self, id) }
+  claim if succeeds {
+    every stop in result.stops { slack_to(result.stops, stop) == slack_to(@stops, stop) }
+  }
+
+  gone = @stop(id) else return self
+  var stops = @stops
+  _ = stops.remove(@stops.find(gone) else panic("a stop isn't in its own timetable"))
+  proof whole_train_comes_first(self)
+  proof order_changes_nothing(stops + [gone], @stops)
+  spec left = stops
+  prove every goal: Stop {
+    slack_to(left, goal) + slack_on(gone, goal) == slack_to(@stops, goal)
+  }
+
+  if not pass_slack_on(edit stops, gone, gone.only_car) and gone.only_car is none {
+    _ = pass_slack_on(edit stops, gone, :front)
+    _ = pass_slack_on(edit stops, gone, :rear)
+  }
+
+  prove every stop in stops { slack_to(stops, stop) == slack_to(@stops, stop) }
+  spec unsorted = stops
+  shorter = Timetable(stops)
+  proof order_changes_nothing(shorter.stops, unsorted)
+  shorter
+}
+
+proof fn whole_train_comes_first(timetable: Timetable) {
+  claim every first in timetable.stops {
+    every second in timetable.stops {
+      if first.only_car is none and second.only_car is not none { first.arrival < second.arrival }
+    }
+  }
+}
+
+proof fn order_changes_nothing(stops: [Stop], reordered: [Stop]) {
+  require is_permutation(stops, reordered)
+  claim is_permutation(stops.map(without_slack), reordered.map(without_slack))
+  claim every goal: Stop { slack_to(stops, goal) == slack_to(reordered, goal) }
+
+  permutation_map(stops, reordered, without_slack)
+}
+
+// Whether `stops` are all but that one of `before`, and are unchanged apart from their slack.
+pub spec fn are_left_without(stops: [Stop], before: Timetable, id: Int) -> Bool {
+  gone = before.stop(id) else return stops == before.stops
+  is_permutation(stops.map(without_slack) + [without_slack(gone)], before.stops.map(without_slack))
+}
+
+spec fn without_slack(stop: Stop) -> Stop { Stop { ..stop, recovery: 0 } }
+
+// Gives the slack of `gone` to the next stop on a line, which is one car's or else the whole
+// train's. Returns false if that line has no more stops.
+fn pass_slack_on(edit stops: List<Stop>, gone: Stop, line: Car?) -> Bool {
+  claim stops.map(without_slack) == (old stops).map(without_slack)
+  claim stops.size == (old stops).size and every at in 0..stops.size {
+    stops[at].arrival == (old stops)[at].arrival and stops[at].only_car == (old stops)[at].only_car
+  }
+
+  claim if succeeds {
+    result == any stop in old stops { stop.only_car == line and stop.arrival >= gone.arrival }
+  }
+
+  claim if succeeds and not result { stops == old stops }
+  claim if succeeds {
+    every goal: Stop {
+      spec is_on_the_way = (line is none or line == goal.only_car) and any stop in old stops {
+        stop.only_car == line and gone.arrival <= stop.arrival <= goal.arrival
+      }
+
+      slack_to(stops, goal)
+        == slack_to(old stops, goal) + if is_on_the_way { gone.recovery } else { 0 }
+    }
+  }
+
+  next = stops
+      .filter(stop => stop.only_car == line and stop.arrival >= gone.arrival)
+      .min_by(stop => stop.arrival)
+    else return false
+  at = stops.find(next) else panic("a stop isn't in its own timetable")
+  stops[at].recovery = Recovery.of(next.recovery + gone.recovery)
+    else fail TooMuchSlack { name: next.name }
+  true
+}
+
 // All the slack that a train passes through on its way to `goal`.
 pub spec fn slack_to(stops: [Stop], goal: Stop) -> Int { stops.sum(leg => slack_on(leg, goal)) }
 

@@ -1,10 +1,13 @@
 // The dialog that adds a stop to the timetable, or changes one.
 import unicode
 import widgets/dialog
+import widgets/toasts
 import ../desk
 import ../rules/clock
 import ../rules/night { Refusal }
-import ../rules/timetable { Car, Name, Problem, Recovery, Stop }
+import ../rules/timetable {
+  Car, Name, Problem, Recovery, Stop, Timetable, TooMuchSlack, max_recovery,
+}
 import ../words { Unfinished }
 
 // The recovery starts blank, since a 0 that was left by mistake would let people sleep too long.
@@ -53,6 +56,7 @@ fn save(existing: Stop?, draft: Draft) -> Text? {
 
 // Returns what's wrong, if the stop can't be removed.
 fn remove(stop: Stop) -> Text? {
+  before = copy desk.night.timetable
   desk.change("removing {stop.name}", night => {
     desk.check_unchanged(some(stop), night.timetable.stop(stop.id))
     night.remove_stop(stop.id)
@@ -60,10 +64,23 @@ fn remove(stop: Stop) -> Text? {
     return match error {
       Refusal(refusal) => words.refusal(refusal)
       Problem(problem) => words.timetable_problem(problem)
+      TooMuchSlack(full) => "This stop can't be removed, since its slack would take {full.name} past {max_recovery} minutes."
     }
   }
 
+  tell_where_slack_went(stop, before)
   none
+}
+
+fn tell_where_slack_went(gone: Stop, before: Timetable) {
+  heirs = desk.night.timetable.stops
+    .filter(stop => not before.stops.has(stop))
+    .map(stop => "{stop.name}, which now has {stop.recovery}")
+
+  if heirs.is_empty() { return }
+  slack = "{gone.recovery.with_noun("minute", "minutes")} of slack at {gone.name}"
+  verb = if gone.recovery == 1 { "has" } else { "have" }
+  toasts.show("The {slack} {verb} gone to {heirs.join(", and to ")}.", duration: 10s)
 }
 
 pub view StopForm(existing: Stop?, on.close) {
