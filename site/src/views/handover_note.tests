@@ -5,6 +5,7 @@ import ../desk { Saved }
 import ../page_steps { finish_next_visit, next_visit, open_night, report_delay }
 import ../rules/helpers { at, berth, booking, empty_night, enge }
 import ../rules/night { Night }
+import ../rules/route { basel_route, bern }
 import ../rules/timetable { Recovery, Stop }
 
 with test_tabs
@@ -221,4 +222,67 @@ test "the list gives that shorter notice, and the conflict goes if she wakes him
   tab.click("Already awake")
   tab.click("Save")
   expect tab.count(css(".conflicts, .passengers .danger")) == 0
+}
+
+// All six are due by 07:45, five minutes after the divide. They're entered out of order.
+fn six_for_bern() -> Night {
+  var night = basel_route()
+  night.duty.has_relief = true
+  for (compartment, lower, middle) in [(3, "Eli", "Fay"), (1, "Ada", "Bob"), (2, "Cas", "Dov")] {
+    night.board(berth(:rear, compartment), booking(lower, bern, 30))
+    night.board(berth(:rear, compartment, bunk: :middle), booking(middle, bern, 30))
+  }
+
+  night
+}
+
+test "the note lists sleepers in the order of their knocks, and the last may be short of notice" {
+  set_time_limit(120s)
+  tab = open_night(six_for_bern(), "03:00")
+  expect tab.texts(css(".conflicts li")) == [
+    "Eli in 2/3 asked for 30 min before Bern, and may get only 28 if your colleague can't knock until the train reaches Basel at 07:40, with others to wake first.",
+    "Fay in 2/3 asked for 30 min before Bern, and may get only 27 if your colleague can't knock until the train reaches Basel at 07:40, with others to wake first.",
+  ]
+
+  expect tab.texts(css(".handover li")) == [
+    "2/1 lower, Ada, for Bern Wake by 07:45. Bedding by 08:10.",
+    "2/1 middle, Bob, for Bern Wake by 07:45. Bedding by 08:10.",
+    "2/2 lower, Cas, for Bern Wake by 07:45. Bedding by 08:10.",
+    "2/2 middle, Dov, for Bern Wake by 07:45. Bedding by 08:10.",
+    "2/3 lower, Eli, for Bern Wake by 07:45. Bedding by 08:10.",
+    "2/3 middle, Fay, for Bern Wake by 07:45. Bedding by 08:10.",
+  ]
+
+  tab.click("Berths")
+  expect tab.texts(css(".passengers .danger")) == ["28 min", "27 min"]
+  for who in ["2/1 lower: Ada", "2/1 middle: Bob"] {
+    tab.click(who)
+    tab.click("Already awake")
+    tab.click("Save")
+  }
+
+  expect tab.count(css(".conflicts")) == 0
+  tab.click("Round")
+  expect tab.texts(css(".handover li")).map(line => line.cut(',').0)
+    == ["2/2 lower", "2/2 middle", "2/3 lower", "2/3 middle", "2/1 lower", "2/1 middle"]
+}
+
+test "the note's knocks are timed from the divide as late as it is now, until it has divided" {
+  var night = six_for_bern()
+  night.report_delay(10, at("03:00"))
+  for now in ["03:00", "07:50"] {
+    tab = open_night(night, now)
+    expect tab.texts(css(".conflicts li")).map(line => line.cut_text(" if your").0) == [
+      "Bob in 2/1 asked for 30 min before Bern, and may get only 29",
+      "Cas in 2/2 asked for 30 min before Bern, and may get only 27",
+      "Dov in 2/2 asked for 30 min before Bern, and may get only 26",
+      "Eli in 2/3 asked for 30 min before Bern, and may get only 24",
+      "Fay in 2/3 asked for 30 min before Bern, and may get only 23",
+    ]
+
+    expect tab.count(css(".job")) == 0
+    tab.close()
+  }
+
+  expect open_night(night, "07:51").count(css(".conflicts")) == 0
 }
