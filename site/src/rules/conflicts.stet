@@ -38,7 +38,7 @@ pub fn find(night: Night, steps: [Step], handover: [Job], now: Minute) -> List<C
   }
 
   claim if not night.has_divided(now) {
-    every job in handover { handover_is_accounted_for(night, job, result) }
+    every at in 0..handover.size { handover_is_accounted_for(night, handover, at, result) }
   }
 
   claim every conflict in result { is_real(night, steps, handover, now, conflict) }
@@ -55,7 +55,7 @@ pub fn find(night: Night, steps: [Step], handover: [Job], now: Minute) -> List<C
 
   for at, job in handover {
     invariant night.has_divided(now)
-      or every done in handover[..at] { handover_is_accounted_for(night, done, conflicts) }
+      or every done in 0..at { handover_is_accounted_for(night, handover, done, conflicts) }
 
     if late_handover(night, job, now) is some(conflict) { conflicts.push(conflict) }
   }
@@ -73,18 +73,35 @@ pub spec fn knock_is_accounted_for(night: Night, step: Step, conflicts: [Conflic
     or conflicts.has(:short_notice(step.job.berth, minutes))
 }
 
-// Her colleague can't knock until the train divides. However much of the delay is left by then, and
-// however much is made up afterward, that's soon enough, or else there's a conflict.
-pub spec fn handover_is_accounted_for(night: Night, job: Job, conflicts: [Conflict]) -> Bool {
+// The minutes from the divide until one colleague has made this knock, if they begin at the note's
+// first door. A knock takes 1 minute, and so does a walk.
+spec fn knocked_after(note: [Job], at: Int) -> Int {
+  claim result >= 1
+  decreases at
+
+  if at <= 0 or at >= note.size { return 1 }
+  knocked_after(note, at - 1) + if note[at].berth.door == note[at - 1].berth.door { 1 } else { 2 }
+}
+
+// Her colleague can't begin until the train divides, and then knocks for one sleeper at a time.
+// However much of the delay is left by then, and however much is made up afterward, this knock is
+// soon enough, or else there's a conflict.
+pub spec fn handover_is_accounted_for(
+  night: Night,
+  note: [Job],
+  at: Int,
+  conflicts: [Conflict],
+) -> Bool {
+  job = note.get(at) else return true
   passenger = night.passengers.get(job.berth) else return true
   divide = night.timetable.divide() else return true
   job.chore != :knock
-    or conflicts.any(conflict => conflict.berth() == job.berth)
+    or conflicts.any(conflict => conflict is :late_handover(berth, _) and berth == job.berth)
     or every at_divide: Delay {
       if night.timetable.earliest(night.stop_of(passenger), at_divide) returns arrival {
         at_divide.minutes > night.delay.minutes
           or at_divide.reported_at != divide.arrival + at_divide.minutes
-          or arrival - (at_divide.reported_at + 1) >= passenger.booking.notice
+          or arrival - (at_divide.reported_at + knocked_after(note, at)) >= passenger.booking.notice
       }
     }
 }

@@ -92,10 +92,12 @@ pub fn plan(night: Night, now: Minute) -> Round {
   }
 
   claim if not night.has_divided(now) {
-    every job in result.handover {
-      conflicts.handover_is_accounted_for(night, job, result.conflicts)
+    every at in 0..result.handover.size {
+      conflicts.handover_is_accounted_for(night, result.handover, at, result.conflicts)
     }
   }
+
+  claim puts_knocks_first(result.handover)
 
   claim every berth, passenger in night.passengers {
     conflicts.waking_is_accounted_for(night, berth, passenger, now, result.conflicts)
@@ -177,6 +179,21 @@ spec fn serves_in_order(steps: [Step], from: Minute) -> Bool {
         (:move, :tray | :bedding) => first.due < from + longest_run(steps.size)
         else => false
       }
+    }
+  }
+}
+
+// Her colleague makes every knock before any other job: by deadline, then by compartment, and then
+// from the lowest bunk.
+spec fn puts_knocks_first(note: [Job]) -> Bool {
+  opaque
+  every later in 0..note.size {
+    every at in 0..later {
+      (first, second) = (note[at], note[later])
+      second.chore != :knock
+        or (first.chore == :knock
+          and (first.due, first.berth.door.compartment, Int(first.berth.bunk))
+            <= (second.due, second.berth.door.compartment, Int(second.berth.bunk)))
     }
   }
 }

@@ -146,7 +146,8 @@ test "her colleague has just the jobs that were in the note when the train divid
   }
 }
 
-// The train is as late as ever at the divide, and then hurries. Her colleague knocks at once.
+// The train is as late as ever at the divide, and then hurries. Her colleague begins at once, and
+// goes from door to door.
 test "someone in the note gets their notice, or else she's warned before the divide" (
   guests: List<Guest>,
   her_car: Car,
@@ -163,13 +164,24 @@ test "someone in the note gets their notice, or else she's warned before the div
 
   night.report_delay(late, at("22:00"))
   planned = round.plan(night, at("22:00"))
-  for job in planned.handover.filter(it => it.chore == :knock) {
+  knocks = planned.handover
+    .filter(it => it.chore == :knock)
+    .sorted_by(it => (it.due, it.berth.door.compartment, Int(it.berth.bunk)))
+  var now = at("07:30") + late, door = knocks.first()?.berth.door
+  for job in knocks {
+    if door != job.berth.door { now += 1 }
+    door = job.berth.door
+    now += 1
+
     guest = night.passengers[job.berth]
     arrival = night.stop_of(guest).arrival
     gain = min(slack, arrival - at("07:30"))
-    minutes = arrival + max(0, late - gain) - (at("07:30") + late + 1)
-    expect planned.conflicts.any(it => it.berth() == job.berth) == (minutes < guest.booking.notice)
+    minutes = arrival + max(0, late - gain) - now
+    expect planned.conflicts.filter(it => it.berth() == job.berth)
+      == if minutes < guest.booking.notice { [:late_handover(job.berth, minutes)] } else { [] }
   }
+
+  expect planned.handover[..knocks.size] == knocks
 }
 
 type Hold = Int where 0 <= it <= 90
