@@ -25,6 +25,7 @@ These are rules, which the owner has confirmed.
 
 - **She can't be in both halves of a divided train.** She chooses a car, and everyone in the other is served before the divide. If she says that a colleague takes it over, what's due later goes in a note for them instead.
 - **Who has each job is settled when the train divides,** as it stood under the last delay that she entered before then. The train has divided once the clock is past the divide's time plus the delay. No delay entered after that gives her a job from the note, or puts a job of hers in it, even after a reload. The note's times still follow her delay. If a new delay means that the train hasn't yet left the divide, the jobs are shared afresh.
+- **The note's knocks are timed together.** Her colleague starts at the first door when the train divides, as late as it is now. They make all knocks before other jobs, by deadline, then compartment, then bunk from the lowest, at her speed. The note lists sleepers in that order, and then everyone else. Each who may get short notice is a conflict, with the minutes, until the train has divided or she wakes them herself and ticks Already awake. The knock stays in the note.
 - **The delay is how late the train is now,** and not a forecast. That places the train in the timetable, and only the slack that's still ahead of it counts. A train is never taken to be early.
 - **A removed stop's slack goes to the next stop on its line,** and she's told. If the train divided there, it goes to each half's first stop. A line's last stop passes nothing on, and a stop with the same time counts as the next. If a stop would pass 240 minutes, the removal is refused and nothing changes.
 - **Someone in the wrong car** is pointed out at once, with a free berth if there's one. If they stay, the round wakes and serves them as if the divide were their stop, and then moves them.
@@ -39,12 +40,11 @@ These are rules, which the owner has confirmed.
 Each of these could hurt a passenger, and the rules above either allow it or are silent.
 
 1. **A busy stop wakes people hours early, with no warning.** All the trays and bedding have to be done by their deadlines too. If 24 people want breakfast and 30 minutes of notice at one stop, the first is woken 2 h 24 before it. With 40 it's 3 h 59, and with 72 it's 6 h 59. Should bedding wait until after the stop, or a very early knock be a conflict?
-2. **The note can ask more than one colleague can do.** It will list 13 knocks that are all due 5 minutes after the divide, with no conflict, since only her own round is timed. Should the note be timed too, and what doesn't fit be a conflict, or be hers?
-3. **Someone in the wrong car can be moved with no time to dress.** Notice is measured to their stop, and not to the move. If she rests until 8 minutes before the divide, the move follows the knock at once. The knock is marked as late, but there's no conflict, and no shorter rest is offered. Should that be a conflict?
-4. **A tray or bedding can be planned in the other car after it has gone.** It's marked as late, but isn't a conflict. A tray for someone who has been moved also keeps the old door and deadline, though it says which car they're in, and never goes in the note. Should it follow them, and should a job that the divide cuts off be a conflict?
-5. **A mistyped delay can send her to the car that has gone.** After the divide, 100 typed for 10 puts the train back before it and shares the jobs afresh. Undo takes that back, but typing 10 doesn't. Should the page ask before it takes the divide back?
-6. **A change of berth forgets the old bed,** even if it has been slept in. Should its bedding stay in the round?
-7. **Her own night can be silent when she expects a chime.** A reload turns Chime off, and it follows the practice night while that's showing. A night that's set up after 06:00 is also dated that evening unless she changes it. Should the page warn her of these?
+2. **Someone in the wrong car can be moved with no time to dress.** Notice is measured to their stop, and not to the move. If she rests until 8 minutes before the divide, the move follows the knock at once. The knock is marked as late, but there's no conflict, and no shorter rest is offered. Should that be a conflict?
+3. **A tray or bedding can be planned in the other car after it has gone.** It's marked as late, but isn't a conflict. A tray for someone who has been moved also keeps the old door and deadline, though it says which car they're in, and never goes in the note. Should it follow them, and should a job that the divide cuts off be a conflict?
+4. **A mistyped delay can send her to the car that has gone.** After the divide, 100 typed for 10 puts the train back before it and shares the jobs afresh. Undo takes that back, but typing 10 doesn't. Should the page ask before it takes the divide back?
+5. **A change of berth forgets the old bed,** even if it has been slept in. Should its bedding stay in the round?
+6. **Her own night can be silent when she expects a chime.** A reload turns Chime off, and it follows the practice night while that's showing. A night that's set up after 06:00 is also dated that evening unless she changes it. Should the page warn her of these?
 
 ## For the owner to confirm
 
@@ -52,7 +52,6 @@ Each of these could hurt a passenger, and the rules above either allow it or are
 - A new timetable or date that puts the divide ahead again shares the jobs afresh too. Other changes to a stop, a passenger or her duty can still move a job after the divide, judged by the delay that stood then.
 - A night that was saved before the page kept the delay at the divide is settled under the delay that it was saved with.
 - Correcting the date of her own night leaves the delay and each tick at the moment when she entered it. So a delay from the day before counts as a day old, and all the slack is allowed for.
-- A knock in the note is a conflict if the train could reach the divide so late that her colleague can't give the full notice. It stays in the note, and the conflict goes if she wakes them herself and ticks Already awake, or when the train has divided.
 - A dialog saves nothing, and says so, if another tab has changed what it's about since it opened.
 - The plan never knows that she has begun a visit, so while she's at a door it can show a conflict that her tick will clear, or make another job the next. Done then asks whether that's really what she did.
 
@@ -65,7 +64,7 @@ These hold for every night, delay and time. They're claims in site/src/rules, mo
 - **Every job has exactly the deadline that the rules above give it,** in her round and in the note. For someone who rides on in a car that she leaves with no colleague, the knock and the tray are due at least 15 minutes before the divide, and the bedding by the divide.
 - **Nobody is disturbed sooner than the round needs.** A job is aimed at its deadline, less her margin and up to 15 minutes to share a visit. It ends sooner only if the next job has to follow at once, and then by at most 6 minutes for each job in the round. On a full train that limit is loose, and another order might give more sleep.
 - **Everyone gets their notice, or the conflict is listed.** Each sleeper has exactly one knock. It ends at least their notice before the earliest arrival, or else the plan has a conflict with the minutes that they do get, however far off the knock is. The same goes for someone who's already awake, until their stop is expected. Notice is measured to their stop, even for someone who has to change cars first.
-- **A knock in the note can be made in time, or else it's a conflict until the train has divided.** Its deadline gives the full notice, and so does a knock made as soon as the train divides, unless the delay grows. That's true of each knock alone, and not of several that are due together.
+- **One colleague can make all the note's knocks in time, or else each that's short is a conflict until the train has divided.** The knocks come first in the note, in the order that the rules give. Each one's deadline gives the full notice, and so does making them in turn from the moment that the train divides, unless the delay grows. The note's trays and bedding aren't timed.
 - **A knock that the divide may cut off is a conflict.** That's a knock of hers that ends after the train could divide, for someone who goes on past the divide and whose berth or stop is in the other half. Once the train has divided, each knock of hers in the other car has a conflict, whatever the stop.
 - **Anyone in the wrong car has a move,** and nobody else does. It ends before the train could divide, or else it's a conflict. Ticking it leaves them in the right car.
 - **There are no false alarms.** Each conflict is about a real knock or move that's short of time, if all that isn't ticked is still to do, and its minutes are the true ones. A job is planned late only if she has no idle minute before it, from now or from the end of her rest.

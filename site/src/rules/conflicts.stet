@@ -3,7 +3,7 @@ import ./clock { Minute }
 import ./jobs { Job }
 import ./night { Night }
 import ./passenger { Berth, Chore, Passenger }
-import ./schedule { Step }
+import ./schedule { Step, minutes_to_walk }
 import ./timetable { Delay, Stop }
 
 pub type Conflict =
@@ -13,7 +13,7 @@ pub type Conflict =
   | woken_late(berth: Berth, minutes: Int)
   // The train may divide before this knock or move.
   | after_divide(berth: Berth, chore: Chore)
-  // The knock is in the note, and the train may divide so late that it leaves only this many
+  // The knock is in the note, and her colleague may get to it so late that it leaves only this many
   // minutes.
   | late_handover(berth: Berth, minutes: Int)
 
@@ -44,22 +44,30 @@ pub fn find(night: Night, steps: [Step], handover: [Job], now: Minute) -> List<C
   claim every conflict in result { is_real(night, steps, handover, now, conflict) }
 
   var conflicts = List<Conflict>()
-  for step in steps {
+  for at, step in steps {
+    invariant every done in steps[..at] {
+      knock_is_accounted_for(night, done, conflicts)
+        and move_is_accounted_for(night, done, conflicts)
+        and parting_is_accounted_for(night, done, conflicts)
+        and (not night.has_divided(now)
+          or done.start < now
+          or warns_of_other_car(night, done, conflicts))
+    }
+
+    invariant every conflict in conflicts { is_real(night, steps, handover, now, conflict) }
+
     if short_notice(night, step) is some(conflict) { conflicts.push(conflict) }
     if after_divide(night, step) is some(conflict) { conflicts.push(conflict) }
   }
 
   for berth, passenger in night.passengers {
+    invariant every conflict in conflicts { is_real(night, steps, handover, now, conflict) }
+
     if woken_late(night, berth, passenger, now) is some(conflict) { conflicts.push(conflict) }
   }
 
-  for at, job in handover {
-    invariant night.has_divided(now)
-      or every done in 0..at { handover_is_accounted_for(night, handover, done, conflicts) }
-
-    if late_handover(night, job, now) is some(conflict) { conflicts.push(conflict) }
-  }
-
+  // Until the train has divided, she can still make the note's knocks herself.
+  if not night.has_divided(now) { conflicts.append(late_handovers(night, handover)) }
   conflicts
 }
 
@@ -74,13 +82,15 @@ pub spec fn knock_is_accounted_for(night: Night, step: Step, conflicts: [Conflic
 }
 
 // The minutes from the divide until one colleague has made this knock, if they begin at the note's
-// first door. A knock takes 1 minute, and so does a walk.
+// first door. A knock takes 1 minute, and a walk 1, or 2 between cars.
 spec fn knocked_after(note: [Job], at: Int) -> Int {
   claim result >= 1
   decreases at
 
   if at <= 0 or at >= note.size { return 1 }
-  knocked_after(note, at - 1) + if note[at].berth.door == note[at - 1].berth.door { 1 } else { 2 }
+  (here, there) = (note[at - 1].berth.door, note[at].berth.door)
+  knocked_after(note, at - 1)
+    + if here.car != there.car { 3 } else if here != there { 2 } else { 1 }
 }
 
 // Her colleague can't begin until the train divides, and then knocks for one sleeper at a time.
@@ -180,14 +190,8 @@ pub spec fn is_real(
         and passenger.service.woken_at == night.timetable.earliest(stop, night.delay) - minutes
         and now <= stop.arrival + night.delay.minutes
     }
-    :late_handover(berth, minutes) => {
-      passenger = night.passengers.get(berth) else return false
-      divide = night.timetable.divide() else return false
-      minutes < passenger.booking.notice
-        and not night.has_divided(now)
-        and handover.any(job => job.berth == berth and job.chore == :knock)
-        and minutes == notice_from_colleague(night, night.stop_of(passenger), divide)
-    }
+    :late_handover(_, _) =>
+      not night.has_divided(now) and is_late_in_note(night, handover, conflict)
     :after_divide(berth, chore) => {
       divide = night.timetable.divide() else return false
       (chore == :move or (chore == :knock and leaves_with_other_half(night, berth)))
@@ -197,6 +201,18 @@ pub spec fn is_real(
             and step.end() > night.timetable.earliest(divide, night.delay)
         }
     }
+  }
+}
+
+spec fn is_late_in_note(night: Night, note: [Job], conflict: Conflict) -> Bool {
+  :late_handover(berth, minutes) = conflict else return false
+  passenger = night.passengers.get(berth) else return false
+  divide = night.timetable.divide() else return false
+  minutes < passenger.booking.notice and any at in 0..note.size {
+    note[at].berth == berth
+      and note[at].chore == :knock
+      and minutes + knocked_after(note, at)
+        == time_after_divide(night, night.stop_of(passenger), divide)
   }
 }
 
@@ -231,13 +247,12 @@ fn woken_late(night: Night, berth: Berth, passenger: Passenger, now: Minute) -> 
   if is_aboard and minutes < passenger.booking.notice { :woken_late(berth, minutes) } else { none }
 }
 
-// The least notice that her colleague could give, by knocking as soon as the train has divided.
-// It's least if the train is as late as ever at the divide, and makes up all that it can from
-// there.
-fn notice_from_colleague(night: Night, stop: Stop, divide: Stop) -> Int {
+// The least time that there could be between the divide and this stop. It's least if the train is
+// as late as ever at the divide, and makes up all that it can from there.
+fn time_after_divide(night: Night, stop: Stop, divide: Stop) -> Int {
   claim every at_divide: Delay {
     if night.timetable.earliest(stop, at_divide) returns arrival {
-      spec minutes = arrival - (at_divide.reported_at + 1)
+      spec minutes = arrival - at_divide.reported_at
       if at_divide.reported_at == divide.arrival + at_divide.minutes {
         (at_divide.minutes > night.delay.minutes or minutes >= result)
           and (at_divide.minutes != night.delay.minutes or minutes == result)
@@ -246,14 +261,30 @@ fn notice_from_colleague(night: Night, stop: Stop, divide: Stop) -> Int {
   }
 
   divides_at = divide.expected(night.delay)
-  soonest = night.timetable.earliest(stop, Delay { ..night.delay, reported_at: divides_at })
-  soonest - (divides_at + Chore.knock.minutes)
+  night.timetable.earliest(stop, Delay { ..night.delay, reported_at: divides_at }) - divides_at
 }
 
-// Until the train has divided, she can still make the knock herself.
-fn late_handover(night: Night, job: Job, now: Minute) -> Conflict? {
-  if job.chore != :knock or night.has_divided(now) { return none }
-  passenger = try night.passengers.get(job.berth)
-  minutes = notice_from_colleague(night, night.stop_of(passenger), try night.timetable.divide())
-  if minutes < passenger.booking.notice { :late_handover(job.berth, minutes) } else { none }
+// Follows her colleague through the knocks, which are at the top of the note.
+fn late_handovers(night: Night, note: [Job]) -> List<Conflict> {
+  claim every at in 0..note.size { handover_is_accounted_for(night, note, at, result) }
+  claim every conflict in result { is_late_in_note(night, note, conflict) }
+
+  divide = night.timetable.divide() else return []
+  var conflicts = List<Conflict>(), spent = 0
+  for at, job in note {
+    invariant spent == if at == 0 { 0 } else { knocked_after(note, at - 1) }
+    invariant every done in 0..at { handover_is_accounted_for(night, note, done, conflicts) }
+
+    if at > 0 {
+      spent += minutes_to_walk(note[at - 1].berth.door, job.berth.door)
+    }
+
+    spent += Chore.knock.minutes
+    if job.chore != :knock { continue }
+    passenger = night.passengers.get(job.berth) else continue
+    minutes = time_after_divide(night, night.stop_of(passenger), divide) - spent
+    if minutes < passenger.booking.notice { conflicts.push(:late_handover(job.berth, minutes)) }
+  }
+
+  conflicts
 }

@@ -12,7 +12,7 @@ import ./visits
 pub data Round {
   // What's left for her to do, in order and with its times.
   steps: List<Step>,
-  // What's left to the colleague who takes over the other car.
+  // What's left to the colleague who takes over the other car, in the order that they're to do it.
   handover: List<Job>,
   conflicts: List<Conflict>,
 }
@@ -138,7 +138,8 @@ pub fn plan(night: Night, now: Minute) -> Round {
   }
 
   from = max(now, night.duty.rests_until else now)
-  (hers, handover) = share_out(night, jobs.outstanding(night), night.sharing_delay(now))
+  (hers, theirs) = share_out(night, jobs.outstanding(night), night.sharing_delay(now))
+  handover = in_note_order(theirs)
   proof jobs.deadlines_are_in_order(night, hers)
   steps = arrange(hers, night.duty.margin, from)
   Round { conflicts: conflicts.find(night, steps, handover, now), steps, handover }
@@ -271,6 +272,15 @@ fn share_out(night: Night, owed: [Job], delay: Delay) -> (List<Job>, List<Job>) 
   }
 
   (hers, handover)
+}
+
+fn in_note_order(theirs: [Job]) -> List<Job> {
+  claim is_permutation(result, theirs)
+  claim puts_knocks_first(result)
+
+  theirs.sorted_by(
+    job => (job.chore != :knock, job.due, job.berth.door.compartment, Int(job.berth.bunk))
+  )
 }
 
 fn arrange(owed: [Job], margin: Margin, from: Minute) -> List<Step> {

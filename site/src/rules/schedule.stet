@@ -18,7 +18,7 @@ pub fn Step.is_late(self) -> Bool {
   @end() > @job.due
 }
 
-fn minutes_to_walk(from: Door, to: Door) -> Int {
+pub fn minutes_to_walk(from: Door, to: Door) -> Int {
   if from == to { 0 } else if from.car == to.car { 1 } else { 2 }
 }
 

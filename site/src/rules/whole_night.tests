@@ -140,7 +140,8 @@ test "her colleague has just the jobs that were in the note when the train divid
     }
 
     planned = round.plan(night, now)
-    expect chores(planned.handover) == paper
+    expect planned.handover.size == paper.size
+    expect paper.all(chore => chores(planned.handover).has(chore))
     expect planned.steps.size + paper.size == owed.size
     expect chores(planned.steps.map(step => step.job)).all(chore => not paper.has(chore))
   }

@@ -6,6 +6,7 @@ import ../rules/clock { Minute, TimetableMinute }
 import ../rules/conflicts { Conflict }
 import ../rules/night { Night }
 import ../rules/passenger { Berth, Booking }
+import ../rules/round { Round }
 import ../words
 
 pub view Alerts() {
@@ -30,7 +31,9 @@ view Conflicts() {
     <div>
       <h2 role="alert">{desk.plan.conflicts.size.with_noun("conflict", "conflicts")}</h2>
       <ul tabindex="0">
-        for i, conflict in desk.plan.conflicts key i { <li>{explain(desk.night, conflict)}</li> }
+        for i, conflict in desk.plan.conflicts key i {
+          <li>{explain(desk.night, desk.plan, conflict)}</li>
+        }
       </ul>
     </div>
     if advice.shorter_rest(desk.night, desk.now) is some(minute) {
@@ -39,7 +42,7 @@ view Conflicts() {
   </section>
 }
 
-fn explain(night: Night, conflict: Conflict) -> Text {
+fn explain(night: Night, plan: Round, conflict: Conflict) -> Text {
   berth = conflict.berth()
   passenger = night.passengers[berth]
   who = "{passenger.booking.name} in {words.door(night.duty, berth.door)}"
@@ -49,7 +52,10 @@ fn explain(night: Night, conflict: Conflict) -> Text {
   match conflict {
     :short_notice(_, minutes) => "{who} asked for {asked}, and may get {amount(minutes)}."
     :woken_late(_, minutes) => "{who} is awake, but of the {asked} may have had {amount(minutes)}."
-    :late_handover(_, minutes) => "{who} asked for {asked}, and may get {amount(minutes)} if your colleague can't knock until the train reaches {divide} at {divides_at}."
+    :late_handover(_, minutes) => {
+      queue = if plan.handover.first()?.berth == berth { "" } else { ", with others to wake first" }
+      "{who} asked for {asked}, and may get {amount(minutes)} if your colleague can't knock until the train reaches {divide} at {divides_at}{queue}."
+    }
     :after_divide(_, :move) => "{who} may not be moved before the train divides at {divide}."
     :after_divide(_, _) => "{who} may not be woken before the train divides at {divide}."
   }

@@ -13,7 +13,7 @@ data Line { berth: Berth, who: Text, what: Text }
 // There's a line for each passenger, beginning with whoever is needed first.
 fn note_lines(night: Night, handover: [Job]) -> List<Line> {
   var by_berth = Map<Berth, List<Job>>()
-  for job in handover.sorted_by(job => job.due) { by_berth.get_or_insert(job.berth, []).push(job) }
+  for job in handover { by_berth.get_or_insert(job.berth, []).push(job) }
   by_berth.map((berth, theirs) => {
     passenger = night.passengers[berth]
     who = "{words.berth(night.duty, berth)}, {passenger.booking.name}, for {night.stop_of(passenger).name}"
