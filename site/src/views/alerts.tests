@@ -1,7 +1,9 @@
 import test_tabs { css }
 import ../page_steps { finish_next_visit, next_visit, open_night, report_delay, small_night }
 import ../rules/helpers { aach, at, berth, booking, empty_night, enge }
+import ../rules/night { Night }
 import ../rules/passenger { berths_in }
+import ../rules/route { basel_route, bern }
 
 with test_tabs
 
@@ -84,4 +86,36 @@ test "a shorter rest isn't offered once the rest is over" {
   night.duty.rests_until = at("05:00")
   tab = open_night(night, "05:20")
   expect tab.count(css(".conflicts li")) == 1 and tab.count(css(".conflicts button")) == 0
+}
+
+// Tom is in the wrong car, and her rest ends eight minutes before the train divides.
+fn tom_after_a_long_rest() -> Night {
+  var night = basel_route()
+  night.duty.rests_until = at("07:32")
+  night.board(berth(:front, 6), booking("Tom", bern, 30))
+  night
+}
+
+test "someone in the wrong car who'd have no time to dress is a conflict, until her rest is cut" {
+  set_time_limit(120s)
+  tab = open_night(tom_after_a_long_rest(), "03:00")
+  expect next_visit(tab).starts_with("Car 1, compartment 6 | 07:32 | Wake Tom")
+  expect tab.texts(css(".conflicts li"))
+    == ["Tom in 1/6 asked for 30 min before the train divides at Basel, and may get only 7."]
+  tab.click("Berths")
+  expect tab.texts(css(".passengers .danger")) == ["7 min"]
+  tab.click("End my rest at 07:04")
+  expect tab.count(css(".conflicts, .passengers .danger")) == 0
+}
+
+test "if she wakes him that late, it's a conflict until she has moved him" {
+  tab = open_night(tom_after_a_long_rest(), "07:33")
+  finish_next_visit(tab)
+  expect tab.texts(css(".conflicts li")) == [
+    "Tom in 1/6 is awake, but of the 30 min before the train divides at Basel may have had only 7.",
+  ]
+
+  expect tab.texts(css(".next .what")) == ["Bedding from Tom", "Move Tom"]
+  finish_next_visit(tab)
+  expect tab.count(css(".conflicts")) == 0
 }
