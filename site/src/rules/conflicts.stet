@@ -71,11 +71,20 @@ pub fn find(night: Night, steps: [Step], handover: [Job], now: Minute) -> List<C
   conflicts
 }
 
+// The soonest that a passenger could have to be out of their car, which is at their stop, or at the
+// divide if they have to change cars.
+spec fn out_by(night: Night, berth: Berth, passenger: Passenger) -> Int {
+  arrival = night.timetable.earliest(night.stop_of(passenger), night.delay)
+  divide = night.timetable.divide() else return arrival
+  if not night.is_in_wrong_car(berth, passenger) { return arrival }
+  min(arrival, night.timetable.earliest(divide, night.delay))
+}
+
 // A knock gives the notice that was asked for, even if the train makes up all that it can, or else
 // there's a conflict that says how much it does give.
 pub spec fn knock_is_accounted_for(night: Night, step: Step, conflicts: [Conflict]) -> Bool {
   passenger = night.passengers.get(step.job.berth) else return true
-  minutes = night.timetable.earliest(night.stop_of(passenger), night.delay) - step.end()
+  minutes = out_by(night, step.job.berth, passenger) - step.end()
   step.job.chore != :knock
     or minutes >= passenger.booking.notice
     or conflicts.has(:short_notice(step.job.berth, minutes))
@@ -148,7 +157,7 @@ pub spec fn warns_of_other_car(night: Night, step: Step, conflicts: [Conflict]) 
   step.job.chore != :knock
     or berth.door.car == night.duty.her_car
     or conflicts.has(:after_divide(berth, :knock))
-    or conflicts.has(:short_notice(berth, notice_given(night, passenger, step.end())))
+    or conflicts.has(:short_notice(berth, out_by(night, berth, passenger) - step.end()))
 }
 
 // Someone who has been woken had their notice too, or else it's a conflict until their stop.
@@ -161,7 +170,7 @@ pub spec fn waking_is_accounted_for(
 ) -> Bool {
   woken_at = passenger.service.woken_at else return true
   stop = night.stop_of(passenger)
-  minutes = night.timetable.earliest(stop, night.delay) - woken_at
+  minutes = out_by(night, berth, passenger) - woken_at
   minutes >= passenger.booking.notice
     or now > stop.arrival + night.delay.minutes
     or conflicts.has(:woken_late(berth, minutes))
@@ -178,16 +187,15 @@ pub spec fn is_real(
   match conflict {
     :short_notice(berth, minutes) => {
       passenger = night.passengers.get(berth) else return false
-      arrival = night.timetable.earliest(night.stop_of(passenger), night.delay)
       minutes < passenger.booking.notice and any step in steps {
-        step.job.berth == berth and step.job.chore == :knock and step.end() + minutes == arrival
+        step.job.berth == berth and step.job.chore == :knock and step.end() + minutes == out_by(night, berth, passenger)
       }
     }
     :woken_late(berth, minutes) => {
       passenger = night.passengers.get(berth) else return false
       stop = night.stop_of(passenger)
       minutes < passenger.booking.notice
-        and passenger.service.woken_at == night.timetable.earliest(stop, night.delay) - minutes
+        and passenger.service.woken_at == out_by(night, berth, passenger) - minutes
         and now <= stop.arrival + night.delay.minutes
     }
     :late_handover(_, _) =>

@@ -217,7 +217,10 @@ test "however far behind she falls, she serves each in order, and no short notic
       done.push(Done { berth, chore, at: step.end() })
 
       booked = night.passengers[berth].booking
-      minutes = night.earliest(night.stop_of(night.passengers[berth])) - step.end()
+      stop = night.stop_of(night.passengers[berth])
+      changes_cars = stop.only_car == berth.door.car.other()
+      gets_out_at = night.timetable.stop(if changes_cars { chur } else { stop.id })
+      minutes = night.earliest(gets_out_at else panic("no such stop")) - step.end()
       if chore == :knock {
         expect planned.conflicts.has(:short_notice(berth, minutes)) == (minutes < booked.notice)
       }
