@@ -28,7 +28,7 @@ These are rules, which the owner has confirmed.
 - **The note's knocks are timed together.** Her colleague starts at the first door when the train divides, as late as it is now. They make all knocks before other jobs, by deadline, then compartment, then bunk from the lowest, at her speed. The note lists sleepers in that order, and then everyone else. Each who may get short notice is a conflict, with the minutes, until the train has divided or she wakes them herself and ticks Already awake. The knock stays in the note.
 - **The delay is how late the train is now,** and not a forecast. That places the train in the timetable, and only the slack that's still ahead of it counts. A train is never taken to be early.
 - **A removed stop's slack goes to the next stop on its line,** and she's told. If the train divided there, it goes to each half's first stop. A line's last stop passes nothing on, and a stop with the same time counts as the next. If a stop would pass 240 minutes, the removal is refused and nothing changes.
-- **Someone in the wrong car** is pointed out at once, with a free berth if there's one. If they stay, the round wakes and serves them as if the divide were their stop, and then moves them.
+- **Someone in the wrong car** is pointed out at once, with a free berth if there's one. If they stay, the round wakes and serves them as if the divide were their stop, and then moves them. Until they're moved, their notice is judged that way too, asleep or awake. A shortfall is a conflict that names the divide and the minutes.
 - **Conflicts come from her rest, from falling behind, or from a delay that shrinks** by more than the timetable allowed. When time is short, knocks and moves go ahead of trays and bedding, which are then marked as late.
 - **A tray is due 25 minutes before the stop,** or with the knock if the notice is shorter, and bedding 5 minutes before. Jobs at one door share a visit if they're due within 15 minutes of its first. Each visit aims to end with 5 minutes to spare, which she can change.
 - **A knock takes 1 minute,** a tray or bedding 2, and a move 4. A walk takes 1 minute, or 2 between cars.
@@ -40,11 +40,10 @@ These are rules, which the owner has confirmed.
 Each of these could hurt a passenger, and the rules above either allow it or are silent.
 
 1. **A busy stop wakes people hours early, with no warning.** All the trays and bedding have to be done by their deadlines too. If 24 people want breakfast and 30 minutes of notice at one stop, the first is woken 2 h 24 before it. With 40 it's 3 h 59, and with 72 it's 6 h 59. Should bedding wait until after the stop, or a very early knock be a conflict?
-2. **Someone in the wrong car can be moved with no time to dress.** Notice is measured to their stop, and not to the move. If she rests until 8 minutes before the divide, the move follows the knock at once. The knock is marked as late, but there's no conflict, and no shorter rest is offered. Should that be a conflict?
-3. **A tray or bedding can be planned in the other car after it has gone.** It's marked as late, but isn't a conflict. A tray for someone who has been moved also keeps the old door and deadline, though it says which car they're in, and never goes in the note. Should it follow them, and should a job that the divide cuts off be a conflict?
-4. **A mistyped delay can send her to the car that has gone.** After the divide, 100 typed for 10 puts the train back before it and shares the jobs afresh. Undo takes that back, but typing 10 doesn't. Should the page ask before it takes the divide back?
-5. **A change of berth forgets the old bed,** even if it has been slept in. Should its bedding stay in the round?
-6. **Her own night can be silent when she expects a chime.** A reload turns Chime off, and it follows the practice night while that's showing. A night that's set up after 06:00 is also dated that evening unless she changes it. Should the page warn her of these?
+2. **A tray or bedding can be planned in the other car after it has gone.** It's marked as late, but isn't a conflict. A tray for someone who has been moved also keeps the old door and deadline, though it says which car they're in, and never goes in the note. Should it follow them, and should a job that the divide cuts off be a conflict?
+3. **A mistyped delay can send her to the car that has gone.** After the divide, 100 typed for 10 puts the train back before it and shares the jobs afresh. Undo takes that back, but typing 10 doesn't. Should the page ask before it takes the divide back?
+4. **A change of berth forgets the old bed,** even if it has been slept in. Should its bedding stay in the round?
+5. **Her own night can be silent when she expects a chime.** A reload turns Chime off, and it follows the practice night while that's showing. A night that's set up after 06:00 is also dated that evening unless she changes it. Should the page warn her of these?
 
 ## For the owner to confirm
 
@@ -63,7 +62,7 @@ These hold for every night, delay and time. They're claims in site/src/rules, mo
 - **Removing a stop loses none of the slack on the way to another,** and adds none. The other stops are otherwise unchanged, and a refusal changes nothing. That it's refused only when it has to be is tested.
 - **Every job has exactly the deadline that the rules above give it,** in her round and in the note. For someone who rides on in a car that she leaves with no colleague, the knock and the tray are due at least 15 minutes before the divide, and the bedding by the divide.
 - **Nobody is disturbed sooner than the round needs.** A job is aimed at its deadline, less her margin and up to 15 minutes to share a visit. It ends sooner only if the next job has to follow at once, and then by at most 6 minutes for each job in the round. On a full train that limit is loose, and another order might give more sleep.
-- **Everyone gets their notice, or the conflict is listed.** Each sleeper has exactly one knock. It ends at least their notice before the earliest arrival, or else the plan has a conflict with the minutes that they do get, however far off the knock is. The same goes for someone who's already awake, until their stop is expected. Notice is measured to their stop, even for someone who has to change cars first.
+- **Everyone gets their notice, or the conflict is listed.** Each sleeper has exactly one knock. It ends at least their notice before the earliest arrival, or else the plan has a conflict with the minutes that they do get, however far off the knock is. The same goes for someone who's already awake, until their stop is expected. While someone is in the wrong car, their notice is measured to the earliest that the train could divide. That isn't the time from the knock to the move, which she may make sooner.
 - **One colleague can make all the note's knocks in time, or else each that's short is a conflict until the train has divided.** The knocks come first in the note, in the order that the rules give. Each one's deadline gives the full notice, and so does making them in turn from the moment that the train divides, unless the delay grows. The note's trays and bedding aren't timed.
 - **A knock that the divide may cut off is a conflict.** That's a knock of hers that ends after the train could divide, for someone who goes on past the divide and whose berth or stop is in the other half. Once the train has divided, each knock of hers in the other car has a conflict, whatever the stop.
 - **Anyone in the wrong car has a move,** and nobody else does. It ends before the train could divide, or else it's a conflict. Ticking it leaves them in the right car.

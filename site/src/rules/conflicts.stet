@@ -9,7 +9,7 @@ import ./timetable { Delay, Stop }
 pub type Conflict =
   // The knock is still to come, and may leave the passenger only this many minutes.
   | short_notice(berth: Berth, minutes: Int)
-  // The knock is over, and the train may now arrive only this many minutes after it.
+  // The knock is over, and they may now have to leave their car only this many minutes after it.
   | woken_late(berth: Berth, minutes: Int)
   // The train may divide before this knock or move.
   | after_divide(berth: Berth, chore: Chore)
@@ -188,7 +188,9 @@ pub spec fn is_real(
     :short_notice(berth, minutes) => {
       passenger = night.passengers.get(berth) else return false
       minutes < passenger.booking.notice and any step in steps {
-        step.job.berth == berth and step.job.chore == :knock and step.end() + minutes == out_by(night, berth, passenger)
+        step.job.berth == berth
+          and step.job.chore == :knock
+          and step.end() + minutes == out_by(night, berth, passenger)
       }
     }
     :woken_late(berth, minutes) => {
@@ -224,15 +226,27 @@ spec fn is_late_in_note(night: Night, note: [Job], conflict: Conflict) -> Bool {
   }
 }
 
-// The least time that a passenger who's woken at this minute could have before their stop.
-pub fn notice_given(night: Night, passenger: Passenger, woken_at: Minute) -> Int {
-  night.earliest(night.stop_of(passenger)) - woken_at
+// The stop that a passenger's notice is measured to. For someone in the wrong car that's the
+// divide, unless the slack that she entered could bring their own stop even sooner.
+pub fn notice_stop(night: Night, berth: Berth, passenger: Passenger) -> Stop {
+  stop = night.stop_of(passenger)
+  divide = night.timetable.divide() else return stop
+  is_sooner = night.earliest(divide) <= night.earliest(stop)
+  if night.is_in_wrong_car(berth, passenger) and is_sooner { divide } else { stop }
+}
+
+// The least time that a passenger who's woken at this minute could have before they leave their
+// car.
+pub fn notice_given(night: Night, berth: Berth, passenger: Passenger, woken_at: Minute) -> Int {
+  claim result == out_by(night, berth, passenger) - woken_at
+
+  night.earliest(notice_stop(night, berth, passenger)) - woken_at
 }
 
 fn short_notice(night: Night, step: Step) -> Conflict? {
   if step.job.chore != :knock { return none }
   passenger = try night.passengers.get(step.job.berth)
-  minutes = notice_given(night, passenger, step.end())
+  minutes = notice_given(night, step.job.berth, passenger, step.end())
   if minutes < passenger.booking.notice { :short_notice(step.job.berth, minutes) } else { none }
 }
 
@@ -250,7 +264,7 @@ fn is_cut_off(night: Night, berth: Berth) -> Bool {
 
 // Once their stop has come and gone, there's nothing more that she can do about it.
 fn woken_late(night: Night, berth: Berth, passenger: Passenger, now: Minute) -> Conflict? {
-  minutes = notice_given(night, passenger, try passenger.service.woken_at)
+  minutes = notice_given(night, berth, passenger, try passenger.service.woken_at)
   is_aboard = now <= night.stop_of(passenger).expected(night.delay)
   if is_aboard and minutes < passenger.booking.notice { :woken_late(berth, minutes) } else { none }
 }

@@ -46,9 +46,16 @@ fn explain(night: Night, plan: Round, conflict: Conflict) -> Text {
   berth = conflict.berth()
   passenger = night.passengers[berth]
   who = "{passenger.booking.name} in {words.door(night.duty, berth.door)}"
-  asked = "{passenger.booking.notice} min before {night.stop_of(passenger).name}"
+  stop = conflicts.notice_stop(night, berth, passenger)
+  goal = if stop == night.stop_of(passenger) {
+    stop.name
+  } else {
+    "the train divides at {stop.name}"
+  }
+
+  asked = "{passenger.booking.notice} min before {goal}"
   divide = night.timetable.divide()?.name else ""
-  divides_at = night.timetable.divide().map(stop => clock.show(stop.expected(night.delay))) else ""
+  divides_at = night.timetable.divide().map(it => clock.show(it.expected(night.delay))) else ""
   match conflict {
     :short_notice(_, minutes) => "{who} asked for {asked}, and may get {amount(minutes)}."
     :woken_late(_, minutes) => "{who} is awake, but of the {asked} may have had {amount(minutes)}."

@@ -64,8 +64,10 @@ test "with no berth free, the prompt stays until they've been walked through" {
   night.board(berth(:front, 7), booking("Eve", enge, 30))
   tab = open_night(night, "07:28")
   expect tab.count(css(".wrong-car")) == 1 and tab.count(css(".wrong-car button")) == 0
-  expect tab.texts(css(".conflicts li"))
-    == ["Eve in 1/7 may not be moved before the train divides at Chur."]
+  expect tab.texts(css(".conflicts li")) == [
+    "Eve in 1/7 asked for 30 min before the train divides at Chur, and may get only 1.",
+    "Eve in 1/7 may not be moved before the train divides at Chur.",
+  ]
   finish_next_visit(tab)
   finish_next_visit(tab)
   expect tab.count(css(".notice")) == 0

@@ -51,7 +51,7 @@ fn detail(night: Night, step: Step, passenger: Passenger) -> Text {
   match step.job.chore {
     :knock if night.is_in_wrong_car(step.job.berth, passenger) => "to change cars for {stop.name}"
     :knock => {
-      minutes = conflicts.notice_given(night, passenger, step.end())
+      minutes = conflicts.notice_given(night, step.job.berth, passenger, step.end())
       if minutes <= 0 { return "{stop.name} may already be here" }
       "{clock.show_span(minutes)} before {stop.name}, asked for {passenger.booking.notice}"
     }

@@ -34,7 +34,7 @@ const columns: List<data_table.Column> = [
 
 fn Row.new(night: Night, plan: Round, berth: Berth, passenger: Passenger) -> Row {
   wake_up = agenda.wake_time(night, plan, berth) else panic("a sleeper has no knock")
-  var gets = conflicts.notice_given(night, passenger, wake_up)
+  var gets = conflicts.notice_given(night, berth, passenger, wake_up)
   for conflict in plan.conflicts {
     if conflict is :late_handover(theirs, minutes) and theirs == berth { gets = minutes }
   }
