@@ -1,0 +1,93 @@
+import test_tabs { BrowserTab, css, wait }
+import ../page_steps { next_visit, open_night, report_delay }
+import ../rules/helpers { at, berth, booking }
+import ../rules/night { Night }
+import ../rules/route { basel_route, bern, zurich }
+
+with test_tabs
+
+fn in_round(tab: BrowserTab) -> List<Text> { tab.texts(css(".next .what, .agenda .what")) }
+
+fn left_undone(tab: BrowserTab) -> List<Text> { tab.texts(css(".left-undone li > div")) }
+
+// Ben's car leaves her at 07:40.
+fn ben_and_zoe(is_ben_awake: Bool = true) -> Night {
+  var night = basel_route()
+  night.board(berth(:rear, 4), booking("Ben", bern, 30, eats: true))
+  night.board(berth(:front, 2), booking("Zoe", zurich, 30))
+  if is_ben_awake { night.tick(berth(:rear, 4), :knock, at("07:20")) }
+  night
+}
+
+const all_four: List<Text> = ["Tray for Ben", "Bedding from Ben", "Wake Zoe", "Bedding from Zoe"]
+
+test "a tray and bedding in the other car are in her round until the train has divided" {
+  tab = open_night(ben_and_zoe(), "07:40")
+  expect in_round(tab) == all_four
+  expect tab.count(css(".left-undone")) == 0
+}
+
+test "after the divide they're left undone, and she can tick each one" {
+  tab = open_night(ben_and_zoe(), "07:55")
+  expect next_visit(tab) == "Car 1, compartment 2 | 08:09 | Wake Zoe"
+  expect left_undone(tab)
+    == ["Tray for Ben 2/4 lower · Cooked with tea", "Bedding from Ben 2/4 lower"]
+  expect tab.count(css(".conflicts, .pantry, .handover")) == 0
+
+  tab.click("Done: Tray for Ben")
+  tab.reload()
+  expect left_undone(tab) == ["Bedding from Ben 2/4 lower"]
+  tab.click("Done so far (2)")
+  expect tab.texts(css(".done-list li div"))[0] == "Ben Served breakfast at 07:55"
+}
+
+test "a double tap ticks one job that was left undone, and not the next as well" {
+  tab = open_night(ben_and_zoe(), "07:55")
+  tab.double_click("Done: Tray for Ben")
+  expect left_undone(tab) == ["Bedding from Ben 2/4 lower"]
+}
+
+test "what's left undone rings no chime" {
+  tab = open_night(ben_and_zoe(), "07:55")
+  tab.click("Chime")
+  wait(61s)
+  expect tab.count(css(".ringing")) == 0
+}
+
+test "it's back in the round if the train hasn't divided after all" {
+  tab = open_night(ben_and_zoe(), "07:55")
+  expect in_round(tab) == ["Wake Zoe", "Bedding from Zoe"]
+  report_delay(tab, "20")
+  expect in_round(tab) == all_four
+  expect tab.count(css(".left-undone")) == 0 and tab.is_visible("1 tray to prepare")
+}
+
+test "a knock in the other car stays in the round, with its conflicts" {
+  tab = open_night(ben_and_zoe(is_ben_awake: false), "07:55")
+  expect next_visit(tab) == "Car 2, compartment 4 | 07:55 | Wake Ben"
+  expect tab.texts(css(".conflicts li")) == [
+    "Ben in 2/4 asked for 30 min before Bern, and may get only 19.",
+    "Ben in 2/4 may not be woken before the train divides at Basel.",
+  ]
+}
+
+test "a tray for someone who was moved is left undone, and says which car they're in" {
+  var night = basel_route()
+  for (place, name, stop) in [(berth(:rear, 4), "Mo", zurich), (berth(:front, 6), "Tom", bern)] {
+    night.board(place, booking(name, stop, 30, eats: true))
+    night.tick(place, :knock, at("07:05"))
+    night.tick(place, :move, at("07:35"))
+  }
+
+  tab = open_night(night, "07:55")
+  expect in_round(tab) == ["Bedding from Tom"]
+  expect next_visit(tab) == "Car 1, compartment 6 | 07:55 | Bedding from Tom"
+  expect left_undone(tab) == [
+    "Tray for Mo now in car 1 · Cooked with tea",
+    "Bedding from Mo 2/4 lower",
+    "Tray for Tom now in car 2 · Cooked with tea",
+  ]
+
+  tab.click(css(".next button"))
+  expect tab.is_visible("No visit is left, but some jobs were left undone.")
+}
