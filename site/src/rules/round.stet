@@ -108,6 +108,13 @@ pub fn plan(night: Night, now: Minute) -> Round {
     every step in result.steps { conflicts.warns_of_other_car(night, step, result.conflicts) }
   }
 
+  // Nor is she sent there with a tray or for bedding, or to an empty berth with a tray.
+  claim if night.has_divided(now) {
+    every step in result.steps {
+      step.job.chore is :knock | :move or is_at_hand(night, step.job)
+    }
+  }
+
   // There are no false alarms.
   claim every conflict in result.conflicts {
     conflicts.is_real(night, result.steps, result.handover, now, conflict)
@@ -150,6 +157,12 @@ pub fn steps_as_of(night: Night, now: Minute, earlier: Minute) -> List<Step> {
   (hers, _) = share_out(night, jobs.outstanding(night), night.sharing_delay(now))
   proof jobs.deadlines_are_in_order(night, hers)
   arrange(hers, night.duty.margin, max(earlier, night.duty.rests_until else earlier))
+}
+
+// Whether this job's berth is in her own car, and so is its passenger if the job needs them.
+spec fn is_at_hand(night: Night, job: Job) -> Bool {
+  job.berth.door.car == night.duty.her_car
+    and (job.chore == :bedding or night.done_at(job.berth, :move) is none)
 }
 
 // Nobody is disturbed sooner than they need to be. Each job is aimed at its deadline, less her
