@@ -26,13 +26,14 @@ These are rules, which the owner has confirmed.
 - **She can't be in both halves of a divided train.** She chooses a car, and everyone in the other is served before the divide. If she says that a colleague takes it over, what's due later goes in a note for them instead.
 - **Who has each job is settled when the train divides,** as it stood under the last delay that she entered before then. The train has divided once the clock is past the divide's time plus the delay. No delay entered after that gives her a job from the note, or puts a job of hers in it, even after a reload. The note's times still follow her delay. If a new delay means that the train hasn't yet left the divide, the jobs are shared afresh.
 - **The note's knocks are timed together.** Her colleague starts at the first door when the train divides, as late as it is now. They make all knocks before other jobs, by deadline, then compartment, then bunk from the lowest, at her speed. The note lists sleepers in that order, and then everyone else. Each who may get short notice is a conflict, with the minutes, until the train has divided or she wakes them herself and ticks Already awake. The knock stays in the note.
+- **Once the train has divided, some jobs of hers are left undone:** trays and bedding at the other car's berths, and any tray for someone she has moved, which says what car they're in. They're listed apart, and she can still tick each one. They take no place or time in her round, ring no chime, aren't among the trays to prepare, and are neither conflicts nor in the note. They return if the train turns out not to have divided. Knocks and moves stay in the round, with their conflicts.
 - **The delay is how late the train is now,** and not a forecast. That places the train in the timetable, and only the slack that's still ahead of it counts. A train is never taken to be early.
 - **A removed stop's slack goes to the next stop on its line,** and she's told. If the train divided there, it goes to each half's first stop. A line's last stop passes nothing on, and a stop with the same time counts as the next. If a stop would pass 240 minutes, the removal is refused and nothing changes.
 - **Someone in the wrong car** is pointed out at once, with a free berth if there's one. If they stay, the round wakes and serves them as if the divide were their stop, and then moves them. Until they're moved, their notice is judged that way too, asleep or awake. A shortfall is a conflict that names the divide and the minutes.
 - **Conflicts come from her rest, from falling behind, or from a delay that shrinks** by more than the timetable allowed. When time is short, knocks and moves go ahead of trays and bedding, which are then marked as late.
 - **A tray is due 25 minutes before the stop,** or with the knock if the notice is shorter, and bedding 5 minutes before. Jobs at one door share a visit if they're due within 15 minutes of its first. Each visit aims to end with 5 minutes to spare, which she can change.
 - **A knock takes 1 minute,** a tray or bedding 2, and a move 4. A walk takes 1 minute, or 2 between cars.
-- **Nothing leaves the round until she ticks it,** however overdue. Only she can bring a job back, by Undo, Put back or a passenger's form.
+- **Nothing leaves the round until she ticks it,** however overdue, unless the divide leaves it undone. Only she can bring a job back, by Undo, Put back or a passenger's form.
 - **Each car has 12 compartments of 3 berths, and a night runs from 18:00 to 17:59.** Times are the wall clock's, so a notice that spans a change of the clocks is out by that hour.
 
 ## For the owner to decide
@@ -40,10 +41,9 @@ These are rules, which the owner has confirmed.
 Each of these could hurt a passenger, and the rules above either allow it or are silent.
 
 1. **A busy stop wakes people hours early, with no warning.** All the trays and bedding have to be done by their deadlines too. If 24 people want breakfast and 30 minutes of notice at one stop, the first is woken 2 h 24 before it. With 40 it's 3 h 59, and with 72 it's 6 h 59. Should bedding wait until after the stop, or a very early knock be a conflict?
-2. **A tray or bedding can be planned in the other car after it has gone.** It's marked as late, but isn't a conflict. A tray for someone who has been moved also keeps the old door and deadline, though it says which car they're in, and never goes in the note. Should it follow them, and should a job that the divide cuts off be a conflict?
-3. **A mistyped delay can send her to the car that has gone.** After the divide, 100 typed for 10 puts the train back before it and shares the jobs afresh. Undo takes that back, but typing 10 doesn't. Should the page ask before it takes the divide back?
-4. **A change of berth forgets the old bed,** even if it has been slept in. Should its bedding stay in the round?
-5. **Her own night can be silent when she expects a chime.** A reload turns Chime off, and it follows the practice night while that's showing. A night that's set up after 06:00 is also dated that evening unless she changes it. Should the page warn her of these?
+2. **A mistyped delay can send her to the car that has gone.** After the divide, 100 typed for 10 puts the train back before it and shares the jobs afresh. Undo takes that back, but typing 10 doesn't. Should the page ask before it takes the divide back?
+3. **A change of berth forgets the old bed,** even if it has been slept in. Should its bedding stay in the round?
+4. **Her own night can be silent when she expects a chime.** A reload turns Chime off, and it follows the practice night while that's showing. A night that's set up after 06:00 is also dated that evening unless she changes it. Should the page warn her of these?
 
 ## For the owner to confirm
 
@@ -52,7 +52,7 @@ Each of these could hurt a passenger, and the rules above either allow it or are
 - A night that was saved before the page kept the delay at the divide is settled under the delay that it was saved with.
 - Correcting the date of her own night leaves the delay and each tick at the moment when she entered it. So a delay from the day before counts as a day old, and all the slack is allowed for.
 - A dialog saves nothing, and says so, if another tab has changed what it's about since it opened.
-- The plan never knows that she has begun a visit, so while she's at a door it can show a conflict that her tick will clear, or make another job the next. Done then asks whether that's really what she did.
+- The plan never knows that she has begun a visit, so while she's at a door it can show a conflict that her tick will clear, or make another job the next. Done then asks whether that's really what she did. If the divide has left her visit undone, it asks for the next 10 minutes.
 
 ## What's proved
 
@@ -60,7 +60,7 @@ These hold for every night, delay and time. They're claims in site/src/rules, mo
 
 - **Wake-ups allow for full recovery, and no more.** However much of the timetable's remaining slack the train uses, it doesn't arrive before the time that notice is measured to, and a train that uses all that it can arrives just then. The slack is taken as she entered it, even if it's more than the leg is long.
 - **Removing a stop loses none of the slack on the way to another,** and adds none. The other stops are otherwise unchanged, and a refusal changes nothing. That it's refused only when it has to be is tested.
-- **Every job has exactly the deadline that the rules above give it,** in her round and in the note. For someone who rides on in a car that she leaves with no colleague, the knock and the tray are due at least 15 minutes before the divide, and the bedding by the divide.
+- **Every job has exactly the deadline that the rules above give it,** in her round, in the note and left undone. For someone who rides on in a car that she leaves with no colleague, the knock and the tray are due at least 15 minutes before the divide, and the bedding by the divide.
 - **Nobody is disturbed sooner than the round needs.** A job is aimed at its deadline, less her margin and up to 15 minutes to share a visit. It ends sooner only if the next job has to follow at once, and then by at most 6 minutes for each job in the round. On a full train that limit is loose, and another order might give more sleep.
 - **Everyone gets their notice, or the conflict is listed.** Each sleeper has exactly one knock. It ends at least their notice before the earliest arrival, or else the plan has a conflict with the minutes that they do get, however far off the knock is. The same goes for someone who's already awake, until their stop is expected. While someone is in the wrong car, their notice is measured to the earliest that the train could divide. That isn't the time from the knock to the move, which she may make sooner.
 - **One colleague can make all the note's knocks in time, or else each that's short is a conflict until the train has divided.** The knocks come first in the note, in the order that the rules give. Each one's deadline gives the full notice, and so does making them in turn from the moment that the train divides, unless the delay grows. The note's trays and bedding aren't timed.
@@ -68,9 +68,10 @@ These hold for every night, delay and time. They're claims in site/src/rules, mo
 - **Anyone in the wrong car has a move,** and nobody else does. It ends before the train could divide, or else it's a conflict. Ticking it leaves them in the right car.
 - **There are no false alarms.** Each conflict is about a real knock or move that's short of time, if all that isn't ticked is still to do, and its minutes are the true ones. A job is planned late only if she has no idle minute before it, from now or from the end of her rest.
 - **Nobody is woken or fed twice.** Someone who has been woken has no knock in the plan, and someone who has been fed has no tray. The same goes for bedding. A new delay, timetable or date and a change of berth or booking all keep those records, and a change of berth leaves the old one empty. A tick changes that one record, and ticking off a visit just those of its jobs. The page takes a tick back only from Put back and a passenger's form. Undo and a new night replace the whole night, and are only tested.
-- **Each passenger's jobs come in order, however far behind she is:** knock, tray, bedding, move. The one exception is a move that's due within 6 minutes for each job in the round, which may go ahead of the tray and the bedding. Where a passenger's jobs are split with the colleague, hers are the earlier ones.
+- **Each passenger's jobs come in order in her round, however far behind she is:** knock, tray, bedding, move. The one exception is a move that's due within 6 minutes for each job in the round, which may go ahead of the tray and the bedding. Where a passenger's jobs are split with the colleague, hers are the earlier ones. A tray that's left undone doesn't hold up the bedding.
 - **The note has just the knocks, trays and bedding that are due after the divide,** for people who are in the colleague's car and stay in it. Until the train has divided, that's judged by the latest delay.
-- **After the divide, no delay moves a job between her round and the note.** If the train has divided by the delay that she has just entered, the same jobs are hers as a moment before, and the same are in the note. After any delay, the passing of time moves none either.
+- **Every job that's owed is in exactly one place: her round, the note or left undone.** Nothing is left undone before the divide. After it, just those trays and bedding of hers are, whose berth is in the other car or whose tray is for someone who has been moved.
+- **After the divide, no delay moves a job between her and her colleague.** If the train has divided by the delay that she has just entered, the same jobs are hers as a moment before, counting those left undone, and the same are in the note. After any delay, the passing of time moves none either.
 - **One person can do it.** She has time for each job and for the walk to the next, and none starts in the past or during her rest. Each visit's jobs are all for berths behind its door.
 
 ## What's only tested

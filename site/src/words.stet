@@ -1,6 +1,7 @@
 // How the page names things, where more than one view needs to.
+import ./rules/jobs { Job }
 import ./rules/night { Duty, Refusal }
-import ./rules/passenger { Berth, Breakfast, Chore, Door }
+import ./rules/passenger { Berth, Breakfast, Chore, Door, Passenger }
 import ./rules/timetable { Car, Problem }
 
 pub fn car(duty: Duty, which: Car) -> Text { "car {duty.number_of(which)}" }
@@ -9,6 +10,12 @@ pub fn car(duty: Duty, which: Car) -> Text { "car {duty.number_of(which)}" }
 pub fn door(duty: Duty, which: Door) -> Text { "{duty.number_of(which.car)}/{which.compartment}" }
 
 pub fn berth(duty: Duty, which: Berth) -> Text { "{door(duty, which.door)} {which.bunk.name}" }
+
+// Where a job is, if it isn't at the berth. Someone who has been moved leaves only their bedding.
+pub fn moved_to(duty: Duty, job: Job, passenger: Passenger) -> Text? {
+  if job.chore == :bedding or passenger.service.moved_at is none { return none }
+  "now in {car(duty, job.berth.door.car.other())}"
+}
 
 pub fn breakfast(order: Breakfast) -> Text {
   if order.meal == :drink_only {

@@ -73,13 +73,20 @@ pub fn done(night: Night) -> List<Done> {
   found.sorted_by(it => -it.at)
 }
 
-// The visit that has been next since her last tick, if time has run short and put other jobs in its
-// place. The plan never knows that she has begun a visit, so she may be at its door.
+// The visit that has been next since her last tick, if the divide or a lack of time has put other
+// jobs in its place. The plan never knows that she has begun a visit, so she may be at its door.
 pub fn overtaken(night: Night, next: Visit, now: Minute) -> Visit? {
-  last_tick = done(night).first()?.at else 0
-  earlier = try visits.gather(round.steps_as_of(night, now, min(last_tick, now))).first()
-  is_part_of_it = next.steps.all(step => earlier.steps.any(other => other.job == step.job))
-  if is_part_of_it { none } else { earlier }
+  last_tick = min(done(night).first()?.at else 0, now)
+
+  // The divide can give her time back, so a job may have gone ahead only until then.
+  divided_at = night.timetable.divide()?.expected(night.delay) else last_tick
+  for minute in [last_tick, divided_at].filter(it => last_tick <= it <= now) {
+    earlier = visits.gather(round.steps_as_of(night, now, minute)).first() else continue
+    is_part_of_it = next.steps.all(step => earlier.steps.any(other => other.job == step.job))
+    if not is_part_of_it { return earlier }
+  }
+
+  none
 }
 
 // What the delay gives each passenger who's still asleep, leaving out those who gain nothing.

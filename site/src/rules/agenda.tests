@@ -1,4 +1,4 @@
-import ./helpers { Guest, at, night_of }
+import ./helpers { Guest, at, berth, booking, chur, davos, empty_night, night_of }
 import ./night { Margin }
 import ./timetable { Car }
 
@@ -8,7 +8,8 @@ fn first_visit(night: Night, now: Minute) -> Visit? {
 
 type Hold = Int where 0 <= it <= 20
 
-// The model is someone who watches the page from each tick until the next.
+// The model is someone who watches the page from each tick until the next. Ten minutes after the
+// divide at 07:30, they put what was left undone out of their mind.
 test "a visit is doubted just when it has a job that wasn't next all the while" (
   guests: List<Guest>,
   her_car: Car,
@@ -22,14 +23,35 @@ test "a visit is doubted just when it has a job that wasn't next all the while" 
   night.duty.margin = margin
   for hold in holds[..min(holds.size, 8)] {
     start = (first_visit(night, now) else break).start
-    seen = List
-      .filled_by(hold + 1, late => start + late)
-      .filter_map(minute => first_visit(night, minute))
+    var watched = copy night
+    if start + hold > at("07:40") {
+      for job in round.plan(night, start + hold).left_undone {
+        watched.tick(job.berth, job.chore, now)
+      }
+    }
+
+    minutes = [now] + List.filled_by(hold + 1, late => start + late)
+    seen = minutes.filter_map(minute => first_visit(watched, minute))
     now = start + hold
-    next = seen[hold]
+    next = first_visit(night, now) else break
     was_next =
       seen.all(shown => next.steps.all(step => shown.steps.any(other => other.job == step.job)))
     expect (overtaken(night, next, now) is none) == was_next
     next.tick_off(edit night, now)
   }
+}
+
+// Bo's knock goes first at 07:30, but there's time for Ann's bedding once the other car has gone.
+test "a visit is doubted if the divide has given it back its place" {
+  var night = empty_night()
+  for (place, name) in [(berth(:front, 1), "Ann"), (berth(:rear, 1), "Cy")] {
+    night.board(place, booking(name, chur, 30))
+    night.tick(place, :knock, at("06:55"))
+  }
+
+  night.board(berth(:front, 2), booking("Bo", davos, 85))
+  expect first_visit(night, at("07:30"))?.door == berth(:front, 2).door
+  next = first_visit(night, at("07:31")) else panic("no visit is left")
+  expect next.door == berth(:front, 1).door
+  expect overtaken(night, next, at("07:31"))?.door == berth(:front, 2).door
 }

@@ -62,6 +62,15 @@ pub fn is_handed_over(night: Night, berth: Berth, chore: Chore, delay: Delay) ->
     and due(night, berth, passenger, chore, delay) > night.timetable.earliest(divide, delay)
 }
 
+// Whether a job of hers is left undone, since the train has divided. A knock or a move never is,
+// since someone could miss their stop.
+pub fn is_out_of_reach(night: Night, berth: Berth, chore: Chore, now: Minute) -> Bool {
+  was_moved = night.passengers.get(berth)?.service.moved_at is not none
+  night.has_divided(now)
+    and not chore.is_vital()
+    and (berth.door.car != night.duty.her_car or (chore == :tray and was_moved))
+}
+
 // The deadline that the rules give a chore, which is no later and no earlier than it needs to be.
 pub spec fn deadline(
   night: Night,

@@ -9,23 +9,32 @@ import ./schedule { Step, is_busy_until, is_put_off, longest_run, over_at, ready
 import ./timetable { Delay, Lateness }
 import ./visits
 
+// How long after the divide she may be ticking off a visit that it has since put out of her reach.
+const minutes_to_get_back = 10
+
 pub data Round {
   // What's left for her to do, in order and with its times.
   steps: List<Step>,
   // What's left to the colleague who takes over the other car, in the order that they're to do it.
   handover: List<Job>,
+  // The trays and bedding of hers that the divide has put out of her reach.
+  left_undone: List<Job>,
   conflicts: List<Conflict>,
 }
 
 spec fn times_planned(round: Round, berth: Berth, chore: Chore) -> Int {
+  times_hers(round, berth, chore) + times_listed(round.handover, berth, chore)
+}
+
+spec fn times_hers(round: Round, berth: Berth, chore: Chore) -> Int {
   times_listed(round.steps.map(step => step.job), berth, chore)
-    + times_listed(round.handover, berth, chore)
+    + times_listed(round.left_undone, berth, chore)
 }
 
 pub fn plan(night: Night, now: Minute) -> Round {
   claim terminates
 
-  // All that's owed is planned once, and nothing else is planned.
+  // All that's owed is in just one of her round, the note and what's left undone. Nothing else is.
   claim every berth: Berth {
     every chore: Chore {
       times_planned(result, berth, chore) == if is_waiting(night, berth, chore) { 1 } else { 0 }
@@ -72,6 +81,7 @@ pub fn plan(night: Night, now: Minute) -> Round {
   // Every job has its deadline, hers and the colleague's alike.
   claim every step in result.steps { jobs.is_timely(night, step.job) }
   claim every job in result.handover { jobs.is_timely(night, job) }
+  claim every job in result.left_undone { jobs.is_timely(night, job) }
 
   // The note goes by the sharing delay, which is the latest one until the train has divided.
   claim every berth: Berth {
@@ -115,6 +125,11 @@ pub fn plan(night: Night, now: Minute) -> Round {
     }
   }
 
+  // Nothing else is left undone, and nothing at all while the train is whole.
+  claim every job in result.left_undone {
+    night.has_divided(now) and job.chore is :tray | :bedding and not is_at_hand(night, job)
+  }
+
   // There are no false alarms.
   claim every conflict in result.conflicts {
     conflicts.is_real(night, result.steps, result.handover, now, conflict)
@@ -138,6 +153,10 @@ pub fn plan(night: Night, now: Minute) -> Round {
     every job in result.handover { not jobs.comes_before(job, step.job) }
   }
 
+  claim every undone in result.left_undone {
+    every job in result.handover { not jobs.comes_before(job, undone) }
+  }
+
   // A job is late only if she won't have had an idle minute since she was free to begin.
   claim every at in 0..result.steps.size {
     over_at(result.steps[at]) <= result.steps[at].job.due
@@ -147,16 +166,19 @@ pub fn plan(night: Night, now: Minute) -> Round {
   from = max(now, night.duty.rests_until else now)
   (hers, theirs) = share_out(night, jobs.outstanding(night), night.sharing_delay(now))
   handover = in_note_order(theirs)
-  proof jobs.deadlines_are_in_order(night, hers)
-  steps = arrange(hers, night.duty.margin, from)
-  Round { conflicts: conflicts.find(night, steps, handover, now), steps, handover }
+  (in_reach, left_undone) = set_aside(night, hers, now)
+  proof jobs.deadlines_are_in_order(night, in_reach)
+  steps = arrange(in_reach, night.duty.margin, from)
+  Round { conflicts: conflicts.find(night, steps, handover, now), steps, handover, left_undone }
 }
 
-// The jobs that are hers now, in the order that they had when the clock showed `earlier`.
+// The jobs that are hers now, in the order that they had when the clock showed `earlier`. One
+// that's left undone is among them only while she could still be on her way back from it.
 pub fn steps_as_of(night: Night, now: Minute, earlier: Minute) -> List<Step> {
   (hers, _) = share_out(night, jobs.outstanding(night), night.sharing_delay(now))
-  proof jobs.deadlines_are_in_order(night, hers)
-  arrange(hers, night.duty.margin, max(earlier, night.duty.rests_until else earlier))
+  (in_reach, _) = set_aside(night, hers, max(earlier, now - minutes_to_get_back))
+  proof jobs.deadlines_are_in_order(night, in_reach)
+  arrange(in_reach, night.duty.margin, max(earlier, night.duty.rests_until else earlier))
 }
 
 // Whether this job's berth is in her own car, and so is its passenger if the job needs them.
@@ -212,12 +234,11 @@ spec fn puts_knocks_first(note: [Job]) -> Bool {
   }
 }
 
-// Whether the same jobs are hers in both rounds, and the same jobs are in the note.
+// Whether the same jobs are hers in both rounds, left undone or not, and the same are in the note.
 spec fn is_shared_alike(first: Round, second: Round) -> Bool {
   every berth: Berth {
     every chore: Chore {
-      times_listed(first.steps.map(step => step.job), berth, chore)
-          == times_listed(second.steps.map(step => step.job), berth, chore)
+      times_hers(first, berth, chore) == times_hers(second, berth, chore)
         and times_listed(first.handover, berth, chore)
           == times_listed(second.handover, berth, chore)
     }
@@ -285,6 +306,29 @@ fn share_out(night: Night, owed: [Job], delay: Delay) -> (List<Job>, List<Job>) 
   }
 
   (hers, handover)
+}
+
+// Separates the jobs that she can still get to from those that are left undone.
+fn set_aside(night: Night, hers: [Job], now: Minute) -> (List<Job>, List<Job>) {
+  claim is_permutation(result.0 + result.1, hers)
+  claim every job in result.0 {
+    hers.has(job) and not jobs.is_out_of_reach(night, job.berth, job.chore, now)
+  }
+
+  claim every job in result.1 {
+    hers.has(job) and jobs.is_out_of_reach(night, job.berth, job.chore, now)
+  }
+
+  var in_reach = List<Job>(), left_undone = List<Job>()
+  for job in hers {
+    if jobs.is_out_of_reach(night, job.berth, job.chore, now) {
+      left_undone.push(job)
+    } else {
+      in_reach.push(job)
+    }
+  }
+
+  (in_reach, left_undone)
 }
 
 fn in_note_order(theirs: [Job]) -> List<Job> {

@@ -10,7 +10,7 @@ fn round(night: Night, now: Str) -> List<Text> {
   })
 }
 
-expect plan(empty_night(), 0) == Round { steps: [], handover: [], conflicts: [] }
+expect plan(empty_night(), 0) == Round { steps: [], handover: [], left_undone: [], conflicts: [] }
 
 test "people who share a compartment share its visits" {
   var night = empty_night()

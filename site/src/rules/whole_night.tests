@@ -13,13 +13,21 @@ type Late = Int where 0 <= it <= 200
 
 data Done { berth: Berth, chore: Chore, at: Minute }
 
-// She hears the next of the delays after each visit. With none, no conflict may come up.
+// The jobs that were left undone, as if she did them all now.
+fn catch_up(left_undone: [Job], now: Minute) -> List<Done> {
+  left_undone.map(job => Done { berth: job.berth, chore: job.chore, at: now })
+}
+
+// She hears the next of the delays after each visit. With none, no conflict may come up, and
+// nothing may be left undone.
 fn work_through(edit night: Night, delays: [Late]) -> List<Done> {
   var done = List<Done>(), now = at("22:00"), heard = 0
   loop {
     planned = round.plan(night, now)
     expect planned.conflicts.is_empty() or not delays.is_empty()
-    visit = visits.gather(planned.steps).first() else return done
+    expect planned.left_undone.is_empty() or not delays.is_empty()
+    visit =
+      visits.gather(planned.steps).first() else return done + catch_up(planned.left_undone, now)
     now = visit.end
     for step in visit.steps {
       night.tick(step.job.berth, step.job.chore, now)
@@ -142,8 +150,9 @@ test "her colleague has just the jobs that were in the note when the train divid
     planned = round.plan(night, now)
     expect planned.handover.size == paper.size
     expect paper.all(chore => chores(planned.handover).has(chore))
-    expect planned.steps.size + paper.size == owed.size
-    expect chores(planned.steps.map(step => step.job)).all(chore => not paper.has(chore))
+    hers = planned.steps.map(step => step.job) + planned.left_undone
+    expect hers.size + paper.size == owed.size
+    expect chores(hers).all(chore => not paper.has(chore))
   }
 }
 
@@ -201,7 +210,7 @@ test "however far behind she falls, she serves each in order, and no short notic
   var night = night_of(guests, her_car)
   night.duty.margin = margin
   night.duty.rests_until = at("05:00") + rest
-  var done = List<Done>(), now = at("05:00"), visited = 0
+  var done = List<Done>(), now = at("05:00"), visited = 0, put_aside = List<Job>()
   loop {
     if setbacks.get(visited) is some(setback) {
       now += setback.held_up
@@ -209,11 +218,19 @@ test "however far behind she falls, she serves each in order, and no short notic
     }
 
     planned = round.plan(night, now)
-    visit = visits.gather(planned.steps).first() else break
+    put_aside.extend(planned.left_undone)
+    visit = visits.gather(planned.steps).first() else {
+      done.append(catch_up(planned.left_undone, now))
+      break
+    }
+
     for step in visit.steps {
       Job { berth, chore, .. } = step.job
       expect (chore == :knock) == times(done, berth, :knock).is_empty()
-      expect chore != :tray or times(done, berth, :bedding).is_empty()
+
+      // A tray that was left undone comes back if a delay shows that the train hadn't divided.
+      has_come_back = chores(put_aside).has((berth, :tray))
+      expect chore != :tray or has_come_back or times(done, berth, :bedding).is_empty()
       done.push(Done { berth, chore, at: step.end() })
 
       booked = night.passengers[berth].booking

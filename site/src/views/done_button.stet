@@ -29,9 +29,11 @@ fn doubt_about(visit: Visit) -> Doubt? {
     step => "{words.chore(step.job.chore)} {night.passengers[step.job.berth].booking.name}."
   )
 
+  is_out_of_reach = earlier.steps.any(step => desk.plan.left_undone.has(step.job))
+  cause = if is_out_of_reach { "The train has divided" } else { "Time ran short" }
   Doubt {
     question: "Is this what you did at {door}?",
-    detail: "{work.join(" ")} Time ran short, so this has taken the place of the visit that was next, at {words.door(night.duty, earlier.door)}.",
+    detail: "{work.join(" ")} {cause}, so this has taken the place of the visit that was next, at {words.door(night.duty, earlier.door)}.",
   }
 }
 

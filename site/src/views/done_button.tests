@@ -71,12 +71,24 @@ test "a tap on Done never ticks a job that wasn't in the visit that she set out 
   night.duty.margin = margin
   for pace in paces {
     now = (first_visit(night, now) else break).start + pace.sets_out_late
-    made = first_visit(night, now) else panic("the visit was lost")
+    made = first_visit(night, now) else {
+      expect not round.plan(night, now).left_undone.is_empty()
+      return
+    }
+
     now = made.end + pace.kept
+
+    // The train divides at 07:30, and she can't be kept in the car that has gone for long after it.
+    left_undone = round.plan(night, now).left_undone
+    if made.steps.any(step => left_undone.has(step.job)) { now = min(now, at("07:40")) }
 
     // The page is opened at a time of day, which has to be in this night.
     if now > at("17:59") { return }
-    shown = first_visit(night, now) else panic("the visit was lost")
+    shown = first_visit(night, now) else {
+      expect made.steps.all(step => left_undone.has(step.job))
+      return
+    }
+
     if shown.steps.any(step => made.steps.all(other => other.job != step.job)) {
       tab = open_night(night, clock.show(now))
       owed = tab.count(css(".job"))

@@ -171,7 +171,8 @@ test "a corrected timetable shares the jobs afresh only if the divide is then st
   correct_basel(tab, "0748")
   expect note(tab) == ["Bedding by 08:12."]
   move_clock_to(tab, "08:05")
-  expect next_visit(tab) == "Car 2, compartment 3 | 08:05 | Wake Walter | Tray for Walter"
+  expect next_visit(tab) == "Car 2, compartment 3 | 08:05 | Wake Walter"
+  expect tab.texts(css(".left-undone li > div")) == ["Tray for Walter 2/3 lower · Cooked with tea"]
   expect note(tab) == ["Bedding by 08:12."]
 }
 

@@ -40,10 +40,8 @@ view ChoreIcon(chore: Chore) {
   </span>
 }
 
-// Someone who has been moved leaves only their bedding behind the door.
 fn place(night: Night, job: Job, passenger: Passenger) -> Text {
-  if job.chore == :bedding or passenger.service.moved_at is none { return job.berth.bunk.name }
-  "now in {words.car(night.duty, job.berth.door.car.other())}"
+  words.moved_to(night.duty, job, passenger) else job.berth.bunk.name
 }
 
 fn detail(night: Night, step: Step, passenger: Passenger) -> Text {

@@ -91,3 +91,19 @@ test "a tray for someone who was moved is left undone, and says which car they'r
   tab.click(css(".next button"))
   expect tab.is_visible("No visit is left, but some jobs were left undone.")
 }
+
+test "Done asks just after the divide, when she may be back from a visit that's now left undone" {
+  var night = ben_and_zoe()
+  night.amend(berth(:front, 2), berth(:front, 2), booking("Zoe", zurich, 50))
+  tab = open_night(night, "07:50")
+  tab.click(css(".next button"))
+  expect tab.texts(css("dialog h2, dialog p")) == [
+    "Is this what you did at 1/2?",
+    "Wake Zoe. The train has divided, so this has taken the place of the visit that was next, at 2/4.",
+  ]
+
+  tab.close()
+  later = open_night(night, "07:51")
+  later.click(css(".next button"))
+  expect in_round(later) == ["Bedding from Zoe"]
+}

@@ -6,6 +6,7 @@ import ./agenda_list { AgendaList }
 import ./delay_panel { DelayControl, StopsAhead }
 import ./done_list { DoneList }
 import ./handover_note { HandoverNote }
+import ./left_undone { LeftUndone }
 import ./next_visit { NextVisit }
 import ./pantry { Pantry }
 
@@ -24,6 +25,7 @@ pub view RoundScreen() {
     <div class="column">
       <DelayControl/>
       <div class="later column-end">
+        <LeftUndone/>
         <StopsAhead/>
         <Pantry/>
         <HandoverNote/>
@@ -48,7 +50,11 @@ view NothingLeft() {
     } else {
       <Icon name={icons.sunrise}/>
       <h2>"The round is done"</h2>
-      <p>"There's nothing left for you to knock for, carry or collect."</p>
+      if desk.plan.left_undone.is_empty() {
+        <p>"There's nothing left for you to knock for, carry or collect."</p>
+      } else {
+        <p>"No visit is left, but some jobs were left undone."</p>
+      }
     }
   </section>
 }
