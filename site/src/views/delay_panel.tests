@@ -1,5 +1,9 @@
 import test_tabs { css }
 import ../page_steps { finish_next_visit, next_visit, open_night, report_delay, small_night }
+import ../rules/helpers { berth, booking }
+import ../rules/night { Night }
+import ../rules/route { basel_route, bern }
+import ../rules/timetable { Stop }
 
 with test_tabs
 
@@ -47,4 +51,31 @@ test "what isn't a delay is left out" {
     report_delay(tab, typed)
     expect tab.is_disabled("Undo")
   }
+}
+
+// The train divides at 07:40, and Walter's knock is in the note if it's on time.
+fn walter_in_the_note() -> Night {
+  var night = basel_route()
+  night.duty.has_relief = true
+  night.put_stop(Stop { ..(night.timetable.stop(bern) else panic("no Bern")), recovery: 8 })
+  night.board(berth(:rear, 3), booking("Walter", bern, 30))
+  night
+}
+
+test "a delay that would take the divide back is only entered if she agrees" {
+  tab = open_night(walter_in_the_note(), "07:55")
+  report_delay(tab, "100")
+  expect tab.texts(css("dialog h2")) == ["Has the train really not left Basel?"]
+  tab.click("Cancel")
+  expect tab.value("How late is the train now?") == "0" and tab.is_disabled("Undo")
+  expect tab.texts(css(".handover li small")) == ["Wake by 07:45. Bedding by 08:10."]
+
+  report_delay(tab, "10")
+  expect tab.count(css("dialog")) == 0
+  expect tab.texts(css(".handover li small")) == ["Wake by 07:47. Bedding by 08:12."]
+
+  tab.click("5 minutes more")
+  tab.click("It hasn't left")
+  expect tab.value("How late is the train now?") == "15"
+  expect next_visit(tab) == "Car 2, compartment 3 | 07:55 | Wake Walter"
 }
