@@ -6,10 +6,12 @@ import widgets/tabs
 import widgets/toasts
 import ./desk
 import ./rules/night
+import ./sample
 import ./screens { Screen }
 import ./views/alerts { Alerts }
 import ./views/berths_screen { BerthsScreen }
 import ./views/chime { ChimeButton }
+import ./views/delay_panel
 import ./views/done_list
 import ./views/night_switch { NightSwitch }
 import ./views/passenger_form
@@ -24,6 +26,9 @@ const config = site.Config { base: "./", offline: site.Offline { files: ["moon.s
 // Only Put back and a passenger's form take a tick back, and only the form removes a passenger.
 claim never uses night.Night.untick except [done_list.put_back, passenger_form.apply_box]
 claim never uses night.Night.remove_passenger except [passenger_form.remove]
+
+// Every delay that she enters goes through the one place that asks before it takes a divide back.
+claim never uses night.Night.report_delay except [delay_panel.report, sample.sample_night]
 
 view Page() {
   <div class="page">

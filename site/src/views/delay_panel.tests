@@ -1,6 +1,6 @@
 import test_tabs { css }
 import ../page_steps { finish_next_visit, next_visit, open_night, report_delay, small_night }
-import ../rules/helpers { berth, booking }
+import ../rules/helpers { at, berth, booking }
 import ../rules/night { Night }
 import ../rules/route { basel_route, bern }
 import ../rules/timetable { Stop }
@@ -78,4 +78,37 @@ test "a delay that would take the divide back is only entered if she agrees" {
   tab.click("It hasn't left")
   expect tab.value("How late is the train now?") == "15"
   expect next_visit(tab) == "Car 2, compartment 3 | 07:55 | Wake Walter"
+}
+
+// Every way to enter a delay, and what it enters when the train is 10 minutes late.
+table Control | button: Str?     | minutes: Int {
+  less        | "5 minutes less" | 5
+  more        | "5 minutes more" | 15
+  same        | "Still as late"  | 10
+  on_time     | "On time"        | 0
+  typed       | none             | 16
+}
+
+test "by any control, she's asked just when a divided train would be whole, and no is no" {
+  set_time_limit(240s)
+  (control, now) = (each(Control.all), each("07:50", "07:51", "07:55", "07:56", "07:57"))
+  var night = walter_in_the_note()
+  night.report_delay(10, at("07:00"))
+  tab = open_night(night, now)
+  saved = tab.stored(:unsent, "night-train")
+  if control.button is some(label) {
+    tab.click(label)
+  } else {
+    report_delay(tab, "{control.minutes}")
+  }
+
+  would_be_whole_again = at("07:50") < at(now) <= at("07:40") + control.minutes
+  expect (tab.count(css("dialog")) == 1) == would_be_whole_again
+  if would_be_whole_again {
+    tab.press("escape")
+    expect tab.stored(:unsent, "night-train") == saved
+  }
+
+  expect tab.value("How late is the train now?")
+    == if would_be_whole_again { "10" } else { "{control.minutes}" }
 }
