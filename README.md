@@ -24,7 +24,7 @@ The night is saved in the browser, and once the released page has loaded, it ope
 These are rules, which the owner has confirmed.
 
 - **She can't be in both halves of a divided train.** She chooses a car, and everyone in the other is served before the divide. If she says that a colleague takes it over, what's due later goes in a note for them instead.
-- **Who has each job is settled when the train divides,** as it stood under the last delay that she entered before then. The train has divided once the clock is past the divide's time plus the delay. No delay entered after that gives her a job from the note, or puts a job of hers in it, even after a reload. The note's times still follow her delay. If a new delay means that the train hasn't yet left the divide, the jobs are shared afresh.
+- **Who has each job is settled when the train divides,** as it stood under the last delay that she entered before then. The train has divided once the clock is past the divide's time plus the delay. No delay entered after that gives her a job from the note, or puts a job of hers in it, even after a reload. The note's times still follow her delay. If a new delay, by any control, would put a divided train back before its divide, she's first asked whether it really hasn't left that station. If she agrees, the jobs are shared afresh, and the delay counts from when she entered it. Otherwise nothing changes.
 - **The note's knocks are timed together.** Her colleague starts at the first door when the train divides, as late as it is now. They make all knocks before other jobs, by deadline, then compartment, then bunk from the lowest, at her speed. The note lists sleepers in that order, and then everyone else. Each who may get short notice is a conflict, with the minutes, until the train has divided or she wakes them herself and ticks Already awake. The knock stays in the note.
 - **Once the train has divided, some jobs of hers are left undone:** trays and bedding at the other car's berths, and any tray for someone she has moved, which says what car they're in. They're listed apart, and she can still tick each one. They take no place or time in her round, ring no chime, aren't among the trays to prepare, and are neither conflicts nor in the note. They return if the train turns out not to have divided. Knocks and moves stay in the round, with their conflicts.
 - **The delay is how late the train is now,** and not a forecast. That places the train in the timetable, and only the slack that's still ahead of it counts. A train is never taken to be early.
@@ -41,9 +41,8 @@ These are rules, which the owner has confirmed.
 Each of these could hurt a passenger, and the rules above either allow it or are silent.
 
 1. **A busy stop wakes people hours early, with no warning.** All the trays and bedding have to be done by their deadlines too. If 24 people want breakfast and 30 minutes of notice at one stop, the first is woken 2 h 24 before it. With 40 it's 3 h 59, and with 72 it's 6 h 59. Should bedding wait until after the stop, or a very early knock be a conflict?
-2. **A mistyped delay can send her to the car that has gone.** After the divide, 100 typed for 10 puts the train back before it and shares the jobs afresh. Undo takes that back, but typing 10 doesn't. Should the page ask before it takes the divide back?
-3. **A change of berth forgets the old bed,** even if it has been slept in. Should its bedding stay in the round?
-4. **Her own night can be silent when she expects a chime.** A reload turns Chime off, and it follows the practice night while that's showing. A night that's set up after 06:00 is also dated that evening unless she changes it. Should the page warn her of these?
+2. **A change of berth forgets the old bed,** even if it has been slept in. Should its bedding stay in the round?
+3. **Her own night can be silent when she expects a chime.** A reload turns Chime off, and it follows the practice night while that's showing. A night that's set up after 06:00 is also dated that evening unless she changes it. Should the page warn her of these?
 
 ## For the owner to confirm
 
@@ -71,7 +70,7 @@ These hold for every night, delay and time. They're claims in site/src/rules, mo
 - **Each passenger's jobs come in order in her round, however far behind she is:** knock, tray, bedding, move. The one exception is a move that's due within 6 minutes for each job in the round, which may go ahead of the tray and the bedding. Where a passenger's jobs are split with the colleague, hers are the earlier ones. A tray that's left undone doesn't hold up the bedding.
 - **The note has just the knocks, trays and bedding that are due after the divide,** for people who are in the colleague's car and stay in it. Until the train has divided, that's judged by the latest delay.
 - **Every job that's owed is in exactly one place: her round, the note or left undone.** Nothing is left undone before the divide. After it, just those trays and bedding of hers are, whose berth is in the other car or whose tray is for someone who has been moved.
-- **After the divide, no delay moves a job between her and her colleague.** If the train has divided by the delay that she has just entered, the same jobs are hers as a moment before, counting those left undone, and the same are in the note. After any delay, the passing of time moves none either.
+- **After the divide, no delay moves a job between her and her colleague.** If the train has divided by the delay that she has just entered, the same jobs are hers as a moment before, counting those left undone, and the same are in the note. Once it has divided, that holds for every delay but one that she has to be asked about. After any delay, the passing of time moves none either. The page enters her delays in just one place, and that it asks there is only tested.
 - **One person can do it.** She has time for each job and for the walk to the next, and none starts in the past or during her rest. Each visit's jobs are all for berths behind its door.
 
 ## What's only tested

@@ -2,7 +2,7 @@
 import json
 import test_tabs { BrowserTab, css, open_tab }
 import ./desk { Saved }
-import ./page_steps { open_night, small_night }
+import ./page_steps { open_night, report_delay, small_night }
 import ./rules/helpers { at, berth, bern, booking, chur }
 import ./rules/night { Night }
 import ./rules/timetable { Stop }
@@ -79,4 +79,15 @@ test "no dialog changes what another tab has saved since it opened" {
   tab.click(press.button)
   expect saved_night(tab) == changed(how)
   expect tab.count(css("dialog .alert, .toast")) == 1
+}
+
+test "a question about the divide doesn't replace a delay that another tab has entered since" {
+  tab = open_night(small_night(), "07:55")
+  other = open_tab("/")
+  report_delay(tab, "100")
+  report_delay(other, "10")
+  tab.click("It hasn't left")
+  expect saved_night(tab).delay.minutes == 10
+  expect tab.value("How late is the train now?") == "10"
+  expect tab.is_visible("The night changed while you were asked, so the delay wasn't entered.")
 }

@@ -81,6 +81,11 @@ pub fn Night.has_divided(self, now: Minute) -> Bool {
   @timetable.divide() is some(divide) and now > divide.expected(@delay)
 }
 
+// Whether this delay would put a train that has divided back before its divide.
+pub fn Night.would_undo_divide(self, minutes: Lateness, now: Minute) -> Bool {
+  @has_divided(now) and @timetable.divide() is some(divide) and now <= divide.arrival + minutes
+}
+
 // The delay that decides which jobs are hers, and which go in her colleague's note.
 pub fn Night.sharing_delay(self, now: Minute) -> Delay {
   if @has_divided(now) { @delay_at_divide else @delay } else { @delay }

@@ -264,6 +264,11 @@ pub proof fn no_job_crosses_the_divide(
     not delayed.has_divided(now) or is_shared_alike(afterward, before)
   }
 
+  // So once the train has divided, only a delay that she's asked about can move one.
+  claim if plan(night, now) returns before and plan(delayed, later) returns afterward {
+    not night.has_divided(now) or night.would_undo_divide(minutes, now) or is_shared_alike(afterward, before)
+  }
+
   // Nor does the clock move one, so the note that she gave before the divide is the one that
   // stands.
   claim if plan(delayed, now) returns before and plan(delayed, later) returns afterward {

@@ -1,4 +1,4 @@
-import test_tabs { css }
+import test_tabs { css, open_tab }
 import ../page_steps { finish_next_visit, next_visit, open_night, report_delay, small_night }
 import ../rules/helpers { at, berth, booking }
 import ../rules/night { Night }
@@ -111,4 +111,14 @@ test "by any control, she's asked just when a divided train would be whole, and 
 
   expect tab.value("How late is the train now?")
     == if would_be_whole_again { "10" } else { "{control.minutes}" }
+}
+
+test "the delay that she agrees to counts from when she entered it" {
+  tab = open_night(walter_in_the_note(), "07:55")
+  other = open_tab("/")
+  report_delay(tab, "15")
+  other.click("+10 min")
+  tab.click("It hasn't left")
+  expect tab.is_visible("As of 07:55")
+  expect next_visit(tab) == "Car 2, compartment 3 | 08:05 | Wake Walter"
 }

@@ -150,6 +150,7 @@ test "a knock that she hasn't made stays hers after the divide, with its conflic
 test "a delay that puts the train back before the divide shares the jobs afresh" {
   tab = open_night(basel_night(), "07:35")
   report_delay_at(tab, "08:05", "30")
+  tab.click("It hasn't left")
   expect next_visit(tab) == "Car 2, compartment 3 | 08:05 | Wake Walter"
   expect note(tab) == ["Cooked with tea by 08:12. Bedding by 08:32."]
 }

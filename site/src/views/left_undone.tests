@@ -58,6 +58,7 @@ test "it's back in the round if the train hasn't divided after all" {
   tab = open_night(ben_and_zoe(), "07:55")
   expect in_round(tab) == ["Wake Zoe", "Bedding from Zoe"]
   report_delay(tab, "20")
+  tab.click("It hasn't left")
   expect in_round(tab) == all_four
   expect tab.count(css(".left-undone")) == 0 and tab.is_visible("1 tray to prepare")
 }
