@@ -1,5 +1,11 @@
-import test_tabs { BrowserTab, css, wait }
+import json
+import test_tabs { BrowserTab, css, open_blank_tab, wait }
+import time
+import ../desk { Saved }
 import ../page_steps { finish_next_visit, open_night, small_night }
+import ../rules/helpers { at, berth, booking }
+import ../rules/night { Night }
+import ../rules/route { basel_route, zurich }
 
 with test_tabs
 
@@ -28,4 +34,41 @@ test "it's silent once it's turned off" {
   tab.click("Chime")
   wait(61s)
   expect not is_ringing(tab)
+}
+
+// A test begins at 09:00 UTC on 1 March, which is 07:00 in South Georgia.
+fn open_own_night(take own: Night?, shows_own: Bool = true) -> BrowserTab {
+  if edit own is some(night) {
+    night.duty.evening = time.Date { year: 2027, month: 2, day: 28 }
+  }
+
+  tab = open_blank_tab()
+  tab.set_time_zone("Atlantic/South_Georgia")
+  tab.visit("/")
+  saved = Saved { practice: small_night(), practice_clock: at("04:00"), own, shows_own }
+  tab.store(:unsent, "night-train", json.encode(saved))
+  tab
+}
+
+fn zoe_asleep() -> Night {
+  var night = basel_route()
+  night.board(berth(:front, 2), booking("Zoe", zurich, 30))
+  night
+}
+
+fn warnings(tab: BrowserTab) -> List<Text> { tab.texts(css(".silent")) }
+
+test "the Round screen says when the chime won't ring for her own night" {
+  set_time_limit(120s)
+  tab = open_own_night(zoe_asleep())
+  tab.click("Chime")
+  expect warnings(tab) == []
+  tab.reload()
+  expect warnings(tab) == ["The chime is off, so it won't ring for your visits."]
+  expect tab.count(css(".conflicts")) == 0
+  tab.click("Chime")
+  expect warnings(tab) == []
+  tab.click("Practice")
+  expect warnings(tab)
+    == ["The chime won't ring for your own night while the practice night is showing."]
 }
