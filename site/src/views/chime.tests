@@ -5,7 +5,8 @@ import ../desk { Saved }
 import ../page_steps { finish_next_visit, open_night, small_night }
 import ../rules/helpers { at, berth, booking }
 import ../rules/night { Night }
-import ../rules/route { basel_route, zurich }
+import ../rules/route { aach, basel, basel_route, bern, zurich }
+import ../rules/timetable { Stop }
 
 with test_tabs
 
@@ -71,4 +72,47 @@ test "the Round screen says when the chime won't ring for her own night" {
   tab.click("Practice")
   expect warnings(tab)
     == ["The chime won't ring for your own night while the practice night is showing."]
+}
+
+type Own = no_night | nobody_aboard | visit_due | all_done | only_the_note | only_left_undone
+
+fn dividing_at(arrival: Str) -> Night {
+  var night = basel_route()
+  night.put_stop(Stop { id: basel, name: "Basel", arrival: at(arrival) })
+  night
+}
+
+fn own_night(kind: Own) -> Night? {
+  var night = dividing_at("06:40")
+  here = berth(:rear, 1)
+  if kind == :no_night { return none }
+  if kind == :nobody_aboard { return night }
+  night.duty.has_relief = kind == :only_the_note
+  night.board(here, booking("Ann", if kind == :only_the_note { bern } else { aach }, 30))
+  if kind is :all_done | :only_left_undone { night.tick(here, :knock, at("05:00")) }
+  if kind == :all_done { night.tick(here, :bedding, at("05:30")) }
+  night
+}
+
+// No visit of the practice night is due, so any ringing is for her own.
+test "a visit of hers that's due either rings or has a warning, and nothing else has one" {
+  set_time_limit(240s)
+  (kind, shows_own) = (each(Own.all), each(true, false))
+  tab = open_own_night(own_night(kind), shows_own: shows_own)
+  visits_due = if kind == :visit_due { 1 } else { 0 }
+  expect warnings(tab).size == visits_due
+  tab.click("Chime")
+  wait(61s)
+  expect warnings(tab).size + tab.count(css(".ringing")) == visits_due
+}
+
+test "while she practices, her own night goes by the device's clock" {
+  var night = dividing_at("07:01")
+  night.board(berth(:rear, 1), booking("Ann", basel, 30))
+  night.tick(berth(:rear, 1), :knock, at("06:25"))
+  tab = open_own_night(night, shows_own: false)
+  expect warnings(tab)
+    == ["The chime is off, and won't ring for your own night while the practice night is showing."]
+  wait(121s)
+  expect warnings(tab) == []
 }
