@@ -34,6 +34,7 @@ These are rules, which the owner has confirmed.
 - **A tray is due 25 minutes before the stop,** or with the knock if the notice is shorter, and bedding 5 minutes before. Jobs at one door share a visit if they're due within 15 minutes of its first. Each visit aims to end with 5 minutes to spare, which she can change.
 - **A knock takes 1 minute,** a tray or bedding 2, and a move 4. A walk takes 1 minute, or 2 between cars.
 - **Nothing leaves the round until she ticks it,** however overdue, unless the divide leaves it undone. Only she can bring a job back, by Undo, Put back or a passenger's form.
+- **The Round screen says when the chime won't ring for her.** That's while her own night has a visit left, and Chime is off, as it is after a reload, or the practice night is showing. It isn't a conflict.
 - **Each car has 12 compartments of 3 berths, and a night runs from 18:00 to 17:59.** Times are the wall clock's, so a notice that spans a change of the clocks is out by that hour.
 
 ## For the owner to decide
@@ -42,7 +43,7 @@ Each of these could hurt a passenger, and the rules above either allow it or are
 
 1. **A busy stop wakes people hours early, with no warning.** All the trays and bedding have to be done by their deadlines too. If 24 people want breakfast and 30 minutes of notice at one stop, the first is woken 2 h 24 before it. With 40 it's 3 h 59, and with 72 it's 6 h 59. Should bedding wait until after the stop, or a very early knock be a conflict?
 2. **A change of berth forgets the old bed,** even if it has been slept in. Should its bedding stay in the round?
-3. **Her own night can be silent when she expects a chime.** A reload turns Chime off, and it follows the practice night while that's showing. A night that's set up after 06:00 is also dated that evening unless she changes it. Should the page warn her of these?
+3. **A night that's set up after 06:00 is dated that evening** unless she changes it. Should the page warn her?
 
 ## For the owner to confirm
 

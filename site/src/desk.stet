@@ -40,14 +40,23 @@ pub live night = if @is_practice {
   @own_night else @store.value.practice
 }
 
-pub live now = if @is_practice {
-  @store.value.practice_clock
+live own_now = @own_night.map(own => clock.minute_in_night(own.duty.evening, wall_clock.local))
+
+pub live now = if not @is_practice and @own_now is some(minute) {
+  minute
 } else {
-  clock.minute_in_night(@night.duty.evening, wall_clock.local)
+  @store.value.practice_clock
 }
 
 pub live plan = round.plan(@night, @now)
 pub live coming_visits = visits.gather(@plan.steps)
+
+// Her own night goes on while she's practicing.
+pub live has_own_visit = if @is_practice and @own_night is some(own) and @own_now is some(minute) {
+  not round.plan(own, minute).steps.is_empty()
+} else {
+  not @is_practice and not @plan.steps.is_empty()
+}
 
 fn first_visit() -> Saved {
   Saved { practice: sample.sample_night(), practice_clock: sample.starts_at }

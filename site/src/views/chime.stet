@@ -81,3 +81,16 @@ pub view ChimeButton() {
     <span class="wide-only">"Chime"</span>
   </button>
 }
+
+table why_silent(is_chime_on: Bool, is_practice: Bool) -> Str? {
+  true  | false => none
+  false | false => "The chime is off, so it won't ring for your visits."
+  true  | true  => "The chime won't ring for your own night while the practice night is showing."
+  false | true  => "The chime is off, and won't ring for your own night while the practice night is showing."
+}
+
+pub view ChimeWarning() {
+  if why_silent(@is_on, desk.is_practice) is some(reason) and desk.has_own_visit {
+    <p class="alert warning silent" role="status"><Icon name={icons.bell_off}/>{reason}</p>
+  }
+}

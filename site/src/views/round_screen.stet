@@ -3,6 +3,7 @@ import icons { Icon }
 import ../desk
 import ../screens
 import ./agenda_list { AgendaList }
+import ./chime { ChimeWarning }
 import ./delay_panel { DelayControl, StopsAhead }
 import ./done_list { DoneList }
 import ./handover_note { HandoverNote }
@@ -11,6 +12,7 @@ import ./next_visit { NextVisit }
 import ./pantry { Pantry }
 
 pub view RoundScreen() {
+  <ChimeWarning/>
   <div class="round">
     <div class="column">
       if desk.coming_visits.first() is some(visit) {
