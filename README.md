@@ -15,7 +15,7 @@ For a real night, press **Set up my own night**, which runs by the device's cloc
 
 1. In **Timetable**, enter the stops, with the minutes that the train can make up before each. If only one car reaches a stop, say which. The train divides at the last stop that both reach.
 2. In **Berths**, enter each passenger's stop, notice and breakfast.
-3. Work from **Round**. Keep the delay up to date, and tick off each visit. **Chime** rings when one is due, but only while the page is on the screen.
+3. Work from **Round**. Keep the delay up to date, and tick off each visit. **Chime** rings when one is due, but only while the page is on the screen. After the divide, trays and bedding that she can't reach are under **Left undone**.
 
 The night is saved in the browser, and once the released page has loaded, it opens without a signal.
 
@@ -24,11 +24,11 @@ The night is saved in the browser, and once the released page has loaded, it ope
 These are rules, which the owner has confirmed.
 
 - **She can't be in both halves of a divided train.** She chooses a car, and everyone in the other is served before the divide. If she says that a colleague takes it over, what's due later goes in a note for them instead.
-- **Who has each job is settled when the train divides,** as it stood under the last delay that she entered before then. The train has divided once the clock is past the divide's time plus the delay. No delay entered after that gives her a job from the note, or puts a job of hers in it, even after a reload. The note's times still follow her delay. If a new delay, by any control, would put a divided train back before its divide, she's first asked whether it really hasn't left that station. If she agrees, the jobs are shared afresh, and the delay counts from when she entered it. Otherwise nothing changes.
-- **The note's knocks are timed together.** Her colleague starts at the first door when the train divides, as late as it is now. They make all knocks before other jobs, by deadline, then compartment, then bunk from the lowest, at her speed. The note lists sleepers in that order, and then everyone else. Each who may get short notice is a conflict, with the minutes, until the train has divided or she wakes them herself and ticks Already awake. The knock stays in the note.
+- **Who has each job is settled when the train divides,** as it stood under the last delay that she entered before then. The train has divided once the clock is past the divide's time plus the delay. No delay entered after that gives her a job from the note, or puts a job of hers in it, even after a reload. The note's times still follow her delay. If a new delay, by any control, would put a divided train back before its divide, she's first asked whether it really hasn't left that station. If she agrees, the jobs are shared afresh. Otherwise nothing changes.
+- **The note's knocks are timed together.** Her colleague starts at the first door when the train divides, as late as it is now. They make all knocks before other jobs, by deadline, then compartment, then bunk from the lowest, at her speed. The note lists sleepers in that order. Each who may get short notice is a conflict, with the minutes, until the train has divided or she wakes them herself and ticks Already awake. The knock stays in the note.
 - **Once the train has divided, some jobs of hers are left undone:** trays and bedding at the other car's berths, and any tray for someone she has moved, which says what car they're in. They're listed apart, and she can still tick each one. They take no place or time in her round, ring no chime, aren't among the trays to prepare, and are neither conflicts nor in the note. They return if the train turns out not to have divided. Knocks and moves stay in the round, with their conflicts.
 - **The delay is how late the train is now,** and not a forecast. That places the train in the timetable, and only the slack that's still ahead of it counts. A train is never taken to be early.
-- **A removed stop's slack goes to the next stop on its line,** and she's told. If the train divided there, it goes to each half's first stop. A line's last stop passes nothing on, and a stop with the same time counts as the next. If a stop would pass 240 minutes, the removal is refused and nothing changes.
+- **A removed stop's slack goes to the next stop on its line,** and she's told. If the train divided there, it goes to each half's first stop. A line's last stop passes nothing on. If a stop would pass 240 minutes, the removal is refused and nothing changes.
 - **Someone in the wrong car** is pointed out at once, with a free berth if there's one. If they stay, the round wakes and serves them as if the divide were their stop, and then moves them. Until they're moved, their notice is judged that way too, asleep or awake. A shortfall is a conflict that names the divide and the minutes.
 - **Conflicts come from her rest, from falling behind, or from a delay that shrinks** by more than the timetable allowed. When time is short, knocks and moves go ahead of trays and bedding, which are then marked as late.
 - **A tray is due 25 minutes before the stop,** or with the knock if the notice is shorter, and bedding 5 minutes before. Jobs at one door share a visit if they're due within 15 minutes of its first. Each visit aims to end with 5 minutes to spare, which she can change.
@@ -36,23 +36,30 @@ These are rules, which the owner has confirmed.
 - **Nothing leaves the round until she ticks it,** however overdue, unless the divide leaves it undone. Only she can bring a job back, by Undo, Put back or a passenger's form.
 - **The Round screen says when the chime won't ring for her.** That's while her own night has a visit left, and Chime is off, as it is after a reload, or the practice night is showing. It isn't a conflict.
 - **Each car has 12 compartments of 3 berths, and a night runs from 18:00 to 17:59.** Times are the wall clock's, so a notice that spans a change of the clocks is out by that hour.
+- **A delay that shrinks so far that the divide is suddenly behind her** counts as entered after the divide, and moves no job between her and her colleague.
+- **A new timetable or date that puts the divide ahead again shares the jobs afresh.** Other changes to a stop, a passenger or her duty can still move a job after the divide, judged by the delay that stood then.
+- **A night that was saved before the page kept the delay at the divide** is settled under the delay that it was saved with.
+- **Correcting the date of her own night leaves the delay and each tick at the moment when she entered it.** So a delay from the day before counts as a day old, and all the slack is allowed for.
+- **A dialog saves nothing, and says so, if another tab has changed what it's about** since it opened.
+- **The plan never knows that she has begun a visit,** so while she's at a door it can show a conflict that her tick will clear, or make another job the next. Done then asks whether that's really what she did.
 
-## For the owner to decide
+## Limits
 
-Each of these could hurt a passenger, and the rules above either allow it or are silent.
+The owner has accepted these, and the page gives no warning of them.
 
-1. **A busy stop wakes people hours early, with no warning.** All the trays and bedding have to be done by their deadlines too. If 24 people want breakfast and 30 minutes of notice at one stop, the first is woken 2 h 24 before it. With 40 it's 3 h 59, and with 72 it's 6 h 59. Should bedding wait until after the stop, or a very early knock be a conflict?
-2. **A change of berth forgets the old bed,** even if it has been slept in. Should its bedding stay in the round?
-3. **A night that's set up after 06:00 is dated that evening** unless she changes it. Should the page warn her?
+- **An early knock is no conflict,** so a busy stop wakes people hours early. If 24 people want breakfast and 30 minutes of notice at one stop, the first is woken 2 h 24 before it. With 40 it's 3 h 59, and with 72 it's 6 h 59.
+- **A change of berth forgets the old bed,** even if it has been slept in.
+- **A night that's set up after 06:00 is dated that evening,** unless she changes it.
 
-## For the owner to confirm
+## Smaller choices
 
-- A delay that shrinks so far that the divide is suddenly behind her counts as entered after the divide, and moves no job.
-- A new timetable or date that puts the divide ahead again shares the jobs afresh too. Other changes to a stop, a passenger or her duty can still move a job after the divide, judged by the delay that stood then.
-- A night that was saved before the page kept the delay at the divide is settled under the delay that it was saved with.
-- Correcting the date of her own night leaves the delay and each tick at the moment when she entered it. So a delay from the day before counts as a day old, and all the slack is allowed for.
-- A dialog saves nothing, and says so, if another tab has changed what it's about since it opened.
-- The plan never knows that she has begun a visit, so while she's at a door it can show a conflict that her tick will clear, or make another job the next. Done then asks whether that's really what she did. If the divide has left her visit undone, it asks for the next 10 minutes.
+The rules leave these open, and the owner hasn't yet seen them.
+
+- If the divide changes the next visit, Done asks too. For a visit that's now left undone, it asks only for 10 minutes after the divide, while she could be on her way back from it.
+- Someone who was woken too late for the divide, and hasn't been moved, stays a conflict after it, until their own stop is expected.
+- A delay that she's asked about counts from when she entered it, and not from her answer.
+- When a stop is removed, another on its line with the same time counts as the next.
+- The note lists those who need no knock after the sleepers.
 
 ## What's proved
 
@@ -81,6 +88,7 @@ These hold for every night, delay and time. They're claims in site/src/rules, mo
 - That Done asks before it ticks a job that has taken the next visit's place, and only then.
 - That the shorter rest which she's offered in the evening clears the conflicts that her rest caused, and that a berth is offered whenever one is free.
 - That the note's jobs stay there after a reload, and sharing afresh after a new timetable or date. Generated waits, delays, visits and reloads around the divide are compared with a note that's kept on paper.
+- That she's asked before a delay takes the divide back, by each control, and that the warning about the chime shows just when it should.
 - That the page gives the rules the right time and what she typed, and tells them when the date has changed.
 - All that the page shows and saves, including that it draws the conflicts that the plan lists. Page tests read back its times, lists and totals, and try mistakes, double taps, two tabs and a phone's screen.
 
