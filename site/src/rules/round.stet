@@ -167,6 +167,8 @@ pub fn plan(night: Night, now: Minute) -> Round {
   (hers, theirs) = share_out(night, jobs.outstanding(night), night.sharing_delay(now))
   handover = in_note_order(theirs)
   (in_reach, left_undone) = set_aside(night, hers, now)
+
+  // Each passenger's jobs can be put in order because their deadlines are.
   proof jobs.deadlines_are_in_order(night, in_reach)
   steps = arrange(in_reach, night.duty.margin, from)
   Round { conflicts: conflicts.find(night, steps, handover, now), steps, handover, left_undone }
@@ -177,7 +179,6 @@ pub fn plan(night: Night, now: Minute) -> Round {
 pub fn steps_as_of(night: Night, now: Minute, earlier: Minute) -> List<Step> {
   (hers, _) = share_out(night, jobs.outstanding(night), night.sharing_delay(now))
   (in_reach, _) = set_aside(night, hers, max(earlier, now - minutes_to_get_back))
-  proof jobs.deadlines_are_in_order(night, in_reach)
   arrange(in_reach, night.duty.margin, max(earlier, night.duty.rests_until else earlier))
 }
 
@@ -266,7 +267,9 @@ pub proof fn no_job_crosses_the_divide(
 
   // So once the train has divided, only a delay that she's asked about can move one.
   claim if plan(night, now) returns before and plan(delayed, later) returns afterward {
-    not night.has_divided(now) or night.would_undo_divide(minutes, now) or is_shared_alike(afterward, before)
+    not night.has_divided(now)
+      or night.would_undo_divide(minutes, now)
+      or is_shared_alike(afterward, before)
   }
 
   // Nor does the clock move one, so the note that she gave before the divide is the one that

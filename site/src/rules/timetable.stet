@@ -141,8 +141,6 @@ proof fn order_changes_nothing(stops: [Stop], reordered: [Stop]) {
   require is_permutation(stops, reordered)
   claim is_permutation(stops.map(without_slack), reordered.map(without_slack))
   claim every goal: Stop { slack_to(stops, goal) == slack_to(reordered, goal) }
-
-  permutation_map(stops, reordered, without_slack)
 }
 
 // Whether `stops` are all but that one of `before`, and are unchanged apart from their slack.
