@@ -25,15 +25,15 @@ These are rules, which the owner has confirmed.
 
 - **She can't be in both halves of a divided train.** She chooses a car, and everyone in the other is served before the divide. If she says that a colleague takes it over, what's due later goes in a note for them instead.
 - **Who has each job is settled when the train divides,** as it stood under the last delay that she entered before then. The train has divided once the clock is past the divide's time plus the delay. No delay entered after that gives her a job from the note, or puts a job of hers in it, even after a reload. The note's times still follow her delay. If a new delay, by any control, would put a divided train back before its divide, she's first asked whether it really hasn't left that station. If she agrees, the jobs are shared afresh. Otherwise nothing changes.
-- **The note's knocks are timed together.** Her colleague starts at the first door when the train divides, as late as it is now. They make all knocks before other jobs, by deadline, then compartment, then bunk from the lowest, at her speed. The note lists sleepers in that order. Each who may get short notice is a conflict, with the minutes, until the train has divided or she wakes them herself and ticks Already awake. The knock stays in the note.
+- **The note's knocks are timed together.** Her colleague starts at the first door when the train divides, as late as it is now. They make all knocks before other jobs, by deadline, then compartment, then bunk from the lowest, at her speed. The note lists sleepers in that order. Each who may get short notice is a conflict, with the minutes, until the train has divided or she wakes them herself and ticks Already awake. The timing doesn't change who has each job.
 - **Once the train has divided, some jobs of hers are left undone:** trays and bedding at the other car's berths, and any tray for someone she has moved, which says what car they're in. They're listed apart, and she can still tick each one. They take no place or time in her round, ring no chime, aren't among the trays to prepare, and are neither conflicts nor in the note. They return if the train turns out not to have divided. Knocks and moves stay in the round, with their conflicts.
 - **The delay is how late the train is now,** and not a forecast. That places the train in the timetable, and only the slack that's still ahead of it counts. A train is never taken to be early.
 - **A removed stop's slack goes to the next stop on its line,** and she's told. If the train divided there, it goes to each half's first stop. A line's last stop passes nothing on. If a stop would pass 240 minutes, the removal is refused and nothing changes.
 - **Someone in the wrong car** is pointed out at once, with a free berth if there's one. If they stay, the round wakes and serves them as if the divide were their stop, and then moves them. Until they're moved, their notice is judged that way too, asleep or awake. A shortfall is a conflict that names the divide and the minutes.
-- **Conflicts come from her rest, from falling behind, or from a delay that shrinks** by more than the timetable allowed. When time is short, knocks and moves go ahead of trays and bedding, which are then marked as late.
+- **Conflicts come from her rest, from falling behind, from a delay that shrinks** by more than the timetable allowed, or from a note that her colleague can't get through in time. When time is short, knocks and moves go ahead of trays and bedding, which are then marked as late.
 - **A tray is due 25 minutes before the stop,** or with the knock if the notice is shorter, and bedding 5 minutes before. Jobs at one door share a visit if they're due within 15 minutes of its first. Each visit aims to end with 5 minutes to spare, which she can change.
 - **A knock takes 1 minute,** a tray or bedding 2, and a move 4. A walk takes 1 minute, or 2 between cars.
-- **Nothing leaves the round until she ticks it,** however overdue, unless the divide leaves it undone. Only she can bring a job back, by Undo, Put back or a passenger's form.
+- **Nothing leaves the round until she ticks it,** however overdue, unless the divide leaves it undone. Only she can bring a ticked job back, by Undo, Put back or a passenger's form.
 - **The Round screen says when the chime won't ring for her.** That's while her own night has a visit left, and Chime is off, as it is after a reload, or the practice night is showing. It isn't a conflict.
 - **Each car has 12 compartments of 3 berths, and a night runs from 18:00 to 17:59.** Times are the wall clock's, so a notice that spans a change of the clocks is out by that hour.
 - **A delay that shrinks so far that the divide is suddenly behind her** counts as entered after the divide, and moves no job between her and her colleague.
@@ -85,7 +85,7 @@ These hold for every night, delay and time. They're claims in site/src/rules, mo
 
 - That the order is a good one, and that knocks and moves do go first when time is short. Generated nights are played to the end against a plain model of the train, and when she follows the round from the evening with no rest, there's no conflict and each move comes last. Others hold her up, and vary her rest and the delay. The order is a rule of thumb, so another might avoid a conflict that this one reports.
 - Which jobs share a visit, which is compared with a paper list on generated nights.
-- That Done asks before it ticks a job that has taken the next visit's place, and only then.
+- That Done asks before it ticks a job that has taken the next visit's place, and only then, with the limit under Smaller choices.
 - That the shorter rest which she's offered in the evening clears the conflicts that her rest caused, and that a berth is offered whenever one is free.
 - That the note's jobs stay there after a reload, and sharing afresh after a new timetable or date. Generated waits, delays, visits and reloads around the divide are compared with a note that's kept on paper.
 - That she's asked before a delay takes the divide back, by each control, and that the warning about the chime shows just when it should.

@@ -1,6 +1,6 @@
 import test_tabs { css, open_tab, wait }
 import ./page_steps { finish_next_visit, next_visit, open_night, small_night }
-import ./rules/helpers { aach, at, berth, booking, empty_night }
+import ./rules/helpers { aach, at, berth, booking, davos, empty_night, enge }
 import ./rules/passenger { berths_in }
 import ./rules/timetable { Stop }
 
@@ -120,6 +120,28 @@ test "a full train that's hopelessly behind is still listed in full" {
 
   // In ten minutes she can knock eight times, and walk twice between doors.
   expect tab.texts(css(".conflicts h2")) == ["64 conflicts"]
+}
+
+test "a full car's note is timed to its last knock, and all that's left undone fits a phone" {
+  set_time_limit(120s)
+  var night = empty_night()
+  night.duty.has_relief = true
+  for place in berths_in(:front) + berths_in(:rear) {
+    stop = if place.door.car == :front { davos } else { enge }
+    night.board(place, booking("W".repeat(50), stop, 110, eats: true))
+  }
+
+  // Her colleague has ten minutes to spare, which is time for eight knocks and two walks.
+  tab = open_night(night, "04:00")
+  expect tab.count(css(".handover li")) == 36
+  expect tab.texts(css(".conflicts h2")) == ["28 conflicts"]
+  tab.close()
+
+  night.duty.has_relief = false
+  later = open_night(night, "07:31")
+  later.resize(360, 740)
+  expect later.count(css(".left-undone li")) == 36 * 2
+  expect not later.overflows_horizontally(css("html"))
 }
 
 test "nothing that can be clicked or typed breaks the page" {
