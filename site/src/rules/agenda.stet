@@ -78,9 +78,10 @@ pub fn done(night: Night) -> List<Done> {
 pub fn overtaken(night: Night, next: Visit, now: Minute) -> Visit? {
   last_tick = min(done(night).first()?.at else 0, now)
 
-  // The divide can give her time back, so a job may have gone ahead only until then.
+  // The divide can give her time back, so the next visit may have changed back and forth around it.
   divided_at = night.timetable.divide()?.expected(night.delay) else last_tick
-  for minute in [last_tick, divided_at].filter(it => last_tick <= it <= now) {
+  minutes = [last_tick, divided_at, divided_at + 1].filter(it => last_tick <= it <= now)
+  for minute in minutes {
     earlier = visits.gather(round.steps_as_of(night, now, minute)).first() else continue
     is_part_of_it = next.steps.all(step => earlier.steps.any(other => other.job == step.job))
     if not is_part_of_it { return earlier }

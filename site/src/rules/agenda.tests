@@ -55,3 +55,19 @@ test "a visit is doubted if the divide has given it back its place" {
   expect next.door == berth(:front, 1).door
   expect overtaken(night, next, at("07:31"))?.door == berth(:front, 2).door
 }
+
+// Bo's knock is first until 07:30 and again from 07:35, but in between she's sent for the bedding.
+test "a knock is doubted if another visit was next just after the divide" {
+  var night = empty_night()
+  for place in [berth(:front, 1), berth(:rear, 1)] {
+    night.board(place, booking("Guest", chur, 30))
+    night.tick(place, :knock, at("07:30"))
+  }
+
+  night.board(berth(:front, 2), booking("Bo", davos, 83))
+  expect first_visit(night, at("07:30"))?.door == berth(:front, 2).door
+  expect first_visit(night, at("07:31"))?.door == berth(:front, 1).door
+  next = first_visit(night, at("07:35")) else panic("no visit is left")
+  expect next.door == berth(:front, 2).door
+  expect overtaken(night, next, at("07:35"))?.door == berth(:front, 1).door
+}
