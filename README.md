@@ -24,24 +24,29 @@ The night is saved in the browser, and once the released page has loaded, it ope
 These are rules, which the owner has confirmed.
 
 - **She can't be in both halves of a divided train.** She chooses a car, and everyone in the other is served before the divide. If she says that a colleague takes it over, what's due later goes in a note for them instead.
-- **Who has each job is settled when the train divides,** as it stood under the last delay that she entered before then. The train has divided once the clock is past the divide's time plus the delay. No delay entered after that gives her a job from the note, or puts a job of hers in it, even after a reload. The note's times still follow her delay. If a new delay, by any control, would put a divided train back before its divide, she's first asked whether it really hasn't left that station. If she agrees, the jobs are shared afresh. Otherwise nothing changes.
-- **The note's knocks are timed together.** Her colleague starts at the first door when the train divides, as late as it is now. They make all knocks before other jobs, by deadline, then compartment, then bunk from the lowest, at her speed. The note lists sleepers in that order. Each who may get short notice is a conflict, with the minutes, until the train has divided or she wakes them herself and ticks Already awake. The timing doesn't change who has each job.
+- **Who has each job is settled when the train divides,** as it stood under the last delay that she entered before then. The train has divided once the clock is past the divide's time plus the delay. No delay entered after that gives her a job from the note, or puts a job of hers in it, even after a reload. The note's times still follow her delay. If a new delay, by any control, would put a divided train back before its divide, she's first asked whether it really hasn't left that station. If she agrees, the jobs are shared afresh, and the delay counts from when she entered it. Otherwise nothing changes.
+- **The note's knocks are timed together.** Her colleague starts at the first door when the train divides, as late as it is now. They make all knocks before other jobs, by deadline, then compartment, then bunk from the lowest, at her speed. The note lists sleepers in that order, and then those who need no knock. Each who may get short notice is a conflict, with the minutes, until the train has divided or she wakes them herself and ticks Already awake. The timing doesn't change who has each job.
 - **Once the train has divided, some jobs of hers are left undone:** trays and bedding at the other car's berths, and any tray for someone she has moved, which says what car they're in. They're listed apart, and she can still tick each one. They take no place or time in her round, ring no chime, aren't among the trays to prepare, and are neither conflicts nor in the note. They return if the train turns out not to have divided. Knocks and moves stay in the round, with their conflicts.
 - **The delay is how late the train is now,** and not a forecast. That places the train in the timetable, and only the slack that's still ahead of it counts. A train is never taken to be early.
-- **A removed stop's slack goes to the next stop on its line,** and she's told. If the train divided there, it goes to each half's first stop. A line's last stop passes nothing on. If a stop would pass 240 minutes, the removal is refused and nothing changes.
-- **Someone in the wrong car** is pointed out at once, with a free berth if there's one. If they stay, the round wakes and serves them as if the divide were their stop, and then moves them. Until they're moved, their notice is judged that way too, asleep or awake. A shortfall is a conflict that names the divide and the minutes.
-- **Conflicts come from her rest, from falling behind, from a delay that shrinks** by more than the timetable allowed, or from a note that her colleague can't get through in time. When time is short, knocks and moves go ahead of trays and bedding, which are then marked as late.
+- **A removed stop's slack goes to the next stop on its line,** and she's told. Another on its line with the same time counts as the next. If the train divided there, it goes to each half's first stop. A line's last stop passes nothing on. If a stop would pass 240 minutes, the removal is refused and nothing changes.
+- **Someone in the wrong car** is pointed out at once, with a free berth if there's one. If they stay, the round wakes and serves them as if the divide were their stop, and then moves them. Until they're moved, their notice is judged that way too, asleep or awake. A shortfall is a conflict that names the divide and the minutes. If they were woken too late and haven't been moved, it stays after the divide, until their own stop is expected.
+- **Each stop that her car reaches has a call,** while anyone for it hasn't been seen off. It lists them, from both cars, with their berths and the stop's earliest and expected times. It starts at the earliest time, or as soon after as she's free, and takes 3 minutes. The door is a 1 minute walk from her car's compartments, and 2 from the other's. A call counts as a visit for the next visit, Done, the chime and practice. It stays until it's ticked, also after the divide.
+- **Work fits around calls.** Work that would overlap one, counting the walks, is brought forward, and what there's no longer time for follows it. But a knock or move that would then miss its deadline goes first, and the call waits. No tray or bedding makes a call start later, and deadlines don't change.
+- **She sees off one passenger, or all in the call by Done.** If any of them hasn't been woken, or the stop's earliest time hasn't come, she's asked first, by name. Someone who's seen off is owed only their bedding. Their other jobs and their conflicts go, without being recorded as done, and return if she takes the tick back.
+- **Someone in a call counts as gone only once she has seen them off.** When the clock is more than 3 minutes past their stop's time plus the delay, they're a conflict, since they may still be aboard. If she gives them a later stop, they leave this call and keep what has been done for them. People for the other half's stops are counted by the clock.
+- **With "Strip beds after people leave", bedding waits** if its passenger's stop is one that her car reaches, and its berth is in her car or the train doesn't divide. It's listed under Beds to strip, has no deadline, takes no time in her round and rings no chime. A bed is ready once its passenger is seen off. Ready beds come first, by car, compartment and bunk from the lowest, and each names anyone still asleep behind that door. She can tick any bed. The choice is off at first, and turning it off returns the unticked beds to the round.
+- **Conflicts come from her rest, from falling behind, from a delay that shrinks** by more than the timetable allowed, from a note that her colleague can't get through in time, or from a call that's overdue. When time is short, knocks and moves go ahead of trays and bedding, which are then marked as late.
 - **A tray is due 25 minutes before the stop,** or with the knock if the notice is shorter, and bedding 5 minutes before. Jobs at one door share a visit if they're due within 15 minutes of its first. Each visit aims to end with 5 minutes to spare, which she can change.
 - **A knock takes 1 minute,** a tray or bedding 2, and a move 4. A walk takes 1 minute, or 2 between cars.
-- **Nothing leaves the round until she ticks it,** however overdue, unless the divide leaves it undone. Only she can bring a ticked job back, by Undo, Put back or a passenger's form.
+- **Nothing leaves the round until she ticks it,** however overdue, unless the divide leaves it undone, she sees its passenger off or she lets bedding wait. Only she can bring a ticked job back, by Undo, Put back or a passenger's form.
 - **The Round screen says when the chime won't ring for her.** That's while her own night has a visit left, and Chime is off, as it is after a reload, or the practice night is showing. It isn't a conflict.
 - **Each car has 12 compartments of 3 berths, and a night runs from 18:00 to 17:59.** Times are the wall clock's, so a notice that spans a change of the clocks is out by that hour.
 - **A delay that shrinks so far that the divide is suddenly behind her** counts as entered after the divide, and moves no job between her and her colleague.
 - **A new timetable or date that puts the divide ahead again shares the jobs afresh.** Other changes to a stop, a passenger or her duty can still move a job after the divide, judged by the delay that stood then.
-- **A night that was saved before the page kept the delay at the divide** is settled under the delay that it was saved with.
+- **A night that was saved before the page kept the delay at the divide** is settled under the delay that it was saved with. One from before there were calls opens with nobody seen off, and bedding doesn't wait.
 - **Correcting the date of her own night leaves the delay and each tick at the moment when she entered it.** So a delay from the day before counts as a day old, and all the slack is allowed for.
 - **A dialog saves nothing, and says so, if another tab has changed what it's about** since it opened.
-- **The plan never knows that she has begun a visit,** so while she's at a door it can show a conflict that her tick will clear, or make another job the next. Done then asks whether that's really what she did.
+- **The plan never knows that she has begun a visit,** so while she's at a door it can show a conflict that her tick will clear, or make another job the next. Done then asks whether that's really what she did, as it does if the divide changes the next visit. For a visit that's now left undone, it asks only for 10 minutes after the divide, while she could be on her way back from it.
 
 ## Limits
 
@@ -55,11 +60,12 @@ The owner has accepted these, and the page gives no warning of them.
 
 The rules leave these open, and the owner hasn't yet seen them.
 
-- If the divide changes the next visit, Done asks too. For a visit that's now left undone, it asks only for 10 minutes after the divide, while she could be on her way back from it.
-- Someone who was woken too late for the divide, and hasn't been moved, stays a conflict after it, until their own stop is expected.
-- A delay that she's asked about counts from when she entered it, and not from her answer.
-- When a stop is removed, another on its line with the same time counts as the next.
-- The note lists those who need no knock after the sleepers.
+- She isn't free during her rest, so a call that falls in it starts when it ends.
+- Work is fitted around a call job by job, so a call can split a shared visit in two.
+- If several knocks or moves can't all follow a call in time, they go ahead of it in their turn, until the rest can.
+- Someone who's seen off stays so if she changes their stop or berth. Put back and Undo take that tick back.
+- Beds that aren't ready follow in the same order, and name the sleepers too. The front car comes first, whatever its number.
+- A new night's form begins with the last night's choice about bedding, as it does with her other details.
 
 ## What's proved
 
