@@ -25,6 +25,7 @@ const config = site.Config { base: "./", offline: site.Offline { files: ["moon.s
 
 // Only Put back and a passenger's form take a tick back, and only the form removes a passenger.
 claim never uses night.Night.untick except [done_list.put_back, passenger_form.apply_box]
+claim never uses night.Night.put_back_aboard except [done_list.put_back]
 claim never uses night.Night.remove_passenger except [passenger_form.remove]
 
 // Every delay that she enters goes through the one place that asks before it takes a divide back.

@@ -1,5 +1,6 @@
 // What the attendant could do about a conflict, or about someone in the wrong car.
 import ./clock { Minute }
+import ./jobs
 import ./night { Night }
 import ./passenger { Berth, berths_in }
 import ./round
@@ -7,12 +8,12 @@ import ./timetable { Car }
 
 pub fn in_wrong_car(night: Night) -> List<Berth> {
   claim every berth, passenger in night.passengers {
-    result.has(berth) == night.is_in_wrong_car(berth, passenger)
+    result.has(berth) == (night.is_in_wrong_car(berth, passenger) and not passenger.is_seen_off())
   }
 
   var berths = List<Berth>()
   for berth, passenger in night.passengers {
-    if night.is_in_wrong_car(berth, passenger) { berths.push(berth) }
+    if jobs.is_owed(night, berth, passenger, :move) { berths.push(berth) }
   }
 
   berths

@@ -50,7 +50,9 @@ pub fn left_asleep(night: Night, visit: Visit) -> List<Text> {
   var names = List<Text>()
   for berth, passenger in night.passengers {
     is_knocked_for = visit.steps.any(step => step.job.berth == berth and step.job.chore == :knock)
-    if berth.door == visit.door and passenger.service.woken_at is none and not is_knocked_for {
+    if berth.door == visit.door
+        and jobs.is_owed(night, berth, passenger, :knock)
+        and not is_knocked_for {
       names.push(passenger.booking.name)
     }
   }
@@ -58,7 +60,8 @@ pub fn left_asleep(night: Night, visit: Visit) -> List<Text> {
   names
 }
 
-pub data Done { berth: Berth, name: Text, chore: Chore, at: Minute }
+pub type Deed = chore(Chore) | seeing_off
+pub data Done { berth: Berth, name: Text, deed: Deed, at: Minute }
 
 // All that has been ticked off, with the latest first.
 pub fn done(night: Night) -> List<Done> {
@@ -66,7 +69,11 @@ pub fn done(night: Night) -> List<Done> {
   for berth, passenger in night.passengers {
     for chore in Chore.all {
       at = passenger.service.done_at(chore) else continue
-      found.push(Done { berth, name: passenger.booking.name, chore, at })
+      found.push(Done { berth, name: passenger.booking.name, deed: :chore(chore), at })
+    }
+
+    if passenger.service.seen_off_at is some(at) {
+      found.push(Done { berth, name: passenger.booking.name, deed: :seeing_off, at })
     }
   }
 
@@ -103,6 +110,7 @@ pub type Presence = vacant | asleep | awake | gone
 // Someone who was never woken is still asleep, even after their stop, unless a colleague has them.
 pub fn presence(night: Night, berth: Berth, now: Minute) -> Presence {
   passenger = night.passengers.get(berth) else return :vacant
+  if passenger.is_seen_off() { return :gone }
   if night.has_divided(now) and jobs.is_relieved(night, berth, passenger) { return :gone }
   if passenger.service.woken_at is none { return :asleep }
   if now > night.stop_of(passenger).expected(night.delay) { :gone } else { :awake }
@@ -119,7 +127,8 @@ pub fn trays_left(night: Night, round: Round) -> List<Breakfast> {
     .filter_map(step => night.passengers[step.job.berth].booking.breakfast)
 }
 
-// When a passenger was woken, or else when she or her colleague will have knocked.
+// When a passenger was woken, or else when she or her colleague will have knocked. It's none
+// for someone who was seen off without a knock.
 pub fn wake_time(night: Night, round: Round, berth: Berth) -> Minute? {
   if night.passengers.get(berth)?.service.woken_at is some(minute) { return minute }
   for step in round.steps {

@@ -160,7 +160,8 @@ pub spec fn warns_of_other_car(night: Night, step: Step, conflicts: [Conflict]) 
     or conflicts.has(:short_notice(berth, out_by(night, berth, passenger) - step.end()))
 }
 
-// Someone who has been woken had their notice too, or else it's a conflict until their stop.
+// Someone who has been woken had their notice too, or else it's a conflict until their stop, or
+// until she sees them off.
 pub spec fn waking_is_accounted_for(
   night: Night,
   berth: Berth,
@@ -173,6 +174,7 @@ pub spec fn waking_is_accounted_for(
   minutes = out_by(night, berth, passenger) - woken_at
   minutes >= passenger.booking.notice
     or now > stop.arrival + night.delay.minutes
+    or passenger.service.seen_off_at is not none
     or conflicts.has(:woken_late(berth, minutes))
 }
 
@@ -199,6 +201,7 @@ pub spec fn is_real(
       minutes < passenger.booking.notice
         and passenger.service.woken_at == out_by(night, berth, passenger) - minutes
         and now <= stop.arrival + night.delay.minutes
+        and passenger.service.seen_off_at is none
     }
     :late_handover(_, _) =>
       not night.has_divided(now) and is_late_in_note(night, handover, conflict)
@@ -265,7 +268,7 @@ fn is_cut_off(night: Night, berth: Berth) -> Bool {
 // Once their stop has come and gone, there's nothing more that she can do about it.
 fn woken_late(night: Night, berth: Berth, passenger: Passenger, now: Minute) -> Conflict? {
   minutes = notice_given(night, berth, passenger, try passenger.service.woken_at)
-  is_aboard = now <= night.stop_of(passenger).expected(night.delay)
+  is_aboard = now <= night.stop_of(passenger).expected(night.delay) and not passenger.is_seen_off()
   if is_aboard and minutes < passenger.booking.notice { :woken_late(berth, minutes) } else { none }
 }
 

@@ -47,3 +47,13 @@ test "a knock in the other car is cut off only once it would end after the divid
   night.amend(berth(:rear, 1), berth(:rear, 1), booking("Ann", chur, 30))
   expect conflicts_at(night, "07:30") == [:short_notice(berth(:rear, 1), -1)]
 }
+
+test "someone who was woken late is no conflict once they're seen off" {
+  var night = empty_night()
+  here = berth(:front, 1)
+  night.board(here, booking("Ann", aach, 30))
+  night.tick(here, :knock, at("05:50"))
+  expect conflicts_at(night, "06:00") == [:woken_late(here, 10)]
+  night.see_off(here, at("06:00"))
+  expect conflicts_at(night, "06:00") == []
+}

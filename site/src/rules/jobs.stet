@@ -14,6 +14,7 @@ const minutes_to_get_up = 15
 pub data Job { berth: Berth, chore: Chore, due: Minute }
 
 pub fn is_owed(night: Night, berth: Berth, passenger: Passenger, chore: Chore) -> Bool {
+  if passenger.is_seen_off() and chore != :bedding { return false }
   match chore {
     :knock => passenger.service.woken_at is none
     :tray => passenger.booking.breakfast is not none and passenger.service.fed_at is none

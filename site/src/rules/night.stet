@@ -45,6 +45,16 @@ pub type Night {
   claim every method except [amend, remove_passenger, untick] {
     forgets_nothing(old @passengers, @passengers)
   }
+  // Nor does any other see someone off, or put them back aboard.
+  claim every method except [amend, remove_passenger, see_off, put_back_aboard] {
+    are_seen_off_alike(old @passengers, @passengers)
+  }
+
+spec fn are_seen_off_alike(before: Map<Berth, Passenger>, after: Map<Berth, Passenger>) -> Bool {
+  every berth, passenger in before {
+    after.get(berth) is some(same) and same.is_seen_off() == passenger.is_seen_off()
+  }
+}
 
 spec fn forgets_nothing(before: Map<Berth, Passenger>, after: Map<Berth, Passenger>) -> Bool {
   every berth, passenger in before {
@@ -236,6 +246,7 @@ pub fn Night.remove_passenger(edit self, berth: Berth) {
 spec fn Night.differs_only_in(self, before: Night, berth: Berth, chore: Chore) -> Bool {
   @differs_only_at(before, [berth])
     and @passengers.get(berth)?.booking == before.passengers.get(berth)?.booking
+    and @seen_off_at(berth) == before.seen_off_at(berth)
     and every other: Chore {
       other == chore or @done_at(berth, other) == before.done_at(berth, other)
     }
@@ -243,6 +254,10 @@ spec fn Night.differs_only_in(self, before: Night, berth: Berth, chore: Chore) -
 
 pub spec fn Night.done_at(self, berth: Berth, chore: Chore) -> Minute? {
   (try @passengers.get(berth)).service.done_at(chore)
+}
+
+pub spec fn Night.seen_off_at(self, berth: Berth) -> Minute? {
+  (try @passengers.get(berth)).service.seen_off_at
 }
 
 // Notes that a chore has been done. Noting it again changes nothing.
@@ -278,4 +293,27 @@ pub fn Night.untick(edit self, berth: Berth, chore: Chore) {
   claim @differs_only_in(old self, berth, chore) and @done_at(berth, chore) is none
 
   if edit @passengers.get(berth) is some(passenger) { passenger.service.set(chore, none) }
+}
+
+// Notes that a passenger has left the train, and records no chore as done. Noting it again changes
+// nothing.
+pub fn Night.see_off(edit self, berth: Berth, now: Minute) {
+  claim @differs_only_at(old self, [berth])
+  claim @passengers.get(berth)
+    == (old @passengers).get(berth).map(it => seen_off(it, it.service.seen_off_at else now))
+
+  if edit @passengers.get(berth) is some(passenger) {
+    passenger.service.seen_off_at = passenger.service.seen_off_at else now
+  }
+}
+
+pub fn Night.put_back_aboard(edit self, berth: Berth) {
+  claim @differs_only_at(old self, [berth])
+  claim @passengers.get(berth) == (old @passengers).get(berth).map(it => seen_off(it, none))
+
+  if edit @passengers.get(berth) is some(passenger) { passenger.service.seen_off_at = none }
+}
+
+spec fn seen_off(passenger: Passenger, seen_off_at: Minute?) -> Passenger {
+  Passenger { ..passenger, service: Service { ..passenger.service, seen_off_at } }
 }

@@ -157,3 +157,18 @@ test "a new night forgets the last one's divide" {
   night.report_delay(5, at("08:00"))
   expect night.again(night.duty) == empty_night()
 }
+
+test "seeing off keeps its first time through a delay, a new berth, a new date and a reload" {
+  var night = empty_night()
+  (here, there) = (berth(:front, 1), berth(:rear, 2))
+  night.board(here, booking("Ann", aach, 30))
+  night.see_off(here, at("06:01"))
+  night.see_off(here, at("06:09"))
+  night.report_delay(40, at("06:10"))
+  night.amend(here, there, booking("Ann", chur, 30))
+  was = night.duty.evening
+  night.duty.evening = time.Date { year: 2027, month: 1, day: 7 }
+  night.follow_date(was)
+  expect json.decode<Night>(json.encode(night)).passengers[there].service
+    == Service { seen_off_at: at("06:01") + 24 * 60 }
+}

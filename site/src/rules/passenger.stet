@@ -61,6 +61,8 @@ pub data Service is Json {
   stripped_at: Minute? = none,
   // This is set while they're sitting in the other car, away from their berth.
   moved_at: Minute? = none,
+  // When she saw them off the train. That's done at its door, and isn't a chore at their berth.
+  seen_off_at: Minute? = none,
 }
 
 pub fn Service.done_at(self, chore: Chore) -> Minute? {
@@ -74,6 +76,7 @@ pub fn Service.done_at(self, chore: Chore) -> Minute? {
 
 pub fn Service.set(edit self, chore: Chore, done_at: Minute?) {
   claim @done_at(chore) == done_at
+  claim @seen_off_at == old @seen_off_at
   claim every other: Chore {
     other == chore or @done_at(other) == (old self).done_at(other)
   }
@@ -91,12 +94,17 @@ pub fn Service.shifted(self, minutes: Int) -> Service {
     result.done_at(chore) == @done_at(chore).map(at => at + minutes)
   }
 
+  claim result.seen_off_at == @seen_off_at.map(at => at + minutes)
+
   Service {
     woken_at: @woken_at.map(at => at + minutes),
     fed_at: @fed_at.map(at => at + minutes),
     stripped_at: @stripped_at.map(at => at + minutes),
     moved_at: @moved_at.map(at => at + minutes),
+    seen_off_at: @seen_off_at.map(at => at + minutes),
   }
 }
 
 pub data Passenger is Json { booking: Booking, service: Service = Service {} }
+
+pub fn Passenger.is_seen_off(self) -> Bool { @service.seen_off_at is not none }

@@ -42,10 +42,12 @@ pub fn plan(night: Night, now: Minute) -> Round {
   }
 
   // Each sleeper gets one knock, each order one tray and each bed one collection. Whatever the
-  // delay, there's no second.
+  // delay, there's no second. Someone who has been seen off is owed only their bedding.
   claim every berth, passenger in night.passengers {
-    spec is_asleep = passenger.service.woken_at is none
-    spec is_hungry = passenger.booking.breakfast is not none and passenger.service.fed_at is none
+    spec is_aboard = passenger.service.seen_off_at is none
+    spec is_asleep = is_aboard and passenger.service.woken_at is none
+    spec is_hungry =
+      is_aboard and passenger.booking.breakfast is not none and passenger.service.fed_at is none
     times_planned(result, berth, :knock) == (if is_asleep { 1 } else { 0 })
       and times_planned(result, berth, :tray) == (if is_hungry { 1 } else { 0 })
       and times_planned(result, berth, :bedding)
@@ -61,7 +63,8 @@ pub fn plan(night: Night, now: Minute) -> Round {
     }
 
     spec is_astray = night.stop_of(passenger).only_car is some(car) and car != sitting_in
-    times_planned(result, berth, :move) == if is_astray { 1 } else { 0 }
+    times_planned(result, berth, :move)
+      == if is_astray and passenger.service.seen_off_at is none { 1 } else { 0 }
   }
 
   // She hands over only if there's a colleague, never a move, and with time for the full notice.

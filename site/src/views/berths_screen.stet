@@ -2,6 +2,7 @@
 import icons { Icon }
 import ../desk
 import ../rules/agenda
+import ../rules/jobs
 import ../rules/night { Night }
 import ../rules/passenger { Berth, Bunk, Door, compartments_a_car }
 import ../rules/timetable { Car }
@@ -58,7 +59,7 @@ view BerthButton(berth: Berth, on.choose) {
 
   <button
     class="plain berth"
-    class.astray={occupant is some(it) and night.is_in_wrong_car(berth, it)}
+    class.astray={occupant is some(it) and jobs.is_owed(night, berth, it, :move)}
     data-presence={agenda.presence(night, berth, desk.now)}
     aria-label="{words.berth(night.duty, berth)}: {occupant?.booking.name else "free"}"
     on.click={on.choose()}

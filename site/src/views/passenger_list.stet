@@ -15,9 +15,10 @@ data Row {
   name: Text,
   stop: Text,
   breakfast: Text,
-  wake_up: Minute,
+  // Someone who was seen off without a knock has no wake-up, and no notice.
+  wake_up: Minute?,
   asked: Int,
-  gets: Int,
+  gets: Int?,
 }
 
 pub Row is fields.Fields
@@ -33,8 +34,8 @@ const columns: List<data_table.Column> = [
 ]
 
 fn Row.new(night: Night, plan: Round, berth: Berth, passenger: Passenger) -> Row {
-  wake_up = agenda.wake_time(night, plan, berth) else panic("a sleeper has no knock")
-  var gets = conflicts.notice_given(night, berth, passenger, wake_up)
+  wake_up = agenda.wake_time(night, plan, berth)
+  var gets = wake_up.map(minute => conflicts.notice_given(night, berth, passenger, minute))
   for conflict in plan.conflicts {
     if conflict is :late_handover(theirs, minutes) and theirs == berth { gets = minutes }
   }
@@ -46,7 +47,7 @@ fn Row.new(night: Night, plan: Round, berth: Berth, passenger: Passenger) -> Row
     breakfast: passenger.booking.breakfast.map(order => words.breakfast(order)) else "None",
     wake_up,
     asked: passenger.booking.notice,
-    gets: max(0, gets),
+    gets: gets.map(minutes => max(0, minutes)),
   }
 }
 
@@ -64,9 +65,11 @@ pub view PassengerList() {
     <data_table.Table table={@table} label="Passengers">
       view cell(row, field) {
         match field {
-          "wake_up" => "{clock.show(row.wake_up)}"
+          "wake_up" => "{row.wake_up.map(minute => clock.show(minute)) else "Seen off"}"
           "asked" => "{clock.show_span(row.asked)}"
-          "gets" => <span class.danger={row.gets < row.asked}>{clock.show_span(row.gets)}</span>
+          "gets" => if row.gets is some(gets) {
+            <span class.danger={gets < row.asked}>{clock.show_span(gets)}</span>
+          }
           else => "{@table.cell_text(row, field)}"
         }
       }
