@@ -23,12 +23,15 @@ test "the round lists each visit and each stop that matters, in order" {
     "05:44 1/1 Bedding from Ann lower · for Aach",
     "05:48 2/5 Bedding from Cy lower · for Aach",
     "06:00 Aach 2 leaving",
+    "06:00 Call Aach: earliest 06:00, expected 06:00 See off Ann 1/1 lower See off Cy 2/5 lower",
     "07:04 1/1 Wake Bo upper · 25 min before Chur, asked for 20",
     "07:18 1/1 Bedding from Bo upper · for Chur",
     "07:30 Chur 1 leaving Train divides",
+    "07:30 Call Chur: earliest 07:30, expected 07:30 See off Bo 1/1 upper",
     "08:24 1/3 Wake Di lower · 35 min before Davos, asked for 30",
     "08:48 1/3 Bedding from Di lower · for Davos",
     "09:00 Davos 1 leaving car 1",
+    "09:00 Call Davos: earliest 09:00, expected 09:00 See off Di 1/3 lower",
   ]
 }
 

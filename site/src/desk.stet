@@ -3,9 +3,9 @@ import json { Json }
 import storage
 import extra/undo
 import ./rules/clock { Minute }
+import ./rules/errands { Errand }
 import ./rules/night { Night, Refusal }
 import ./rules/round
-import ./rules/visits { Visit }
 import ./sample
 import ./wall_clock
 import ./words
@@ -49,13 +49,13 @@ pub live now = if not @is_practice and @own_now is some(minute) {
 }
 
 pub live plan = round.plan(@night, @now)
-pub live coming_visits = visits.gather(@plan.steps)
+pub live coming_errands = @plan.errands()
 
 // Her own night goes on while she's practicing.
-pub live has_own_visit = if @is_practice and @own_night is some(own) and @own_now is some(minute) {
-  not round.plan(own, minute).steps.is_empty()
+pub live has_own_errand = if @is_practice and @own_night is some(own) and @own_now is some(minute) {
+  not round.plan(own, minute).errands().is_empty()
 } else {
-  not @is_practice and not @plan.steps.is_empty()
+  not @is_practice and not @coming_errands.is_empty()
 }
 
 fn first_visit() -> Saved {
@@ -106,12 +106,11 @@ fn forget_history() {
   @last_change = ""
 }
 
-pub fn finish(visit: Visit) {
+pub fn finish(errand: Errand) {
   done_at = @now
-  change(
-    "the visit to {words.door(@night.duty, visit.door)}",
-    it => visit.tick_off(edit it, done_at),
-  )
+  place = words.place_of(@night.duty, errand)
+  name = if errand is :call(_) { "the seeing off at {place}" } else { "the visit to {place}" }
+  change(name, it => errand.tick_off(edit it, done_at))
 }
 
 pub fn begin_own_night(own: Night) {
@@ -129,13 +128,13 @@ pub fn set_practice_clock(minute: Minute) {
   change_saved("moving the clock on", saved => saved.practice_clock = minute)
 }
 
-// Plays a moment of the practice night, in which the visit that's due is made, if there's one. It
+// Plays a moment of the practice night, in which the errand that's due is run, if there's one. It
 // isn't a step of its own for Undo.
 pub fn play_a_moment() {
-  due = copy @coming_visits.first_where(visit => visit.start <= @now)
+  due = copy @coming_errands.first_where(errand => errand.start() <= @now)
   @store.change(saved => {
-    saved.practice_clock = due?.end else (saved.practice_clock + 1)
-    if due is some(visit) { visit.tick_off(edit saved.practice, visit.end) }
+    saved.practice_clock = due?.end() else (saved.practice_clock + 1)
+    if due is some(errand) { errand.tick_off(edit saved.practice, errand.end()) }
   })
 }
 

@@ -1,4 +1,5 @@
 // How the page names things, where more than one view needs to.
+import ./rules/errands { Errand }
 import ./rules/jobs { Job }
 import ./rules/night { Duty, Refusal }
 import ./rules/passenger { Berth, Breakfast, Chore, Door, Passenger }
@@ -10,6 +11,17 @@ pub fn car(duty: Duty, which: Car) -> Text { "car {duty.number_of(which)}" }
 pub fn door(duty: Duty, which: Door) -> Text { "{duty.number_of(which.car)}/{which.compartment}" }
 
 pub fn berth(duty: Duty, which: Berth) -> Text { "{door(duty, which.door)} {which.bunk.name}" }
+
+pub fn kind_of(errand: Errand) -> Text {
+  if errand is :call(_) { "call" } else { "visit" }
+}
+
+pub fn place_of(duty: Duty, errand: Errand) -> Text {
+  match errand {
+    :visit(visit) => door(duty, visit.door)
+    :call(call) => call.stop.name
+  }
+}
 
 // Where a job is, if it isn't at the berth. Someone who has been moved leaves only their bedding.
 pub fn moved_to(duty: Duty, job: Job, passenger: Passenger) -> Text? {

@@ -33,6 +33,6 @@ pub fn shorter_rest(night: Night, now: Minute) -> Minute? {
   rests_until = try night.duty.rests_until
   var without_rest = night
   without_rest.duty.rests_until = none
-  needed_at = try round.plan(without_rest, now).steps.first()?.start
+  needed_at = try round.plan(without_rest, now).errands().first()?.start()
   if needed_at < rests_until { needed_at } else { none }
 }

@@ -1,5 +1,6 @@
 // The round as the attendant reads it, with the stops in among the visits.
 import ./clock { Minute }
+import ./errands { Errand }
 import ./jobs
 import ./night { Night }
 import ./passenger { Berth, Breakfast, Chore }
@@ -7,7 +8,7 @@ import ./round { Round }
 import ./timetable { Stop }
 import ./visits { Visit }
 
-pub type Entry = visit(Visit) | stop(Stop)
+pub type Entry = errand(Errand) | stop(Stop)
 
 // The stops that she hasn't yet reached, unless the train has made up time since the last report.
 pub fn stops_ahead(night: Night, now: Minute) -> List<Stop> {
@@ -24,12 +25,12 @@ pub fn leaving_at(night: Night, stop: Stop) -> Int {
 pub fn is_divide(night: Night, stop: Stop) -> Bool { night.timetable.divide()?.id == stop.id }
 
 // A stop is left out if nothing happens there.
-pub fn entries(night: Night, visits: [Visit], now: Minute) -> List<Entry> {
+pub fn entries(night: Night, errands: [Errand], now: Minute) -> List<Entry> {
   stops =
     stops_ahead(night, now).filter(stop => leaving_at(night, stop) > 0 or is_divide(night, stop))
-  all = stops.map(stop => Entry.stop(stop)) + visits.map(visit => Entry.visit(visit))
+  all = stops.map(stop => Entry.stop(stop)) + errands.map(errand => Entry.errand(errand))
   all.sorted_by(entry => match entry {
-    :visit(visit) => visit.start
+    :errand(errand) => errand.start()
     :stop(stop) => night.earliest(stop)
   })
 }
@@ -38,7 +39,8 @@ pub fn entries(night: Night, visits: [Visit], now: Minute) -> List<Entry> {
 pub fn Entry.id(self) -> Text {
   match self {
     :stop(stop) => "stop {stop.id}"
-    :visit(visit) => {
+    :errand(:call(call)) => "call {call.stop.id}"
+    :errand(:visit(visit)) => {
       job = visit.steps[0].job
       "{job.chore.name} {visit.door.car.name} {visit.door.compartment} {job.berth.bunk.name}"
     }
@@ -80,18 +82,23 @@ pub fn done(night: Night) -> List<Done> {
   found.sorted_by(it => -it.at)
 }
 
-// The visit that has been next since her last tick, if the divide or a lack of time has put other
-// jobs in its place. The plan never knows that she has begun a visit, so she may be at its door.
-pub fn overtaken(night: Night, next: Visit, now: Minute) -> Visit? {
-  last_tick = min(done(night).first()?.at else 0, now)
+// The errand that has been next since her last tick, if the divide or a lack of time has put
+// another in its place. The plan never knows that she has begun one, so she may be at its door.
+pub fn overtaken(night: Night, next: Errand, now: Minute) -> Errand? {
+  var minute = min(done(night).first()?.at else 0, now)
 
-  // The divide can give her time back, so the next visit may have changed back and forth around it.
-  divided_at = night.timetable.divide()?.expected(night.delay) else last_tick
-  minutes = [last_tick, divided_at, divided_at + 1].filter(it => last_tick <= it <= now)
-  for minute in minutes {
-    earlier = visits.gather(round.steps_as_of(night, now, minute)).first() else continue
-    is_part_of_it = next.steps.all(step => earlier.steps.any(other => other.job == step.job))
-    if not is_part_of_it { return earlier }
+  // A call or the divide can change what's next back and forth, so this looks at each minute until
+  // the train is past its last stop and her rest is over, after which the order is settled.
+  last_stop = night.timetable.stops.last()?.expected(night.delay) else minute
+  settled_at = max(minute, max(last_stop, night.duty.rests_until else minute) + 1)
+  divided_at = night.timetable.divide().map(stop => stop.expected(night.delay) + 1) else now
+  while minute <= min(now, settled_at) {
+    earlier = round.errands_as_of(night, now, minute).first() else return none
+    if not next.is_part_of(earlier) { return earlier }
+
+    // Until an errand is due, only the divide can change it.
+    minute =
+      max(minute + 1, min(earlier.start(), if minute < divided_at { divided_at } else { now }))
   }
 
   none

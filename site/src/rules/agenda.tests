@@ -1,10 +1,6 @@
-import ./helpers { Guest, at, berth, booking, chur, davos, empty_night, night_of }
+import ./helpers { Guest, at, berth, booking, chur, davos, empty_night, first_errand, night_of }
 import ./night { Margin }
 import ./timetable { Car }
-
-fn first_visit(night: Night, now: Minute) -> Visit? {
-  visits.gather(round.plan(night, now).steps).first()
-}
 
 type Hold = Int where 0 <= it <= 20
 
@@ -22,7 +18,7 @@ test "a visit is doubted just when it has a job that wasn't next all the while" 
   night.duty.has_relief = has_relief
   night.duty.margin = margin
   for hold in holds[..min(holds.size, 8)] {
-    start = (first_visit(night, now) else break).start
+    start = (first_errand(night, now) else break).start()
     var watched = copy night
     if start + hold > at("07:40") {
       for job in round.plan(night, start + hold).left_undone {
@@ -31,11 +27,14 @@ test "a visit is doubted just when it has a job that wasn't next all the while" 
     }
 
     minutes = [now] + List.filled_by(hold + 1, late => start + late)
-    seen = minutes.filter_map(minute => first_visit(watched, minute))
+    seen = minutes.filter_map(minute => first_errand(watched, minute))
     now = start + hold
-    next = first_visit(night, now) else break
-    was_next =
-      seen.all(shown => next.steps.all(step => shown.steps.any(other => other.job == step.job)))
+    next = first_errand(night, now) else break
+    was_next = seen.all(shown => match next {
+      :visit(visit) => visit.steps.all(step => shown.steps().any(other => other.job == step.job))
+      :call(call) => shown is :call(other) and other.stop == call.stop
+    })
+
     expect (overtaken(night, next, now) is none) == was_next
     next.tick_off(edit night, now)
   }
@@ -47,13 +46,14 @@ test "a visit is doubted if the divide has given it back its place" {
   for (place, name) in [(berth(:front, 1), "Ann"), (berth(:rear, 1), "Cy")] {
     night.board(place, booking(name, chur, 30))
     night.tick(place, :knock, at("06:55"))
+    night.see_off(place, at("06:55"))
   }
 
   night.board(berth(:front, 2), booking("Bo", davos, 85))
-  expect first_visit(night, at("07:30"))?.door == berth(:front, 2).door
-  next = first_visit(night, at("07:31")) else panic("no visit is left")
-  expect next.door == berth(:front, 1).door
-  expect overtaken(night, next, at("07:31"))?.door == berth(:front, 2).door
+  expect first_errand(night, at("07:30"))?.door() == berth(:front, 2).door
+  next = first_errand(night, at("07:31")) else panic("no visit is left")
+  expect next.door() == berth(:front, 1).door
+  expect overtaken(night, next, at("07:31"))?.door() == berth(:front, 2).door
 }
 
 // Bo's knock is first until 07:30 and again from 07:35, but in between she's sent for the bedding.
@@ -62,12 +62,13 @@ test "a knock is doubted if another visit was next just after the divide" {
   for place in [berth(:front, 1), berth(:rear, 1)] {
     night.board(place, booking("Guest", chur, 30))
     night.tick(place, :knock, at("07:30"))
+    night.see_off(place, at("07:30"))
   }
 
   night.board(berth(:front, 2), booking("Bo", davos, 83))
-  expect first_visit(night, at("07:30"))?.door == berth(:front, 2).door
-  expect first_visit(night, at("07:31"))?.door == berth(:front, 1).door
-  next = first_visit(night, at("07:35")) else panic("no visit is left")
-  expect next.door == berth(:front, 2).door
-  expect overtaken(night, next, at("07:35"))?.door == berth(:front, 1).door
+  expect first_errand(night, at("07:30"))?.door() == berth(:front, 2).door
+  expect first_errand(night, at("07:31"))?.door() == berth(:front, 1).door
+  next = first_errand(night, at("07:35")) else panic("no visit is left")
+  expect next.door() == berth(:front, 2).door
+  expect overtaken(night, next, at("07:35"))?.door() == berth(:front, 1).door
 }

@@ -1,8 +1,10 @@
 // Short ways to write a night in a test.
 import time
-import ./clock { TimetableMinute }
+import ./clock { Minute, TimetableMinute }
+import ./errands { Errand }
 import ./night { Duty, Night }
 import ./passenger { Berth, Booking, Breakfast, Bunk, Compartment, Door, Notice }
+import ./round
 import ./timetable { Car, Stop }
 
 pub const aach = 1
@@ -63,4 +65,8 @@ pub fn night_of(guests: [Guest], her_car: Car) -> Night {
   }
 
   night
+}
+
+pub fn first_errand(night: Night, now: Minute) -> Errand? {
+  round.plan(night, now).errands().first()
 }

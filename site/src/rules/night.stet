@@ -85,6 +85,12 @@ pub fn Night.stop_of(self, passenger: Passenger) -> Stop {
 
 pub fn Night.earliest(self, stop: Stop) -> Minute { @timetable.earliest(stop, @delay) }
 
+pub fn Night.her_car_reaches(self, stop: Stop) -> Bool {
+  claim result == (stop.only_car is none or stop.only_car == @duty.her_car)
+
+  stop.only_car != @duty.her_car.other()
+}
+
 pub fn Night.has_divided(self, now: Minute) -> Bool {
   claim result == (@timetable.divide() is some(divide) and now > divide.arrival + @delay.minutes)
 

@@ -12,6 +12,9 @@ pub type Bunk is Json = lower | middle | upper
 pub data Door is Json { car: Car, compartment: Compartment }
 pub data Berth is Json { door: Door, bunk: Bunk }
 
+// Sorts berths by car, compartment and bunk from the lowest.
+pub fn Berth.place(self) -> (Int, Int, Int) { (Int(@door.car), @door.compartment, Int(@bunk)) }
+
 // Every berth in a car, from its first compartment to its last.
 pub fn berths_in(car: Car) -> List<Berth> {
   claim every berth in result { berth.door.car == car }

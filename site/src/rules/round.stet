@@ -1,13 +1,16 @@
 // Plans the rest of the night. The plan is worked out afresh from what's still owed, and is never
 // saved, so a new delay has no old plan to get mixed up with.
+import ./calls { Call, are_in_turn, calls_left }
 import ./clock { Minute }
 import ./conflicts { Conflict }
+import ./errands { Errand }
 import ./jobs { Job, is_waiting, times_listed }
 import ./night { Margin, Night }
 import ./passenger { Berth, Chore }
 import ./schedule { Step, is_busy_until, is_put_off, longest_run, over_at, ready_for }
 import ./timetable { Delay, Lateness }
 import ./visits
+import ./waiting
 
 // How long after the divide she may be ticking off a visit that it has since put out of her reach.
 const minutes_to_get_back = 10
@@ -15,12 +18,16 @@ const minutes_to_get_back = 10
 pub data Round {
   // What's left for her to do, in order and with its times.
   steps: List<Step>,
+  // The stops at which she has people to see off, in order and with their times.
+  calls: List<Call>,
   // What's left to the colleague who takes over the other car, in the order that they're to do it.
   handover: List<Job>,
   // The trays and bedding of hers that the divide has put out of her reach.
   left_undone: List<Job>,
   conflicts: List<Conflict>,
 }
+
+pub fn Round.errands(self) -> List<Errand> { errands.in_order(@steps, @calls) }
 
 spec fn times_planned(round: Round, berth: Berth, chore: Chore) -> Int {
   times_hers(round, berth, chore) + times_listed(round.handover, berth, chore)
@@ -147,11 +154,30 @@ pub fn plan(night: Night, now: Minute) -> Round {
     result.steps[at].start >= ready_for(result.steps[at - 1], result.steps[at])
   }
 
-  claim lets_them_sleep(result.steps, night.duty.margin)
+  // No job is planned during a call, or the walk to it or from it, and nor is another call.
+  claim every step in result.steps { schedule.fits(step.job, step.start, result.calls) }
+  claim are_in_turn(result.calls)
+
+  // Everyone for a stop that her car reaches has been seen off, or else is in exactly one call.
+  claim every berth, passenger in night.passengers {
+    spec only_car = night.stop_of(passenger).only_car
+    spec is_hers = only_car is none or only_car == night.duty.her_car
+    result.calls.sum(call => call.berths.count(it => it == berth))
+      == if is_hers and passenger.service.seen_off_at is none { 1 } else { 0 }
+  }
+
+  // That call is at their own stop, and at the door of her car. No call is for nobody.
+  claim every call in result.calls {
+    call.car == night.duty.her_car and not call.berths.is_empty() and every berth in call.berths {
+      night.passengers.get(berth) is some(passenger) and night.stop_of(passenger) == call.stop
+    }
+  }
+
+  claim lets_them_sleep(result.steps, result.calls, night.duty.margin)
 
   // However far behind she is, each passenger's jobs come in order, and hers before the
   // colleague's.
-  claim serves_in_order(result.steps, max(now, night.duty.rests_until else now))
+  claim serves_in_order(result.steps, result.calls, max(now, night.duty.rests_until else now))
   claim every step in result.steps {
     every job in result.handover { not jobs.comes_before(job, step.job) }
   }
@@ -163,7 +189,7 @@ pub fn plan(night: Night, now: Minute) -> Round {
   // A job is late only if she won't have had an idle minute since she was free to begin.
   claim every at in 0..result.steps.size {
     over_at(result.steps[at]) <= result.steps[at].job.due
-      or is_busy_until(result.steps, at, max(now, night.duty.rests_until else now))
+      or is_busy_until(result.steps, at, result.calls, max(now, night.duty.rests_until else now))
   }
 
   from = max(now, night.duty.rests_until else now)
@@ -173,16 +199,24 @@ pub fn plan(night: Night, now: Minute) -> Round {
 
   // Each passenger's jobs can be put in order because their deadlines are.
   proof jobs.deadlines_are_in_order(night, in_reach)
-  steps = arrange(in_reach, night.duty.margin, from)
-  Round { conflicts: conflicts.find(night, steps, handover, now), steps, handover, left_undone }
+  (steps, calls) = arrange_with_calls(in_reach, calls_left(night, from), night.duty.margin, from)
+  Round {
+    conflicts: conflicts.find(night, steps, handover, now),
+    steps,
+    calls,
+    handover,
+    left_undone,
+  }
 }
 
-// The jobs that are hers now, in the order that they had when the clock showed `earlier`. One
+// Her jobs and calls, in the order that they had when the clock showed `earlier`. A job
 // that's left undone is among them only while she could still be on her way back from it.
-pub fn steps_as_of(night: Night, now: Minute, earlier: Minute) -> List<Step> {
+pub fn errands_as_of(night: Night, now: Minute, earlier: Minute) -> List<Errand> {
   (hers, _) = share_out(night, jobs.outstanding(night), night.sharing_delay(now))
   (in_reach, _) = set_aside(night, hers, max(earlier, now - minutes_to_get_back))
-  arrange(in_reach, night.duty.margin, max(earlier, night.duty.rests_until else earlier))
+  from = max(earlier, night.duty.rests_until else earlier)
+  (steps, calls) = arrange_with_calls(in_reach, calls_left(night, from), night.duty.margin, from)
+  errands.in_order(steps, calls)
 }
 
 // Whether this job's berth is in her own car, and so is its passenger if the job needs them.
@@ -192,21 +226,21 @@ spec fn is_at_hand(night: Night, job: Job) -> Bool {
 }
 
 // Nobody is disturbed sooner than they need to be. Each job is aimed at its deadline, less her
-// margin and up to 15 minutes to share a visit. It ends sooner only if the next has to follow at
-// once, and then by no more than the round's work could take.
-spec fn lets_them_sleep(steps: [Step], margin: Int) -> Bool {
+// margin and up to 15 minutes to share a visit. It ends sooner only if the next job or a call has
+// to follow, and then by no more than the round's work could take.
+spec fn lets_them_sleep(steps: [Step], calls: [Call], margin: Int) -> Bool {
   opaque
   every at in 0..steps.size {
     visits.is_aimed_well(steps[at], margin)
-      and is_put_off(steps, at)
-      and over_at(steps[at]) >= steps[at].aim - longest_run(steps.size)
+      and is_put_off(steps, at, calls)
+      and over_at(steps[at]) >= steps[at].aim - longest_run(steps.size, calls)
   }
 }
 
 // A passenger is woken, fed, asked for their bedding and moved, in that order. The one exception is
 // a move that's due before she could be through with her work, which may go ahead of the tray and
 // the bedding.
-spec fn serves_in_order(steps: [Step], from: Minute) -> Bool {
+spec fn serves_in_order(steps: [Step], calls: [Call], from: Minute) -> Bool {
   opaque
   every later in 0..steps.size {
     every at in 0..later {
@@ -216,7 +250,7 @@ spec fn serves_in_order(steps: [Step], from: Minute) -> Bool {
           | (:tray, :tray | :bedding | :move)
           | (:bedding, :bedding | :move)
           | (:move, :move) => true
-        (:move, :tray | :bedding) => first.due < from + longest_run(steps.size)
+        (:move, :tray | :bedding) => first.due < from + longest_run(steps.size, calls)
         else => false
       }
     }
@@ -351,7 +385,41 @@ fn in_note_order(theirs: [Job]) -> List<Job> {
   )
 }
 
-fn arrange(owed: [Job], margin: Margin, from: Minute) -> List<Step> {
+// Fits the work around the calls, which wait if a knock or a move would otherwise be late.
+fn arrange_with_calls(
+  owed: [Job],
+  calls: [Call],
+  margin: Margin,
+  from: Minute,
+) -> (List<Step>, List<Call>) {
+  steps = arrange(owed, calls, margin, from)
+  if not is_late_after_a_call(steps, calls) { return (steps, calls) }
+
+  // The knocks and moves are planned by themselves, so that no tray or bedding has a say in how
+  // long a call waits.
+  vital = owed.filter(job => job.chore.is_vital())
+  var queue = arrange(vital, calls, margin, from)
+  if is_late_after_a_call(queue, calls) { queue = arrange(vital, [], margin, from) }
+  wait = waiting.wait_for(queue, calls, from)
+  rest =
+    queue[wait.steps.size..].map(step => step.job) + owed.filter(job => not job.chore.is_vital())
+  (wait.steps + arrange(rest, wait.calls, margin, wait.until, queue: queue), wait.calls)
+}
+
+fn is_late_after_a_call(steps: [Step], calls: [Call]) -> Bool {
+  first = calls.first() else return false
+  steps.any(step => step.job.chore.is_vital() and step.is_late() and step.start > first.start)
+}
+
+// Fits the work around calls whose times are settled.
+fn arrange(
+  owed: [Job],
+  calls: [Call],
+  margin: Margin,
+  from: Minute,
+  queue: [Step] = [],
+) -> List<Step> {
+  proved require are_in_turn(calls)
   proved require every first in owed {
     every second in owed {
       not jobs.comes_before(first, second) or first.due <= second.due
@@ -361,15 +429,16 @@ fn arrange(owed: [Job], margin: Margin, from: Minute) -> List<Step> {
   claim is_permutation(result.map(step => step.job), owed)
   claim every step in result { owed.has(step.job) and step.start >= from }
   claim every at in 1..result.size { result[at].start >= ready_for(result[at - 1], result[at]) }
-  claim lets_them_sleep(result, margin)
-  claim serves_in_order(result, from)
+  claim every step in result { schedule.fits(step.job, step.start, calls) }
+  claim lets_them_sleep(result, calls, margin)
+  claim serves_in_order(result, calls, from)
   claim every at in 0..result.size {
-    over_at(result[at]) <= result[at].job.due or is_busy_until(result, at, from)
+    over_at(result[at]) <= result[at].job.due or is_busy_until(result, at, calls, from)
   }
 
   steps = visits.aimed(owed, margin)
-  rush_until = rush_needed(steps, from)
-  ordered = visits.in_order(steps, rush_until)
+  rush_until = rush_needed(steps, calls, from, queue)
+  ordered = visits.in_order(steps, rush_until, queue)
   proof permutation_map(ordered, steps, step => step.job)
 
   // Only a rush takes a job out of its turn, and a knock is rushed whenever its move is.
@@ -378,21 +447,21 @@ fn arrange(owed: [Job], margin: Margin, from: Minute) -> List<Step> {
       if jobs.comes_before(ordered[later].job, ordered[at].job) {
         ordered[at].job.chore == :move
           and ordered[later].job.chore != :knock
-          and ordered[at].job.due < from + longest_run(ordered.size)
+          and ordered[at].job.due < from + longest_run(ordered.size, calls)
       }
     }
   }
 
-  arranged = schedule.timed(ordered, from)
+  arranged = schedule.timed(ordered, calls, from)
 
   // No job that follows an unrushed one has an earlier aim, so none can drag it far forward.
   prove every at in 0..arranged.size {
     if not visits.is_rushed(arranged[at].job, rush_until) {
-      over_at(arranged[at]) >= arranged[at].aim - longest_run(arranged.size)
+      over_at(arranged[at]) >= arranged[at].aim - longest_run(arranged.size, calls)
     }
   } by {
     if not visits.is_rushed(arranged[at].job, rush_until) {
-      schedule.is_near_its_aim(arranged, at, arranged[at].aim)
+      schedule.is_near_its_aim(arranged, at, calls, arranged[at].aim)
     }
   }
 
@@ -401,28 +470,31 @@ fn arrange(owed: [Job], margin: Margin, from: Minute) -> List<Step> {
 
 // When she's short of time, knocks and moves go ahead of trays and bedding. This finds the latest
 // deadline that needs such a rush, so that later sleepers aren't woken early for nothing.
-fn rush_needed(steps: [Step], from: Minute) -> Minute? {
+fn rush_needed(steps: [Step], calls: [Call], from: Minute, queue: [Step]) -> Minute? {
+  proved require are_in_turn(calls)
   proved require every step in steps { step.aim <= step.job.due }
-  claim if result is some(until) { until < from + longest_run(steps.size) }
+  claim if result is some(until) { until < from + longest_run(steps.size, calls) }
 
   var rush_until: Minute? = none
   loop {
     decreases (
       if rush_until is none { 1 } else { 0 },
-      from + longest_run(steps.size) - (rush_until else from),
+      from + longest_run(steps.size, calls) - (rush_until else from),
     )
 
-    ordered = visits.in_order(steps, rush_until)
+    ordered = visits.in_order(steps, rush_until, queue)
     prove every step in ordered { step.aim <= step.job.due }
-    trial = schedule.timed(ordered, from)
+    trial = schedule.timed(ordered, calls, from)
 
     // A job is late only in a run of work that began at `from`, so a rush can't reach beyond that.
     prove every at in 0..trial.size {
       if over_at(trial[at]) > trial[at].job.due {
-        trial[at].job.due < from + longest_run(steps.size)
+        trial[at].job.due < from + longest_run(steps.size, calls)
       }
     } by {
-      if over_at(trial[at]) > trial[at].job.due { schedule.busy_run_is_over(trial, at, from) }
+      if over_at(trial[at]) > trial[at].job.due {
+        schedule.busy_run_is_over(trial, at, calls, from)
+      }
     }
 
     missed = trial.filter(step => step.job.chore.is_vital() and step.is_late())

@@ -10,7 +10,8 @@ fn round(night: Night, now: Str) -> List<Text> {
   })
 }
 
-expect plan(empty_night(), 0) == Round { steps: [], handover: [], left_undone: [], conflicts: [] }
+expect plan(empty_night(), 0)
+  == Round { steps: [], calls: [], handover: [], left_undone: [], conflicts: [] }
 
 test "people who share a compartment share its visits" {
   var night = empty_night()
@@ -59,10 +60,10 @@ test "a move goes ahead of its passenger's tray and bedding only when it would b
     == ["07:22 knock Ann", "07:23 move Ann", "07:27 tray Ann", "07:29 bedding Ann"]
 }
 
-test "a job that's overdue stays in the round" {
+test "a job that's overdue stays in the round, where bedding follows the call" {
   var night = empty_night()
   night.board(berth(:front, 1), booking("Ann", aach, 30))
-  expect round(night, "11:00") == ["11:00 knock Ann", "11:01 bedding Ann"]
+  expect round(night, "11:00") == ["11:00 knock Ann", "11:06 bedding Ann"]
 }
 
 test "nothing is planned during her rest" {

@@ -1,5 +1,5 @@
 // A route with slack on every leg, for the tests of what happens around the divide.
-import ./helpers { at, empty_night }
+import ./helpers { at, berth, booking, empty_night }
 import ./night { Night }
 import ./timetable { Stop }
 
@@ -24,5 +24,20 @@ pub fn basel_route() -> Night {
     made.put_stop(stop) catch _ { panic("the timetable was refused") }
   }
 
+  made
+}
+
+// Ann is in 1/1, for Aach.
+pub fn ann_for_aach(eats: Bool = false) -> Night {
+  var made = basel_route()
+  made.board(berth(:front, 1), booking("Ann", aach, 30, eats: eats))
+  made
+}
+
+// Ann has been woken, and has given up her bedding.
+pub fn ann_ready_to_leave() -> Night {
+  var made = ann_for_aach()
+  made.tick(berth(:front, 1), :knock, at("05:05"))
+  made.tick(berth(:front, 1), :bedding, at("05:30"))
   made
 }

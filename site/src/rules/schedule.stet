@@ -1,4 +1,5 @@
 // Gives times to jobs that are already in order, for one attendant who does one thing at a time.
+import ./calls { Call, are_in_turn }
 import ./clock { Minute }
 import ./jobs { Job }
 import ./passenger { Door }
@@ -29,9 +30,49 @@ pub fn Step.then(self, next: Step) -> Minute {
   @end() + minutes_to_walk(@job.berth.door, next.job.berth.door)
 }
 
+// When she could be at the door for this call, after this step.
+pub fn Step.back_for(self, call: Call) -> Minute {
+  claim result == over_at(self) + walk_to(@job, call)
+
+  @end() + call.minutes_from(@job.berth.door)
+}
+
+// The soonest that this step can start after this call.
+pub fn Step.soonest_after(self, call: Call) -> Minute {
+  claim result == call.start + 3 + walk_to(@job, call)
+
+  call.end() + call.minutes_from(@job.berth.door)
+}
+
+fn Step.overlaps(self, call: Call) -> Bool {
+  @back_for(call) > call.start and @start < @soonest_after(call)
+}
+
 // A knock takes 1 minute, a tray or bedding 2, and a move 4.
-pub spec fn over_at(step: Step) -> Int {
-  step.start + if step.job.chore == :knock { 1 } else if step.job.chore == :move { 4 } else { 2 }
+spec fn length_of(job: Job) -> Int {
+  if job.chore == :knock { 1 } else if job.chore == :move { 4 } else { 2 }
+}
+
+pub spec fn over_at(step: Step) -> Int { step.start + length_of(step.job) }
+
+// The door is a minute from her car's compartments, and 2 from the other's.
+pub spec fn walk_to(job: Job, call: Call) -> Int {
+  if job.berth.door.car == call.car { 1 } else { 2 }
+}
+
+// Whether a job that starts then leaves her this call's 3 minutes, and the walk between them.
+pub spec fn is_clear_of(job: Job, start: Int, call: Call) -> Bool {
+  start + length_of(job) + walk_to(job, call) <= call.start
+    or start >= call.start + 3 + walk_to(job, call)
+}
+
+pub spec fn fits(job: Job, start: Int, calls: [Call]) -> Bool {
+  every call in calls { is_clear_of(job, start, call) }
+}
+
+// Whether the calls keep this job from starting at any minute from `first` to `last`.
+spec fn is_blocked(job: Job, first: Int, last: Int, calls: [Call]) -> Bool {
+  every start in first..=last { not fits(job, start, calls) }
 }
 
 // When she has finished `step` and walked to `next`, which takes a minute, or 2 between cars.
@@ -40,43 +81,83 @@ pub spec fn ready_for(step: Step, next: Step) -> Int {
   over_at(step) + if here.car != there.car { 2 } else if here != there { 1 } else { 0 }
 }
 
-// Whether she works without an idle minute from `from` until this step.
-pub spec fn is_busy_until(steps: [Step], at: Int, from: Minute) -> Bool {
-  every earlier in 0..=at { steps[earlier].start == free_at(steps, earlier, from) }
+// Whether she starts each step from `from` until this one as soon as the calls let her.
+pub spec fn is_busy_until(steps: [Step], at: Int, calls: [Call], from: Minute) -> Bool {
+  every earlier in 0..=at {
+    is_prompt(steps[earlier], free_at(steps, earlier, from), calls)
+  }
 }
 
-spec fn free_at(steps: [Step], at: Int, from: Minute) -> Int {
+pub spec fn is_prompt(step: Step, free: Int, calls: [Call]) -> Bool {
+  step.start >= free and is_blocked(step.job, free, step.start - 1, calls)
+}
+
+pub spec fn free_at(steps: [Step], at: Int, from: Minute) -> Int {
   if at == 0 { from } else { ready_for(steps[at - 1], steps[at]) }
 }
 
-// Whether this step is left until its aim, or else until the next one has to start.
-pub spec fn is_put_off(steps: [Step], at: Int) -> Bool {
-  over_at(steps[at]) >= steps[at].aim
-    or (at + 1 < steps.size and ready_for(steps[at], steps[at + 1]) == steps[at + 1].start)
+// Whether, as far as the calls allow, this step is left until its aim or the next follows at once.
+pub spec fn is_put_off(steps: [Step], at: Int, calls: [Call]) -> Bool {
+  step = steps[at]
+  if is_blocked(step.job, step.start + 1, step.aim - length_of(step.job), calls) { return true }
+  next = steps.get(at + 1) else return false
+  is_prompt(next, ready_for(step, next), calls)
+    or is_blocked(step.job, step.start + 1, step.start + next.start - ready_for(step, next), calls)
 }
 
-// The longest that this many jobs could take, if each were a move with a walk between the cars.
-pub spec fn longest_run(count: Int) -> Int { 6 * count }
+// The longest that this many jobs could take, if each were a move with a walk between the cars. A
+// call adds its 3 minutes, two walks, and a wait that's too short for a move.
+pub spec fn longest_run(count: Int, calls: [Call]) -> Int { 6 * count + 10 * calls.size }
 
-pub proof fn busy_run_is_over(steps: [Step], at: Int, from: Minute) {
-  require 0 <= at < steps.size, is_busy_until(steps, at, from)
-  claim over_at(steps[at]) <= from + longest_run(at + 1)
+// How many of the minutes before this one are among the 10 around a call.
+spec fn lost_before(minute: Int, calls: [Call]) -> Int {
+  claim 0 <= result <= 10 * calls.size
 
-  if at > 0 { busy_run_is_over(steps, at - 1, from) }
+  calls.sum(call => max(0, min(10, minute - (call.start - 5))))
 }
 
-// A step is brought forward only by the time that the steps after it take.
-pub proof fn is_near_its_aim(steps: [Step], at: Int, aim: Minute) {
+proof fn lost_time_grows(first: Int, last: Int, calls: [Call]) {
+  require first <= last
+  claim lost_before(first, calls) <= lost_before(last, calls)
+}
+
+proof fn blocked_time_is_lost(job: Job, first: Int, last: Int, calls: [Call]) {
+  require first <= last + 1, is_blocked(job, first, last, calls)
+  claim lost_before(last + 1, calls) - lost_before(first, calls) >= last + 1 - first
+  decreases last + 1 - first
+
+  if first <= last { blocked_time_is_lost(job, first, last - 1, calls) }
+}
+
+pub proof fn busy_run_is_over(steps: [Step], at: Int, calls: [Call], from: Minute) {
+  require 0 <= at < steps.size, is_busy_until(steps, at, calls, from)
+  claim over_at(steps[at]) <= from + 6 * (at + 1) + lost_before(steps[at].start, calls)
+
+  blocked_time_is_lost(steps[at].job, free_at(steps, at, from), steps[at].start - 1, calls)
+  if at > 0 {
+    busy_run_is_over(steps, at - 1, calls, from)
+    lost_time_grows(steps[at - 1].start, free_at(steps, at, from), calls)
+  }
+}
+
+// A step is brought forward only by the time that the steps and the calls after it take.
+pub proof fn is_near_its_aim(steps: [Step], at: Int, calls: [Call], aim: Minute) {
   require 0 <= at < steps.size
-  require every later in at..steps.size { is_put_off(steps, later) and steps[later].aim >= aim }
-  claim over_at(steps[at]) >= aim - longest_run(steps.size - at - 1)
+  require every later in at..steps.size {
+    is_put_off(steps, later, calls) and steps[later].aim >= aim
+  }
+
+  claim over_at(steps[at])
+    >= aim - longest_run(steps.size - at - 1, calls) + lost_before(steps[at].start + 1, calls)
   decreases steps.size - at
 
-  if at + 1 < steps.size { is_near_its_aim(steps, at + 1, aim) }
+  if at + 1 < steps.size { is_near_its_aim(steps, at + 1, calls, aim) }
 }
 
-// Starts each step as late as its aim and those after it allow, but none before `from`.
-pub fn timed(ordered: [Step], from: Minute) -> List<Step> {
+// Starts each step as late as its aim, the calls and the steps after it allow, but none before
+// `from`. A step that there's no longer time for before a call follows it.
+pub fn timed(ordered: [Step], calls: [Call], from: Minute) -> List<Step> {
+  proved require are_in_turn(calls)
   claim result.map(step => step.job) == ordered.map(step => step.job)
   claim result.size == ordered.size
   claim every at in 0..result.size {
@@ -84,24 +165,29 @@ pub fn timed(ordered: [Step], from: Minute) -> List<Step> {
   }
 
   // She's never needed before she's free, or in two places at once.
-  claim every step in result { step.start >= from }
+  claim every step in result { step.start >= from and fits(step.job, step.start, calls) }
   claim every at in 1..result.size { result[at].start >= ready_for(result[at - 1], result[at]) }
 
   // Nobody is disturbed sooner than this order needs.
-  claim every at in 0..result.size { is_put_off(result, at) }
+  claim every at in 0..result.size { is_put_off(result, at, calls) }
 
   // A step overruns only if she hasn't had an idle minute since `from`.
   claim every at in 0..result.size {
-    if over_at(result[at]) > result[at].aim { is_busy_until(result, at, from) }
+    if over_at(result[at]) > result[at].aim { is_busy_until(result, at, calls, from) }
   }
 
-  latest = as_late_as_possible(ordered)
+  latest = as_late_as_possible(ordered, calls)
   var steps = latest
   for at in 0..steps.size {
     invariant every done in 0..at {
       steps[done].job == latest[done].job
         and steps[done].aim == latest[done].aim
-        and steps[done].start == max(latest[done].start, free_at(steps, done, from))
+        and fits(steps[done].job, steps[done].start, calls)
+        and if free_at(steps, done, from) <= latest[done].start {
+          steps[done].start == latest[done].start
+        } else {
+          is_prompt(steps[done], free_at(steps, done, from), calls)
+        }
     }
 
     // A step is only pushed later if the one before it was.
@@ -111,32 +197,66 @@ pub fn timed(ordered: [Step], from: Minute) -> List<Step> {
       }
     }
 
-    steps[at].start = max(latest[at].start, soonest(steps, at, from))
+    steps[at] =
+      no_sooner_than(max(latest[at].start, soonest(steps[..at], steps[at], from)), steps[at], calls)
   }
 
   steps
 }
 
-fn soonest(steps: [Step], at: Size, from: Minute) -> Minute {
-  if at == 0 { from } else { steps[at - 1].then(steps[at]) }
+// The soonest that `next` can start after these steps, if no call is in the way.
+pub fn soonest(steps: [Step], next: Step, from: Minute) -> Minute {
+  steps.last()?.then(next) else from
 }
 
-fn as_late_as_possible(ordered: [Step]) -> List<Step> {
+// Starts a step at the first minute from `start` that the calls leave free for it.
+pub fn no_sooner_than(start: Minute, step: Step, calls: [Call]) -> Step {
+  proved require are_in_turn(calls)
+  claim result.job == step.job and result.aim == step.aim
+  claim fits(step.job, result.start, calls) and is_prompt(result, start, calls)
+
+  var moved = Step { ..step, start }
+  for call in calls {
+    if moved.overlaps(call) { moved.start = moved.soonest_after(call) }
+  }
+
+  moved
+}
+
+// Starts a step at the last minute until `start` that the calls leave free for it.
+fn no_later_than(start: Minute, step: Step, calls: [Call]) -> Step {
+  proved require are_in_turn(calls)
+  claim result.job == step.job and result.aim == step.aim and result.start <= start
+  claim fits(step.job, result.start, calls) and is_blocked(step.job, result.start + 1, start, calls)
+
+  var moved = Step { ..step, start }
+  for call in reverse calls {
+    if moved.overlaps(call) { moved.start -= moved.back_for(call) - call.start }
+  }
+
+  moved
+}
+
+fn as_late_as_possible(ordered: [Step], calls: [Call]) -> List<Step> {
+  proved require are_in_turn(calls)
   claim result.size == ordered.size
   claim every at in 0..result.size {
     result[at].job == ordered[at].job
       and over_at(result[at]) <= result[at].aim
-      and is_put_off(result, at)
+      and is_put_off(result, at, calls)
   }
 
   claim every at in 1..result.size { result[at].start >= ready_for(result[at - 1], result[at]) }
 
   var steps: List<Step> = ordered
   for at in reverse 0..steps.size {
-    steps[at].start = steps[at].aim - steps[at].job.chore.minutes
+    var step = copy steps[at]
+    step.start = step.aim - step.job.chore.minutes
     if at + 1 < steps.size {
-      steps[at].start -= max(0, steps[at].then(steps[at + 1]) - steps[at + 1].start)
+      step.start -= max(0, step.then(steps[at + 1]) - steps[at + 1].start)
     }
+
+    steps[at] = no_later_than(step.start, step, calls)
   }
 
   steps

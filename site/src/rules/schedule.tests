@@ -14,7 +14,7 @@ fn starts(from: Str) -> List<Text> {
     step(berth(:rear, 3), :knock, "06:00"),
   ]
 
-  timed(ordered, at(from)).map(it => clock.show(it.start))
+  timed(ordered, [], at(from)).map(it => clock.show(it.start))
 }
 
 test "jobs that are due together are spread backward, with time to walk between doors" {
@@ -26,4 +26,4 @@ test "a late start holds up only as many steps as it has to" {
   expect starts("05:55") == ["05:55", "05:57", "05:58", "06:01", "06:04"]
 }
 
-expect timed([], 0).is_empty()
+expect timed([], [], 0).is_empty()

@@ -86,8 +86,8 @@ pub fn aimed(jobs: [Job], margin: Int) -> List<Step> {
 }
 
 // Visits go by their deadlines, and then along the train. The vital jobs that are due by
-// `rush_until` go ahead of everything else.
-pub fn in_order(steps: [Step], rush_until: Minute?) -> List<Step> {
+// `rush_until` go ahead of everything else, in their order in `queue` or else by deadline.
+pub fn in_order(steps: [Step], rush_until: Minute?, queue: [Step]) -> List<Step> {
   claim is_permutation(result, steps)
   claim every later in 0..result.size {
     every at in 0..later {
@@ -99,17 +99,17 @@ pub fn in_order(steps: [Step], rush_until: Minute?) -> List<Step> {
     every at in 0..later { may_go_before(result[at], result[later], rush_until) }
   }
 
-  steps.sorted_by(step => rank(step, rush_until))
+  steps.sorted_by(step => rank(step, rush_until, queue))
 }
 
 pub spec fn is_rushed(job: Job, rush_until: Minute?) -> Bool {
   job.chore is :knock | :move and rush_until is some(until) and job.due <= until
 }
 
-// A chore goes ahead of one that should come before it at the same door, and is due no later, only
+// A chore goes ahead of one that should come before it at the same berth, and is due no later, only
 // if it alone is rushed.
 pub spec fn may_go_before(first: Step, second: Step, rush_until: Minute?) -> Bool {
-  is_out_of_turn = first.job.berth.door == second.job.berth.door
+  is_out_of_turn = first.job.berth == second.job.berth
     and Int(second.job.chore) < Int(first.job.chore)
     and second.job.due <= first.job.due
     and second.aim <= first.aim
@@ -117,12 +117,19 @@ pub spec fn may_go_before(first: Step, second: Step, rush_until: Minute?) -> Boo
   not is_out_of_turn or (is_rushed(first.job, rush_until) and not is_rushed(second.job, rush_until))
 }
 
-fn rank(step: Step, rush_until: Minute?) -> (Bool, Minute, Int, Int, Int, Int) {
+// A knock's place is never behind that of its passenger's move, whatever the queue.
+fn place_in(queue: [Step], job: Job) -> Int {
+  queue.find_where(step => step.job.berth == job.berth and Int(step.job.chore) >= Int(job.chore))
+    else queue.size
+}
+
+fn rank(step: Step, rush_until: Minute?, queue: [Step]) -> (Bool, Int, Minute, Int, Int, Int, Int) {
   Job { berth, chore, due } = step.job
   goes_first = chore.is_vital() and rush_until is some(until) and due <= until
   deadline = if goes_first { due } else { step.aim }
   (
     not goes_first,
+    if goes_first { place_in(queue, step.job) } else { 0 },
     deadline,
     Int(berth.door.car),
     berth.door.compartment,
@@ -131,7 +138,7 @@ fn rank(step: Step, rush_until: Minute?) -> (Bool, Minute, Int, Int, Int, Int) {
   )
 }
 
-// One call at a door, for at least one job.
+// One stop at a compartment's door, for at least one job.
 pub data Visit { door: Door, start: Minute, end: Minute, steps: List<Step> }
 
 // Whether these steps' knocks, trays and bedding have been noted since `before`, and no other
@@ -139,6 +146,7 @@ pub data Visit { door: Door, start: Minute, end: Minute, steps: List<Step> }
 spec fn are_ticked(steps: [Step], before: Night, after: Night, now: Minute) -> Bool {
   every berth: Berth {
     after.passengers.get(berth)?.booking == before.passengers.get(berth)?.booking
+      and after.seen_off_at(berth) == before.seen_off_at(berth)
       and every chore: Chore {
         spec was = before.done_at(berth, chore)
         if not steps.any(step => step.job.berth == berth and step.job.chore == chore) {

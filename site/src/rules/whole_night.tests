@@ -1,13 +1,15 @@
 // Plays whole nights, with an attendant who does just what the round says.
 import json
 import ./clock { Minute }
-import ./helpers { Guest, aach, at, booking, chur, davos, empty_night, enge, night_of }
+import ./errands { Errand }
+import ./helpers {
+  Guest, aach, at, booking, chur, davos, empty_night, enge, first_errand, night_of,
+}
 import ./jobs { Job }
 import ./night { Margin, Night }
 import ./passenger { Berth, Chore, berths_in }
 import ./round
 import ./timetable { Car, Stop }
-import ./visits
 
 type Late = Int where 0 <= it <= 200
 
@@ -18,19 +20,42 @@ fn catch_up(left_undone: [Job], now: Minute) -> List<Done> {
   left_undone.map(job => Done { berth: job.berth, chore: job.chore, at: now })
 }
 
-// She hears the next of the delays after each visit. With none, no conflict may come up, and
-// nothing may be left undone.
-fn work_through(edit night: Night, delays: [Late]) -> List<Done> {
+// Those whom this errand sees off before they've had their breakfast.
+fn leave_unfed(night: Night, errand: Errand) -> List<Berth> {
+  :call(call) = errand else return []
+  call.berths.filter(place => {
+    guest = night.passengers[place]
+    guest.booking.breakfast is not none and guest.service.fed_at is none
+  })
+}
+
+// She hears the next of the delays after each errand. With none, no conflict may come up, nothing
+// may be left undone and nobody may leave unfed. Returns what she did, and who left unfed.
+fn work_through(edit night: Night, delays: [Late]) -> (List<Done>, List<Berth>) {
+  var unfed = List<Berth>(), seen_off = List<Berth>()
   var done = List<Done>(), now = at("22:00"), heard = 0
   loop {
     planned = round.plan(night, now)
     expect planned.conflicts.is_empty() or not delays.is_empty()
     expect planned.left_undone.is_empty() or not delays.is_empty()
-    visit =
-      visits.gather(planned.steps).first() else return done + catch_up(planned.left_undone, now)
-    now = visit.end
-    for step in visit.steps {
-      night.tick(step.job.berth, step.job.chore, now)
+    errand = planned.errands().first() else {
+      for place, guest in night.passengers {
+        is_hers = night.stop_of(guest).only_car != night.duty.her_car.other()
+        expect seen_off.count(it => it == place) == if is_hers { 1 } else { 0 }
+      }
+
+      return (done + catch_up(planned.left_undone, now), unfed)
+    }
+
+    if errand is :call(call) {
+      seen_off.extend(call.berths)
+      unfed.append(leave_unfed(night, errand))
+      expect (call.start == night.earliest(call.stop) and unfed.is_empty()) or not delays.is_empty()
+    }
+
+    now = errand.end()
+    errand.tick_off(edit night, now)
+    for step in errand.steps() {
       done.push(Done { berth: step.job.berth, chore: step.job.chore, at: now })
     }
 
@@ -63,7 +88,7 @@ test "following the round serves everyone in order and in time" (
   set_time_limit(120s)
   var night = night_of(guests, her_car)
   night.report_delay(late, at("22:00"))
-  done = work_through(edit night, [])
+  (done, _) = work_through(edit night, [])
   divides_at = fastest_arrival(night, chur, late)
   for place, guest in night.passengers {
     arrival = fastest_arrival(night, guest.booking.stop_id, late)
@@ -80,16 +105,17 @@ test "following the round serves everyone in order and in time" (
   }
 }
 
-test "however the delay jumps about, each is woken once and fed once" (
+test "however the delay jumps about, each is woken and seen off once, and fed once or leaves first" (
   guests: List<Guest>,
   delays: List<Late>,
 ) {
   set_time_limit(120s)
   var night = night_of(guests, :front)
-  done = work_through(edit night, delays)
+  (done, unfed) = work_through(edit night, delays)
   for place, guest in night.passengers {
     expect times(done, place, :knock).size == 1
-    expect times(done, place, :tray).size == if guest.booking.breakfast is none { 0 } else { 1 }
+    expect times(done, place, :tray).size + unfed.count(it => it == place)
+      == if guest.booking.breakfast is none { 0 } else { 1 }
   }
 }
 
@@ -100,7 +126,7 @@ test "a full train that empties at one stop can still be woken in time" {
     night.board(place, booking("Guest", aach, 30, eats: true))
   }
 
-  expect work_through(edit night, []).size == 72 * 3
+  expect work_through(edit night, []).0.size == 72 * 3
 }
 
 type FewMinutes = Int where 0 <= it <= 40
@@ -132,9 +158,7 @@ test "her colleague has just the jobs that were in the note when the train divid
         night.report_delay(minutes, now)
         late = minutes
       }
-      :visit => if visits.gather(round.plan(night, now).steps).first() is some(visit) {
-        visit.tick_off(edit night, now)
-      }
+      :visit => if first_errand(night, now) is some(errand) { errand.tick_off(edit night, now) }
       :reload => night = json.decode<Night>(json.encode(night))
     }
 
@@ -211,6 +235,7 @@ test "however far behind she falls, she serves each in order, and no short notic
   night.duty.margin = margin
   night.duty.rests_until = at("05:00") + rest
   var done = List<Done>(), now = at("05:00"), visited = 0, put_aside = List<Job>()
+  var unfed = List<Berth>()
   loop {
     if setbacks.get(visited) is some(setback) {
       now += setback.held_up
@@ -219,12 +244,12 @@ test "however far behind she falls, she serves each in order, and no short notic
 
     planned = round.plan(night, now)
     put_aside.extend(planned.left_undone)
-    visit = visits.gather(planned.steps).first() else {
+    errand = planned.errands().first() else {
       done.append(catch_up(planned.left_undone, now))
       break
     }
 
-    for step in visit.steps {
+    for step in errand.steps() {
       Job { berth, chore, .. } = step.job
       expect (chore == :knock) == times(done, berth, :knock).is_empty()
 
@@ -243,14 +268,16 @@ test "however far behind she falls, she serves each in order, and no short notic
       }
     }
 
-    now = visit.end
-    visit.tick_off(edit night, now)
+    now = errand.end()
+    unfed.append(leave_unfed(night, errand))
+    errand.tick_off(edit night, now)
     visited += 1
   }
 
   for place, guest in night.passengers {
     expect times(done, place, :bedding).size == 1
-    expect times(done, place, :tray).size == if guest.booking.breakfast is none { 0 } else { 1 }
+    expect times(done, place, :tray).size + unfed.count(it => it == place)
+      == if guest.booking.breakfast is none { 0 } else { 1 }
     expect not night.is_in_wrong_car(place, guest)
   }
 }

@@ -24,7 +24,7 @@
 time { padding-top: 0.85rem; font-weight: 600; font-variant-numeric: tabular-nums; text-align: end; }
 .stop time { padding-top: 0.75rem; color: var(--lamp); }
 
-.call {
+.errand {
   display: flex;
   align-items: start;
   gap: 0.8rem;
@@ -32,8 +32,8 @@ time { padding-top: 0.85rem; font-weight: 600; font-variant-numeric: tabular-num
   border-radius: var(--radius);
   background: var(--card);
 }
-.call ul { display: grid; flex: 1; gap: 0.5rem; min-width: 0; }
-.call .door-plate { margin-top: 0.25rem; }
+.errand ul { display: grid; flex: 1; gap: 0.5rem; min-width: 0; }
+.errand .door-plate { margin-top: 0.25rem; }
 .tick { width: 2.5rem; height: 2.5rem; border: 1px dashed var(--input); border-radius: 50%; color: var(--muted-foreground); }
 
 .station { display: flex; flex-wrap: wrap; align-items: baseline; gap: 0 0.7rem; padding: 0.6rem 0 0.8rem; }
@@ -43,7 +43,7 @@ time { padding-top: 0.85rem; font-weight: 600; font-variant-numeric: tabular-num
 
 @media (max-width: 34rem) {
   .agenda { --time-width: 2.7rem; --gutter: 1.4rem; }
-  .call { flex-wrap: wrap; align-items: center; justify-content: space-between; gap: 0.4rem; }
-  .call ul { order: 1; flex-basis: 100%; }
-  .call .door-plate { margin-top: 0; }
+  .errand { flex-wrap: wrap; align-items: center; justify-content: space-between; gap: 0.4rem; }
+  .errand ul { order: 1; flex-basis: 100%; }
+  .errand .door-plate { margin-top: 0; }
 }

@@ -3,33 +3,33 @@ import icons { Icon }
 import ../desk
 import ../rules/agenda
 import ../rules/clock
+import ../rules/errands { Errand }
 import ../rules/night { Night }
 import ../rules/timetable { Stop }
-import ../rules/visits { Visit }
 import ../words
 import ./done_button { DoneButton }
-import ./job_line { JobLine }
+import ./errand_lines { ErrandLines }
 
-pub view AgendaList(visits: [Visit]) {
+pub view AgendaList(errands: [Errand]) {
   <ol class="agenda" aria-label="The rest of the round" tabindex="-1">
-    for entry in agenda.entries(desk.night, visits, desk.now) key entry.id() {
+    for entry in agenda.entries(desk.night, errands, desk.now) key entry.id() {
       match entry {
-        :visit(visit) => <VisitRow visit={visit}/>
+        :errand(errand) => <ErrandRow errand={errand}/>
         :stop(stop) => <StopRow stop={stop}/>
       }
     }
   </ol>
 }
 
-view VisitRow(visit: Visit) {
+view ErrandRow(errand: Errand) {
   <li class="visit">
-    <time>{clock.show(visit.start)}</time>
-    <div class="call">
-      <span class="door-plate">{words.door(desk.night.duty, visit.door)}</span>
-      <ul>
-        for step in visit.steps key (step.job.berth.bunk, step.job.chore) { <JobLine step={step}/> }
-      </ul>
-      <DoneButton visit={visit} class="ghost icon tick"><Icon name={icons.check}/></DoneButton>
+    <time>{clock.show(errand.start())}</time>
+    <div class="errand">
+      <span class="door-plate">
+        if errand.door() is some(door) { {words.door(desk.night.duty, door)} } else { "Call" }
+      </span>
+      <ul><ErrandLines errand={errand}/></ul>
+      <DoneButton errand={errand} class="ghost icon tick"><Icon name={icons.check}/></DoneButton>
     </div>
   </li>
 }

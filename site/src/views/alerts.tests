@@ -59,6 +59,7 @@ test "with no berth free, the prompt stays until they've been walked through" {
     night.board(place, booking("Guest", aach, 30))
     night.tick(place, :knock, at("05:00"))
     night.tick(place, :bedding, at("05:30"))
+    night.see_off(place, at("06:01"))
   }
 
   night.board(berth(:front, 7), booking("Eve", enge, 30))

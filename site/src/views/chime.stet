@@ -11,7 +11,7 @@ var audio: AudioContext? = none
 var screen_lock: WakeLockSentinel? = none
 var is_on = false
 
-live is_visit_due = desk.coming_visits.first() is some(visit) and visit.start <= desk.now
+live is_visit_due = desk.coming_errands.first() is some(errand) and errand.start() <= desk.now
 
 task remind {
   run while @is_on and @is_visit_due
@@ -90,7 +90,7 @@ table why_silent(is_chime_on: Bool, is_practice: Bool) -> Str? {
 }
 
 pub view ChimeWarning() {
-  if why_silent(@is_on, desk.is_practice) is some(reason) and desk.has_own_visit {
+  if why_silent(@is_on, desk.is_practice) is some(reason) and desk.has_own_errand {
     <p class="alert warning silent" role="status"><Icon name={icons.bell_off}/>{reason}</p>
   }
 }

@@ -74,7 +74,14 @@ test "the Round screen says when the chime won't ring for her own night" {
     == ["The chime won't ring for your own night while the practice night is showing."]
 }
 
-type Own = no_night | nobody_aboard | visit_due | all_done | only_the_note | only_left_undone
+type Own =
+  | no_night
+  | nobody_aboard
+  | visit_due
+  | call_due
+  | all_done
+  | only_the_note
+  | only_left_undone
 
 fn dividing_at(arrival: Str) -> Night {
   var night = basel_route()
@@ -89,8 +96,9 @@ fn own_night(kind: Own) -> Night? {
   if kind == :nobody_aboard { return night }
   night.duty.has_relief = kind == :only_the_note
   night.board(here, booking("Ann", if kind == :only_the_note { bern } else { aach }, 30))
-  if kind is :all_done | :only_left_undone { night.tick(here, :knock, at("05:00")) }
-  if kind == :all_done { night.tick(here, :bedding, at("05:30")) }
+  if kind is :call_due | :all_done | :only_left_undone { night.tick(here, :knock, at("05:00")) }
+  if kind is :call_due | :all_done { night.tick(here, :bedding, at("05:30")) }
+  if kind is :all_done | :only_left_undone { night.see_off(here, at("05:41")) }
   night
 }
 
@@ -99,7 +107,7 @@ test "a visit of hers that's due either rings or has a warning, and nothing else
   set_time_limit(240s)
   (kind, shows_own) = (each(Own.all), each(true, false))
   tab = open_own_night(own_night(kind), shows_own: shows_own)
-  visits_due = if kind == :visit_due { 1 } else { 0 }
+  visits_due = if kind is :visit_due | :call_due { 1 } else { 0 }
   expect warnings(tab).size == visits_due
   tab.click("Chime")
   wait(61s)
@@ -110,6 +118,7 @@ test "while she practices, her own night goes by the device's clock" {
   var night = dividing_at("07:01")
   night.board(berth(:rear, 1), booking("Ann", basel, 30))
   night.tick(berth(:rear, 1), :knock, at("06:25"))
+  night.see_off(berth(:rear, 1), at("07:00"))
   tab = open_own_night(night, shows_own: false)
   expect warnings(tab)
     == ["The chime is off, and won't ring for your own night while the practice night is showing."]

@@ -1,10 +1,11 @@
-// The button that ticks a visit off. A wrong tick leaves someone asleep, so it's careful.
+// The button that ticks a visit or a call off. A wrong tick leaves someone asleep, so it's careful.
 import widgets/dialog
 import widgets/toasts
 import ../desk
 import ../rules/agenda
 import ../rules/clock
-import ../rules/visits { Visit }
+import ../rules/errands { Errand }
+import ../rules/passenger { Berth }
 import ../words
 
 // A visit that's further off than this was more likely ticked by mistake than made.
@@ -12,35 +13,39 @@ const suspiciously_early = 10
 
 data Doubt { question: Text, detail: Text }
 
+fn name_at(berth: Berth) -> Text { desk.night.passengers[berth].booking.name }
+
 // Why this tick may not be what she meant, if there's a reason.
-fn doubt_about(visit: Visit) -> Doubt? {
+fn doubt_about(errand: Errand) -> Doubt? {
   night = desk.night
-  door = words.door(night.duty, visit.door)
-  if visit.start - desk.now > suspiciously_early {
+  place = words.place_of(night.duty, errand)
+  if errand.start() - desk.now > suspiciously_early {
     return Doubt {
-      question: "Have you already been to {door}?",
-      detail: "That visit isn't due until {clock.show(visit.start)}. Once it's ticked off, it won't come up again.",
+      question: "Have you already been to {place}?",
+      detail: "That {words.kind_of(errand)} isn't due until {clock.show(errand.start())}. Once it's ticked off, it won't come up again.",
     }
   }
 
-  if desk.coming_visits.first() != visit { return none }
-  earlier = try agenda.overtaken(night, visit, desk.now)
-  work = visit.steps.map(
-    step => "{words.chore(step.job.chore)} {night.passengers[step.job.berth].booking.name}."
-  )
+  if desk.coming_errands.first() != errand { return none }
+  earlier = try agenda.overtaken(night, errand, desk.now)
+  work = match errand {
+    :visit(visit) =>
+      visit.steps.map(step => "{words.chore(step.job.chore)} {name_at(step.job.berth)}.")
+    :call(call) => call.berths.map(berth => "See off {name_at(berth)}.")
+  }
 
-  is_out_of_reach = earlier.steps.any(step => desk.plan.left_undone.has(step.job))
+  is_out_of_reach = earlier.steps().any(step => desk.plan.left_undone.has(step.job))
   cause = if is_out_of_reach { "The train has divided" } else { "Time ran short" }
   Doubt {
-    question: "Is this what you did at {door}?",
-    detail: "{work.join(" ")} {cause}, so this has taken the place of the visit that was next, at {words.door(night.duty, earlier.door)}.",
+    question: "Is this what you did at {place}?",
+    detail: "{work.join(" ")} {cause}, so this has taken the place of the {words.kind_of(earlier)} that was next, at {words.place_of(night.duty, earlier)}.",
   }
 }
 
-action finish(visit: Visit) {
+action finish(errand: Errand) {
   skip if running
 
-  if doubt_about(visit) is some(doubt) {
+  if doubt_about(errand) is some(doubt) {
     asked_about = (desk.is_practice, desk.night)
     is_sure = await dialog.confirm(doubt.question, detail: doubt.detail, accept: "Yes, it's done")
     if not is_sure { return }
@@ -53,16 +58,16 @@ action finish(visit: Visit) {
     }
   }
 
-  desk.finish(visit)
+  desk.finish(errand)
 
   // The next visit slides under her finger, where a double tap would tick it off too.
   await sleep(600ms)
 }
 
-pub view DoneButton(visit: Visit, children: view(), ...button) {
+pub view DoneButton(errand: Errand, children: view(), ...button) {
   <button
-    aria-label="Done: {words.door(desk.night.duty, visit.door)} at {clock.show(visit.start)}"
-    on.click={finish(visit)}
+    aria-label="Done: {words.place_of(desk.night.duty, errand)} at {clock.show(errand.start())}"
+    on.click={finish(errand)}
     ...
   >
     children()

@@ -1,12 +1,12 @@
 import test_tabs { css, wait }
 import ../page_steps { finish_next_visit, next_visit, open_night }
-import ../rules/clock { Minute }
-import ../rules/helpers { Guest, aach, at, berth, bern, booking, empty_night, night_of }
+import ../rules/helpers {
+  Guest, aach, at, berth, bern, booking, empty_night, first_errand, night_of,
+}
 import ../rules/night { Margin, Night }
 import ../rules/passenger { Bunk }
 import ../rules/round
 import ../rules/timetable { Car }
-import ../rules/visits { Visit }
 
 with test_tabs
 
@@ -41,7 +41,7 @@ test "a knock that goes ahead while she's at another door isn't ticked in that v
   tab.click("Done: 1/1 at 05:50")
   wait(1s)
   finish_next_visit(tab)
-  expect next_visit(tab) == "Car 1, compartment 2 | 05:58 | Bedding from Bo"
+  expect next_visit(tab) == "Car 1, compartment 2 | 05:57 | Bedding from Bo"
 }
 
 test "a knock that went ahead is ticked once she says that she made it" {
@@ -49,10 +49,6 @@ test "a knock that went ahead is ticked once she says that she made it" {
   tab.click(css(".next button"))
   tab.click("Yes, it's done")
   expect tab.texts(css(".headcount span"))[0] == "0 asleep"
-}
-
-fn first_visit(night: Night, now: Minute) -> Visit? {
-  visits.gather(round.plan(night, now).steps).first()
 }
 
 type Hold = Int where 0 <= it <= 30
@@ -70,30 +66,32 @@ test "a tap on Done never ticks a job that wasn't in the visit that she set out 
   var night = night_of(guests, her_car), now = at("22:00")
   night.duty.margin = margin
   for pace in paces {
-    now = (first_visit(night, now) else break).start + pace.sets_out_late
-    made = first_visit(night, now) else {
+    now = (first_errand(night, now) else break).start() + pace.sets_out_late
+    made = first_errand(night, now) else {
       expect not round.plan(night, now).left_undone.is_empty()
       return
     }
 
-    now = made.end + pace.kept
+    now = made.end() + pace.kept
 
     // The train divides at 07:30, and she can't be kept in the car that has gone for long after it.
     left_undone = round.plan(night, now).left_undone
-    if made.steps.any(step => left_undone.has(step.job)) { now = min(now, at("07:40")) }
+    if made.steps().any(step => left_undone.has(step.job)) { now = min(now, at("07:40")) }
 
     // The page is opened at a time of day, which has to be in this night.
     if now > at("17:59") { return }
-    shown = first_visit(night, now) else {
-      expect made.steps.all(step => left_undone.has(step.job))
+    shown = first_errand(night, now) else {
+      expect made.steps().all(step => left_undone.has(step.job))
       return
     }
 
-    if shown.steps.any(step => made.steps.all(other => other.job != step.job)) {
+    is_other_call = shown is :call(call) and not (made is :call(it) and it.stop == call.stop)
+    if is_other_call
+        or shown.steps().any(step => made.steps().all(other => other.job != step.job)) {
       tab = open_night(night, clock.show(now))
-      owed = tab.count(css(".job"))
+      owed = tab.count(css(".job, .leaver"))
       tab.click(css(".next button"))
-      expect tab.count(css(".job")) == owed
+      expect tab.count(css(".job, .leaver")) == owed
       return
     }
 

@@ -1,5 +1,5 @@
 import test_tabs { BrowserTab, css, wait }
-import ../page_steps { next_visit, open_night, report_delay }
+import ../page_steps { finish_next_visit, next_visit, open_night, report_delay }
 import ../rules/helpers { at, berth, booking }
 import ../rules/night { Night }
 import ../rules/route { basel_route, bern, zurich }
@@ -89,7 +89,9 @@ test "a tray for someone who was moved is left undone, and says which car they'r
     "Tray for Tom now in car 2 · Cooked with tea",
   ]
 
-  tab.click(css(".next button"))
+  finish_next_visit(tab)
+  tab.click("Next visit")
+  tab.click("Done: Zürich at 08:45")
   expect tab.is_visible("No visit is left, but some jobs were left undone.")
 }
 

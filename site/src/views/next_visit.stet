@@ -4,14 +4,14 @@ import locale
 import ../desk
 import ../rules/agenda
 import ../rules/clock
-import ../rules/visits { Visit }
+import ../rules/errands { Errand }
 import ../words
 import ./done_button { DoneButton }
-import ./job_line { JobLine }
+import ./errand_lines { ErrandLines }
 
-pub view NextVisit(visit: Visit) {
-  live minutes_away = visit.start - desk.now
-  live sleepers = agenda.left_asleep(desk.night, visit)
+pub view NextVisit(errand: Errand) {
+  live minutes_away = errand.start() - desk.now
+  live sleepers = if errand is :visit(visit) { agenda.left_asleep(desk.night, visit) } else { [] }
 
   <section class="next" class.due={@minutes_away <= 0} aria-label="Next visit">
     <header>
@@ -20,22 +20,25 @@ pub view NextVisit(visit: Visit) {
           if @minutes_away <= 0 { "Go now" } else { "In {clock.show_span(@minutes_away)}" }
         </p>
         <h2>
-          "Car {desk.night.duty.number_of(visit.door.car)}, compartment {visit.door.compartment}"
+          match errand {
+            :visit(
+              visit
+            ) => "Car {desk.night.duty.number_of(visit.door.car)}, compartment {visit.door.compartment}"
+            :call(call) => "Call at {call.stop.name}"
+          }
         </h2>
       </div>
-      <time>{clock.show(visit.start)}</time>
+      <time>{clock.show(errand.start())}</time>
     </header>
-    <ul>
-      for step in visit.steps key (step.job.berth.bunk, step.job.chore) { <JobLine step={step}/> }
-    </ul>
+    <ul><ErrandLines errand={errand}/></ul>
     <footer>
       if not @sleepers.is_empty() {
         <p class="hush">
           <Icon name={icons.moon}/>"Go quietly, and let {locale.list(@sleepers)} sleep on."
         </p>
       }
-      <DoneButton visit={visit} class="primary done">
-        <Icon name={icons.check}/>"Done at {words.door(desk.night.duty, visit.door)}"
+      <DoneButton errand={errand} class="primary done">
+        <Icon name={icons.check}/>"Done at {words.place_of(desk.night.duty, errand)}"
       </DoneButton>
     </footer>
   </section>

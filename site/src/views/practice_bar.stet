@@ -5,14 +5,14 @@ import ../desk
 pub view PracticeBar() {
   var is_playing = false
 
-  live next_start = desk.coming_visits.first()?.start
+  live next_start = desk.coming_errands.first()?.start()
 
   task play {
     run while @is_playing
 
     // This marks the place that Undo comes back to.
     desk.set_practice_clock(desk.now)
-    while not desk.coming_visits.is_empty() {
+    while not desk.coming_errands.is_empty() {
       await sleep(250ms)
       desk.play_a_moment()
     }

@@ -15,13 +15,13 @@ pub view RoundScreen() {
   <ChimeWarning/>
   <div class="round">
     <div class="column">
-      if desk.coming_visits.first() is some(visit) {
-        <NextVisit visit={visit}/>
+      if desk.coming_errands.first() is some(errand) {
+        <NextVisit errand={errand}/>
       } else {
         <NothingLeft/>
       }
       <div class="later">
-        <AgendaList visits={desk.coming_visits[min(1, desk.coming_visits.size)..]}/>
+        <AgendaList errands={desk.coming_errands[min(1, desk.coming_errands.size)..]}/>
       </div>
     </div>
     <div class="column">

@@ -49,7 +49,7 @@ view CompartmentWindow(door: Door) {
   <g
     class="window"
     class.lit={@berths.has(:awake)}
-    class.next-door={desk.coming_visits.first()?.door == door}
+    class.next-door={desk.coming_errands.first()?.door() == door}
     data-compartment={door.compartment}
     transform="translate({4 + door.compartment * window_pitch} 40)"
   >
