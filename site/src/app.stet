@@ -12,6 +12,7 @@ import ./views/alerts { Alerts }
 import ./views/berths_screen { BerthsScreen }
 import ./views/chime { ChimeButton }
 import ./views/delay_panel
+import ./views/done_button
 import ./views/done_list
 import ./views/night_switch { NightSwitch }
 import ./views/passenger_form
@@ -27,6 +28,9 @@ const config = site.Config { base: "./", offline: site.Offline { files: ["moon.s
 claim never uses night.Night.untick except [done_list.put_back, passenger_form.apply_box]
 claim never uses night.Night.put_back_aboard except [done_list.put_back]
 claim never uses night.Night.remove_passenger except [passenger_form.remove]
+
+// Nobody is seen off but by her own tick, or by Play in the practice night.
+claim never uses night.Night.see_off except [done_button.tick_off, desk.play_a_moment]
 
 // Every delay that she enters goes through the one place that asks before it takes a divide back.
 claim never uses night.Night.report_delay except [delay_panel.report, sample.sample_night]

@@ -22,13 +22,18 @@ pub fn open_night(night: Night, now: Str) -> BrowserTab {
   tab
 }
 
+pub fn set_clock(tab: BrowserTab, now: Str) {
+  saved = json.decode<Saved>(tab.stored(:unsent, "night-train") else panic("nothing is saved"))
+  tab.store(:unsent, "night-train", json.encode(Saved { ..saved, practice_clock: at(now) }))
+}
+
 // The next visit, as it's shown above the rest.
 pub fn next_visit(tab: BrowserTab) -> Text {
   tab.texts(css(".next h2, .next time, .next .what")).join(" | ")
 }
 
 pub fn finish_next_visit(tab: BrowserTab) {
-  tab.click(css(".next button"))
+  tab.click(css(".next .done"))
   wait(1s)
 }
 

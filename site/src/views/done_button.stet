@@ -1,8 +1,11 @@
-// The button that ticks a visit or a call off. A wrong tick leaves someone asleep, so it's careful.
+// The buttons that tick off a visit, a call or one passenger in it. A wrong tick leaves someone
+// asleep, so they're careful.
+import locale
 import widgets/dialog
 import widgets/toasts
 import ../desk
 import ../rules/agenda
+import ../rules/calls { Call }
 import ../rules/clock
 import ../rules/errands { Errand }
 import ../rules/passenger { Berth }
@@ -15,8 +18,32 @@ data Doubt { question: Text, detail: Text }
 
 fn name_at(berth: Berth) -> Text { desk.night.passengers[berth].booking.name }
 
+fn names_at(berths: [Berth]) -> Text { locale.list(berths.map(berth => name_at(berth))) }
+
+// Why these people may not have left the train, if there's a reason.
+fn doubt_about_leaving(call: Call) -> Doubt? {
+  var reasons = List<Text>()
+  asleep = call.berths.filter(berth => desk.night.passengers[berth].service.woken_at is none)
+  if not asleep.is_empty() {
+    verb = if asleep.size == 1 { "hasn't" } else { "haven't" }
+    reasons.push("{names_at(asleep)} {verb} been woken.")
+  }
+
+  earliest = desk.night.earliest(call.stop)
+  if desk.now < earliest {
+    reasons.push("The train won't be there before {clock.show(earliest)}.")
+  }
+
+  if reasons.is_empty() { return none }
+  Doubt {
+    question: "Have they really left at {call.stop.name}?",
+    detail: "This sees off {names_at(call.berths)}. {reasons.join(" ")}",
+  }
+}
+
 // Why this tick may not be what she meant, if there's a reason.
 fn doubt_about(errand: Errand) -> Doubt? {
+  if errand is :call(call) and doubt_about_leaving(call) is some(doubt) { return doubt }
   night = desk.night
   place = words.place_of(night.duty, errand)
   if errand.start() - desk.now > suspiciously_early {
@@ -42,26 +69,40 @@ fn doubt_about(errand: Errand) -> Doubt? {
   }
 }
 
-action finish(errand: Errand) {
-  skip if running
-
-  if doubt_about(errand) is some(doubt) {
+// Returns false if nothing was ticked off.
+fn tick_off(errand: Errand, maybe_doubt: Doubt?) -> Bool {
+  if maybe_doubt is some(doubt) {
     asked_about = (desk.is_practice, desk.night)
     is_sure = await dialog.confirm(doubt.question, detail: doubt.detail, accept: "Yes, it's done")
-    if not is_sure { return }
+    if not is_sure { return false }
     desk.check_unchanged(asked_about, (desk.is_practice, desk.night)) catch _ {
       toasts.show(
         "The round changed while you were asked, so nothing was ticked off.",
         kind: :error,
       )
-      return
+      return false
     }
   }
 
   desk.finish(errand)
+  true
+}
+
+action finish(errand: Errand) {
+  skip if running
+
+  if not await tick_off(errand, doubt_about(errand)) { return }
 
   // The next visit slides under her finger, where a double tap would tick it off too.
   await sleep(600ms)
+}
+
+// She picks a passenger by name, so it doesn't matter what was next in the round.
+pub action see_off(call: Call, berth: Berth) {
+  skip if running
+
+  alone = Call { ..call, berths: [berth] }
+  _ = await tick_off(:call(alone), doubt_about_leaving(alone))
 }
 
 pub view DoneButton(errand: Errand, children: view(), ...button) {

@@ -28,7 +28,7 @@ test "a knock that goes ahead while she's at another door isn't ticked in that v
   at_start.close()
 
   tab = open_night(bedding_and_then_bo(), "05:48")
-  tab.click(css(".next button"))
+  tab.click(css(".next .done"))
   wait(1s)
   expect next_visit(tab) == "Car 1, compartment 2 | 05:48 | Wake Bo"
   expect tab.texts(css("dialog h2, dialog p")) == [
@@ -46,7 +46,7 @@ test "a knock that goes ahead while she's at another door isn't ticked in that v
 
 test "a knock that went ahead is ticked once she says that she made it" {
   tab = open_night(bedding_and_then_bo(), "05:48")
-  tab.click(css(".next button"))
+  tab.click(css(".next .done"))
   tab.click("Yes, it's done")
   expect tab.texts(css(".headcount span"))[0] == "0 asleep"
 }
@@ -90,7 +90,7 @@ test "a tap on Done never ticks a job that wasn't in the visit that she set out 
         or shown.steps().any(step => made.steps().all(other => other.job != step.job)) {
       tab = open_night(night, clock.show(now))
       owed = tab.count(css(".job, .leaver"))
-      tab.click(css(".next button"))
+      tab.click(css(".next .done"))
       expect tab.count(css(".job, .leaver")) == owed
       return
     }

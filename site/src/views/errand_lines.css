@@ -14,3 +14,5 @@
   border-radius: 50%;
   background: color-mix(in srgb, currentColor 16%, transparent);
 }
+
+.leaver button { flex: none; width: 2.5rem; height: 2.5rem; }

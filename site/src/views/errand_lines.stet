@@ -6,6 +6,7 @@ import ../rules/clock
 import ../rules/errands { Errand }
 import ../rules/passenger { Berth }
 import ../words
+import ./done_button
 import ./job_line { JobLine }
 
 pub view ErrandLines(errand: Errand) {
@@ -18,12 +19,12 @@ pub view ErrandLines(errand: Errand) {
         "{call.stop.name}: earliest {clock.show(desk.night.earliest(call.stop))}, "
         "expected {clock.show(call.stop.expected(desk.night.delay))}"
       </li>
-      for berth in call.berths key berth { <LeaverLine berth={berth}/> }
+      for berth in call.berths key berth { <LeaverLine call={call} berth={berth}/> }
     }
   }
 }
 
-view LeaverLine(berth: Berth) {
+view LeaverLine(call: Call, berth: Berth) {
   passenger = desk.night.passengers.get(berth) else return
 
   <li class="leaver">
@@ -32,5 +33,12 @@ view LeaverLine(berth: Berth) {
       <span class="who">"See off " <b>{passenger.booking.name}</b></span>
       <small>{words.berth(desk.night.duty, berth)}</small>
     </div>
+    <button
+      class="icon"
+      aria-label="Seen off: {passenger.booking.name}"
+      on.click={done_button.see_off(call, berth)}
+    >
+      <Icon name={icons.user_check}/>
+    </button>
   </li>
 }
