@@ -1,4 +1,5 @@
 // The round as the attendant reads it, with the stops in among the visits.
+import ./calls
 import ./clock { Minute }
 import ./errands { Errand }
 import ./jobs
@@ -115,11 +116,13 @@ pub fn lie_ins(night: Night, now: Minute) -> List<Int> {
 pub type Presence = vacant | asleep | awake | gone
 
 // Someone who was never woken is still asleep, even after their stop, unless a colleague has them.
+// Only people for the other half's stops go by the clock.
 pub fn presence(night: Night, berth: Berth, now: Minute) -> Presence {
   passenger = night.passengers.get(berth) else return :vacant
   if passenger.is_seen_off() { return :gone }
   if night.has_divided(now) and jobs.is_relieved(night, berth, passenger) { return :gone }
   if passenger.service.woken_at is none { return :asleep }
+  if calls.is_in_a_call(night, passenger) { return :awake }
   if now > night.stop_of(passenger).expected(night.delay) { :gone } else { :awake }
 }
 

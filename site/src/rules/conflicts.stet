@@ -1,10 +1,14 @@
 // Finds the promises that the round can't keep, as soon as that can be known.
+import ./calls
 import ./clock { Minute }
 import ./jobs { Job }
 import ./night { Night }
 import ./passenger { Berth, Chore, Passenger }
 import ./schedule { Step, minutes_to_walk }
 import ./timetable { Delay, Stop }
+
+// How long after their stop is expected someone has to have been seen off.
+const minutes_of_grace = 3
 
 pub type Conflict =
   // The knock is still to come, and may leave the passenger only this many minutes.
@@ -16,12 +20,15 @@ pub type Conflict =
   // The knock is in the note, and her colleague may get to it so late that it leaves only this many
   // minutes.
   | late_handover(berth: Berth, minutes: Int)
+  // Their stop has come and gone, and she hasn't seen them off.
+  | still_aboard(berth: Berth)
 
 pub fn Conflict.berth(self) -> Berth {
   (:short_notice(berth, _)
     | :woken_late(berth, _)
     | :after_divide(berth, _)
-    | :late_handover(berth, _)) = self
+    | :late_handover(berth, _)
+    | :still_aboard(berth)) = self
   berth
 }
 
@@ -31,6 +38,10 @@ pub fn find(night: Night, steps: [Step], handover: [Job], now: Minute) -> List<C
   claim every step in steps { parting_is_accounted_for(night, step, result) }
   claim every berth, passenger in night.passengers {
     waking_is_accounted_for(night, berth, passenger, now, result)
+  }
+
+  claim every berth, passenger in night.passengers {
+    not is_overdue(night, passenger, now) or result.has(:still_aboard(berth))
   }
 
   claim if night.has_divided(now) {
@@ -43,7 +54,7 @@ pub fn find(night: Night, steps: [Step], handover: [Job], now: Minute) -> List<C
 
   claim every conflict in result { is_real(night, steps, handover, now, conflict) }
 
-  var conflicts = List<Conflict>()
+  var conflicts = still_aboard(night, now)
   for at, step in steps {
     invariant every done in steps[..at] {
       knock_is_accounted_for(night, done, conflicts)
@@ -178,6 +189,15 @@ pub spec fn waking_is_accounted_for(
     or conflicts.has(:woken_late(berth, minutes))
 }
 
+// Whether this passenger's stop is one that her car reaches, and she still hasn't seen them off
+// more than 3 minutes after its time plus the delay.
+pub spec fn is_overdue(night: Night, passenger: Passenger, now: Minute) -> Bool {
+  stop = night.stop_of(passenger)
+  (stop.only_car is none or stop.only_car == night.duty.her_car)
+    and passenger.service.seen_off_at is none
+    and now > stop.arrival + night.delay.minutes + 3
+}
+
 // A conflict is no false alarm: it's about a real knock or move, and its minutes are the true ones.
 pub spec fn is_real(
   night: Night,
@@ -203,6 +223,8 @@ pub spec fn is_real(
         and now <= stop.arrival + night.delay.minutes
         and passenger.service.seen_off_at is none
     }
+    :still_aboard(berth) =>
+      night.passengers.get(berth) is some(passenger) and is_overdue(night, passenger, now)
     :late_handover(_, _) =>
       not night.has_divided(now) and is_late_in_note(night, handover, conflict)
     :after_divide(berth, chore) => {
@@ -270,6 +292,16 @@ fn woken_late(night: Night, berth: Berth, passenger: Passenger, now: Minute) -> 
   minutes = notice_given(night, berth, passenger, try passenger.service.woken_at)
   is_aboard = now <= night.stop_of(passenger).expected(night.delay) and not passenger.is_seen_off()
   if is_aboard and minutes < passenger.booking.notice { :woken_late(berth, minutes) } else { none }
+}
+
+fn still_aboard(night: Night, now: Minute) -> List<Conflict> {
+  var conflicts = List<Conflict>()
+  for berth, passenger in night.passengers {
+    is_past = now > night.stop_of(passenger).expected(night.delay) + minutes_of_grace
+    if is_past and calls.is_in_a_call(night, passenger) { conflicts.push(:still_aboard(berth)) }
+  }
+
+  conflicts
 }
 
 // The least time that there could be between the divide and this stop. It's least if the train is

@@ -166,7 +166,15 @@ pub fn plan(night: Night, now: Minute) -> Round {
       == if is_hers and passenger.service.seen_off_at is none { 1 } else { 0 }
   }
 
-  // That call is at their own stop, and at the door of her car. No call is for nobody.
+  // Once their call is overdue, they're a conflict.
+  claim every berth, passenger in night.passengers {
+    not conflicts.is_overdue(night, passenger, now) or result.conflicts.has(:still_aboard(berth))
+  }
+
+  // Nobody who has been seen off is a conflict of any kind.
+  claim every conflict in result.conflicts { night.seen_off_at(conflict.berth()) is none }
+
+  // A call is at its passengers' stop, and at the door of her car. No call is for nobody.
   claim every call in result.calls {
     call.car == night.duty.her_car and not call.berths.is_empty() and every berth in call.berths {
       night.passengers.get(berth) is some(passenger) and night.stop_of(passenger) == call.stop

@@ -63,6 +63,7 @@ fn explain(night: Night, plan: Round, conflict: Conflict) -> Text {
       queue = if plan.handover.first()?.berth == berth { "" } else { ", with others to wake first" }
       "{who} asked for {asked}, and may get {amount(minutes)} if your colleague can't knock until the train reaches {divide} at {divides_at}{queue}."
     }
+    :still_aboard(_) => "{who} may still be aboard after {night.stop_of(passenger).name}."
     :after_divide(_, :move) => "{who} may not be moved before the train divides at {divide}."
     :after_divide(_, _) => "{who} may not be woken before the train divides at {divide}."
   }

@@ -18,10 +18,12 @@ test "the train shows who's asleep, who's up, and where to go next" {
   expect tab.count(css(".car.left")) == 0
 }
 
-test "after the divide the other car fades, and only those who were woken have gone" {
+test "after the divide the other car fades, and only those who were seen off have gone" {
   var night = small_night()
   night.tick(berth(:front, 1), :knock, at("05:20"))
+  night.tick(berth(:rear, 5), :knock, at("05:10"))
+  night.see_off(berth(:front, 1), at("06:01"))
   tab = open_night(night, "07:31")
-  expect tab.texts(css(".headcount span")) == ["3 asleep", "0 awake", "1 gone"]
+  expect tab.texts(css(".headcount span")) == ["2 asleep", "1 awake", "1 gone"]
   expect tab.attribute(css(".car.left"), "data-car") == "rear"
 }
