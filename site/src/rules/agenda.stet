@@ -4,7 +4,7 @@ import ./clock { Minute }
 import ./errands { Errand }
 import ./jobs
 import ./night { Night }
-import ./passenger { Berth, Breakfast, Chore }
+import ./passenger { Berth, Breakfast, Bunk, Chore }
 import ./round { Round }
 import ./timetable { Stop }
 import ./visits { Visit }
@@ -61,6 +61,24 @@ pub fn left_asleep(night: Night, visit: Visit) -> List<Text> {
   }
 
   names
+}
+
+// `sleepers` are all who are still asleep behind the bed's door.
+pub data Bed { berth: Berth, name: Text, is_ready: Bool, sleepers: List<Text> }
+
+// The ready beds come first.
+pub fn beds_to_strip(night: Night, round: Round, now: Minute) -> List<Bed> {
+  beds = round.to_strip.map(job => {
+    passenger = night.passengers[job.berth]
+    sleepers = Bunk.all
+      .map(bunk => Berth { door: job.berth.door, bunk })
+      .filter(berth => presence(night, berth, now) == :asleep)
+      .map(berth => night.passengers[berth].booking.name)
+
+    Bed { berth: job.berth, name: passenger.booking.name, is_ready: passenger.is_seen_off(), sleepers }
+  })
+
+  beds.sorted_by(bed => (not bed.is_ready, bed.berth.place()))
 }
 
 pub type Deed = chore(Chore) | seeing_off

@@ -72,6 +72,15 @@ pub fn is_out_of_reach(night: Night, berth: Berth, chore: Chore, now: Minute) ->
     and (berth.door.car != night.duty.her_car or (chore == :tray and was_moved))
 }
 
+// Whether a job is bedding that's left until its passenger has gone.
+pub fn is_left_for_later(night: Night, berth: Berth, chore: Chore) -> Bool {
+  passenger = night.passengers.get(berth) else return false
+  night.duty.strips_beds_later
+    and chore == :bedding
+    and night.her_car_reaches(night.stop_of(passenger))
+    and (berth.door.car == night.duty.her_car or night.timetable.divide() is none)
+}
+
 // The deadline that the rules give a chore, which is no later and no earlier than it needs to be.
 pub spec fn deadline(
   night: Night,

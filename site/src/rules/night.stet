@@ -21,6 +21,8 @@ pub data Duty is Json {
   rests_until: TimetableMinute? = none,
   // Each visit is planned to end this long before it has to, since people are slow to answer.
   margin: Margin = 5,
+  // Whether the beds that stay with her are stripped after people leave.
+  strips_beds_later: Bool = false,
 }
 
 pub fn Duty.number_of(self, car: Car) -> Str {

@@ -132,7 +132,9 @@ const older_night = `{"duty":{"train":"Test","evening":"2027-01-08","front_numbe
 
 test "an older saved night opens, and its jobs are settled under the delay that it has" {
   var night = json.decode<Night>(older_night)
-  expect json.encode(night) == older_night
+  expect json.encode(night)
+    == older_night.replace(`"margin":5`, `"margin":5,"strips_beds_later":false`)
+  expect night.passengers.all((_, passenger) => not passenger.is_seen_off())
   night.report_delay(4, at("07:55"))
   expect night.sharing_delay(at("07:55")) == Delay { minutes: 10, reported_at: at("07:35") }
 }

@@ -24,6 +24,8 @@ pub data Round {
   handover: List<Job>,
   // The trays and bedding of hers that the divide has put out of her reach.
   left_undone: List<Job>,
+  // The bedding that waits until people have left, and so isn't held to its deadline.
+  to_strip: List<Job>,
   conflicts: List<Conflict>,
 }
 
@@ -36,12 +38,14 @@ spec fn times_planned(round: Round, berth: Berth, chore: Chore) -> Int {
 spec fn times_hers(round: Round, berth: Berth, chore: Chore) -> Int {
   times_listed(round.steps.map(step => step.job), berth, chore)
     + times_listed(round.left_undone, berth, chore)
+    + times_listed(round.to_strip, berth, chore)
 }
 
 pub fn plan(night: Night, now: Minute) -> Round {
   claim terminates
 
-  // All that's owed is in just one of her round, the note and what's left undone. Nothing else is.
+  // All that's owed is in just one of her round, the note, what's left undone and the beds to strip.
+  // Nothing else is.
   claim every berth: Berth {
     every chore: Chore {
       times_planned(result, berth, chore) == if is_waiting(night, berth, chore) { 1 } else { 0 }
@@ -140,6 +144,11 @@ pub fn plan(night: Night, now: Minute) -> Round {
     night.has_divided(now) and job.chore is :tray | :bedding and not is_at_hand(night, job)
   }
 
+  // The beds to strip are all the bedding that she has chosen to let wait, and nothing else.
+  claim every job in result.to_strip { can_wait(night, job) }
+  claim every step in result.steps { not can_wait(night, step.job) }
+  claim every job in result.left_undone + result.handover { not can_wait(night, job) }
+
   // There are no false alarms.
   claim every conflict in result.conflicts {
     conflicts.is_real(night, result.steps, result.handover, now, conflict)
@@ -203,7 +212,7 @@ pub fn plan(night: Night, now: Minute) -> Round {
   from = max(now, night.duty.rests_until else now)
   (hers, theirs) = share_out(night, jobs.outstanding(night), night.sharing_delay(now))
   handover = in_note_order(theirs)
-  (in_reach, left_undone) = set_aside(night, hers, now)
+  (in_reach, left_undone, to_strip) = set_aside(night, hers, now)
 
   // Each passenger's jobs can be put in order because their deadlines are.
   proof jobs.deadlines_are_in_order(night, in_reach)
@@ -214,6 +223,7 @@ pub fn plan(night: Night, now: Minute) -> Round {
     calls,
     handover,
     left_undone,
+    to_strip,
   }
 }
 
@@ -221,7 +231,7 @@ pub fn plan(night: Night, now: Minute) -> Round {
 // that's left undone is among them only while she could still be on her way back from it.
 pub fn errands_as_of(night: Night, now: Minute, earlier: Minute) -> List<Errand> {
   (hers, _) = share_out(night, jobs.outstanding(night), night.sharing_delay(now))
-  (in_reach, _) = set_aside(night, hers, max(earlier, now - minutes_to_get_back))
+  (in_reach, _, _) = set_aside(night, hers, max(earlier, now - minutes_to_get_back))
   from = max(earlier, night.duty.rests_until else earlier)
   (steps, calls) = arrange_with_calls(in_reach, calls_left(night, from), night.duty.margin, from)
   errands.in_order(steps, calls)
@@ -231,6 +241,16 @@ pub fn errands_as_of(night: Night, now: Minute, earlier: Minute) -> List<Errand>
 spec fn is_at_hand(night: Night, job: Job) -> Bool {
   job.berth.door.car == night.duty.her_car
     and (job.chore == :bedding or night.done_at(job.berth, :move) is none)
+}
+
+// Whether she strips beds later, and this is one that stays with her, as does its passenger.
+spec fn can_wait(night: Night, job: Job) -> Bool {
+  passenger = night.passengers.get(job.berth) else return false
+  (only_car, her_car) = (night.stop_of(passenger).only_car, night.duty.her_car)
+  night.duty.strips_beds_later
+    and job.chore == :bedding
+    and (only_car is none or only_car == her_car)
+    and (job.berth.door.car == her_car or night.timetable.divide() is none)
 }
 
 // Nobody is disturbed sooner than they need to be. Each job is aimed at its deadline, less her
@@ -361,27 +381,31 @@ fn share_out(night: Night, owed: [Job], delay: Delay) -> (List<Job>, List<Job>) 
   (hers, handover)
 }
 
-// Separates the jobs that she can still get to from those that are left undone.
-fn set_aside(night: Night, hers: [Job], now: Minute) -> (List<Job>, List<Job>) {
-  claim is_permutation(result.0 + result.1, hers)
+// Separates the jobs of her round from those that are left undone, and from the beds to strip.
+fn set_aside(night: Night, hers: [Job], now: Minute) -> (List<Job>, List<Job>, List<Job>) {
+  claim is_permutation(result.0 + result.1 + result.2, hers)
   claim every job in result.0 {
-    hers.has(job) and not jobs.is_out_of_reach(night, job.berth, job.chore, now)
+    hers.has(job) and not jobs.is_out_of_reach(night, job.berth, job.chore, now) and not can_wait(night, job)
   }
 
   claim every job in result.1 {
     hers.has(job) and jobs.is_out_of_reach(night, job.berth, job.chore, now)
   }
 
-  var in_reach = List<Job>(), left_undone = List<Job>()
+  claim every job in result.2 { hers.has(job) and can_wait(night, job) }
+
+  var in_reach = List<Job>(), left_undone = List<Job>(), to_strip = List<Job>()
   for job in hers {
     if jobs.is_out_of_reach(night, job.berth, job.chore, now) {
       left_undone.push(job)
+    } else if jobs.is_left_for_later(night, job.berth, job.chore) {
+      to_strip.push(job)
     } else {
       in_reach.push(job)
     }
   }
 
-  (in_reach, left_undone)
+  (in_reach, left_undone, to_strip)
 }
 
 fn in_note_order(theirs: [Job]) -> List<Job> {

@@ -11,7 +11,7 @@ fn round(night: Night, now: Str) -> List<Text> {
 }
 
 expect plan(empty_night(), 0)
-  == Round { steps: [], calls: [], handover: [], left_undone: [], conflicts: [] }
+  == Round { steps: [], calls: [], handover: [], left_undone: [], to_strip: [], conflicts: [] }
 
 test "people who share a compartment share its visits" {
   var night = empty_night()

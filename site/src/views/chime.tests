@@ -5,6 +5,7 @@ import ../desk { Saved }
 import ../page_steps { finish_next_visit, open_night, small_night }
 import ../rules/helpers { at, berth, booking }
 import ../rules/night { Night }
+import ../rules/passenger { Chore }
 import ../rules/route { aach, basel, basel_route, bern, zurich }
 import ../rules/timetable { Stop }
 
@@ -124,4 +125,25 @@ test "while she practices, her own night goes by the device's clock" {
     == ["The chime is off, and won't ring for your own night while the practice night is showing."]
   wait(121s)
   expect warnings(tab) == []
+}
+
+test "a call that's all that's left of her own night rings at its time" {
+  set_time_limit(120s)
+  var night = dividing_at("06:40")
+  night.duty.strips_beds_later = true
+  night.put_stop(Stop { id: zurich, name: "Zürich", arrival: at("07:02"), only_car: :front })
+  here = berth(:rear, 4)
+  night.board(here, booking("Mo", zurich, 30))
+  for chore in [Chore.knock, :bedding, :move] { night.tick(here, chore, at("06:00")) }
+
+  // Ann's bed is ready, but isn't a reason to ring.
+  night.board(berth(:front, 1), booking("Ann", aach, 30))
+  night.see_off(berth(:front, 1), at("05:41"))
+  tab = open_own_night(night)
+  expect warnings(tab) == ["The chime is off, so it won't ring for your visits."]
+  tab.click("Chime")
+  wait(61s)
+  expect not is_ringing(tab)
+  wait(59s)
+  expect is_ringing(tab)
 }

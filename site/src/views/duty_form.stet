@@ -16,10 +16,11 @@ data Draft {
   has_relief: Bool,
   rests_until: Text,
   margin: Margin?,
+  strips_beds_later: Bool,
 }
 
 fn Draft.new(duty: Duty) -> Draft {
-  Duty { train, evening, front_number, rear_number, her_car, has_relief, rests_until, margin } =
+  Duty { train, evening, front_number, rear_number, her_car, has_relief, rests_until, margin, strips_beds_later } =
     duty
   rest = rests_until.map(minute => clock.show(minute)) else ""
   Draft {
@@ -31,6 +32,7 @@ fn Draft.new(duty: Duty) -> Draft {
     has_relief,
     rests_until: rest,
     margin,
+    strips_beds_later,
   }
 }
 
@@ -50,6 +52,7 @@ fn Draft.duty(self) -> Duty {
     has_relief: @has_relief,
     rests_until,
     margin: @margin else fail Unfinished { advice: "Give 0 to 30 minutes to spare." },
+    strips_beds_later: @strips_beds_later,
   }
 
   if duty.front_number == duty.rear_number {
@@ -118,6 +121,10 @@ view DutyFields(edit draft: Draft) {
     <label class="whole-row">
       <input type="checkbox" checked={edit @draft.has_relief}/>
       "A colleague takes over the other car"
+    </label>
+    <label class="whole-row">
+      <input type="checkbox" checked={edit @draft.strips_beds_later}/>
+      "Strip beds after people leave"
     </label>
   </div>
 }

@@ -49,6 +49,10 @@ fn describe(night: Night) -> List<Text> {
     lines.push("Nothing is planned before {clock.show(minute)}, while you rest.")
   }
 
+  if duty.strips_beds_later {
+    lines.push("Beds that stay with you are stripped after you've seen people off.")
+  }
+
   if night.timetable.divide() is some(divide) {
     (hers, other) = (words.car(duty, duty.her_car), words.car(duty, duty.her_car.other()))
     rest_of_train = if duty.has_relief {

@@ -3,6 +3,7 @@ import icons { Icon }
 import ../desk
 import ../screens
 import ./agenda_list { AgendaList }
+import ./beds_to_strip { BedsToStrip }
 import ./chime { ChimeWarning }
 import ./delay_panel { DelayControl, StopsAhead }
 import ./done_list { DoneList }
@@ -31,6 +32,7 @@ pub view RoundScreen() {
         <StopsAhead/>
         <Pantry/>
         <HandoverNote/>
+        <BedsToStrip/>
         <DoneList/>
       </div>
     </div>
@@ -52,10 +54,12 @@ view NothingLeft() {
     } else {
       <Icon name={icons.sunrise}/>
       <h2>"The round is done"</h2>
-      if desk.plan.left_undone.is_empty() {
-        <p>"There's nothing left for you to knock for, carry or collect."</p>
-      } else {
+      if not desk.plan.left_undone.is_empty() {
         <p>"No visit is left, but some jobs were left undone."</p>
+      } else if not desk.plan.to_strip.is_empty() {
+        <p>"No visit is left, but there's still bedding to collect."</p>
+      } else {
+        <p>"There's nothing left for you to knock for, carry or collect."</p>
       }
     }
   </section>
