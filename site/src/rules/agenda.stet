@@ -75,7 +75,12 @@ pub fn beds_to_strip(night: Night, round: Round, now: Minute) -> List<Bed> {
       .filter(berth => presence(night, berth, now) == :asleep)
       .map(berth => night.passengers[berth].booking.name)
 
-    Bed { berth: job.berth, name: passenger.booking.name, is_ready: passenger.is_seen_off(), sleepers }
+    Bed {
+      berth: job.berth,
+      name: passenger.booking.name,
+      is_ready: passenger.is_seen_off(),
+      sleepers,
+    }
   })
 
   beds.sorted_by(bed => (not bed.is_ready, bed.berth.place()))

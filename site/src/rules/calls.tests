@@ -1,6 +1,9 @@
-import ./helpers { at, berth, booking }
+import ./helpers { FewCompartments, StopId, at, berth, booking, empty_night }
+import ./night { Margin }
+import ./passenger { Bunk }
+import ./schedule { Step }
 import ./round
-import ./route { aach, ann_for_aach, ann_ready_to_leave, basel, basel_route, bern, zurich }
+import ./route { aach, ann_for_aach, ann_ready_to_leave, basel, basel_route, bern, mainz, zurich }
 
 // Each job and call with its start, such as "05:04 knock Ann" or "05:40 Aach Ann Cy".
 fn timeline(night: Night, now: Str) -> List<Text> {
@@ -81,4 +84,109 @@ test "a call waits only until the other knocks can follow it in time" {
   night.board(berth(:front, 3), booking("Ben", basel, 118))
   night.board(berth(:front, 4), booking("Di", basel, 114))
   expect timeline(night, "05:39")[..3] == ["05:39 knock Ben", "05:41 Aach Ann", "05:45 knock Di"]
+}
+
+test "a knock that still fits before a call isn't held back by bedding that doesn't" {
+  var night = ann_for_aach()
+  night.tick(berth(:front, 1), :knock, at("05:05"))
+  night.board(berth(:front, 3), booking("Ben", basel, 111))
+  expect timeline(night, "05:38")[..3] == ["05:38 knock Ben", "05:40 Aach Ann", "05:44 bedding Ann"]
+}
+
+test "the minutes of one call aren't a gap before the next" {
+  var night = ann_for_aach()
+  night.board(berth(:front, 2), booking("Bo", mainz, 30))
+  night.board(berth(:front, 3), booking("Ben", basel, 112))
+  for compartment in 1..=2 { night.tick(berth(:front, compartment), :knock, at("03:00")) }
+  expect timeline(night, "05:40")[..3] == ["05:40 Mainz Bo", "05:43 Aach Ann", "05:47 knock Ben"]
+}
+
+test "a call doesn't wait for a knock if going by deadline lets them all follow it" {
+  var night = ann_ready_to_leave()
+  night.board(berth(:rear, 1), booking("Al", basel, 125))
+  night.board(berth(:rear, 1, bunk: :upper), booking("Bo", basel, 113))
+  night.board(berth(:rear, 2, bunk: :upper), booking("Cy", basel, 111))
+  night.board(berth(:rear, 2), booking("Di", basel, 107))
+  expect timeline(night, "05:38")[..4]
+    == ["05:38 knock Al", "05:41 Aach Ann", "05:46 knock Bo", "05:48 knock Cy"]
+}
+
+type FewMinutes = Int where 0 <= it <= 30
+
+// Someone for a later stop wants to be woken this long after 05:55, so that their knock, and any
+// move, is due around the calls at 06:00, 06:10 and 06:35.
+data Rider {
+  car: Car,
+  compartment: FewCompartments,
+  bunk: Bunk,
+  stop: StopId,
+  wakes: FewMinutes,
+  eats: Bool,
+  is_awake: Bool,
+}
+
+fn busy_night(riders: [Rider], her_car: Car, margin: Margin) -> Night {
+  var night = empty_night()
+  (night.duty.her_car, night.duty.margin) = (her_car, margin)
+  for stop in copy night.timetable.stops[2..] {
+    night.put_stop(Stop {
+      ..stop,
+      arrival: at(if stop.only_car is none { "06:35" } else { "06:40" }),
+    })
+  }
+
+  for rider in riders {
+    place = berth(rider.car, rider.compartment, bunk: rider.bunk)
+    if night.passengers.has(place) { continue }
+    night.board(place, booking("Guest", rider.stop, 40 - rider.wakes, eats: rider.eats))
+    if rider.stop == 1 or (rider.stop != 3 and rider.is_awake) { night.tick(place, :knock, 0) }
+  }
+
+  night
+}
+
+fn walk(night: Night, step: Step) -> Int {
+  if step.job.berth.door.car == night.duty.her_car { 1 } else { 2 }
+}
+
+test "a call waits for each knock or move that would be late, and never for a tray or bedding" (
+  riders: List<Rider>,
+  her_car: Car,
+  margin: Margin,
+) {
+  set_time_limit(120s)
+  night = busy_night(riders, her_car, margin)
+  var bare = copy night
+  for place, _ in night.passengers {
+    for chore in [Chore.tray, :bedding] { bare.tick(place, chore, 0) }
+  }
+
+  for now in at("05:45")..at("06:40") {
+    (planned, without) = (round.plan(night, now), round.plan(bare, now))
+    for index, call in planned.calls {
+      expect call.start <= without.calls[index].start
+      expect planned.steps.all(
+        step => step.start < call.start or step.job.chore is :tray | :bedding or not step.is_late()
+      )
+
+      // Had the last job that it waits for followed it instead, that or another would be late.
+      on_time = max(night.earliest(call.stop), planned.calls[..index].last()?.end() else now)
+      if call.start == on_time { continue }
+      vital = planned.steps.filter(step => step.job.chore is :knock | :move)
+      last = vital.count(step => step.start < call.start) - 1
+      sooner = max(on_time, vital[..last].last().map(it => it.end() + walk(night, it)) else now)
+      var minute = sooner + 3 + walk(night, vital[last]), is_any_late = false
+      for at_step in last..vital.size {
+        job = vital[at_step].job
+        if at_step > last {
+          minute += schedule.minutes_to_walk(vital[at_step - 1].job.berth.door, job.berth.door)
+        }
+
+        minute += job.chore.minutes
+        is_any_late = is_any_late or minute > job.due
+      }
+
+      expect is_any_late
+    }
+  }
 }

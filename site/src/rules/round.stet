@@ -4,6 +4,7 @@ import ./calls { Call, are_in_turn, calls_left }
 import ./clock { Minute }
 import ./conflicts { Conflict }
 import ./errands { Errand }
+import ./gaps
 import ./jobs { Job, is_waiting, times_listed }
 import ./night { Margin, Night }
 import ./passenger { Berth, Chore }
@@ -44,8 +45,8 @@ spec fn times_hers(round: Round, berth: Berth, chore: Chore) -> Int {
 pub fn plan(night: Night, now: Minute) -> Round {
   claim terminates
 
-  // All that's owed is in just one of her round, the note, what's left undone and the beds to strip.
-  // Nothing else is.
+  // All that's owed is in just one of her round, the note, what's left undone and the beds to
+  // strip. Nothing else is.
   claim every berth: Berth {
     every chore: Chore {
       times_planned(result, berth, chore) == if is_waiting(night, berth, chore) { 1 } else { 0 }
@@ -385,7 +386,9 @@ fn share_out(night: Night, owed: [Job], delay: Delay) -> (List<Job>, List<Job>) 
 fn set_aside(night: Night, hers: [Job], now: Minute) -> (List<Job>, List<Job>, List<Job>) {
   claim is_permutation(result.0 + result.1 + result.2, hers)
   claim every job in result.0 {
-    hers.has(job) and not jobs.is_out_of_reach(night, job.berth, job.chore, now) and not can_wait(night, job)
+    hers.has(job)
+      and not jobs.is_out_of_reach(night, job.berth, job.chore, now)
+      and not can_wait(night, job)
   }
 
   claim every job in result.1 {
@@ -429,18 +432,26 @@ fn arrange_with_calls(
 
   // The knocks and moves are planned by themselves, so that no tray or bedding has a say in how
   // long a call waits.
-  vital = owed.filter(job => job.chore.is_vital())
-  var queue = arrange(vital, calls, margin, from)
-  if is_late_after_a_call(queue, calls) { queue = arrange(vital, [], margin, from) }
+  queue = queue_up(owed.filter(job => job.chore.is_vital()), calls, margin, from)
   wait = waiting.wait_for(queue, calls, from)
   rest =
     queue[wait.steps.size..].map(step => step.job) + owed.filter(job => not job.chore.is_vital())
   (wait.steps + arrange(rest, wait.calls, margin, wait.until, queue: queue), wait.calls)
 }
 
+// Puts knocks and moves in order. Going by deadline can cost walks, and going door by door can
+// leave an urgent one until too late, so if a call has to wait, this tries both.
+fn queue_up(vital: [Job], calls: [Call], margin: Margin, from: Minute) -> List<Step> {
+  around_calls = arrange(vital, calls, margin, from)
+  if not is_late_after_a_call(around_calls, calls) { return around_calls }
+  by_door = arrange(vital, [], margin, from)
+  by_deadline = by_door.sorted_by(step => (step.job.due, Int(step.job.chore)))
+  waiting.better_of(waiting.better_of(around_calls, by_door, calls, from), by_deadline, calls, from)
+}
+
 fn is_late_after_a_call(steps: [Step], calls: [Call]) -> Bool {
   first = calls.first() else return false
-  steps.any(step => step.job.chore.is_vital() and step.is_late() and step.start > first.start)
+  steps.any(step => step.is_missed() and step.start > first.start)
 }
 
 // Fits the work around calls whose times are settled.
@@ -470,31 +481,19 @@ fn arrange(
 
   steps = visits.aimed(owed, margin)
   rush_until = rush_needed(steps, calls, from, queue)
-  ordered = visits.in_order(steps, rush_until, queue)
-  proof permutation_map(ordered, steps, step => step.job)
 
   // Only a rush takes a job out of its turn, and a knock is rushed whenever its move is.
-  prove every later in 0..ordered.size {
-    every at in 0..later {
-      if jobs.comes_before(ordered[later].job, ordered[at].job) {
-        ordered[at].job.chore == :move
-          and ordered[later].job.chore != :knock
-          and ordered[at].job.due < from + longest_run(ordered.size, calls)
-      }
-    }
-  }
-
+  ordered = gaps.filled(visits.in_order(steps, rush_until, queue), calls, from)
+  proof permutation_map(ordered, steps, step => step.job)
   arranged = schedule.timed(ordered, calls, from)
 
-  // No job that follows an unrushed one has an earlier aim, so none can drag it far forward.
+  // No job that follows one that's far off has an earlier aim, so none can drag it far forward.
   prove every at in 0..arranged.size {
-    if not visits.is_rushed(arranged[at].job, rush_until) {
+    if arranged[at].aim >= from + longest_run(arranged.size, calls) {
       over_at(arranged[at]) >= arranged[at].aim - longest_run(arranged.size, calls)
     }
   } by {
-    if not visits.is_rushed(arranged[at].job, rush_until) {
-      schedule.is_near_its_aim(arranged, at, calls, arranged[at].aim)
-    }
+    schedule.is_near_its_aim(arranged, at, calls, arranged[at].aim)
   }
 
   arranged
@@ -529,7 +528,7 @@ fn rush_needed(steps: [Step], calls: [Call], from: Minute, queue: [Step]) -> Min
       }
     }
 
-    missed = trial.filter(step => step.job.chore.is_vital() and step.is_late())
+    missed = trial.filter(step => step.is_missed())
     last_missed = missed.map(step => step.job.due).max() else return rush_until
     if rush_until is some(until) and last_missed <= until { return until }
     rush_until = last_missed

@@ -19,6 +19,9 @@ pub fn Step.is_late(self) -> Bool {
   @end() > @job.due
 }
 
+// Whether this is a knock or a move that misses its deadline.
+pub fn Step.is_missed(self) -> Bool { @job.chore.is_vital() and @is_late() }
+
 pub fn minutes_to_walk(from: Door, to: Door) -> Int {
   if from == to { 0 } else if from.car == to.car { 1 } else { 2 }
 }

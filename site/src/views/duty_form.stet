@@ -20,8 +20,18 @@ data Draft {
 }
 
 fn Draft.new(duty: Duty) -> Draft {
-  Duty { train, evening, front_number, rear_number, her_car, has_relief, rests_until, margin, strips_beds_later } =
-    duty
+  Duty {
+    train,
+    evening,
+    front_number,
+    rear_number,
+    her_car,
+    has_relief,
+    rests_until,
+    margin,
+    strips_beds_later,
+  } = duty
+
   rest = rests_until.map(minute => clock.show(minute)) else ""
   Draft {
     train,
