@@ -7,7 +7,7 @@ import ./timetable { Car, Stop }
 const minutes_at_door = 3
 
 // She's at the door of `car`, for the passengers in `berths`.
-pub data Call { stop: Stop, car: Car, berths: List<Berth>, start: Minute }
+pub data Call { stop: Stop, car: Car, berths: List<Berth>, earliest: Minute, start: Minute }
 
 pub fn Call.end(self) -> Minute {
   claim result == @start + 3
@@ -36,39 +36,135 @@ pub spec fn are_retimed(calls: [Call], before: [Call]) -> Bool {
     calls[at].stop == before[at].stop
       and calls[at].car == before[at].car
       and calls[at].berths == before[at].berths
+      and calls[at].earliest == before[at].earliest
   }
 }
 
-// When this call can start, if it's wanted at that minute and no job holds it up.
-pub spec fn turn_of(calls: [Call], at: Int, wanted: Int) -> Int {
-  if at == 0 { wanted } else { max(wanted, calls[at - 1].start + 3) }
+// When this call starts if no job holds it up.
+pub spec fn on_time(calls: [Call], at: Int, from: Minute) -> Int {
+  max(calls[at].earliest, if at == 0 { from } else { calls[at - 1].start + 3 })
+}
+
+// Everyone for a stop that her car reaches has been seen off, or else is in exactly one call.
+pub spec fn leave_nobody_out(night: Night, calls: [Call]) -> Bool {
+  (every berth, passenger in night.passengers {
+    not is_expected_at_door(night, passenger)
+      or any at in 0..calls.size { calls[at].berths.has(berth) }
+  })
+    and (every at in 0..calls.size { is_well_made(night, calls[at]) })
+    and every later in 0..calls.size {
+      every at in 0..later { calls[at].stop.id != calls[later].stop.id }
+    }
+}
+
+spec fn is_expected_at_door(night: Night, passenger: Passenger) -> Bool {
+  only_car = night.stop_of(passenger).only_car
+  (only_car is none or only_car == night.duty.her_car) and passenger.service.seen_off_at is none
+}
+
+// A call is at her car's door. It lists someone, nobody twice, and only people for its own stop.
+spec fn is_well_made(night: Night, call: Call) -> Bool {
+  call.car == night.duty.her_car
+    and call.earliest == night.timetable.earliest(call.stop, night.delay)
+    and call.berths.size > 0
+    and every berth in call.berths {
+      call.berths.count(it => it == berth) == 1 and is_leaving_at(night, berth, call.stop)
+    }
+}
+
+spec fn is_leaving_at(night: Night, berth: Berth, stop: Stop) -> Bool {
+  passenger = night.passengers.get(berth) else return false
+  night.stop_of(passenger) == stop and is_expected_at_door(night, passenger)
+}
+
+pub proof fn retiming_leaves_nobody_out(night: Night, calls: [Call], before: [Call]) {
+  require are_retimed(calls, before), leave_nobody_out(night, before)
+  claim leave_nobody_out(night, calls)
 }
 
 // The calls that are left, each at its stop's earliest time or as soon after as the others allow.
 pub fn calls_left(night: Night, from: Minute) -> List<Call> {
+  claim leave_nobody_out(night, result)
+  claim are_in_turn(result)
+  claim every at in 0..result.size { result[at].start == on_time(result, at, from) }
+
+  wanted = stops_with_calls(night).map(stop => call_at(night, stop))
+  prove leave_nobody_out(night, wanted)
+  calls = in_turn(wanted, from)
+  proof retiming_leaves_nobody_out(night, calls, wanted)
+  calls
+}
+
+fn in_turn(wanted: [Call], from: Minute) -> List<Call> {
+  claim are_retimed(result, wanted) and are_in_turn(result)
+  claim every at in 0..result.size { result[at].start == on_time(result, at, from) }
+
   var calls = List<Call>()
-  for stop in stops_with_calls(night).sorted_by(it => (night.earliest(it), it.arrival, it.id)) {
-    start = max(night.earliest(stop), calls.last()?.end() else from)
-    calls.push(Call { stop, car: night.duty.her_car, berths: leaving_at(night, stop), start })
+  for at, call in wanted {
+    invariant are_retimed(calls, wanted[..at]) and are_in_turn(calls)
+
+    calls.push(call.after(calls, from))
   }
 
   calls
 }
 
+// This call, as soon as it can be made after those.
+pub fn Call.after(self, calls: [Call], from: Minute) -> Call {
+  Call { ..self, start: max(@earliest, calls.last()?.end() else from) }
+}
+
 fn stops_with_calls(night: Night) -> List<Stop> {
-  var stops = List<Stop>()
-  for _, passenger in night.passengers {
-    stop = night.stop_of(passenger)
-    if is_in_a_call(night, passenger) and not stops.has(stop) { stops.push(stop) }
+  claim every _, passenger in night.passengers {
+    not is_expected_at_door(night, passenger) or result.has(night.stop_of(passenger))
   }
 
-  stops
+  claim every stop in result {
+    any berth, _ in night.passengers { is_leaving_at(night, berth, stop) }
+  }
+
+  claim every later in 0..result.size {
+    every at in 0..later { result[at].id != result[later].id }
+  }
+
+  var stops = List<Stop>()
+  for berth, passenger in night.passengers {
+    invariant every stop in stops { night.timetable.stop(stop.id) == stop }
+    invariant every stop in stops {
+      any other, _ in night.passengers { is_leaving_at(night, other, stop) }
+    }
+
+    invariant every later in 0..stops.size {
+      every at in 0..later { stops[at].id != stops[later].id }
+    }
+
+    stop = night.stop_of(passenger)
+    if is_in_a_call(night, passenger) and not stops.has(stop) {
+      prove is_leaving_at(night, berth, stop)
+      stops.push(stop)
+    }
+  }
+
+  stops.sorted_by(stop => (night.earliest(stop), stop.arrival, stop.id))
+}
+
+fn call_at(night: Night, stop: Stop) -> Call {
+  earliest = night.earliest(stop)
+  Call { stop, car: night.duty.her_car, berths: leaving_at(night, stop), earliest, start: earliest }
 }
 
 fn leaving_at(night: Night, stop: Stop) -> List<Berth> {
+  claim every berth: Berth { result.has(berth) == is_leaving_at(night, berth, stop) }
+  claim every berth in result { result.count(it => it == berth) == 1 }
+
   var berths = List<Berth>()
   for berth, passenger in night.passengers {
-    if passenger.booking.stop_id == stop.id and not passenger.is_seen_off() { berths.push(berth) }
+    invariant every other: Berth {
+      berths.count(it => it == other)
+        == if not _rest.has(other) and is_leaving_at(night, other, stop) { 1 } else { 0 }
+    }
+
+    if night.stop_of(passenger) == stop and is_in_a_call(night, passenger) { berths.push(berth) }
   }
 
   berths.sorted_by(berth => berth.place())

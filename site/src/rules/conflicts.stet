@@ -295,6 +295,16 @@ fn woken_late(night: Night, berth: Berth, passenger: Passenger, now: Minute) -> 
 }
 
 fn still_aboard(night: Night, now: Minute) -> List<Conflict> {
+  claim every berth, passenger in night.passengers {
+    not is_overdue(night, passenger, now) or result.has(:still_aboard(berth))
+  }
+
+  claim every conflict in result {
+    conflict is :still_aboard(berth)
+      and night.passengers.get(berth) is some(passenger)
+      and is_overdue(night, passenger, now)
+  }
+
   var conflicts = List<Conflict>()
   for berth, passenger in night.passengers {
     is_past = now > night.stop_of(passenger).expected(night.delay) + minutes_of_grace

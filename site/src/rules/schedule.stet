@@ -20,7 +20,11 @@ pub fn Step.is_late(self) -> Bool {
 }
 
 // Whether this is a knock or a move that misses its deadline.
-pub fn Step.is_missed(self) -> Bool { @job.chore.is_vital() and @is_late() }
+pub fn Step.is_missed(self) -> Bool {
+  claim result == (@job.chore is :knock | :move and over_at(self) > @job.due)
+
+  @job.chore.is_vital() and @is_late()
+}
 
 pub fn minutes_to_walk(from: Door, to: Door) -> Int {
   if from == to { 0 } else if from.car == to.car { 1 } else { 2 }
@@ -101,11 +105,17 @@ pub spec fn free_at(steps: [Step], at: Int, from: Minute) -> Int {
 
 // Whether, as far as the calls allow, this step is left until its aim or the next follows at once.
 pub spec fn is_put_off(steps: [Step], at: Int, calls: [Call]) -> Bool {
+  is_blocked(steps[at].job, steps[at].start + 1, last_chance(steps, at), calls)
+    or (at + 1 < steps.size
+      and is_prompt(steps[at + 1], ready_for(steps[at], steps[at + 1]), calls))
+}
+
+// The latest that this step could start, for its aim and the next step, if there were no calls.
+spec fn last_chance(steps: [Step], at: Int) -> Int {
   step = steps[at]
-  if is_blocked(step.job, step.start + 1, step.aim - length_of(step.job), calls) { return true }
-  next = steps.get(at + 1) else return false
-  is_prompt(next, ready_for(step, next), calls)
-    or is_blocked(step.job, step.start + 1, step.start + next.start - ready_for(step, next), calls)
+  by_aim = step.aim - length_of(step.job)
+  next = steps.get(at + 1) else return by_aim
+  min(by_aim, step.start + next.start - ready_for(step, next))
 }
 
 // The longest that this many jobs could take, if each were a move with a walk between the cars. A
@@ -146,6 +156,10 @@ pub proof fn busy_run_is_over(steps: [Step], at: Int, calls: [Call], from: Minut
 // A step is brought forward only by the time that the steps and the calls after it take.
 pub proof fn is_near_its_aim(steps: [Step], at: Int, calls: [Call], aim: Minute) {
   require 0 <= at < steps.size
+  require every later in 1..steps.size {
+    steps[later].start >= ready_for(steps[later - 1], steps[later])
+  }
+
   require every later in at..steps.size {
     is_put_off(steps, later, calls) and steps[later].aim >= aim
   }
@@ -154,7 +168,22 @@ pub proof fn is_near_its_aim(steps: [Step], at: Int, calls: [Call], aim: Minute)
     >= aim - longest_run(steps.size - at - 1, calls) + lost_before(steps[at].start + 1, calls)
   decreases steps.size - at
 
-  if at + 1 < steps.size { is_near_its_aim(steps, at + 1, calls, aim) }
+  step = steps[at]
+  spec last = max(step.start, last_chance(steps, at))
+  if is_blocked(step.job, step.start + 1, last, calls) {
+    blocked_time_is_lost(step.job, step.start + 1, last, calls)
+  }
+
+  if at + 1 < steps.size {
+    next = steps[at + 1]
+    is_near_its_aim(steps, at + 1, calls, aim)
+    lost_time_grows(last + 1, next.start + 1, calls)
+    if is_prompt(next, ready_for(step, next), calls) {
+      lost_time_grows(step.start + 1, ready_for(step, next), calls)
+      blocked_time_is_lost(next.job, ready_for(step, next), next.start - 1, calls)
+      lost_time_grows(next.start, next.start + 1, calls)
+    }
+  }
 }
 
 // Starts each step as late as its aim, the calls and the steps after it allow, but none before
@@ -219,7 +248,10 @@ pub fn no_sooner_than(start: Minute, step: Step, calls: [Call]) -> Step {
   claim fits(step.job, result.start, calls) and is_prompt(result, start, calls)
 
   var moved = Step { ..step, start }
-  for call in calls {
+  for at, call in calls {
+    invariant moved.job == step.job and moved.aim == step.aim and is_prompt(moved, start, calls)
+    invariant every done in 0..at { is_clear_of(step.job, moved.start, calls[done]) }
+
     if moved.overlaps(call) { moved.start = moved.soonest_after(call) }
   }
 
@@ -233,7 +265,11 @@ fn no_later_than(start: Minute, step: Step, calls: [Call]) -> Step {
   claim fits(step.job, result.start, calls) and is_blocked(step.job, result.start + 1, start, calls)
 
   var moved = Step { ..step, start }
-  for call in reverse calls {
+  for at, call in reverse calls {
+    invariant moved.job == step.job and moved.aim == step.aim and moved.start <= start
+    invariant is_blocked(step.job, moved.start + 1, start, calls)
+    invariant every done in at..calls.size { is_clear_of(step.job, moved.start, calls[done]) }
+
     if moved.overlaps(call) { moved.start -= moved.back_for(call) - call.start }
   }
 
@@ -246,7 +282,9 @@ fn as_late_as_possible(ordered: [Step], calls: [Call]) -> List<Step> {
   claim every at in 0..result.size {
     result[at].job == ordered[at].job
       and over_at(result[at]) <= result[at].aim
-      and is_put_off(result, at, calls)
+      and result[at].aim == ordered[at].aim
+      and fits(result[at].job, result[at].start, calls)
+      and is_blocked(result[at].job, result[at].start + 1, last_chance(result, at), calls)
   }
 
   claim every at in 1..result.size { result[at].start >= ready_for(result[at - 1], result[at]) }

@@ -29,9 +29,8 @@ fn doubt_about_leaving(call: Call) -> Doubt? {
     reasons.push("{names_at(asleep)} {verb} been woken.")
   }
 
-  earliest = desk.night.earliest(call.stop)
-  if desk.now < earliest {
-    reasons.push("The train won't be there before {clock.show(earliest)}.")
+  if desk.now < call.earliest {
+    reasons.push("The train won't be there before {clock.show(call.earliest)}.")
   }
 
   if reasons.is_empty() { return none }

@@ -16,7 +16,7 @@ pub view ErrandLines(errand: Errand) {
     }
     :call(call) => {
       <li class="stop-times">
-        "{call.stop.name}: earliest {clock.show(desk.night.earliest(call.stop))}, "
+        "{call.stop.name}: earliest {clock.show(call.earliest)}, "
         "expected {clock.show(call.stop.expected(desk.night.delay))}"
       </li>
       for berth in call.berths key berth { <LeaverLine call={call} berth={berth}/> }
