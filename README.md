@@ -15,7 +15,8 @@ For a real night, press **Set up my own night**, which runs by the device's cloc
 
 1. In **Timetable**, enter the stops, with the minutes that the train can make up before each. If only one car reaches a stop, say which. The train divides at the last stop that both reach.
 2. In **Berths**, enter each passenger's stop, notice and breakfast.
-3. Work from **Round**. Keep the delay up to date, and tick off each visit. **Chime** rings when one is due, but only while the page is on the screen. After the divide, trays and bedding that she can't reach are under **Left undone**.
+3. Work from **Round**. Keep the delay up to date, and tick off each visit. At each stop, a **call** has her at the door, to tick people off as they leave. **Chime** rings when either is due, but only while the page is on the screen. After the divide, trays and bedding that she can't reach are under **Left undone**.
+4. On a full train, tick **Strip beds after people leave** under **Change details**. The beds that stay with her then wait under **Beds to strip**.
 
 The night is saved in the browser, and once the released page has loaded, it opens without a signal.
 
@@ -60,7 +61,7 @@ The owner has accepted these, and the page gives no warning of them.
 
 The rules leave these open, and the owner hasn't yet seen them.
 
-- She isn't free during her rest, so a call that falls in it starts when it ends.
+- She isn't free during her rest, so a call that falls in it starts when it ends. A call that starts late is no conflict until it's overdue.
 - Work is fitted around a call job by job, so a call can split a shared visit in two.
 - If several knocks or moves can't all follow a call in time, they go ahead of it in their turn, until the rest can.
 - Someone who's seen off stays so if she changes their stop or berth. Put back and Undo take that tick back.
@@ -74,24 +75,28 @@ These hold for every night, delay and time. They're claims in site/src/rules, mo
 - **Wake-ups allow for full recovery, and no more.** However much of the timetable's remaining slack the train uses, it doesn't arrive before the time that notice is measured to, and a train that uses all that it can arrives just then. The slack is taken as she entered it, even if it's more than the leg is long.
 - **Removing a stop loses none of the slack on the way to another,** and adds none. The other stops are otherwise unchanged, and a refusal changes nothing. That it's refused only when it has to be is tested.
 - **Every job has exactly the deadline that the rules above give it,** in her round, in the note and left undone. For someone who rides on in a car that she leaves with no colleague, the knock and the tray are due at least 15 minutes before the divide, and the bedding by the divide.
-- **Nobody is disturbed sooner than the round needs.** A job is aimed at its deadline, less her margin and up to 15 minutes to share a visit. It ends sooner only if the next job has to follow at once, and then by at most 6 minutes for each job in the round. On a full train that limit is loose, and another order might give more sleep.
-- **Everyone gets their notice, or the conflict is listed.** Each sleeper has exactly one knock. It ends at least their notice before the earliest arrival, or else the plan has a conflict with the minutes that they do get, however far off the knock is. The same goes for someone who's already awake, until their stop is expected. While someone is in the wrong car, their notice is measured to the earliest that the train could divide. That isn't the time from the knock to the move, which she may make sooner.
+- **Nobody is disturbed sooner than the round needs.** A job is aimed at its deadline, less her margin and up to 15 minutes to share a visit. It ends sooner only if a call is in the way or the next job follows as soon as it can, and then by at most 6 minutes for each job in the round and 10 for each call. The knocks and moves before a call that waits are made without a break instead. On a full train that limit is loose, and another order might give more sleep.
+- **Everyone gets their notice, or the conflict is listed.** Each sleeper who hasn't been seen off has exactly one knock. It ends at least their notice before the earliest arrival, or else the plan has a conflict with the minutes that they do get, however far off the knock is. The same goes for someone who's already awake, until their stop is expected or they're seen off. While someone is in the wrong car, their notice is measured to the earliest that the train could divide. That isn't the time from the knock to the move, which she may make sooner.
 - **One colleague can make all the note's knocks in time, or else each that's short is a conflict until the train has divided.** The knocks come first in the note, in the order that the rules give. Each one's deadline gives the full notice, and so does making them in turn from the moment that the train divides, unless the delay grows. The note's trays and bedding aren't timed.
 - **A knock that the divide may cut off is a conflict.** That's a knock of hers that ends after the train could divide, for someone who goes on past the divide and whose berth or stop is in the other half. Once the train has divided, each knock of hers in the other car has a conflict, whatever the stop.
-- **Anyone in the wrong car has a move,** and nobody else does. It ends before the train could divide, or else it's a conflict. Ticking it leaves them in the right car.
-- **There are no false alarms.** Each conflict is about a real knock or move that's short of time, if all that isn't ticked is still to do, and its minutes are the true ones. A job is planned late only if she has no idle minute before it, from now or from the end of her rest.
+- **Anyone in the wrong car has a move,** unless they've been seen off, and nobody else does. It ends before the train could divide, or else it's a conflict. Ticking it leaves them in the right car.
+- **There are no false alarms.** Each conflict is about an overdue call, or a real knock or move that's short of time, if all that isn't ticked is still to do, and its minutes are the true ones. A job is planned late only if she has no idle minute before it, from now or from the end of her rest, apart from those in which the next job would overlap a call.
 - **Nobody is woken or fed twice.** Someone who has been woken has no knock in the plan, and someone who has been fed has no tray. The same goes for bedding. A new delay, timetable or date and a change of berth or booking all keep those records, and a change of berth leaves the old one empty. A tick changes that one record, and ticking off a visit just those of its jobs. The page takes a tick back only from Put back and a passenger's form. Undo and a new night replace the whole night, and are only tested.
-- **Each passenger's jobs come in order in her round, however far behind she is:** knock, tray, bedding, move. The one exception is a move that's due within 6 minutes for each job in the round, which may go ahead of the tray and the bedding. Where a passenger's jobs are split with the colleague, hers are the earlier ones. A tray that's left undone doesn't hold up the bedding.
+- **Each passenger's jobs come in order in her round, however far behind she is:** knock, tray, bedding, move. The one exception is an urgent move, which may go ahead of the tray and the bedding. That's one before a call that waits, or one that's due within 6 minutes for each job and 10 for each call, counted from now or from such a call. Where a passenger's jobs are split with the colleague, hers are the earlier ones. A tray that's left undone doesn't hold up the bedding.
 - **The note has just the knocks, trays and bedding that are due after the divide,** for people who are in the colleague's car and stay in it. Until the train has divided, that's judged by the latest delay.
-- **Every job that's owed is in exactly one place: her round, the note or left undone.** Nothing is left undone before the divide. After it, just those trays and bedding of hers are, whose berth is in the other car or whose tray is for someone who has been moved.
-- **After the divide, no delay moves a job between her and her colleague.** If the train has divided by the delay that she has just entered, the same jobs are hers as a moment before, counting those left undone, and the same are in the note. Once it has divided, that holds for every delay but one that she has to be asked about. After any delay, the passing of time moves none either. The page enters her delays in just one place, and that it asks there is only tested.
+- **Every job that's owed is in exactly one place: her round, the note, left undone or the beds to strip.** The beds to strip are just the bedding that the rules let wait. Nothing is left undone before the divide. After it, just those trays and bedding of hers are, whose berth is in the other car or whose tray is for someone who has been moved.
+- **After the divide, no delay moves a job between her and her colleague.** If the train has divided by the delay that she has just entered, the same jobs are hers as a moment before, counting those left undone and the beds to strip, and the same are in the note. Once it has divided, that holds for every delay but one that she has to be asked about. After any delay, the passing of time moves none either. The page enters her delays in just one place, and that it asks there is only tested.
+- **Everyone for a stop that her car reaches has been seen off, or else is in exactly one call,** at their own stop, and is a conflict once it's overdue. Only her tick, or Play in the practice night, sees anyone off, and that records no job as done. No delay, timetable or date takes it back. Someone who's seen off is in no call, has no conflict and is owed only their bedding.
+- **No job is planned during a call,** or the walk to or from it. A call starts at its stop's earliest time, or once her rest or the call before is over, or else just as she's back from a knock or a move. In that last case, no tray or bedding is planned before it at all.
 - **One person can do it.** She has time for each job and for the walk to the next, and none starts in the past or during her rest. Each visit's jobs are all for berths behind its door.
 
 ## What's only tested
 
 - That the order is a good one, and that knocks and moves do go first when time is short. Generated nights are played to the end against a plain model of the train, and when she follows the round from the evening with no rest, there's no conflict and each move comes last. Others hold her up, and vary her rest and the delay. The order is a rule of thumb, so another might avoid a conflict that this one reports.
+- That a call waits for each knock or move that would be late after it, and no longer, and that it would start no sooner if every tray and bed were done. Generated busy nights are planned minute by minute.
+- Who's counted as gone, the question before someone is seen off, and the order of the beds to strip.
 - Which jobs share a visit, which is compared with a paper list on generated nights.
-- That Done asks before it ticks a job that has taken the next visit's place, and only then, with the limit under Smaller choices.
+- That Done asks before it ticks a job that has taken the next visit's place, and only then, apart from the 10 minutes' limit after the divide.
 - That the shorter rest which she's offered in the evening clears the conflicts that her rest caused, and that a berth is offered whenever one is free.
 - That the note's jobs stay there after a reload, and sharing afresh after a new timetable or date. Generated waits, delays, visits and reloads around the divide are compared with a note that's kept on paper.
 - That she's asked before a delay takes the divide back, by each control, and that the warning about the chime shows just when it should.
