@@ -243,6 +243,29 @@ proof fn parts_add_up(reordered: [Job], first: [Job], second: [Job], third: [Job
         == times_listed(whole, berth, chore)
     }
   }
+
+  order_changes_no_count(reordered, first)
+  order_changes_no_count(first + second + third, whole)
+  joined_counts_add(first + second, third)
+  joined_counts_add(first, second)
+}
+
+proof fn order_changes_no_count(reordered: [Job], listed: [Job]) {
+  require is_permutation(reordered, listed)
+  claim every berth: Berth {
+    every chore: Chore {
+      times_listed(reordered, berth, chore) == times_listed(listed, berth, chore)
+    }
+  }
+}
+
+proof fn joined_counts_add(first: [Job], second: [Job]) {
+  claim every berth: Berth {
+    every chore: Chore {
+      times_listed(first + second, berth, chore)
+        == times_listed(first, berth, chore) + times_listed(second, berth, chore)
+    }
+  }
 }
 
 // Her jobs and calls, in the order that they had when the clock showed `earlier`. A job
