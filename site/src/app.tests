@@ -152,3 +152,22 @@ test "nothing that can be clicked or typed breaks the page" {
   tab = open_tab("/")
   tab.run_random_steps(150)
 }
+
+test "a full train is seen off in one call, and its beds fit a phone" {
+  set_time_limit(120s)
+  var night = empty_night()
+  night.duty.strips_beds_later = true
+  for stop in [davos, enge] { night.remove_stop(stop) }
+  for place in berths_in(:front) + berths_in(:rear) {
+    night.board(place, booking("W".repeat(50), aach, 30, eats: true))
+  }
+
+  tab = open_night(night, "06:04")
+  tab.resize(360, 740)
+  expect tab.count(css(".leaver")) == 72 and tab.count(css(".beds li")) == 72
+  expect tab.texts(css(".conflicts h2")) == ["144 conflicts"]
+  expect not tab.overflows_horizontally(css("html"))
+  tab.click(css(".visit:has(.leaver) .tick"))
+  tab.click("Yes, it's done")
+  expect tab.count(css(".beds .badge")) == 72 and tab.count(css(".job, .conflicts")) == 0
+}
