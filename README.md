@@ -14,16 +14,24 @@ The page opens on a practice night. Change the delay and watch the round move, o
 For a real night, press **Set up my own night**, which runs by the device's clock.
 
 1. In **Timetable**, enter the stops, with the minutes that the train can make up before each. If only one car reaches a stop, say which. The train divides at the last stop that both reach.
-2. In **Berths**, enter each passenger's stop, notice and breakfast.
+2. In **Berths**, enter each passenger's stop, notice and breakfast, and **Wake at** if they ask for a time by the clock.
 3. Work from **Round**. Keep the delay up to date, and tick off each visit. At each stop, a **call** has her at the door, to tick people off as they leave. **Chime** rings when either is due, but only while the page is on the screen. After the divide, trays and bedding that she can't reach are under **Left undone**.
 4. On a full train, tick **Strip beds after people leave** under **Change details**. The beds that stay with her then wait under **Beds to strip**.
 
 The night is saved in the browser, and once the released page has loaded, it opens without a signal.
 
+## A question for the owner
+
+**What if the time that someone asks for is too late for them?** Say that Zoe leaves at 08:45 with 30 minutes of notice, and asks for 08:30, or even 09:00. A knock at that time would break rules that must always hold: it would cut her notice short, follow her tray, or come after her stop. In the other car it could come after the divide, with nobody there to knock.
+
+So for now, **a time can only bring a knock forward.** The knock is due at their time or at the deadline that it would have without one, whichever is sooner. Zoe's is due at 08:15, and its line says "asked for 08:30, but has to be up by 08:15". A delay puts it off as far as 08:30, and no further. To let her sleep until 08:30 on a punctual train, shorten her notice.
+
 ## Where the brief was silent
 
 These are rules, which the owner has confirmed.
 
+- **A passenger can ask to be woken at a time by the clock,** which is any time of the night. Their knock is then due at that time, however the delay changes, unless that's too late for them (see "A question for the owner"). It's planned, and is hers or her colleague's, like any job with that deadline. If she can't make it, it's marked late, which is no conflict in itself. Their tray and bedding keep their deadlines. She can change the time or clear it, and it stays with them through a change of berth or stop. None of that has anyone woken twice.
+- **The time that they asked for shows** on their knock's line, in place of the minutes, and in Who's woken when. The delay panel doesn't count them among those who get more time in bed.
 - **She can't be in both halves of a divided train.** She chooses a car, and everyone in the other is served before the divide. If she says that a colleague takes it over, what's due later goes in a note for them instead.
 - **Who has each job is settled when the train divides,** as it stood under the last delay that she entered before then. The train has divided once the clock is past the divide's time plus the delay. No delay entered after that gives her a job from the note, or puts a job of hers in it, even after a reload. The note's times still follow her delay. If a new delay, by any control, would put a divided train back before its divide, she's first asked whether it really hasn't left that station. If she agrees, the jobs are shared afresh, and the delay counts from when she entered it. Otherwise nothing changes.
 - **The note's knocks are timed together.** Her colleague starts at the first door when the train divides, as late as it is now. They make all knocks before other jobs, by deadline, then compartment, then bunk from the lowest, at her speed. The note lists sleepers in that order, and then those who need no knock. Each who may get short notice is a conflict, with the minutes, until the train has divided or she wakes them herself and ticks Already awake. The timing doesn't change who has each job.
@@ -31,20 +39,20 @@ These are rules, which the owner has confirmed.
 - **The delay is how late the train is now,** and not a forecast. That places the train in the timetable, and only the slack that's still ahead of it counts. A train is never taken to be early.
 - **A removed stop's slack goes to the next stop on its line,** and she's told. Another on its line with the same time counts as the next. If the train divided there, it goes to each half's first stop. A line's last stop passes nothing on. If a stop would pass 240 minutes, the removal is refused and nothing changes.
 - **Someone in the wrong car** is pointed out at once, with a free berth if there's one. If they stay, the round wakes and serves them as if the divide were their stop, and then moves them. Until they're moved, their notice is judged that way too, asleep or awake. A shortfall is a conflict that names the divide and the minutes. If they were woken too late and haven't been moved, it stays after the divide, until their own stop is expected.
-- **Each stop that her car reaches has a call,** while anyone for it hasn't been seen off. It lists them, from both cars, with their berths and the stop's earliest and expected times. It starts at the earliest time, or as soon after as she's free, and takes 3 minutes. The door is a 1 minute walk from her car's compartments, and 2 from the other's. A call counts as a visit for the next visit, Done, the chime and practice. It stays until it's ticked, also after the divide.
-- **Work fits around calls.** Work that would overlap one, counting the walks, is brought forward, and what there's no longer time for follows it. But a knock or move that would then miss its deadline goes first, and the call waits. No tray or bedding makes a call start later, and deadlines don't change.
-- **She sees off one passenger, or all in the call by Done.** If any of them hasn't been woken, or the stop's earliest time hasn't come, she's asked first, by name. Someone who's seen off is owed only their bedding. Their other jobs and their conflicts go, without being recorded as done, and return if she takes the tick back.
+- **Each stop that her car reaches has a call,** while anyone for it hasn't been seen off. It lists them, from both cars, with their berths and the stop's earliest and expected times. It starts at the earliest time, or as soon after as she's free, and takes 3 minutes. She isn't free during her rest, and a call that starts late is no conflict until it's overdue. The door is a 1 minute walk from her car's compartments, and 2 from the other's. A call counts as a visit for the next visit, Done, the chime and practice. It stays until it's ticked, also after the divide. On a late train the chime rings from its earliest time, and Still as late moves it.
+- **Work fits around calls.** Work that would overlap one, counting the walks, is brought forward, and what there's no longer time for follows it. That goes job by job, so a call can split a shared visit in two. But a knock or move that would then miss its deadline goes first, and the call waits. If there are several, they go ahead in their turn, until the rest can follow it in time. No tray or bedding makes a call start later, and deadlines don't change.
+- **She sees off one passenger, or all in the call by Done.** If any of them hasn't been woken, or the stop's earliest time hasn't come, she's asked first, by name. Someone who's seen off is owed only their bedding. Their other jobs and their conflicts go, without being recorded as done, and return if she takes the tick back, by Put back or Undo. They stay seen off if she changes their stop or berth.
 - **Someone in a call counts as gone only once she has seen them off.** When the clock is more than 3 minutes past their stop's time plus the delay, they're a conflict, since they may still be aboard. If she gives them a later stop, they leave this call and keep what has been done for them. People for the other half's stops are counted by the clock.
-- **With "Strip beds after people leave", bedding waits** if its passenger's stop is one that her car reaches, and its berth is in her car or the train doesn't divide. It's listed under Beds to strip, has no deadline, takes no time in her round and rings no chime. A bed is ready once its passenger is seen off. Ready beds come first, by car, compartment and bunk from the lowest, and each names anyone still asleep behind that door. She can tick any bed. The choice is off at first, and turning it off returns the unticked beds to the round.
+- **With "Strip beds after people leave", bedding waits** if its passenger's stop is one that her car reaches, and its berth is in her car or the train doesn't divide. It's listed under Beds to strip, has no deadline, takes no time in her round and rings no chime. A bed is ready once its passenger is seen off. Ready beds come first, and then the others. Both go by car, with the front one first whatever its number, and then by compartment and bunk from the lowest. Each names anyone still asleep behind that door. She can tick any bed. The choice is off at first, and turning it off returns the unticked beds to the round. A new night's form begins with the last night's choice, as it does with her other details.
 - **Conflicts come from her rest, from falling behind, from a delay that shrinks** by more than the timetable allowed, from a note that her colleague can't get through in time, or from a call that's overdue. When time is short, knocks and moves go ahead of trays and bedding, which are then marked as late.
-- **A tray is due 25 minutes before the stop,** or with the knock if the notice is shorter, and bedding 5 minutes before. Jobs at one door share a visit if they're due within 15 minutes of its first. Each visit aims to end with 5 minutes to spare, which she can change.
+- **A tray is due 25 minutes before the stop,** or at the start of the notice if that's shorter, and bedding 5 minutes before. Jobs at one door share a visit if they're due within 15 minutes of its first. Each visit aims to end with 5 minutes to spare, which she can change.
 - **A knock takes 1 minute,** a tray or bedding 2, and a move 4. A walk takes 1 minute, or 2 between cars.
 - **Nothing leaves the round until she ticks it,** however overdue, unless the divide leaves it undone, she sees its passenger off or she lets bedding wait. Only she can bring a ticked job back, by Undo, Put back or a passenger's form.
 - **The Round screen says when the chime won't ring for her.** That's while her own night has a visit left, and Chime is off, as it is after a reload, or the practice night is showing. It isn't a conflict.
 - **Each car has 12 compartments of 3 berths, and a night runs from 18:00 to 17:59.** Times are the wall clock's, so a notice that spans a change of the clocks is out by that hour.
 - **A delay that shrinks so far that the divide is suddenly behind her** counts as entered after the divide, and moves no job between her and her colleague.
 - **A new timetable or date that puts the divide ahead again shares the jobs afresh.** Other changes to a stop, a passenger or her duty can still move a job after the divide, judged by the delay that stood then.
-- **A night that was saved before the page kept the delay at the divide** is settled under the delay that it was saved with. One from before there were calls opens with nobody seen off, and bedding doesn't wait.
+- **A night that was saved before the page kept the delay at the divide** is settled under the delay that it was saved with. One from before there were calls opens with nobody seen off, and bedding doesn't wait. In one from before Wake at, nobody has a time.
 - **Correcting the date of her own night leaves the delay and each tick at the moment when she entered it.** So a delay from the day before counts as a day old, and all the slack is allowed for.
 - **A dialog saves nothing, and says so, if another tab has changed what it's about** since it opened.
 - **The plan never knows that she has begun a visit,** so while she's at a door it can show a conflict that her tick will clear, or make another job the next. Done then asks whether that's really what she did, as it does if the divide changes the next visit. For a visit that's now left undone, it asks only for 10 minutes after the divide, while she could be on her way back from it.
@@ -61,12 +69,10 @@ The owner has accepted these, and the page gives no warning of them.
 
 The rules leave these open, and the owner hasn't yet seen them.
 
-- She isn't free during her rest, so a call that falls in it starts when it ends. A call that starts late is no conflict until it's overdue.
-- Work is fitted around a call job by job, so a call can split a shared visit in two.
-- If several knocks or moves can't all follow a call in time, they go ahead of it in their turn, until the rest can.
-- Someone who's seen off stays so if she changes their stop or berth. Put back and Undo take that tick back.
-- Beds that aren't ready follow in the same order, and name the sleepers too. The front car comes first, whatever its number.
-- A new night's form begins with the last night's choice about bedding, as it does with her other details.
+- Someone who has to change cars has "asked for 06:30" on their line too, though it gives no minutes.
+- Who's woken when gives the time beside the notice, under Asked for.
+- A knock in the note may miss its time if the train divides later than it could, or her colleague has others to wake first. That's a conflict only if the notice is short too.
+- Like any change to a passenger, a new time that's entered after the divide can move their knock between her round and the note.
 
 ## What's proved
 
