@@ -37,9 +37,9 @@ pub fn berth(car: Car, compartment: Compartment, bunk: Bunk = :lower) -> Berth {
   Berth { door: Door { car, compartment }, bunk }
 }
 
-pub fn booking(name: Str, stop_id: Int, notice: Notice, eats: Bool = false) -> Booking {
+pub fn booking(name: Str, stop_id: Int, notice: Notice, eats: Bool = false, wake_at: Str? = none) -> Booking {
   breakfast = if eats { Breakfast { meal: :cooked, drink: :tea } } else { none }
-  Booking { name, stop_id, notice, breakfast }
+  Booking { name, stop_id, notice, breakfast, wake_at: wake_at.map(text => at(text)) }
 }
 
 // There are few compartments, so that people often share one.

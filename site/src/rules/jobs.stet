@@ -1,4 +1,5 @@
-// What each passenger is still owed, and by when, counting back from their stop.
+// What each passenger is still owed, and by when, counting back from their stop or going by the
+// time that they've asked for.
 import ./clock { Minute }
 import ./night { Night }
 import ./passenger { Berth, Chore, Notice, Passenger }
@@ -89,6 +90,22 @@ pub spec fn deadline(
   chore: Chore,
   delay: Delay,
 ) -> Int {
+  usual = usual_deadline(night, berth, passenger, chore, delay)
+  if chore == :knock and passenger.booking.wake_at is some(asked) and asked <= usual {
+    asked
+  } else {
+    usual
+  }
+}
+
+// A chore's deadline for someone who hasn't asked for a time by the clock.
+spec fn usual_deadline(
+  night: Night,
+  berth: Berth,
+  passenger: Passenger,
+  chore: Chore,
+  delay: Delay,
+) -> Int {
   (stop, notice) = (night.stop_of(passenger), passenger.booking.notice)
   ahead = match chore {
     :knock => notice
@@ -115,6 +132,26 @@ pub spec fn deadline(
 // When a chore has to be finished, if the train is running with this delay.
 pub fn due(night: Night, berth: Berth, passenger: Passenger, chore: Chore, delay: Delay) -> Minute {
   claim result == deadline(night, berth, passenger, chore, delay)
+
+  latest = counted_back(night, berth, passenger, chore, delay)
+
+  // A time that's any later would cost them their notice, or come after their tray or the divide.
+  if chore == :knock and passenger.booking.wake_at is some(asked) {
+    min(asked, latest)
+  } else {
+    latest
+  }
+}
+
+// When a chore has to be finished for the sake of the passenger's stop, or of the divide.
+fn counted_back(
+  night: Night,
+  berth: Berth,
+  passenger: Passenger,
+  chore: Chore,
+  delay: Delay,
+) -> Minute {
+  claim result == usual_deadline(night, berth, passenger, chore, delay)
 
   arrival = night.timetable.earliest(night.stop_of(passenger), delay)
   ahead = lead(chore, passenger.booking.notice)

@@ -135,6 +135,7 @@ test "an older saved night opens, and its jobs are settled under the delay that 
   expect json.encode(night)
     == older_night.replace(`"margin":5`, `"margin":5,"strips_beds_later":false`)
   expect night.passengers.all((_, passenger) => not passenger.is_seen_off())
+  expect night.passengers.all((_, passenger) => passenger.booking.wake_at is none)
   night.report_delay(4, at("07:55"))
   expect night.sharing_delay(at("07:55")) == Delay { minutes: 10, reported_at: at("07:35") }
 }

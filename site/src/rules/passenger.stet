@@ -1,6 +1,6 @@
 // Where a passenger sleeps, what they've asked for, and what has been done for them.
 import json { Json }
-import ./clock { Minute }
+import ./clock { Minute, TimetableMinute }
 import ./timetable { Car, Name }
 
 pub const compartments_a_car = 12
@@ -44,7 +44,14 @@ pub data Breakfast is Json { meal: Meal, drink: Drink }
 // How long before their stop a passenger wants to be woken.
 pub type Notice = Int where 10 <= it <= 180, "Give 10 to 180 minutes."
 
-pub data Booking is Json { name: Name, stop_id: Int, notice: Notice, breakfast: Breakfast? = none }
+pub data Booking is Json {
+  name: Name,
+  stop_id: Int,
+  notice: Notice,
+  breakfast: Breakfast? = none,
+  // The time by the clock at which they've asked to be woken.
+  wake_at: TimetableMinute? = none,
+}
 
 // What the attendant does for a passenger, in the order that she does it, and how long each takes.
 pub table Chore | minutes: Int {
