@@ -5,7 +5,7 @@ import ../rules/clock
 import ../rules/conflicts
 import ../rules/jobs { Job }
 import ../rules/night { Night }
-import ../rules/passenger { Chore, Passenger }
+import ../rules/passenger { Booking, Chore, Passenger }
 import ../rules/schedule { Step }
 import ../words
 
@@ -47,14 +47,24 @@ fn place(night: Night, job: Job, passenger: Passenger) -> Text {
 fn detail(night: Night, step: Step, passenger: Passenger) -> Text {
   stop = night.stop_of(passenger)
   match step.job.chore {
-    :knock if night.is_in_wrong_car(step.job.berth, passenger) => "to change cars for {stop.name}"
+    :knock if night.is_in_wrong_car(step.job.berth, passenger) => {
+      reason = "to change cars for {stop.name}"
+      if passenger.booking.wake_at is none { return reason }
+      "{reason}, {request(step.job, passenger.booking)}"
+    }
     :knock => {
       minutes = conflicts.notice_given(night, step.job.berth, passenger, step.end())
       if minutes <= 0 { return "{stop.name} may already be here" }
-      "{clock.show_span(minutes)} before {stop.name}, asked for {passenger.booking.notice}"
+      "{clock.show_span(minutes)} before {stop.name}, {request(step.job, passenger.booking)}"
     }
     :tray => passenger.booking.breakfast.map(order => words.breakfast(order)) else ""
     :bedding => "for {stop.name}"
     :move => "to {words.car(night.duty, stop.only_car else step.job.berth.door.car.other())}, for {stop.name}"
   }
+}
+
+fn request(knock: Job, booking: Booking) -> Text {
+  wake_at = booking.wake_at else return "asked for {booking.notice}"
+  asked = "asked for {clock.show(wake_at)}"
+  if knock.due < wake_at { "{asked}, but has to be up by {clock.show(knock.due)}" } else { asked }
 }

@@ -2,7 +2,7 @@
 import unicode
 import widgets/dialog
 import ../desk
-import ../rules/clock { Minute }
+import ../rules/clock { Minute, TimetableMinute }
 import ../rules/night { Night, Refusal }
 import ../rules/passenger {
   Berth, Booking, Breakfast, Chore, Drink, Meal, Notice, Passenger, berths_in,
@@ -19,6 +19,7 @@ data Draft {
   name: Text = "",
   stop_id: Int? = none,
   notice: Notice? = usual_notice,
+  wake_at: Text = "",
   meal: Meal? = none,
   drink: Drink = :coffee,
   is_awake: Bool = false,
@@ -33,6 +34,7 @@ fn Draft.new(berth: Berth, occupant: Passenger?) -> Draft {
     name: booking.name,
     stop_id: booking.stop_id,
     notice: booking.notice,
+    wake_at: booking.wake_at.map(minute => clock.show(minute)) else "",
     meal: booking.breakfast?.meal,
     drink: booking.breakfast?.drink else :coffee,
     is_awake: service.woken_at is not none,
@@ -47,7 +49,14 @@ fn Draft.booking(self) -> Booking {
     stop_id: @stop_id else fail Unfinished { advice: "Choose the stop where they leave." },
     notice: @notice else fail Unfinished { advice: "Give 10 to 180 minutes of notice." },
     breakfast: @meal.map(meal => Breakfast { meal, drink: @drink }),
+    wake_at: wake_time_from(@wake_at),
   }
+}
+
+fn wake_time_from(typed: Str) -> TimetableMinute? {
+  if typed.is_blank() { return none }
+  clock.parse(typed)
+    else fail Unfinished { advice: "Give a time to wake them at, such as 06:30, or leave it blank." }
 }
 
 // A box that she didn't touch changes nothing, since a visit may have been ticked off meanwhile.
@@ -146,7 +155,7 @@ view BookingFields(berth: Berth, edit draft: Draft) {
         }
       </select>
     </label>
-    <label>
+    <label class="whole-row">
       "Berth"
       <select value={edit @draft.place}>
         for place, choice in all_berths key place {
@@ -157,6 +166,10 @@ view BookingFields(berth: Berth, edit draft: Draft) {
       </select>
     </label>
     <label>"Minutes of notice" <input inputmode="numeric" value={edit @draft.notice}/></label>
+    <label>
+      "Wake at"
+      <input inputmode="numeric" placeholder="No set time" value={edit @draft.wake_at}/>
+    </label>
     <label>
       "Breakfast"
       <select value={edit @draft.meal}>
