@@ -43,6 +43,30 @@ test "a time moves the knock and nothing else, and is still there after a reload
   }
 }
 
+test "a delay moves all but the knock, which follows it again once the time is cleared" {
+  set_time_limit(120s)
+  tab = open_night(zoe_aboard(wake_at: "06:30", eats: true), "03:00")
+  report_delay(tab, "60")
+  afterward = "09:03, Bedding from Zoe, 09:15, See off Zoe"
+  expect timeline(tab) == "06:24, Wake Zoe, 08:43, Tray for Zoe, {afterward}"
+  expect tab.texts(css(".lie-in")) == ["Nobody can safely sleep longer for it."]
+
+  change(tab, "1/2 lower: Zoe", "Wake at", "")
+  expect timeline(tab) == "08:37, Wake Zoe, Tray for Zoe, {afterward}"
+  expect tab.texts(css(".lie-in")) == ["1 sleeper gets up to 30 min more in bed."]
+  tab.click("Undo")
+  expect next_visit(tab) == "Car 1, compartment 2 | 06:24 | Wake Zoe"
+}
+
+test "the delay panel counts nobody with a time, even one that a delay lets her wait for" {
+  var night = zoe_aboard(wake_at: "08:40")
+  night.board(berth(:front, 1), booking("Ann", aach, 30))
+  tab = open_night(night, "03:00")
+  report_delay(tab, "60")
+  expect tab.texts(css(".lie-in")) == ["1 sleeper gets up to 44 min more in bed."]
+  expect knock_lines(tab)[1] == "lower · 40 min before Zürich, asked for 08:40"
+}
+
 test "a knock with a time shares a visit" {
   var night = zoe_aboard(wake_at: "07:00")
   night.board(berth(:front, 2, bunk: :middle), booking("Ben", basel, 30))

@@ -128,10 +128,11 @@ pub fn overtaken(night: Night, next: Errand, now: Minute) -> Errand? {
   none
 }
 
-// What the delay gives each passenger who's still asleep, leaving out those who gain nothing.
+// What the delay gives each passenger who's still asleep, leaving out those who gain nothing and
+// those who have asked for a time by the clock.
 pub fn lie_ins(night: Night, now: Minute) -> List<Int> {
   night.passengers
-    .filter((berth, _) => presence(night, berth, now) == :asleep)
+    .filter((berth, it) => presence(night, berth, now) == :asleep and it.booking.wake_at is none)
     .map((berth, passenger) => jobs.extra_sleep(night, berth, passenger))
     .filter(minutes => minutes > 0)
 }
