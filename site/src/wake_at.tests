@@ -153,3 +153,27 @@ test "the field is empty at first, refuses what isn't a time, and shows the one 
   tab.click("1/2 lower: Zoe")
   expect tab.value("Wake at") == "06:30"
 }
+
+fn note(tab: BrowserTab) -> List<Text> { tab.texts(css(".handover li small")) }
+
+test "a knock with a time is hers or her colleague's, as its deadline and the divide fall" {
+  set_time_limit(120s)
+  var night = basel_route()
+  night.duty.has_relief = true
+  night.board(berth(:rear, 3), booking("Walter", bern, 20, wake_at: "07:30"))
+  tab = open_night(night, "03:00")
+  expect timeline(tab) == "07:24, Wake Walter" and note(tab) == ["Bedding by 08:10."]
+  change(tab, "2/3 lower: Walter", "Wake at", "07:50")
+  expect timeline(tab) == "" and note(tab) == ["Wake by 07:50. Bedding by 08:10."]
+  report_delay(tab, "40")
+  expect timeline(tab) == "07:44, Wake Walter" and note(tab) == ["Bedding by 08:22."]
+}
+
+test "after the divide, a delay leaves a knock with a time in the note" {
+  var night = basel_route()
+  night.duty.has_relief = true
+  night.board(berth(:rear, 3), booking("Walter", bern, 20, wake_at: "07:42"))
+  tab = open_night(night, "07:55")
+  report_delay(tab, "10")
+  expect timeline(tab) == "" and note(tab) == ["Wake by 07:42. Bedding by 08:16."]
+}

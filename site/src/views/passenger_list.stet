@@ -18,6 +18,7 @@ data Row {
   // Someone who was seen off without a knock has no wake-up, and no notice.
   wake_up: Minute?,
   asked: Int,
+  wake_at: Minute?,
   gets: Int?,
 }
 
@@ -47,6 +48,7 @@ fn Row.new(night: Night, plan: Round, berth: Berth, passenger: Passenger) -> Row
     breakfast: passenger.booking.breakfast.map(order => words.breakfast(order)) else "None",
     wake_up,
     asked: passenger.booking.notice,
+    wake_at: passenger.booking.wake_at,
     gets: gets.map(minutes => max(0, minutes)),
   }
 }
@@ -66,7 +68,10 @@ pub view PassengerList() {
       view cell(row, field) {
         match field {
           "wake_up" => "{row.wake_up.map(minute => clock.show(minute)) else "Seen off"}"
-          "asked" => "{clock.show_span(row.asked)}"
+          "asked" => {
+            if row.wake_at is some(minute) { "{clock.show(minute)} · " }
+            "{clock.show_span(row.asked)}"
+          }
           "gets" => if row.gets is some(gets) {
             <span class.danger={gets < row.asked}>{clock.show_span(gets)}</span>
           }

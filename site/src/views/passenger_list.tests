@@ -1,6 +1,7 @@
 import test_tabs { css }
 import ../page_steps { open_night, small_night }
 import ../rules/helpers { at, berth, booking, enge }
+import ../rules/route { basel, basel_route, zurich }
 
 with test_tabs
 
@@ -21,4 +22,16 @@ test "the list says when each is woken, and what notice that gives" {
   ]
 
   expect tab.texts(css(".passengers .danger")) == ["43 min"]
+}
+
+test "the list gives the time that someone asked for, beside their notice" {
+  var night = basel_route()
+  night.board(berth(:front, 2), booking("Zoe", zurich, 30, wake_at: "06:30"))
+  night.board(berth(:front, 3), booking("Ben", basel, 30))
+  tab = open_night(night, "03:00")
+  tab.click("Berths")
+  expect tab.texts(css(".passengers tbody tr:has(td span)")) == [
+    "Zoe 1/2 lower Zürich None 06:25 06:30 · 30 min 2 h 20",
+    "Ben 1/3 lower Basel None 07:05 30 min 35 min",
+  ]
 }
