@@ -1,6 +1,7 @@
 // The round as the attendant reads it, with the stops in among the visits.
 import ./calls
 import ./clock { Minute }
+import ./conflicts
 import ./errands { Errand }
 import ./jobs
 import ./night { Night }
@@ -170,4 +171,14 @@ pub fn wake_time(night: Night, round: Round, berth: Berth) -> Minute? {
   }
 
   round.handover.first_where(job => job.berth == berth and job.chore == :knock)?.due
+}
+
+// The notice that this wake-up is sure to give. Until the train has divided, that allows for how
+// late her colleague could get to a knock in the note.
+pub fn least_notice(night: Night, round: Round, berth: Berth, now: Minute) -> Int? {
+  woken_at = try wake_time(night, round, berth)
+  given = conflicts.notice_given(night, berth, night.passengers[berth], woken_at)
+  if night.has_divided(now) { return given }
+  at = round.handover.find_where(job => job.berth == berth and job.chore == :knock) else return given
+  min(given, conflicts.notice_from_colleague(night, round.handover, at) else panic("not a knock"))
 }

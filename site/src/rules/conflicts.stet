@@ -336,22 +336,37 @@ fn late_handovers(night: Night, note: [Job]) -> List<Conflict> {
   claim every at in 0..note.size { handover_is_accounted_for(night, note, at, result) }
   claim every conflict in result { is_late_in_note(night, note, conflict) }
 
-  divide = night.timetable.divide() else return []
-  var conflicts = List<Conflict>(), spent = 0
+  var conflicts = List<Conflict>()
   for at, job in note {
-    invariant spent == if at == 0 { 0 } else { knocked_after(note, at - 1) }
     invariant every done in 0..at { handover_is_accounted_for(night, note, done, conflicts) }
 
-    if at > 0 {
-      spent += minutes_to_walk(note[at - 1].berth.door, job.berth.door)
-    }
-
-    spent += Chore.knock.minutes
-    if job.chore != :knock { continue }
     passenger = night.passengers.get(job.berth) else continue
-    minutes = time_after_divide(night, night.stop_of(passenger), divide) - spent
+    minutes = notice_from_colleague(night, note, at) else continue
     if minutes < passenger.booking.notice { conflicts.push(:late_handover(job.berth, minutes)) }
   }
 
   conflicts
+}
+
+// The least notice that her colleague could give by this job of the note, if it's a knock.
+pub fn notice_from_colleague(night: Night, note: [Job], at: Int) -> Int? {
+  require 0 <= at < note.size
+
+  if note[at].chore != :knock { return none }
+  stop = night.stop_of(try night.passengers.get(note[at].berth))
+  time_after_divide(night, stop, try night.timetable.divide()) - minutes_to_knock(note, at)
+}
+
+fn minutes_to_knock(note: [Job], at: Int) -> Int {
+  require 0 <= at < note.size
+  claim result == knocked_after(note, at)
+
+  var spent = Chore.knock.minutes
+  for done in 0..at {
+    invariant spent == knocked_after(note, done)
+
+    spent += minutes_to_walk(note[done].berth.door, note[done + 1].berth.door) + Chore.knock.minutes
+  }
+
+  spent
 }

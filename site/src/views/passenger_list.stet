@@ -4,7 +4,6 @@ import extra/data_table
 import ../desk
 import ../rules/agenda
 import ../rules/clock { Minute }
-import ../rules/conflicts
 import ../rules/night { Night }
 import ../rules/passenger { Berth, Passenger }
 import ../rules/round { Round }
@@ -34,28 +33,23 @@ const columns: List<data_table.Column> = [
   data_table.column("gets", "Gets at least", numeric: true, searchable: false),
 ]
 
-fn Row.new(night: Night, plan: Round, berth: Berth, passenger: Passenger) -> Row {
-  wake_up = agenda.wake_time(night, plan, berth)
-  var gets = wake_up.map(minute => conflicts.notice_given(night, berth, passenger, minute))
-  for conflict in plan.conflicts {
-    if conflict is :late_handover(theirs, minutes) and theirs == berth { gets = minutes }
-  }
-
+fn Row.new(night: Night, plan: Round, berth: Berth, passenger: Passenger, now: Minute) -> Row {
   Row {
     berth: words.berth(night.duty, berth),
     name: passenger.booking.name,
     stop: night.stop_of(passenger).name,
     breakfast: passenger.booking.breakfast.map(order => words.breakfast(order)) else "None",
-    wake_up,
+    wake_up: agenda.wake_time(night, plan, berth),
     asked: passenger.booking.notice,
     wake_at: passenger.booking.wake_at,
-    gets: gets.map(minutes => max(0, minutes)),
+    gets: agenda.least_notice(night, plan, berth, now).map(minutes => max(0, minutes)),
   }
 }
 
 pub view PassengerList() {
-  live rows =
-    desk.night.passengers.map((berth, passenger) => Row(desk.night, desk.plan, berth, passenger))
+  live rows = desk.night.passengers.map(
+    (berth, passenger) => Row(desk.night, desk.plan, berth, passenger, desk.now)
+  )
   live table =
     data_table.table(@rows, row => row.berth, columns, default_sort: "wake_up", is_paged: false)
 

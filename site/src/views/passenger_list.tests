@@ -1,7 +1,7 @@
 import test_tabs { css }
 import ../page_steps { open_night, small_night }
 import ../rules/helpers { at, berth, booking, enge }
-import ../rules/route { basel, basel_route, zurich }
+import ../rules/route { basel, basel_route, bern, zurich }
 
 with test_tabs
 
@@ -34,4 +34,19 @@ test "the list gives the time that someone asked for, beside their notice" {
     "Zoe 1/2 lower Zürich None 06:25 06:30 · 30 min 2 h 20",
     "Ben 1/3 lower Basel None 07:05 30 min 35 min",
   ]
+}
+
+// The train may divide at 08:00 and be at Bern by 08:31, or divide at 07:40 and be there by 08:15.
+test "a time in the note promises no more notice than her colleague can give" {
+  var night = basel_route()
+  night.duty.has_relief = true
+  for (compartment, wake_at) in [(1, "07:41"), (2, "07:41"), (3, "07:50")] {
+    night.board(berth(:rear, compartment), booking("Guest", bern, 20, wake_at: wake_at))
+  }
+
+  night.report_delay(20, at("03:00"))
+  tab = open_night(night, "03:00")
+  tab.click("Berths")
+  expect tab.texts(css(".passengers tbody td:last-child")).filter(it => it.ends_with("min"))
+    == ["30 min", "28 min", "25 min"]
 }
