@@ -179,6 +179,7 @@ pub fn least_notice(night: Night, round: Round, berth: Berth, now: Minute) -> In
   woken_at = try wake_time(night, round, berth)
   given = conflicts.notice_given(night, berth, night.passengers[berth], woken_at)
   if night.has_divided(now) { return given }
-  at = round.handover.find_where(job => job.berth == berth and job.chore == :knock) else return given
+  at = round.handover.find_where(job => job.berth == berth and job.chore == :knock)
+    else return given
   min(given, conflicts.notice_from_colleague(night, round.handover, at) else panic("not a knock"))
 }

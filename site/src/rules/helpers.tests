@@ -37,7 +37,13 @@ pub fn berth(car: Car, compartment: Compartment, bunk: Bunk = :lower) -> Berth {
   Berth { door: Door { car, compartment }, bunk }
 }
 
-pub fn booking(name: Str, stop_id: Int, notice: Notice, eats: Bool = false, wake_at: Str? = none) -> Booking {
+pub fn booking(
+  name: Str,
+  stop_id: Int,
+  notice: Notice,
+  eats: Bool = false,
+  wake_at: Str? = none,
+) -> Booking {
   breakfast = if eats { Breakfast { meal: :cooked, drink: :tea } } else { none }
   Booking { name, stop_id, notice, breakfast, wake_at: wake_at.map(text => at(text)) }
 }
@@ -46,6 +52,9 @@ pub fn booking(name: Str, stop_id: Int, notice: Notice, eats: Bool = false, wake
 pub type FewCompartments = Int where 1 <= it <= 3
 pub type StopId = Int where 1 <= it <= 5
 
+// From 05:00 to 10:00, which is before the first stop to after the last.
+pub type WakeTime = Int where 660 <= it <= 960
+
 pub data Guest {
   car: Car,
   compartment: FewCompartments,
@@ -53,6 +62,7 @@ pub data Guest {
   stop: StopId,
   notice: Notice,
   eats: Bool,
+  wake_at: WakeTime?,
 }
 
 pub fn night_of(guests: [Guest], her_car: Car) -> Night {
@@ -61,7 +71,8 @@ pub fn night_of(guests: [Guest], her_car: Car) -> Night {
   for guest in guests {
     place = berth(guest.car, guest.compartment, bunk: guest.bunk)
     if night.passengers.has(place) { continue }
-    night.board(place, booking("Guest", guest.stop, guest.notice, eats: guest.eats))
+    booked = booking("Guest", guest.stop, guest.notice, eats: guest.eats)
+    night.board(place, Booking { ..booked, wake_at: guest.wake_at })
   }
 
   night

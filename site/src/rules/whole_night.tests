@@ -3,11 +3,11 @@ import json
 import ./clock { Minute }
 import ./errands { Errand }
 import ./helpers {
-  Guest, aach, at, booking, chur, davos, empty_night, enge, first_errand, night_of,
+  Guest, WakeTime, aach, at, booking, chur, davos, empty_night, enge, first_errand, night_of,
 }
 import ./jobs { Job }
 import ./night { Margin, Night }
-import ./passenger { Berth, Chore, berths_in }
+import ./passenger { Berth, Booking, Chore, berths_in }
 import ./round
 import ./timetable { Car, Stop }
 
@@ -95,6 +95,7 @@ test "following the round serves everyone in order and in time" (
     [knock] = times(done, place, :knock) else panic("not exactly one knock")
     [bedding] = times(done, place, :bedding) else panic("not exactly one collection")
     expect knock + guest.booking.notice <= arrival
+    expect knock <= (guest.booking.wake_at else knock)
     expect knock < bedding < arrival
     expect times(done, place, :tray).all(tray => knock <= tray < bedding)
 
@@ -117,6 +118,34 @@ test "however the delay jumps about, each is woken and seen off once, and fed on
     expect times(done, place, :tray).size + unfed.count(it => it == place)
       == if guest.booking.breakfast is none { 0 } else { 1 }
   }
+}
+
+// After an errand, one passenger asks for a new time or for none, and she may hear a new delay.
+data Request { who: u8, wake_at: WakeTime?, delay: Late? }
+
+test "however their times are set, changed and cleared, each is woken once" (
+  guests: List<Guest>,
+  her_car: Car,
+  requests: List<Request>,
+) {
+  set_time_limit(120s)
+  var night = night_of(guests, her_car), now = at("22:00"), knocked = List<Berth>(), visited = 0
+  places = night.passengers.keys()
+  while first_errand(night, now) is some(errand) {
+    now = errand.end()
+    errand.tick_off(edit night, now)
+    knocked.append(errand.steps().filter(it => it.job.chore == :knock).map(it => it.job.berth))
+    if requests.get(visited) is some(request) {
+      place = places[Int(request.who) % places.size]
+      booked = Booking { ..night.passengers[place].booking, wake_at: request.wake_at }
+      night.amend(place, place, booked)
+      if request.delay is some(minutes) { night.report_delay(minutes, now) }
+    }
+
+    visited += 1
+  }
+
+  expect knocked.size == places.size and places.all(place => knocked.has(place))
 }
 
 test "a full train that empties at one stop can still be woken in time" {
