@@ -133,6 +133,15 @@ spec fn usual_deadline(
 pub fn due(night: Night, berth: Berth, passenger: Passenger, chore: Chore, delay: Delay) -> Minute {
   claim result == deadline(night, berth, passenger, chore, delay)
 
+  // Nobody is left to sleep past the time that they asked for, and asking puts nothing off.
+  claim if chore == :knock and passenger.booking.wake_at is some(asked) { result <= asked }
+  claim result <= usual_deadline(night, berth, passenger, chore, delay)
+
+  // No other job's deadline has anything to do with it.
+  claim if chore != :knock or passenger.booking.wake_at is none {
+    result == usual_deadline(night, berth, passenger, chore, delay)
+  }
+
   latest = counted_back(night, berth, passenger, chore, delay)
 
   // A time that's any later would cost them their notice, or come after their tray or the divide.
@@ -165,6 +174,15 @@ fn counted_back(
     min(arrival - ahead, divides_at - if chore == :bedding { 0 } else { minutes_to_get_up })
   } else {
     arrival - ahead
+  }
+}
+
+// A time that's soon enough on a punctual train is the knock's deadline under every delay.
+pub proof fn no_delay_moves_a_time(night: Night, berth: Berth, passenger: Passenger, delay: Delay) {
+  claim if due(night, berth, passenger, :knock, delay) returns knock {
+    if passenger.booking.wake_at is some(asked) {
+      knock == asked or asked > usual_deadline(night, berth, passenger, :knock, Delay {})
+    }
   }
 }
 

@@ -3,13 +3,13 @@
 import ./calls {
   Call, are_in_turn, are_retimed, calls_left, leave_nobody_out, on_time, retiming_leaves_nobody_out,
 }
-import ./clock { Minute }
+import ./clock { Minute, TimetableMinute }
 import ./conflicts { Conflict }
 import ./errands { Errand }
 import ./gaps
 import ./jobs { Job, is_waiting, times_listed }
 import ./night { Margin, Night }
-import ./passenger { Berth, Chore }
+import ./passenger { Berth, Booking, Chore }
 import ./schedule { Step, is_busy_until, is_put_off, longest_run, over_at, ready_for }
 import ./timetable { Delay, Lateness }
 import ./visits
@@ -415,6 +415,30 @@ pub proof fn no_job_crosses_the_divide(
 
   prove delayed.sharing_delay(later) == delayed.sharing_delay(now)
   prove if delayed.has_divided(now) { delayed.sharing_delay(now) == night.sharing_delay(now) }
+}
+
+fn with_wake_time(take night: Night, berth: Berth, wake_at: TimetableMinute?) -> Night {
+  night.amend(berth, berth, Booking { ..night.passengers[berth].booking, wake_at })
+  night
+}
+
+// Setting, changing or clearing one passenger's time gives nobody another knock, and takes none
+// away.
+pub proof fn no_time_wakes_anyone_twice(
+  night: Night,
+  berth: Berth,
+  wake_at: TimetableMinute?,
+  now: Minute,
+) {
+  require night.passengers.has(berth)
+
+  claim if plan(night, now) returns before
+      and with_wake_time(night, berth, wake_at) returns changed
+      and plan(changed, now) returns afterward {
+    every anyone: Berth {
+      times_planned(afterward, anyone, :knock) == times_planned(before, anyone, :knock)
+    }
+  }
 }
 
 // Separates her own jobs from her colleague's.

@@ -55,8 +55,9 @@ fn Draft.booking(self) -> Booking {
 
 fn wake_time_from(typed: Str) -> TimetableMinute? {
   if typed.is_blank() { return none }
-  clock.parse(typed)
-    else fail Unfinished { advice: "Give a time to wake them at, such as 06:30, or leave it blank." }
+  clock.parse(typed) else fail Unfinished {
+    advice: "Give a time to wake them at, such as 06:30, or leave it blank.",
+  }
 }
 
 // A box that she didn't touch changes nothing, since a visit may have been ticked off meanwhile.
