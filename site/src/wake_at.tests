@@ -3,6 +3,7 @@ import test_tabs { BrowserTab, css, open_tab }
 import ./page_steps { finish_next_visit, next_visit, open_night, report_delay, set_clock }
 import ./rules/helpers { at, berth, booking }
 import ./rules/night { Night }
+import ./rules/passenger { berths_in }
 import ./rules/route { aach, basel, basel_route, bern, zurich }
 
 with test_tabs
@@ -176,4 +177,22 @@ test "after the divide, a delay leaves a knock with a time in the note" {
   tab = open_night(night, "07:55")
   report_delay(tab, "10")
   expect timeline(tab) == "" and note(tab) == ["Wake by 07:42. Bedding by 08:16."]
+}
+
+test "a full train that asks for one time is woken by then, and fits a phone" {
+  set_time_limit(120s)
+  var night = basel_route()
+  for place in berths_in(:front) + berths_in(:rear) {
+    night.board(place, booking("W".repeat(50), basel, 30, eats: true, wake_at: "01:00"))
+  }
+
+  // There are 72 knocks and 24 minutes of walking, and the last ends with 5 minutes to spare.
+  tab = open_night(night, "22:00")
+  tab.resize(360, 740)
+  expect timeline(tab).starts_with("23:19,") and tab.count(css(".job .badge")) == 0
+  expect knock_lines(tab).count(line => line.ends_with("asked for 01:00")) == 72
+  for screen in ["Round", "Berths"] {
+    tab.click(screen)
+    expect not tab.overflows_horizontally(css("html"))
+  }
 }
