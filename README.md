@@ -70,7 +70,7 @@ The owner has accepted these, and the page gives no warning of them.
 The rules leave these open, and the owner hasn't yet seen them.
 
 - Someone who has to change cars has "asked for 06:30" on their line too, though it gives no minutes.
-- Who's woken when gives the time beside the notice, under Asked for.
+- Who's woken when gives the time beside the notice, under Asked for. Until the train has divided, Gets at least allows for how late her colleague could get to a knock in the note.
 - A knock in the note may miss its time if the train divides later than it could, or her colleague has others to wake first. That's a conflict only if the notice is short too.
 - Like any change to a passenger, a new time that's entered after the divide can move their knock between her round and the note.
 
@@ -81,13 +81,14 @@ These hold for every night, delay and time. They're claims in site/src/rules, mo
 - **Wake-ups allow for full recovery, and no more.** However much of the timetable's remaining slack the train uses, it doesn't arrive before the time that notice is measured to, and a train that uses all that it can arrives just then. The slack is taken as she entered it, even if it's more than the leg is long.
 - **Removing a stop loses none of the slack on the way to another,** and adds none. The other stops are otherwise unchanged, and a refusal changes nothing. That it's refused only when it has to be is tested.
 - **Every job has exactly the deadline that the rules above give it,** in her round, in the note and left undone. For someone who rides on in a car that she leaves with no colleague, the knock and the tray are due at least 15 minutes before the divide, and the bedding by the divide.
+- **A time by the clock changes only its passenger's knock, and never puts it off.** The knock is due at that time, or at its usual deadline if that's sooner. If the time is soon enough on a punctual train, no delay moves it. Every other job has its usual deadline, as all do in a night in which nobody has a time. All the claims here hold with times too.
 - **Nobody is disturbed sooner than the round needs.** A job is aimed at its deadline, less her margin and up to 15 minutes to share a visit. It ends sooner only if a call is in the way or the next job follows as soon as it can, and then by at most 6 minutes for each job in the round and 10 for each call. The knocks and moves before a call that waits are made without a break instead. On a full train that limit is loose, and another order might give more sleep.
 - **Everyone gets their notice, or the conflict is listed.** Each sleeper who hasn't been seen off has exactly one knock. It ends at least their notice before the earliest arrival, or else the plan has a conflict with the minutes that they do get, however far off the knock is. The same goes for someone who's already awake, until their stop is expected or they're seen off. While someone is in the wrong car, their notice is measured to the earliest that the train could divide. That isn't the time from the knock to the move, which she may make sooner.
 - **One colleague can make all the note's knocks in time, or else each that's short is a conflict until the train has divided.** The knocks come first in the note, in the order that the rules give. Each one's deadline gives the full notice, and so does making them in turn from the moment that the train divides, unless the delay grows. The note's trays and bedding aren't timed.
 - **A knock that the divide may cut off is a conflict.** That's a knock of hers that ends after the train could divide, for someone who goes on past the divide and whose berth or stop is in the other half. Once the train has divided, each knock of hers in the other car has a conflict, whatever the stop.
 - **Anyone in the wrong car has a move,** unless they've been seen off, and nobody else does. It ends before the train could divide, or else it's a conflict. Ticking it leaves them in the right car.
 - **There are no false alarms.** Each conflict is about an overdue call, or a real knock or move that's short of time, if all that isn't ticked is still to do, and its minutes are the true ones. A job is planned late only if she has no idle minute before it, from now or from the end of her rest, apart from those in which the next job would overlap a call.
-- **Nobody is woken or fed twice.** Someone who has been woken has no knock in the plan, and someone who has been fed has no tray. The same goes for bedding. A new delay, timetable or date and a change of berth or booking all keep those records, and a change of berth leaves the old one empty. A tick changes that one record, and ticking off a visit just those of its jobs. The page takes a tick back only from Put back and a passenger's form. Undo and a new night replace the whole night, and are only tested.
+- **Nobody is woken or fed twice.** Someone who has been woken has no knock in the plan, and someone who has been fed has no tray. The same goes for bedding. A new delay, timetable or date and a change of berth or booking all keep those records, and a change of berth leaves the old one empty. Setting, changing or clearing a time gives nobody another knock in the plan, and takes none away. A tick changes that one record, and ticking off a visit just those of its jobs. The page takes a tick back only from Put back and a passenger's form. Undo and a new night replace the whole night, and are only tested.
 - **Each passenger's jobs come in order in her round, however far behind she is:** knock, tray, bedding, move. The one exception is an urgent move, which may go ahead of the tray and the bedding. That's one before a call that waits, or one that's due within 6 minutes for each job and 10 for each call, counted from now or from such a call. Where a passenger's jobs are split with the colleague, hers are the earlier ones. A tray that's left undone doesn't hold up the bedding.
 - **The note has just the knocks, trays and bedding that are due after the divide,** for people who are in the colleague's car and stay in it. Until the train has divided, that's judged by the latest delay.
 - **Every job that's owed is in exactly one place: her round, the note, left undone or the beds to strip.** The beds to strip are just the bedding that the rules let wait. Nothing is left undone before the divide. After it, just those trays and bedding of hers are, whose berth is in the other car or whose tray is for someone who has been moved.
@@ -98,9 +99,10 @@ These hold for every night, delay and time. They're claims in site/src/rules, mo
 
 ## What's only tested
 
-- That the order is a good one, and that knocks and moves do go first when time is short. Generated nights are played to the end against a plain model of the train, and when she follows the round from the evening with no rest, there's no conflict and each move comes last. Others hold her up, and vary her rest and the delay. The order is a rule of thumb, so another might avoid a conflict that this one reports.
+- That the order is a good one, and that knocks and moves do go first when time is short. Generated nights are played to the end against a plain model of the train, and when she follows the round from the evening with no rest, there's no conflict, everyone with a time is woken by then and each move comes last. Others hold her up, and vary her rest, the delay and people's times. The order is a rule of thumb, so another might avoid a conflict that this one reports.
 - That a call waits for each knock or move that would be late after it, and no longer, and that it would start no sooner if every tray and bed were done. Generated busy nights are planned minute by minute.
 - Who's counted as gone, the question before someone is seen off, and the order of the beds to strip.
+- Who's counted as getting more time in bed, and the notice that Who's woken when gives.
 - Which jobs share a visit, which is compared with a paper list on generated nights.
 - That Done asks before it ticks a job that has taken the next visit's place, and only then, apart from the 10 minutes' limit after the divide.
 - That the shorter rest which she's offered in the evening clears the conflicts that her rest caused, and that a berth is offered whenever one is free.
@@ -111,7 +113,7 @@ These hold for every night, delay and time. They're claims in site/src/rules, mo
 
 A saved night is checked each time that it's read, and is refused if a passenger's stop is missing or a number that she enters is out of range. The times that the page records aren't checked, so one that's edited by hand can make it panic.
 
-Opening without a signal was tried once by hand. The chime's sound and keeping the screen on haven't been tried on a real device.
+When Wake at was added, 2,000 generated nights with no times were planned by the old code and the new, and came out the same. Opening without a signal was tried once by hand. The chime's sound and keeping the screen on haven't been tried on a real device.
 
 ## The code
 
