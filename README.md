@@ -76,35 +76,45 @@ The rules leave these open, and the owner hasn't yet seen them.
 
 ## What's proved
 
-These hold for every night, delay and time. They're claims in site/src/rules, mostly on `plan` in round.stet. The planner is proved to end, but not to be free of panics, such as a number that overflows, and the claims are about the plans that it returns.
+These hold for every night, delay and time, with or without Wake at. They're claims in site/src/rules, mostly on `plan` in round.stet. They all have the same limits:
 
-- **Wake-ups allow for full recovery, and no more.** However much of the timetable's remaining slack the train uses, it doesn't arrive before the time that notice is measured to, and a train that uses all that it can arrives just then. The slack is taken as she entered it, even if it's more than the leg is long.
+- They go by what she has ticked. That Done ticks the visit that she saw isn't proved, and REVIEWS.md has a case where it doesn't.
+- They don't know what her colleague has done, or what's on a note that she has already handed over. Once the train has divided, a knock in the note is never a conflict.
+- They're about the plans that the planner returns. It's proved to end, but it could still panic, as on a number that overflows.
+
+### Deadlines and notice
+
+- **Wake-ups allow for full recovery, and no more.** Notice is measured to when the train would arrive if it used all the slack that's still ahead. It can't arrive sooner. The slack is taken as she entered it, even if it's more than the leg is long.
 - **Removing a stop loses none of the slack on the way to another,** and adds none. The other stops are otherwise unchanged, and a refusal changes nothing. That it's refused only when it has to be is tested.
 - **Every job has exactly the deadline that the rules above give it,** in her round, in the note and left undone. For someone who rides on in a car that she leaves with no colleague, the knock and the tray are due at least 15 minutes before the divide, and the bedding by the divide.
-- **A time by the clock changes only its passenger's knock, and never puts it off.** The knock is due at that time, or at its usual deadline if that's sooner. If the time is soon enough on a punctual train, no delay moves it. Every other job has its usual deadline, as all do in a night in which nobody has a time. All the claims here hold with times too.
-- **Nobody is disturbed sooner than the round needs.** A job is aimed at its deadline, less her margin and up to 15 minutes to share a visit. It ends sooner only if a call is in the way or the next job follows as soon as it can, and then by at most 6 minutes for each job in the round and 10 for each call. The knocks and moves before a call that waits are made without a break instead. On a full train that limit is loose, and another order might give more sleep.
-- **Everyone gets their notice, or the conflict is listed.** Each sleeper who hasn't been seen off has exactly one knock. It ends at least their notice before the earliest arrival, or else the plan has a conflict with the minutes that they do get, however far off the knock is. The same goes for someone who's already awake, until their stop is expected or they're seen off. While someone is in the wrong car, their notice is measured to the earliest that the train could divide. That isn't the time from the knock to the move, which she may make sooner.
-- **One colleague can make all the note's knocks in time, or else each that's short is a conflict until the train has divided.** The knocks come first in the note, in the order that the rules give. Each one's deadline gives the full notice, and so does making them in turn from the moment that the train divides, unless the delay grows. The note's trays and bedding aren't timed.
-- **A knock that the divide may cut off is a conflict.** That's a knock of hers that ends after the train could divide, for someone who goes on past the divide and whose berth or stop is in the other half. Once the train has divided, each knock of hers in the other car has a conflict, whatever the stop.
-- **Anyone in the wrong car has a move,** unless they've been seen off, and nobody else does. It ends before the train could divide, or else it's a conflict. Ticking it leaves them in the right car.
-- **There are no false alarms.** Each conflict is about an overdue call, or a real knock or move that's short of time, if all that isn't ticked is still to do, and its minutes are the true ones. A job is planned late only if she has no idle minute before it, from now or from the end of her rest, apart from those in which the next job would overlap a call.
-- **Nobody is woken or fed twice.** Someone who has been woken has no knock in the plan, and someone who has been fed has no tray. The same goes for bedding. A new delay, timetable or date and a change of berth or booking all keep those records, and a change of berth leaves the old one empty. Setting, changing or clearing a time gives nobody another knock in the plan, and takes none away. A tick changes that one record, and ticking off a visit just those of its jobs. The page takes a tick back only from Put back and a passenger's form. Undo and a new night replace the whole night, and are only tested.
-- **Each passenger's jobs come in order in her round, however far behind she is:** knock, tray, bedding, move. The one exception is an urgent move, which may go ahead of the tray and the bedding. That's one before a call that waits, or one that's due within 6 minutes for each job and 10 for each call, counted from now or from such a call. Where a passenger's jobs are split with the colleague, hers are the earlier ones. A tray that's left undone doesn't hold up the bedding.
-- **The note has just the knocks, trays and bedding that are due after the divide,** for people who are in the colleague's car and stay in it. Until the train has divided, that's judged by the latest delay.
-- **Every job that's owed is in exactly one place: her round, the note, left undone or the beds to strip.** The beds to strip are just the bedding that the rules let wait. Nothing is left undone before the divide. After it, just those trays and bedding of hers are, whose berth is in the other car or whose tray is for someone who has been moved.
-- **After the divide, no delay moves a job between her and her colleague.** If the train has divided by the delay that she has just entered, the same jobs are hers as a moment before, counting those left undone and the beds to strip, and the same are in the note. Once it has divided, that holds for every delay but one that she has to be asked about. After any delay, the passing of time moves none either. The page enters her delays in just one place, and that it asks there is only tested.
+- **A time by the clock changes one deadline, and never puts it off.** That passenger's knock is due at their time, or at its usual deadline if that's sooner. If the time is soon enough on a punctual train, no delay moves that deadline. Every other job keeps its usual one. This is only about deadlines: the knock can still be made early or late, and fitting it in can move other jobs, or cut someone else's notice and cause a conflict.
+- **Each job is left as late as the round's order allows.** It's aimed at its deadline, less her margin and up to 15 minutes to share a visit. It ends sooner only to make way for a call or the next job, and then by at most 6 minutes for each job in the round and 10 for each call. That comes to hours even on a half-empty train, and another order might give more sleep. The exception is when a call has to wait: she then makes the knocks and moves before it without a break.
+- **Everyone she wakes gets their notice, or the conflict is listed.** Each sleeper who hasn't been seen off has exactly one knock, in her round or in the note. One in her round ends at least their notice before the earliest arrival. If not, there's a conflict with the minutes that they do get, however far off the knock is. Someone who was woken too late is a conflict too, until their stop is expected or they're seen off. For someone in the wrong car, notice is measured to the earliest that the train could divide, and not to their move, which she may make sooner.
+- **The note's knocks give their notice too, or else each that's short is a conflict until the train has divided.** That assumes that one colleague starts as the train divides and makes them in turn, and that the delay doesn't grow. The knocks come first in the note, in the order that the rules give, and each one's deadline gives the full notice. It isn't proved that her colleague can meet those deadlines, so a Wake at time can be missed with no warning. The note's trays and bedding aren't timed.
+- **A knock that the divide may cut off is a conflict.** That's a knock of hers that ends after the train could divide, if the sleeper rides on past the divide and their berth or stop is in the other half. Once the train has divided, each knock of hers in the other car has a conflict, whatever the stop.
+- **Anyone in the wrong car has a move,** unless they've been seen off, and nobody else does. It ends before the train could divide, or else it's a conflict. Recording the move leaves them in the right car. That Done on its visit records it is only tested.
+- **Every conflict is true of the plan.** Each is about an overdue call, or a knock or move that's short of time, and its minutes are right. That assumes that all that isn't ticked is still to do, and another order might avoid the conflict. A job is planned late only if she works without a break until then, from now or from the end of her rest. Waiting for a call to be over isn't a break.
+
+### Who does what, and in what order
+
+- **Nobody is woken or fed twice.** Someone who has been woken has no knock in the plan, and someone who has been fed has no tray. The same goes for bedding. A new delay, timetable or date keeps those records. So does a change of booking or berth, which leaves the old berth empty. Setting, changing or clearing a time adds no knock and takes none away, though it can move one between her round and the note.
+- **A tick changes only what it's for:** one record, or those of one visit's jobs. Only Put back and a passenger's form take a tick back. Undo and a new night replace the whole night, and are only tested.
+- **Each passenger's jobs come in order in her round, however far behind she is:** knock, tray, bedding, move. Only an urgent move may go ahead of the tray and the bedding. A move counts as urgent if a call waits for it, or if it's due soon after now or after a call that waits. Soon means within 6 minutes for each job in the round and 10 for each call. If she shares a passenger's jobs with her colleague, hers are the earlier ones. A tray that's left undone doesn't hold up the bedding.
+- **The note has just the knocks, trays and bedding that are due after the earliest that the train could divide,** for people who are in the colleague's car and stay in it. So on a late train, a job in the note can fall due before her colleague is there. Until the train has divided, the note goes by the latest delay.
+- **Every job that's owed is in exactly one place: her round, the note, left undone or the beds to strip.** The beds to strip are just the bedding that the rules let wait. Nothing is left undone before the divide. After it, what's left undone is her trays and bedding in the other car, and her trays for people who have been moved.
+- **After the divide, no delay moves a job between her and her colleague,** unless it puts the train back before the divide. Nor does a delay that shrinks so far that the divide is suddenly behind her, or time that passes after a delay. Jobs that are left undone and beds to strip count as hers. All her delays are entered through one place. That it asks her before it takes the divide back is only tested.
 - **Everyone for a stop that her car reaches has been seen off, or else is in exactly one call,** at their own stop, and is a conflict once it's overdue. Only her tick, or Play in the practice night, sees anyone off, and that records no job as done. No delay, timetable or date takes it back. Someone who's seen off is in no call, has no conflict and is owed only their bedding.
-- **No job is planned during a call,** or the walk to or from it. A call starts at its stop's earliest time, or once her rest or the call before is over, or else just as she's back from a knock or a move. In that last case, no tray or bedding is planned before it at all.
+- **No job is planned during a call,** or the walk to or from it. A call starts at its stop's earliest time, or now if that has passed, unless her rest or the call before isn't over. Only knocks and moves can hold it up any longer. It then starts just as she's back, and no tray or bedding is planned before it.
 - **One person can do it.** She has time for each job and for the walk to the next, and none starts in the past or during her rest. Each visit's jobs are all for berths behind its door.
 
 ## What's only tested
 
-- That the order is a good one, and that knocks and moves do go first when time is short. Generated nights are played to the end against a plain model of the train, and when she follows the round from the evening with no rest, there's no conflict, everyone with a time is woken by then and each move comes last. Others hold her up, and vary her rest, the delay and people's times. The order is a rule of thumb, so another might avoid a conflict that this one reports.
+- That the order is a good one, and that knocks and moves do go first when time is short. Generated nights are played to the end against a plain model of the train, and when she follows the round from the evening with no rest or colleague, there's no conflict, everyone with a time is woken by then and each move comes last. Others hold her up, and vary her rest, the delay and people's times. The order is a rule of thumb, so another might avoid a conflict that this one reports.
 - That a call waits for each knock or move that would be late after it, and no longer, and that it would start no sooner if every tray and bed were done. Generated busy nights are planned minute by minute.
 - Who's counted as gone, the question before someone is seen off, and the order of the beds to strip.
 - Who's counted as getting more time in bed, and the notice that Who's woken when gives.
 - Which jobs share a visit, which is compared with a paper list on generated nights.
-- That Done asks before it ticks a job that has taken the next visit's place, and only then, apart from the 10 minutes' limit after the divide.
+- That Done asks before it ticks a job that has taken the next visit's place, and only then, apart from the 10 minutes' limit after the divide. The tests cover time running short and the divide, but not a new delay.
 - That the shorter rest which she's offered in the evening clears the conflicts that her rest caused, and that a berth is offered whenever one is free.
 - That the note's jobs stay there after a reload, and sharing afresh after a new timetable or date. Generated waits, delays, visits and reloads around the divide are compared with a note that's kept on paper.
 - That she's asked before a delay takes the divide back, by each control, and that the warning about the chime shows just when it should.
