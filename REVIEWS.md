@@ -38,3 +38,50 @@ README.md allows each of these, and each could hurt a passenger. I saw them all 
 - Double taps on Seen off, odd text for the delay and the notice, dates far off, and full storage, which the page reports.
 - Done on a full train that's hours behind, with overdue times. It took 3 to 4 seconds.
 - Five sessions of random clicks and typing, with no panic. The fifth stopped when "On time" moved from under a click, just after a delay was typed.
+
+## 9 January 2027, a second look (c1b23a5)
+
+The code hasn't changed, so the bugs above are still open. There are three more. The stops and settings are the same as above, and I saw each case in the built site, in Chromium at a phone's size, on her own night.
+
+### Bugs
+
+**3. If she ticks a bed just before Done, a sleeper can be recorded as woken, with no question.**
+
+- **Input.** "Strip beds after people leave" is on. Al, in 1/1 upper, was seen off at Mainz. Ann, in 1/1 lower for Basel, was woken at 06:50 and has a breakfast. Bo is in 1/2 for Basel, with 25 minutes of notice. At 07:08 the next visit is "Tray for Ann". She takes it in, and strips Al's bed while she's there. At 07:12, when Bo's knock has just taken the tray's place, she ticks Al's bed under Beds to strip, and taps Done.
+- **The right answer.** She's asked "Is this what you did at 1/2?", as she is if she leaves the bed's tick out. README.md says that Done asks when another job has become the next while she's at a door.
+- **What it did.** It recorded **Bo** as woken at 07:12, and asked nothing. He's asleep, with no knock left and no conflict. Ann's tray is still in the round, to be served a second time.
+- **It happens at a call too.** Ann is awake and leaves at Aach, and Bo has Wake at 05:47. At 05:40 the call is next. At 05:43 she ticks Al's bed and taps Done. Bo is recorded as woken, and Ann isn't seen off.
+- Unlike bug 1, no delay is entered.
+
+**4. Slack that the train has just used is counted again, which gives a false conflict.**
+
+- **Input.** Max is in 1/1 for Mainz. At 01:00 she enters 30, so Mainz is at 03:58 at the earliest, and his knock is at 03:22. The train makes up the leg's 12 minutes, and at 03:20 she enters 18.
+- **The right answer.** No conflict, since the train still can't be there before 03:58. README.md says that only the slack that's still ahead counts, and that a shrinking delay causes a conflict when it shrinks "by more than the timetable allowed". This one shrank by just what was allowed.
+- **What it did.** It moved Mainz and its call to 03:46, which takes 24 minutes off a leg that has 12. Max's knock became "5 min late", with the conflict "may get only 25".
+- If she wakes him on time at 03:23, and enters 18 at 03:25, the conflict is "may have had only 23", though he has 35. Entering 24 at 03:30 gives one too. The mistake is on the safe side, but it comes from keeping the delay up to date, as she's told to.
+
+**5. After 50 steps, Undo says that it has undone a change, and hasn't.** This one is small.
+
+- **Input.** Press +5 55 times, and then Undo 53 times.
+- **The right answer.** Undo is disabled once it can go no further back, or says so.
+- **What it did.** From the 51st press the delay stayed at 25, while the button stayed enabled and the page said "Undid the delay of 25 min."
+
+### For the owner to decide
+
+README.md allows these or is silent, and each could hurt a passenger. I saw them all on the page.
+
+7. **She can rest through the handover.** She has a colleague and rests until 08:00. Walter is in 2/3 for Bern, with 20 minutes of notice, so his knock is in the note. There's no conflict, and no errand to ring the chime at 07:40, when the note has to be handed over. At 08:00 he's counted as gone.
+8. **A berth is still offered in the car that has left.** She has a colleague, and has missed Tom, who's asleep in 1/6 for Bern. At 07:45 the page still offers "Move them to 2/1 lower". One tap clears his conflicts, counts him as gone, and says "The round is done".
+9. **A delay that's typed but not entered looks as if it counts.** With the delay at 60, she types 0 at 04:30 and touches nothing else. At 05:30 the field says 0, the header says "60 min late", and the knock for Ann, who leaves at Aach, is still at 05:48, after her stop. Her next tap enters it, and Ann gets 9 minutes.
+10. **A change of the clocks cuts notice with no early warning.** On the night of 27 March 2027 in Berlin, Max leaves at 03:10. At 01:59 his knock is "In 35 min". A minute later it's 03:00, and he gets 9. A phone that changes its time zone at a border moves the clock in the same way. README.md names the first gap, but not the second.
+11. **Slack that's guessed high, as the form advises, can put calls in the wrong order.** Baden is at 07:30 (0) and Basel at 07:40 (15), and at 06:00 she enters 30. At 08:00, with the train at Baden, the next call is Basel's. Done sees off Basel's passenger with no question.
+12. **A tick forgets the walk, and can clear a true conflict.** She rests until 05:08. Ann, in 1/1 with 31 minutes of notice, and Cy, in 2/1, leave at Aach. Cy "may get only 28". When she ticks Ann at 05:09, that conflict goes and the page promises him 30. He gets 28.
+
+### What else I tried
+
+- **112,000 generated nights of up to about 45 passengers, followed to the minute** with no rest, colleague or delay. None had a conflict or left a job undone. In about 1 in 100, a tray or bedding that was planned in time became late along the way. In the two that I played on the page, it was by 1 minute.
+- 600 more with delays and colleagues, in which she entered the delay only at calls. None of her own jobs had a conflict, and each night read back as it was saved.
+- Killing the browser just after a tick and a delay, and then opening the page with its server stopped. Nothing was lost.
+- A second tap on Done, 0.15 to 1.5 seconds after the first, on a full train with the processor slowed six times. It never ticked a second visit or answered a question.
+- Full trains with 12 to 60 stops, hours behind. Done took at most 1.2 seconds.
+- Delays such as "1.30", "1,30" and "٣٠" in German, Arabic and English browsers, the search and sorting in Who's woken when, and the forms on small screens. Nothing was wrong.
