@@ -1,0 +1,93 @@
+// She enters or ticks something else, between setting out for a visit and tapping Done.
+import test_tabs { BrowserTab, css, wait }
+import ./page_steps { finish_next_visit, next_visit, open_night, report_delay, set_clock }
+import ./rules/helpers { at, berth, booking }
+import ./rules/night { Night }
+import ./rules/route { aach, basel, basel_route, mainz, zurich }
+
+with test_tabs
+
+fn question(tab: BrowserTab) -> List<Text> { tab.texts(css("dialog h2")) }
+
+fn in_round(tab: BrowserTab) -> List<Text> { tab.texts(css(".what, .who")) }
+
+// Ben's knock is at 06:24 and Zoe's at 06:29, until a delay puts his off.
+fn ben_and_zoe() -> Night {
+  var night = basel_route()
+  night.board(berth(:front, 1), booking("Ben", basel, 70))
+  night.board(berth(:front, 2), booking("Zoe", zurich, 30, wake_at: "06:35"))
+  night
+}
+
+test "Done asks if the tap itself enters a delay that puts another knock first" {
+  set_time_limit(120s)
+  tab = open_night(ben_and_zoe(), "06:25")
+  expect next_visit(tab) == "Car 1, compartment 1 | 06:25 | Wake Ben"
+  tab.type("How late is the train now?", "30")
+  finish_next_visit(tab)
+  expect question(tab) == ["Is this what you did at 1/2?"]
+  tab.click("Cancel")
+  expect tab.texts(css(".lateness")) == ["30 min late"]
+  expect next_visit(tab) == "Car 1, compartment 2 | 06:29 | Wake Zoe"
+}
+
+test "Done asks after a delay that put another knock first, and Cancel ticks nothing" {
+  tab = open_night(ben_and_zoe(), "06:25")
+  report_delay(tab, "30")
+  expect tab.texts(css(".next .done")) == ["Done at 1/2"]
+  finish_next_visit(tab)
+  expect question(tab) == ["Is this what you did at 1/2?"]
+  tab.click("Cancel")
+  expect tab.texts(css(".headcount span"))[0] == "2 asleep"
+}
+
+test "with no delay, Done ticks each of those knocks without a question" {
+  tab = open_night(ben_and_zoe(), "06:25")
+  finish_next_visit(tab)
+  expect next_visit(tab) == "Car 1, compartment 2 | 06:29 | Wake Zoe"
+  set_clock(tab, "06:29")
+  finish_next_visit(tab)
+  expect tab.texts(css(".headcount span")) == ["0 asleep", "2 awake", "0 gone"]
+}
+
+// Al has left at Mainz, and his bed in 1/1 is still to be stripped.
+fn after_al() -> Night {
+  var night = basel_route()
+  night.duty.strips_beds_later = true
+  night.board(berth(:front, 1, bunk: :upper), booking("Al", mainz, 30))
+  night.see_off(berth(:front, 1, bunk: :upper), at("03:40"))
+  night
+}
+
+test "Done asks after a bed's tick, if a knock has taken a tray's place" {
+  var night = after_al()
+  night.board(berth(:front, 1), booking("Ann", basel, 30, eats: true))
+  night.tick(berth(:front, 1), :knock, at("06:50"))
+  night.board(berth(:front, 2), booking("Bo", basel, 25))
+  tab = open_night(night, "07:08")
+  expect next_visit(tab).ends_with("Tray for Ann")
+  set_clock(tab, "07:12")
+  expect next_visit(tab).ends_with("Wake Bo")
+  tab.click("Done: Bedding from Al")
+  finish_next_visit(tab)
+  expect question(tab) == ["Is this what you did at 1/2?"]
+  tab.click("Cancel")
+  expect in_round(tab) == ["Wake Bo", "Tray for Ann", "See off Ann", "See off Bo"]
+  expect tab.count(css(".beds li")) == 2 and tab.count(css(".beds li"), showing: "Al") == 0
+}
+
+test "Done asks after a bed's tick, if a knock has taken a call's place" {
+  var night = after_al()
+  night.board(berth(:front, 1), booking("Ann", aach, 30))
+  night.tick(berth(:front, 1), :knock, at("05:00"))
+  night.board(berth(:front, 2), booking("Bo", basel, 30, wake_at: "05:47"))
+  tab = open_night(night, "05:40")
+  expect next_visit(tab) == "Call at Aach | 05:40"
+  set_clock(tab, "05:43")
+  expect next_visit(tab).ends_with("Wake Bo")
+  tab.click("Done: Bedding from Al")
+  finish_next_visit(tab)
+  expect question(tab) == ["Is this what you did at 1/2?"]
+  tab.click("Cancel")
+  expect in_round(tab) == ["Wake Bo", "See off Ann", "See off Bo"]
+}
