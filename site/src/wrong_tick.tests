@@ -1,8 +1,10 @@
 // She enters or ticks something else, between setting out for a visit and tapping Done.
 import test_tabs { BrowserTab, css, wait }
 import ./page_steps { finish_next_visit, next_visit, open_night, report_delay, set_clock }
-import ./rules/helpers { at, berth, booking }
+import ./rules/clock
+import ./rules/helpers { Guest, at, berth, booking, first_errand, night_of }
 import ./rules/night { Night }
+import ./rules/passenger { Booking }
 import ./rules/route { aach, basel, basel_route, mainz, zurich }
 
 with test_tabs
@@ -90,4 +92,102 @@ test "Done asks after a bed's tick, if a knock has taken a call's place" {
   expect question(tab) == ["Is this what you did at 1/2?"]
   tab.click("Cancel")
   expect in_round(tab) == ["Wake Bo", "See off Ann", "See off Bo"]
+}
+
+// Each of these changes puts Zoe's knock first, without touching the delay or a tick.
+table Change     | screen: Str | opener: Str      | field: Str          | typed: Str {
+  shorter_notice | "Berths"    | "1/1 lower: Ben" | "Minutes of notice" | "30"
+  earlier_time   | "Berths"    | "1/2 lower: Zoe" | "Wake at"           | "06:26"
+  later_stop     | "Timetable" | "Change Basel"   | "Arrives"           | "08:00"
+}
+
+test "Done asks after a form has put another knock first" {
+  set_time_limit(120s)
+  change = each(Change.all)
+  tab = open_night(ben_and_zoe(), "06:25")
+  tab.click(change.screen)
+  tab.click(change.opener)
+  tab.type(change.field, change.typed)
+  tab.click("Save")
+  tab.click("Round")
+  finish_next_visit(tab)
+  expect question(tab) == ["Is this what you did at 1/2?"]
+}
+
+type FewMinutes = Int where 0 <= it <= 8
+type Late = Int where 0 <= it <= 60
+
+type Meanwhile =
+  | time_passes(FewMinutes)
+  | enters_delay(Late)
+  | ticks_bed
+  | ticks_last_errand
+  | puts_back
+  | undoes
+  | reloads
+
+fn click_if_there(tab: BrowserTab, target: Str) {
+  if tab.count(target) == 1 and not tab.is_disabled(target) { tab.click(target) }
+}
+
+fn next_lines(tab: BrowserTab) -> List<Text> { tab.texts(css(".next .what, .next .who")) }
+
+// She goes by what the page shows, and the test knows nothing of how Done decides.
+test "whatever she does meanwhile, Done asks before it ticks a job that she didn't set out for" (
+  guests: List<Guest>,
+  errands_made: FewMinutes,
+  sets_out_late: FewMinutes,
+  meanwhile: List<Meanwhile>,
+) {
+  set_time_limit(240s)
+  var night = night_of(guests, :front), now = at("22:00")
+  night.duty.strips_beds_later = true
+  for index, place in night.passengers.keys() {
+    night.amend(place, place, Booking { ..night.passengers[place].booking, name: "Guest {index}" })
+  }
+
+  for _ in 0..errands_made {
+    errand = first_errand(night, now) else return
+    now = errand.end()
+    errand.tick_off(edit night, now)
+  }
+
+  now = (first_errand(night, now) else return).start() + sets_out_late
+  tab = open_night(night, clock.show(now))
+  if tab.texts(css(".when")) != ["Go now"] { return }
+  set_out_for = next_lines(tab)
+  for event in meanwhile[..min(meanwhile.size, 5)] {
+    match event {
+      :time_passes(minutes) => {
+        now += minutes
+        set_clock(tab, clock.show(now))
+      }
+      :enters_delay(minutes) => report_delay(tab, "{minutes}")
+      :ticks_bed => click_if_there(tab, css(".beds li:first-child button"))
+      :ticks_last_errand => {
+        last = ".agenda .visit:not(:has(~ .visit))"
+        if tab.texts(css("{last} .what, {last} .who")).all(line => not set_out_for.has(line)) {
+          click_if_there(tab, css("{last} .tick"))
+        }
+      }
+      :puts_back => {
+        click_if_there(tab, css(".done-list:not([open]) summary"))
+        click_if_there(tab, css(".done-list li:first-child button"))
+      }
+      :undoes => click_if_there(tab, "Undo")
+      :reloads => tab.reload()
+    }
+
+    wait(1s)
+    click_if_there(tab, css("dialog button:last-child"))
+    wait(1s)
+  }
+
+  // The train divides at 07:30, and she can't be kept in the car that has gone for long after it.
+  is_forgotten = now > at("07:40")
+    and set_out_for.any(line => tab.count(css(".left-undone li"), showing: line) > 0)
+  if is_forgotten or next_lines(tab).all(line => set_out_for.has(line)) { return }
+  owed = in_round(tab)
+  finish_next_visit(tab)
+  expect question(tab).size == 1 and in_round(tab) == owed
 }
