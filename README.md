@@ -55,7 +55,7 @@ These are rules, which the owner has confirmed.
 - **A night that was saved before the page kept the delay at the divide** is settled under the delay that it was saved with. One from before there were calls opens with nobody seen off, and bedding doesn't wait. In one from before Wake at, nobody has a time.
 - **Correcting the date of her own night leaves the delay and each tick at the moment when she entered it.** So a delay from the day before counts as a day old, and all the slack is allowed for.
 - **A dialog saves nothing, and says so, if another tab has changed what it's about** since it opened.
-- **The plan never knows that she has begun a visit,** so while she's at a door it can show a conflict that her tick will clear, or make another job the next. Done then asks whether that's really what she did, as it does if the divide changes the next visit. For a visit that's now left undone, it asks only for 10 minutes after the divide, while she could be on her way back from it.
+- **The plan never knows that she has begun a visit,** so while she's at a door it can show a conflict that her tick will clear, or make another job the next. Done then asks whether that's really what she did, as it does if the divide changes the next visit. It asks whatever she has entered, ticked or undone since a visit or call was due, in any tab and after a reload, until she has ticked that one or answered Yes. For a visit that's now left undone, it asks only for 10 minutes after the divide, while she could be on her way back from it.
 
 ## Limits
 
@@ -72,13 +72,14 @@ The rules leave these open, and the owner hasn't yet seen them.
 - Someone who has to change cars has "asked for 06:30" on their line too, though it gives no minutes.
 - Who's woken when gives the time beside the notice, under Asked for. Until the train has divided, Gets at least allows for how late her colleague could get to a knock in the note.
 - A knock in the note may miss its time if the train divides later than it could, or her colleague has others to wake first. That's a conflict only if the notice is short too.
+- She may set out early. So Done also asks if her own change displaces a visit that was up to 10 minutes off, until that visit would have been over. And it always asks if the tap itself changes what the button is for, by entering a delay that she has typed.
 - Like any change to a passenger, a new time that's entered after the divide can move their knock between her round and the note.
 
 ## What's proved
 
 These hold for every night, delay and time, with or without Wake at. They're claims in site/src/rules, mostly on `plan` in round.stet. They all have the same limits:
 
-- They go by what she has ticked. That Done ticks the visit that she saw isn't proved, and REVIEWS.md has a case where it doesn't.
+- They go by what she has ticked. That Done ticks the visit that she saw is only tested.
 - They don't know what her colleague has done, or what's on a note that she has already handed over. Once the train has divided, a knock in the note is never a conflict.
 - They're about the plans that the planner returns. It's proved to end, but it could still panic, as on a number that overflows.
 
@@ -114,7 +115,7 @@ These hold for every night, delay and time, with or without Wake at. They're cla
 - Who's counted as gone, the question before someone is seen off, and the order of the beds to strip.
 - Who's counted as getting more time in bed, and the notice that Who's woken when gives.
 - Which jobs share a visit, which is compared with a paper list on generated nights.
-- That Done asks before it ticks a job that has taken the next visit's place, and only then, apart from the 10 minutes' limit after the divide. The tests cover time running short and the divide, but not a new delay.
+- That Done asks before it ticks a job that has taken the next visit's place, and only then, apart from the 10 minutes' limit after the divide. Generated page tests let time run short and the train divide, and draw delays, ticks, Put back, Undo and reloads between her setting out and her tap.
 - That the shorter rest which she's offered in the evening clears the conflicts that her rest caused, and that a berth is offered whenever one is free.
 - That the note's jobs stay there after a reload, and sharing afresh after a new timetable or date. Generated waits, delays, visits and reloads around the divide are compared with a note that's kept on paper.
 - That she's asked before a delay takes the divide back, by each control, and that the warning about the chime shows just when it should.

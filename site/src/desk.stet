@@ -6,6 +6,7 @@ import ./rules/clock { Minute }
 import ./rules/errands { Errand }
 import ./rules/night { Night, Refusal }
 import ./rules/round
+import ./rules/watch
 import ./sample
 import ./wall_clock
 import ./words
@@ -62,10 +63,19 @@ fn first_visit() -> Saved {
   Saved { practice: sample.sample_night(), practice_clock: sample.starts_at }
 }
 
+// A change can put another errand in the next one's place, so this first notes what has been next.
+pub fn change<E>(name: Str, make_change: pure fn(edit Night) fails E) fails E {
+  changed_at = @now
+  change_night(name, night => {
+    night.watch = watch.caught_up(night, changed_at)
+    make_change(edit night)
+  })
+}
+
 // Every change to the night goes through here, so that it's saved and can be undone. A new
 // timetable or date can put the train back before its divide, just as a new delay can. The
 // practice clock takes no notice of the date.
-pub fn change<E>(name: Str, make_change: pure fn(edit Night) fails E) fails E {
+fn change_night<E>(name: Str, make_change: pure fn(edit Night) fails E) fails E {
   changes_own = not @is_practice
   local = wall_clock.local
   change_saved(name, saved => {
@@ -96,6 +106,15 @@ fn change_saved<E>(name: Str, make_change: pure fn(edit Saved) fails E) fails E 
 pub fn undo_last_change() {
   var version = Version { saved: @store.value, change: @last_change }
   if not @history.undo(edit version) { return }
+
+  // She has still seen what was next since then, unless the practice clock goes back too.
+  seen = watch.caught_up(@night, @now)
+  if not @is_practice and edit version.saved.own is some(own) {
+    own.watch.add(seen.shifted(clock.recount(@night.duty.evening, own.duty.evening)))
+  } else if @is_practice and version.saved.practice_clock == @now {
+    version.saved.practice.watch.add(seen)
+  }
+
   @store.set(version.saved)
   @last_change = version.change
 }
@@ -108,9 +127,13 @@ fn forget_history() {
 
 pub fn finish(errand: Errand) {
   done_at = @now
-  place = words.place_of(@night.duty, errand)
+  place = words.place_of(@night.duty, errand.spot())
   name = if errand is :call(_) { "the seeing off at {place}" } else { "the visit to {place}" }
-  change(name, it => errand.tick_off(edit it, done_at))
+  if @coming_errands.first() == errand {
+    change_night(name, it => watch.finish_next(edit it, errand, done_at))
+  } else {
+    change(name, it => errand.tick_off(edit it, done_at))
+  }
 }
 
 pub fn begin_own_night(own: Night) {
@@ -134,7 +157,7 @@ pub fn play_a_moment() {
   due = copy @coming_errands.first_where(errand => errand.start() <= @now)
   @store.change(saved => {
     saved.practice_clock = due?.end() else (saved.practice_clock + 1)
-    if due is some(errand) { errand.tick_off(edit saved.practice, errand.end()) }
+    if due is some(errand) { watch.finish_next(edit saved.practice, errand, errand.end()) }
   })
 }
 

@@ -15,8 +15,9 @@ pub fn small_night() -> Night {
   night
 }
 
-pub fn open_night(night: Night, now: Str) -> BrowserTab {
+pub fn open_night(night: Night, now: Str, has_touch: Bool = false) -> BrowserTab {
   tab = open_blank_tab()
+  if has_touch { tab.add_touch_screen() }
   tab.visit("/")
   tab.store(:unsent, "night-train", json.encode(Saved { practice: night, practice_clock: at(now) }))
   tab

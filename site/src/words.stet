@@ -1,5 +1,5 @@
 // How the page names things, where more than one view needs to.
-import ./rules/errands { Errand }
+import ./rules/errands { Spot }
 import ./rules/jobs { Job }
 import ./rules/night { Duty, Refusal }
 import ./rules/passenger { Berth, Breakfast, Chore, Door, Passenger }
@@ -12,14 +12,14 @@ pub fn door(duty: Duty, which: Door) -> Text { "{duty.number_of(which.car)}/{whi
 
 pub fn berth(duty: Duty, which: Berth) -> Text { "{door(duty, which.door)} {which.bunk.name}" }
 
-pub fn kind_of(errand: Errand) -> Text {
-  if errand is :call(_) { "call" } else { "visit" }
+pub fn kind_of(spot: Spot) -> Text {
+  if spot is :station(_) { "call" } else { "visit" }
 }
 
-pub fn place_of(duty: Duty, errand: Errand) -> Text {
-  match errand {
-    :visit(visit) => door(duty, visit.door)
-    :call(call) => call.stop.name
+pub fn place_of(duty: Duty, spot: Spot) -> Text {
+  match spot {
+    :compartment(which) => door(duty, which)
+    :station(name) => name
   }
 }
 

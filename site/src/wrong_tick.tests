@@ -1,5 +1,5 @@
 // She enters or ticks something else, between setting out for a visit and tapping Done.
-import test_tabs { BrowserTab, css, wait }
+import test_tabs { BrowserTab, css, open_tab, wait }
 import ./page_steps { finish_next_visit, next_visit, open_night, report_delay, set_clock }
 import ./rules/clock
 import ./rules/helpers { Guest, at, berth, booking, first_errand, night_of }
@@ -50,6 +50,72 @@ test "with no delay, Done ticks each of those knocks without a question" {
   set_clock(tab, "06:29")
   finish_next_visit(tab)
   expect tab.texts(css(".headcount span")) == ["0 asleep", "2 awake", "0 gone"]
+}
+
+test "once she has ticked the visit that she made, Done doesn't ask about the one in its place" {
+  tab = open_night(ben_and_zoe(), "06:25")
+  report_delay(tab, "30")
+  tab.click("Done: 1/1 at 06:46")
+  tab.click("Yes, it's done")
+  wait(1s)
+  finish_next_visit(tab)
+  expect tab.texts(css(".headcount span"))[0] == "0 asleep"
+}
+
+test "Done asks in another tab too, and again if her answer is undone" {
+  tab = open_night(ben_and_zoe(), "06:25")
+  report_delay(tab, "30")
+  other = open_tab("/")
+  for _ in 0..2 {
+    finish_next_visit(other)
+    expect other.texts(css("dialog p")) == [
+      "Wake Zoe. The round has changed, so this has taken the place of the visit that was next, at 1/1.",
+    ]
+
+    other.click("Yes, it's done")
+    wait(1s)
+    other.click("Undo")
+  }
+}
+
+test "a visit that wasn't due yet is allowed for only until it would have been over" {
+  (now, asked) = each(("06:21", 1), ("06:25", 1), ("06:26", 0))
+  tab = open_night(ben_and_zoe(), "06:21")
+  report_delay(tab, "30")
+  set_clock(tab, now)
+  finish_next_visit(tab)
+  expect question(tab).size == asked
+}
+
+test "a visit that's undone at once can be ticked again without a question" {
+  tab = open_night(ben_and_zoe(), "06:25")
+  finish_next_visit(tab)
+  tab.click("Undo")
+  finish_next_visit(tab)
+  expect next_visit(tab) == "Car 1, compartment 2 | 06:29 | Wake Zoe"
+}
+
+test "Done asks if she undoes the delay that had sent her to another door" {
+  tab = open_night(ben_and_zoe(), "06:29")
+  report_delay(tab, "30")
+  expect next_visit(tab) == "Car 1, compartment 2 | 06:29 | Wake Zoe"
+  tab.click("Undo")
+  finish_next_visit(tab)
+  expect question(tab) == ["Is this what you did at 1/1?"]
+}
+
+// Ben's knock is half an hour off, but without the delay Cy's is due.
+test "Done asks if the tap changes a visit that was far off, by mouse or by touch" {
+  set_time_limit(120s)
+  var night = basel_route()
+  night.board(berth(:front, 1), booking("Ben", basel, 30, wake_at: "05:40"))
+  night.board(berth(:front, 2), booking("Cy", aach, 30))
+  night.report_delay(60, at("05:00"))
+  tab = open_night(night, "05:04", has_touch: true)
+  tab.type("How late is the train now?", "0")
+  if each(true, false) { tab.tap(css(".next .done")) } else { tab.click(css(".next .done")) }
+  expect tab.texts(css(".lateness")) == ["On time"]
+  expect question(tab) == ["Is this what you did at 1/2?"]
 }
 
 // Al has left at Mainz, and his bed in 1/1 is still to be stripped.
@@ -179,7 +245,7 @@ test "whatever she does meanwhile, Done asks before it ticks a job that she didn
     }
 
     wait(1s)
-    click_if_there(tab, css("dialog button:last-child"))
+    for answer in ["Yes, it's done", "It hasn't left"] { click_if_there(tab, answer) }
     wait(1s)
   }
 

@@ -2,7 +2,7 @@
 import ./calls
 import ./clock { Minute }
 import ./conflicts
-import ./errands { Errand }
+import ./errands { Deed, Errand }
 import ./jobs
 import ./night { Night }
 import ./passenger { Berth, Breakfast, Bunk, Chore }
@@ -87,7 +87,6 @@ pub fn beds_to_strip(night: Night, round: Round, now: Minute) -> List<Bed> {
   beds.sorted_by(bed => (not bed.is_ready, bed.berth.place()))
 }
 
-pub type Deed = chore(Chore) | seeing_off
 pub data Done { berth: Berth, name: Text, deed: Deed, at: Minute }
 
 // All that has been ticked off, with the latest first.
@@ -105,28 +104,6 @@ pub fn done(night: Night) -> List<Done> {
   }
 
   found.sorted_by(it => -it.at)
-}
-
-// The errand that has been next since her last tick, if the divide or a lack of time has put
-// another in its place. The plan never knows that she has begun one, so she may be at its door.
-pub fn overtaken(night: Night, next: Errand, now: Minute) -> Errand? {
-  var minute = min(done(night).first()?.at else 0, now)
-
-  // A call or the divide can change what's next back and forth, so this looks at each minute until
-  // the train is past its last stop and her rest is over, after which the order is settled.
-  last_stop = night.timetable.stops.last()?.expected(night.delay) else minute
-  settled_at = max(minute, max(last_stop, night.duty.rests_until else minute) + 1)
-  divided_at = night.timetable.divide().map(stop => stop.expected(night.delay) + 1) else now
-  while minute <= min(now, settled_at) {
-    earlier = round.errands_as_of(night, now, minute).first() else return none
-    if not next.is_part_of(earlier) { return earlier }
-
-    // Until an errand is due, only the divide can change it.
-    minute =
-      max(minute + 1, min(earlier.start(), if minute < divided_at { divided_at } else { now }))
-  }
-
-  none
 }
 
 // What the delay gives each passenger who's still asleep, leaving out those who gain nothing and

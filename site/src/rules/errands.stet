@@ -1,12 +1,28 @@
 // An errand is one thing that she sets out for and ticks off: a visit, or a call.
+import json { Json }
 import ./calls { Call }
 import ./clock { Minute }
 import ./night { Night }
-import ./passenger { Door }
+import ./passenger { Berth, Chore, Door }
 import ./schedule { Step }
+import ./timetable { Name }
 import ./visits { Visit }
 
 pub type Errand = visit(Visit) | call(Call)
+pub type Spot is Json = compartment(Door) | station(Name)
+pub type Deed is Json = chore(Chore) | seeing_off
+
+// One line of an errand.
+pub data Task is Json { berth: Berth, deed: Deed }
+
+pub fn Task.is_ticked(self, night: Night) -> Bool {
+  passenger = night.passengers.get(@berth) else return false
+  match @deed {
+    :chore(:move) => not night.is_in_wrong_car(@berth, passenger)
+    :chore(chore) => passenger.service.done_at(chore) is not none
+    :seeing_off => passenger.is_seen_off()
+  }
+}
 
 pub fn in_order(steps: [Step], calls: [Call]) -> List<Errand> {
   all = visits.gather(steps).map(visit => Errand.visit(visit))
@@ -37,11 +53,18 @@ pub fn Errand.steps(self) -> List<Step> {
   if self is :visit(visit) { visit.steps } else { [] }
 }
 
-// Whether `other` would tick off all that this does.
-pub fn Errand.is_part_of(self, other: Errand) -> Bool {
+pub fn Errand.spot(self) -> Spot {
   match self {
-    :visit(visit) => visit.steps.all(step => other.steps().any(it => it.job == step.job))
-    :call(call) => other is :call(it) and call.berths.all(berth => it.berths.has(berth))
+    :visit(visit) => :compartment(visit.door)
+    :call(call) => :station(call.stop.name)
+  }
+}
+
+pub fn Errand.tasks(self) -> List<Task> {
+  match self {
+    :visit(visit) =>
+      visit.steps.map(step => Task { berth: step.job.berth, deed: :chore(step.job.chore) })
+    :call(call) => call.berths.map(berth => Task { berth, deed: :seeing_off })
   }
 }
 

@@ -4,6 +4,7 @@ import time
 import ./clock { Minute, TimetableMinute }
 import ./passenger { Berth, Booking, Chore, Passenger, Service }
 import ./timetable { Car, Delay, Lateness, Name, Stop, Timetable, are_left_without, slack_to }
+import ./watch { Watch }
 
 pub type Margin = Int where 0 <= it <= 30, "Give 0 to 30 minutes."
 
@@ -39,6 +40,7 @@ pub type Night {
   pub readonly delay: Delay = Delay {},
   // The delay that stood when the train divided, if she has entered another since.
   pub readonly delay_at_divide: Delay? = none,
+  pub watch: Watch = Watch {},
 }
   // Everyone is going to a stop that's in the timetable.
   claim every _, passenger in @passengers { @timetable.stop(passenger.booking.stop_id) is not none }
@@ -76,7 +78,7 @@ pub fn Night.new(duty: Duty) -> Night { Night { duty } }
 pub fn Night.again(self, duty: Duty) -> Night {
   claim result.passengers.size == 0 and result.delay.minutes == 0 and result.timetable == @timetable
 
-  Night { duty, timetable: @timetable, delay_at_divide: none }
+  Night { duty, timetable: @timetable, delay_at_divide: none, watch: Watch {} }
 }
 
 pub fn Night.stop_of(self, passenger: Passenger) -> Stop {
@@ -159,6 +161,7 @@ pub fn Night.follow_date(edit self, was: time.Date) {
   minutes = clock.recount(was, @duty.evening)
   @delay = @delay.shifted(minutes)
   @delay_at_divide = @delay_at_divide.map(delay => delay.shifted(minutes))
+  @watch = @watch.shifted(minutes)
   for _, edit passenger in @passengers { passenger.service = passenger.service.shifted(minutes) }
 }
 

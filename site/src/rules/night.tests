@@ -133,7 +133,9 @@ const older_night = `{"duty":{"train":"Test","evening":"2027-01-08","front_numbe
 test "an older saved night opens, and its jobs are settled under the delay that it has" {
   var night = json.decode<Night>(older_night)
   expect json.encode(night)
-    == older_night.replace(`"margin":5`, `"margin":5,"strips_beds_later":false`)
+    == older_night
+      .replace(`"margin":5`, `"margin":5,"strips_beds_later":false`)
+      .replace(`815}}`, `815},"watch":{"since":0,"sightings":[]}}`)
   expect night.passengers.all((_, passenger) => not passenger.is_seen_off())
   expect night.passengers.all((_, passenger) => passenger.booking.wake_at is none)
   night.report_delay(4, at("07:55"))

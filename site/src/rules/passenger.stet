@@ -61,6 +61,8 @@ pub table Chore | minutes: Int {
   move          | 4
 }
 
+pub Chore is Json
+
 // Missing one of these could cost a passenger their stop.
 pub fn Chore.is_vital(self) -> Bool { self is :knock | :move }
 

@@ -16,7 +16,7 @@ import ./visits
 import ./waiting
 
 // How long after the divide she may be ticking off a visit that it has since put out of her reach.
-const minutes_to_get_back = 10
+pub const minutes_to_get_back = 10
 
 pub data Round {
   // What's left for her to do, in order and with its times.

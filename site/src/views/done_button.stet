@@ -4,15 +4,12 @@ import locale
 import widgets/dialog
 import widgets/toasts
 import ../desk
-import ../rules/agenda
 import ../rules/calls { Call }
 import ../rules/clock
-import ../rules/errands { Errand }
+import ../rules/errands { Errand, Task }
 import ../rules/passenger { Berth }
+import ../rules/watch { Sighting, suspiciously_early }
 import ../words
-
-// A visit that's further off than this was more likely ticked by mistake than made.
-const suspiciously_early = 10
 
 data Doubt { question: Text, detail: Text }
 
@@ -40,31 +37,43 @@ fn doubt_about_leaving(call: Call) -> Doubt? {
   }
 }
 
+// The errand that this one has taken the place of, if there's one, and why.
+fn replaced_by(errand: Errand, pressed: Sighting?) -> (Sighting, Text)? {
+  if pressed is some(shown) and not shown.covers(errand) { return (shown, "The round has changed") }
+  if desk.coming_errands.first() != errand { return none }
+  earlier = try watch.overtaken(desk.night, errand, desk.now)
+  is_out_of_reach = desk.plan.left_undone.any(job => earlier.tasks.has(Task {
+    berth: job.berth,
+    deed: :chore(job.chore),
+  }))
+
+  if is_out_of_reach { return (earlier, "The train has divided") }
+  if desk.night.watch.sightings.has(earlier) { return (earlier, "The round has changed") }
+  (earlier, "Time ran short")
+}
+
 // Why this tick may not be what she meant, if there's a reason.
-fn doubt_about(errand: Errand) -> Doubt? {
+fn doubt_about(errand: Errand, pressed: Sighting?) -> Doubt? {
   if errand is :call(call) and doubt_about_leaving(call) is some(doubt) { return doubt }
   night = desk.night
-  place = words.place_of(night.duty, errand)
+  place = words.place_of(night.duty, errand.spot())
   if errand.start() - desk.now > suspiciously_early {
     return Doubt {
       question: "Have you already been to {place}?",
-      detail: "That {words.kind_of(errand)} isn't due until {clock.show(errand.start())}. Once it's ticked off, it won't come up again.",
+      detail: "That {words.kind_of(errand.spot())} isn't due until {clock.show(errand.start())}. Once it's ticked off, it won't come up again.",
     }
   }
 
-  if desk.coming_errands.first() != errand { return none }
-  earlier = try agenda.overtaken(night, errand, desk.now)
+  (earlier, cause) = try replaced_by(errand, pressed)
   work = match errand {
     :visit(visit) =>
       visit.steps.map(step => "{words.chore(step.job.chore)} {name_at(step.job.berth)}.")
     :call(call) => call.berths.map(berth => "See off {name_at(berth)}.")
   }
 
-  is_out_of_reach = earlier.steps().any(step => desk.plan.left_undone.has(step.job))
-  cause = if is_out_of_reach { "The train has divided" } else { "Time ran short" }
   Doubt {
     question: "Is this what you did at {place}?",
-    detail: "{work.join(" ")} {cause}, so this has taken the place of the {words.kind_of(earlier)} that was next, at {words.place_of(night.duty, earlier)}.",
+    detail: "{work.join(" ")} {cause}, so this has taken the place of the {words.kind_of(earlier.spot)} that was next, at {words.place_of(night.duty, earlier.spot)}.",
   }
 }
 
@@ -87,10 +96,10 @@ fn tick_off(errand: Errand, maybe_doubt: Doubt?) -> Bool {
   true
 }
 
-action finish(errand: Errand) {
+action finish(errand: Errand, pressed: Sighting?) {
   skip if running
 
-  if not await tick_off(errand, doubt_about(errand)) { return }
+  if not await tick_off(errand, doubt_about(errand, pressed)) { return }
 
   // The next visit slides under her finger, where a double tap would tick it off too.
   await sleep(600ms)
@@ -105,9 +114,13 @@ pub action see_off(call: Call, berth: Berth) {
 }
 
 pub view DoneButton(errand: Errand, children: view(), ...button) {
+  // A press enters a delay that she has typed, which can change the errand before her finger lifts.
+  var pressed: Sighting? = none
+
   <button
-    aria-label="Done: {words.place_of(desk.night.duty, errand)} at {clock.show(errand.start())}"
-    on.click={finish(errand)}
+    aria-label="Done: {words.place_of(desk.night.duty, errand.spot())} at {clock.show(errand.start())}"
+    on.pointerdown={@pressed = Sighting(errand)}
+    on.click={finish(errand, @pressed.take())}
     ...
   >
     children()

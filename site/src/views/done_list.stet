@@ -1,7 +1,8 @@
 // What has been ticked off, each with a way to put it back in the round.
 import ../desk
-import ../rules/agenda { Deed, Done }
+import ../rules/agenda { Done }
 import ../rules/clock
+import ../rules/errands { Deed }
 import ../words
 
 fn put_back(done: Done) {

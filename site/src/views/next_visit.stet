@@ -38,7 +38,7 @@ pub view NextVisit(errand: Errand) {
         </p>
       }
       <DoneButton errand={errand} class="primary done">
-        <Icon name={icons.check}/>"Done at {words.place_of(desk.night.duty, errand)}"
+        <Icon name={icons.check}/>"Done at {words.place_of(desk.night.duty, errand.spot())}"
       </DoneButton>
     </footer>
   </section>

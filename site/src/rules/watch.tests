@@ -53,7 +53,7 @@ test "a visit is doubted if the divide has given it back its place" {
   expect first_errand(night, at("07:30"))?.door() == berth(:front, 2).door
   next = first_errand(night, at("07:31")) else panic("no visit is left")
   expect next.door() == berth(:front, 1).door
-  expect overtaken(night, next, at("07:31"))?.door() == berth(:front, 2).door
+  expect overtaken(night, next, at("07:31"))?.spot == :compartment(berth(:front, 2).door)
 }
 
 // Bo's knock is first until 07:30 and again from 07:35, but in between she's sent for the bedding.
@@ -70,5 +70,5 @@ test "a knock is doubted if another visit was next just after the divide" {
   expect first_errand(night, at("07:31"))?.door() == berth(:front, 1).door
   next = first_errand(night, at("07:35")) else panic("no visit is left")
   expect next.door() == berth(:front, 2).door
-  expect overtaken(night, next, at("07:35"))?.door() == berth(:front, 1).door
+  expect overtaken(night, next, at("07:35"))?.spot == :compartment(berth(:front, 1).door)
 }

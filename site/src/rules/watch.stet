@@ -1,0 +1,110 @@
+// What has been next since she last ticked off the next errand. The plan never knows that she has
+// begun one, so she may be at the door of any of them.
+import json { Json }
+import ./agenda
+import ./clock { Minute }
+import ./errands { Errand, Spot, Task }
+import ./jobs
+import ./night { Night }
+import ./round
+
+// A visit that's further off than this was more likely ticked by mistake than made.
+pub const suspiciously_early = 10
+
+// An errand that was next, without the times that a change could move. If it wasn't due yet, it
+// counts only until it would have been over.
+pub data Sighting is Json { spot: Spot, tasks: List<Task>, counts_until: Minute? = none }
+
+// What was next after `since` can be worked out from the night, which hasn't changed since then.
+// What was next before that can't, so it's kept in `sightings`.
+pub data Watch is Json { since: Minute = 0, sightings: List<Sighting> = [] }
+
+pub fn Sighting.new(errand: Errand) -> Sighting {
+  Sighting { spot: errand.spot(), tasks: errand.tasks() }
+}
+
+// Whether this had all that `errand` would tick off.
+pub fn Sighting.covers(self, errand: Errand) -> Bool {
+  errand.tasks().all(task => @tasks.has(task))
+}
+
+fn Sighting.may_be_under_way(self, night: Night, now: Minute) -> Bool {
+  now <= (@counts_until else now) and @tasks.any(task => {
+    is_long_gone = task.deed is :chore(chore)
+      and jobs.is_out_of_reach(night, task.berth, chore, now - round.minutes_to_get_back)
+    not task.is_ticked(night) and not is_long_gone
+  })
+}
+
+pub fn Watch.shifted(self, minutes: Int) -> Watch {
+  Watch {
+    since: @since + minutes,
+    sightings: @sightings.map(it => Sighting {
+      ..it,
+      counts_until: it.counts_until.map(until => until + minutes),
+    }),
+  }
+}
+
+pub fn Watch.add(edit self, other: Watch) {
+  @sightings += other.sightings.filter(it => not @sightings.has(it))
+}
+
+fn unchanged_since(night: Night, now: Minute) -> Minute {
+  min(max(night.watch.since, agenda.done(night).first()?.at else 0), now)
+}
+
+// Goes through what has been next since the night last changed, with the minutes at which it was,
+// until `is_wanted` accepts one.
+fn replay(night: Night, now: Minute, is_wanted: fn(Errand, Minute) -> Bool) -> Errand? {
+  var minute = unchanged_since(night, now)
+
+  // A call or the divide can change what's next back and forth, so this looks at each minute until
+  // the train is past its last stop and her rest is over, after which the order is settled.
+  last_stop = night.timetable.stops.last()?.expected(night.delay) else minute
+  settled_at = max(minute, max(last_stop, night.duty.rests_until else minute) + 1)
+  divided_at = night.timetable.divide().map(stop => stop.expected(night.delay) + 1) else now
+  while minute <= min(now, settled_at) {
+    earlier = try round.errands_as_of(night, now, minute).first()
+    if is_wanted(earlier, minute) { return earlier }
+
+    // Until an errand is due, only the divide can change it.
+    minute =
+      max(minute + 1, min(earlier.start(), if minute < divided_at { divided_at } else { now }))
+  }
+
+  none
+}
+
+// The errand that she may have been making, if `next` has taken its place.
+pub fn overtaken(night: Night, next: Errand, now: Minute) -> Sighting? {
+  night.watch.sightings.first_where(it => it.may_be_under_way(night, now) and not it.covers(next))
+    else Sighting(try replay(night, now, (earlier, _) => not Sighting(earlier).covers(next)))
+}
+
+// The watch to keep through a change that's made now.
+pub fn caught_up(night: Night, now: Minute) -> Watch {
+  var sightings = night.watch.sightings.filter(it => it.may_be_under_way(night, now))
+  _ = replay(night, now, (errand, minute) => {
+    if errand.start() <= minute and not sightings.has(Sighting(errand)) {
+      sightings.push(Sighting(errand))
+    }
+
+    false
+  })
+
+  // She may have set out a little early, unless it has only just come up.
+  if unchanged_since(night, now) < now
+      and round.plan(night, now).errands().first() is some(next)
+      and now < next.start() <= now + suspiciously_early {
+    sightings.push(Sighting { ..Sighting(next), counts_until: next.end() })
+  }
+
+  Watch { since: now, sightings }
+}
+
+// Ticks off the next errand, which settles what she was doing.
+pub fn finish_next(edit night: Night, errand: Errand, now: Minute) {
+  errand.tick_off(edit night, now)
+  night.watch = Watch { since: now }
+}
