@@ -1,5 +1,7 @@
 import test_tabs { css }
-import ../page_steps { finish_next_visit, next_visit, open_night, report_delay, small_night }
+import ../page_steps {
+  finish_next_visit, next_visit, open_night, report_delay, set_clock, small_night,
+}
 import ../rules/helpers { aach, at, berth, booking, empty_night, enge }
 import ../rules/night { Night }
 import ../rules/passenger { berths_in }
@@ -121,4 +123,22 @@ test "if she wakes him that late, it's a conflict until she has moved him" {
   expect tab.texts(css(".next .what")) == ["Bedding from Tom", "Move Tom"]
   finish_next_visit(tab)
   expect tab.count(css(".conflicts")) == 0
+}
+
+test "once the train has divided, no berth is offered, and she's told that it has" {
+  var night = basel_route()
+  night.duty.has_relief = true
+  night.board(berth(:front, 6), booking("Tom", bern, 30))
+  tab = open_night(night, "07:00")
+  for now in ["07:00", "07:40"] {
+    set_clock(tab, now)
+    expect tab.texts(css(".wrong-car button")) == ["Move them to 2/1 lower"]
+  }
+
+  for now in ["07:41", "07:45"] {
+    set_clock(tab, now)
+    expect tab.texts(css(".wrong-car"))
+      == ["Tom in 1/6 is in the wrong car for Bern. The train has divided at Basel."]
+    expect tab.texts(css(".conflicts h2")) == ["3 conflicts"]
+  }
 }
