@@ -93,7 +93,7 @@ view WrongCar(berth: Berth) {
       "Move them to {words.car(night.duty, right_car)} before the train divides at {divide.name}, "
       "as early as {clock.show(night.earliest(divide))}."
     </p>
-    if right_car != berth.door.car and advice.free_berth(night, right_car) is some(free) {
+    if advice.berth_to_offer(night, berth, desk.now) is some(free) {
       <button on.click={give_berth(berth, free, passenger.booking)}>
         "Move them to {words.berth(night.duty, free)}"
       </button>
