@@ -38,7 +38,7 @@ These are rules, which the owner has confirmed.
 - **Once the train has divided, some jobs of hers are left undone:** trays and bedding at the other car's berths, and any tray for someone she has moved, which says what car they're in. They're listed apart, and she can still tick each one. They take no place or time in her round, ring no chime, aren't among the trays to prepare, and are neither conflicts nor in the note. They return if the train turns out not to have divided. Knocks and moves stay in the round, with their conflicts.
 - **The delay is how late the train is now,** and not a forecast. That places the train in the timetable, and only the slack that's still ahead of it counts. A train is never taken to be early.
 - **A removed stop's slack goes to the next stop on its line,** and she's told. Another on its line with the same time counts as the next. If the train divided there, it goes to each half's first stop. A line's last stop passes nothing on. If a stop would pass 240 minutes, the removal is refused and nothing changes.
-- **Someone in the wrong car** is pointed out at once, with a free berth if there's one. If they stay, the round wakes and serves them as if the divide were their stop, and then moves them. Until they're moved, their notice is judged that way too, asleep or awake. A shortfall is a conflict that names the divide and the minutes. If they were woken too late and haven't been moved, it stays after the divide, until their own stop is expected.
+- **Someone in the wrong car** is pointed out at once, with a free berth if there's one. Once the train has divided, no berth is offered, and she's told that it has divided. If they stay, the round wakes and serves them as if the divide were their stop, and then moves them. Until they're moved, their notice is judged that way too, asleep or awake. A shortfall is a conflict that names the divide and the minutes. If they were woken too late and haven't been moved, it stays after the divide, until their own stop is expected.
 - **Each stop that her car reaches has a call,** while anyone for it hasn't been seen off. It lists them, from both cars, with their berths and the stop's earliest and expected times. It starts at the earliest time, or as soon after as she's free, and takes 3 minutes. She isn't free during her rest, and a call that starts late is no conflict until it's overdue. The door is a 1 minute walk from her car's compartments, and 2 from the other's. A call counts as a visit for the next visit, Done, the chime and practice. It stays until it's ticked, also after the divide. On a late train the chime rings from its earliest time, and Still as late moves it.
 - **Work fits around calls.** Work that would overlap one, counting the walks, is brought forward, and what there's no longer time for follows it. That goes job by job, so a call can split a shared visit in two. But a knock or move that would then miss its deadline goes first, and the call waits. If there are several, they go ahead in their turn, until the rest can follow it in time. No tray or bedding makes a call start later, and deadlines don't change.
 - **She sees off one passenger, or all in the call by Done.** If any of them hasn't been woken, or the stop's earliest time hasn't come, she's asked first, by name. Someone who's seen off is owed only their bedding. Their other jobs and their conflicts go, without being recorded as done, and return if she takes the tick back, by Put back or Undo. They stay seen off if she changes their stop or berth.
@@ -94,6 +94,7 @@ These hold for every night, delay and time, with or without Wake at. They're cla
 - **The note's knocks give their notice too, or else each that's short is a conflict until the train has divided.** That assumes that one colleague starts as the train divides and makes them in turn, and that the delay doesn't grow. The knocks come first in the note, in the order that the rules give, and each one's deadline gives the full notice. It isn't proved that her colleague can meet those deadlines, so a Wake at time can be missed with no warning. The note's trays and bedding aren't timed.
 - **A knock that the divide may cut off is a conflict.** That's a knock of hers that ends after the train could divide, if the sleeper rides on past the divide and their berth or stop is in the other half. Once the train has divided, each knock of hers in the other car has a conflict, whatever the stop.
 - **Anyone in the wrong car has a move,** unless they've been seen off, and nobody else does. It ends before the train could divide, or else it's a conflict. Recording the move leaves them in the right car. That Done on its visit records it is only tested.
+- **A berth is offered only until the train has divided,** and is a free one in the car that goes to their stop.
 - **Every conflict is true of the plan.** Each is about an overdue call, or a knock or move that's short of time, and its minutes are right. That assumes that all that isn't ticked is still to do, and another order might avoid the conflict. A job is planned late only if she works without a break until then, from now or from the end of her rest. Waiting for a call to be over isn't a break.
 
 ### Who does what, and in what order
@@ -116,7 +117,7 @@ These hold for every night, delay and time, with or without Wake at. They're cla
 - Who's counted as getting more time in bed, and the notice that Who's woken when gives.
 - Which jobs share a visit, which is compared with a paper list on generated nights.
 - That Done asks before it ticks a job that has taken the next visit's place, and only then, apart from the 10 minutes' limit after the divide. Generated page tests let time run short and the train divide, and draw delays, ticks, Put back, Undo and reloads between her setting out and her tap.
-- That the shorter rest which she's offered in the evening clears the conflicts that her rest caused, and that a berth is offered whenever one is free.
+- That the shorter rest which she's offered in the evening clears the conflicts that her rest caused, and that until the divide a berth is offered whenever one is free.
 - That the note's jobs stay there after a reload, and sharing afresh after a new timetable or date. Generated waits, delays, visits and reloads around the divide are compared with a note that's kept on paper.
 - That she's asked before a delay takes the divide back, by each control, and that the warning about the chime shows just when it should.
 - That the page gives the rules the right time and what she typed, and tells them when the date has changed.

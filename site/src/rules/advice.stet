@@ -40,7 +40,7 @@ pub fn berth_to_offer(night: Night, berth: Berth, now: Minute) -> Berth? {
   }
 
   right_car = try night.stop_of(try night.passengers.get(berth)).only_car
-  if right_car == berth.door.car { return none }
+  if right_car == berth.door.car or night.has_divided(now) { return none }
   free_berth(night, right_car)
 }
 

@@ -90,8 +90,12 @@ view WrongCar(berth: Berth) {
       <b>
         "{passenger.booking.name} in {words.door(night.duty, berth.door)} is in the wrong car for {stop.name}. "
       </b>
-      "Move them to {words.car(night.duty, right_car)} before the train divides at {divide.name}, "
-      "as early as {clock.show(night.earliest(divide))}."
+      if night.has_divided(desk.now) {
+        "The train has divided at {divide.name}."
+      } else {
+        "Move them to {words.car(night.duty, right_car)} before the train divides at {divide.name}, "
+        "as early as {clock.show(night.earliest(divide))}."
+      }
     </p>
     if advice.berth_to_offer(night, berth, desk.now) is some(free) {
       <button on.click={give_berth(berth, free, passenger.booking)}>
