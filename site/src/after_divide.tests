@@ -1,0 +1,107 @@
+// She changes a passenger when her colleague already has the note.
+import test_tabs { BrowserTab, css }
+import ./page_steps { next_visit, open_night }
+import ./rules/helpers { berth, booking }
+import ./rules/night { Night }
+import ./rules/route { basel_route, bern }
+
+with test_tabs
+
+const would_hand_over = "The train has divided, and this would put a knock of yours in a note that your colleague hasn't seen. Nothing was saved."
+const would_take_back = "The train has divided, and this would take a knock out of your colleague's note and give it to you. Nothing was saved."
+
+fn tom_in_her_car() -> Night {
+  var night = basel_route()
+  night.duty.has_relief = true
+  night.board(berth(:front, 6), booking("Tom", bern, 30))
+  night
+}
+
+fn walter_in_the_other(wake_at: Str? = none) -> Night {
+  var night = basel_route()
+  night.duty.has_relief = true
+  night.board(berth(:rear, 3), booking("Walter", bern, 20, wake_at: wake_at))
+  night
+}
+
+fn open_form(tab: BrowserTab, passenger: Str) {
+  tab.click("Berths")
+  tab.click(passenger)
+}
+
+fn save(tab: BrowserTab) {
+  tab.click("Save")
+  tab.click("Round")
+}
+
+// Returns why the form couldn't be saved.
+fn refusal(tab: BrowserTab) -> List<Text> {
+  before = tab.stored(:unsent, "night-train")
+  tab.click("Save")
+  expect tab.stored(:unsent, "night-train") == before
+  why = tab.texts(css("dialog .alert"))
+  tab.click("Cancel")
+  tab.click("Round")
+  why
+}
+
+fn note(tab: BrowserTab) -> List<Text> { tab.texts(css(".handover li small")) }
+
+fn headcount(tab: BrowserTab) -> Text { tab.texts(css(".headcount span")).join(", ") }
+
+test "a sleeper can't be given a berth in the car that has gone, unless he's already awake" {
+  set_time_limit(120s)
+  tab = open_night(tom_in_her_car(), "07:45")
+  open_form(tab, "1/6 lower: Tom")
+  tab.type("Berth", "2/1 lower")
+  expect refusal(tab) == [would_hand_over]
+  expect tab.count(css(".conflicts li"), showing: "Tom in 1/6") == 3
+
+  open_form(tab, "1/6 lower: Tom")
+  tab.type("Berth", "2/1 lower")
+  tab.click("Already awake")
+  save(tab)
+  expect note(tab) == ["Bedding by 08:10."]
+}
+
+test "someone whose knock is still hers counts as asleep" {
+  expect headcount(open_night(walter_in_the_other(wake_at: "07:30"), "07:45"))
+    == "1 asleep, 0 awake, 0 gone"
+}
+
+test "a time that she has missed can't be cleared" {
+  set_time_limit(120s)
+  tab = open_night(walter_in_the_other(wake_at: "07:30"), "07:45")
+  open_form(tab, "2/3 lower: Walter")
+  tab.type("Wake at", "")
+  expect refusal(tab) == [would_hand_over]
+  expect next_visit(tab) == "Car 2, compartment 3 | 07:45 | Wake Walter"
+  expect tab.texts(css(".conflicts li"))
+    == ["Walter in 2/3 may not be woken before the train divides at Basel."]
+}
+
+test "no time or notice takes a knock out of the note, but one that leaves it there is saved" {
+  set_time_limit(120s)
+  tab = open_night(walter_in_the_other(), "07:45")
+  expect headcount(tab) == "0 asleep, 0 awake, 1 gone"
+  for (field, typed) in [("Wake at", "07:30"), ("Minutes of notice", "45")] {
+    open_form(tab, "2/3 lower: Walter")
+    tab.type(field, typed)
+    expect refusal(tab) == [would_take_back]
+    expect note(tab) == ["Wake by 07:55. Bedding by 08:10."]
+  }
+
+  open_form(tab, "2/3 lower: Walter")
+  tab.type("Wake at", "07:50")
+  save(tab)
+  expect note(tab) == ["Wake by 07:50. Bedding by 08:10."]
+}
+
+test "before the divide, a time still takes a knock out of the note" {
+  set_time_limit(120s)
+  tab = open_night(walter_in_the_other(), "07:00")
+  open_form(tab, "2/3 lower: Walter")
+  tab.type("Wake at", "07:30")
+  save(tab)
+  expect next_visit(tab) == "Car 2, compartment 3 | 07:24 | Wake Walter"
+}
