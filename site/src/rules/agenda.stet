@@ -120,6 +120,11 @@ pub type Presence = vacant | asleep | awake | gone
 // Someone who was never woken is still asleep, even after their stop, unless a colleague has them.
 // Only people for the other half's stops go by the clock.
 pub fn presence(night: Night, berth: Berth, now: Minute) -> Presence {
+  // Whoever she may still have to wake is asleep, and nobody else is.
+  spec has_left_her =
+    night.has_divided(now) and jobs.is_handed_over(night, berth, :knock, night.sharing_delay(now))
+  claim (result == :asleep) == (jobs.is_waiting(night, berth, :knock) and not has_left_her)
+
   passenger = night.passengers.get(berth) else return :vacant
   if passenger.is_seen_off() { return :gone }
   if night.has_divided(now) and jobs.is_relieved(night, berth, passenger) { return :gone }
