@@ -34,6 +34,7 @@ These are rules, which the owner has confirmed.
 - **The time that they asked for shows** on their knock's line, in place of the minutes, and in Who's woken when. The delay panel doesn't count them among those who get more time in bed.
 - **She can't be in both halves of a divided train.** She chooses a car, and everyone in the other is served before the divide. If she says that a colleague takes it over, what's due later goes in a note for them instead.
 - **Who has each job is settled when the train divides,** as it stood under the last delay that she entered before then. The train has divided once the clock is past the divide's time plus the delay. No delay entered after that gives her a job from the note, or puts a job of hers in it, even after a reload. The note's times still follow her delay. If a new delay, by any control, would put a divided train back before its divide, she's first asked whether it really hasn't left that station. If she agrees, the jobs are shared afresh, and the delay counts from when she entered it. Otherwise nothing changes.
+- **Once the train has divided, a change to a passenger is refused if it would put a knock of hers in the note.** So is a time or notice that would take a knock out of it. Nothing is saved, and she's told why. Someone whose knock is still hers counts as asleep, whichever car they're in.
 - **The note's knocks are timed together.** Her colleague starts at the first door when the train divides, as late as it is now. They make all knocks before other jobs, by deadline, then compartment, then bunk from the lowest, at her speed. The note lists sleepers in that order, and then those who need no knock. Each who may get short notice is a conflict, with the minutes, until the train has divided or she wakes them herself and ticks Already awake. The timing doesn't change who has each job.
 - **Once the train has divided, some jobs of hers are left undone:** trays and bedding at the other car's berths, and any tray for someone she has moved, which says what car they're in. They're listed apart, and she can still tick each one. They take no place or time in her round, ring no chime, aren't among the trays to prepare, and are neither conflicts nor in the note. They return if the train turns out not to have divided. Knocks and moves stay in the round, with their conflicts.
 - **The delay is how late the train is now,** and not a forecast. That places the train in the timetable, and only the slack that's still ahead of it counts. A train is never taken to be early.
@@ -51,7 +52,7 @@ These are rules, which the owner has confirmed.
 - **The Round screen says when the chime won't ring for her.** That's while her own night has a visit left, and Chime is off, as it is after a reload, or the practice night is showing. It isn't a conflict.
 - **Each car has 12 compartments of 3 berths, and a night runs from 18:00 to 17:59.** Times are the wall clock's, so a notice that spans a change of the clocks is out by that hour.
 - **A delay that shrinks so far that the divide is suddenly behind her** counts as entered after the divide, and moves no job between her and her colleague.
-- **A new timetable or date that puts the divide ahead again shares the jobs afresh.** Other changes to a stop, a passenger or her duty can still move a job after the divide, judged by the delay that stood then.
+- **A new timetable or date that puts the divide ahead again shares the jobs afresh.** Other changes to a stop or her duty, and those to a passenger that aren't refused, can still move a job after the divide, judged by the delay that stood then.
 - **A night that was saved before the page kept the delay at the divide** is settled under the delay that it was saved with. One from before there were calls opens with nobody seen off, and bedding doesn't wait. In one from before Wake at, nobody has a time.
 - **Correcting the date of her own night leaves the delay and each tick at the moment when she entered it.** So a delay from the day before counts as a day old, and all the slack is allowed for.
 - **A dialog saves nothing, and says so, if another tab has changed what it's about** since it opened.
@@ -73,7 +74,8 @@ The rules leave these open, and the owner hasn't yet seen them.
 - Who's woken when gives the time beside the notice, under Asked for. Until the train has divided, Gets at least allows for how late her colleague could get to a knock in the note.
 - A knock in the note may miss its time if the train divides later than it could, or her colleague has others to wake first. That's a conflict only if the notice is short too.
 - She may set out early. So Done also asks if her own change displaces a visit that was up to 10 minutes off, until that visit would have been over. And it always asks if the tap itself changes what the button is for, by entering a delay that she has typed.
-- Like any change to a passenger, a new time that's entered after the divide can move their knock between her round and the note.
+- After the divide, a knock that she has ticked counts as hers. So it can't go into the note by Put back, or by unticking Already awake. Undo is refused in the same way for a change to a passenger that she made before the divide, and still takes back any that she made after it.
+- Someone who's first entered after the divide has never had a knock of hers, so theirs can go in the note.
 
 ## What's proved
 
@@ -99,12 +101,14 @@ These hold for every night, delay and time, with or without Wake at. They're cla
 
 ### Who does what, and in what order
 
-- **Nobody is woken or fed twice.** Someone who has been woken has no knock in the plan, and someone who has been fed has no tray. The same goes for bedding. A new delay, timetable or date keeps those records. So does a change of booking or berth, which leaves the old berth empty. Setting, changing or clearing a time adds no knock and takes none away, though it can move one between her round and the note.
+- **Nobody is woken or fed twice.** Someone who has been woken has no knock in the plan, and someone who has been fed has no tray. The same goes for bedding. A new delay, timetable or date keeps those records. So does a change of booking or berth, which leaves the old berth empty. Setting, changing or clearing a time adds no knock and takes none away, though until the divide it can move one between her round and the note.
 - **A tick changes only what it's for:** one record, or those of one visit's jobs. Only Put back and a passenger's form take a tick back. Undo and a new night replace the whole night, and are only tested.
 - **Each passenger's jobs come in order in her round, however far behind she is:** knock, tray, bedding, move. Only an urgent move may go ahead of the tray and the bedding. A move counts as urgent if a call waits for it, or if it's due soon after now or after a call that waits. Soon means within 6 minutes for each job in the round and 10 for each call. If she shares a passenger's jobs with her colleague, hers are the earlier ones. A tray that's left undone doesn't hold up the bedding.
 - **The note has just the knocks, trays and bedding that are due after the earliest that the train could divide,** for people who are in the colleague's car and stay in it. So on a late train, a job in the note can fall due before her colleague is there. Until the train has divided, the note goes by the latest delay.
 - **Every job that's owed is in exactly one place: her round, the note, left undone or the beds to strip.** The beds to strip are just the bedding that the rules let wait. Nothing is left undone before the divide. After it, what's left undone is her trays and bedding in the other car, and her trays for people who have been moved.
 - **After the divide, no delay moves a job between her and her colleague,** unless it puts the train back before the divide. Nor does a delay that shrinks so far that the divide is suddenly behind her, or time that passes after a delay. Jobs that are left undone and beds to strip count as hers. All her delays are entered through one place. That it asks her before it takes the divide back is only tested.
+- **After the divide, no entry for a passenger adds a knock to the note,** whatever their new berth, stop, time or notice. A sleeper who keeps their berth and stop keeps their knock in it. The check refuses nothing before the divide, or if the note keeps the same knocks. That the page makes it on each change, and on Undo, is only tested.
+- **The headcount has someone asleep just while they're owed a knock,** unless it has gone with her colleague at the divide.
 - **Everyone for a stop that her car reaches has been seen off, or else is in exactly one call,** at their own stop, and is a conflict once it's overdue. Only her tick, or Play in the practice night, sees anyone off, and that records no job as done. No delay, timetable or date takes it back. Someone who's seen off is in no call, has no conflict and is owed only their bedding.
 - **No job is planned during a call,** or the walk to or from it. A call starts at its stop's earliest time, or now if that has passed, unless her rest or the call before isn't over. Only knocks and moves can hold it up any longer. It then starts just as she's back, and no tray or bedding is planned before it.
 - **One person can do it.** She has time for each job and for the walk to the next, and none starts in the past or during her rest. Each visit's jobs are all for berths behind its door.
@@ -113,7 +117,7 @@ These hold for every night, delay and time, with or without Wake at. They're cla
 
 - That the order is a good one, and that knocks and moves do go first when time is short. Generated nights are played to the end against a plain model of the train, and when she follows the round from the evening with no rest or colleague, there's no conflict, everyone with a time is woken by then and each move comes last. Others hold her up, and vary her rest, the delay and people's times. The order is a rule of thumb, so another might avoid a conflict that this one reports.
 - That a call waits for each knock or move that would be late after it, and no longer, and that it would start no sooner if every tray and bed were done. Generated busy nights are planned minute by minute.
-- Who's counted as gone, the question before someone is seen off, and the order of the beds to strip.
+- Who's counted as awake or gone, the question before someone is seen off, and the order of the beds to strip.
 - Who's counted as getting more time in bed, and the notice that Who's woken when gives.
 - Which jobs share a visit, which is compared with a paper list on generated nights.
 - That Done asks before it ticks a job that has taken the next visit's place, and only then, apart from the 10 minutes' limit after the divide. Generated page tests let time run short and the train divide, and draw delays, ticks, Put back, Undo and reloads between her setting out and her tap.

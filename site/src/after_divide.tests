@@ -1,9 +1,13 @@
 // She changes a passenger when her colleague already has the note.
-import test_tabs { BrowserTab, css }
+import json
+import test_tabs { BrowserTab, css, open_blank_tab, wait }
+import time
+import ./desk { Saved }
 import ./page_steps { next_visit, open_night }
-import ./rules/helpers { berth, booking }
+import ./rules/helpers { at, berth, booking }
 import ./rules/night { Night }
 import ./rules/route { basel_route, bern }
+import ./rules/timetable { Stop }
 
 with test_tabs
 
@@ -104,4 +108,69 @@ test "before the divide, a time still takes a knock out of the note" {
   tab.type("Wake at", "07:30")
   save(tab)
   expect next_visit(tab) == "Car 2, compartment 3 | 07:24 | Wake Walter"
+}
+
+test "a knock that she has ticked can't be put back in the note, by the form or by Put back" {
+  set_time_limit(120s)
+  var night = walter_in_the_other()
+  night.tick(berth(:rear, 3), :knock, at("07:20"))
+  tab = open_night(night, "07:45")
+  open_form(tab, "2/3 lower: Walter")
+  tab.click("Already awake")
+  expect refusal(tab) == [would_hand_over]
+  tab.click("Done so far (1)")
+  tab.click("Put back: Wake Walter")
+  expect tab.is_visible(would_hand_over) and note(tab) == ["Bedding by 08:10."]
+}
+
+test "a berth in her car still takes a knock out of the note, whatever time comes with it" {
+  set_time_limit(120s)
+  tab = open_night(walter_in_the_other(), "07:45")
+  open_form(tab, "2/3 lower: Walter")
+  tab.type("Berth", "1/3 lower")
+  tab.type("Wake at", "07:30")
+  save(tab)
+  expect next_visit(tab).starts_with("Car 1, compartment 3 | 07:45 | Wake Walter")
+}
+
+// A test begins at 09:00 UTC on 1 March, which is 07:00 in South Georgia.
+fn own_night_at_seven(take night: Night) -> BrowserTab {
+  night.duty.evening = time.Date { year: 2027, month: 2, day: 28 }
+  tab = open_blank_tab()
+  tab.set_time_zone("Atlantic/South_Georgia")
+  tab.visit("/")
+  saved = Saved { practice: basel_route(), practice_clock: 0, own: night, shows_own: true }
+  tab.store(:unsent, "night-train", json.encode(saved))
+  tab
+}
+
+test "Undo takes back a change made after the divide, but not one that the note was given with" {
+  set_time_limit(240s)
+  tab = own_night_at_seven(walter_in_the_other())
+  open_form(tab, "2/3 lower: Walter")
+  tab.type("Wake at", "07:30")
+  save(tab)
+  wait(45m)
+  open_form(tab, "2/3 lower: Walter")
+  tab.click("Already awake")
+  save(tab)
+  for _ in 0..2 { tab.click("Undo") }
+  expect tab.is_visible(would_hand_over) and note(tab) == ["Bedding by 08:10."]
+  expect next_visit(tab) == "Car 2, compartment 3 | 07:45 | Wake Walter"
+}
+
+test "after the divide, Undo can return a knock to the note that it has only just left" {
+  set_time_limit(240s)
+  var night = walter_in_the_other()
+  for stop in copy night.timetable.stops {
+    night.put_stop(Stop { ..stop, arrival: stop.arrival - 45 })
+  }
+
+  tab = own_night_at_seven(night)
+  open_form(tab, "2/3 lower: Walter")
+  tab.click("Already awake")
+  save(tab)
+  expect note(tab) == ["Bedding by 07:25."]
+  tab.click("Undo")
+  expect note(tab) == ["Wake by 07:10. Bedding by 07:25."]
 }

@@ -20,6 +20,7 @@ import ./views/practice_bar { PracticeBar }
 import ./views/round_screen { RoundScreen }
 import ./views/scene { Scene }
 import ./views/timetable_screen { TimetableScreen }
+import ./words
 
 // A night train spends hours without a signal, so the page has to open without one.
 const config = site.Config { base: "./", offline: site.Offline { files: ["moon.svg"] } }
@@ -77,8 +78,13 @@ view Toolbar() {
 
 view UndoButton() {
   fn undo() {
-    toasts.show("Undid {desk.last_change}.")
-    desk.undo_last_change()
+    undone = copy desk.last_change
+    desk.undo_last_change() catch refusal {
+      toasts.show(words.refusal(refusal), kind: :error)
+      return
+    }
+
+    toasts.show("Undid {undone}.")
   }
 
   <button class="ghost" aria-label="Undo" disabled={desk.last_change.is_empty()} on.click={undo()}>

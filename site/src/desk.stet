@@ -5,6 +5,7 @@ import extra/undo
 import ./rules/clock { Minute }
 import ./rules/errands { Errand }
 import ./rules/night { Night, Refusal }
+import ./rules/note
 import ./rules/round
 import ./rules/watch
 import ./sample
@@ -19,8 +20,9 @@ pub data Saved is Json {
   shows_own: Bool = false,
 }
 
-// A state to go back to, and the name of the change that led to it.
-data Version { saved: Saved, change: Text }
+// A state to go back to, the name of the change that led to it, and whether the train had divided
+// by the time that she left it.
+data Version { saved: Saved, change: Text, had_divided: Bool = false }
 
 // What's kept in :unsent outlasts a phone that kills the browser in her pocket.
 live store =
@@ -64,11 +66,13 @@ fn first_visit() -> Saved {
 }
 
 // A change can put another errand in the next one's place, so this first notes what has been next.
-pub fn change<E>(name: Str, make_change: pure fn(edit Night) fails E) fails E {
+pub fn change<E>(name: Str, make_change: pure fn(edit Night) fails E | Refusal) fails E | Refusal {
   changed_at = @now
   change_night(name, night => {
     night.watch = watch.caught_up(night, changed_at)
+    before = copy night
     make_change(edit night)
+    note.check_change(before, night, changed_at)
   })
 }
 
@@ -97,7 +101,12 @@ pub fn check_unchanged<T: Equal>(when_opened: T, latest: T) {
 }
 
 fn change_saved<E>(name: Str, make_change: pure fn(edit Saved) fails E) fails E {
-  before = Version { saved: @store.value, change: @last_change }
+  before = Version {
+    saved: @store.value,
+    change: @last_change,
+    had_divided: @night.has_divided(@now),
+  }
+
   @store.change(make_change)
   @history.record(before)
   @last_change = name
@@ -105,7 +114,15 @@ fn change_saved<E>(name: Str, make_change: pure fn(edit Saved) fails E) fails E 
 
 pub fn undo_last_change() {
   var version = Version { saved: @store.value, change: @last_change }
-  if not @history.undo(edit version) { return }
+  var shorter = @history
+  if not shorter.undo(edit version) { return }
+
+  // The note was handed over with every change that she had made until then.
+  if not @is_practice and not version.had_divided and version.saved.own is some(own) {
+    note.check_change(@night, own, @now)
+  }
+
+  @history = shorter
 
   // She has still seen what was next since then, unless the practice clock goes back too.
   seen = watch.caught_up(@night, @now)

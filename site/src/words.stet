@@ -57,6 +57,8 @@ pub table refusal(why: Refusal) -> Str {
   :no_such_stop      => "That stop is no longer in the timetable."
   :stop_in_use       => "Passengers are going to this stop. Change their stops first."
   :changed_meanwhile => "This has changed since you opened it, so nothing was saved. Open it again."
+  :would_hand_over   => "The train has divided, and this would put a knock of yours in a note that your colleague hasn't seen. Nothing was saved."
+  :would_take_back   => "The train has divided, and this would take a knock out of your colleague's note and give it to you. Nothing was saved."
 }
 
 pub table timetable_problem(which: Problem) -> Str {

@@ -5,6 +5,7 @@ import ./conflicts
 import ./errands { Deed, Errand }
 import ./jobs
 import ./night { Night }
+import ./note
 import ./passenger { Berth, Breakfast, Bunk, Chore }
 import ./round { Round }
 import ./timetable { Stop }
@@ -117,8 +118,8 @@ pub fn lie_ins(night: Night, now: Minute) -> List<Int> {
 
 pub type Presence = vacant | asleep | awake | gone
 
-// Someone who was never woken is still asleep, even after their stop, unless a colleague has them.
-// Only people for the other half's stops go by the clock.
+// Someone who was never woken is still asleep, even after their stop, unless a colleague has their
+// knock. Only people for the other half's stops go by the clock.
 pub fn presence(night: Night, berth: Berth, now: Minute) -> Presence {
   // Whoever she may still have to wake is asleep, and nobody else is.
   spec has_left_her =
@@ -127,8 +128,12 @@ pub fn presence(night: Night, berth: Berth, now: Minute) -> Presence {
 
   passenger = night.passengers.get(berth) else return :vacant
   if passenger.is_seen_off() { return :gone }
-  if night.has_divided(now) and jobs.is_relieved(night, berth, passenger) { return :gone }
-  if passenger.service.woken_at is none { return :asleep }
+  is_with_colleague = night.has_divided(now) and jobs.is_relieved(night, berth, passenger)
+  if passenger.service.woken_at is none {
+    return if is_with_colleague and note.has_knock(night, berth, now) { :gone } else { :asleep }
+  }
+
+  if is_with_colleague { return :gone }
   if calls.is_in_a_call(night, passenger) { return :awake }
   if now > night.stop_of(passenger).expected(night.delay) { :gone } else { :awake }
 }

@@ -30,7 +30,14 @@ pub fn Duty.number_of(self, car: Car) -> Str {
   if car == :front { @front_number } else { @rear_number }
 }
 
-pub type Refusal = berth_taken | berth_empty | no_such_stop | stop_in_use | changed_meanwhile
+pub type Refusal =
+  | berth_taken
+  | berth_empty
+  | no_such_stop
+  | stop_in_use
+  | changed_meanwhile
+  | would_hand_over
+  | would_take_back
 
 // Passengers are kept by their berths, so no two can have the same one.
 pub type Night {

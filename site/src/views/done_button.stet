@@ -92,7 +92,11 @@ fn tick_off(errand: Errand, maybe_doubt: Doubt?) -> Bool {
     }
   }
 
-  desk.finish(errand)
+  desk.finish(errand) catch refusal {
+    toasts.show(words.refusal(refusal), kind: :error)
+    return false
+  }
+
   true
 }
 

@@ -1,4 +1,5 @@
 // What has been ticked off, each with a way to put it back in the round.
+import widgets/toasts
 import ../desk
 import ../rules/agenda { Done }
 import ../rules/clock
@@ -9,7 +10,9 @@ fn put_back(done: Done) {
   desk.change("putting {done.name} back in the round", night => match done.deed {
     :chore(chore) => night.untick(done.berth, chore)
     :seeing_off => night.put_back_aboard(done.berth)
-  })
+  }) catch refusal {
+    toasts.show(words.refusal(refusal), kind: :error)
+  }
 }
 
 // What a deed is called before it's done, and afterward.

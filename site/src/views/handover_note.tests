@@ -44,9 +44,9 @@ test "with no colleague, she serves them all before the divide" {
     == ["Wake Eve", "Tray for Eve", "Wake Fay", "Bedding from Eve", "Bedding from Fay"]
 }
 
-test "after the divide, the other car's sleepers are no longer hers" {
+test "after the divide, the other car's sleepers are gone, unless their knock is still hers" {
   tab = open_night(night_with_relief(), "07:31")
-  expect tab.texts(css(".headcount span")) == ["0 asleep", "0 awake", "2 gone"]
+  expect tab.texts(css(".headcount span")) == ["1 asleep", "0 awake", "1 gone"]
   expect tab.count(css(".stop")) == 0
   expect tab.has_text(css(".handover"), "The train has divided.")
   expect tab.texts(css(".conflicts li"))
