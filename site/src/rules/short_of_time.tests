@@ -1,10 +1,12 @@
 // There isn't time both for the times that people have asked for and for what matters more.
 import ./clock
-import ./helpers { at, berth, booking }
-import ./night { Night }
-import ./passenger { Chore }
+import ./helpers { FewCompartments, StopId, at, berth, booking, empty_night }
+import ./jobs { Job }
+import ./night { Margin, Night }
+import ./passenger { Berth, Booking, Bunk, Chore, Passenger }
 import ./round
 import ./route { aach, ann_for_aach, basel_route, bern, zurich }
+import ./timetable { Car, Stop }
 
 // Each knock and move with its start, such as "05:04 knock Ann" or "05:07 knock Zoe late".
 fn knocks_and_moves(night: Night, now: Str) -> List<Text> {
@@ -56,4 +58,67 @@ test "a knock with a time goes first once the divide is at stake" {
   night.board(berth(:rear, 3), booking("Walter", bern, 20, wake_at: "07:30"))
   expect knocks_and_moves(night, "07:32")[0] == "07:32 knock Walter late"
   expect round.plan(night, at("07:32")).conflicts == []
+}
+
+type FewMinutes = Int where 0 <= it <= 30
+
+// `asks` is a time after 05:40, among the calls at 06:00 and 06:10 and the divide at 06:20.
+data Sleeper {
+  car: Car,
+  compartment: FewCompartments,
+  bunk: Bunk,
+  stop: StopId,
+  extra_notice: FewMinutes,
+  asks: FewMinutes?,
+  eats: Bool,
+}
+
+fn crowded_night(sleepers: [Sleeper], has_relief: Bool, margin: Margin) -> Night {
+  var night = empty_night()
+  (night.duty.has_relief, night.duty.margin) = (has_relief, margin)
+  night.put_stop(Stop { id: helpers.chur, name: "Chur", arrival: at("06:20") })
+  for sleeper in sleepers {
+    place = berth(sleeper.car, sleeper.compartment, bunk: sleeper.bunk)
+    if night.passengers.has(place) { continue }
+    booked = booking("Guest", sleeper.stop, 10 + sleeper.extra_notice, eats: sleeper.eats)
+    night.board(place, Booking { ..booked, wake_at: sleeper.asks.map(it => at("05:40") + it) })
+  }
+
+  night
+}
+
+// The last minute at which she could wake this passenger, if they hadn't asked for a time.
+fn could_sleep_until(night: Night, place: Berth) -> Int {
+  guest = night.passengers[place]
+  timeless = Passenger { ..guest, booking: Booking { ..guest.booking, wake_at: none } }
+  due = jobs.due(night, place, timeless, :knock, night.delay)
+  if jobs.is_parted_from_her(night, place, guest) { min(due, at("06:20")) } else { due }
+}
+
+test "nobody is short of notice or misses the divide behind a time that could have waited" (
+  sleepers: List<Sleeper>,
+  has_relief: Bool,
+  margin: Margin,
+) {
+  set_time_limit(120s)
+  night = crowded_night(sleepers, has_relief, margin)
+  for now in at("05:30")..at("06:30") {
+    planned = round.plan(night, now)
+    for turn, step in planned.steps {
+      Job { berth: place, chore, .. } = step.job
+      is_conflict = planned.conflicts.any(conflict => match conflict {
+        :short_notice(whose, _) => whose == place and chore == :knock
+        else => conflict == :after_divide(place, chore)
+      })
+
+      if not is_conflict { continue }
+      for ahead in planned.steps[..turn] {
+        has_time = ahead.job.chore == :knock
+          and night.passengers[ahead.job.berth].booking.wake_at is not none
+        if has_time and could_sleep_until(night, ahead.job.berth) > ahead.job.due {
+          expect could_sleep_until(night, ahead.job.berth) < step.end()
+        }
+      }
+    }
+  }
 }
