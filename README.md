@@ -46,6 +46,7 @@ These are rules, which the owner has confirmed.
 - **Someone in a call counts as gone only once she has seen them off.** When the clock is more than 3 minutes past their stop's time plus the delay, they're a conflict, since they may still be aboard. If she gives them a later stop, they leave this call and keep what has been done for them. People for the other half's stops are counted by the clock.
 - **With "Strip beds after people leave", bedding waits** if its passenger's stop is one that her car reaches, and its berth is in her car or the train doesn't divide. It's listed under Beds to strip, has no deadline, takes no time in her round and rings no chime. A bed is ready once its passenger is seen off. Ready beds come first, and then the others. Both go by car, with the front one first whatever its number, and then by compartment and bunk from the lowest. Each names anyone still asleep behind that door. She can tick any bed. The choice is off at first, and turning it off returns the unticked beds to the round. A new night's form begins with the last night's choice, as it does with her other details.
 - **Conflicts come from her rest, from falling behind, from a delay that shrinks** by more than the timetable allowed, from a note that her colleague can't get through in time, or from a call that's overdue. When time is short, knocks and moves go ahead of trays and bedding, which are then marked as late.
+- **When time is short, times by the clock give way too.** Knocks that are needed for someone's notice, and moves, go ahead of knocks that are due only because of a time, which are then marked as late. A knock with a time is as urgent as any other once its own passenger's notice or the divide is at stake. Deadlines don't change, and when there's time for everyone, every time is met.
 - **A tray is due 25 minutes before the stop,** or at the start of the notice if that's shorter, and bedding 5 minutes before. Jobs at one door share a visit if they're due within 15 minutes of its first. Each visit aims to end with 5 minutes to spare, which she can change.
 - **A knock takes 1 minute,** a tray or bedding 2, and a move 4. A walk takes 1 minute, or 2 between cars.
 - **Nothing leaves the round until she ticks it,** however overdue, unless the divide leaves it undone, she sees its passenger off or she lets bedding wait. Only she can bring a ticked job back, by Undo, Put back or a passenger's form.
@@ -75,6 +76,7 @@ The rules leave these open, and the owner hasn't yet seen them.
 - A knock in the note may miss its time if the train divides later than it could, or her colleague has others to wake first. That's a conflict only if the notice is short too.
 - She may set out early. So Done also asks if her own change displaces a visit that was up to 10 minutes off, until that visit would have been over. And it always asks if the tap itself changes what the button is for, by entering a delay that she has typed.
 - After the divide, a knock that she has ticked counts as hers. So it can't go into the note by Put back, or by unticking Already awake. Undo is refused in the same way for a change to a passenger that she made before the divide, and still takes back any that she made after it.
+- Times give way only in her own round. Her colleague's knocks keep the order that the rules give them.
 - Someone who's first entered after the divide has never had a knock of hers, so theirs can go in the note.
 
 ## What's proved
@@ -116,6 +118,7 @@ These hold for every night, delay and time, with or without Wake at. They're cla
 ## What's only tested
 
 - That the order is a good one, and that knocks and moves do go first when time is short. Generated nights are played to the end against a plain model of the train, and when she follows the round from the evening with no rest or colleague, there's no conflict, everyone with a time is woken by then and each move comes last. Others hold her up, and vary her rest, the delay and people's times. The order is a rule of thumb, so another might avoid a conflict that this one reports.
+- That no short notice, and no knock or move that misses the divide, waits behind a time that could have given way, and that every time is met when going by deadline would leave time for all. Generated crowded nights are planned minute by minute.
 - That a call waits for each knock or move that would be late after it, and no longer, and that it would start no sooner if every tray and bed were done. Generated busy nights are planned minute by minute.
 - Who's counted as awake or gone, the question before someone is seen off, and the order of the beds to strip.
 - Who's counted as getting more time in bed, and the notice that Who's woken when gives.

@@ -1,6 +1,7 @@
 // Passengers who ask to be woken at a time by the clock.
 import test_tabs { BrowserTab, css, open_tab }
 import ./page_steps { finish_next_visit, next_visit, open_night, report_delay, set_clock }
+import ./rules/clock
 import ./rules/helpers { at, berth, booking }
 import ./rules/night { Night }
 import ./rules/passenger { berths_in }
@@ -195,4 +196,20 @@ test "a full train that asks for one time is woken by then, and fits a phone" {
     tab.click(screen)
     expect not tab.overflows_horizontally(css("html"))
   }
+}
+
+test "times that give way to someone's notice are marked as late, and all come before her call" {
+  var night = basel_route()
+  night.duty.rests_until = at("05:05")
+  night.board(berth(:front, 1), booking("Ann", aach, 30))
+  for compartment in 2..=7 {
+    night.board(berth(:front, compartment), booking("Zoe", zurich, 30, wake_at: "05:00"))
+  }
+
+  late = List.filled_by(
+    6,
+    turn => "{clock.show(at("05:07") + 2 * turn)}, Wake Zoe, {8 + 2 * turn} min late",
+  )
+  expect timeline(open_night(night, "22:00"))
+    .starts_with("05:05, Wake Ann, {late.join(", ")}, 05:28, Bedding from Ann, 05:40, See off Ann")
 }

@@ -11,8 +11,9 @@ const minutes_to_alight = 5
 // In a car that's about to leave her, people get this long between the knock and losing their bed.
 const minutes_to_get_up = 15
 
-// A chore for the passenger in a berth, which has to be finished by `due`.
-pub data Job { berth: Berth, chore: Chore, due: Minute }
+// A chore for the passenger in a berth, which has to be finished by `due`. If that's only a time by
+// the clock, their notice and the divide could wait until `needed_by`. Otherwise the two are alike.
+pub data Job { berth: Berth, chore: Chore, due: Minute, needed_by: Minute }
 
 pub fn is_owed(night: Night, berth: Berth, passenger: Passenger, chore: Chore) -> Bool {
   if passenger.is_seen_off() and chore != :bedding { return false }
@@ -177,6 +178,23 @@ fn counted_back(
   }
 }
 
+fn needed_by(night: Night, berth: Berth, passenger: Passenger, chore: Chore) -> Minute {
+  // A time that gives way never costs its own passenger their notice, or their knock at the divide.
+  spec due_at = deadline(night, berth, passenger, chore, night.delay)
+  claim due_at <= result <= usual_deadline(night, berth, passenger, chore, night.delay)
+  claim if is_parted_from_her(night, berth, passenger)
+      and night.timetable.divide() is some(divide) {
+    result == due_at or result <= night.timetable.earliest(divide, night.delay)
+  }
+
+  var latest = counted_back(night, berth, passenger, chore, night.delay)
+  if is_parted_from_her(night, berth, passenger) and night.timetable.divide() is some(divide) {
+    latest = min(latest, night.earliest(divide))
+  }
+
+  max(latest, due(night, berth, passenger, chore, night.delay))
+}
+
 // A time that's soon enough on a punctual train is the knock's deadline under every delay.
 pub proof fn no_delay_moves_a_time(night: Night, berth: Berth, passenger: Passenger, delay: Delay) {
   claim if due(night, berth, passenger, :knock, delay) returns knock {
@@ -215,6 +233,9 @@ pub spec fn is_timely(night: Night, job: Job) -> Bool {
   passenger = night.passengers.get(job.berth) else return false
   is_owed(night, job.berth, passenger, job.chore)
     and job.due == deadline(night, job.berth, passenger, job.chore, night.delay)
+    and job.due
+      <= job.needed_by
+      <= usual_deadline(night, job.berth, passenger, job.chore, night.delay)
 }
 
 // Whether these are for one passenger, who should have `first` done before `second`.
@@ -222,11 +243,17 @@ pub spec fn comes_before(first: Job, second: Job) -> Bool {
   first.berth == second.berth and Int(first.chore) < Int(second.chore)
 }
 
+pub spec fn is_no_later(first: Job, second: Job) -> Bool {
+  first.due <= second.due and first.needed_by <= second.needed_by
+}
+
 // A passenger's deadlines are in the order of their chores.
 pub proof fn deadlines_are_in_order(night: Night, jobs: [Job]) {
   require every job in jobs { is_timely(night, job) }
   claim every first in jobs {
-    every second in jobs { not comes_before(first, second) or first.due <= second.due }
+    every second in jobs {
+      not comes_before(first, second) or is_no_later(first, second)
+    }
   }
 }
 
@@ -268,9 +295,15 @@ fn owed_to(night: Night, berth: Berth, passenger: Passenger) -> List<Job> {
     job.berth == berth
       and is_owed(night, berth, passenger, job.chore)
       and job.due == deadline(night, berth, passenger, job.chore, night.delay)
+      and job.due
+        <= job.needed_by
+        <= usual_deadline(night, berth, passenger, job.chore, night.delay)
   }
 
-  Chore.all
-    .filter(chore => is_owed(night, berth, passenger, chore))
-    .map(chore => Job { berth, chore, due: due(night, berth, passenger, chore, night.delay) })
+  Chore.all.filter(chore => is_owed(night, berth, passenger, chore)).map(chore => Job {
+    berth,
+    chore,
+    due: due(night, berth, passenger, chore, night.delay),
+    needed_by: needed_by(night, berth, passenger, chore),
+  })
 }

@@ -12,6 +12,7 @@ import ./night { Margin, Night }
 import ./passenger { Berth, Booking, Chore }
 import ./schedule { Step, is_busy_until, is_put_off, longest_run, over_at, ready_for }
 import ./timetable { Delay, Lateness }
+import ./urgency
 import ./visits
 import ./waiting
 
@@ -516,7 +517,7 @@ fn in_note_order(theirs: [Job]) -> List<Job> {
 spec fn are_due_in_order(owed: [Job]) -> Bool {
   every first in owed {
     every second in owed {
-      not jobs.comes_before(first, second) or first.due <= second.due
+      not jobs.comes_before(first, second) or jobs.is_no_later(first, second)
     }
   }
 }
@@ -627,7 +628,7 @@ fn arrange_with_calls(
   claim serves_in_order(result.0, result.1, from)
 
   steps = arrange(owed, calls, margin, from)
-  if not is_late_after_a_call(steps, calls) { return (steps, calls) }
+  if not needs_a_queue(steps, calls) { return (steps, calls) }
 
   // The knocks and moves are planned by themselves, so that no tray or bedding has a say in how
   // long a call waits.
@@ -656,25 +657,38 @@ spec fn is_a_queue(steps: [Step], margin: Int) -> Bool {
 }
 
 // Puts knocks and moves in order. Going by deadline can cost walks, and going door by door can
-// leave an urgent one until too late, so if a call has to wait, this tries both.
+// leave an urgent one until too late, so if anything has to wait, this tries both.
 fn queue_up(vital: [Job], calls: [Call], margin: Margin, from: Minute) -> List<Step> {
   proved require are_in_turn(calls), are_due_in_order(vital)
   proved require every job in vital { job.chore is :knock | :move }
   claim is_permutation(result.map(step => step.job), vital) and is_a_queue(result, margin)
 
   around_calls = arrange(vital, calls, margin, from)
-  if not is_late_after_a_call(around_calls, calls) { return around_calls }
+  if not needs_a_queue(around_calls, calls) { return around_calls }
   by_door = arrange(vital, [], margin, from)
   by_deadline = by_door.sorted_by(step => (step.job.due, Int(step.job.chore)))
   proof permutation_map(by_deadline, by_door, step => step.job)
-  prove is_a_queue(around_calls, margin)
-  prove is_a_queue(by_door, margin)
   prove every step in by_deadline { vital.has(step.job) }
-  prove is_a_queue(by_deadline, margin)
-  waiting.better_of(waiting.better_of(around_calls, by_door, calls, from), by_deadline, calls, from)
+  first = with_times_giving_way(around_calls, vital, margin, from)
+  second = with_times_giving_way(by_door, vital, margin, from)
+  third = with_times_giving_way(by_deadline, vital, margin, from)
+  waiting.better_of(waiting.better_of(first, second, calls, from), third, calls, from)
 }
 
-fn is_late_after_a_call(steps: [Step], calls: [Call]) -> Bool {
+fn with_times_giving_way(queue: [Step], vital: [Job], margin: Margin, from: Minute) -> List<Step> {
+  proved require are_due_in_order(vital), is_a_queue(queue, margin)
+  proved require is_permutation(queue.map(step => step.job), vital)
+  claim is_permutation(result.map(step => step.job), vital) and is_a_queue(result, margin)
+
+  prove every step in queue { vital.has(step.job) }
+  reordered = urgency.giving_way(queue, from)
+  proof permutation_map(reordered, queue, step => step.job)
+  reordered
+}
+
+// Whether a call or a time by the clock may have to wait for a knock or a move.
+fn needs_a_queue(steps: [Step], calls: [Call]) -> Bool {
+  if urgency.held_up(steps) is not none { return true }
   first = calls.first() else return false
   steps.any(step => step.is_missed() and step.start > first.start)
 }

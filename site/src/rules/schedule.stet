@@ -26,6 +26,9 @@ pub fn Step.is_missed(self) -> Bool {
   @job.chore.is_vital() and @is_late()
 }
 
+// Whether it misses more than a time by the clock.
+pub fn Step.is_at_stake(self) -> Bool { @is_missed() and @end() > @job.needed_by }
+
 pub fn minutes_to_walk(from: Door, to: Door) -> Int {
   if from == to { 0 } else if from.car == to.car { 1 } else { 2 }
 }

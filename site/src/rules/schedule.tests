@@ -2,7 +2,7 @@ import ./helpers { at, berth }
 import ./passenger { Berth, Chore }
 
 fn step(place: Berth, chore: Chore, aim: Str) -> Step {
-  Step { job: Job { berth: place, chore, due: at(aim) }, aim: at(aim) }
+  Step { job: Job { berth: place, chore, due: at(aim), needed_by: at(aim) }, aim: at(aim) }
 }
 
 fn starts(from: Str) -> List<Text> {

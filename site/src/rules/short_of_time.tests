@@ -122,3 +122,24 @@ test "nobody is short of notice or misses the divide behind a time that could ha
     }
   }
 }
+
+// The model goes by deadline, and allows the longest walk between any two jobs.
+test "when there's time for everyone, every time is met" (
+  sleepers: List<Sleeper>,
+  has_relief: Bool,
+  margin: Margin,
+) {
+  set_time_limit(120s)
+  night = crowded_night(sleepers, has_relief, margin)
+  for now in at("05:00")..at("06:10") {
+    vital = round.plan(night, now).steps.filter(step => step.job.chore.is_vital())
+    var minute = now, has_time = true
+    for step in vital.sorted_by(step => step.job.due) {
+      minute += step.job.chore.minutes
+      has_time = has_time and minute <= step.job.due
+      minute += 2
+    }
+
+    if has_time { expect vital.all(step => not step.is_late()) }
+  }
+}

@@ -124,7 +124,7 @@ fn place_in(queue: [Step], job: Job) -> Int {
 }
 
 fn rank(step: Step, rush_until: Minute?, queue: [Step]) -> (Bool, Int, Minute, Int, Int, Int, Int) {
-  Job { berth, chore, due } = step.job
+  Job { berth, chore, due, .. } = step.job
   goes_first = chore.is_vital() and rush_until is some(until) and due <= until
   deadline = if goes_first { due } else { step.aim }
   (

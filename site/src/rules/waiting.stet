@@ -111,14 +111,17 @@ fn can_follow(queue: [Step], call: Call) -> Bool {
   not schedule.timed(queue, [call], call.start).any(step => step.is_late())
 }
 
-// The queue that misses fewer deadlines, or else keeps the calls waiting less.
+// The queue that puts less at stake, or else misses fewer deadlines, or else keeps the calls
+// waiting less.
 pub fn better_of(first: [Step], second: [Step], calls: [Call], from: Minute) -> List<Step> {
   claim result == first or result == second
 
   if cost_of(second, calls, from) < cost_of(first, calls, from) { second } else { first }
 }
 
-fn cost_of(queue: [Step], calls: [Call], from: Minute) -> (Int, Int) {
-  missed = schedule.timed(queue, [], from).count(step => step.is_late())
-  (missed, wait_for(queue, calls, from).calls.sum(call => call.start))
+fn cost_of(queue: [Step], calls: [Call], from: Minute) -> (Int, Int, Int) {
+  trial = schedule.timed(queue, [], from)
+  (at_stake, missed) =
+    (trial.count(step => step.is_at_stake()), trial.count(step => step.is_late()))
+  (at_stake, missed, wait_for(queue, calls, from).calls.sum(call => call.start))
 }
