@@ -101,3 +101,37 @@ test "a saved night that can't be read is said to be so" {
     "What was saved in this browser can't be read, so this is the practice night."
   )
 }
+
+fn begin_nj_471(tab: BrowserTab, opener: Str) {
+  tab.click(opener)
+  tab.type("Train", "NJ 471")
+  tab.click("Save")
+  tab.click("Timetable")
+  add_stop(tab, "Aach", "0540", "4")
+  tab.click("Berths")
+  tab.click("1/1 lower: free")
+  tab.type("Name", "Ann")
+  tab.type("Leaves at", "Aach, 05:40")
+  tab.click("Save")
+}
+
+test "a dialog that was left open doesn't wipe the night that another tab has begun since" {
+  set_time_limit(120s)
+  opener = each("New night", "Set up my own night")
+  tab = if opener == "New night" { own_night_in_new_york() } else { open_tab("/") }
+  tab.click(opener)
+  other = open_tab("/")
+  begin_nj_471(other, opener)
+  tab.click("Save")
+  expect tab.texts(css("dialog [role=alert]"))
+    == ["Another tab has set up or changed your night since you opened this, so nothing was saved."]
+  tab.click("Cancel")
+  for which in [tab, other] {
+    which.click("Berths")
+    expect which.texts(css(".train-name, .berth .name")) == ["NJ 471", "Ann"]
+  }
+
+  tab.click("New night")
+  tab.click("Save")
+  expect tab.count(css("dialog")) == 0 and other.count(css(".berth .name")) == 0
+}
