@@ -1,6 +1,7 @@
 // A dialog is left open in one tab, while another changes what it's about.
 import json
 import test_tabs { BrowserTab, css, open_tab }
+import time
 import ./desk { Saved }
 import ./page_steps { open_night, report_delay, small_night }
 import ./rules/helpers { at, berth, bern, booking, chur }
@@ -47,6 +48,7 @@ table Press        | screen: Str | opener: Str          | button: Str {
   remove_stop      | "Timetable" | "Change Bern"        | "Remove"
   save_details     | "Timetable" | "Change details"     | "Save"
   tick_early       | "Round"     | "Done: 2/5 at 05:09" | "Yes, it's done"
+  begin_night      | "Round"     | "New night"          | "Save"
 }
 
 type Meanwhile = edited | removed
@@ -64,21 +66,34 @@ fn changed(how: Meanwhile) -> Night {
   night
 }
 
-fn saved_night(tab: BrowserTab) -> Night {
-  json.decode<Saved>(tab.stored(:unsent, "night-train") else panic("nothing is saved")).practice
+fn what_is_saved(tab: BrowserTab) -> Saved {
+  json.decode<Saved>(tab.stored(:unsent, "night-train") else panic("nothing is saved"))
+}
+
+// A test begins on the morning of 1 March, so a night of that date is still to come.
+fn with_own(practice: Night, shows_own: Bool) -> Saved {
+  var own = practice
+  own.duty.evening = time.Date { year: 2027, month: 3, day: 1 }
+  Saved { practice, practice_clock: at("22:00"), own, shows_own }
 }
 
 test "no dialog changes what another tab has saved since it opened" {
   set_time_limit(240s)
-  (press, how) = (each(Press.all), each(Meanwhile.all))
+  (press, how, shows_own) = (each(Press.all), each(Meanwhile.all), each(false, true))
   tab = open_night(small_night(), "22:00")
+  if shows_own {
+    tab.store(:unsent, "night-train", json.encode(with_own(small_night(), true)))
+  }
+
   tab.click(press.screen)
-  tab.click(press.opener)
-  saved = Saved { practice: changed(how), practice_clock: at("22:00") }
-  tab.store(:unsent, "night-train", json.encode(saved))
+  tab.click(
+    if press == :begin_night and not shows_own { "Set up my own night" } else { press.opener }
+  )
+  meanwhile = with_own(changed(how), shows_own)
+  tab.store(:unsent, "night-train", json.encode(meanwhile))
   tab.click(press.button)
-  expect saved_night(tab) == changed(how)
-  expect tab.count(css("dialog .alert, .toast")) == 1
+  expect what_is_saved(tab) == meanwhile
+  expect tab.count(css("dialog [role=alert], .toast")) == 1
 }
 
 test "a question about the divide doesn't replace a delay that another tab has entered since" {
@@ -87,7 +102,7 @@ test "a question about the divide doesn't replace a delay that another tab has e
   report_delay(tab, "100")
   report_delay(other, "10")
   tab.click("It hasn't left")
-  expect saved_night(tab).delay.minutes == 10
+  expect what_is_saved(tab).practice.delay.minutes == 10
   expect tab.value("How late is the train now?") == "10"
   expect tab.is_visible("The night changed while you were asked, so the delay wasn't entered.")
 }
