@@ -153,9 +153,12 @@ pub fn finish(errand: Errand) {
   }
 }
 
-pub fn begin_own_night(own: Night) {
-  show_own_night(true)
-  change_saved("starting a new night", saved => saved.own = own)
+pub fn begin_own_night(when_opened: Night?, own: Night) {
+  forget_history()
+  change_saved("starting a new night", saved => {
+    check_unchanged(when_opened, saved.own)
+    (saved.own, saved.shows_own) = (own, true)
+  })
 }
 
 // Undo is only for the night that she's looking at.

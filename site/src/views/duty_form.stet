@@ -89,7 +89,6 @@ pub view DutyForm(title: Str, duty: Duty, on.save: Duty, on.close, children: vie
     }
 
     on.save(entered)
-    on.close()
   }
 
   <dialog.Dialog aria-label={title} on.close={on.close()}>

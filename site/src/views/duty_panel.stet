@@ -35,7 +35,10 @@ pub view DutyPanel() {
         key="details"
         title="The train"
         duty={duty}
-        on.save={set_duty(duty, value)}
+        on.save={
+          set_duty(duty, value)
+          @editing = none
+        }
         on.close={@editing = none}
       />
     }

@@ -27,16 +27,27 @@ pub view NightSwitch() {
 }
 
 view NewNightForm(on.close) {
+  var when_opened = desk.own_night
   var keeps_timetable = true
+  var is_refused = false
 
   live evening = clock.nearest_evening(wall_clock.local)
   live usual = desk.own_night?.duty else Duty { train: "Night train", evening: @evening }
 
   fn begin(duty: Duty) {
-    desk.begin_own_night(
-      if @keeps_timetable and desk.own_night is some(last) { last.again(duty) } else { Night(duty) }
-    )
+    own = if @keeps_timetable and @when_opened is some(last) {
+      last.again(duty)
+    } else {
+      Night(duty)
+    }
+
+    desk.begin_own_night(@when_opened, own) catch _ {
+      @is_refused = true
+      return
+    }
+
     screens.show(if desk.night.timetable.stops.is_empty() { :timetable } else { :berths })
+    on.close()
   }
 
   <DutyForm
@@ -46,7 +57,11 @@ view NewNightForm(on.close) {
     on.save={begin(value)}
     on.close={on.close()}
   >
-    if desk.own_night is some(last) {
+    if @is_refused {
+      <p class="alert danger" role="alert">
+        "Another tab has set up or changed your night since you opened this, so nothing was saved."
+      </p>
+    } else if @when_opened is some(last) {
       <label><input type="checkbox" checked={edit @keeps_timetable}/>"Keep the timetable"</label>
       <p class="alert warning">
         "This clears the delay and {last.passengers.size.with_noun("passenger", "passengers")}."
