@@ -1,5 +1,7 @@
 # Reviews
 
+These describe the page as it was then. Bugs 1 to 3 and the owner's cases 2, 4 and 8 have since been fixed. Case 5 is now a rule, and the rest are under "Limits" in README.md.
+
 ## 9 January 2027, after Wake at (c22ee1b)
 
 There are two bugs. The cases use the ticket's stops and settings: Mainz 03:40 (12 minutes of slack), Aach 05:40 (4), Basel 07:40 (8), Bern 08:15 (car 2, 4) and Zürich 08:45 (car 1, 6). She stays with car 1, with 5 minutes to spare. Unless a case says otherwise, she has no rest or colleague, the train is on time, and each passenger has a lower bunk, 30 minutes of notice and no breakfast.
