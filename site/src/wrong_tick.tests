@@ -5,7 +5,7 @@ import ./rules/clock
 import ./rules/helpers { Guest, at, berth, booking, first_errand, night_of }
 import ./rules/night { Night }
 import ./rules/passenger { Booking }
-import ./rules/route { aach, basel, basel_route, mainz, zurich }
+import ./rules/route { aach, basel, basel_route, bern, mainz, zurich }
 
 with test_tabs
 
@@ -118,6 +118,22 @@ test "Done asks if the tap changes a visit that was far off, by mouse or by touc
   expect question(tab) == ["Is this what you did at 1/2?"]
 }
 
+// With the delay gone, the train divided at 07:40, so Cy's tray is left undone.
+test "Done asks after a delay that puts the divide well behind her, for the next 10 minutes" {
+  var night = basel_route()
+  night.board(berth(:rear, 4), booking("Cy", bern, 30, eats: true))
+  night.tick(berth(:rear, 4), :knock, at("07:20"))
+  night.board(berth(:front, 2), booking("Zoe", zurich, 30))
+  night.report_delay(30, at("07:00"))
+  tab = open_night(night, "08:00")
+  expect next_visit(tab).starts_with("Car 2, compartment 4 | 08:00 | Tray for Cy")
+  report_delay(tab, "0")
+  (now, asked) = each(("08:00", 1), ("08:10", 1), ("08:11", 0))
+  set_clock(tab, now)
+  finish_next_visit(tab)
+  expect question(tab).size == asked
+}
+
 // Al has left at Mainz, and his bed in 1/1 is still to be stripped.
 fn after_al() -> Night {
   var night = basel_route()
@@ -221,7 +237,7 @@ test "whatever she does meanwhile, Done asks before it ticks a job that she didn
   now = (first_errand(night, now) else return).start() + sets_out_late
   tab = open_night(night, clock.show(now))
   if tab.texts(css(".when")) != ["Go now"] { return }
-  set_out_for = next_lines(tab)
+  (set_out_for, set_out_at) = (next_lines(tab), now)
   for event in meanwhile[..min(meanwhile.size, 5)] {
     match event {
       :time_passes(minutes) => {
@@ -250,7 +266,7 @@ test "whatever she does meanwhile, Done asks before it ticks a job that she didn
   }
 
   // The train divides at 07:30, and she can't be kept in the car that has gone for long after it.
-  is_forgotten = now > at("07:40")
+  is_forgotten = now > max(at("07:30"), set_out_at) + 10
     and set_out_for.any(line => tab.count(css(".left-undone li"), showing: line) > 0)
   if is_forgotten or next_lines(tab).all(line => set_out_for.has(line)) { return }
   owed = in_round(tab)
