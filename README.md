@@ -53,7 +53,7 @@ These are rules, which the owner has confirmed.
 - **A night that was saved before the page kept the delay at the divide** is settled under the delay that it was saved with. One from before there were calls opens with nobody seen off, and bedding doesn't wait. In one from before Wake at, nobody has a time.
 - **Correcting the date of her own night leaves the delay and each tick at the moment when she entered it.** So a delay from the day before counts as a day old, and all the slack is allowed for.
 - **A dialog saves nothing, and says so, if another tab has changed what it's about** since it opened. For New night and Set up my own night, that's all of her own night.
-- **The plan never knows that she has begun a visit,** so while she's at a door it can show a conflict that her tick will clear, or make another job the next. Done then asks whether that's really what she did, as it does if the divide changes the next visit. It asks whatever she has entered, ticked or undone since a visit or call was due, in any tab and after a reload, until she has ticked that one or said that she made the next. For a visit that's now left undone, it asks only for 10 minutes after the divide, while she could be on her way back from it.
+- **The plan never knows that she has begun a visit,** so while she's at a door it can show a conflict that her tick will clear, or make another job the next. Done then asks whether that's really what she did, as it does if the divide changes the next visit. It asks whatever she has entered, ticked or undone since a visit or call was due, in any tab and after a reload, until she has ticked that one or said that she made the next. For a visit that's now left undone, it asks only for 10 minutes after the divide, or after the change that put the divide behind her, while she could be on her way back from it.
 
 ## Limits
 

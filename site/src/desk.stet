@@ -146,7 +146,7 @@ pub fn finish(errand: Errand) {
   done_at = @now
   place = words.place_of(@night.duty, errand.spot())
   name = if errand is :call(_) { "the seeing off at {place}" } else { "the visit to {place}" }
-  if @coming_errands.first() == errand {
+  if @coming_errands.first()?.tasks() == errand.tasks() {
     change_night(name, it => watch.finish_next(edit it, errand, done_at))
   } else {
     change(name, it => errand.tick_off(edit it, done_at))

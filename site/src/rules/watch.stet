@@ -11,9 +11,14 @@ import ./round
 // A visit that's further off than this was more likely ticked by mistake than made.
 pub const suspiciously_early = 10
 
-// An errand that was next, without the times that a change could move. If it wasn't due yet, it
-// counts only until it would have been over.
-pub data Sighting is Json { spot: Spot, tasks: List<Task>, counts_until: Minute? = none }
+// An errand that was next at `seen_at`, without the times that a change could move. If it wasn't
+// due yet, it counts only until it would have been over.
+pub data Sighting is Json {
+  spot: Spot,
+  tasks: List<Task>,
+  seen_at: Minute = 0,
+  counts_until: Minute? = none,
+}
 
 // What was next after `since` can be worked out from the night, which hasn't changed since then.
 // What was next before that can't, so it's kept in `sightings`.
@@ -28,10 +33,13 @@ pub fn Sighting.covers(self, errand: Errand) -> Bool {
   errand.tasks().all(task => @tasks.has(task))
 }
 
+// She can't be long in the car that has gone, though a new delay can put the divide far behind her.
 fn Sighting.may_be_under_way(self, night: Night, now: Minute) -> Bool {
+  a_while_ago = now - round.minutes_to_get_back
   now <= (@counts_until else now) and @tasks.any(task => {
-    is_long_gone = task.deed is :chore(chore)
-      and jobs.is_out_of_reach(night, task.berth, chore, now - round.minutes_to_get_back)
+    is_long_gone = @seen_at < a_while_ago
+      and task.deed is :chore(chore)
+      and jobs.is_out_of_reach(night, task.berth, chore, a_while_ago)
     not task.is_ticked(night) and not is_long_gone
   })
 }
@@ -41,6 +49,7 @@ pub fn Watch.shifted(self, minutes: Int) -> Watch {
     since: @since + minutes,
     sightings: @sightings.map(it => Sighting {
       ..it,
+      seen_at: it.seen_at + minutes,
       counts_until: it.counts_until.map(until => until + minutes),
     }),
   }
@@ -86,8 +95,9 @@ pub fn overtaken(night: Night, next: Errand, now: Minute) -> Sighting? {
 pub fn caught_up(night: Night, now: Minute) -> Watch {
   var sightings = night.watch.sightings.filter(it => it.may_be_under_way(night, now))
   _ = replay(night, now, (errand, minute) => {
-    if errand.start() <= minute and not sightings.has(Sighting(errand)) {
-      sightings.push(Sighting(errand))
+    if errand.start() <= minute {
+      sightings.retain(it => it.tasks != errand.tasks())
+      sightings.push(Sighting { ..Sighting(errand), seen_at: minute })
     }
 
     false
@@ -97,7 +107,7 @@ pub fn caught_up(night: Night, now: Minute) -> Watch {
   if unchanged_since(night, now) < now
       and round.plan(night, now).errands().first() is some(next)
       and now < next.start() <= now + suspiciously_early {
-    sightings.push(Sighting { ..Sighting(next), counts_until: next.end() })
+    sightings.push(Sighting { ..Sighting(next), seen_at: now, counts_until: next.end() })
   }
 
   Watch { since: now, sightings }
