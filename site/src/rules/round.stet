@@ -669,21 +669,10 @@ fn queue_up(vital: [Job], calls: [Call], margin: Margin, from: Minute) -> List<S
   by_deadline = by_door.sorted_by(step => (step.job.due, Int(step.job.chore)))
   proof permutation_map(by_deadline, by_door, step => step.job)
   prove every step in by_deadline { vital.has(step.job) }
-  first = with_times_giving_way(around_calls, vital, margin, from)
-  second = with_times_giving_way(by_door, vital, margin, from)
-  third = with_times_giving_way(by_deadline, vital, margin, from)
+  first = urgency.giving_way(around_calls, from)
+  second = urgency.giving_way(by_door, from)
+  third = urgency.giving_way(by_deadline, from)
   waiting.better_of(waiting.better_of(first, second, calls, from), third, calls, from)
-}
-
-fn with_times_giving_way(queue: [Step], vital: [Job], margin: Margin, from: Minute) -> List<Step> {
-  proved require are_due_in_order(vital), is_a_queue(queue, margin)
-  proved require is_permutation(queue.map(step => step.job), vital)
-  claim is_permutation(result.map(step => step.job), vital) and is_a_queue(result, margin)
-
-  prove every step in queue { vital.has(step.job) }
-  reordered = urgency.giving_way(queue, from)
-  proof permutation_map(reordered, queue, step => step.job)
-  reordered
 }
 
 // Whether a call or a time by the clock may have to wait for a knock or a move.
