@@ -54,6 +54,10 @@ These are rules, which the owner has confirmed.
 - **Correcting the date of her own night leaves the delay and each tick at the moment when she entered it.** So a delay from the day before counts as a day old, and all the slack is allowed for.
 - **A dialog saves nothing, and says so, if another tab has changed what it's about** since it opened. For New night and Set up my own night, that's all of her own night.
 - **The plan never knows that she has begun a visit,** so while she's at a door it can show a conflict that her tick will clear, or make another job the next. Done then asks whether that's really what she did, as it does if the divide changes the next visit. It asks whatever she has entered, ticked or undone since a visit or call was due, in any tab and after a reload, until she has ticked that one or said that she made the next. For a visit that's now left undone, it asks only for 10 minutes after the divide, or after the change that put the divide behind her, while she could be on her way back from it.
+- She may set out early. So Done also asks if her own change displaces a visit that was up to 10 minutes off, until that visit would have been over. And it always asks if the tap itself changes what the button is for, by entering a delay that she has typed.
+- After the divide, a knock that she has ticked counts as hers. So it can't go into the note by Put back, or by unticking Already awake. Undo is refused in the same way for a change to a passenger that she made before the divide, and still takes back any that she made after it.
+- Times give way only in her own round. Her colleague's knocks keep the order that the rules give them.
+- Someone who's first entered after the divide has never had a knock of hers, so theirs can go in the note.
 
 ## Limits
 
@@ -70,18 +74,10 @@ The owner has accepted these, and the page gives no warning of them.
 - **A tick forgets the walk to the next door.** So it can clear a true conflict, and promise up to 2 minutes more than someone gets.
 - **A tray or bedding that was planned in time can become late,** even if she follows the round to the minute.
 - **The note can ask for a knock before her colleague is there,** if the train is late. Nothing marks it as late. Any conflict goes at the divide, and Gets at least then goes by the note's time.
+- **When she's behind, "let them sleep on" can name someone whose own knock is overdue.**
 - **She can rest through the handover.** No conflict or chime says that the note has to be given.
 - **Undo goes back 50 steps.** After that it still says that it has undone a change, and hasn't.
 - **On a full train that's hours behind, Done or a change can take a few seconds.**
-
-## Smaller choices
-
-The rules leave these open, and the owner hasn't yet seen them.
-
-- She may set out early. So Done also asks if her own change displaces a visit that was up to 10 minutes off, until that visit would have been over. And it always asks if the tap itself changes what the button is for, by entering a delay that she has typed.
-- After the divide, a knock that she has ticked counts as hers. So it can't go into the note by Put back, or by unticking Already awake. Undo is refused in the same way for a change to a passenger that she made before the divide, and still takes back any that she made after it.
-- Times give way only in her own round. Her colleague's knocks keep the order that the rules give them.
-- Someone who's first entered after the divide has never had a knock of hers, so theirs can go in the note.
 
 ## What's proved
 
