@@ -6,7 +6,7 @@ import ./desk { Saved }
 import ./page_steps { next_visit, open_night }
 import ./rules/helpers { at, berth, booking }
 import ./rules/night { Night }
-import ./rules/route { basel_route, bern }
+import ./rules/routes { basel_route, bern }
 import ./rules/timetable { Stop }
 
 with test_tabs

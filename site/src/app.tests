@@ -1,7 +1,8 @@
 import test_tabs { css, open_tab, wait }
 import ./page_steps { finish_next_visit, next_visit, open_night, small_night }
-import ./rules/helpers { aach, at, berth, booking, davos, empty_night, enge }
+import ./rules/helpers { at, berth, booking }
 import ./rules/passenger { berths_in }
+import ./rules/routes { aach, chur_route, davos, enge }
 import ./rules/timetable { Stop }
 
 with test_tabs
@@ -113,7 +114,7 @@ test "every screen fits a phone, even with the longest names" {
 
 test "a full train that's hopelessly behind is still listed in full" {
   set_time_limit(120s)
-  var night = empty_night()
+  var night = chur_route()
   for place in berths_in(:front) + berths_in(:rear) {
     night.board(place, booking("Guest", aach, 30, eats: true))
   }
@@ -127,7 +128,7 @@ test "a full train that's hopelessly behind is still listed in full" {
 
 test "a full car's note is timed to its last knock, and all that's left undone fits a phone" {
   set_time_limit(120s)
-  var night = empty_night()
+  var night = chur_route()
   night.duty.has_relief = true
   for place in berths_in(:front) + berths_in(:rear) {
     stop = if place.door.car == :front { davos } else { enge }
@@ -155,7 +156,7 @@ test "nothing that can be clicked or typed breaks the page" {
 
 test "a full train is seen off in one call, and its beds fit a phone" {
   set_time_limit(120s)
-  var night = empty_night()
+  var night = chur_route()
   night.duty.strips_beds_later = true
   for stop in [davos, enge] { night.remove_stop(stop) }
   for place in berths_in(:front) + berths_in(:rear) {

@@ -2,12 +2,13 @@
 import json
 import test_tabs { BrowserTab, css, open_blank_tab, wait }
 import ./desk { Saved }
-import ./rules/helpers { aach, at, berth, booking, chur, davos, empty_night }
+import ./rules/helpers { at, berth, booking }
 import ./rules/night { Night }
+import ./rules/routes { aach, chur, chur_route, davos }
 
 // Ann and Bo share compartment 1/1, Cy is in 2/5, and Di sleeps on past the divide in 1/3.
 pub fn small_night() -> Night {
-  var night = empty_night()
+  var night = chur_route()
   night.board(berth(:front, 1), booking("Ann", aach, 30, eats: true))
   night.board(berth(:front, 1, bunk: :upper), booking("Bo", chur, 20))
   night.board(berth(:rear, 5), booking("Cy", aach, 45))

@@ -4,8 +4,9 @@ import test_tabs { BrowserTab, css, open_tab }
 import time
 import ./desk { Saved }
 import ./page_steps { open_night, report_delay, small_night }
-import ./rules/helpers { at, berth, bern, booking, chur }
+import ./rules/helpers { at, berth, booking }
 import ./rules/night { Night }
+import ./rules/routes { bern, chur }
 import ./rules/timetable { Stop }
 
 with test_tabs

@@ -5,7 +5,7 @@ import ./rules/clock
 import ./rules/helpers { at, berth, booking }
 import ./rules/night { Night }
 import ./rules/passenger { berths_in }
-import ./rules/route { aach, basel, basel_route, bern, zurich }
+import ./rules/routes { aach, basel, basel_route, bern, zurich }
 
 with test_tabs
 

@@ -5,7 +5,7 @@ import ./rules/clock
 import ./rules/helpers { Guest, at, berth, booking, first_errand, night_of }
 import ./rules/night { Night }
 import ./rules/passenger { Booking }
-import ./rules/route { aach, basel, basel_route, bern, mainz, zurich }
+import ./rules/routes { aach, basel, basel_route, bern, mainz, zurich }
 
 with test_tabs
 

@@ -1,8 +1,9 @@
-import ./helpers { Guest, aach, at, booking, empty_night, night_of }
 import ./clock { TimetableMinute }
+import ./helpers { Guest, at, booking, night_of }
+import ./routes { aach, chur_route }
 
 test "a berth is offered until the car is full" {
-  var night = empty_night()
+  var night = chur_route()
   for _ in 0..36 {
     night.board(free_berth(night, :rear) else panic("none was offered"), booking("Guest", aach, 30))
   }

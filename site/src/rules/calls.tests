@@ -1,9 +1,11 @@
-import ./helpers { FewCompartments, StopId, at, berth, booking, empty_night }
+import ./helpers { FewCompartments, StopId, at, berth, booking }
 import ./night { Margin }
 import ./passenger { Bunk }
-import ./schedule { Step }
 import ./round
-import ./route { aach, ann_for_aach, ann_ready_to_leave, basel, basel_route, bern, mainz, zurich }
+import ./routes {
+  aach, ann_for_aach, ann_ready_to_leave, basel, basel_route, bern, chur_route, mainz, zurich,
+}
+import ./schedule { Step }
 
 // Each job and call with its start, such as "05:04 knock Ann" or "05:40 Aach Ann Cy".
 fn timeline(night: Night, now: Str) -> List<Text> {
@@ -126,7 +128,7 @@ data Rider {
 }
 
 fn busy_night(riders: [Rider], her_car: Car, margin: Margin) -> Night {
-  var night = empty_night()
+  var night = chur_route()
   (night.duty.her_car, night.duty.margin) = (her_car, margin)
   for stop in copy night.timetable.stops[2..] {
     night.put_stop(Stop {

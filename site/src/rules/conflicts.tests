@@ -1,10 +1,11 @@
-import ./helpers { aach, at, berth, booking, chur, davos, empty_night, enge }
+import ./helpers { at, berth, booking }
 import ./round
+import ./routes { aach, chur, chur_route, davos, enge }
 
 fn conflicts_at(night: Night, now: Str) -> List<Conflict> { round.plan(night, at(now)).conflicts }
 
 test "a rest that's too long is a conflict on the evening before" {
-  var night = empty_night()
+  var night = chur_route()
   night.board(berth(:front, 1), booking("Ann", aach, 30))
   night.duty.rests_until = at("05:29")
   expect conflicts_at(night, "21:00") == []
@@ -13,7 +14,7 @@ test "a rest that's too long is a conflict on the evening before" {
 }
 
 test "a delay that shrinks can leave someone who's awake short of time, until their stop" {
-  var night = empty_night()
+  var night = chur_route()
   here = berth(:front, 1)
   night.board(here, booking("Ann", aach, 30))
   night.report_delay(60, at("03:00"))
@@ -25,7 +26,7 @@ test "a delay that shrinks can leave someone who's awake short of time, until th
 }
 
 test "a move or a knock that the divide may cut off is a conflict" {
-  var night = empty_night()
+  var night = chur_route()
   night.board(berth(:front, 1), booking("Ann", enge, 30))
   night.tick(berth(:front, 1), :knock, at("07:00"))
   night.board(berth(:front, 2), booking("Bo", davos, 30))
@@ -38,7 +39,7 @@ test "a move or a knock that the divide may cut off is a conflict" {
 }
 
 test "a knock in the other car is cut off only once it would end after the divide" {
-  var night = empty_night()
+  var night = chur_route()
   night.board(berth(:rear, 1), booking("Ann", enge, 30))
   expect conflicts_at(night, "07:29") == []
   expect conflicts_at(night, "07:30") == [:after_divide(berth(:rear, 1), :knock)]
@@ -49,7 +50,7 @@ test "a knock in the other car is cut off only once it would end after the divid
 }
 
 test "someone who was woken late is no conflict once they're seen off" {
-  var night = empty_night()
+  var night = chur_route()
   here = berth(:front, 1)
   night.board(here, booking("Ann", aach, 30))
   night.tick(here, :knock, at("05:50"))

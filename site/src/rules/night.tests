@@ -1,8 +1,9 @@
-import ./helpers { aach, at, berth, booking, chur, davos, empty_night, enge }
+import ./helpers { at, berth, booking }
+import ./routes { aach, chur, chur_route, davos, enge, night_with_stops }
 import ./timetable { Recovery }
 
 test "a berth takes one passenger, who needs a stop that's in the timetable" {
-  var night = empty_night()
+  var night = chur_route()
   night.board(berth(:front, 1), booking("Ann", aach, 30))
   night.board(berth(:front, 2), booking("Bo", aach, 30))
   expect night.board(berth(:front, 1), booking("Cy", aach, 30)) fails :berth_taken
@@ -11,7 +12,7 @@ test "a berth takes one passenger, who needs a stop that's in the timetable" {
 }
 
 test "a stop stays in the timetable while someone is going there" {
-  var night = empty_night()
+  var night = chur_route()
   night.board(berth(:front, 1), booking("Ann", aach, 30))
   expect night.remove_stop(aach) fails Refusal.stop_in_use
   night.remove_passenger(berth(:front, 1))
@@ -25,7 +26,7 @@ type Hour = Int where 0 <= it <= 2
 data Call { hour: Hour, recovery: Recovery, only_car: Car? }
 
 fn night_calling_at(calls: [Call]) -> Night {
-  var night = Night(empty_night().duty)
+  var night = night_with_stops([])
   night.put_stop(Stop { id: -1, name: "First", arrival: at("22:00") })
   for id, call in calls[..min(calls.size, 8)] {
     arrival = at(if call.only_car is none { "03:00" } else { "09:00" }) + 60 * call.hour
@@ -75,7 +76,7 @@ test "removing a stop leaves each car all its slack, unless the next stop can't 
 }
 
 test "a second tick keeps the time of the first" {
-  var night = empty_night()
+  var night = chur_route()
   here = berth(:front, 1)
   night.board(here, booking("Ann", aach, 30))
   night.tick(here, :knock, at("05:20"))
@@ -87,7 +88,7 @@ test "a second tick keeps the time of the first" {
 
 test "the wrong car is the one that turns off before the stop" {
   for (stop, is_wrong) in [(chur, false), (davos, false), (enge, true)] {
-    var night = empty_night()
+    var night = chur_route()
     here = berth(:front, 1)
     night.board(here, booking("Ann", stop, 30))
     expect night.is_in_wrong_car(here, night.passengers[here]) == is_wrong
@@ -95,7 +96,7 @@ test "the wrong car is the one that turns off before the stop" {
 }
 
 test "someone who was moved and then changes their stop has to be moved back" {
-  var night = empty_night()
+  var night = chur_route()
   here = berth(:front, 1)
   night.board(here, booking("Ann", enge, 30))
   for _ in 0..2 {
@@ -110,7 +111,7 @@ test "someone who was moved and then changes their stop has to be moved back" {
 }
 
 test "a saved night reads back, unless a passenger's stop is missing" {
-  var night = empty_night()
+  var night = chur_route()
   night.board(berth(:rear, 12, bunk: :upper), booking("Ann", enge, 30, eats: true))
   night.report_delay(25, at("02:00"))
   saved = json.encode(night)
@@ -119,7 +120,7 @@ test "a saved night reads back, unless a passenger's stop is missing" {
 }
 
 test "someone who was walked through, and is then given a berth there, is in the right car" {
-  var night = empty_night()
+  var night = chur_route()
   (old_berth, new_berth) = (berth(:front, 1), berth(:rear, 1))
   night.board(old_berth, booking("Ann", enge, 30))
   night.tick(old_berth, :move, at("07:00"))
@@ -144,27 +145,27 @@ test "an older saved night opens, and its jobs are settled under the delay that 
 
 test "the jobs are shared afresh until the very minute that the train is due at the divide" {
   for (minutes, shared_under) in [(19, 0), (20, 20)] {
-    var night = empty_night()
+    var night = chur_route()
     night.report_delay(minutes, at("07:50"))
     expect night.sharing_delay(at("08:00")).minutes == shared_under
   }
 }
 
 test "a delay that shrinks, so that the divide is suddenly behind her, moves no job" {
-  var night = empty_night()
+  var night = chur_route()
   night.report_delay(30, at("07:00"))
   night.report_delay(5, at("07:45"))
   expect night.sharing_delay(at("07:45")).minutes == 30
 }
 
 test "a new night forgets the last one's divide" {
-  var night = empty_night()
+  var night = chur_route()
   night.report_delay(5, at("08:00"))
-  expect night.again(night.duty) == empty_night()
+  expect night.again(night.duty) == chur_route()
 }
 
 test "seeing off keeps its first time through a delay, a new berth, a new date and a reload" {
-  var night = empty_night()
+  var night = chur_route()
   (here, there) = (berth(:front, 1), berth(:rear, 2))
   night.board(here, booking("Ann", aach, 30))
   night.see_off(here, at("06:01"))

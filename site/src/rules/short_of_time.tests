@@ -1,11 +1,11 @@
 // There isn't time both for the times that people have asked for and for what matters more.
 import ./clock
-import ./helpers { FewCompartments, StopId, at, berth, booking, empty_night }
+import ./helpers { FewCompartments, StopId, at, berth, booking }
 import ./jobs { Job }
 import ./night { Margin, Night }
 import ./passenger { Berth, Booking, Bunk, Chore, Passenger }
 import ./round
-import ./route { aach, ann_for_aach, basel_route, bern, zurich }
+import ./routes { aach, ann_for_aach, basel_route, bern, chur, chur_route, zurich }
 import ./timetable { Car, Stop }
 
 // Each knock and move with its start, such as "05:04 knock Ann" or "05:07 knock Zoe late".
@@ -74,9 +74,9 @@ data Sleeper {
 }
 
 fn crowded_night(sleepers: [Sleeper], has_relief: Bool, margin: Margin) -> Night {
-  var night = empty_night()
+  var night = chur_route()
   (night.duty.has_relief, night.duty.margin) = (has_relief, margin)
-  night.put_stop(Stop { id: helpers.chur, name: "Chur", arrival: at("06:20") })
+  night.put_stop(Stop { id: chur, name: "Chur", arrival: at("06:20") })
   for sleeper in sleepers {
     place = berth(sleeper.car, sleeper.compartment, bunk: sleeper.bunk)
     if night.passengers.has(place) { continue }

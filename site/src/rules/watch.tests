@@ -1,5 +1,6 @@
-import ./helpers { Guest, at, berth, booking, chur, davos, empty_night, first_errand, night_of }
+import ./helpers { Guest, at, berth, booking, first_errand, night_of }
 import ./night { Margin }
+import ./routes { chur, chur_route, davos }
 import ./timetable { Car }
 
 type Hold = Int where 0 <= it <= 20
@@ -42,7 +43,7 @@ test "a visit is doubted just when it has a job that wasn't next all the while" 
 
 // Bo's knock goes first at 07:30, but there's time for Ann's bedding once the other car has gone.
 test "a visit is doubted if the divide has given it back its place" {
-  var night = empty_night()
+  var night = chur_route()
   for (place, name) in [(berth(:front, 1), "Ann"), (berth(:rear, 1), "Cy")] {
     night.board(place, booking(name, chur, 30))
     night.tick(place, :knock, at("06:55"))
@@ -58,7 +59,7 @@ test "a visit is doubted if the divide has given it back its place" {
 
 // Bo's knock is first until 07:30 and again from 07:35, but in between she's sent for the bedding.
 test "a knock is doubted if another visit was next just after the divide" {
-  var night = empty_night()
+  var night = chur_route()
   for place in [berth(:front, 1), berth(:rear, 1)] {
     night.board(place, booking("Guest", chur, 30))
     night.tick(place, :knock, at("07:30"))

@@ -2,13 +2,12 @@
 import json
 import ./clock { Minute }
 import ./errands { Errand }
-import ./helpers {
-  Guest, WakeTime, aach, at, booking, chur, davos, empty_night, enge, first_errand, night_of,
-}
+import ./helpers { Guest, WakeTime, at, booking, first_errand, night_of }
 import ./jobs { Job }
 import ./night { Margin, Night }
 import ./passenger { Berth, Booking, Chore, berths_in }
 import ./round
+import ./routes { aach, chur, chur_route, davos, enge }
 import ./timetable { Car, Stop }
 
 type Late = Int where 0 <= it <= 200
@@ -150,7 +149,7 @@ test "however their times are set, changed and cleared, each is woken once" (
 
 test "a full train that empties at one stop can still be woken in time" {
   set_time_limit(120s)
-  var night = empty_night()
+  var night = chur_route()
   for place in berths_in(:front) + berths_in(:rear) {
     night.board(place, booking("Guest", aach, 30, eats: true))
   }

@@ -2,10 +2,10 @@ import test_tabs { css }
 import ../page_steps {
   finish_next_visit, next_visit, open_night, report_delay, set_clock, small_night,
 }
-import ../rules/helpers { aach, at, berth, booking, empty_night, enge }
+import ../rules/helpers { at, berth, booking }
 import ../rules/night { Night }
 import ../rules/passenger { berths_in }
-import ../rules/route { basel_route, bern }
+import ../rules/routes { aach, basel_route, bern, chur_route, enge }
 
 with test_tabs
 
@@ -38,7 +38,7 @@ test "a delay that shrinks shows at once who's short of time" {
 }
 
 test "someone in the wrong car can be given a berth in an empty compartment" {
-  var night = empty_night()
+  var night = chur_route()
   night.duty.her_car = :rear
   night.board(berth(:rear, 1), booking("Ann", aach, 30))
   night.board(berth(:front, 7), booking("Eve", enge, 30))
@@ -56,7 +56,7 @@ test "someone in the wrong car can be given a berth in an empty compartment" {
 }
 
 test "with no berth free, the prompt stays until they've been walked through" {
-  var night = empty_night()
+  var night = chur_route()
   for place in berths_in(:rear) {
     night.board(place, booking("Guest", aach, 30))
     night.tick(place, :knock, at("05:00"))
@@ -78,7 +78,7 @@ test "with no berth free, the prompt stays until they've been walked through" {
 }
 
 test "a double tap moves one passenger, and not the next as well" {
-  var night = empty_night()
+  var night = chur_route()
   night.board(berth(:front, 7), booking("Eve", enge, 30))
   night.board(berth(:front, 8), booking("Fay", enge, 30))
   tab = open_night(night, "22:00")

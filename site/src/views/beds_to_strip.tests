@@ -2,7 +2,7 @@ import test_tabs { BrowserTab, css }
 import ../page_steps { finish_next_visit, open_night, set_clock }
 import ../rules/helpers { at, berth, booking }
 import ../rules/night { Night }
-import ../rules/route { aach, ann_for_aach, basel, basel_route, bern, zurich }
+import ../rules/routes { aach, ann_for_aach, basel, basel_route, bern, zurich }
 
 with test_tabs
 

@@ -6,7 +6,7 @@ import ../page_steps { finish_next_visit, open_night, small_night }
 import ../rules/helpers { at, berth, booking }
 import ../rules/night { Night }
 import ../rules/passenger { Chore }
-import ../rules/route { aach, basel, basel_route, bern, zurich }
+import ../rules/routes { aach, basel, basel_route, bern, zurich }
 import ../rules/timetable { Stop }
 
 with test_tabs

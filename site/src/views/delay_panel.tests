@@ -2,7 +2,7 @@ import test_tabs { css, open_tab }
 import ../page_steps { finish_next_visit, next_visit, open_night, report_delay, small_night }
 import ../rules/helpers { at, berth, booking }
 import ../rules/night { Night }
-import ../rules/route { basel_route, bern }
+import ../rules/routes { basel_route, bern }
 import ../rules/timetable { Stop }
 
 with test_tabs

@@ -1,18 +1,17 @@
 import test_tabs { css, wait }
 import ../page_steps { finish_next_visit, next_visit, open_night }
-import ../rules/helpers {
-  Guest, aach, at, berth, bern, booking, empty_night, first_errand, night_of,
-}
+import ../rules/helpers { Guest, at, berth, booking, first_errand, night_of }
 import ../rules/night { Margin, Night }
 import ../rules/passenger { Bunk }
 import ../rules/round
+import ../rules/routes { aach, bern, chur_route }
 import ../rules/timetable { Car }
 
 with test_tabs
 
 // She collects three lots of bedding at 1/1 from 05:42 to 05:48, and then wakes Bo in 1/2.
 fn bedding_and_then_bo() -> Night {
-  var night = empty_night()
+  var night = chur_route()
   for bunk in Bunk.all {
     night.board(berth(:front, 1, bunk: bunk), booking("Ann", aach, 30))
     night.tick(berth(:front, 1, bunk: bunk), :knock, at("05:25"))

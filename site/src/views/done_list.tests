@@ -1,7 +1,7 @@
 import test_tabs { css }
 import ../page_steps { open_night }
 import ../rules/helpers { at, berth, booking }
-import ../rules/route { basel_route, zurich }
+import ../rules/routes { basel_route, zurich }
 
 with test_tabs
 

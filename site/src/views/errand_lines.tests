@@ -3,7 +3,7 @@ import test_tabs { BrowserTab, css, open_tab, wait }
 import ../page_steps { finish_next_visit, next_visit, open_night, report_delay, set_clock }
 import ../rules/helpers { at, berth, booking }
 import ../rules/night { Night }
-import ../rules/route { aach, ann_for_aach, ann_ready_to_leave, basel, basel_route, bern, zurich }
+import ../rules/routes { aach, ann_for_aach, ann_ready_to_leave, basel, basel_route, bern, zurich }
 
 with test_tabs
 

@@ -3,16 +3,16 @@ import test_tabs { BrowserTab, css, open_blank_tab, wait }
 import time
 import ../desk { Saved }
 import ../page_steps { finish_next_visit, next_visit, open_night, report_delay }
-import ../rules/helpers { at, berth, booking, empty_night, enge }
+import ../rules/helpers { at, berth, booking }
 import ../rules/night { Night }
-import ../rules/route { basel_route, bern }
+import ../rules/routes { basel_route, bern, chur_route, enge, night_with_stops }
 import ../rules/timetable { Recovery, Stop }
 
 with test_tabs
 
 // Fay wants so much notice that her knock is due before the divide, at 07:30.
 fn night_with_relief() -> Night {
-  var night = empty_night()
+  var night = chur_route()
   night.duty.has_relief = true
   night.board(berth(:rear, 1), booking("Eve", enge, 40, eats: true))
   night.board(berth(:rear, 2), booking("Fay", enge, 120))
@@ -56,7 +56,7 @@ test "after the divide, the other car's sleepers are gone, unless their knock is
 // The train divides at Basel at 07:40. On time, Walter's knock is due at 07:45, so it's in the
 // note.
 fn basel_night(olten_recovery: Recovery = 8) -> Night {
-  var night = Night(empty_night().duty)
+  var night = night_with_stops([])
   night.duty.has_relief = true
   night.put_stop(Stop { id: 1, name: "Basel", arrival: at("07:40") })
   night.put_stop(Stop {
@@ -187,7 +187,7 @@ test "her own night forgets yesterday's divide when she gives it today's date" {
   tab = open_blank_tab()
   tab.set_time_zone("Atlantic/South_Georgia")
   tab.visit("/")
-  saved = Saved { practice: empty_night(), practice_clock: 0, own, shows_own: true }
+  saved = Saved { practice: chur_route(), practice_clock: 0, own, shows_own: true }
   tab.store(:unsent, "night-train", json.encode(saved))
   tab.click("Timetable")
   tab.click("Change details")

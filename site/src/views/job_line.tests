@@ -1,12 +1,13 @@
 import test_tabs { css }
 import ../page_steps { finish_next_visit, open_night }
-import ../rules/helpers { aach, at, berth, booking, davos, empty_night, enge }
+import ../rules/helpers { at, berth, booking }
+import ../rules/routes { aach, chur_route, davos, enge }
 import ../rules/timetable { Car }
 
 with test_tabs
 
 test "a tray that's left until after the move says which car its passenger is in" {
-  var night = empty_night()
+  var night = chur_route()
   night.board(berth(:rear, 1), booking("Ann", davos, 30, eats: true))
   night.tick(berth(:rear, 1), :knock, at("07:23"))
   tab = open_night(night, "07:23")
@@ -18,7 +19,7 @@ test "a tray that's left until after the move says which car its passenger is in
 test "whatever is owed after a move is listed where the passenger is, but bedding at the berth" {
   (car, stop) = (each(Car.all), each(aach, davos, enge))
   here = berth(car, 1)
-  var night = empty_night()
+  var night = chur_route()
   night.board(here, booking("Ann", if car == :front { enge } else { davos }, 30, eats: true))
   night.tick(here, :move, at("04:00"))
   night.amend(here, here, booking("Ann", stop, 30, eats: true))

@@ -2,7 +2,7 @@ import test_tabs { BrowserTab, css, wait }
 import ../page_steps { finish_next_visit, next_visit, open_night, report_delay }
 import ../rules/helpers { at, berth, booking }
 import ../rules/night { Night }
-import ../rules/route { basel_route, bern, zurich }
+import ../rules/routes { basel_route, bern, zurich }
 
 with test_tabs
 

@@ -1,7 +1,7 @@
 import test_tabs { css }
 import ../page_steps { open_night, small_night }
-import ../rules/helpers { at, berth, booking, enge }
-import ../rules/route { basel, basel_route, bern, zurich }
+import ../rules/helpers { at, berth, booking }
+import ../rules/routes { basel, basel_route, bern, enge, zurich }
 
 with test_tabs
 

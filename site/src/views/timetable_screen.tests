@@ -1,7 +1,7 @@
 import test_tabs { BrowserTab, css }
 import ../page_steps { add_stop, next_visit, open_night, report_delay, small_night }
 import ../rules/helpers { at, berth, booking }
-import ../rules/route { aach, basel_route, bern }
+import ../rules/routes { aach, basel_route, bern }
 import ../rules/timetable { Stop }
 
 with test_tabs
