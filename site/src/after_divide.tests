@@ -1,9 +1,6 @@
 // She changes a passenger when her colleague already has the note.
-import json
-import test_tabs { BrowserTab, css, open_blank_tab, wait }
-import time
-import ./desk { Saved }
-import ./page_steps { next_visit, open_night }
+import test_tabs { BrowserTab, css, wait }
+import ./page_steps { conflicts, headcount, next_visit, note, open_night, open_own_night_at_seven }
 import ./rules/helpers { at, berth, booking }
 import ./rules/night { Night }
 import ./rules/routes { basel_route, bern }
@@ -49,10 +46,6 @@ fn refusal(tab: BrowserTab) -> List<Text> {
   why
 }
 
-fn note(tab: BrowserTab) -> List<Text> { tab.texts(css(".handover li small")) }
-
-fn headcount(tab: BrowserTab) -> Text { tab.texts(css(".headcount span")).join(", ") }
-
 test "a sleeper can't be given a berth in the car that has gone, unless he's already awake" {
   set_time_limit(120s)
   tab = open_night(tom_in_her_car(), "07:45")
@@ -80,8 +73,7 @@ test "a time that she has missed can't be cleared" {
   tab.type("Wake at", "")
   expect refusal(tab) == [would_hand_over]
   expect next_visit(tab) == "Car 2, compartment 3 | 07:45 | Wake Walter"
-  expect tab.texts(css(".conflicts li"))
-    == ["Walter in 2/3 may not be woken before the train divides at Basel."]
+  expect conflicts(tab) == ["Walter in 2/3 may not be woken before the train divides at Basel."]
 }
 
 test "no time or notice takes a knock out of the note, but one that leaves it there is saved" {
@@ -133,20 +125,9 @@ test "a berth in her car still takes a knock out of the note, whatever time come
   expect next_visit(tab).starts_with("Car 1, compartment 3 | 07:45 | Wake Walter")
 }
 
-// A test begins at 09:00 UTC on 1 March, which is 07:00 in South Georgia.
-fn own_night_at_seven(take night: Night) -> BrowserTab {
-  night.duty.evening = time.Date { year: 2027, month: 2, day: 28 }
-  tab = open_blank_tab()
-  tab.set_time_zone("Atlantic/South_Georgia")
-  tab.visit("/")
-  saved = Saved { practice: basel_route(), practice_clock: 0, own: night, shows_own: true }
-  tab.store(:unsent, "night-train", json.encode(saved))
-  tab
-}
-
 test "Undo takes back a change made after the divide, but not one that the note was given with" {
   set_time_limit(240s)
-  tab = own_night_at_seven(walter_in_the_other())
+  tab = open_own_night_at_seven(walter_in_the_other())
   open_form(tab, "2/3 lower: Walter")
   tab.type("Wake at", "07:30")
   save(tab)
@@ -166,7 +147,7 @@ test "after the divide, Undo can return a knock to the note that it has only jus
     night.put_stop(Stop { ..stop, arrival: stop.arrival - 45 })
   }
 
-  tab = own_night_at_seven(night)
+  tab = open_own_night_at_seven(night)
   open_form(tab, "2/3 lower: Walter")
   tab.click("Already awake")
   save(tab)

@@ -1,6 +1,7 @@
-// Steps that the page tests share.
+// What the page tests share: ways to open a night, to read the page and to work it.
 import json
 import test_tabs { BrowserTab, css, open_blank_tab, wait }
+import time
 import ./desk { Saved }
 import ./rules/helpers { at, berth, booking }
 import ./rules/night { Night }
@@ -24,14 +25,51 @@ pub fn open_night(night: Night, now: Str, has_touch: Bool = false) -> BrowserTab
   tab
 }
 
-pub fn set_clock(tab: BrowserTab, now: Str) {
-  saved = json.decode<Saved>(tab.stored(:unsent, "night-train") else panic("nothing is saved"))
-  tab.store(:unsent, "night-train", json.encode(Saved { ..saved, practice_clock: at(now) }))
+// A test begins at 09:00 UTC on 1 March, which is 07:00 in South Georgia. So her own night is
+// under way if it's dated the evening before. No errand of the practice night is due.
+pub fn open_own_night_at_seven(
+  take own: Night?,
+  shows_own: Bool = true,
+  evening: time.Date = time.Date { year: 2027, month: 2, day: 28 },
+) -> BrowserTab {
+  if edit own is some(night) { night.duty.evening = evening }
+  tab = open_blank_tab()
+  tab.set_time_zone("Atlantic/South_Georgia")
+  tab.visit("/")
+  saved = Saved { practice: small_night(), practice_clock: at("04:00"), own, shows_own }
+  tab.store(:unsent, "night-train", json.encode(saved))
+  tab
 }
 
 // The next visit, as it's shown above the rest.
 pub fn next_visit(tab: BrowserTab) -> Text {
   tab.texts(css(".next h2, .next time, .next .what")).join(" | ")
+}
+
+pub fn jobs_in_round(tab: BrowserTab) -> List<Text> { tab.texts(css(".next .what, .agenda .what")) }
+
+pub fn jobs_and_calls(tab: BrowserTab) -> List<Text> { tab.texts(css(".what, .who")) }
+
+// The people whom the calls see off.
+pub fn leavers(tab: BrowserTab) -> List<Text> { tab.texts(css(".leaver b")) }
+
+pub fn conflicts(tab: BrowserTab) -> List<Text> { tab.texts(css(".conflicts li")) }
+
+pub fn headcount(tab: BrowserTab) -> Text { tab.texts(css(".headcount span")).join(", ") }
+
+// What her colleague is to do for each passenger.
+pub fn note(tab: BrowserTab) -> List<Text> { tab.texts(css(".handover li small")) }
+
+// The heading of the dialog that's open, if one is.
+pub fn question(tab: BrowserTab) -> List<Text> { tab.texts(css("dialog h2")) }
+
+pub fn question_with_detail(tab: BrowserTab) -> Text {
+  tab.texts(css("dialog h2, dialog p")).join(" ")
+}
+
+pub fn set_clock(tab: BrowserTab, now: Str) {
+  saved = json.decode<Saved>(tab.stored(:unsent, "night-train") else panic("nothing is saved"))
+  tab.store(:unsent, "night-train", json.encode(Saved { ..saved, practice_clock: at(now) }))
 }
 
 pub fn finish_next_visit(tab: BrowserTab) {

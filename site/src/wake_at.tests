@@ -1,6 +1,6 @@
 // Passengers who ask to be woken at a time by the clock.
 import test_tabs { BrowserTab, css, open_tab }
-import ./page_steps { finish_next_visit, next_visit, open_night, report_delay, set_clock }
+import ./page_steps { finish_next_visit, next_visit, note, open_night, report_delay, set_clock }
 import ./rules/clock
 import ./rules/helpers { at, berth, booking }
 import ./rules/night { Night }
@@ -155,8 +155,6 @@ test "the field is empty at first, refuses what isn't a time, and shows the one 
   tab.click("1/2 lower: Zoe")
   expect tab.value("Wake at") == "06:30"
 }
-
-fn note(tab: BrowserTab) -> List<Text> { tab.texts(css(".handover li small")) }
 
 test "a knock with a time is hers or her colleague's, as its deadline and the divide fall" {
   set_time_limit(120s)

@@ -1,6 +1,8 @@
 // She enters or ticks something else, between setting out for a visit and tapping Done.
 import test_tabs { BrowserTab, css, open_tab, wait }
-import ./page_steps { finish_next_visit, next_visit, open_night, report_delay, set_clock }
+import ./page_steps {
+  finish_next_visit, jobs_and_calls, next_visit, open_night, question, report_delay, set_clock,
+}
 import ./rules/clock
 import ./rules/helpers { Guest, at, berth, booking, first_errand, night_of }
 import ./rules/night { Night }
@@ -9,12 +11,8 @@ import ./rules/routes { aach, basel, basel_route, bern, mainz, zurich }
 
 with test_tabs
 
-fn question(tab: BrowserTab) -> List<Text> { tab.texts(css("dialog h2")) }
-
-fn in_round(tab: BrowserTab) -> List<Text> { tab.texts(css(".what, .who")) }
-
 // Ben's knock is at 06:24 and Zoe's at 06:29, until a delay puts his off.
-fn ben_and_zoe() -> Night {
+fn ben_just_before_zoe() -> Night {
   var night = basel_route()
   night.board(berth(:front, 1), booking("Ben", basel, 70))
   night.board(berth(:front, 2), booking("Zoe", zurich, 30, wake_at: "06:35"))
@@ -23,7 +21,7 @@ fn ben_and_zoe() -> Night {
 
 test "Done asks if the tap itself enters a delay that puts another knock first" {
   set_time_limit(120s)
-  tab = open_night(ben_and_zoe(), "06:25")
+  tab = open_night(ben_just_before_zoe(), "06:25")
   expect next_visit(tab) == "Car 1, compartment 1 | 06:25 | Wake Ben"
   tab.type("How late is the train now?", "30")
   finish_next_visit(tab)
@@ -34,7 +32,7 @@ test "Done asks if the tap itself enters a delay that puts another knock first" 
 }
 
 test "Done asks after a delay that put another knock first, and Cancel ticks nothing" {
-  tab = open_night(ben_and_zoe(), "06:25")
+  tab = open_night(ben_just_before_zoe(), "06:25")
   report_delay(tab, "30")
   expect tab.texts(css(".next .done")) == ["Done at 1/2"]
   finish_next_visit(tab)
@@ -44,7 +42,7 @@ test "Done asks after a delay that put another knock first, and Cancel ticks not
 }
 
 test "with no delay, Done ticks each of those knocks without a question" {
-  tab = open_night(ben_and_zoe(), "06:25")
+  tab = open_night(ben_just_before_zoe(), "06:25")
   finish_next_visit(tab)
   expect next_visit(tab) == "Car 1, compartment 2 | 06:29 | Wake Zoe"
   set_clock(tab, "06:29")
@@ -53,7 +51,7 @@ test "with no delay, Done ticks each of those knocks without a question" {
 }
 
 test "once she has ticked the visit that she made, Done doesn't ask about the one in its place" {
-  tab = open_night(ben_and_zoe(), "06:25")
+  tab = open_night(ben_just_before_zoe(), "06:25")
   report_delay(tab, "30")
   tab.click("Done: 1/1 at 06:46")
   tab.click("Yes, it's done")
@@ -63,7 +61,7 @@ test "once she has ticked the visit that she made, Done doesn't ask about the on
 }
 
 test "Done asks in another tab too, and again if her answer is undone" {
-  tab = open_night(ben_and_zoe(), "06:25")
+  tab = open_night(ben_just_before_zoe(), "06:25")
   report_delay(tab, "30")
   other = open_tab("/")
   for _ in 0..2 {
@@ -80,7 +78,7 @@ test "Done asks in another tab too, and again if her answer is undone" {
 
 test "a visit that wasn't due yet is allowed for only until it would have been over" {
   (now, asked) = each(("06:21", 1), ("06:25", 1), ("06:26", 0))
-  tab = open_night(ben_and_zoe(), "06:21")
+  tab = open_night(ben_just_before_zoe(), "06:21")
   report_delay(tab, "30")
   set_clock(tab, now)
   finish_next_visit(tab)
@@ -88,7 +86,7 @@ test "a visit that wasn't due yet is allowed for only until it would have been o
 }
 
 test "a visit that's undone at once can be ticked again without a question" {
-  tab = open_night(ben_and_zoe(), "06:25")
+  tab = open_night(ben_just_before_zoe(), "06:25")
   finish_next_visit(tab)
   tab.click("Undo")
   finish_next_visit(tab)
@@ -96,7 +94,7 @@ test "a visit that's undone at once can be ticked again without a question" {
 }
 
 test "Done asks if she undoes the delay that had sent her to another door" {
-  tab = open_night(ben_and_zoe(), "06:29")
+  tab = open_night(ben_just_before_zoe(), "06:29")
   report_delay(tab, "30")
   expect next_visit(tab) == "Car 1, compartment 2 | 06:29 | Wake Zoe"
   tab.click("Undo")
@@ -156,7 +154,7 @@ test "Done asks after a bed's tick, if a knock has taken a tray's place" {
   finish_next_visit(tab)
   expect question(tab) == ["Is this what you did at 1/2?"]
   tab.click("Cancel")
-  expect in_round(tab) == ["Wake Bo", "Tray for Ann", "See off Ann", "See off Bo"]
+  expect jobs_and_calls(tab) == ["Wake Bo", "Tray for Ann", "See off Ann", "See off Bo"]
   expect tab.count(css(".beds li")) == 2 and tab.count(css(".beds li"), showing: "Al") == 0
 }
 
@@ -173,7 +171,7 @@ test "Done asks after a bed's tick, if a knock has taken a call's place" {
   finish_next_visit(tab)
   expect question(tab) == ["Is this what you did at 1/2?"]
   tab.click("Cancel")
-  expect in_round(tab) == ["Wake Bo", "See off Ann", "See off Bo"]
+  expect jobs_and_calls(tab) == ["Wake Bo", "See off Ann", "See off Bo"]
 }
 
 // Each of these changes puts Zoe's knock first, without touching the delay or a tick.
@@ -186,7 +184,7 @@ table Change     | screen: Str | opener: Str      | field: Str          | typed:
 test "Done asks after a form has put another knock first" {
   set_time_limit(120s)
   change = each(Change.all)
-  tab = open_night(ben_and_zoe(), "06:25")
+  tab = open_night(ben_just_before_zoe(), "06:25")
   tab.click(change.screen)
   tab.click(change.opener)
   tab.type(change.field, change.typed)
@@ -269,7 +267,7 @@ test "whatever she does meanwhile, Done asks before it ticks a job that she didn
   is_forgotten = now > max(at("07:30"), set_out_at) + 10
     and set_out_for.any(line => tab.count(css(".left-undone li"), showing: line) > 0)
   if is_forgotten or next_lines(tab).all(line => set_out_for.has(line)) { return }
-  owed = in_round(tab)
+  owed = jobs_and_calls(tab)
   finish_next_visit(tab)
-  expect question(tab).size == 1 and in_round(tab) == owed
+  expect question(tab).size == 1 and jobs_and_calls(tab) == owed
 }

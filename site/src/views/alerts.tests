@@ -1,6 +1,6 @@
 import test_tabs { css }
 import ../page_steps {
-  finish_next_visit, next_visit, open_night, report_delay, set_clock, small_night,
+  conflicts, finish_next_visit, next_visit, open_night, report_delay, set_clock, small_night,
 }
 import ../rules/helpers { at, berth, booking }
 import ../rules/night { Night }
@@ -13,8 +13,7 @@ test "a rest that's too long shows in the evening, with the time to get up" {
   var night = small_night()
   night.duty.rests_until = at("05:20")
   tab = open_night(night, "21:00")
-  expect tab.texts(css(".conflicts li"))
-    == ["Cy in 2/5 asked for 45 min before Aach, and may get only 39."]
+  expect conflicts(tab) == ["Cy in 2/5 asked for 45 min before Aach, and may get only 39."]
   expect tab.texts(css(".next .badge")) == ["6 min late"]
   tab.click("End my rest at 05:09")
   expect tab.count(css(".conflicts")) == 0
@@ -67,7 +66,7 @@ test "with no berth free, the prompt stays until they've been walked through" {
   night.board(berth(:front, 7), booking("Eve", enge, 30))
   tab = open_night(night, "07:28")
   expect tab.count(css(".wrong-car")) == 1 and tab.count(css(".wrong-car button")) == 0
-  expect tab.texts(css(".conflicts li")) == [
+  expect conflicts(tab) == [
     "Eve in 1/7 asked for 30 min before the train divides at Chur, and may get only 1.",
     "Eve in 1/7 may not be moved before the train divides at Chur.",
   ]
@@ -105,7 +104,7 @@ test "someone in the wrong car who'd have no time to dress is a conflict, until 
   set_time_limit(120s)
   tab = open_night(tom_after_a_long_rest(), "03:00")
   expect next_visit(tab).starts_with("Car 1, compartment 6 | 07:32 | Wake Tom")
-  expect tab.texts(css(".conflicts li"))
+  expect conflicts(tab)
     == ["Tom in 1/6 asked for 30 min before the train divides at Basel, and may get only 7."]
   tab.click("Berths")
   expect tab.texts(css(".passengers .danger")) == ["7 min"]
@@ -116,7 +115,7 @@ test "someone in the wrong car who'd have no time to dress is a conflict, until 
 test "if she wakes him that late, it's a conflict until she has moved him" {
   tab = open_night(tom_after_a_long_rest(), "07:33")
   finish_next_visit(tab)
-  expect tab.texts(css(".conflicts li")) == [
+  expect conflicts(tab) == [
     "Tom in 1/6 is awake, but of the 30 min before the train divides at Basel may have had only 7.",
   ]
 

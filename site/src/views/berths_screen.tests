@@ -1,5 +1,5 @@
 import test_tabs { BrowserTab, css, open_tab }
-import ../page_steps { finish_next_visit, next_visit, open_night, small_night }
+import ../page_steps { conflicts, finish_next_visit, next_visit, open_night, small_night }
 
 with test_tabs
 
@@ -31,8 +31,7 @@ test "a new passenger joins the round" {
   tab.click("Round")
   expect next_visit(tab) == "Car 2, compartment 9 | 05:09 | Wake Eve"
   expect tab.texts(css("[data-chore=tray]")).has("Tray for Eve upper · Vegan with juice")
-  expect tab.texts(css(".conflicts li"))
-    == ["Eve in 2/9 asked for 90 min before Bern, and may get only 60."]
+  expect conflicts(tab) == ["Eve in 2/9 asked for 90 min before Bern, and may get only 60."]
 }
 
 test "a half-filled form says what's missing, and leaves nothing behind when it's canceled" {

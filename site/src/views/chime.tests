@@ -1,8 +1,5 @@
-import json
-import test_tabs { BrowserTab, css, open_blank_tab, wait }
-import time
-import ../desk { Saved }
-import ../page_steps { finish_next_visit, open_night, small_night }
+import test_tabs { BrowserTab, css, wait }
+import ../page_steps { finish_next_visit, open_night, open_own_night_at_seven, small_night }
 import ../rules/helpers { at, berth, booking }
 import ../rules/night { Night }
 import ../rules/passenger { Chore }
@@ -38,20 +35,6 @@ test "it's silent once it's turned off" {
   expect not is_ringing(tab)
 }
 
-// A test begins at 09:00 UTC on 1 March, which is 07:00 in South Georgia.
-fn open_own_night(take own: Night?, shows_own: Bool = true) -> BrowserTab {
-  if edit own is some(night) {
-    night.duty.evening = time.Date { year: 2027, month: 2, day: 28 }
-  }
-
-  tab = open_blank_tab()
-  tab.set_time_zone("Atlantic/South_Georgia")
-  tab.visit("/")
-  saved = Saved { practice: small_night(), practice_clock: at("04:00"), own, shows_own }
-  tab.store(:unsent, "night-train", json.encode(saved))
-  tab
-}
-
 fn zoe_asleep() -> Night {
   var night = basel_route()
   night.board(berth(:front, 2), booking("Zoe", zurich, 30))
@@ -62,7 +45,7 @@ fn warnings(tab: BrowserTab) -> List<Text> { tab.texts(css(".silent")) }
 
 test "the Round screen says when the chime won't ring for her own night" {
   set_time_limit(120s)
-  tab = open_own_night(zoe_asleep())
+  tab = open_own_night_at_seven(zoe_asleep())
   tab.click("Chime")
   expect warnings(tab) == []
   tab.reload()
@@ -107,7 +90,7 @@ fn own_night(kind: Own) -> Night? {
 test "a visit of hers that's due either rings or has a warning, and nothing else has one" {
   set_time_limit(240s)
   (kind, shows_own) = (each(Own.all), each(true, false))
-  tab = open_own_night(own_night(kind), shows_own: shows_own)
+  tab = open_own_night_at_seven(own_night(kind), shows_own: shows_own)
   visits_due = if kind is :visit_due | :call_due { 1 } else { 0 }
   expect warnings(tab).size == visits_due
   tab.click("Chime")
@@ -120,7 +103,7 @@ test "while she practices, her own night goes by the device's clock" {
   night.board(berth(:rear, 1), booking("Ann", basel, 30))
   night.tick(berth(:rear, 1), :knock, at("06:25"))
   night.see_off(berth(:rear, 1), at("07:00"))
-  tab = open_own_night(night, shows_own: false)
+  tab = open_own_night_at_seven(night, shows_own: false)
   expect warnings(tab)
     == ["The chime is off, and won't ring for your own night while the practice night is showing."]
   wait(121s)
@@ -139,7 +122,7 @@ test "a call that's all that's left of her own night rings at its time" {
   // Ann's bed is ready, but isn't a reason to ring.
   night.board(berth(:front, 1), booking("Ann", aach, 30))
   night.see_off(berth(:front, 1), at("05:41"))
-  tab = open_own_night(night)
+  tab = open_own_night_at_seven(night)
   expect warnings(tab) == ["The chime is off, so it won't ring for your visits."]
   tab.click("Chime")
   wait(61s)

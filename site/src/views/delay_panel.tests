@@ -1,5 +1,7 @@
 import test_tabs { css, open_tab }
-import ../page_steps { finish_next_visit, next_visit, open_night, report_delay, small_night }
+import ../page_steps {
+  finish_next_visit, next_visit, note, open_night, question, report_delay, small_night,
+}
 import ../rules/helpers { at, berth, booking }
 import ../rules/night { Night }
 import ../rules/routes { basel_route, bern }
@@ -65,14 +67,14 @@ fn walter_in_the_note() -> Night {
 test "a delay that would take the divide back is only entered if she agrees" {
   tab = open_night(walter_in_the_note(), "07:55")
   report_delay(tab, "100")
-  expect tab.texts(css("dialog h2")) == ["Has the train really not left Basel?"]
+  expect question(tab) == ["Has the train really not left Basel?"]
   tab.click("Cancel")
   expect tab.value("How late is the train now?") == "0" and tab.is_disabled("Undo")
-  expect tab.texts(css(".handover li small")) == ["Wake by 07:45. Bedding by 08:10."]
+  expect note(tab) == ["Wake by 07:45. Bedding by 08:10."]
 
   report_delay(tab, "10")
   expect tab.count(css("dialog")) == 0
-  expect tab.texts(css(".handover li small")) == ["Wake by 07:47. Bedding by 08:12."]
+  expect note(tab) == ["Wake by 07:47. Bedding by 08:12."]
 
   tab.click("5 minutes more")
   tab.click("It hasn't left")

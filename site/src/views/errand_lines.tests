@@ -1,19 +1,14 @@
 // The calls, as she sees them and ticks them off.
 import test_tabs { BrowserTab, css, open_tab, wait }
-import ../page_steps { finish_next_visit, next_visit, open_night, report_delay, set_clock }
+import ../page_steps {
+  conflicts, finish_next_visit, headcount, leavers, next_visit, open_night, question_with_detail,
+  report_delay, set_clock,
+}
 import ../rules/helpers { at, berth, booking }
 import ../rules/night { Night }
 import ../rules/routes { aach, ann_for_aach, ann_ready_to_leave, basel, basel_route, bern, zurich }
 
 with test_tabs
-
-fn leavers(tab: BrowserTab) -> List<Text> { tab.texts(css(".leaver b")) }
-
-fn question(tab: BrowserTab) -> Text { tab.texts(css("dialog h2, dialog p")).join(" ") }
-
-fn conflicts(tab: BrowserTab) -> List<Text> { tab.texts(css(".conflicts li")) }
-
-fn headcount(tab: BrowserTab) -> Text { tab.texts(css(".headcount span")).join(", ") }
 
 fn ann_and_cy() -> Night {
   var night = ann_ready_to_leave()
@@ -45,7 +40,8 @@ test "a sleeper is only seen off if she agrees, and Put back restores all that w
   ]
 
   tab.click("Seen off: Ann")
-  expect question(tab) == "Have they really left at Aach? This sees off Ann. Ann hasn't been woken."
+  expect question_with_detail(tab)
+    == "Have they really left at Aach? This sees off Ann. Ann hasn't been woken."
   tab.click("Cancel")
   expect tab.texts(owed) == before and tab.is_disabled("Undo")
 
@@ -63,7 +59,7 @@ test "by either button, she's asked until the stop's earliest time, and not afte
   tab = open_night(ann_ready_to_leave(), now)
   tab.click(button)
   if now != "05:40" {
-    expect question(tab)
+    expect question_with_detail(tab)
       == "Have they really left at Aach? This sees off Ann. The train won't be there before 05:40."
     expect leavers(tab) == ["Ann"]
     tab.click("Yes, it's done")
@@ -85,7 +81,7 @@ test "Done asks if any in the call is asleep, but someone who's awake is seen of
   night.untick(berth(:rear, 5), :knock)
   tab = open_night(night, "05:41")
   tab.click("Done: Aach at 05:44")
-  expect question(tab)
+  expect question_with_detail(tab)
     == "Have they really left at Aach? This sees off Ann and Cy. Cy hasn't been woken."
   tab.click("Cancel")
   tab.click("Seen off: Ann")
@@ -116,7 +112,7 @@ test "a knock that goes ahead while she's at the train's door isn't ticked in th
   expect next_visit(tab) == "Call at Aach | 05:44"
   set_clock(tab, "05:45")
   finish_next_visit(tab)
-  expect question(tab)
+  expect question_with_detail(tab)
     == "Is this what you did at 1/3? Wake Ben. Time ran short, so this has taken the place of the call that was next, at Aach."
 }
 

@@ -1,8 +1,8 @@
-import json
-import test_tabs { BrowserTab, css, open_blank_tab, wait }
+import test_tabs { BrowserTab, css, wait }
 import time
-import ../desk { Saved }
-import ../page_steps { finish_next_visit, next_visit, open_night, report_delay }
+import ../page_steps {
+  conflicts, finish_next_visit, next_visit, note, open_night, open_own_night_at_seven, report_delay,
+}
 import ../rules/helpers { at, berth, booking }
 import ../rules/night { Night }
 import ../rules/routes { basel_route, bern, chur_route, enge, night_with_stops }
@@ -49,8 +49,7 @@ test "after the divide, the other car's sleepers are gone, unless their knock is
   expect tab.texts(css(".headcount span")) == ["1 asleep", "0 awake", "1 gone"]
   expect tab.count(css(".stop")) == 0
   expect tab.has_text(css(".handover"), "The train has divided.")
-  expect tab.texts(css(".conflicts li"))
-    .has("Fay in 2/2 may not be woken before the train divides at Chur.")
+  expect conflicts(tab).has("Fay in 2/2 may not be woken before the train divides at Chur.")
 }
 
 // The train divides at Basel at 07:40. On time, Walter's knock is due at 07:45, so it's in the
@@ -93,8 +92,6 @@ fn report_delay_at(tab: BrowserTab, wanted: Str, minutes: Str) {
   move_clock_to(tab, wanted)
   report_delay(tab, minutes)
 }
-
-fn note(tab: BrowserTab) -> List<Text> { tab.texts(css(".handover li small")) }
 
 fn expect_only_greta(tab: BrowserTab, knock_at: Str) {
   expect next_visit(tab) == "Car 1, compartment 1 | {knock_at} | Wake Greta"
@@ -139,7 +136,7 @@ test "a knock that she hasn't made stays hers after the divide, with its conflic
   report_delay(tab, "10")
   report_delay_at(tab, "07:55", "4")
   expect next_visit(tab) == "Car 2, compartment 3 | 07:55 | Wake Walter"
-  expect tab.texts(css(".conflicts li")) == [
+  expect conflicts(tab) == [
     "Walter in 2/3 asked for 30 min before Olten, and may get only 19.",
     "Walter in 2/3 may not be woken before the train divides at Basel.",
   ]
@@ -177,18 +174,12 @@ test "a corrected timetable shares the jobs afresh only if the divide is then st
   expect note(tab) == ["Bedding by 08:12."]
 }
 
-// A test begins at 09:00 UTC on 1 March, which is 07:00 in South Georgia.
 test "her own night forgets yesterday's divide when she gives it today's date" {
   set_time_limit(120s)
   var own = basel_night()
-  own.duty.evening = time.Date { year: 2027, month: 2, day: 27 }
   own.report_delay(10, at("07:35"))
   own.report_delay(0, at("07:55"))
-  tab = open_blank_tab()
-  tab.set_time_zone("Atlantic/South_Georgia")
-  tab.visit("/")
-  saved = Saved { practice: chur_route(), practice_clock: 0, own, shows_own: true }
-  tab.store(:unsent, "night-train", json.encode(saved))
+  tab = open_own_night_at_seven(own, evening: time.Date { year: 2027, month: 2, day: 27 })
   tab.click("Timetable")
   tab.click("Change details")
   tab.type("Leaves on the evening of", "2027-02-28")
@@ -211,7 +202,7 @@ fn late_with_slack_before_basel() -> Night {
 test "a knock in the note is a conflict if her colleague may not be aboard in time for it" {
   tab = open_night(late_with_slack_before_basel(), "07:00")
   expect note(tab) == ["Wake by 07:45. Cooked with tea by 07:50. Bedding by 08:10."]
-  expect tab.texts(css(".conflicts li")) == [
+  expect conflicts(tab) == [
     "Walter in 2/3 asked for 30 min before Olten, and may get only 26 if your colleague can't knock until the train reaches Basel at 07:50.",
   ]
 }
@@ -241,7 +232,7 @@ fn six_for_bern() -> Night {
 test "the note lists sleepers in the order of their knocks, and the last may be short of notice" {
   set_time_limit(120s)
   tab = open_night(six_for_bern(), "03:00")
-  expect tab.texts(css(".conflicts li")) == [
+  expect conflicts(tab) == [
     "Eli in 2/3 asked for 30 min before Bern, and may get only 28 if your colleague can't knock until the train reaches Basel at 07:40, with others to wake first.",
     "Fay in 2/3 asked for 30 min before Bern, and may get only 27 if your colleague can't knock until the train reaches Basel at 07:40, with others to wake first.",
   ]
@@ -274,7 +265,7 @@ test "the note's knocks are timed from the divide as late as it is now, until it
   night.report_delay(10, at("03:00"))
   for now in ["03:00", "07:50"] {
     tab = open_night(night, now)
-    expect tab.texts(css(".conflicts li")).map(line => line.cut_text(" if your").0) == [
+    expect conflicts(tab).map(line => line.cut_text(" if your").0) == [
       "Bob in 2/1 asked for 30 min before Bern, and may get only 29",
       "Cas in 2/2 asked for 30 min before Bern, and may get only 27",
       "Dov in 2/2 asked for 30 min before Bern, and may get only 26",

@@ -1,17 +1,17 @@
 import test_tabs { BrowserTab, css, wait }
-import ../page_steps { finish_next_visit, next_visit, open_night, report_delay }
+import ../page_steps {
+  conflicts, finish_next_visit, jobs_in_round, next_visit, open_night, report_delay,
+}
 import ../rules/helpers { at, berth, booking }
 import ../rules/night { Night }
 import ../rules/routes { basel_route, bern, zurich }
 
 with test_tabs
 
-fn in_round(tab: BrowserTab) -> List<Text> { tab.texts(css(".next .what, .agenda .what")) }
-
 fn left_undone(tab: BrowserTab) -> List<Text> { tab.texts(css(".left-undone li > div")) }
 
 // Ben's car leaves her at 07:40.
-fn ben_and_zoe(is_ben_awake: Bool = true) -> Night {
+fn ben_in_the_other_car(is_ben_awake: Bool = true) -> Night {
   var night = basel_route()
   night.board(berth(:rear, 4), booking("Ben", bern, 30, eats: true))
   night.board(berth(:front, 2), booking("Zoe", zurich, 30))
@@ -22,13 +22,13 @@ fn ben_and_zoe(is_ben_awake: Bool = true) -> Night {
 const all_four: List<Text> = ["Tray for Ben", "Bedding from Ben", "Wake Zoe", "Bedding from Zoe"]
 
 test "a tray and bedding in the other car are in her round until the train has divided" {
-  tab = open_night(ben_and_zoe(), "07:40")
-  expect in_round(tab) == all_four
+  tab = open_night(ben_in_the_other_car(), "07:40")
+  expect jobs_in_round(tab) == all_four
   expect tab.count(css(".left-undone")) == 0
 }
 
 test "after the divide they're left undone, and she can tick each one" {
-  tab = open_night(ben_and_zoe(), "07:55")
+  tab = open_night(ben_in_the_other_car(), "07:55")
   expect next_visit(tab) == "Car 1, compartment 2 | 08:09 | Wake Zoe"
   expect left_undone(tab)
     == ["Tray for Ben 2/4 lower · Cooked with tea", "Bedding from Ben 2/4 lower"]
@@ -42,31 +42,31 @@ test "after the divide they're left undone, and she can tick each one" {
 }
 
 test "a double tap ticks one job that was left undone, and not the next as well" {
-  tab = open_night(ben_and_zoe(), "07:55")
+  tab = open_night(ben_in_the_other_car(), "07:55")
   tab.double_click("Done: Tray for Ben")
   expect left_undone(tab) == ["Bedding from Ben 2/4 lower"]
 }
 
 test "what's left undone rings no chime" {
-  tab = open_night(ben_and_zoe(), "07:55")
+  tab = open_night(ben_in_the_other_car(), "07:55")
   tab.click("Chime")
   wait(61s)
   expect tab.count(css(".ringing")) == 0
 }
 
 test "it's back in the round if the train hasn't divided after all" {
-  tab = open_night(ben_and_zoe(), "07:55")
-  expect in_round(tab) == ["Wake Zoe", "Bedding from Zoe"]
+  tab = open_night(ben_in_the_other_car(), "07:55")
+  expect jobs_in_round(tab) == ["Wake Zoe", "Bedding from Zoe"]
   report_delay(tab, "20")
   tab.click("It hasn't left")
-  expect in_round(tab) == all_four
+  expect jobs_in_round(tab) == all_four
   expect tab.count(css(".left-undone")) == 0 and tab.is_visible("1 tray to prepare")
 }
 
 test "a knock in the other car stays in the round, with its conflicts" {
-  tab = open_night(ben_and_zoe(is_ben_awake: false), "07:55")
+  tab = open_night(ben_in_the_other_car(is_ben_awake: false), "07:55")
   expect next_visit(tab) == "Car 2, compartment 4 | 07:55 | Wake Ben"
-  expect tab.texts(css(".conflicts li")) == [
+  expect conflicts(tab) == [
     "Ben in 2/4 asked for 30 min before Bern, and may get only 19.",
     "Ben in 2/4 may not be woken before the train divides at Basel.",
   ]
@@ -81,7 +81,7 @@ test "a tray for someone who was moved is left undone, and says which car they'r
   }
 
   tab = open_night(night, "07:55")
-  expect in_round(tab) == ["Bedding from Tom"]
+  expect jobs_in_round(tab) == ["Bedding from Tom"]
   expect next_visit(tab) == "Car 1, compartment 6 | 07:55 | Bedding from Tom"
   expect left_undone(tab) == [
     "Tray for Mo now in car 1 · Cooked with tea",
@@ -96,7 +96,7 @@ test "a tray for someone who was moved is left undone, and says which car they'r
 }
 
 test "Done asks just after the divide, when she may be back from a visit that's now left undone" {
-  var night = ben_and_zoe()
+  var night = ben_in_the_other_car()
   night.amend(berth(:front, 2), berth(:front, 2), booking("Zoe", zurich, 50))
   tab = open_night(night, "07:50")
   tab.click(css(".next button"))
@@ -108,5 +108,5 @@ test "Done asks just after the divide, when she may be back from a visit that's 
   tab.close()
   later = open_night(night, "07:51")
   later.click(css(".next button"))
-  expect in_round(later) == ["Bedding from Zoe"]
+  expect jobs_in_round(later) == ["Bedding from Zoe"]
 }

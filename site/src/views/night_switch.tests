@@ -1,5 +1,5 @@
 import test_tabs { BrowserTab, css, open_blank_tab, open_tab, wait }
-import ../page_steps { add_stop, finish_next_visit, next_visit, report_delay }
+import ../page_steps { add_stop, conflicts, finish_next_visit, next_visit, report_delay }
 
 with test_tabs
 
@@ -59,7 +59,7 @@ test "a knock that was ticked under the wrong date is still measured against the
   tab.click(css(".next button"))
   tab.click("Yes, it's done")
   set_date(tab, "2027-02-28")
-  expect tab.texts(css(".conflicts li"))
+  expect conflicts(tab)
     == ["Ann in 2/3 is awake, but of the 30 min before Albany may have had only 20."]
 }
 

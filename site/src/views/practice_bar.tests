@@ -1,5 +1,5 @@
 import test_tabs { css, open_tab, wait }
-import ../page_steps { next_visit, open_night, report_delay, small_night }
+import ../page_steps { conflicts, next_visit, open_night, report_delay, small_night }
 
 with test_tabs
 
@@ -9,8 +9,7 @@ test "the clock can be moved on, and a visit that's left too long becomes a conf
   expect tab.texts(css(".now time, .when")) == ["05:09", "Go now"]
   expect tab.is_disabled("Next visit")
   tab.click("+10 min")
-  expect tab.texts(css(".conflicts li"))
-    == ["Cy in 2/5 asked for 45 min before Aach, and may get only 40."]
+  expect conflicts(tab) == ["Cy in 2/5 asked for 45 min before Aach, and may get only 40."]
 }
 
 test "a delay that still stands later on leaves less to be made up" {
