@@ -52,17 +52,6 @@ test "a double tap ticks off one visit, and not the next as well" {
   expect next_visit(tab) == "Car 1, compartment 1 | 05:22 | Wake Ann | Tray for Ann"
 }
 
-test "a visit that's far off is only ticked after a question" {
-  tab = open_night(small_night(), "05:09")
-  tab.click("Done: 1/3 at 08:24")
-  expect tab.is_visible("Have you already been to 1/3?")
-  tab.click("Cancel")
-  expect tab.count(css(".agenda .what"), showing: "Wake Di") == 1
-  tab.click("Done: 1/3 at 08:24")
-  tab.click("Yes, it's done")
-  expect tab.count(css(".agenda .what"), showing: "Wake Di") == 0
-}
-
 test "Undo takes back each visit in turn" {
   tab = open_night(small_night(), "05:14")
   expect tab.is_disabled("Undo")

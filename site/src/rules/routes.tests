@@ -60,3 +60,21 @@ pub fn ann_ready_to_leave() -> Night {
   made.tick(berth(:front, 1), :bedding, at("05:30"))
   made
 }
+
+// Cy, in 2/5, is ready to leave with her.
+pub fn ann_and_cy() -> Night {
+  var night = ann_ready_to_leave()
+  night.board(berth(:rear, 5), booking("Cy", aach, 30))
+  night.tick(berth(:rear, 5), :knock, at("05:05"))
+  night.tick(berth(:rear, 5), :bedding, at("05:30"))
+  night
+}
+
+// Ben's car leaves her at 07:40.
+pub fn ben_in_the_other_car(is_ben_awake: Bool = true) -> Night {
+  var night = basel_route()
+  night.board(berth(:rear, 4), booking("Ben", bern, 30, eats: true))
+  night.board(berth(:front, 2), booking("Zoe", zurich, 30))
+  if is_ben_awake { night.tick(berth(:rear, 4), :knock, at("07:20")) }
+  night
+}

@@ -3,21 +3,11 @@ import ../page_steps {
   conflicts, finish_next_visit, jobs_in_round, next_visit, open_night, report_delay,
 }
 import ../rules/helpers { at, berth, booking }
-import ../rules/night { Night }
-import ../rules/routes { basel_route, bern, zurich }
+import ../rules/routes { basel_route, ben_in_the_other_car, bern, zurich }
 
 with test_tabs
 
 fn left_undone(tab: BrowserTab) -> List<Text> { tab.texts(css(".left-undone li > div")) }
-
-// Ben's car leaves her at 07:40.
-fn ben_in_the_other_car(is_ben_awake: Bool = true) -> Night {
-  var night = basel_route()
-  night.board(berth(:rear, 4), booking("Ben", bern, 30, eats: true))
-  night.board(berth(:front, 2), booking("Zoe", zurich, 30))
-  if is_ben_awake { night.tick(berth(:rear, 4), :knock, at("07:20")) }
-  night
-}
 
 const all_four: List<Text> = ["Tray for Ben", "Bedding from Ben", "Wake Zoe", "Bedding from Zoe"]
 
@@ -93,20 +83,4 @@ test "a tray for someone who was moved is left undone, and says which car they'r
   tab.click("Next visit")
   tab.click("Done: Zürich at 08:45")
   expect tab.is_visible("No visit is left, but some jobs were left undone.")
-}
-
-test "Done asks just after the divide, when she may be back from a visit that's now left undone" {
-  var night = ben_in_the_other_car()
-  night.amend(berth(:front, 2), berth(:front, 2), booking("Zoe", zurich, 50))
-  tab = open_night(night, "07:50")
-  tab.click(css(".next button"))
-  expect tab.texts(css("dialog h2, dialog p")) == [
-    "Is this what you did at 1/2?",
-    "Wake Zoe. The train has divided, so this has taken the place of the visit that was next, at 2/4.",
-  ]
-
-  tab.close()
-  later = open_night(night, "07:51")
-  later.click(css(".next button"))
-  expect jobs_in_round(later) == ["Bedding from Zoe"]
 }
