@@ -3,7 +3,7 @@ import test_tabs { BrowserTab, css, wait }
 import ./page_steps { conflicts, headcount, next_visit, note, open_night, open_own_night_at_seven }
 import ./rules/helpers { at, berth, booking }
 import ./rules/night { Night }
-import ./rules/routes { basel_route, bern }
+import ./rules/routes { basel_route, bern, zurich }
 import ./rules/timetable { Stop }
 
 with test_tabs
@@ -123,6 +123,53 @@ test "a berth in her car still takes a knock out of the note, whatever time come
   tab.type("Wake at", "07:30")
   save(tab)
   expect next_visit(tab).starts_with("Car 1, compartment 3 | 07:45 | Wake Walter")
+}
+
+test "someone who's first entered after the divide can go in the note" {
+  set_time_limit(120s)
+  var night = basel_route()
+  night.duty.has_relief = true
+  tab = open_night(night, "07:45")
+  open_form(tab, "2/3 lower: free")
+  tab.type("Name", "Walter")
+  tab.type("Leaves at", "Bern, 08:15 (car 2)")
+  tab.type("Minutes of notice", "20")
+  tab.type("Breakfast", "Drink only")
+  save(tab)
+  expect note(tab) == ["Wake by 07:55. Just coffee by 07:55. Bedding by 08:10."]
+}
+
+test "a new stop can't put a knock of hers in the note" {
+  set_time_limit(120s)
+  var night = walter_in_the_other()
+  night.amend(berth(:rear, 3), berth(:rear, 3), booking("Walter", zurich, 20))
+  tab = open_night(night, "07:45")
+  open_form(tab, "2/3 lower: Walter")
+  tab.type("Leaves at", "Bern, 08:15 (car 2)")
+  expect refusal(tab) == [would_hand_over]
+  expect tab.count(css(".conflicts li"), showing: "Walter in 2/3") == 3
+}
+
+test "a knock that's in the note follows its sleeper to another berth in that car" {
+  set_time_limit(120s)
+  tab = open_night(walter_in_the_other(), "07:45")
+  open_form(tab, "2/3 lower: Walter")
+  tab.type("Berth", "2/7 upper")
+  save(tab)
+  expect tab.texts(css(".handover li"))
+    == ["2/7 upper, Walter, for Bern Wake by 07:55. Bedding by 08:10."]
+}
+
+test "someone in the note can be removed, and Undo puts them back in it" {
+  set_time_limit(120s)
+  tab = open_night(walter_in_the_other(), "07:45")
+  open_form(tab, "2/3 lower: Walter")
+  tab.click("Remove")
+  tab.click("Round")
+  expect tab.count(css(".handover")) == 0
+  tab.click("Undo")
+  expect tab.is_visible("Undid removing Walter.")
+  expect note(tab) == ["Wake by 07:55. Bedding by 08:10."]
 }
 
 test "Undo takes back a change made after the divide, but not one that the note was given with" {

@@ -1,8 +1,8 @@
 import test_tabs { css, open_tab, wait }
-import ./page_steps { finish_next_visit, next_visit, open_night, small_night }
+import ./page_steps { conflicts, finish_next_visit, next_visit, open_night, small_night }
 import ./rules/helpers { at, berth, booking }
 import ./rules/passenger { berths_in }
-import ./rules/routes { aach, chur_route, davos, enge }
+import ./rules/routes { aach, basel_route, chur_route, davos, enge }
 import ./rules/timetable { Stop }
 
 with test_tabs
@@ -43,6 +43,23 @@ test "a finished visit leaves the round, and stays done after a reload" {
   tab.reload()
   expect next_visit(tab) == "Car 1, compartment 1 | 05:22 | Wake Ann | Tray for Ann"
   expect tab.is_visible("Go quietly, and let Bo sleep on.")
+}
+
+test "when she's behind, someone whose own knock is overdue can still be left to sleep on" {
+  var night = basel_route()
+  night.board(berth(:front, 2), booking("Al", aach, 45))
+  night.board(berth(:front, 2, bunk: :upper), booking("Bo", aach, 20))
+  night.board(berth(:front, 5), booking("Cy", aach, 30))
+  tab = open_night(night, "05:22")
+  expect next_visit(tab) == "Car 1, compartment 2 | 05:22 | Wake Al"
+  expect tab.is_visible("Go quietly, and let Bo sleep on.")
+  expect tab.texts(css(".visit:has([data-chore=knock]) :is(time, .what)"))
+    == ["05:24", "Wake Cy", "05:26", "Wake Bo"]
+  expect conflicts(tab) == [
+    "Al in 1/2 asked for 45 min before Aach, and may get only 17.",
+    "Cy in 1/5 asked for 30 min before Aach, and may get only 15.",
+    "Bo in 1/2 asked for 20 min before Aach, and may get only 13.",
+  ]
 }
 
 test "a double tap ticks off one visit, and not the next as well" {

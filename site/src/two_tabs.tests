@@ -6,7 +6,7 @@ import ./desk { Saved }
 import ./page_steps { open_night, report_delay, small_night }
 import ./rules/helpers { at, berth, booking }
 import ./rules/night { Night }
-import ./rules/routes { bern, chur }
+import ./rules/routes { aach, basel_route, bern, chur }
 import ./rules/timetable { Stop }
 
 with test_tabs
@@ -95,6 +95,40 @@ test "no dialog changes what another tab has saved since it opened" {
   tab.click(press.button)
   expect what_is_saved(tab) == meanwhile
   expect tab.count(css("dialog [role=alert], .toast")) == 1
+}
+
+const changed_meanwhile =
+  "This has changed since you opened it, so nothing was saved. Open it again."
+
+// Opens a dialog of the Timetable screen in two tabs, and saves it in the second and then the
+// first.
+fn save_after_another_tab(opener: Str, field: Str, typed: Str) -> BrowserTab {
+  tab = open_night(basel_route(), "22:00")
+  other = open_tab("/")
+  for which in [tab, other] {
+    which.click("Timetable")
+    which.click(opener)
+  }
+
+  other.type(field, typed)
+  other.click("Save")
+  tab.click("Save")
+  tab
+}
+
+test "Change details closes when it's refused, and a message says why" {
+  set_time_limit(120s)
+  tab = save_after_another_tab("Change details", "Minutes to spare", "10")
+  expect tab.count(css("dialog")) == 0 and tab.is_visible(changed_meanwhile)
+  expect what_is_saved(tab).practice.duty.margin == 10
+}
+
+test "a stop's form stays open when it's refused, and says why itself" {
+  set_time_limit(120s)
+  tab = save_after_another_tab("Change Aach", "Arrives", "05:50")
+  expect tab.texts(css("dialog [role=alert]")) == [changed_meanwhile]
+  expect tab.count(css(".toast")) == 0
+  expect what_is_saved(tab).practice.timetable.stop(aach)?.arrival == at("05:50")
 }
 
 test "a question about the divide doesn't replace a delay that another tab has entered since" {

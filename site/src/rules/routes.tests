@@ -78,3 +78,12 @@ pub fn ben_in_the_other_car(is_ben_awake: Bool = true) -> Night {
   if is_ben_awake { night.tick(berth(:rear, 4), :knock, at("07:20")) }
   night
 }
+
+// Al has left at Mainz, and his bed in 1/1 is still to be stripped.
+pub fn al_seen_off() -> Night {
+  var night = basel_route()
+  night.duty.strips_beds_later = true
+  night.board(berth(:front, 1, bunk: :upper), booking("Al", mainz, 30))
+  night.see_off(berth(:front, 1, bunk: :upper), at("03:40"))
+  night
+}

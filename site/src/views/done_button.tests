@@ -9,8 +9,8 @@ import ../rules/night { Margin, Night }
 import ../rules/passenger { Booking, Bunk }
 import ../rules/round
 import ../rules/routes {
-  aach, ann_and_cy, ann_for_aach, ann_ready_to_leave, basel, basel_route, ben_in_the_other_car,
-  bern, chur_route, mainz, zurich,
+  aach, al_seen_off, ann_and_cy, ann_for_aach, ann_ready_to_leave, basel, basel_route,
+  ben_in_the_other_car, bern, chur_route, zurich,
 }
 import ../rules/timetable { Car }
 
@@ -27,6 +27,17 @@ test "a visit that's far off is only ticked after a question" {
   tab.click("Done: 1/3 at 08:24")
   tab.click("Yes, it's done")
   expect tab.count(css(".agenda .what"), showing: "Wake Di") == 0
+}
+
+test "a visit that's 11 minutes off is asked about, and one that's 10 minutes off isn't" {
+  tab = open_night(ben_just_before_zoe(), "06:13")
+  expect next_visit(tab) == "Car 1, compartment 1 | 06:24 | Wake Ben"
+  finish_next_visit(tab)
+  expect question(tab) == ["Have you already been to 1/1?"]
+  tab.click("Cancel")
+  set_clock(tab, "06:14")
+  finish_next_visit(tab)
+  expect question(tab) == [] and not jobs_in_round(tab).has("Wake Ben")
 }
 
 // Someone in the call may not have left.
@@ -148,6 +159,18 @@ test "a knock that goes ahead while she's at the train's door isn't ticked in th
     == "Is this what you did at 1/3? Wake Ben. Time ran short, so this has taken the place of the call that was next, at Aach."
 }
 
+test "a call that goes ahead while she's at a door isn't ticked in that visit's place" {
+  var night = ann_ready_to_leave()
+  night.board(berth(:front, 3), booking("Ben", basel, 111))
+  tab = open_night(night, "05:38")
+  expect next_visit(tab) == "Car 1, compartment 3 | 05:38 | Wake Ben"
+  set_clock(tab, "05:40")
+  expect next_visit(tab) == "Call at Aach | 05:40"
+  finish_next_visit(tab)
+  expect question_with_detail(tab)
+    == "Is this what you did at Aach? See off Ann. Time ran short, so this has taken the place of the visit that was next, at 1/3."
+}
+
 // The divide has put another errand first.
 
 test "Done asks just after the divide, when she may be back from a visit that's now left undone" {
@@ -249,6 +272,20 @@ test "Done asks in another tab too, and again if her answer is undone" {
   }
 }
 
+test "she may have set out for a visit that was 10 minutes off, but not for one that was 11" {
+  entered_at = each("06:14", "06:13")
+  tab = open_night(ben_just_before_zoe(), entered_at)
+  report_delay(tab, "30")
+  set_clock(tab, "06:20")
+  finish_next_visit(tab)
+  if entered_at == "06:14" {
+    expect question(tab) == ["Is this what you did at 1/2?"]
+  } else {
+    expect question(tab) == []
+    expect jobs_in_round(tab).filter(job => job.starts_with("Wake")) == ["Wake Ben"]
+  }
+}
+
 test "a visit that wasn't due yet is allowed for only until it would have been over" {
   (now, asked) = each(("06:21", 1), ("06:25", 1), ("06:26", 0))
   tab = open_night(ben_just_before_zoe(), "06:21")
@@ -289,17 +326,8 @@ test "Done asks if the tap changes a visit that was far off, by mouse or by touc
   expect question(tab) == ["Is this what you did at 1/2?"]
 }
 
-// Al has left at Mainz, and his bed in 1/1 is still to be stripped.
-fn after_al() -> Night {
-  var night = basel_route()
-  night.duty.strips_beds_later = true
-  night.board(berth(:front, 1, bunk: :upper), booking("Al", mainz, 30))
-  night.see_off(berth(:front, 1, bunk: :upper), at("03:40"))
-  night
-}
-
 test "Done asks after a bed's tick, if a knock has taken a tray's place" {
-  var night = after_al()
+  var night = al_seen_off()
   night.board(berth(:front, 1), booking("Ann", basel, 30, eats: true))
   night.tick(berth(:front, 1), :knock, at("06:50"))
   night.board(berth(:front, 2), booking("Bo", basel, 25))
@@ -316,7 +344,7 @@ test "Done asks after a bed's tick, if a knock has taken a tray's place" {
 }
 
 test "Done asks after a bed's tick, if a knock has taken a call's place" {
-  var night = after_al()
+  var night = al_seen_off()
   night.board(berth(:front, 1), booking("Ann", aach, 30))
   night.tick(berth(:front, 1), :knock, at("05:00"))
   night.board(berth(:front, 2), booking("Bo", basel, 30, wake_at: "05:47"))

@@ -279,3 +279,21 @@ test "the note's knocks are timed from the divide as late as it is now, until it
 
   expect open_night(night, "07:51").count(css(".conflicts")) == 0
 }
+
+test "a time by the clock doesn't give way in the note, even to someone's notice" {
+  var night = basel_route()
+  night.duty.has_relief = true
+  night.board(berth(:rear, 1), booking("Ada", bern, 34))
+  night.board(berth(:rear, 2), booking("Bob", bern, 10, wake_at: "07:42"))
+  night.board(berth(:rear, 3), booking("Cas", bern, 32))
+  tab = open_night(night, "03:00")
+  expect tab.texts(css(".handover li")) == [
+    "2/1 lower, Ada, for Bern Wake by 07:41. Bedding by 08:10.",
+    "2/2 lower, Bob, for Bern Wake by 07:42. Bedding by 08:10.",
+    "2/3 lower, Cas, for Bern Wake by 07:43. Bedding by 08:10.",
+  ]
+
+  expect conflicts(tab) == [
+    "Cas in 2/3 asked for 32 min before Bern, and may get only 30 if your colleague can't knock until the train reaches Basel at 07:40, with others to wake first.",
+  ]
+}

@@ -3,7 +3,7 @@ import ../page_steps {
   conflicts, finish_next_visit, jobs_in_round, next_visit, open_night, report_delay,
 }
 import ../rules/helpers { at, berth, booking }
-import ../rules/routes { basel_route, ben_in_the_other_car, bern, zurich }
+import ../rules/routes { al_seen_off, basel_route, ben_in_the_other_car, bern, zurich }
 
 with test_tabs
 
@@ -83,4 +83,25 @@ test "a tray for someone who was moved is left undone, and says which car they'r
   tab.click("Next visit")
   tab.click("Done: Zürich at 08:45")
   expect tab.is_visible("No visit is left, but some jobs were left undone.")
+}
+
+test "Undo names a bed and a job that was left undone, and lists each again" {
+  var night = al_seen_off()
+  night.board(berth(:rear, 4), booking("Ben", bern, 30, eats: true))
+  night.tick(berth(:rear, 4), :knock, at("07:20"))
+  tab = open_night(night, "07:55")
+  listed = css(".left-undone li > div, .beds li > div")
+  before = tab.texts(listed)
+  expect before
+    == ["Tray for Ben 2/4 lower · Cooked with tea", "Bedding from Ben 2/4 lower", "1/1 upper, Al"]
+
+  tab.click("Done: Bedding from Al")
+  tab.click("Done: Tray for Ben")
+  expect tab.texts(listed) == ["Bedding from Ben 2/4 lower"]
+  for message in ["Undid the tray for Ben.", "Undid the bedding for Al."] {
+    tab.click("Undo")
+    expect tab.is_visible(message)
+  }
+
+  expect tab.texts(listed) == before
 }
