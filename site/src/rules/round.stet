@@ -3,15 +3,15 @@
 import ./calls {
   Call, are_in_turn, are_retimed, calls_left, leave_nobody_out, on_time, retiming_leaves_nobody_out,
 }
-import ./clock { Minute, TimetableMinute }
+import ./clock { Minute }
 import ./conflicts { Conflict }
 import ./errands { Errand }
 import ./gaps
 import ./jobs { Job, is_waiting, times_listed }
 import ./night { Margin, Night }
-import ./passenger { Berth, Booking, Chore }
+import ./passenger { Berth, Chore }
 import ./schedule { Step, is_busy_until, is_put_off, longest_run, over_at, ready_for }
-import ./timetable { Delay, Lateness }
+import ./timetable { Delay }
 import ./urgency
 import ./visits
 import ./waiting
@@ -35,11 +35,11 @@ pub data Round {
 
 pub fn Round.errands(self) -> List<Errand> { errands.in_order(@steps, @calls) }
 
-spec fn times_planned(round: Round, berth: Berth, chore: Chore) -> Int {
+pub spec fn times_planned(round: Round, berth: Berth, chore: Chore) -> Int {
   times_hers(round, berth, chore) + times_listed(round.handover, berth, chore)
 }
 
-spec fn times_hers(round: Round, berth: Berth, chore: Chore) -> Int {
+pub spec fn times_hers(round: Round, berth: Berth, chore: Chore) -> Int {
   times_listed(round.steps.map(step => step.job), berth, chore)
     + times_listed(round.left_undone, berth, chore)
     + times_listed(round.to_strip, berth, chore)
@@ -367,77 +367,6 @@ spec fn puts_knocks_first(note: [Job]) -> Bool {
         or (first.chore == :knock
           and (first.due, first.berth.door.compartment, Int(first.berth.bunk))
             <= (second.due, second.berth.door.compartment, Int(second.berth.bunk)))
-    }
-  }
-}
-
-// Whether the same jobs are hers in both rounds, left undone or not, and the same are in the note.
-spec fn is_shared_alike(first: Round, second: Round) -> Bool {
-  every berth: Berth {
-    every chore: Chore {
-      times_hers(first, berth, chore) == times_hers(second, berth, chore)
-        and times_listed(first.handover, berth, chore)
-          == times_listed(second.handover, berth, chore)
-    }
-  }
-}
-
-fn with_delay(take night: Night, minutes: Lateness, now: Minute) -> Night {
-  night.report_delay(minutes, now)
-  night
-}
-
-// Her colleague has the note and is on another line, so no job may cross between them.
-pub proof fn no_job_crosses_the_divide(
-  night: Night,
-  minutes: Lateness,
-  now: Minute,
-  later: Minute,
-) {
-  require later >= now
-
-  spec delayed = with_delay(night, minutes, now)
-  claim if plan(night, now) returns before and plan(delayed, later) returns afterward {
-    not delayed.has_divided(now) or is_shared_alike(afterward, before)
-  }
-
-  // So once the train has divided, only a delay that she's asked about can move one.
-  claim if plan(night, now) returns before and plan(delayed, later) returns afterward {
-    not night.has_divided(now)
-      or night.would_undo_divide(minutes, now)
-      or is_shared_alike(afterward, before)
-  }
-
-  // Nor does the clock move one, so the note that she gave before the divide is the one that
-  // stands.
-  claim if plan(delayed, now) returns before and plan(delayed, later) returns afterward {
-    is_shared_alike(afterward, before)
-  }
-
-  prove delayed.sharing_delay(later) == delayed.sharing_delay(now)
-  prove if delayed.has_divided(now) { delayed.sharing_delay(now) == night.sharing_delay(now) }
-}
-
-fn with_wake_time(take night: Night, berth: Berth, wake_at: TimetableMinute?) -> Night {
-  night.amend(berth, berth, Booking { ..night.passengers[berth].booking, wake_at })
-  night
-}
-
-// Setting, changing or clearing one passenger's time gives nobody another knock, and takes none
-// away.
-pub proof fn no_time_wakes_anyone_twice(
-  night: Night,
-  berth: Berth,
-  wake_at: TimetableMinute?,
-  now: Minute,
-) {
-  require night.passengers.has(berth)
-
-  claim if plan(night, now) returns before
-      and with_wake_time(night, berth, wake_at) returns changed
-      and plan(changed, now) returns afterward {
-    every anyone: Berth {
-      times_planned(afterward, anyone, :knock) == times_planned(before, anyone, :knock)
     }
   }
 }
