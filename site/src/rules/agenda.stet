@@ -168,5 +168,5 @@ pub fn least_notice(night: Night, round: Round, berth: Berth, now: Minute) -> In
   if night.has_divided(now) { return given }
   at = round.handover.find_where(job => job.berth == berth and job.chore == :knock)
     else return given
-  min(given, conflicts.notice_from_colleague(night, round.handover, at) else panic("not a knock"))
+  min(given, note.notice_from_colleague(night, round.handover, at) else panic("not a knock"))
 }

@@ -3,8 +3,9 @@ import ./calls
 import ./clock { Minute }
 import ./jobs { Job }
 import ./night { Night }
+import ./note
 import ./passenger { Berth, Chore, Passenger }
-import ./schedule { Step, minutes_to_walk }
+import ./schedule { Step }
 import ./timetable { Delay, Stop }
 
 // How long after their stop is expected someone has to have been seen off.
@@ -101,28 +102,16 @@ pub spec fn knock_is_accounted_for(night: Night, step: Step, conflicts: [Conflic
     or conflicts.has(:short_notice(step.job.berth, minutes))
 }
 
-// The minutes from the divide until one colleague has made this knock, if they begin at the note's
-// first door. A knock takes 1 minute, and a walk 1, or 2 between cars.
-spec fn knocked_after(note: [Job], at: Int) -> Int {
-  claim result >= 1
-  decreases at
-
-  if at <= 0 or at >= note.size { return 1 }
-  (here, there) = (note[at - 1].berth.door, note[at].berth.door)
-  knocked_after(note, at - 1)
-    + if here.car != there.car { 3 } else if here != there { 2 } else { 1 }
-}
-
 // Her colleague can't begin until the train divides, and then knocks for one sleeper at a time.
 // However much of the delay is left by then, and however much is made up afterward, this knock is
 // soon enough, or else there's a conflict.
 pub spec fn handover_is_accounted_for(
   night: Night,
-  note: [Job],
+  handover: [Job],
   at: Int,
   conflicts: [Conflict],
 ) -> Bool {
-  job = note.get(at) else return true
+  job = handover.get(at) else return true
   passenger = night.passengers.get(job.berth) else return true
   divide = night.timetable.divide() else return true
   job.chore != :knock
@@ -131,7 +120,8 @@ pub spec fn handover_is_accounted_for(
       if night.timetable.earliest(night.stop_of(passenger), at_divide) returns arrival {
         at_divide.minutes > night.delay.minutes
           or at_divide.reported_at != divide.arrival + at_divide.minutes
-          or arrival - (at_divide.reported_at + knocked_after(note, at)) >= passenger.booking.notice
+          or arrival - (at_divide.reported_at + note.knocked_after(handover, at))
+            >= passenger.booking.notice
       }
     }
 }
@@ -239,15 +229,15 @@ pub spec fn is_real(
   }
 }
 
-spec fn is_late_in_note(night: Night, note: [Job], conflict: Conflict) -> Bool {
+spec fn is_late_in_note(night: Night, handover: [Job], conflict: Conflict) -> Bool {
   :late_handover(berth, minutes) = conflict else return false
   passenger = night.passengers.get(berth) else return false
   divide = night.timetable.divide() else return false
-  minutes < passenger.booking.notice and any at in 0..note.size {
-    note[at].berth == berth
-      and note[at].chore == :knock
-      and minutes + knocked_after(note, at)
-        == time_after_divide(night, night.stop_of(passenger), divide)
+  minutes < passenger.booking.notice and any at in 0..handover.size {
+    handover[at].berth == berth
+      and handover[at].chore == :knock
+      and minutes + note.knocked_after(handover, at)
+        == note.time_after_divide(night, night.stop_of(passenger), divide)
   }
 }
 
@@ -314,59 +304,19 @@ fn still_aboard(night: Night, now: Minute) -> List<Conflict> {
   conflicts
 }
 
-// The least time that there could be between the divide and this stop. It's least if the train is
-// as late as ever at the divide, and makes up all that it can from there.
-fn time_after_divide(night: Night, stop: Stop, divide: Stop) -> Int {
-  claim every at_divide: Delay {
-    if night.timetable.earliest(stop, at_divide) returns arrival {
-      spec minutes = arrival - at_divide.reported_at
-      if at_divide.reported_at == divide.arrival + at_divide.minutes {
-        (at_divide.minutes > night.delay.minutes or minutes >= result)
-          and (at_divide.minutes != night.delay.minutes or minutes == result)
-      }
-    }
-  }
-
-  divides_at = divide.expected(night.delay)
-  night.timetable.earliest(stop, Delay { ..night.delay, reported_at: divides_at }) - divides_at
-}
-
 // Follows her colleague through the knocks, which are at the top of the note.
-fn late_handovers(night: Night, note: [Job]) -> List<Conflict> {
-  claim every at in 0..note.size { handover_is_accounted_for(night, note, at, result) }
-  claim every conflict in result { is_late_in_note(night, note, conflict) }
+fn late_handovers(night: Night, handover: [Job]) -> List<Conflict> {
+  claim every at in 0..handover.size { handover_is_accounted_for(night, handover, at, result) }
+  claim every conflict in result { is_late_in_note(night, handover, conflict) }
 
   var conflicts = List<Conflict>()
-  for at, job in note {
-    invariant every done in 0..at { handover_is_accounted_for(night, note, done, conflicts) }
+  for at, job in handover {
+    invariant every done in 0..at { handover_is_accounted_for(night, handover, done, conflicts) }
 
     passenger = night.passengers.get(job.berth) else continue
-    minutes = notice_from_colleague(night, note, at) else continue
+    minutes = note.notice_from_colleague(night, handover, at) else continue
     if minutes < passenger.booking.notice { conflicts.push(:late_handover(job.berth, minutes)) }
   }
 
   conflicts
-}
-
-// The least notice that her colleague could give by this job of the note, if it's a knock.
-pub fn notice_from_colleague(night: Night, note: [Job], at: Int) -> Int? {
-  require 0 <= at < note.size
-
-  if note[at].chore != :knock { return none }
-  stop = night.stop_of(try night.passengers.get(note[at].berth))
-  time_after_divide(night, stop, try night.timetable.divide()) - minutes_to_knock(note, at)
-}
-
-fn minutes_to_knock(note: [Job], at: Int) -> Int {
-  require 0 <= at < note.size
-  claim result == knocked_after(note, at)
-
-  var spent = Chore.knock.minutes
-  for done in 0..at {
-    invariant spent == knocked_after(note, done)
-
-    spent += minutes_to_walk(note[done].berth.door, note[done + 1].berth.door) + Chore.knock.minutes
-  }
-
-  spent
 }

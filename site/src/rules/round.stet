@@ -9,6 +9,7 @@ import ./errands { Errand }
 import ./gaps
 import ./jobs { Job, is_waiting, times_listed }
 import ./night { Margin, Night }
+import ./note
 import ./passenger { Berth, Chore }
 import ./schedule { Step, is_busy_until, is_put_off, longest_run, over_at, ready_for }
 import ./timetable { Delay }
@@ -125,7 +126,7 @@ pub fn plan(night: Night, now: Minute) -> Round {
     }
   }
 
-  claim puts_knocks_first(result.handover)
+  claim note.puts_knocks_first(result.handover)
 
   claim every berth, passenger in night.passengers {
     conflicts.waking_is_accounted_for(night, berth, passenger, now, result.conflicts)
@@ -210,7 +211,7 @@ pub fn plan(night: Night, now: Minute) -> Round {
   from = max(now, night.duty.rests_until else now)
   owed = jobs.outstanding(night)
   (hers, theirs) = share_out(night, owed, night.sharing_delay(now))
-  handover = in_note_order(theirs)
+  handover = note.in_order(theirs)
   prove every mine in hers {
     every job in handover { not jobs.comes_before(job, mine) }
   }
@@ -356,21 +357,6 @@ spec fn serves_in_order(steps: [Step], calls: [Call], from: Minute) -> Bool {
   }
 }
 
-// Her colleague makes every knock before any other job: by deadline, then by compartment, and then
-// from the lowest bunk.
-spec fn puts_knocks_first(note: [Job]) -> Bool {
-  opaque
-  every later in 0..note.size {
-    every at in 0..later {
-      (first, second) = (note[at], note[later])
-      second.chore != :knock
-        or (first.chore == :knock
-          and (first.due, first.berth.door.compartment, Int(first.berth.bunk))
-            <= (second.due, second.berth.door.compartment, Int(second.berth.bunk)))
-    }
-  }
-}
-
 // Separates her own jobs from her colleague's.
 fn share_out(night: Night, owed: [Job], delay: Delay) -> (List<Job>, List<Job>) {
   claim is_permutation(result.0 + result.1, owed)
@@ -432,15 +418,6 @@ fn set_aside(night: Night, hers: [Job], now: Minute) -> (List<Job>, List<Job>, L
   }
 
   (in_reach, left_undone, to_strip)
-}
-
-fn in_note_order(theirs: [Job]) -> List<Job> {
-  claim is_permutation(result, theirs)
-  claim puts_knocks_first(result)
-
-  theirs.sorted_by(
-    job => (job.chore != :knock, job.due, job.berth.door.compartment, Int(job.berth.bunk))
-  )
 }
 
 spec fn are_due_in_order(owed: [Job]) -> Bool {
