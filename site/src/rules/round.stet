@@ -1,21 +1,17 @@
 // Plans the rest of the night. The plan is worked out afresh from what's still owed, and is never
 // saved, so a new delay has no old plan to get mixed up with.
-import ./calls {
-  Call, are_in_turn, are_retimed, calls_left, leave_nobody_out, on_time, retiming_leaves_nobody_out,
-}
+import ./calls { Call, are_in_turn, calls_left, leave_nobody_out, retiming_leaves_nobody_out }
 import ./clock { Minute }
 import ./conflicts { Conflict }
 import ./errands { Errand }
-import ./gaps
+import ./good_order { lets_them_sleep, serves_in_order, start_when_free }
 import ./jobs { Job, is_waiting, times_listed }
-import ./night { Margin, Night }
+import ./night { Night }
 import ./note
+import ./ordering
 import ./passenger { Berth, Chore }
-import ./schedule { Step, is_busy_until, is_put_off, longest_run, over_at, ready_for }
+import ./schedule { Step, is_busy_until, over_at, ready_for }
 import ./timetable { Delay }
-import ./urgency
-import ./visits
-import ./waiting
 
 // How long after the divide she may be ticking off a visit that it has since put out of her reach.
 pub const minutes_to_get_back = 10
@@ -221,7 +217,7 @@ pub fn plan(night: Night, now: Minute) -> Round {
   // Each passenger's jobs can be put in order because their deadlines are.
   proof jobs.deadlines_are_in_order(night, in_reach)
   punctual = calls_left(night, from)
-  (steps, calls) = arrange_with_calls(in_reach, punctual, night.duty.margin, from)
+  (steps, calls) = ordering.arrange_with_calls(in_reach, punctual, night.duty.margin, from)
   proof retiming_leaves_nobody_out(night, calls, punctual)
   proof parts_add_up(steps.map(step => step.job), in_reach, left_undone, to_strip, hers)
   proof parts_add_up(handover, theirs, hers, [], owed)
@@ -276,7 +272,8 @@ pub fn errands_as_of(night: Night, now: Minute, earlier: Minute) -> List<Errand>
   (hers, _) = share_out(night, jobs.outstanding(night), night.sharing_delay(now))
   (in_reach, _, _) = set_aside(night, hers, max(earlier, now - minutes_to_get_back))
   from = max(earlier, night.duty.rests_until else earlier)
-  (steps, calls) = arrange_with_calls(in_reach, calls_left(night, from), night.duty.margin, from)
+  (steps, calls) =
+    ordering.arrange_with_calls(in_reach, calls_left(night, from), night.duty.margin, from)
   errands.in_order(steps, calls)
 }
 
@@ -294,67 +291,6 @@ spec fn can_wait(night: Night, job: Job) -> Bool {
     and job.chore == :bedding
     and (only_car is none or only_car == her_car)
     and (job.berth.door.car == her_car or night.timetable.divide() is none)
-}
-
-// Nobody is disturbed sooner than they need to be. Each job is aimed at its deadline, less her
-// margin and up to 15 minutes to share a visit. It ends sooner only if the next job or a call has
-// to follow, and then by no more than the round's work could take. But those that a call waits
-// for are made without a break.
-spec fn lets_them_sleep(steps: [Step], calls: [Call], margin: Int, from: Minute) -> Bool {
-  opaque
-  every at in 0..steps.size {
-    visits.is_aimed_well(steps[at], margin)
-      and ((is_put_off(steps, at, calls)
-          and over_at(steps[at]) >= steps[at].aim - longest_run(steps.size, calls))
-        or (is_kept_waiting_past(steps[at].start, calls, from)
-          and is_busy_until(steps, at, calls, from)))
-  }
-}
-
-// Whether a job holds up a call that then starts after this minute.
-spec fn is_kept_waiting_past(minute: Int, calls: [Call], from: Minute) -> Bool {
-  any at in 0..calls.size {
-    calls[at].start > on_time(calls, at, from) and calls[at].start > minute
-  }
-}
-
-// A call starts at its stop's earliest time, or as soon after as she's free. If a job holds it up,
-// no tray or bedding is planned before it at all.
-spec fn start_when_free(calls: [Call], steps: [Step], from: Minute) -> Bool {
-  opaque
-  every at in 0..calls.size {
-    calls[at].start == on_time(calls, at, from)
-      or (calls[at].start > on_time(calls, at, from)
-        and (any step in steps { waiting.follows_at_once(calls[at], step) })
-        and every step in steps {
-          step.start >= calls[at].start or step.job.chore is :knock | :move
-        })
-  }
-}
-
-// A passenger is woken, fed, asked for their bedding and moved, in that order. The one exception is
-// a move that's due before she could be through with her work, or that a call waits for, which may
-// go ahead of the tray and the bedding.
-spec fn serves_in_order(steps: [Step], calls: [Call], from: Minute) -> Bool {
-  opaque
-  every later in 0..steps.size {
-    every at in 0..later {
-      (first, second) = (steps[at].job, steps[later].job)
-      first.berth != second.berth or match (first.chore, second.chore) {
-        (:knock, _)
-          | (:tray, :tray | :bedding | :move)
-          | (:bedding, :bedding | :move)
-          | (:move, :move) => true
-        (:move, :tray | :bedding) => first.due < from + longest_run(steps.size, calls)
-          or is_kept_waiting_past(
-            min(steps[at].start, first.due - longest_run(steps.size, calls)),
-            calls,
-            from,
-          )
-        else => false
-      }
-    }
-  }
 }
 
 // Separates her own jobs from her colleague's.
@@ -418,258 +354,4 @@ fn set_aside(night: Night, hers: [Job], now: Minute) -> (List<Job>, List<Job>, L
   }
 
   (in_reach, left_undone, to_strip)
-}
-
-spec fn are_due_in_order(owed: [Job]) -> Bool {
-  every first in owed {
-    every second in owed {
-      not jobs.comes_before(first, second) or jobs.is_no_later(first, second)
-    }
-  }
-}
-
-// Whether one person can make these steps and calls, and is late only if she's never idle.
-spec fn is_workable(steps: [Step], calls: [Call], from: Minute) -> Bool {
-  (every step in steps {
-    step.start >= from and schedule.fits(step.job, step.start, calls)
-  })
-    and (every at in 1..steps.size { steps[at].start >= ready_for(steps[at - 1], steps[at]) })
-    and every at in 0..steps.size {
-      over_at(steps[at]) <= steps[at].job.due or is_busy_until(steps, at, calls, from)
-    }
-}
-
-// What holds of the steps after a wait holds of the whole round.
-proof fn wait_is_workable(
-  wait: waiting.Wait,
-  queue: [Step],
-  rest: [Step],
-  all: [Step],
-  from: Minute,
-) {
-  require all == wait.steps + rest,
-    wait.is_for(queue, from),
-    is_workable(rest, wait.calls, wait.until)
-  claim is_workable(all, wait.calls, from)
-
-  spec made = wait.steps.size
-  prove every at in 0..made {
-    schedule.is_prompt(all[at], schedule.free_at(all, at, from), wait.calls)
-  }
-
-  if made > 0 and rest.size > 0 {
-    prove ready_for(wait.steps[made - 1], rest[0]) <= rest[0].start
-    prove every start in ready_for(wait.steps[made - 1], rest[0])..wait.until {
-      not schedule.fits(rest[0].job, start, wait.calls)
-    }
-  }
-
-  prove every at in made..all.size {
-    if schedule.is_prompt(
-      rest[at - made],
-      schedule.free_at(rest, at - made, wait.until),
-      wait.calls,
-    ) {
-      schedule.is_prompt(all[at], schedule.free_at(all, at, from), wait.calls)
-    }
-  }
-
-  prove every at in made..all.size {
-    if is_busy_until(rest, at - made, wait.calls, wait.until) {
-      is_busy_until(all, at, wait.calls, from)
-    }
-  }
-}
-
-proof fn wait_keeps_the_rules(
-  wait: waiting.Wait,
-  queue: [Step],
-  rest: [Step],
-  all: [Step],
-  margin: Margin,
-  from: Minute,
-) {
-  require all == wait.steps + rest, wait.is_for(queue, from), is_a_queue(queue, margin)
-  require is_at_leisure(rest, wait.calls, margin)
-  require gaps.are_in_order(rest, wait.until + longest_run(rest.size, wait.calls))
-  require every step in rest {
-    step.start >= wait.until
-      and (step.job.chore != :knock
-        or any at in wait.steps.size..queue.size { queue[at].job == step.job })
-  }
-
-  claim lets_them_sleep(all, wait.calls, margin, from)
-  claim serves_in_order(all, wait.calls, from)
-  claim start_when_free(wait.calls, all, from)
-
-  spec made = wait.steps.size
-  prove every at in 0..made {
-    identical(all[at], wait.steps[at]) and is_kept_waiting_past(all[at].start, wait.calls, from)
-  }
-
-  prove every at in 0..made {
-    schedule.is_prompt(all[at], schedule.free_at(all, at, from), wait.calls)
-  }
-
-  prove every at in made..all.size {
-    is_put_off(rest, at - made, wait.calls) and is_put_off(all, at, wait.calls)
-  }
-}
-
-// Fits the work around the calls, which wait if a knock or a move would otherwise be late.
-fn arrange_with_calls(
-  owed: [Job],
-  calls: [Call],
-  margin: Margin,
-  from: Minute,
-) -> (List<Step>, List<Call>) {
-  proved require are_in_turn(calls), are_due_in_order(owed)
-  proved require every at in 0..calls.size { calls[at].start == on_time(calls, at, from) }
-  claim is_permutation(result.0.map(step => step.job), owed)
-  claim every step in result.0 { owed.has(step.job) }
-  claim are_retimed(result.1, calls) and are_in_turn(result.1)
-  claim is_workable(result.0, result.1, from)
-  claim start_when_free(result.1, result.0, from)
-  claim lets_them_sleep(result.0, result.1, margin, from)
-  claim serves_in_order(result.0, result.1, from)
-
-  steps = arrange(owed, calls, margin, from)
-  if not needs_a_queue(steps, calls) { return (steps, calls) }
-
-  // The knocks and moves are planned by themselves, so that no tray or bedding has a say in how
-  // long a call waits.
-  queue = queue_up(owed.filter(job => job.chore.is_vital()), calls, margin, from)
-  wait = waiting.wait_for(queue, calls, from)
-  rest =
-    queue[wait.steps.size..].map(step => step.job) + owed.filter(job => not job.chore.is_vital())
-  prove every job in rest { owed.has(job) }
-  prove wait.steps.map(step => step.job) + queue[wait.steps.size..].map(step => step.job)
-    == queue.map(step => step.job)
-  prove is_permutation(wait.steps.map(step => step.job) + rest, owed)
-  afterward = arrange(rest, wait.calls, margin, wait.until, queue: queue)
-  spec all = wait.steps + afterward
-  proof wait_is_workable(wait, queue, afterward, all, from)
-  proof wait_keeps_the_rules(wait, queue, afterward, all, margin, from)
-  (wait.steps + afterward, wait.calls)
-}
-
-// Whether these are knocks and moves, in which nobody is moved before they're woken.
-spec fn is_a_queue(steps: [Step], margin: Int) -> Bool {
-  every later in 0..steps.size {
-    steps[later].job.chore is :knock | :move
-      and visits.is_aimed_well(steps[later], margin)
-      and every at in 0..later { not jobs.comes_before(steps[later].job, steps[at].job) }
-  }
-}
-
-// Puts knocks and moves in order. Going by deadline can cost walks, and going door by door can
-// leave an urgent one until too late, so if anything has to wait, this tries both.
-fn queue_up(vital: [Job], calls: [Call], margin: Margin, from: Minute) -> List<Step> {
-  proved require are_in_turn(calls), are_due_in_order(vital)
-  proved require every job in vital { job.chore is :knock | :move }
-  claim is_permutation(result.map(step => step.job), vital) and is_a_queue(result, margin)
-
-  around_calls = arrange(vital, calls, margin, from)
-  if not needs_a_queue(around_calls, calls) { return around_calls }
-  by_door = arrange(vital, [], margin, from)
-  by_deadline = by_door.sorted_by(step => (step.job.due, Int(step.job.chore)))
-  proof permutation_map(by_deadline, by_door, step => step.job)
-  prove every step in by_deadline { vital.has(step.job) }
-  first = urgency.giving_way(around_calls, from)
-  second = urgency.giving_way(by_door, from)
-  third = urgency.giving_way(by_deadline, from)
-  waiting.better_of(waiting.better_of(first, second, calls, from), third, calls, from)
-}
-
-// Whether a call or a time by the clock may have to wait for a knock or a move.
-fn needs_a_queue(steps: [Step], calls: [Call]) -> Bool {
-  if urgency.held_up(steps) is not none { return true }
-  first = calls.first() else return false
-  steps.any(step => step.is_missed() and step.start > first.start)
-}
-
-spec fn is_at_leisure(steps: [Step], calls: [Call], margin: Int) -> Bool {
-  every at in 0..steps.size {
-    visits.is_aimed_well(steps[at], margin)
-      and is_put_off(steps, at, calls)
-      and over_at(steps[at]) >= steps[at].aim - longest_run(steps.size, calls)
-  }
-}
-
-// Fits the work around calls whose times are settled.
-fn arrange(
-  owed: [Job],
-  calls: [Call],
-  margin: Margin,
-  from: Minute,
-  queue: [Step] = [],
-) -> List<Step> {
-  proved require are_in_turn(calls)
-  proved require are_due_in_order(owed)
-
-  claim is_permutation(result.map(step => step.job), owed)
-  claim every step in result { owed.has(step.job) and step.start >= from }
-  claim every at in 1..result.size { result[at].start >= ready_for(result[at - 1], result[at]) }
-  claim every step in result { schedule.fits(step.job, step.start, calls) }
-  claim is_at_leisure(result, calls, margin)
-  claim gaps.are_in_order(result, from + longest_run(result.size, calls))
-  claim every at in 0..result.size {
-    over_at(result[at]) <= result[at].job.due or is_busy_until(result, at, calls, from)
-  }
-
-  steps = visits.aimed(owed, margin)
-  rush_until = rush_needed(steps, calls, from, queue)
-
-  // Only a rush takes a job out of its turn, and a knock is rushed whenever its move is.
-  ordered = gaps.filled(visits.in_order(steps, rush_until, queue), calls, from)
-  proof permutation_map(ordered, steps, step => step.job)
-  arranged = schedule.timed(ordered, calls, from)
-
-  // No job that follows one that's far off has an earlier aim, so none can drag it far forward.
-  prove every at in 0..arranged.size {
-    if arranged[at].aim >= from + longest_run(arranged.size, calls) {
-      over_at(arranged[at]) >= arranged[at].aim - longest_run(arranged.size, calls)
-    }
-  } by {
-    schedule.is_near_its_aim(arranged, at, calls, arranged[at].aim)
-  }
-
-  arranged
-}
-
-// When she's short of time, knocks and moves go ahead of trays and bedding. This finds the latest
-// deadline that needs such a rush, so that later sleepers aren't woken early for nothing.
-fn rush_needed(steps: [Step], calls: [Call], from: Minute, queue: [Step]) -> Minute? {
-  proved require are_in_turn(calls)
-  proved require every step in steps { step.aim <= step.job.due }
-  claim if result is some(until) { until < from + longest_run(steps.size, calls) }
-
-  var rush_until: Minute? = none
-  loop {
-    decreases (
-      if rush_until is none { 1 } else { 0 },
-      from + longest_run(steps.size, calls) - (rush_until else from),
-    )
-
-    ordered = visits.in_order(steps, rush_until, queue)
-    prove every step in ordered { step.aim <= step.job.due }
-    trial = schedule.timed(ordered, calls, from)
-
-    // A job is late only in a run of work that began at `from`, so a rush can't reach beyond that.
-    prove every at in 0..trial.size {
-      if over_at(trial[at]) > trial[at].job.due {
-        trial[at].job.due < from + longest_run(steps.size, calls)
-      }
-    } by {
-      if over_at(trial[at]) > trial[at].job.due {
-        schedule.busy_run_is_over(trial, at, calls, from)
-      }
-    }
-
-    missed = trial.filter(step => step.is_missed())
-    last_missed = missed.map(step => step.job.due).max() else return rush_until
-    prove last_missed < from + longest_run(steps.size, calls)
-    if rush_until is some(until) and last_missed <= until { return until }
-    rush_until = last_missed
-  }
 }

@@ -1,5 +1,6 @@
 import ./helpers { at, berth, booking }
 import ./routes { aach, bern, chur, chur_route, enge }
+import ./visits
 
 // Each visit as its start and its jobs, such as "05:24 knock Ann, knock Bo".
 fn round(night: Night, now: Str) -> List<Text> {
