@@ -11,7 +11,7 @@ import ./note
 import ./ordering
 import ./passenger { Berth, Chore }
 import ./schedule { Step, is_busy_until, over_at, ready_for }
-import ./timetable { Delay }
+import ./sharing { Shares, can_wait, is_at_hand }
 
 // How long after the divide she may be ticking off a visit that it has since put out of her reach.
 pub const minutes_to_get_back = 10
@@ -204,154 +204,36 @@ pub fn plan(night: Night, now: Minute) -> Round {
       or is_busy_until(result.steps, at, result.calls, max(now, night.duty.rests_until else now))
   }
 
-  from = max(now, night.duty.rests_until else now)
-  owed = jobs.outstanding(night)
-  (hers, theirs) = share_out(night, owed, night.sharing_delay(now))
-  handover = note.in_order(theirs)
-  prove every mine in hers {
-    every job in handover { not jobs.comes_before(job, mine) }
-  }
-
-  (in_reach, left_undone, to_strip) = set_aside(night, hers, now)
-
-  // Each passenger's jobs can be put in order because their deadlines are.
-  proof jobs.deadlines_are_in_order(night, in_reach)
-  punctual = calls_left(night, from)
-  (steps, calls) = ordering.arrange_with_calls(in_reach, punctual, night.duty.margin, from)
-  proof retiming_leaves_nobody_out(night, calls, punctual)
-  proof parts_add_up(steps.map(step => step.job), in_reach, left_undone, to_strip, hers)
-  proof parts_add_up(handover, theirs, hers, [], owed)
+  (shares, steps, calls) = lay_out(night, now, now)
+  handover = note.in_order(shares.handed_over)
+  proof sharing.order_changes_no_count(steps.map(step => step.job), shares.in_round)
+  proof sharing.order_changes_no_count(handover, shares.handed_over)
   Round {
     conflicts: conflicts.find(night, steps, handover, now),
     steps,
     calls,
     handover,
-    left_undone,
-    to_strip,
+    left_undone: shares.left_undone,
+    to_strip: shares.to_strip,
   }
 }
 
-proof fn parts_add_up(reordered: [Job], first: [Job], second: [Job], third: [Job], whole: [Job]) {
-  require is_permutation(reordered, first), is_permutation(first + second + third, whole)
-  claim every berth: Berth {
-    every chore: Chore {
-      times_listed(reordered, berth, chore)
-          + times_listed(second, berth, chore)
-          + times_listed(third, berth, chore)
-        == times_listed(whole, berth, chore)
-    }
-  }
-
-  order_changes_no_count(reordered, first)
-  order_changes_no_count(first + second + third, whole)
-  joined_counts_add(first + second, third)
-  joined_counts_add(first, second)
-}
-
-proof fn order_changes_no_count(reordered: [Job], listed: [Job]) {
-  require is_permutation(reordered, listed)
-  claim every berth: Berth {
-    every chore: Chore {
-      times_listed(reordered, berth, chore) == times_listed(listed, berth, chore)
-    }
-  }
-}
-
-proof fn joined_counts_add(first: [Job], second: [Job]) {
-  claim every berth: Berth {
-    every chore: Chore {
-      times_listed(first + second, berth, chore)
-        == times_listed(first, berth, chore) + times_listed(second, berth, chore)
-    }
-  }
-}
-
-// Her jobs and calls, in the order that they had when the clock showed `earlier`. A job
-// that's left undone is among them only while she could still be on her way back from it.
+// Her visits and calls, in the order that they had when the clock showed `earlier`.
 pub fn errands_as_of(night: Night, now: Minute, earlier: Minute) -> List<Errand> {
-  (hers, _) = share_out(night, jobs.outstanding(night), night.sharing_delay(now))
-  (in_reach, _, _) = set_aside(night, hers, max(earlier, now - minutes_to_get_back))
-  from = max(earlier, night.duty.rests_until else earlier)
-  (steps, calls) =
-    ordering.arrange_with_calls(in_reach, calls_left(night, from), night.duty.margin, from)
+  (_, steps, calls) = lay_out(night, now, earlier)
   errands.in_order(steps, calls)
 }
 
-// Whether this job's berth is in her own car, and so is its passenger if the job needs them.
-spec fn is_at_hand(night: Night, job: Job) -> Bool {
-  job.berth.door.car == night.duty.her_car
-    and (job.chore == :bedding or night.done_at(job.berth, :move) is none)
-}
+// Shares out the jobs and times hers, as when the clock showed `as_of`. A job that has since been
+// left undone is in her round only while she could still be on her way back from it.
+fn lay_out(night: Night, now: Minute, as_of: Minute) -> (Shares, List<Step>, List<Call>) {
+  shares = sharing.share_out(night, now, max(as_of, now - minutes_to_get_back))
+  from = max(as_of, night.duty.rests_until else as_of)
+  punctual = calls_left(night, from)
 
-// Whether she strips beds later, and this is one that stays with her, as does its passenger.
-spec fn can_wait(night: Night, job: Job) -> Bool {
-  passenger = night.passengers.get(job.berth) else return false
-  (only_car, her_car) = (night.stop_of(passenger).only_car, night.duty.her_car)
-  night.duty.strips_beds_later
-    and job.chore == :bedding
-    and (only_car is none or only_car == her_car)
-    and (job.berth.door.car == her_car or night.timetable.divide() is none)
-}
-
-// Separates her own jobs from her colleague's.
-fn share_out(night: Night, owed: [Job], delay: Delay) -> (List<Job>, List<Job>) {
-  claim is_permutation(result.0 + result.1, owed)
-  claim every job in result.0 {
-    owed.has(job) and not jobs.is_handed_over(night, job.berth, job.chore, delay)
-  }
-
-  claim every job in result.1 {
-    owed.has(job) and jobs.is_handed_over(night, job.berth, job.chore, delay)
-  }
-
-  claim every berth: Berth {
-    every chore: Chore {
-      times_listed(result.1, berth, chore)
-        == if jobs.is_handed_over(night, berth, chore, delay) {
-          times_listed(owed, berth, chore)
-        } else {
-          0
-        }
-    }
-  }
-
-  var hers = List<Job>(), handover = List<Job>()
-  for job in owed {
-    if jobs.is_handed_over(night, job.berth, job.chore, delay) {
-      handover.push(job)
-    } else {
-      hers.push(job)
-    }
-  }
-
-  (hers, handover)
-}
-
-// Separates the jobs of her round from those that are left undone, and from the beds to strip.
-fn set_aside(night: Night, hers: [Job], now: Minute) -> (List<Job>, List<Job>, List<Job>) {
-  claim is_permutation(result.0 + result.1 + result.2, hers)
-  claim every job in result.0 {
-    hers.has(job)
-      and not jobs.is_out_of_reach(night, job.berth, job.chore, now)
-      and not can_wait(night, job)
-  }
-
-  claim every job in result.1 {
-    hers.has(job) and jobs.is_out_of_reach(night, job.berth, job.chore, now)
-  }
-
-  claim every job in result.2 { hers.has(job) and can_wait(night, job) }
-
-  var in_reach = List<Job>(), left_undone = List<Job>(), to_strip = List<Job>()
-  for job in hers {
-    if jobs.is_out_of_reach(night, job.berth, job.chore, now) {
-      left_undone.push(job)
-    } else if jobs.is_left_for_later(night, job.berth, job.chore) {
-      to_strip.push(job)
-    } else {
-      in_reach.push(job)
-    }
-  }
-
-  (in_reach, left_undone, to_strip)
+  // Each passenger's jobs can be put in order because their deadlines are.
+  proof jobs.deadlines_are_in_order(night, shares.in_round)
+  (steps, calls) = ordering.arrange_with_calls(shares.in_round, punctual, night.duty.margin, from)
+  proof retiming_leaves_nobody_out(night, calls, punctual)
+  (shares, steps, calls)
 }
