@@ -1,4 +1,18 @@
 // Puts her jobs in order, and fits them around her calls.
+//
+// With time to spare, visits go by their deadlines. When time is short, trays and bedding give way
+// first, and then the calls and the times by the clock:
+//
+// 1. `arrange` tries the round with every call on time. `rush_needed` tells it which knocks and
+//    moves have to go ahead of the trays and bedding, and `gaps.filled` uses up the last minutes
+//    before each call.
+// 2. That's the round, unless a knock or a move is still late behind a call, or someone's notice or
+//    move is at stake behind a time by the clock. Then `queue_up` orders just the knocks and moves.
+//    It tries three orders, `urgency.giving_way` puts what's at stake ahead of the times in each,
+//    and `waiting.better_of` picks one.
+// 3. `waiting.wait_for` has the calls wait for as much of that queue as they have to.
+// 4. `arrange` fits the rest around the calls' new times, and what it rushes keeps the queue's
+//    order.
 import ./calls { Call, are_in_turn, are_retimed, on_time }
 import ./clock { Minute }
 import ./gaps
@@ -50,8 +64,9 @@ pub fn arrange_with_calls(
   (wait.steps + afterward, wait.calls)
 }
 
-// Puts knocks and moves in order. Going by deadline can cost walks, and going door by door can
-// leave an urgent one until too late, so if anything has to wait, this tries both.
+// Puts knocks and moves in order. If anything has to wait, no one order is always the best, so this
+// tries three. Going around the calls uses the gaps before them, going door by door saves walks,
+// and going by deadline leaves no urgent job until too late. On a tie, the earlier of those wins.
 fn queue_up(vital: [Job], calls: [Call], margin: Margin, from: Minute) -> List<Step> {
   proved require are_in_turn(calls), are_due_in_order(vital)
   proved require every job in vital { job.chore is :knock | :move }
@@ -76,7 +91,8 @@ fn needs_a_queue(steps: [Step], calls: [Call]) -> Bool {
   steps.any(step => step.is_missed() and step.start > first.start)
 }
 
-// Fits the work around calls whose times are settled.
+// Fits the work around calls whose times are settled. Jobs that are rushed go in their order in
+// `queue`, or else by deadline.
 fn arrange(
   owed: [Job],
   calls: [Call],

@@ -43,6 +43,9 @@ pub fn giving_way(queue: [Step], from: Minute) -> List<Step> {
   var steps: List<Step> = queue
   for _ in 0..queue.size {
     job = held_up(schedule.timed(steps, [], from)) else break
+
+    // All that's needed as soon as this job goes first, by when it's needed, since any of it could
+    // be at stake behind the job. The rest ties a minute later, so it keeps the order that it had.
     steps = steps.sorted_by(step => min(step.job.needed_by, job.needed_by + 1))
   }
 
