@@ -100,11 +100,7 @@ fn in_turn(wanted: [Call], from: Minute) -> List<Call> {
   claim every at in 0..result.size { result[at].start == on_time(result, at, from) }
 
   var calls = List<Call>()
-  for at, call in wanted {
-    invariant are_retimed(calls, wanted[..at]) and are_in_turn(calls)
-
-    calls.push(call.after(calls, from))
-  }
+  for call in wanted { calls.push(call.after(calls, from)) }
 
   calls
 }

@@ -30,7 +30,6 @@ pub fn filled(ordered: [Step], calls: [Call], from: Minute) -> List<Step> {
   var trial = trial_of(steps, calls, from)
   for later in 0..ordered.size {
     invariant is_permutation(steps, ordered)
-    invariant are_in_order(steps, from + longest_run(ordered.size, calls))
     invariant is_trial_of(trial, steps, from + longest_run(ordered.size, calls))
 
     at = gap_for(trial, later, calls, from) else continue

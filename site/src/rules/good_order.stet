@@ -119,17 +119,6 @@ pub proof fn wait_is_workable(
   claim is_workable(all, wait.calls, from)
 
   spec made = wait.steps.size
-  prove every at in 0..made {
-    schedule.is_prompt(all[at], schedule.free_at(all, at, from), wait.calls)
-  }
-
-  if made > 0 and rest.size > 0 {
-    prove ready_for(wait.steps[made - 1], rest[0]) <= rest[0].start
-    prove every start in ready_for(wait.steps[made - 1], rest[0])..wait.until {
-      not schedule.fits(rest[0].job, start, wait.calls)
-    }
-  }
-
   prove every at in made..all.size {
     if schedule.is_prompt(
       rest[at - made],
@@ -139,14 +128,10 @@ pub proof fn wait_is_workable(
       schedule.is_prompt(all[at], schedule.free_at(all, at, from), wait.calls)
     }
   }
-
-  prove every at in made..all.size {
-    if is_busy_until(rest, at - made, wait.calls, wait.until) {
-      is_busy_until(all, at, wait.calls, from)
-    }
-  }
 }
 
+// After a wait, the whole round still lets people sleep, serves them in order and starts each call
+// when it should.
 pub proof fn wait_keeps_the_rules(
   wait: waiting.Wait,
   queue: [Step],
@@ -167,17 +152,4 @@ pub proof fn wait_keeps_the_rules(
   claim lets_them_sleep(all, wait.calls, margin, from)
   claim serves_in_order(all, wait.calls, from)
   claim start_when_free(wait.calls, all, from)
-
-  spec made = wait.steps.size
-  prove every at in 0..made {
-    identical(all[at], wait.steps[at]) and is_kept_waiting_past(all[at].start, wait.calls, from)
-  }
-
-  prove every at in 0..made {
-    schedule.is_prompt(all[at], schedule.free_at(all, at, from), wait.calls)
-  }
-
-  prove every at in made..all.size {
-    is_put_off(rest, at - made, wait.calls) and is_put_off(all, at, wait.calls)
-  }
 }

@@ -247,16 +247,6 @@ pub spec fn is_no_later(first: Job, second: Job) -> Bool {
   first.due <= second.due and first.needed_by <= second.needed_by
 }
 
-// A passenger's deadlines are in the order of their chores.
-pub proof fn deadlines_are_in_order(night: Night, jobs: [Job]) {
-  require every job in jobs { is_timely(night, job) }
-  claim every first in jobs {
-    every second in jobs {
-      not comes_before(first, second) or is_no_later(first, second)
-    }
-  }
-}
-
 pub fn outstanding(night: Night) -> List<Job> {
   // All that's owed is listed once, and nothing else is listed.
   claim every berth: Berth {

@@ -81,8 +81,6 @@ fn minutes_to_knock(note: [Job], at: Int) -> Int {
 
   var spent = Chore.knock.minutes
   for done in 0..at {
-    invariant spent == knocked_after(note, done)
-
     spent += minutes_to_walk(note[done].berth.door, note[done + 1].berth.door) + Chore.knock.minutes
   }
 

@@ -56,7 +56,6 @@ pub fn arrange_with_calls(
   prove every job in rest { owed.has(job) }
   prove wait.steps.map(step => step.job) + queue[wait.steps.size..].map(step => step.job)
     == queue.map(step => step.job)
-  prove is_permutation(wait.steps.map(step => step.job) + rest, owed)
   afterward = arrange(rest, wait.calls, margin, wait.until, queue: queue)
   spec all = wait.steps + afterward
   proof wait_is_workable(wait, queue, afterward, all, from)
@@ -76,7 +75,6 @@ fn queue_up(vital: [Job], calls: [Call], margin: Margin, from: Minute) -> List<S
   if not needs_a_queue(around_calls, calls) { return around_calls }
   by_door = arrange(vital, [], margin, from)
   by_deadline = by_door.sorted_by(step => (step.job.due, Int(step.job.chore)))
-  proof permutation_map(by_deadline, by_door, step => step.job)
   prove every step in by_deadline { vital.has(step.job) }
   first = urgency.giving_way(around_calls, from)
   second = urgency.giving_way(by_door, from)

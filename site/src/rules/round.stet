@@ -230,9 +230,6 @@ fn lay_out(night: Night, now: Minute, as_of: Minute) -> (Shares, List<Step>, Lis
   shares = sharing.share_out(night, now, max(as_of, now - minutes_to_get_back))
   from = max(as_of, night.duty.rests_until else as_of)
   punctual = calls_left(night, from)
-
-  // Each passenger's jobs can be put in order because their deadlines are.
-  proof jobs.deadlines_are_in_order(night, shares.in_round)
   (steps, calls) = ordering.arrange_with_calls(shares.in_round, punctual, night.duty.margin, from)
   proof retiming_leaves_nobody_out(night, calls, punctual)
   (shares, steps, calls)

@@ -132,11 +132,6 @@ spec fn lost_before(minute: Int, calls: [Call]) -> Int {
   calls.sum(call => max(0, min(10, minute - (call.start - 5))))
 }
 
-proof fn lost_time_grows(first: Int, last: Int, calls: [Call]) {
-  require first <= last
-  claim lost_before(first, calls) <= lost_before(last, calls)
-}
-
 proof fn blocked_time_is_lost(job: Job, first: Int, last: Int, calls: [Call]) {
   require first <= last + 1, is_blocked(job, first, last, calls)
   claim lost_before(last + 1, calls) - lost_before(first, calls) >= last + 1 - first
@@ -150,10 +145,7 @@ pub proof fn busy_run_is_over(steps: [Step], at: Int, calls: [Call], from: Minut
   claim over_at(steps[at]) <= from + 6 * (at + 1) + lost_before(steps[at].start, calls)
 
   blocked_time_is_lost(steps[at].job, free_at(steps, at, from), steps[at].start - 1, calls)
-  if at > 0 {
-    busy_run_is_over(steps, at - 1, calls, from)
-    lost_time_grows(steps[at - 1].start, free_at(steps, at, from), calls)
-  }
+  if at > 0 { busy_run_is_over(steps, at - 1, calls, from) }
 }
 
 // A step is brought forward only by the time that the steps and the calls after it take.
@@ -171,20 +163,11 @@ pub proof fn is_near_its_aim(steps: [Step], at: Int, calls: [Call], aim: Minute)
     >= aim - longest_run(steps.size - at - 1, calls) + lost_before(steps[at].start + 1, calls)
   decreases steps.size - at
 
-  step = steps[at]
-  spec last = max(step.start, last_chance(steps, at))
-  if is_blocked(step.job, step.start + 1, last, calls) {
-    blocked_time_is_lost(step.job, step.start + 1, last, calls)
-  }
-
   if at + 1 < steps.size {
-    next = steps[at + 1]
+    (step, next) = (steps[at], steps[at + 1])
     is_near_its_aim(steps, at + 1, calls, aim)
-    lost_time_grows(last + 1, next.start + 1, calls)
     if is_prompt(next, ready_for(step, next), calls) {
-      lost_time_grows(step.start + 1, ready_for(step, next), calls)
       blocked_time_is_lost(next.job, ready_for(step, next), next.start - 1, calls)
-      lost_time_grows(next.start, next.start + 1, calls)
     }
   }
 }
@@ -251,10 +234,7 @@ pub fn no_sooner_than(start: Minute, step: Step, calls: [Call]) -> Step {
   claim fits(step.job, result.start, calls) and is_prompt(result, start, calls)
 
   var moved = Step { ..step, start }
-  for at, call in calls {
-    invariant moved.job == step.job and moved.aim == step.aim and is_prompt(moved, start, calls)
-    invariant every done in 0..at { is_clear_of(step.job, moved.start, calls[done]) }
-
+  for call in calls {
     if moved.overlaps(call) { moved.start = moved.soonest_after(call) }
   }
 
@@ -268,11 +248,7 @@ fn no_later_than(start: Minute, step: Step, calls: [Call]) -> Step {
   claim fits(step.job, result.start, calls) and is_blocked(step.job, result.start + 1, start, calls)
 
   var moved = Step { ..step, start }
-  for at, call in reverse calls {
-    invariant moved.job == step.job and moved.aim == step.aim and moved.start <= start
-    invariant is_blocked(step.job, moved.start + 1, start, calls)
-    invariant every done in at..calls.size { is_clear_of(step.job, moved.start, calls[done]) }
-
+  for call in reverse calls {
     if moved.overlaps(call) { moved.start -= moved.back_for(call) - call.start }
   }
 
