@@ -2,6 +2,7 @@
 import json { Json }
 import ./calls { Call }
 import ./clock { Minute }
+import ./jobs { Job }
 import ./night { Night }
 import ./passenger { Berth, Chore, Door }
 import ./schedule { Step }
@@ -14,6 +15,8 @@ pub type Deed is Json = chore(Chore) | seeing_off
 
 // One line of an errand.
 pub data Task is Json { berth: Berth, deed: Deed }
+
+pub fn Task.new(job: Job) -> Task { Task { berth: job.berth, deed: :chore(job.chore) } }
 
 pub fn Task.is_ticked(self, night: Night) -> Bool {
   passenger = night.passengers.get(@berth) else return false
@@ -62,8 +65,7 @@ pub fn Errand.spot(self) -> Spot {
 
 pub fn Errand.tasks(self) -> List<Task> {
   match self {
-    :visit(visit) =>
-      visit.steps.map(step => Task { berth: step.job.berth, deed: :chore(step.job.chore) })
+    :visit(visit) => visit.steps.map(step => Task(step.job))
     :call(call) => call.berths.map(berth => Task { berth, deed: :seeing_off })
   }
 }

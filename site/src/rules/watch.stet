@@ -4,12 +4,14 @@ import json { Json }
 import ./agenda
 import ./clock { Minute }
 import ./errands { Errand, Spot, Task }
-import ./jobs
+import ./jobs { Job }
 import ./night { Night }
 import ./round
 
-// A visit that's further off than this was more likely ticked by mistake than made.
-pub const suspiciously_early = 10
+// She may set out this long before an errand is due, and two rules follow from that. Done asks
+// about an errand that's any further off, which was more likely ticked by mistake than made. And
+// the watch remembers one that's this near, since she may have begun it.
+pub const longest_head_start = 10
 
 // An errand that was next at `seen_at`, without the times that a change could move. If it wasn't
 // due yet, it counts only until it would have been over.
@@ -63,50 +65,78 @@ fn unchanged_since(night: Night, now: Minute) -> Minute {
   min(max(night.watch.since, agenda.done(night).first()?.at else 0), now)
 }
 
-// Goes through what has been next since the night last changed, with the minutes at which it was,
-// until `is_wanted` accepts one.
-fn replay(night: Night, now: Minute, is_wanted: fn(Errand, Minute) -> Bool) -> Errand? {
-  var minute = unchanged_since(night, now)
+// Goes through what has been next since the night last changed. Each step plans a whole round, so
+// they're taken one at a time, and only while they're needed.
+type Replay { minute: Minute, last_minute: Minute, divided_at: Minute }
+
+fn Replay.new(night: Night, now: Minute) -> Replay {
+  minute = unchanged_since(night, now)
 
   // A call or the divide can change what's next back and forth, so this looks at each minute until
   // the train is past its last stop and her rest is over, after which the order is settled.
   last_stop = night.timetable.stops.last()?.expected(night.delay) else minute
   settled_at = max(minute, max(last_stop, night.duty.rests_until else minute) + 1)
   divided_at = night.timetable.divide().map(stop => stop.expected(night.delay) + 1) else now
-  while minute <= min(now, settled_at) {
-    earlier = try round.errands_as_of(night, now, minute).first()
-    if is_wanted(earlier, minute) { return earlier }
+  Replay { minute, last_minute: min(now, settled_at), divided_at }
+}
 
-    // Until an errand is due, only the divide can change it.
-    minute =
-      max(minute + 1, min(earlier.start(), if minute < divided_at { divided_at } else { now }))
+// Returns an errand, and a minute at which it was next.
+fn Replay.step(edit self, night: Night, now: Minute) -> (Errand, Minute)? {
+  minute = @minute
+  if minute > @last_minute { return none }
+  errand = try round.errands_as_of(night, now, minute).first()
+
+  // Until an errand is due, only the divide can change it.
+  @minute =
+    max(minute + 1, min(errand.start(), if minute < @divided_at { @divided_at } else { now }))
+  (errand, minute)
+}
+
+// Why an errand is no longer the next.
+pub type Cause = train_divided | round_changed | time_ran_short
+
+pub data Overtaken { errand: Sighting, cause: Cause }
+
+// The errand that she may have been making, if `next` has taken its place.
+pub fn overtaken(night: Night, left_undone: [Job], next: Errand, now: Minute) -> Overtaken? {
+  var found = before_last_change(night, next, now) else try since_last_change(night, next, now)
+  if left_undone.any(job => found.errand.tasks.has(Task(job))) { found.cause = :train_divided }
+  found
+}
+
+fn before_last_change(night: Night, next: Errand, now: Minute) -> Overtaken? {
+  errand = try night.watch.sightings.first_where(
+    it => it.may_be_under_way(night, now) and not it.covers(next)
+  )
+
+  Overtaken { errand, cause: :round_changed }
+}
+
+fn since_last_change(night: Night, next: Errand, now: Minute) -> Overtaken? {
+  var replay = Replay(night, now)
+  while replay.step(night, now) is some((earlier, _)) {
+    errand = Sighting(earlier)
+    if not errand.covers(next) { return Overtaken { errand, cause: :time_ran_short } }
   }
 
   none
 }
 
-// The errand that she may have been making, if `next` has taken its place.
-pub fn overtaken(night: Night, next: Errand, now: Minute) -> Sighting? {
-  night.watch.sightings.first_where(it => it.may_be_under_way(night, now) and not it.covers(next))
-    else Sighting(try replay(night, now, (earlier, _) => not Sighting(earlier).covers(next)))
-}
-
 // The watch to keep through a change that's made now.
 pub fn caught_up(night: Night, now: Minute) -> Watch {
   var sightings = night.watch.sightings.filter(it => it.may_be_under_way(night, now))
-  _ = replay(night, now, (errand, minute) => {
+  var replay = Replay(night, now)
+  while replay.step(night, now) is some((errand, minute)) {
     if errand.start() <= minute {
       sightings.retain(it => it.tasks != errand.tasks())
       sightings.push(Sighting { ..Sighting(errand), seen_at: minute })
     }
-
-    false
-  })
+  }
 
   // She may have set out a little early, unless it has only just come up.
   if unchanged_since(night, now) < now
       and round.plan(night, now).errands().first() is some(next)
-      and now < next.start() <= now + suspiciously_early {
+      and now < next.start() <= now + longest_head_start {
     sightings.push(Sighting { ..Sighting(next), seen_at: now, counts_until: next.end() })
   }
 

@@ -3,6 +3,10 @@ import ./night { Margin }
 import ./routes { chur, chur_route, davos }
 import ./timetable { Car }
 
+fn overtaken_at(night: Night, next: Errand, now: Minute) -> Overtaken? {
+  overtaken(night, round.plan(night, now).left_undone, next, now)
+}
+
 type Hold = Int where 0 <= it <= 20
 
 // The model is someone who watches the page from each tick until the next. Ten minutes after the
@@ -36,7 +40,7 @@ test "a visit is doubted just when it has a job that wasn't next all the while" 
       :call(call) => shown is :call(other) and other.stop == call.stop
     })
 
-    expect (overtaken(night, next, now) is none) == was_next
+    expect (overtaken_at(night, next, now) is none) == was_next
     next.tick_off(edit night, now)
   }
 }
@@ -54,7 +58,7 @@ test "a visit is doubted if the divide has given it back its place" {
   expect first_errand(night, at("07:30"))?.door() == berth(:front, 2).door
   next = first_errand(night, at("07:31")) else panic("no visit is left")
   expect next.door() == berth(:front, 1).door
-  expect overtaken(night, next, at("07:31"))?.spot == :compartment(berth(:front, 2).door)
+  expect overtaken_at(night, next, at("07:31"))?.errand.spot == :compartment(berth(:front, 2).door)
 }
 
 // Bo's knock is first until 07:30 and again from 07:35, but in between she's sent for the bedding.
@@ -71,5 +75,5 @@ test "a knock is doubted if another visit was next just after the divide" {
   expect first_errand(night, at("07:31"))?.door() == berth(:front, 1).door
   next = first_errand(night, at("07:35")) else panic("no visit is left")
   expect next.door() == berth(:front, 2).door
-  expect overtaken(night, next, at("07:35"))?.spot == :compartment(berth(:front, 1).door)
+  expect overtaken_at(night, next, at("07:35"))?.errand.spot == :compartment(berth(:front, 1).door)
 }

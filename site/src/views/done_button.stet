@@ -6,9 +6,9 @@ import widgets/toasts
 import ../desk
 import ../rules/calls { Call }
 import ../rules/clock
-import ../rules/errands { Errand, Task }
+import ../rules/errands { Errand }
 import ../rules/passenger { Berth }
-import ../rules/watch { Sighting, suspiciously_early }
+import ../rules/watch { Cause, Overtaken, Sighting, longest_head_start }
 import ../words
 
 data Doubt { question: Text, detail: Text }
@@ -37,19 +37,20 @@ fn doubt_about_leaving(call: Call) -> Doubt? {
   }
 }
 
-// The errand that this one has taken the place of, if there's one, and why.
-fn replaced_by(errand: Errand, pressed: Sighting?) -> (Sighting, Text)? {
-  if pressed is some(shown) and not shown.covers(errand) { return (shown, "The round has changed") }
-  if desk.coming_errands.first() != errand { return none }
-  earlier = try watch.overtaken(desk.night, errand, desk.now)
-  is_out_of_reach = desk.plan.left_undone.any(job => earlier.tasks.has(Task {
-    berth: job.berth,
-    deed: :chore(job.chore),
-  }))
+// The errand that this one has taken the place of, if there's one.
+fn overtaken_by(errand: Errand, pressed: Sighting?) -> Overtaken? {
+  if pressed is some(shown) and not shown.covers(errand) {
+    return Overtaken { errand: shown, cause: :round_changed }
+  }
 
-  if is_out_of_reach { return (earlier, "The train has divided") }
-  if desk.night.watch.sightings.has(earlier) { return (earlier, "The round has changed") }
-  (earlier, "Time ran short")
+  if desk.coming_errands.first() != errand { return none }
+  watch.overtaken(desk.night, desk.plan.left_undone, errand, desk.now)
+}
+
+table explain(cause: Cause) -> Str {
+  :train_divided  => "The train has divided"
+  :round_changed  => "The round has changed"
+  :time_ran_short => "Time ran short"
 }
 
 // Why this tick may not be what she meant, if there's a reason.
@@ -57,14 +58,14 @@ fn doubt_about(errand: Errand, pressed: Sighting?) -> Doubt? {
   if errand is :call(call) and doubt_about_leaving(call) is some(doubt) { return doubt }
   night = desk.night
   place = words.place_of(night.duty, errand.spot())
-  if errand.start() - desk.now > suspiciously_early {
+  if errand.start() - desk.now > longest_head_start {
     return Doubt {
       question: "Have you already been to {place}?",
       detail: "That {words.kind_of(errand.spot())} isn't due until {clock.show(errand.start())}. Once it's ticked off, it won't come up again.",
     }
   }
 
-  (earlier, cause) = try replaced_by(errand, pressed)
+  Overtaken { errand: earlier, cause } = try overtaken_by(errand, pressed)
   work = match errand {
     :visit(visit) =>
       visit.steps.map(step => "{words.chore(step.job.chore)} {name_at(step.job.berth)}.")
@@ -73,7 +74,7 @@ fn doubt_about(errand: Errand, pressed: Sighting?) -> Doubt? {
 
   Doubt {
     question: "Is this what you did at {place}?",
-    detail: "{work.join(" ")} {cause}, so this has taken the place of the {words.kind_of(earlier.spot)} that was next, at {words.place_of(night.duty, earlier.spot)}.",
+    detail: "{work.join(" ")} {explain(cause)}, so this has taken the place of the {words.kind_of(earlier.spot)} that was next, at {words.place_of(night.duty, earlier.spot)}.",
   }
 }
 
