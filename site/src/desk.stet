@@ -7,7 +7,7 @@ import ./rules/errands { Errand }
 import ./rules/night { Night, Refusal }
 import ./rules/note
 import ./rules/round
-import ./rules/watch
+import ./rules/watch { Watch }
 import ./sample
 import ./wall_clock
 import ./words
@@ -18,6 +18,10 @@ pub data Saved is Json {
   practice_clock: Minute,
   own: Night? = none,
   shows_own: Bool = false,
+}
+
+fn Saved.night(self, is_practice: Bool) -> edit Night? {
+  if is_practice { @practice } else { @own }
 }
 
 // A state to go back to, the name of the change that led to it, and whether the train had divided
@@ -65,24 +69,39 @@ fn first_visit() -> Saved {
   Saved { practice: sample.sample_night(), practice_clock: sample.starts_at }
 }
 
-// A change can put another errand in the next one's place, so this first notes what has been next.
-pub fn change<E>(name: Str, make_change: pure fn(edit Night) fails E | Refusal) fails E | Refusal {
+// The two safeguards, for when `after` is to take the place of `before`, by a change or by Undo.
+// It's refused if her colleague's note can't follow it. And since it can put another errand in the
+// next one's place, Done's watch keeps what has been next. `shift` is what a minute gains if
+// `after` has another date.
+fn safeguard(
+  before: Night,
+  edit after: Night,
+  now: Minute,
+  checks_note: Bool = true,
+  shift: Int = 0,
+) {
+  if checks_note { note.check_change(before, after, now) }
+  after.watch.add(watch.caught_up(before, now).shifted(shift))
+}
+
+// This is how a view changes the night that's showing.
+pub fn change_with_safeguards<E>(name: Str, make_change: pure fn(edit Night) fails E | Refusal)
+    fails E | Refusal {
   changed_at = @now
-  change_night(name, night => {
-    night.watch = watch.caught_up(night, changed_at)
+  change_without_safeguards(name, night => {
     before = copy night
     make_change(edit night)
-    note.check_change(before, night, changed_at)
+    night.watch = Watch { since: changed_at }
+    safeguard(before, edit night, changed_at)
   })
 }
 
-// Every change to the night goes through here, so that it's saved and can be undone. A new
-// timetable or date can put the train back before its divide, just as a new delay can. The
+// A new timetable or date can put the train back before its divide, just as a new delay can. The
 // practice clock takes no notice of the date.
-fn change_night<E>(name: Str, make_change: pure fn(edit Night) fails E) fails E {
+fn change_without_safeguards<E>(name: Str, make_change: pure fn(edit Night) fails E) fails E {
   changes_own = not @is_practice
   local = wall_clock.local
-  change_saved(name, saved => {
+  save_as_undo_step(name, saved => {
     if changes_own and edit saved.own is some(own) {
       evening = own.duty.evening
       make_change(edit own)
@@ -95,12 +114,7 @@ fn change_night<E>(name: Str, make_change: pure fn(edit Night) fails E) fails E 
   })
 }
 
-// A dialog can stay open while another tab changes what it's about, so its change begins with this.
-pub fn check_unchanged<T: Equal>(when_opened: T, latest: T) {
-  if latest != when_opened { fail Refusal.changed_meanwhile }
-}
-
-fn change_saved<E>(name: Str, make_change: pure fn(edit Saved) fails E) fails E {
+fn save_as_undo_step<E>(name: Str, make_change: pure fn(edit Saved) fails E) fails E {
   before = Version {
     saved: @store.value,
     change: @last_change,
@@ -117,21 +131,17 @@ pub fn undo_last_change() {
   var shorter = @history
   if not shorter.undo(edit version) { return }
 
-  // The note was handed over with every change that she had made until then.
-  if not @is_practice and not version.had_divided and version.saved.own is some(own) {
-    note.check_change(@night, own, @now)
+  // If the practice clock goes back too, she has seen nothing since and handed nothing over.
+  winds_clock_back = @is_practice and version.saved.practice_clock != @now
+  if not winds_clock_back and edit version.saved.night(@is_practice) is some(restored) {
+    shift = if @is_practice { 0 } else { clock.recount(@night.duty.evening, restored.duty.evening) }
+
+    // The note was handed over with every change that she had made before the divide, and only
+    // those.
+    safeguard(@night, edit restored, @now, checks_note: not version.had_divided, shift: shift)
   }
 
   @history = shorter
-
-  // She has still seen what was next since then, unless the practice clock goes back too.
-  seen = watch.caught_up(@night, @now)
-  if not @is_practice and edit version.saved.own is some(own) {
-    own.watch.add(seen.shifted(clock.recount(@night.duty.evening, own.duty.evening)))
-  } else if @is_practice and version.saved.practice_clock == @now {
-    version.saved.practice.watch.add(seen)
-  }
-
   @store.set(version.saved)
   @last_change = version.change
 }
@@ -142,20 +152,27 @@ fn forget_history() {
   @last_change = ""
 }
 
+// A dialog can stay open while another tab changes what it's about, so its change begins with this.
+pub fn check_unchanged<T: Equal>(when_opened: T, latest: T) {
+  if latest != when_opened { fail Refusal.changed_meanwhile }
+}
+
 pub fn finish(errand: Errand) {
   done_at = @now
   place = words.place_of(@night.duty, errand.spot())
   name = if errand is :call(_) { "the seeing off at {place}" } else { "the visit to {place}" }
+
+  // Ticking off the next errand ends the watch, and leaves the note as it is.
   if @coming_errands.first()?.tasks() == errand.tasks() {
-    change_night(name, it => watch.finish_next(edit it, errand, done_at))
+    change_without_safeguards(name, it => watch.finish_next(edit it, errand, done_at))
   } else {
-    change(name, it => errand.tick_off(edit it, done_at))
+    change_with_safeguards(name, it => errand.tick_off(edit it, done_at))
   }
 }
 
 pub fn begin_own_night(when_opened: Night?, own: Night) {
   forget_history()
-  change_saved("starting a new night", saved => {
+  save_as_undo_step("starting a new night", saved => {
     check_unchanged(when_opened, saved.own)
     (saved.own, saved.shows_own) = (own, true)
   })
@@ -168,7 +185,7 @@ pub fn show_own_night(shows_own: Bool) {
 }
 
 pub fn set_practice_clock(minute: Minute) {
-  change_saved("moving the clock on", saved => saved.practice_clock = minute)
+  save_as_undo_step("moving the clock on", saved => saved.practice_clock = minute)
 }
 
 // Plays a moment of the practice night, in which the errand that's due is run, if there's one. It
@@ -182,7 +199,7 @@ pub fn play_a_moment() {
 }
 
 pub fn restart_practice() {
-  change_saved("starting over", saved => {
+  save_as_undo_step("starting over", saved => {
     saved.practice = sample.sample_night()
     saved.practice_clock = sample.starts_at
   })

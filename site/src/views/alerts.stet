@@ -22,7 +22,10 @@ pub view Alerts() {
 }
 
 fn end_rest_at(minute: Minute) {
-  desk.change("the shorter rest", night => night.duty.rests_until = TimetableMinute.of(minute))
+  desk.change_with_safeguards(
+    "the shorter rest",
+    night => night.duty.rests_until = TimetableMinute.of(minute),
+  )
 }
 
 view Conflicts() {
@@ -74,7 +77,10 @@ fn amount(minutes: Int) -> Text {
 }
 
 fn give_berth(from: Berth, to: Berth, booking: Booking) {
-  desk.change("the new berth for {booking.name}", night => night.amend(from, to, booking))
+  desk.change_with_safeguards(
+    "the new berth for {booking.name}",
+    night => night.amend(from, to, booking),
+  )
 }
 
 view WrongCar(berth: Berth) {

@@ -7,7 +7,10 @@ import ../words
 
 fn tick(bed: Bed) {
   now = desk.now
-  desk.change("the bedding for {bed.name}", night => night.tick(bed.berth, :bedding, now))
+  desk.change_with_safeguards(
+    "the bedding for {bed.name}",
+    night => night.tick(bed.berth, :bedding, now),
+  )
 }
 
 pub view BedsToStrip() {

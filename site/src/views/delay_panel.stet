@@ -34,7 +34,10 @@ action report(minutes: Lateness) {
     }
   }
 
-  desk.change("the delay of {minutes} min", night => night.report_delay(minutes, now))
+  desk.change_with_safeguards(
+    "the delay of {minutes} min",
+    night => night.report_delay(minutes, now),
+  )
 }
 
 fn nudge(minutes: Int) {

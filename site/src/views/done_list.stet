@@ -7,7 +7,7 @@ import ../rules/errands { Deed }
 import ../words
 
 fn put_back(done: Done) {
-  desk.change("putting {done.name} back in the round", night => match done.deed {
+  desk.change_with_safeguards("putting {done.name} back in the round", night => match done.deed {
     :chore(chore) => night.untick(done.berth, chore)
     :seeing_off => night.put_back_aboard(done.berth)
   }) catch refusal {

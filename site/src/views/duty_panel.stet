@@ -8,7 +8,7 @@ import ../words
 import ./duty_form { DutyForm }
 
 fn set_duty(when_opened: Duty, duty: Duty) {
-  desk.change("the train's details", night => {
+  desk.change_with_safeguards("the train's details", night => {
     desk.check_unchanged(when_opened, night.duty)
     night.duty = duty
   }) catch refusal {

@@ -6,7 +6,10 @@ import ../words
 
 fn tick(job: Job, name: Str) {
   now = desk.now
-  desk.change("the {job.chore.name} for {name}", night => night.tick(job.berth, job.chore, now))
+  desk.change_with_safeguards(
+    "the {job.chore.name} for {name}",
+    night => night.tick(job.berth, job.chore, now),
+  )
 }
 
 pub view LeftUndone() {

@@ -68,7 +68,7 @@ fn apply_box(edit night: Night, berth: Berth, chore: Chore, was: Bool, is_now: B
 
 fn save(berth: Berth, booked: Booking?, first: Draft, last: Draft) {
   (booking, to, now) = (last.booking(), all_berths[last.place], desk.now)
-  desk.change("the entry for {booking.name}", night => {
+  desk.change_with_safeguards("the entry for {booking.name}", night => {
     if booked is none {
       night.board(to, booking)
     } else {
@@ -82,7 +82,7 @@ fn save(berth: Berth, booked: Booking?, first: Draft, last: Draft) {
 }
 
 fn remove(berth: Berth, booked: Booking) {
-  desk.change("removing {booked.name}", night => {
+  desk.change_with_safeguards("removing {booked.name}", night => {
     desk.check_unchanged(some(booked), night.passengers.get(berth)?.booking)
     night.remove_passenger(berth)
   })

@@ -37,7 +37,7 @@ fn Draft.stop(self, id: Int) -> Stop {
 
 // Returns what's wrong, if the stop can't be saved.
 fn save(existing: Stop?, draft: Draft) -> Text? {
-  desk.change("the entry for {draft.name.trim()}", night => {
+  desk.change_with_safeguards("the entry for {draft.name.trim()}", night => {
     if existing is some(stop) {
       desk.check_unchanged(existing, night.timetable.stop(stop.id))
     }
@@ -57,7 +57,7 @@ fn save(existing: Stop?, draft: Draft) -> Text? {
 // Returns what's wrong, if the stop can't be removed.
 fn remove(stop: Stop) -> Text? {
   before = copy desk.night.timetable
-  desk.change("removing {stop.name}", night => {
+  desk.change_with_safeguards("removing {stop.name}", night => {
     desk.check_unchanged(some(stop), night.timetable.stop(stop.id))
     night.remove_stop(stop.id)
   }) catch error {
