@@ -14,13 +14,13 @@ import ./views/chime { ChimeButton }
 import ./views/delay_panel
 import ./views/done_button
 import ./views/done_list
+import ./views/feedback
 import ./views/night_switch { NightSwitch }
 import ./views/passenger_form
 import ./views/practice_bar { PracticeBar }
 import ./views/round_screen { RoundScreen }
 import ./views/scene { Scene }
 import ./views/timetable_screen { TimetableScreen }
-import ./words
 
 // A night train spends hours without a signal, so the page has to open without one.
 const config = site.Config { base: "./", offline: site.Offline { files: ["moon.svg"] } }
@@ -80,7 +80,7 @@ view UndoButton() {
   fn undo() {
     undone = copy desk.last_change
     desk.undo_last_change() catch refusal {
-      toasts.show(words.refusal(refusal), kind: :error)
+      feedback.show_refusal(refusal)
       return
     }
 

@@ -1,10 +1,9 @@
 // Where she reports the delay, and sees how much of it can be trusted at each stop.
-import widgets/dialog
-import widgets/toasts
 import ../desk
 import ../rules/agenda
 import ../rules/clock
 import ../rules/timetable { Lateness, Stop, max_delay }
+import ./feedback
 
 // The question is about this night's divide, as it stands under this delay.
 live subject =
@@ -16,22 +15,16 @@ action report(minutes: Lateness) {
   // The delay counts from when she entered it, however long she takes to answer.
   now = desk.now
   if desk.night.would_undo_divide(minutes, now) {
-    asked_about = copy @subject
     station = desk.night.timetable.divide()?.name else panic("the train has no divide")
-    is_sure = await dialog.confirm(
+    is_sure = await feedback.confirm_unchanged(
       "Has the train really not left {station}?",
       detail: "A delay of {minutes} min puts it back before the divide, so you could be sent to the other car again.",
       accept: "It hasn't left",
+      subject: () => @subject,
+      if_changed: "The night changed while you were asked, so the delay wasn't entered.",
     )
 
     if not is_sure { return }
-    desk.check_unchanged(asked_about, @subject) catch _ {
-      toasts.show(
-        "The night changed while you were asked, so the delay wasn't entered.",
-        kind: :error,
-      )
-      return
-    }
   }
 
   desk.change_with_safeguards(

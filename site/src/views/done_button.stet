@@ -1,8 +1,6 @@
 // The buttons that tick off a visit, a call or one passenger in it. A wrong tick leaves someone
 // asleep, so they're careful.
 import locale
-import widgets/dialog
-import widgets/toasts
 import ../desk
 import ../rules/calls { Call }
 import ../rules/clock
@@ -10,6 +8,7 @@ import ../rules/errands { Errand }
 import ../rules/passenger { Berth }
 import ../rules/watch { Cause, Overtaken, Sighting, longest_head_start }
 import ../words
+import ./feedback
 
 data Doubt { question: Text, detail: Text }
 
@@ -81,20 +80,19 @@ fn doubt_about(errand: Errand, pressed: Sighting?) -> Doubt? {
 // Returns false if nothing was ticked off.
 fn tick_off(errand: Errand, maybe_doubt: Doubt?) -> Bool {
   if maybe_doubt is some(doubt) {
-    asked_about = (desk.is_practice, desk.night)
-    is_sure = await dialog.confirm(doubt.question, detail: doubt.detail, accept: "Yes, it's done")
+    is_sure = await feedback.confirm_unchanged(
+      doubt.question,
+      detail: doubt.detail,
+      accept: "Yes, it's done",
+      subject: () => (desk.is_practice, desk.night),
+      if_changed: "The round changed while you were asked, so nothing was ticked off.",
+    )
+
     if not is_sure { return false }
-    desk.check_unchanged(asked_about, (desk.is_practice, desk.night)) catch _ {
-      toasts.show(
-        "The round changed while you were asked, so nothing was ticked off.",
-        kind: :error,
-      )
-      return false
-    }
   }
 
   desk.finish(errand) catch refusal {
-    toasts.show(words.refusal(refusal), kind: :error)
+    feedback.show_refusal(refusal)
     return false
   }
 

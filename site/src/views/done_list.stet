@@ -1,17 +1,17 @@
 // What has been ticked off, each with a way to put it back in the round.
-import widgets/toasts
 import ../desk
 import ../rules/agenda { Done }
 import ../rules/clock
 import ../rules/errands { Deed }
 import ../words
+import ./feedback
 
 fn put_back(done: Done) {
   desk.change_with_safeguards("putting {done.name} back in the round", night => match done.deed {
     :chore(chore) => night.untick(done.berth, chore)
     :seeing_off => night.put_back_aboard(done.berth)
   }) catch refusal {
-    toasts.show(words.refusal(refusal), kind: :error)
+    feedback.show_refusal(refusal)
   }
 }
 

@@ -6,6 +6,7 @@ import ../rules/clock
 import ../rules/night { Duty, Margin }
 import ../rules/timetable { Car, Name }
 import ../words { Unfinished }
+import ./feedback { FormProblem }
 
 data Draft {
   train: Text,
@@ -96,7 +97,7 @@ pub view DutyForm(title: Str, duty: Duty, on.save: Duty, on.close, children: vie
       <h2>{title}</h2>
       <DutyFields draft={edit @draft}/>
       children()
-      if @problem is some(advice) { <p class="alert danger" role="alert">{advice}</p> }
+      <FormProblem problem={@problem}/>
       <footer>
         <button type="button" on.click={on.close()}>"Cancel"</button>
         <button class="primary">"Save"</button>

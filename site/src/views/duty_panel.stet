@@ -1,18 +1,18 @@
 // The train and how she works it, in a few sentences.
 import locale
-import widgets/toasts
 import ../desk
 import ../rules/clock
 import ../rules/night { Duty, Night }
 import ../words
 import ./duty_form { DutyForm }
+import ./feedback
 
 fn set_duty(when_opened: Duty, duty: Duty) {
   desk.change_with_safeguards("the train's details", night => {
     desk.check_unchanged(when_opened, night.duty)
     night.duty = duty
   }) catch refusal {
-    toasts.show(words.refusal(refusal), kind: :error)
+    feedback.show_refusal(refusal)
   }
 }
 

@@ -1,2 +1,2 @@
-p { margin: 0; }
+p, .problem { margin: 0; }
 .own { border: 1px solid var(--lamp); background: none; color: var(--lamp); }

@@ -6,6 +6,7 @@ import ../rules/night { Duty, Night }
 import ../screens
 import ../wall_clock
 import ./duty_form { DutyForm }
+import ./feedback { FormProblem }
 
 pub view NightSwitch() {
   var is_beginning = false
@@ -29,7 +30,7 @@ pub view NightSwitch() {
 view NewNightForm(on.close) {
   var when_opened = desk.own_night
   var keeps_timetable = true
-  var is_refused = false
+  var problem: Text? = none
 
   live evening = clock.nearest_evening(wall_clock.local)
   live usual = desk.own_night?.duty else Duty { train: "Night train", evening: @evening }
@@ -42,7 +43,8 @@ view NewNightForm(on.close) {
     }
 
     desk.begin_own_night(@when_opened, own) catch _ {
-      @is_refused = true
+      @problem =
+        "Another tab has set up or changed your night since you opened this, so nothing was saved."
       return
     }
 
@@ -57,11 +59,8 @@ view NewNightForm(on.close) {
     on.save={begin(value)}
     on.close={on.close()}
   >
-    if @is_refused {
-      <p class="alert danger" role="alert">
-        "Another tab has set up or changed your night since you opened this, so nothing was saved."
-      </p>
-    } else if @when_opened is some(last) {
+    <FormProblem class="problem" problem={@problem}/>
+    if @problem is none and @when_opened is some(last) {
       <label><input type="checkbox" checked={edit @keeps_timetable}/>"Keep the timetable"</label>
       <p class="alert warning">
         "This clears the delay and {last.passengers.size.with_noun("passenger", "passengers")}."

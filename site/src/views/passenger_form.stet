@@ -9,6 +9,7 @@ import ../rules/passenger {
 }
 import ../rules/timetable { Name, Stop }
 import ../words { Unfinished }
+import ./feedback { FormProblem }
 
 const usual_notice = 30
 const all_berths: List<Berth> = berths_in(:front) + berths_in(:rear)
@@ -92,7 +93,7 @@ pub view PassengerForm(berth: Berth, on.close) {
   var booked = desk.night.passengers.get(berth)?.booking
   var first_draft = Draft(berth, desk.night.passengers.get(berth))
   var draft = Draft(berth, desk.night.passengers.get(berth))
-  var problem = ""
+  var problem: Text? = none
 
   fn submit() {
     save(berth, @booked, @first_draft, @draft) catch error {
@@ -128,7 +129,7 @@ pub view PassengerForm(berth: Berth, on.close) {
           }
         </div>
       }
-      if not @problem.is_empty() { <p class="alert danger" role="alert">{@problem}</p> }
+      <FormProblem problem={@problem}/>
       <footer>
         if @booked is some(booked) {
           <button type="button" class="ghost danger remove" on.click={remove_and_close(booked)}>

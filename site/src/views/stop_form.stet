@@ -9,6 +9,7 @@ import ../rules/timetable {
   Car, Name, Problem, Recovery, Stop, Timetable, TooMuchSlack, max_recovery,
 }
 import ../words { Unfinished }
+import ./feedback { FormProblem }
 
 // The recovery starts blank, since a 0 that was left by mistake would let people sleep too long.
 data Draft {
@@ -96,7 +97,7 @@ pub view StopForm(existing: Stop?, on.close) {
     <form on.submit={close_unless(save(existing, @draft))}>
       <h2>{existing?.name else "New stop"}</h2>
       <StopFields draft={edit @draft}/>
-      if @problem is some(advice) { <p class="alert danger" role="alert">{advice}</p> }
+      <FormProblem problem={@problem}/>
       <footer>
         if existing is some(stop) {
           <button type="button" class="ghost danger remove" on.click={close_unless(remove(stop))}>
