@@ -1,17 +1,9 @@
 // The bedding that waits until people have left. It isn't part of the round.
-import icons { Icon }
 import locale
 import ../desk
 import ../rules/agenda { Bed }
 import ../words
-
-fn tick(bed: Bed) {
-  now = desk.now
-  desk.change_with_safeguards(
-    "the bedding for {bed.name}",
-    night => night.tick(bed.berth, :bedding, now),
-  )
-}
+import ./tick_button { TickButton }
 
 pub view BedsToStrip() {
   live beds = agenda.beds_to_strip(desk.night, desk.plan, desk.now)
@@ -40,12 +32,6 @@ view BedLine(bed: Bed) {
       }
     </div>
     if bed.is_ready { <span class="badge success">"Ready"</span> }
-    <button
-      class="ghost icon"
-      aria-label="Done: {words.chore(:bedding)} {bed.name}"
-      on.click={tick(bed)}
-    >
-      <Icon name={icons.check}/>
-    </button>
+    <TickButton berth={bed.berth} chore={:bedding} name={bed.name}/>
   </li>
 }

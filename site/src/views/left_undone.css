@@ -1,2 +1,1 @@
 .list :is(div, small) { overflow: visible; white-space: normal; }
-button { flex: none; width: 2.5rem; height: 2.5rem; border: 1px dashed var(--input); border-radius: 50%; color: var(--muted-foreground); }

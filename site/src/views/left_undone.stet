@@ -1,16 +1,8 @@
 // The trays and bedding that the divide has put out of her reach. They aren't part of the round.
-import icons { Icon }
 import ../desk
 import ../rules/jobs { Job }
 import ../words
-
-fn tick(job: Job, name: Str) {
-  now = desk.now
-  desk.change_with_safeguards(
-    "the {job.chore.name} for {name}",
-    night => night.tick(job.berth, job.chore, now),
-  )
-}
+import ./tick_button { TickButton }
 
 pub view LeftUndone() {
   if desk.plan.left_undone.is_empty() { return }
@@ -32,11 +24,10 @@ pub view LeftUndone() {
 view UndoneJob(job: Job) {
   duty = desk.night.duty
   passenger = desk.night.passengers.get(job.berth) else return
-  what = "{words.chore(job.chore)} {passenger.booking.name}"
 
   <li>
     <div>
-      {what}
+      "{words.chore(job.chore)} {passenger.booking.name}"
       <small>
         {words.moved_to(duty, job, passenger) else words.berth(duty, job.berth)}
         if job.chore == :tray and passenger.booking.breakfast is some(order) {
@@ -44,12 +35,6 @@ view UndoneJob(job: Job) {
         }
       </small>
     </div>
-    <button
-      class="ghost icon"
-      aria-label="Done: {what}"
-      on.click={tick(job, passenger.booking.name)}
-    >
-      <Icon name={icons.check}/>
-    </button>
+    <TickButton berth={job.berth} chore={job.chore} name={passenger.booking.name}/>
   </li>
 }
