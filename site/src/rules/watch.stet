@@ -1,12 +1,12 @@
 // What has been next since she last ticked off the next errand. The plan never knows that she has
 // begun one, so she may be at the door of any of them.
 import json { Json }
-import ./agenda
 import ./clock { Minute }
 import ./errands { Errand, Spot, Task }
 import ./jobs { Job }
 import ./night { Night }
 import ./round
+import ./ticks
 
 // She may set out this long before an errand is due, and two rules follow from that. Done asks
 // about an errand that's any further off, which was more likely ticked by mistake than made. And
@@ -62,7 +62,7 @@ pub fn Watch.add(edit self, other: Watch) {
 }
 
 fn unchanged_since(night: Night, now: Minute) -> Minute {
-  min(max(night.watch.since, agenda.done(night).first()?.at else 0), now)
+  min(max(night.watch.since, ticks.done(night).first()?.at else 0), now)
 }
 
 // Goes through what has been next since the night last changed. Each step plans a whole round, so

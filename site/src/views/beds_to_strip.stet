@@ -1,12 +1,12 @@
 // The bedding that waits until people have left. It isn't part of the round.
 import locale
 import ../desk
-import ../rules/agenda { Bed }
+import ../rules/bedding { Bed }
 import ../words
 import ./tick_button { TickButton }
 
 pub view BedsToStrip() {
-  live beds = agenda.beds_to_strip(desk.night, desk.plan, desk.now)
+  live beds = bedding.beds_to_strip(desk.night, desk.plan, desk.now)
 
   if @beds.is_empty() { return }
   <section class="panel beds" aria-label="Beds to strip">

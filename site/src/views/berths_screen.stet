@@ -1,7 +1,7 @@
 // A plan of each car, where a berth is chosen to fill it or to change it.
 import icons { Icon }
 import ../desk
-import ../rules/agenda
+import ../rules/headcount
 import ../rules/jobs
 import ../rules/night { Night }
 import ../rules/passenger { Berth, Bunk, Door, compartments_a_car }
@@ -60,7 +60,7 @@ view BerthButton(berth: Berth, on.choose) {
   <button
     class="plain berth"
     class.astray={occupant is some(it) and jobs.is_owed(night, berth, it, :move)}
-    data-presence={agenda.presence(night, berth, desk.now)}
+    data-presence={headcount.presence(night, berth, desk.now)}
     aria-label="{words.berth(night.duty, berth)}: {occupant?.booking.name else "free"}"
     on.click={on.choose()}
   >

@@ -3,6 +3,7 @@ import ../desk
 import ../rules/agenda
 import ../rules/clock
 import ../rules/timetable { Lateness, Stop, max_delay }
+import ../rules/wake_ups
 import ./feedback
 
 // The question is about this night's divide, as it stands under this delay.
@@ -59,7 +60,7 @@ pub view DelayControl() {
       </button>
     </div>
     <p class="lie-in" role="status">
-      {lie_in_news(@delay.minutes, agenda.lie_ins(desk.night, desk.now))}
+      {lie_in_news(@delay.minutes, wake_ups.lie_ins(desk.night, desk.now))}
     </p>
     if @delay.minutes > 0 {
       <footer>

@@ -1,8 +1,8 @@
 // What has been ticked off, each with a way to put it back in the round.
 import ../desk
-import ../rules/agenda { Done }
 import ../rules/clock
 import ../rules/errands { Deed }
+import ../rules/ticks { Done }
 import ../words
 import ./feedback
 
@@ -24,7 +24,7 @@ fn names_of(deed: Deed) -> (Text, Text) {
 }
 
 pub view DoneList() {
-  live all_done = agenda.done(desk.night)
+  live all_done = ticks.done(desk.night)
 
   if @all_done.is_empty() { return }
   <details class="panel done-list">

@@ -1,10 +1,10 @@
 // What she still has to make up in the pantry.
 import ../desk
-import ../rules/agenda
+import ../rules/pantry
 import ../rules/passenger { Drink, Meal }
 
 pub view Pantry() {
-  live trays = agenda.trays_left(desk.night, desk.plan)
+  live trays = pantry.trays_left(desk.night, desk.plan)
 
   if @trays.is_empty() { return }
   <section class="panel pantry">

@@ -2,11 +2,11 @@
 import fields
 import extra/data_table
 import ../desk
-import ../rules/agenda
 import ../rules/clock { Minute }
 import ../rules/night { Night }
 import ../rules/passenger { Berth, Passenger }
 import ../rules/round { Round }
+import ../rules/wake_ups
 import ../words
 
 data Row {
@@ -39,10 +39,10 @@ fn Row.new(night: Night, plan: Round, berth: Berth, passenger: Passenger, now: M
     name: passenger.booking.name,
     stop: night.stop_of(passenger).name,
     breakfast: passenger.booking.breakfast.map(order => words.breakfast(order)) else "None",
-    wake_up: agenda.wake_time(night, plan, berth),
+    wake_up: wake_ups.wake_time(night, plan, berth),
     asked: passenger.booking.notice,
     wake_at: passenger.booking.wake_at,
-    gets: agenda.least_notice(night, plan, berth, now).map(minutes => max(0, minutes)),
+    gets: wake_ups.least_notice(night, plan, berth, now).map(minutes => max(0, minutes)),
   }
 }
 

@@ -1,7 +1,7 @@
 // The top of the page: the clock, and the train under a sky that lightens toward morning.
 import ../desk
-import ../rules/agenda
 import ../rules/clock { Minute }
+import ../rules/headcount
 import ./train { Train }
 
 const first_light = 4 * 60 + 30
@@ -44,9 +44,9 @@ pub view Scene() {
 
 view Headcount() {
   <p class="headcount">
-    for presence in [agenda.Presence.asleep, :awake, :gone] {
+    for presence in [headcount.Presence.asleep, :awake, :gone] {
       <span data-presence={presence}>
-        "{agenda.headcount(desk.night, presence, desk.now)} {presence.name}"
+        "{headcount.count(desk.night, presence, desk.now)} {presence.name}"
       </span>
     }
   </p>

@@ -1,6 +1,6 @@
 // The two cars from the side. Each window is a compartment, with a light for each berth in use.
 import ../desk
-import ../rules/agenda
+import ../rules/headcount
 import ../rules/passenger { Berth, Bunk, Door, compartments_a_car }
 import ../rules/timetable { Car }
 
@@ -44,7 +44,7 @@ view SleepingCar(car: Car) {
 }
 
 view CompartmentWindow(door: Door) {
-  live berths = Bunk.all.map(bunk => agenda.presence(desk.night, Berth { door, bunk }, desk.now))
+  live berths = Bunk.all.map(bunk => headcount.presence(desk.night, Berth { door, bunk }, desk.now))
 
   <g
     class="window"
