@@ -1,6 +1,6 @@
 // She changes a passenger when her colleague already has the note.
 import test_tabs { BrowserTab, css, wait }
-import ./page_steps { conflicts, headcount, next_visit, note, open_night, open_own_night_at_seven }
+import ./page_steps { conflicts, headcount, next_errand, note, open_night, open_own_night_at_seven }
 import ./rules/helpers { at, berth, booking }
 import ./rules/night { Night }
 import ./rules/routes { basel_route, bern, zurich }
@@ -72,7 +72,7 @@ test "a time that she has missed can't be cleared" {
   open_form(tab, "2/3 lower: Walter")
   tab.type("Wake at", "")
   expect refusal(tab) == [would_hand_over]
-  expect next_visit(tab) == "Car 2, compartment 3 | 07:45 | Wake Walter"
+  expect next_errand(tab) == "Car 2, compartment 3 | 07:45 | Wake Walter"
   expect conflicts(tab) == ["Walter in 2/3 may not be woken before the train divides at Basel."]
 }
 
@@ -99,7 +99,7 @@ test "before the divide, a time still takes a knock out of the note" {
   open_form(tab, "2/3 lower: Walter")
   tab.type("Wake at", "07:30")
   save(tab)
-  expect next_visit(tab) == "Car 2, compartment 3 | 07:24 | Wake Walter"
+  expect next_errand(tab) == "Car 2, compartment 3 | 07:24 | Wake Walter"
 }
 
 test "a knock that she has ticked can't be put back in the note, by the form or by Put back" {
@@ -122,7 +122,7 @@ test "a berth in her car still takes a knock out of the note, whatever time come
   tab.type("Berth", "1/3 lower")
   tab.type("Wake at", "07:30")
   save(tab)
-  expect next_visit(tab).starts_with("Car 1, compartment 3 | 07:45 | Wake Walter")
+  expect next_errand(tab).starts_with("Car 1, compartment 3 | 07:45 | Wake Walter")
 }
 
 test "someone who's first entered after the divide can go in the note" {
@@ -184,7 +184,7 @@ test "Undo takes back a change made after the divide, but not one that the note 
   save(tab)
   for _ in 0..2 { tab.click("Undo") }
   expect tab.is_visible(would_hand_over) and note(tab) == ["Bedding by 08:10."]
-  expect next_visit(tab) == "Car 2, compartment 3 | 07:45 | Wake Walter"
+  expect next_errand(tab) == "Car 2, compartment 3 | 07:45 | Wake Walter"
 }
 
 test "after the divide, Undo can return a knock to the note that it has only just left" {

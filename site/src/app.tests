@@ -1,5 +1,5 @@
 import test_tabs { css, open_tab, wait }
-import ./page_steps { conflicts, finish_next_visit, next_visit, open_night, small_night }
+import ./page_steps { conflicts, finish_next_errand, next_errand, open_night, small_night }
 import ./rules/helpers { at, berth, booking }
 import ./rules/passenger { berths_in }
 import ./rules/routes { aach, basel_route, chur_route, davos, enge }
@@ -39,9 +39,9 @@ test "the round lists each visit and each stop that matters, in order" {
 test "a finished visit leaves the round, and stays done after a reload" {
   tab = open_night(small_night(), "05:09")
   expect tab.is_visible("Go now")
-  finish_next_visit(tab)
+  finish_next_errand(tab)
   tab.reload()
-  expect next_visit(tab) == "Car 1, compartment 1 | 05:22 | Wake Ann | Tray for Ann"
+  expect next_errand(tab) == "Car 1, compartment 1 | 05:22 | Wake Ann | Tray for Ann"
   expect tab.is_visible("Go quietly, and let Bo sleep on.")
 }
 
@@ -51,7 +51,7 @@ test "when she's behind, someone whose own knock is overdue can still be left to
   night.board(berth(:front, 2, bunk: :upper), booking("Bo", aach, 20))
   night.board(berth(:front, 5), booking("Cy", aach, 30))
   tab = open_night(night, "05:22")
-  expect next_visit(tab) == "Car 1, compartment 2 | 05:22 | Wake Al"
+  expect next_errand(tab) == "Car 1, compartment 2 | 05:22 | Wake Al"
   expect tab.is_visible("Go quietly, and let Bo sleep on.")
   expect tab.texts(css(".visit:has([data-chore=knock]) :is(time, .what)"))
     == ["05:24", "Wake Cy", "05:26", "Wake Bo"]
@@ -66,40 +66,40 @@ test "a double tap ticks off one visit, and not the next as well" {
   tab = open_night(small_night(), "05:14")
   tab.double_click(css(".next button"))
   wait(1s)
-  expect next_visit(tab) == "Car 1, compartment 1 | 05:22 | Wake Ann | Tray for Ann"
+  expect next_errand(tab) == "Car 1, compartment 1 | 05:22 | Wake Ann | Tray for Ann"
 }
 
 test "Undo takes back each visit in turn" {
   tab = open_night(small_night(), "05:14")
   expect tab.is_disabled("Undo")
-  finish_next_visit(tab)
-  finish_next_visit(tab)
+  finish_next_errand(tab)
+  finish_next_errand(tab)
   tab.click("Undo")
   expect tab.is_visible("Undid the visit to 1/1.")
   tab.click("Undo")
-  expect next_visit(tab) == "Car 2, compartment 5 | 05:14 | Wake Cy"
+  expect next_errand(tab) == "Car 2, compartment 5 | 05:14 | Wake Cy"
   expect tab.is_disabled("Undo")
 }
 
 test "one job can be put back, as when a tray wasn't taken" {
   tab = open_night(small_night(), "05:14")
-  finish_next_visit(tab)
+  finish_next_errand(tab)
   tab.click("Next visit")
-  finish_next_visit(tab)
+  finish_next_errand(tab)
   tab.click("Done so far (3)")
   expect tab.texts(css(".done-list li div"))
     == ["Ann Woken at 05:22", "Ann Served breakfast at 05:22", "Cy Woken at 05:14"]
 
   tab.click("Put back: Tray for Ann")
-  expect next_visit(tab) == "Car 1, compartment 1 | 05:28 | Tray for Ann"
+  expect next_errand(tab) == "Car 1, compartment 1 | 05:28 | Tray for Ann"
 }
 
 test "two tabs keep each other's ticks, and neither can undo the other's" {
   first = open_night(small_night(), "05:14")
   second = open_tab("/")
-  finish_next_visit(first)
-  finish_next_visit(second)
-  expect next_visit(first) == "Car 1, compartment 1 | 05:44 | Bedding from Ann"
+  finish_next_errand(first)
+  finish_next_errand(second)
+  expect next_errand(first) == "Car 1, compartment 1 | 05:44 | Bedding from Ann"
   expect first.is_disabled("Undo")
 }
 

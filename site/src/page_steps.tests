@@ -41,8 +41,8 @@ pub fn open_own_night_at_seven(
   tab
 }
 
-// The next visit, as it's shown above the rest.
-pub fn next_visit(tab: BrowserTab) -> Text {
+// The next visit or call, as it's shown above the rest.
+pub fn next_errand(tab: BrowserTab) -> Text {
   tab.texts(css(".next h2, .next time, .next .what")).join(" | ")
 }
 
@@ -72,7 +72,7 @@ pub fn set_clock(tab: BrowserTab, now: Str) {
   tab.store(:unsent, "night-train", json.encode(Saved { ..saved, practice_clock: at(now) }))
 }
 
-pub fn finish_next_visit(tab: BrowserTab) {
+pub fn finish_next_errand(tab: BrowserTab) {
   tab.click(css(".next .done"))
   wait(1s)
 }

@@ -1,6 +1,6 @@
 // Passengers who ask to be woken at a time by the clock.
 import test_tabs { BrowserTab, css, open_tab }
-import ./page_steps { finish_next_visit, next_visit, note, open_night, report_delay, set_clock }
+import ./page_steps { finish_next_errand, next_errand, note, open_night, report_delay, set_clock }
 import ./rules/clock
 import ./rules/helpers { at, berth, booking }
 import ./rules/night { Night }
@@ -57,7 +57,7 @@ test "a delay moves all but the knock, which follows it again once the time is c
   expect timeline(tab) == "08:37, Wake Zoe, Tray for Zoe, {afterward}"
   expect tab.texts(css(".lie-in")) == ["1 sleeper gets up to 30 min more in bed."]
   tab.click("Undo")
-  expect next_visit(tab) == "Car 1, compartment 2 | 06:24 | Wake Zoe"
+  expect next_errand(tab) == "Car 1, compartment 2 | 06:24 | Wake Zoe"
 }
 
 test "the delay panel counts nobody with a time, even one that a delay lets her wait for" {
@@ -96,9 +96,9 @@ test "a time goes with its passenger, and neither changing nor clearing it bring
   set_time_limit(120s)
   tab = open_night(zoe_aboard(wake_at: "06:30"), "03:00")
   change(tab, "1/2 lower: Zoe", "Berth", "1/5 lower")
-  expect next_visit(tab) == "Car 1, compartment 5 | 06:24 | Wake Zoe"
+  expect next_errand(tab) == "Car 1, compartment 5 | 06:24 | Wake Zoe"
   set_clock(tab, "06:24")
-  finish_next_visit(tab)
+  finish_next_errand(tab)
   set_clock(tab, "06:40")
   for typed in ["07:00", ""] {
     change(tab, "1/5 lower: Zoe", "Wake at", typed)
@@ -111,7 +111,7 @@ test "a time stays through a new stop, and the berth that's offered in the right
   change(tab, "1/2 lower: Zoe", "Leaves at", "Bern, 08:15 (car 2)")
   expect knock_lines(tab) == ["lower · to change cars for Bern, asked for 06:30"]
   tab.click("Move them to 2/1 lower")
-  expect next_visit(tab) == "Car 2, compartment 1 | 06:24 | Wake Zoe"
+  expect next_errand(tab) == "Car 2, compartment 1 | 06:24 | Wake Zoe"
 }
 
 test "a time that's saved while another tab ticks the knock doesn't bring it back" {
@@ -119,7 +119,7 @@ test "a time that's saved while another tab ticks the knock doesn't bring it bac
   tab.click("Berths")
   tab.click("1/2 lower: Zoe")
   other = open_tab("/")
-  finish_next_visit(other)
+  finish_next_errand(other)
   tab.type("Wake at", "07:00")
   tab.click("Save")
   expect tab.count(css("dialog")) == 0 and knock_lines(other) == []

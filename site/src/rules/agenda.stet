@@ -16,7 +16,8 @@ pub fn stops_ahead(night: Night, now: Minute) -> List<Stop> {
   )
 }
 
-pub fn leaving_at(night: Night, stop: Stop) -> Int {
+// This counts those who have been seen off too.
+pub fn count_booked_to(night: Night, stop: Stop) -> Int {
   night.passengers.count((_, passenger) => passenger.booking.stop_id == stop.id)
 }
 
@@ -24,8 +25,8 @@ pub fn is_divide(night: Night, stop: Stop) -> Bool { night.timetable.divide()?.i
 
 // A stop is left out if nothing happens there.
 pub fn entries(night: Night, errands: [Errand], now: Minute) -> List<Entry> {
-  stops =
-    stops_ahead(night, now).filter(stop => leaving_at(night, stop) > 0 or is_divide(night, stop))
+  stops = stops_ahead(night, now)
+    .filter(stop => count_booked_to(night, stop) > 0 or is_divide(night, stop))
   all = stops.map(stop => Entry.stop(stop)) + errands.map(errand => Entry.errand(errand))
   all.sorted_by(entry => match entry {
     :errand(errand) => errand.start()

@@ -68,11 +68,11 @@ spec fn is_well_made(night: Night, call: Call) -> Bool {
     and call.earliest == night.timetable.earliest(call.stop, night.delay)
     and call.berths.size > 0
     and every berth in call.berths {
-      call.berths.count(it => it == berth) == 1 and is_leaving_at(night, berth, call.stop)
+      call.berths.count(it => it == berth) == 1 and is_still_to_see_off_at(night, berth, call.stop)
     }
 }
 
-spec fn is_leaving_at(night: Night, berth: Berth, stop: Stop) -> Bool {
+spec fn is_still_to_see_off_at(night: Night, berth: Berth, stop: Stop) -> Bool {
   passenger = night.passengers.get(berth) else return false
   night.stop_of(passenger) == stop and is_expected_at_door(night, passenger)
 }
@@ -116,7 +116,7 @@ fn stops_with_calls(night: Night) -> List<Stop> {
   }
 
   claim every stop in result {
-    any berth, _ in night.passengers { is_leaving_at(night, berth, stop) }
+    any berth, _ in night.passengers { is_still_to_see_off_at(night, berth, stop) }
   }
 
   claim every later in 0..result.size {
@@ -127,7 +127,7 @@ fn stops_with_calls(night: Night) -> List<Stop> {
   for berth, passenger in night.passengers {
     invariant every stop in stops { night.timetable.stop(stop.id) == stop }
     invariant every stop in stops {
-      any other, _ in night.passengers { is_leaving_at(night, other, stop) }
+      any other, _ in night.passengers { is_still_to_see_off_at(night, other, stop) }
     }
 
     invariant every later in 0..stops.size {
@@ -136,7 +136,7 @@ fn stops_with_calls(night: Night) -> List<Stop> {
 
     stop = night.stop_of(passenger)
     if is_in_a_call(night, passenger) and not stops.has(stop) {
-      prove is_leaving_at(night, berth, stop)
+      prove is_still_to_see_off_at(night, berth, stop)
       stops.push(stop)
     }
   }
@@ -146,18 +146,27 @@ fn stops_with_calls(night: Night) -> List<Stop> {
 
 fn call_at(night: Night, stop: Stop) -> Call {
   earliest = night.earliest(stop)
-  Call { stop, car: night.duty.her_car, berths: leaving_at(night, stop), earliest, start: earliest }
+  Call {
+    stop,
+    car: night.duty.her_car,
+    berths: still_to_see_off_at(night, stop),
+    earliest,
+    start: earliest,
+  }
 }
 
-fn leaving_at(night: Night, stop: Stop) -> List<Berth> {
-  claim every berth: Berth { result.has(berth) == is_leaving_at(night, berth, stop) }
+fn still_to_see_off_at(night: Night, stop: Stop) -> List<Berth> {
+  claim every berth: Berth {
+    result.has(berth) == is_still_to_see_off_at(night, berth, stop)
+  }
+
   claim every berth in result { result.count(it => it == berth) == 1 }
 
   var berths = List<Berth>()
   for berth, passenger in night.passengers {
     invariant every other: Berth {
       berths.count(it => it == other)
-        == if not _rest.has(other) and is_leaving_at(night, other, stop) { 1 } else { 0 }
+        == if not _rest.has(other) and is_still_to_see_off_at(night, other, stop) { 1 } else { 0 }
     }
 
     if night.stop_of(passenger) == stop and is_in_a_call(night, passenger) { berths.push(berth) }

@@ -47,13 +47,9 @@ pub fn Errand.end(self) -> Minute {
   }
 }
 
-// The compartment that it's at. A call is at none, and has no jobs.
+// The compartment that it's at. A call is at none.
 pub fn Errand.door(self) -> Door? {
   if self is :visit(visit) { visit.door } else { none }
-}
-
-pub fn Errand.steps(self) -> List<Step> {
-  if self is :visit(visit) { visit.steps } else { [] }
 }
 
 pub fn Errand.spot(self) -> Spot {

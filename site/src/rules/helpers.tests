@@ -5,6 +5,7 @@ import ./night { Night }
 import ./passenger { Berth, Booking, Breakfast, Bunk, Compartment, Door, Notice }
 import ./round
 import ./routes { chur_route }
+import ./schedule { Step }
 import ./timetable { Car }
 
 pub fn at(text: Str) -> TimetableMinute { clock.parse(text) else panic("not a time") }
@@ -58,4 +59,9 @@ pub fn night_of(guests: [Guest], her_car: Car) -> Night {
 
 pub fn first_errand(night: Night, now: Minute) -> Errand? {
   round.plan(night, now).errands().first()
+}
+
+// A call has no jobs.
+pub fn steps_of(errand: Errand) -> List<Step> {
+  if errand is :visit(visit) { visit.steps } else { [] }
 }

@@ -1,4 +1,4 @@
-import ./helpers { Guest, at, berth, booking, first_errand, night_of }
+import ./helpers { Guest, at, berth, booking, first_errand, night_of, steps_of }
 import ./night { Margin }
 import ./routes { chur, chur_route, davos }
 import ./timetable { Car }
@@ -36,7 +36,7 @@ test "a visit is doubted just when it has a job that wasn't next all the while" 
     now = start + hold
     next = first_errand(night, now) else break
     was_next = seen.all(shown => match next {
-      :visit(visit) => visit.steps.all(step => shown.steps().any(other => other.job == step.job))
+      :visit(visit) => visit.steps.all(step => steps_of(shown).any(other => other.job == step.job))
       :call(call) => shown is :call(other) and other.stop == call.stop
     })
 

@@ -2,7 +2,7 @@
 import json
 import ./clock { Minute }
 import ./errands { Errand }
-import ./helpers { Guest, WakeTime, at, booking, first_errand, night_of }
+import ./helpers { Guest, WakeTime, at, booking, first_errand, night_of, steps_of }
 import ./jobs { Job }
 import ./night { Margin, Night }
 import ./passenger { Berth, Booking, Chore, berths_in }
@@ -54,7 +54,7 @@ fn work_through(edit night: Night, delays: [Late]) -> (List<Done>, List<Berth>) 
 
     now = errand.end()
     errand.tick_off(edit night, now)
-    for step in errand.steps() {
+    for step in steps_of(errand) {
       done.push(Done { berth: step.job.berth, chore: step.job.chore, at: now })
     }
 
@@ -133,7 +133,7 @@ test "however their times are set, changed and cleared, each is woken once" (
   while first_errand(night, now) is some(errand) {
     now = errand.end()
     errand.tick_off(edit night, now)
-    knocked.append(errand.steps().filter(it => it.job.chore == :knock).map(it => it.job.berth))
+    knocked.append(steps_of(errand).filter(it => it.job.chore == :knock).map(it => it.job.berth))
     if requests.get(visited) is some(request) {
       place = places[Int(request.who) % places.size]
       booked = Booking { ..night.passengers[place].booking, wake_at: request.wake_at }
@@ -277,7 +277,7 @@ test "however far behind she falls, she serves each in order, and no short notic
       break
     }
 
-    for step in errand.steps() {
+    for step in steps_of(errand) {
       Job { berth, chore, .. } = step.job
       expect (chore == :knock) == times(done, berth, :knock).is_empty()
 

@@ -53,7 +53,7 @@ view StopRow(stop: Stop) {
 }
 
 fn about_stop(night: Night, stop: Stop) -> Text {
-  leaving = "{agenda.leaving_at(night, stop)} leaving"
+  leaving = "{agenda.count_booked_to(night, stop)} leaving"
   who = if stop.only_car is some(car) { "{leaving} {words.car(night.duty, car)}" } else { leaving }
   if night.delay.minutes == 0 { who } else { "at the earliest · {who}" }
 }

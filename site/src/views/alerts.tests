@@ -1,6 +1,6 @@
 import test_tabs { css }
 import ../page_steps {
-  conflicts, finish_next_visit, next_visit, open_night, report_delay, set_clock, small_night,
+  conflicts, finish_next_errand, next_errand, open_night, report_delay, set_clock, small_night,
 }
 import ../rules/helpers { at, berth, booking }
 import ../rules/night { Night }
@@ -17,14 +17,14 @@ test "a rest that's too long shows in the evening, with the time to get up" {
   expect tab.texts(css(".next .badge")) == ["6 min late"]
   tab.click("End my rest at 05:09")
   expect tab.count(css(".conflicts")) == 0
-  expect next_visit(tab) == "Car 2, compartment 5 | 05:09 | Wake Cy"
+  expect next_errand(tab) == "Car 2, compartment 5 | 05:09 | Wake Cy"
 }
 
 test "a delay that shrinks shows at once who's short of time" {
   var night = small_night()
   night.report_delay(60, at("04:00"))
   tab = open_night(night, "05:59")
-  finish_next_visit(tab)
+  finish_next_errand(tab)
   expect tab.count(css(".conflicts")) == 0
   report_delay(tab, "20")
   expect tab.texts(css(".conflicts h2, .conflicts li")) == [
@@ -70,8 +70,8 @@ test "with no berth free, the prompt stays until they've been walked through" {
     "Eve in 1/7 asked for 30 min before the train divides at Chur, and may get only 1.",
     "Eve in 1/7 may not be moved before the train divides at Chur.",
   ]
-  finish_next_visit(tab)
-  finish_next_visit(tab)
+  finish_next_errand(tab)
+  finish_next_errand(tab)
   expect tab.count(css(".notice")) == 0
   expect tab.is_visible("The round is done")
 }
@@ -103,7 +103,7 @@ fn tom_after_a_long_rest() -> Night {
 test "someone in the wrong car who'd have no time to dress is a conflict, until her rest is cut" {
   set_time_limit(120s)
   tab = open_night(tom_after_a_long_rest(), "03:00")
-  expect next_visit(tab).starts_with("Car 1, compartment 6 | 07:32 | Wake Tom")
+  expect next_errand(tab).starts_with("Car 1, compartment 6 | 07:32 | Wake Tom")
   expect conflicts(tab)
     == ["Tom in 1/6 asked for 30 min before the train divides at Basel, and may get only 7."]
   tab.click("Berths")
@@ -114,13 +114,13 @@ test "someone in the wrong car who'd have no time to dress is a conflict, until 
 
 test "if she wakes him that late, it's a conflict until she has moved him" {
   tab = open_night(tom_after_a_long_rest(), "07:33")
-  finish_next_visit(tab)
+  finish_next_errand(tab)
   expect conflicts(tab) == [
     "Tom in 1/6 is awake, but of the 30 min before the train divides at Basel may have had only 7.",
   ]
 
   expect tab.texts(css(".next .what")) == ["Bedding from Tom", "Move Tom"]
-  finish_next_visit(tab)
+  finish_next_errand(tab)
   expect tab.count(css(".conflicts")) == 0
 }
 

@@ -1,5 +1,5 @@
 import test_tabs { BrowserTab, css }
-import ../page_steps { finish_next_visit, open_night, set_clock }
+import ../page_steps { finish_next_errand, open_night, set_clock }
 import ../rules/helpers { at, berth, booking }
 import ../rules/night { Night }
 import ../rules/routes { aach, ann_for_aach, basel, basel_route, bern, zurich }
@@ -39,11 +39,11 @@ test "the beds that stay with her wait, until she turns the choice off" {
 
   for _ in 0..3 {
     tab.click("Next visit")
-    finish_next_visit(tab)
+    finish_next_errand(tab)
   }
 
   set_clock(tab, "05:41")
-  finish_next_visit(tab)
+  finish_next_errand(tab)
   expect beds(tab)
     == ["1/1 lower, Ann Eve is asleep there. Ready", "1/1 middle, Eve Eve is asleep there."]
   expect tab.count(css(".badge.danger, .conflicts")) == 0

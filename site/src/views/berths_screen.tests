@@ -1,5 +1,5 @@
 import test_tabs { BrowserTab, css, open_tab }
-import ../page_steps { conflicts, finish_next_visit, next_visit, open_night, small_night }
+import ../page_steps { conflicts, finish_next_errand, next_errand, open_night, small_night }
 
 with test_tabs
 
@@ -29,7 +29,7 @@ test "a new passenger joins the round" {
   tab.click("Save")
   expect tab.is_visible("2/9 upper: Eve")
   tab.click("Round")
-  expect next_visit(tab) == "Car 2, compartment 9 | 05:09 | Wake Eve"
+  expect next_errand(tab) == "Car 2, compartment 9 | 05:09 | Wake Eve"
   expect tab.texts(css("[data-chore=tray]")).has("Tray for Eve upper · Vegan with juice")
   expect conflicts(tab) == ["Eve in 2/9 asked for 90 min before Bern, and may get only 60."]
 }
@@ -53,7 +53,7 @@ test "a half-filled form says what's missing, and leaves nothing behind when it'
 
 test "someone who's been woken isn't woken again after a change of berth and stop" {
   tab = open_night(small_night(), "05:09")
-  finish_next_visit(tab)
+  finish_next_errand(tab)
   tab.click("Berths")
   tab.click("2/5 lower: Cy")
   expect tab.is_checked("Already awake")
@@ -77,7 +77,7 @@ test "someone who's up and fed by themselves needs no knock or tray" {
 test "a form that was open while another tab ticked a knock doesn't bring the knock back" {
   tab = open_berth("2/5 lower: Cy")
   other = open_tab("/")
-  finish_next_visit(other)
+  finish_next_errand(other)
   tab.type("Name", "Cyrus")
   tab.click("Save")
   expect other.texts(css(".what")).filter(job => job.ends_with("Cyrus")) == ["Bedding from Cyrus"]
@@ -108,11 +108,11 @@ test "a passenger who's removed can be brought back" {
 
 test "clearing Already awake brings the knock back" {
   tab = open_night(small_night(), "05:09")
-  finish_next_visit(tab)
+  finish_next_errand(tab)
   tab.click("Berths")
   tab.click("2/5 lower: Cy")
   tab.click("Already awake")
   tab.click("Save")
   tab.click("Round")
-  expect next_visit(tab) == "Car 2, compartment 5 | 05:09 | Wake Cy"
+  expect next_errand(tab) == "Car 2, compartment 5 | 05:09 | Wake Cy"
 }

@@ -1,4 +1,4 @@
-// A soft chime when a visit is due, so that she needn't watch the page.
+// A soft chime when a visit or a call is due, so that she needn't watch the page.
 import browser
 import icons { Icon }
 import widgets/toasts
@@ -11,10 +11,10 @@ var audio: AudioContext? = none
 var screen_lock: WakeLockSentinel? = none
 var is_on = false
 
-live is_visit_due = desk.coming_errands.first() is some(errand) and errand.start() <= desk.now
+live is_errand_due = desk.coming_errands.first() is some(errand) and errand.start() <= desk.now
 
 task remind {
-  run while @is_on and @is_visit_due
+  run while @is_on and @is_errand_due
 
   loop {
     ring()
@@ -66,7 +66,7 @@ fn toggle() {
   if not @is_on { return }
   if @audio is none and window.supports("AudioContext") { @audio = AudioContext() }
   toasts.show("It will chime when a visit is due, as long as this page stays on the screen.")
-  if not @is_visit_due { ring() }
+  if not @is_errand_due { ring() }
 }
 
 pub view ChimeButton() {

@@ -1,5 +1,5 @@
 import test_tabs { BrowserTab, css, wait }
-import ../page_steps { finish_next_visit, open_night, open_own_night_at_seven, small_night }
+import ../page_steps { finish_next_errand, open_night, open_own_night_at_seven, small_night }
 import ../rules/helpers { at, berth, booking }
 import ../rules/night { Night }
 import ../rules/passenger { Chore }
@@ -21,7 +21,7 @@ test "the chime rings when a visit falls due, and each minute until it's done" {
   expect not is_ringing(tab)
   wait(31s)
   expect is_ringing(tab)
-  finish_next_visit(tab)
+  finish_next_errand(tab)
   wait(59s)
   expect not is_ringing(tab)
 }

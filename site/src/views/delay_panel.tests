@@ -1,6 +1,6 @@
 import test_tabs { css, open_tab }
 import ../page_steps {
-  finish_next_visit, next_visit, note, open_night, question, report_delay, small_night,
+  finish_next_errand, next_errand, note, open_night, question, report_delay, small_night,
 }
 import ../rules/helpers { at, berth, booking }
 import ../rules/night { Night }
@@ -12,7 +12,7 @@ with test_tabs
 test "a delay puts visits off by what the train can't make up" {
   tab = open_night(small_night(), "04:00")
   report_delay(tab, "40")
-  expect next_visit(tab) == "Car 2, compartment 5 | 05:39 | Wake Cy"
+  expect next_errand(tab) == "Car 2, compartment 5 | 05:39 | Wake Cy"
   expect tab.texts(css(".lie-in")) == ["4 sleepers get up to 30 min more in bed."]
   expect tab.texts(css(".outlook li")) == [
     "Aach 06:00 06:30 to 06:40 +30",
@@ -25,7 +25,7 @@ test "a delay puts visits off by what the train can't make up" {
   expect tab.attribute(css(".outlook li:first-child .bar span"), "style") == "width: 75%;"
   expect tab.texts(css(".stop time")) == ["06:30", "07:55", "09:18"]
   tab.click("On time")
-  expect next_visit(tab) == "Car 2, compartment 5 | 05:09 | Wake Cy"
+  expect next_errand(tab) == "Car 2, compartment 5 | 05:09 | Wake Cy"
 }
 
 test "a delay that may all be made up changes nothing" {
@@ -35,13 +35,13 @@ test "a delay that may all be made up changes nothing" {
   tab.click("5 minutes less")
   expect tab.value("How late is the train now?") == "10"
   expect tab.texts(css(".lie-in")) == ["Nobody can safely sleep longer for it."]
-  expect next_visit(tab) == "Car 2, compartment 5 | 05:09 | Wake Cy"
+  expect next_errand(tab) == "Car 2, compartment 5 | 05:09 | Wake Cy"
 }
 
 test "a new delay brings no second knock or breakfast" {
   tab = open_night(small_night(), "05:14")
-  finish_next_visit(tab)
-  finish_next_visit(tab)
+  finish_next_errand(tab)
+  finish_next_errand(tab)
   report_delay(tab, "180")
   expect tab.texts(css(".job:not([data-chore=bedding]) .what")) == ["Wake Bo", "Wake Di"]
   expect tab.texts(css(".lie-in")) == ["2 sleepers get up to 2 h 45 more in bed."]
@@ -79,7 +79,7 @@ test "a delay that would take the divide back is only entered if she agrees" {
   tab.click("5 minutes more")
   tab.click("It hasn't left")
   expect tab.value("How late is the train now?") == "15"
-  expect next_visit(tab) == "Car 2, compartment 3 | 07:55 | Wake Walter"
+  expect next_errand(tab) == "Car 2, compartment 3 | 07:55 | Wake Walter"
 }
 
 // Every way to enter a delay, and what it enters when the train is 10 minutes late.
@@ -122,5 +122,5 @@ test "the delay that she agrees to counts from when she entered it" {
   other.click("+10 min")
   tab.click("It hasn't left")
   expect tab.is_visible("As of 07:55")
-  expect next_visit(tab) == "Car 2, compartment 3 | 08:05 | Wake Walter"
+  expect next_errand(tab) == "Car 2, compartment 3 | 08:05 | Wake Walter"
 }

@@ -1,10 +1,10 @@
 // The questions that Done and Seen off ask before they tick anything.
 import test_tabs { BrowserTab, css, open_tab, wait }
 import ../page_steps {
-  finish_next_visit, jobs_and_calls, jobs_in_round, leavers, next_visit, open_night, question,
+  finish_next_errand, jobs_and_calls, jobs_in_round, leavers, next_errand, open_night, question,
   question_with_detail, report_delay, set_clock, small_night,
 }
-import ../rules/helpers { Guest, at, berth, booking, first_errand, night_of }
+import ../rules/helpers { Guest, at, berth, booking, first_errand, night_of, steps_of }
 import ../rules/night { Margin, Night }
 import ../rules/passenger { Booking, Bunk }
 import ../rules/round
@@ -31,12 +31,12 @@ test "a visit that's far off is only ticked after a question" {
 
 test "a visit that's 11 minutes off is asked about, and one that's 10 minutes off isn't" {
   tab = open_night(ben_just_before_zoe(), "06:13")
-  expect next_visit(tab) == "Car 1, compartment 1 | 06:24 | Wake Ben"
-  finish_next_visit(tab)
+  expect next_errand(tab) == "Car 1, compartment 1 | 06:24 | Wake Ben"
+  finish_next_errand(tab)
   expect question(tab) == ["Have you already been to 1/1?"]
   tab.click("Cancel")
   set_clock(tab, "06:14")
-  finish_next_visit(tab)
+  finish_next_errand(tab)
   expect question(tab) == [] and not jobs_in_round(tab).has("Wake Ben")
 }
 
@@ -126,7 +126,7 @@ test "a knock that goes ahead while she's at another door isn't ticked in that v
   tab = open_night(bedding_and_then_bo(), "05:48")
   tab.click(css(".next .done"))
   wait(1s)
-  expect next_visit(tab) == "Car 1, compartment 2 | 05:48 | Wake Bo"
+  expect next_errand(tab) == "Car 1, compartment 2 | 05:48 | Wake Bo"
   expect tab.texts(css("dialog h2, dialog p")) == [
     "Is this what you did at 1/2?",
     "Wake Bo. Time ran short, so this has taken the place of the visit that was next, at 1/1.",
@@ -136,8 +136,8 @@ test "a knock that goes ahead while she's at another door isn't ticked in that v
   tab.click("Cancel")
   tab.click("Done: 1/1 at 05:50")
   wait(1s)
-  finish_next_visit(tab)
-  expect next_visit(tab) == "Car 1, compartment 2 | 05:57 | Bedding from Bo"
+  finish_next_errand(tab)
+  expect next_errand(tab) == "Car 1, compartment 2 | 05:57 | Bedding from Bo"
 }
 
 test "a knock that went ahead is ticked once she says that she made it" {
@@ -152,9 +152,9 @@ test "a knock that goes ahead while she's at the train's door isn't ticked in th
   var night = ann_ready_to_leave()
   night.board(berth(:front, 3), booking("Ben", basel, 111))
   tab = open_night(night, "05:44")
-  expect next_visit(tab) == "Call at Aach | 05:44"
+  expect next_errand(tab) == "Call at Aach | 05:44"
   set_clock(tab, "05:45")
-  finish_next_visit(tab)
+  finish_next_errand(tab)
   expect question_with_detail(tab)
     == "Is this what you did at 1/3? Wake Ben. Time ran short, so this has taken the place of the call that was next, at Aach."
 }
@@ -163,10 +163,10 @@ test "a call that goes ahead while she's at a door isn't ticked in that visit's 
   var night = ann_ready_to_leave()
   night.board(berth(:front, 3), booking("Ben", basel, 111))
   tab = open_night(night, "05:38")
-  expect next_visit(tab) == "Car 1, compartment 3 | 05:38 | Wake Ben"
+  expect next_errand(tab) == "Car 1, compartment 3 | 05:38 | Wake Ben"
   set_clock(tab, "05:40")
-  expect next_visit(tab) == "Call at Aach | 05:40"
-  finish_next_visit(tab)
+  expect next_errand(tab) == "Call at Aach | 05:40"
+  finish_next_errand(tab)
   expect question_with_detail(tab)
     == "Is this what you did at Aach? See off Ann. Time ran short, so this has taken the place of the visit that was next, at 1/3."
 }
@@ -197,11 +197,11 @@ test "Done asks after a delay that puts the divide well behind her, for the next
   night.board(berth(:front, 2), booking("Zoe", zurich, 30))
   night.report_delay(30, at("07:00"))
   tab = open_night(night, "08:00")
-  expect next_visit(tab).starts_with("Car 2, compartment 4 | 08:00 | Tray for Cy")
+  expect next_errand(tab).starts_with("Car 2, compartment 4 | 08:00 | Tray for Cy")
   report_delay(tab, "0")
   (now, asked) = each(("08:00", 1), ("08:10", 1), ("08:11", 0))
   set_clock(tab, now)
-  finish_next_visit(tab)
+  finish_next_errand(tab)
   expect question(tab).size == asked
 }
 
@@ -218,20 +218,20 @@ fn ben_just_before_zoe() -> Night {
 test "Done asks if the tap itself enters a delay that puts another knock first" {
   set_time_limit(120s)
   tab = open_night(ben_just_before_zoe(), "06:25")
-  expect next_visit(tab) == "Car 1, compartment 1 | 06:25 | Wake Ben"
+  expect next_errand(tab) == "Car 1, compartment 1 | 06:25 | Wake Ben"
   tab.type("How late is the train now?", "30")
-  finish_next_visit(tab)
+  finish_next_errand(tab)
   expect question(tab) == ["Is this what you did at 1/2?"]
   tab.click("Cancel")
   expect tab.texts(css(".lateness")) == ["30 min late"]
-  expect next_visit(tab) == "Car 1, compartment 2 | 06:29 | Wake Zoe"
+  expect next_errand(tab) == "Car 1, compartment 2 | 06:29 | Wake Zoe"
 }
 
 test "Done asks after a delay that put another knock first, and Cancel ticks nothing" {
   tab = open_night(ben_just_before_zoe(), "06:25")
   report_delay(tab, "30")
   expect tab.texts(css(".next .done")) == ["Done at 1/2"]
-  finish_next_visit(tab)
+  finish_next_errand(tab)
   expect question(tab) == ["Is this what you did at 1/2?"]
   tab.click("Cancel")
   expect tab.texts(css(".headcount span"))[0] == "2 asleep"
@@ -239,10 +239,10 @@ test "Done asks after a delay that put another knock first, and Cancel ticks not
 
 test "with no delay, Done ticks each of those knocks without a question" {
   tab = open_night(ben_just_before_zoe(), "06:25")
-  finish_next_visit(tab)
-  expect next_visit(tab) == "Car 1, compartment 2 | 06:29 | Wake Zoe"
+  finish_next_errand(tab)
+  expect next_errand(tab) == "Car 1, compartment 2 | 06:29 | Wake Zoe"
   set_clock(tab, "06:29")
-  finish_next_visit(tab)
+  finish_next_errand(tab)
   expect tab.texts(css(".headcount span")) == ["0 asleep", "2 awake", "0 gone"]
 }
 
@@ -252,7 +252,7 @@ test "once she has ticked the visit that she made, Done doesn't ask about the on
   tab.click("Done: 1/1 at 06:46")
   tab.click("Yes, it's done")
   wait(1s)
-  finish_next_visit(tab)
+  finish_next_errand(tab)
   expect tab.texts(css(".headcount span"))[0] == "0 asleep"
 }
 
@@ -261,7 +261,7 @@ test "Done asks in another tab too, and again if her answer is undone" {
   report_delay(tab, "30")
   other = open_tab("/")
   for _ in 0..2 {
-    finish_next_visit(other)
+    finish_next_errand(other)
     expect other.texts(css("dialog p")) == [
       "Wake Zoe. The round has changed, so this has taken the place of the visit that was next, at 1/1.",
     ]
@@ -277,7 +277,7 @@ test "she may have set out for a visit that was 10 minutes off, but not for one 
   tab = open_night(ben_just_before_zoe(), entered_at)
   report_delay(tab, "30")
   set_clock(tab, "06:20")
-  finish_next_visit(tab)
+  finish_next_errand(tab)
   if entered_at == "06:14" {
     expect question(tab) == ["Is this what you did at 1/2?"]
   } else {
@@ -291,24 +291,24 @@ test "a visit that wasn't due yet is allowed for only until it would have been o
   tab = open_night(ben_just_before_zoe(), "06:21")
   report_delay(tab, "30")
   set_clock(tab, now)
-  finish_next_visit(tab)
+  finish_next_errand(tab)
   expect question(tab).size == asked
 }
 
 test "a visit that's undone at once can be ticked again without a question" {
   tab = open_night(ben_just_before_zoe(), "06:25")
-  finish_next_visit(tab)
+  finish_next_errand(tab)
   tab.click("Undo")
-  finish_next_visit(tab)
-  expect next_visit(tab) == "Car 1, compartment 2 | 06:29 | Wake Zoe"
+  finish_next_errand(tab)
+  expect next_errand(tab) == "Car 1, compartment 2 | 06:29 | Wake Zoe"
 }
 
 test "Done asks if she undoes the delay that had sent her to another door" {
   tab = open_night(ben_just_before_zoe(), "06:29")
   report_delay(tab, "30")
-  expect next_visit(tab) == "Car 1, compartment 2 | 06:29 | Wake Zoe"
+  expect next_errand(tab) == "Car 1, compartment 2 | 06:29 | Wake Zoe"
   tab.click("Undo")
-  finish_next_visit(tab)
+  finish_next_errand(tab)
   expect question(tab) == ["Is this what you did at 1/1?"]
 }
 
@@ -332,11 +332,11 @@ test "Done asks after a bed's tick, if a knock has taken a tray's place" {
   night.tick(berth(:front, 1), :knock, at("06:50"))
   night.board(berth(:front, 2), booking("Bo", basel, 25))
   tab = open_night(night, "07:08")
-  expect next_visit(tab).ends_with("Tray for Ann")
+  expect next_errand(tab).ends_with("Tray for Ann")
   set_clock(tab, "07:12")
-  expect next_visit(tab).ends_with("Wake Bo")
+  expect next_errand(tab).ends_with("Wake Bo")
   tab.click("Done: Bedding from Al")
-  finish_next_visit(tab)
+  finish_next_errand(tab)
   expect question(tab) == ["Is this what you did at 1/2?"]
   tab.click("Cancel")
   expect jobs_and_calls(tab) == ["Wake Bo", "Tray for Ann", "See off Ann", "See off Bo"]
@@ -349,11 +349,11 @@ test "Done asks after a bed's tick, if a knock has taken a call's place" {
   night.tick(berth(:front, 1), :knock, at("05:00"))
   night.board(berth(:front, 2), booking("Bo", basel, 30, wake_at: "05:47"))
   tab = open_night(night, "05:40")
-  expect next_visit(tab) == "Call at Aach | 05:40"
+  expect next_errand(tab) == "Call at Aach | 05:40"
   set_clock(tab, "05:43")
-  expect next_visit(tab).ends_with("Wake Bo")
+  expect next_errand(tab).ends_with("Wake Bo")
   tab.click("Done: Bedding from Al")
-  finish_next_visit(tab)
+  finish_next_errand(tab)
   expect question(tab) == ["Is this what you did at 1/2?"]
   tab.click("Cancel")
   expect jobs_and_calls(tab) == ["Wake Bo", "See off Ann", "See off Bo"]
@@ -375,7 +375,7 @@ test "Done asks after a form has put another knock first" {
   tab.type(change.field, change.typed)
   tab.click("Save")
   tab.click("Round")
-  finish_next_visit(tab)
+  finish_next_errand(tab)
   expect question(tab) == ["Is this what you did at 1/2?"]
 }
 
@@ -406,18 +406,18 @@ test "a tap on Done never ticks a job that wasn't in the visit that she set out 
 
     // The train divides at 07:30, and she can't be kept in the car that has gone for long after it.
     left_undone = round.plan(night, now).left_undone
-    if made.steps().any(step => left_undone.has(step.job)) { now = min(now, at("07:40")) }
+    if steps_of(made).any(step => left_undone.has(step.job)) { now = min(now, at("07:40")) }
 
     // The page is opened at a time of day, which has to be in this night.
     if now > at("17:59") { return }
     shown = first_errand(night, now) else {
-      expect made.steps().all(step => left_undone.has(step.job))
+      expect steps_of(made).all(step => left_undone.has(step.job))
       return
     }
 
     is_other_call = shown is :call(call) and not (made is :call(it) and it.stop == call.stop)
     if is_other_call
-        or shown.steps().any(step => made.steps().all(other => other.job != step.job)) {
+        or steps_of(shown).any(step => steps_of(made).all(other => other.job != step.job)) {
       tab = open_night(night, clock.show(now))
       owed = tab.count(css(".job, .leaver"))
       tab.click(css(".next .done"))
@@ -503,6 +503,6 @@ test "whatever she does meanwhile, Done asks before it ticks a job that she didn
     and set_out_for.any(line => tab.count(css(".left-undone li"), showing: line) > 0)
   if is_forgotten or next_lines(tab).all(line => set_out_for.has(line)) { return }
   owed = jobs_and_calls(tab)
-  finish_next_visit(tab)
+  finish_next_errand(tab)
   expect question(tab).size == 1 and jobs_and_calls(tab) == owed
 }

@@ -1,5 +1,5 @@
 import test_tabs { BrowserTab, css }
-import ../page_steps { next_visit, open_night, small_night }
+import ../page_steps { next_errand, open_night, small_night }
 import ../rules/helpers { at }
 
 with test_tabs
@@ -28,7 +28,7 @@ test "her rest, her margin and her car all shape the round" {
   expect tab.value("I rest until") == "04:30"
   tab.click("Cancel")
   tab.click("Round")
-  expect next_visit(tab) == "Car 264, compartment 5 | 05:02 | Wake Cy"
+  expect next_errand(tab) == "Car 264, compartment 5 | 05:02 | Wake Cy"
   expect tab.texts(css(".visit:has([data-chore=knock]) time")) == ["05:15", "06:57", "07:02"]
 }
 
@@ -57,5 +57,5 @@ test "a new date changes nothing in the practice night, which has its own clock"
   tab.type("Leaves on the evening of", "2027-01-07")
   tab.click("Save")
   tab.click("Round")
-  expect next_visit(tab) == "Car 2, compartment 5 | 05:29 | Wake Cy"
+  expect next_errand(tab) == "Car 2, compartment 5 | 05:29 | Wake Cy"
 }

@@ -1,7 +1,8 @@
 // The calls, as she sees them and ticks them off.
 import test_tabs { BrowserTab, css, wait }
 import ../page_steps {
-  conflicts, finish_next_visit, headcount, leavers, next_visit, open_night, report_delay, set_clock,
+  conflicts, finish_next_errand, headcount, leavers, next_errand, open_night, report_delay,
+  set_clock,
 }
 import ../rules/helpers { at, berth, booking }
 import ../rules/routes { ann_and_cy, ann_for_aach, basel, basel_route, bern, zurich }
@@ -12,13 +13,13 @@ test "bedding that there's no time for follows the call, and is marked as late" 
   var night = ann_for_aach()
   night.tick(berth(:front, 1), :knock, at("05:05"))
   tab = open_night(night, "05:39")
-  expect next_visit(tab) == "Call at Aach | 05:40"
+  expect next_errand(tab) == "Call at Aach | 05:40"
   expect tab.texts(css(".visit")) == ["05:44 1/1 Bedding from Ann lower · for Aach 11 min late"]
 }
 
 test "Done sees off all in the call, and one Undo brings them back" {
   tab = open_night(ann_and_cy(), "05:41")
-  finish_next_visit(tab)
+  finish_next_errand(tab)
   expect leavers(tab) == []
   tab.click("Undo")
   expect leavers(tab) == ["Ann", "Cy"] and tab.is_visible("Undid the seeing off at Aach.")
@@ -41,18 +42,18 @@ test "a call follows the delay, and someone who isn't seen off may still be aboa
     == ["05:54 Call Aach: earliest 05:54, expected 06:10 See off Ann 1/1 lower"]
   for _ in 0..2 {
     tab.click("Next visit")
-    finish_next_visit(tab)
+    finish_next_errand(tab)
   }
 
   set_clock(tab, "06:00")
-  expect next_visit(tab) == "Call at Aach | 06:00" and conflicts(tab) == []
+  expect next_errand(tab) == "Call at Aach | 06:00" and conflicts(tab) == []
   tab.click("Still as late")
-  expect next_visit(tab) == "Call at Aach | 06:06"
+  expect next_errand(tab) == "Call at Aach | 06:06"
   set_clock(tab, "06:13")
   expect conflicts(tab) == [] and headcount(tab) == "0 asleep, 1 awake, 0 gone"
   set_clock(tab, "06:14")
   expect conflicts(tab) == ["Ann in 1/1 may still be aboard after Aach."]
-  finish_next_visit(tab)
+  finish_next_errand(tab)
   expect conflicts(tab) == [] and headcount(tab) == "0 asleep, 0 awake, 1 gone"
 }
 
@@ -69,7 +70,7 @@ fn cy_still_aboard() -> BrowserTab {
 test "a new delay puts a call ahead again, but without those who were seen off" {
   tab = cy_still_aboard()
   report_delay(tab, "20")
-  expect next_visit(tab) == "Call at Aach | 05:56"
+  expect next_errand(tab) == "Call at Aach | 05:56"
   expect leavers(tab) == ["Cy"] and conflicts(tab) == []
 }
 
@@ -81,7 +82,7 @@ test "someone who's given a later stop is in that call instead, and has no secon
   tab.type("Leaves at", "Basel, 07:40")
   tab.click("Save")
   tab.click("Round")
-  expect next_visit(tab) == "Call at Basel | 07:40"
+  expect next_errand(tab) == "Call at Basel | 07:40"
   expect tab.texts(css(".what, .who")) == ["See off Cy"] and conflicts(tab) == []
 }
 
@@ -94,9 +95,9 @@ test "a call stays after the divide, and the other half's stops have none" {
   tab = open_night(night, "03:00")
   expect tab.texts(css(".visit:has(.leaver) time, .leaver b")) == ["07:40", "Dee", "08:45", "Zoe"]
   set_clock(tab, "07:05")
-  finish_next_visit(tab)
+  finish_next_errand(tab)
   set_clock(tab, "07:42")
-  expect next_visit(tab) == "Call at Basel | 07:42" and conflicts(tab) == []
+  expect next_errand(tab) == "Call at Basel | 07:42" and conflicts(tab) == []
   expect tab.texts(css(".left-undone li > div")) == ["Bedding from Dee 2/2 lower"]
   expect headcount(tab) == "1 asleep, 1 awake, 1 gone"
   set_clock(tab, "07:44")

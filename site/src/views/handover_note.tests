@@ -1,7 +1,8 @@
 import test_tabs { BrowserTab, css, wait }
 import time
 import ../page_steps {
-  conflicts, finish_next_visit, next_visit, note, open_night, open_own_night_at_seven, report_delay,
+  conflicts, finish_next_errand, next_errand, note, open_night, open_own_night_at_seven,
+  report_delay,
 }
 import ../rules/helpers { at, berth, booking }
 import ../rules/night { Night }
@@ -94,7 +95,7 @@ fn report_delay_at(tab: BrowserTab, wanted: Str, minutes: Str) {
 }
 
 fn expect_only_greta(tab: BrowserTab, knock_at: Str) {
-  expect next_visit(tab) == "Car 1, compartment 1 | {knock_at} | Wake Greta"
+  expect next_errand(tab) == "Car 1, compartment 1 | {knock_at} | Wake Greta"
   expect tab.texts(css(".what")) == ["Wake Greta", "Bedding from Greta"]
   expect tab.count(css(".conflicts")) == 0
 }
@@ -121,11 +122,11 @@ test "a tray stays in the note too, though it's now due before the divide" {
 test "a delay before the divide makes a knock hers, and once it's made it doesn't come back" {
   tab = open_night(basel_night(), "07:35")
   report_delay(tab, "10")
-  expect next_visit(tab) == "Car 2, compartment 3 | 07:41 | Wake Walter"
+  expect next_errand(tab) == "Car 2, compartment 3 | 07:41 | Wake Walter"
   expect note(tab) == ["Cooked with tea by 07:52. Bedding by 08:12."]
 
   move_clock_to(tab, "07:45")
-  finish_next_visit(tab)
+  finish_next_errand(tab)
   report_delay_at(tab, "08:05", "15")
   expect_only_greta(tab, "08:18")
   expect note(tab) == ["Cooked with tea by 07:57. Bedding by 08:17."]
@@ -135,7 +136,7 @@ test "a knock that she hasn't made stays hers after the divide, with its conflic
   tab = open_night(basel_night(), "07:35")
   report_delay(tab, "10")
   report_delay_at(tab, "07:55", "4")
-  expect next_visit(tab) == "Car 2, compartment 3 | 07:55 | Wake Walter"
+  expect next_errand(tab) == "Car 2, compartment 3 | 07:55 | Wake Walter"
   expect conflicts(tab) == [
     "Walter in 2/3 asked for 30 min before Olten, and may get only 19.",
     "Walter in 2/3 may not be woken before the train divides at Basel.",
@@ -148,7 +149,7 @@ test "a delay that puts the train back before the divide shares the jobs afresh"
   tab = open_night(basel_night(), "07:35")
   report_delay_at(tab, "08:05", "30")
   tab.click("It hasn't left")
-  expect next_visit(tab) == "Car 2, compartment 3 | 08:05 | Wake Walter"
+  expect next_errand(tab) == "Car 2, compartment 3 | 08:05 | Wake Walter"
   expect note(tab) == ["Cooked with tea by 08:12. Bedding by 08:32."]
 }
 
@@ -169,7 +170,7 @@ test "a corrected timetable shares the jobs afresh only if the divide is then st
   correct_basel(tab, "0748")
   expect note(tab) == ["Bedding by 08:12."]
   move_clock_to(tab, "08:05")
-  expect next_visit(tab) == "Car 2, compartment 3 | 08:05 | Wake Walter"
+  expect next_errand(tab) == "Car 2, compartment 3 | 08:05 | Wake Walter"
   expect tab.texts(css(".left-undone li > div")) == ["Tray for Walter 2/3 lower · Cooked with tea"]
   expect note(tab) == ["Bedding by 08:12."]
 }

@@ -1,5 +1,5 @@
 import test_tabs { css }
-import ../page_steps { finish_next_visit, open_night }
+import ../page_steps { finish_next_errand, open_night }
 import ../rules/helpers { at, berth, booking }
 import ../rules/routes { aach, chur_route, davos, enge }
 import ../rules/timetable { Car }
@@ -12,7 +12,7 @@ test "a tray that's left until after the move says which car its passenger is in
   night.tick(berth(:rear, 1), :knock, at("07:23"))
   tab = open_night(night, "07:23")
   expect tab.texts(css(".next .what")) == ["Move Ann"]
-  finish_next_visit(tab)
+  finish_next_errand(tab)
   expect tab.texts(css(".job small")) == ["now in car 1 · Cooked with tea", "lower · for Davos"]
 }
 

@@ -1,6 +1,6 @@
 import test_tabs { BrowserTab, css, wait }
 import ../page_steps {
-  conflicts, finish_next_visit, jobs_in_round, next_visit, open_night, report_delay,
+  conflicts, finish_next_errand, jobs_in_round, next_errand, open_night, report_delay,
 }
 import ../rules/helpers { at, berth, booking }
 import ../rules/routes { al_seen_off, basel_route, ben_in_the_other_car, bern, zurich }
@@ -19,7 +19,7 @@ test "a tray and bedding in the other car are in her round until the train has d
 
 test "after the divide they're left undone, and she can tick each one" {
   tab = open_night(ben_in_the_other_car(), "07:55")
-  expect next_visit(tab) == "Car 1, compartment 2 | 08:09 | Wake Zoe"
+  expect next_errand(tab) == "Car 1, compartment 2 | 08:09 | Wake Zoe"
   expect left_undone(tab)
     == ["Tray for Ben 2/4 lower · Cooked with tea", "Bedding from Ben 2/4 lower"]
   expect tab.count(css(".conflicts, .pantry, .handover")) == 0
@@ -55,7 +55,7 @@ test "it's back in the round if the train hasn't divided after all" {
 
 test "a knock in the other car stays in the round, with its conflicts" {
   tab = open_night(ben_in_the_other_car(is_ben_awake: false), "07:55")
-  expect next_visit(tab) == "Car 2, compartment 4 | 07:55 | Wake Ben"
+  expect next_errand(tab) == "Car 2, compartment 4 | 07:55 | Wake Ben"
   expect conflicts(tab) == [
     "Ben in 2/4 asked for 30 min before Bern, and may get only 19.",
     "Ben in 2/4 may not be woken before the train divides at Basel.",
@@ -72,14 +72,14 @@ test "a tray for someone who was moved is left undone, and says which car they'r
 
   tab = open_night(night, "07:55")
   expect jobs_in_round(tab) == ["Bedding from Tom"]
-  expect next_visit(tab) == "Car 1, compartment 6 | 07:55 | Bedding from Tom"
+  expect next_errand(tab) == "Car 1, compartment 6 | 07:55 | Bedding from Tom"
   expect left_undone(tab) == [
     "Tray for Mo now in car 1 · Cooked with tea",
     "Bedding from Mo 2/4 lower",
     "Tray for Tom now in car 2 · Cooked with tea",
   ]
 
-  finish_next_visit(tab)
+  finish_next_errand(tab)
   tab.click("Next visit")
   tab.click("Done: Zürich at 08:45")
   expect tab.is_visible("No visit is left, but some jobs were left undone.")

@@ -1,5 +1,5 @@
 import test_tabs { BrowserTab, css, open_blank_tab, open_tab, wait }
-import ../page_steps { add_stop, conflicts, finish_next_visit, next_visit, report_delay }
+import ../page_steps { add_stop, conflicts, finish_next_errand, next_errand, report_delay }
 
 with test_tabs
 
@@ -47,7 +47,7 @@ test "a delay that was entered under the wrong date still allows for recovery" {
   set_date(tab, "2027-02-27")
   report_delay(tab, "25")
   set_date(tab, "2027-02-28")
-  expect next_visit(tab) == "Car 2, compartment 3 | 04:39 | Wake Ann"
+  expect next_errand(tab) == "Car 2, compartment 3 | 04:39 | Wake Ann"
   expect tab.is_visible("As of 04:00")
 }
 
@@ -69,11 +69,11 @@ test "practicing leaves her own night alone" {
   tab.click("Practice")
   expect tab.is_disabled("Undo")
   tab.click("Next visit")
-  finish_next_visit(tab)
+  finish_next_errand(tab)
   tab.click("Play")
   tab.click("Back to my night")
   wait(5s)
-  expect next_visit(tab) == "Car 2, compartment 3 | 04:24 | Wake Ann"
+  expect next_errand(tab) == "Car 2, compartment 3 | 04:24 | Wake Ann"
   expect tab.is_disabled("Undo")
 }
 

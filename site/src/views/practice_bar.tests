@@ -1,5 +1,5 @@
 import test_tabs { css, open_tab, wait }
-import ../page_steps { conflicts, next_visit, open_night, report_delay, small_night }
+import ../page_steps { conflicts, next_errand, open_night, report_delay, small_night }
 
 with test_tabs
 
@@ -30,7 +30,7 @@ test "the practice night plays to its end without a conflict" {
   always(() => tab.count(css(".conflicts")) == 0, () => wait(90s))
   expect tab.is_visible("The round is done") and tab.is_disabled("Play")
   tab.click("Undo")
-  expect next_visit(tab).starts_with("Car 21, compartment 2 | 05:25")
+  expect next_errand(tab).starts_with("Car 21, compartment 2 | 05:25")
 }
 
 test "Pause stops the clock, and Start over sets it back" {

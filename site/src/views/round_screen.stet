@@ -9,7 +9,7 @@ import ./delay_panel { DelayControl, StopsAhead }
 import ./done_list { DoneList }
 import ./handover_note { HandoverNote }
 import ./left_undone { LeftUndone }
-import ./next_visit { NextVisit }
+import ./next_errand { NextErrand }
 import ./pantry { Pantry }
 
 pub view RoundScreen() {
@@ -17,7 +17,7 @@ pub view RoundScreen() {
   <div class="round">
     <div class="column">
       if desk.coming_errands.first() is some(errand) {
-        <NextVisit errand={errand}/>
+        <NextErrand errand={errand}/>
       } else {
         <NothingLeft/>
       }

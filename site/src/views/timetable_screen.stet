@@ -45,7 +45,7 @@ fn Row.new(night: Night, stop: Stop, now: Minute) -> Row {
       clock.show(night.earliest(stop))
     },
     reached_by: reached_by(night, stop),
-    leaving: agenda.leaving_at(night, stop),
+    leaving: agenda.count_booked_to(night, stop),
   }
 }
 

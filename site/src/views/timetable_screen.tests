@@ -1,5 +1,5 @@
 import test_tabs { BrowserTab, css }
-import ../page_steps { add_stop, next_visit, open_night, report_delay, small_night }
+import ../page_steps { add_stop, next_errand, open_night, report_delay, small_night }
 import ../rules/helpers { at, berth, booking }
 import ../rules/routes { aach, basel_route, bern }
 import ../rules/timetable { Stop }
@@ -32,7 +32,7 @@ test "a new stop takes its place in order, and its slack brings the knocks forwa
   expect tab.texts(css(".stops tbody tr:has(td button)"))[0]
     == "Hof 23:30 Passed Whole train 60 min 0"
   tab.click("Round")
-  expect next_visit(tab) == "Car 2, compartment 5 | 05:14 | Wake Cy"
+  expect next_errand(tab) == "Car 2, compartment 5 | 05:14 | Wake Cy"
 }
 
 test "a changed stop keeps its passengers" {
@@ -42,7 +42,7 @@ test "a changed stop keeps its passengers" {
   tab.type("Arrives", "0530")
   tab.click("Save")
   tab.click("Round")
-  expect next_visit(tab) == "Car 2, compartment 5 | 04:59 | Wake Cy"
+  expect next_errand(tab) == "Car 2, compartment 5 | 04:59 | Wake Cy"
 }
 
 test "a stop that makes no sense is refused, with the reason" {
@@ -98,10 +98,10 @@ test "a removed stop's slack goes to the next, so no knock slips, and one Undo t
   night.board(berth(:front, 1), booking("Ann", aach, 30))
   tab = open_night(night, "22:00")
   report_delay(tab, "30")
-  expect next_visit(tab) == "Car 1, compartment 1 | 05:18 | Wake Ann"
+  expect next_errand(tab) == "Car 1, compartment 1 | 05:18 | Wake Ann"
   remove_stop(tab, "Mainz")
   tab.click("Round")
-  expect next_visit(tab) == "Car 1, compartment 1 | 05:18 | Wake Ann"
+  expect next_errand(tab) == "Car 1, compartment 1 | 05:18 | Wake Ann"
   expect tab.is_visible("The 12 minutes of slack at Mainz have gone to Aach, which now has 16.")
   tab.click("Timetable")
   expect slack(tab) == "Aach 16, Basel 8, Bern 4, Zürich 6"

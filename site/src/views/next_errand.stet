@@ -1,4 +1,4 @@
-// The one thing to do next, large enough to read while walking.
+// The next visit or call, large enough to read while walking. The page calls either one a visit.
 import icons { Icon }
 import locale
 import ../desk
@@ -9,7 +9,7 @@ import ../words
 import ./done_button { DoneButton }
 import ./errand_lines { ErrandLines }
 
-pub view NextVisit(errand: Errand) {
+pub view NextErrand(errand: Errand) {
   live minutes_away = errand.start() - desk.now
   live sleepers = if errand is :visit(visit) { agenda.left_asleep(desk.night, visit) } else { [] }
 
