@@ -1,5 +1,7 @@
 import test_tabs { css, open_tab, wait }
-import ./page_steps { conflicts, finish_next_errand, next_errand, open_night, small_night }
+import ./page_steps {
+  conflicts, finish_next_errand, jobs_in_round, next_errand, open_night, report_delay, small_night,
+}
 import ./rules/helpers { at, berth, booking }
 import ./rules/passenger { berths_in }
 import ./rules/routes { aach, basel_route, chur_route, davos, enge }
@@ -11,6 +13,40 @@ test "a first visit shows the practice night" {
   tab = open_tab("/")
   expect tab.texts(css(".stop h3"))
     == ["Karlsruhe", "Offenburg", "Freiburg", "Basel", "Zürich", "Bern", "Interlaken", "Chur"]
+}
+
+test "README's example runs as it's shown" {
+  set_time_limit(120s)
+  tab = open_tab("/")
+  expect tab.texts(css(".now")) == ["05:12 35 min late"]
+  jobs = "Wake Amara Okafor | Wake Jonas Weber | Tray for Amara Okafor | Tray for Jonas Weber"
+  expect next_errand(tab) == "Car 21, compartment 2 | 05:25 | {jobs}"
+
+  report_delay(tab, "50")
+  expect tab.texts(css(".outlook li"))[0] == "Karlsruhe 05:40 06:26 to 06:30 +46"
+  expect next_errand(tab) == "Car 21, compartment 2 | 05:40 | {jobs}"
+
+  tab.click("Next visit")
+  expect tab.texts(css(".now time, .when")) == ["05:40", "Go now"]
+  expect tab.texts(css(".next .done")) == ["Done at 21/2"]
+  finish_next_errand(tab)
+  expect next_errand(tab).starts_with("Car 22, compartment 1 | 05:58 | Wake Farid")
+
+  report_delay(tab, "70")
+  expect next_errand(tab).starts_with("Car 22, compartment 1 | 06:18 | Wake Farid")
+  expect jobs_in_round(tab).filter(job => job.contains("Amara") or job.contains("Jonas"))
+    == ["Bedding from Amara Okafor", "Bedding from Jonas Weber"]
+
+  report_delay(tab, "30")
+  expect next_errand(tab).starts_with("Car 22, compartment 1 | 05:40 | Wake Farid")
+  expect conflicts(tab) == [
+    "Amara Okafor in 21/2 is awake, but of the 35 min before Karlsruhe may have had only 26.",
+    "Jonas Weber in 21/2 is awake, but of the 30 min before Karlsruhe may have had only 26.",
+  ]
+
+  tab.click("Undo")
+  expect conflicts(tab) == []
+  expect next_errand(tab).starts_with("Car 22, compartment 1 | 06:18 | Wake Farid")
 }
 
 test "the round lists each visit and each stop that matters, in order" {
